@@ -1,0 +1,61 @@
+// The weeks that can be planned, and their dates. A week runs from Monday to Friday.
+import time { Date }
+
+// Two years hold at most this many whole weeks.
+pub const max_weeks = 104
+
+// A week's position in the term, from 0, or a number of weeks.
+pub type Weeks = Int where 0 <= it <= max_weeks
+
+// The weeks from `first` up to, but not including, `end`.
+pub data Span { first: Weeks, end: Weeks } where first <= end
+
+pub fn Span.size(self) -> Weeks { @end - @first }
+
+pub fn Span.has(self, week: Int) -> Bool {
+  claim result == (@first <= week < @end)
+
+  @first <= week < @end
+}
+
+pub data Term { first_monday: Date, weeks: Weeks, exam: Date }
+
+pub table TermProblem | message: Str {
+  no_weeks            | "there's no whole week between the start and the exam"
+  too_long            | "the exam is more than two years after the start"
+}
+
+// Returns the whole weeks that begin on or after `start`, and are over before the day of the exam.
+pub fn Term.between(start: Date, exam: Date) -> Term {
+  if start.plus_months(24) is some(latest) and exam > latest { fail TermProblem.too_long }
+  first_monday = start.plus_days((8 - start.weekday()) % 7) else fail TermProblem.no_weeks
+  weeks = (time.days_between(first_monday, exam) + 2).floor_div(7)
+  if weeks < 1 { fail TermProblem.no_weeks }
+  Term { first_monday, weeks, exam }
+}
+
+pub fn Term.first_day(self, span: Span) -> Date { @day(span.first * 7) }
+
+pub fn Term.last_day(self, span: Span) -> Date { @day(span.end * 7 - 3) }
+
+fn Term.day(self, offset: Int) -> Date {
+  @first_monday.plus_days(offset) else panic("a day of the term is before the exam")
+}
+
+// Returns the weeks that lie wholly between two dates, which are both included.
+pub fn Term.weeks_within(self, from: Date, to: Date) -> Span {
+  @clipped(@offset(from).ceil_div(7), (@offset(to) + 3).floor_div(7))
+}
+
+// Returns the weeks that have any day between two dates, which are both included.
+pub fn Term.weeks_touching(self, from: Date, to: Date) -> Span {
+  @clipped((@offset(from) + 2).floor_div(7), @offset(to).floor_div(7) + 1)
+}
+
+fn Term.offset(self, date: Date) -> Int { time.days_between(@first_monday, date) }
+
+// Dates outside the term are allowed, so that old rows can stay when the start is moved on.
+fn Term.clipped(self, first: Int, end: Int) -> Span {
+  first_in_term = first.clamp(0, @weeks)
+  Span { first: first_in_term, end: end.clamp(first_in_term, @weeks) }
+}
