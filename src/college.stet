@@ -1,0 +1,45 @@
+// All that the coordinator provides. Specialties, sites and students are known by their positions.
+import ./term { Term, max_weeks }
+
+pub type Hours = Decimal(2)
+
+// The ranges are all the hours in a week and in two years, and all the minutes in a day.
+pub type WeeklyHours = Hours where 0 < it <= 168
+pub type CourseHours = Hours where 0 <= it <= 17_544
+pub type Minutes = Int where 0 <= it <= 1440
+
+pub type BlockWeeks = Int where 1 <= it <= max_weeks
+
+pub data Specialty {
+  name: Text,
+  required: CourseHours,
+  block_weeks: BlockWeeks,
+  prerequisites: List<Size>,  // This includes the prerequisites of prerequisites.
+}
+
+pub data Site {
+  name: Text,
+  specialty: Size,
+  weekly_hours: WeeklyHours,
+  places: List<Size>,  // How many students its supervisors can take, by week.
+}
+
+pub data Student {
+  name: Text,
+  travel_limit: Minutes,
+  commutes: List<Minutes?>,   // By site, and none if there's no way to get there.
+  earned: List<CourseHours>,  // By specialty.
+  is_free: List<Bool>,        // By week, and false during a break or an absence.
+}
+
+pub data College {
+  term: Term,
+  long_commute: Minutes,  // A commute is long if it takes more than this.
+  specialties: List<Specialty>,
+  sites: List<Site>,
+  students: List<Student>,
+}
+
+pub fn Student.can_reach(self, site: Size) -> Bool {
+  @commutes[site] is some(minutes) and minutes <= @travel_limit
+}

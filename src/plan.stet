@@ -1,0 +1,134 @@
+// A plan that has passed the rules. Only such a plan is printed, so the search needn't be trusted.
+import ./college { College, Hours, Student }
+import ./rules
+import ./term { Span }
+
+// Consecutive weeks that one student spends at one site.
+pub data Block { site: Size, weeks: Span }
+
+pub table Breach | message: Str {
+  not_free       | "falls in a break or an absence"
+  too_far        | "is beyond the travel limit"
+  overlaps       | "overlaps another"
+  too_early      | "starts before its prerequisites are finished"
+}
+
+pub type Fault =
+  | overfull(site: Size, week: Size)
+  | bad_block(student: Size, block: Block, breach: Breach)
+
+// `calendars` has each student's blocks, in order of time.
+pub type Plan { pub readonly college: College, pub readonly calendars: List<List<Block>> }
+  claim rules.is_valid_plan(@college, @calendars)
+
+pub fn Plan.checked(college: College, calendars: [List<Block>]) -> Plan {
+  require calendars.size == college.students.size
+  claim succeeds == rules.is_valid_plan(college, calendars)
+  claim if succeeds { result.college == college and result.calendars == calendars }
+
+  check_capacity(college, calendars)
+  for student, blocks in calendars { check_calendar(college, student, blocks) }
+  Plan { college, calendars: copy calendars }
+}
+
+fn check_capacity(college: College, calendars: [List<Block>]) {
+  claim succeeds == rules.is_within_capacity(college, calendars)
+
+  for at, site in college.sites {
+    for week, places in site.places {
+      if headcount(calendars, at, week) > places { fail Fault.overfull(at, week) }
+    }
+  }
+}
+
+pub fn headcount(calendars: [List<Block>], site: Size, week: Size) -> Size {
+  claim result == rules.headcount(calendars, site, week)
+
+  calendars.count(blocks => blocks.any(block => block.site == site and block.weeks.has(week)))
+}
+
+fn check_calendar(college: College, at: Size, blocks: [Block]) {
+  require at < college.students.size
+  claim succeeds == rules.is_valid_calendar(college, college.students[at], blocks)
+
+  student = college.students[at]
+  for position, block in blocks {
+    if not is_available(college, student, block) { fail Fault.bad_block(at, block, :not_free) }
+    if not student.can_reach(block.site) { fail Fault.bad_block(at, block, :too_far) }
+    if blocks[..position].any(earlier => earlier.weeks.end > block.weeks.first) {
+      fail Fault.bad_block(at, block, :overlaps)
+    }
+
+    if not is_prepared(college, student, blocks, block) {
+      fail Fault.bad_block(at, block, :too_early)
+    }
+  }
+}
+
+fn is_available(college: College, student: Student, block: Block) -> Bool {
+  claim result == rules.is_available(college, student, block)
+
+  end = block.weeks.end
+  end <= college.sites[block.site].places.size
+    and end <= college.term.weeks
+    and end <= student.is_free.size
+    and student.is_free[block.weeks.first..end].all(is_free => is_free)
+}
+
+fn is_prepared(college: College, student: Student, blocks: [Block], block: Block) -> Bool {
+  claim result == rules.is_prepared(college, student, blocks, block)
+
+  college.specialties[block.specialty(college)].prerequisites.all(needed => {
+    missing_hours(college, student, blocks, needed) == 0
+      and blocks.all(
+        other => other.specialty(college) != needed or other.weeks.end <= block.weeks.first
+      )
+  })
+}
+
+pub fn Block.specialty(self, college: College) -> Size { college.sites[@site].specialty }
+
+pub fn Block.hours(self, college: College) -> Hours {
+  college.sites[@site].weekly_hours * @weeks.size()
+}
+
+pub fn planned_hours(college: College, blocks: [Block], specialty: Size) -> Hours {
+  claim result.units == blocks.sum(block => rules.hours_from(college, block, specialty))
+
+  var total: Hours = 0
+  for block in blocks {
+    if block.specialty(college) == specialty { total += block.hours(college) }
+  }
+
+  total
+}
+
+pub fn missing_hours(
+  college: College,
+  student: Student,
+  blocks: [Block],
+  specialty: Size,
+) -> Hours {
+  claim (result == 0) == rules.is_met(college, student, blocks, specialty)
+  claim result >= 0
+
+  total = student.earned[specialty] + planned_hours(college, blocks, specialty)
+  max(college.specialties[specialty].required - total, 0)
+}
+
+pub fn Plan.missing(self, student: Size, specialty: Size) -> Hours {
+  missing_hours(@college, @college.students[student], @calendars[student], specialty)
+}
+
+pub fn Plan.is_ready(self, student: Size) -> Bool {
+  require student < @college.students.size
+  claim result == every specialty in 0..@college.specialties.size {
+    rules.is_met(@college, @college.students[student], @calendars[student], specialty)
+  }
+
+  for specialty in 0..@college.specialties.size {
+    if @missing(student, specialty) > 0 { return false }
+  }
+
+  true
+}

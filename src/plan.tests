@@ -1,0 +1,43 @@
+import ./samples { block, college_of, specialty }
+
+// Two students each need two weeks at site 0, and then one at site 1. Each site takes one student.
+fn two_wards() -> College {
+  college_of(6, 2, [specialty(80, 2), specialty(40, 1, after: [0])], [(0, 1), (1, 1)])
+}
+
+fn breach_by(college: College, blocks: [Block]) -> Breach? {
+  _ = Plan.checked(college, [copy blocks, []]) catch :bad_block(_, _, breach) { return breach }
+  none
+}
+
+test "a site can't take more students than it has places, even for one week" {
+  expect Plan.checked(two_wards(), [[block(0, 0, 2)], [block(0, 2, 4)]]) succeeds
+  expect Plan.checked(two_wards(), [[block(0, 0, 2)], [block(0, 1, 3)]]) fails :overfull(0, 1)
+}
+
+test "a prerequisite has to be whole, and over" {
+  expect breach_by(two_wards(), [block(0, 0, 2), block(1, 2, 3)]) is none
+  expect breach_by(two_wards(), [block(0, 0, 1), block(1, 2, 3)]) == :too_early
+  expect breach_by(two_wards(), [block(0, 0, 1), block(1, 1, 2), block(0, 2, 3)]) == :too_early
+}
+
+test "a student is in one place at a time, in reach, and only when free" {
+  var college = two_wards()
+  expect breach_by(college, [block(0, 0, 2), block(0, 1, 3)]) == :overlaps
+  expect breach_by(college, [block(0, 5, 7)]) == :not_free
+  college.students[0].is_free[1] = false
+  expect breach_by(college, [block(0, 0, 3)]) == :not_free
+  college.students[0].commutes[0] = 90
+  expect breach_by(college, [block(0, 2, 4)]) is none
+  college.students[0].commutes[0] = if each(true, false) { 91 } else { none }
+  expect breach_by(college, [block(0, 2, 4)]) == :too_far
+}
+
+test "spare hours in one specialty don't make up for another" {
+  var college = two_wards()
+  college.students[0].earned = [1000, 39.99]
+  college.students[1].earned = [40, 0]
+  plan = Plan.checked(college, [[], [block(0, 0, 1), block(1, 1, 2)]])
+  expect not plan.is_ready(0) and plan.missing(0, 1) == 0.01
+  expect plan.is_ready(1)
+}

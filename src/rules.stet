@@ -1,0 +1,95 @@
+// What a plan must satisfy, in words for the prover. plan.stet has the code that checks it, and
+// the two share nothing but types, so that one slip can't change both.
+import ./college { College, Student }
+import ./plan { Block }
+
+pub spec fn headcount(calendars: [List<Block>], site: Int, week: Int) -> Int {
+  calendars.count(
+    blocks => blocks.any(
+      block => block.site == site and block.weeks.first <= week < block.weeks.end
+    )
+  )
+}
+
+// No site has more students in any week than its supervisors can take.
+pub spec fn is_within_capacity(college: College, calendars: [List<Block>]) -> Bool {
+  every at, site in college.sites {
+    every week, places in site.places { headcount(calendars, at, week) <= places }
+  }
+}
+
+// The block is at a real site, in weeks whose capacity is known and in which the student is free.
+pub spec fn is_available(college: College, student: Student, block: Block) -> Bool {
+  block.site < college.sites.size
+    and block.weeks.end <= college.term.weeks
+    and block.weeks.end <= college.sites[block.site].places.size
+    and block.weeks.end <= student.is_free.size
+    and every week in block.weeks.first..block.weeks.end { student.is_free[week] }
+}
+
+pub spec fn is_within_reach(student: Student, block: Block) -> Bool {
+  block.site < student.commutes.size
+    and student.commutes[block.site] is some(minutes)
+    and minutes <= student.travel_limit
+}
+
+pub spec fn is_one_at_a_time(blocks: [Block]) -> Bool {
+  every later in 0..blocks.size {
+    every earlier in 0..later { blocks[earlier].weeks.end <= blocks[later].weeks.first }
+  }
+}
+
+pub spec fn teaches(college: College, block: Block, specialty: Int) -> Bool {
+  block.site < college.sites.size and college.sites[block.site].specialty == specialty
+}
+
+// In hundredths of an hour.
+pub spec fn hours_from(college: College, block: Block, specialty: Int) -> Int {
+  if not teaches(college, block, specialty) { return 0 }
+  college.sites[block.site].weekly_hours.units * (block.weeks.end - block.weeks.first)
+}
+
+// Earned and planned hours in this specialty alone reach its requirement.
+pub spec fn is_met(college: College, student: Student, blocks: [Block], specialty: Size) -> Bool {
+  specialty < college.specialties.size
+    and specialty < student.earned.size
+    and student.earned[specialty].units + blocks.sum(block => hours_from(college, block, specialty))
+      >= college.specialties[specialty].required.units
+}
+
+// The specialty's hours are met, and all of its blocks are over when this week starts.
+pub spec fn is_finished(
+  college: College,
+  student: Student,
+  blocks: [Block],
+  specialty: Size,
+  week: Int,
+) -> Bool {
+  is_met(college, student, blocks, specialty) and every block in blocks {
+    if teaches(college, block, specialty) { block.weeks.end <= week }
+  }
+}
+
+pub spec fn is_prepared(college: College, student: Student, blocks: [Block], block: Block) -> Bool {
+  every at, specialty in college.specialties {
+    if teaches(college, block, at) {
+      every needed in specialty.prerequisites {
+        is_finished(college, student, blocks, needed, block.weeks.first)
+      }
+    }
+  }
+}
+
+pub spec fn is_valid_calendar(college: College, student: Student, blocks: [Block]) -> Bool {
+  is_one_at_a_time(blocks) and every block in blocks {
+    is_available(college, student, block)
+      and is_within_reach(student, block)
+      and is_prepared(college, student, blocks, block)
+  }
+}
+
+pub spec fn is_valid_plan(college: College, calendars: [List<Block>]) -> Bool {
+  calendars.size == college.students.size
+    and is_within_capacity(college, calendars)
+    and every at, student in college.students { is_valid_calendar(college, student, calendars[at]) }
+}
