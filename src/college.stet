@@ -3,10 +3,13 @@ import ./term { Term, max_weeks }
 
 pub type Hours = Decimal(2)
 
-// The ranges are all the hours in a week and in two years, and all the minutes in a day.
-pub type WeeklyHours = Hours where 0 < it <= 168
-pub type CourseHours = Hours where 0 <= it <= 17_544
-pub type Minutes = Int where 0 <= it <= 1440
+pub const hours_in_a_week: Hours = 168
+pub const hours_in_two_years: Hours = 17_544
+pub const minutes_in_a_day = 1440
+
+pub type WeeklyHours = Hours where 0 < it <= hours_in_a_week
+pub type CourseHours = Hours where 0 <= it <= hours_in_two_years
+pub type Minutes = Int where 0 <= it <= minutes_in_a_day
 
 pub type BlockWeeks = Int where 1 <= it <= max_weeks
 

@@ -2,6 +2,7 @@
 // changes that.
 import time { Date }
 import ./college { BlockWeeks, College, CourseHours, Site, Specialty, Student }
+import ./input { Files }
 import ./plan { Block }
 import ./term { Span, Term, Weeks }
 
@@ -40,4 +41,28 @@ pub fn college_of(
 
 pub fn block(site: Size, first: Weeks, end: Weeks) -> Block {
   Block { site, weeks: Span { first, end } }
+}
+
+// Five weeks, of which the third is a break. Only Ann can reach the intensive care unit.
+pub fn small_files() -> Files {
+  var files = Files()
+  files[:college] = "start,exam,long_commute_minutes\n2027-09-06,2027-10-11,45\n"
+  files[:specialties] = """
+    specialty,hours,block_weeks,prerequisites
+    Medical,75,2,
+    Intensive,80,2,Medical
+    """
+  files[:sites] = "site,specialty,hours_per_week\nElm,Medical,37.5\nICU,Intensive,40\n"
+  files[:supervisors] = """
+    site,supervisor,from,to,students
+    Elm,Pat,2027-09-01,2028-01-01,1
+    Elm,Sam,2027-09-07,2027-09-17,2
+    ICU,Kim,2027-09-06,2027-10-01,1
+    """
+  files[:students] = "student,home,travel_limit_minutes\nAnn,Town,60\nBo,Farm,60\n"
+  files[:travel] = "home,ICU,Elm\nTown,50,10\nFarm,,30\n"
+  files[:earned] = "student,specialty,hours\nBo,Medical,60.5\n"
+  files[:breaks] = "from,to\n2027-09-22,2027-09-22\n"
+  files[:absences] = "student,from,to\nBo,2027-09-01,2027-09-06\n"
+  files
 }

@@ -66,6 +66,11 @@ pub fn Row.number(self, column: Str, low: Int, high: Int) -> Int {
   fail @misfit(column, "a whole number from {low} to {high}")
 }
 
+pub fn Row.count(self, column: Str) -> u32 {
+  if @text(column).to_int() is some(number) and u32.of(number) is some(count) { return count }
+  fail @misfit(column, "a count such as 0 or 3")
+}
+
 pub fn Row.hours(self, column: Str, low: CourseHours, high: CourseHours) -> Hours {
   claim if succeeds { low <= result <= high }
 

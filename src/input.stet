@@ -1,0 +1,194 @@
+// Builds a College from the coordinator's CSV files, which README.md describes.
+import unicode
+import ./college {
+  College, Minutes, Site, Specialty, Student, hours_in_a_week, hours_in_two_years, minutes_in_a_day,
+}
+import ./sheet { Names, Problem, Row }
+import ./term { Term, max_weeks }
+
+// Each sheet is the file NAME.csv.
+pub table Sheet | is_required: Bool {
+  college       | true
+  specialties   | true
+  sites         | true
+  supervisors   | true
+  students      | true
+  travel        | true
+  earned        | false
+  breaks        | false
+  absences      | false
+}
+
+pub fn Sheet.file(self) -> Text { "{@name}.csv" }
+
+// The text of each file that's there.
+pub type Files = Map<Sheet, Text>
+
+fn Sheet.rows(self, files: Files, columns: [Text]) -> List<Row> {
+  if files.get(self) is some(text) { return sheet.rows(@file(), text, columns) }
+  if @is_required {
+    fail Problem { file: @file(), message: "this file is missing" }
+  }
+
+  []
+}
+
+pub fn read_college(files: Files) -> College {
+  [settings] = Sheet.college.rows(files, ["start", "exam", "long_commute_minutes"])
+    else fail Problem { file: Sheet.college.file(), message: "there must be exactly one row" }
+
+  term = read_term(settings)
+  long_commute = settings.number("long_commute_minutes", 0, minutes_in_a_day)
+  specialties = read_specialties(files)
+  specialty_names = Names.of("specialty", specialties.map(specialty => specialty.name))
+  sites = read_sites(files, term, specialty_names)
+  var students = read_students(files, term, specialties.size, sites)
+  student_names = Names.of("student", students.map(student => student.name))
+  add_earned_hours(edit students, files, student_names, specialty_names)
+  add_time_away(edit students, files, student_names, term)
+  College { term, long_commute, specialties, sites, students }
+}
+
+fn read_term(settings: Row) -> Term {
+  (start, exam) = (settings.date("start"), settings.date("exam"))
+  Term.between(start, exam) catch e { fail settings.problem(e.message) }
+}
+
+fn read_specialties(files: Files) -> List<Specialty> {
+  rows = Sheet.specialties.rows(files, ["specialty", "hours", "block_weeks", "prerequisites"])
+
+  // With nothing required, every student would be shown as ready.
+  if rows.is_empty() {
+    fail Problem { file: Sheet.specialties.file(), message: "it has no rows" }
+  }
+
+  names = Names.listed_in(rows, "specialty")
+  var direct = List<List<Size>>(), specialties = List<Specialty>()
+  for row in rows { direct.push(read_prerequisites(row, names)) }
+  for at, row in rows {
+    name = row.name("specialty")
+    prerequisites = all_prerequisites(direct, at)
+    if prerequisites.has(at) {
+      fail row.problem("the prerequisites of {name} lead back to it")
+    }
+
+    specialties.push(Specialty {
+      name,
+      required: row.hours("hours", 0, hours_in_two_years),
+      block_weeks: row.number("block_weeks", 1, max_weeks),
+      prerequisites,
+    })
+  }
+
+  specialties
+}
+
+fn read_prerequisites(row: Row, names: Names) -> List<Size> {
+  cell = row.text("prerequisites")
+  var found = List<Size>()
+  for part in cell.split(';') {
+    name = unicode.trim(part)
+    if not name.is_empty() { found.push_unique(row.position_of(name, names)) }
+  }
+
+  found
+}
+
+fn all_prerequisites(direct: [List<Size>], specialty: Size) -> List<Size> {
+  var found = copy direct[specialty], next = 0
+  while next < found.size {
+    for further in direct[found[next]] { found.push_unique(further) }
+    next += 1
+  }
+
+  found
+}
+
+fn read_sites(files: Files, term: Term, specialty_names: Names) -> List<Site> {
+  rows = Sheet.sites.rows(files, ["site", "specialty", "hours_per_week"])
+  names = Names.listed_in(rows, "site")
+  var sites = List<Site>()
+  for row in rows {
+    sites.push(Site {
+      name: row.name("site"),
+      specialty: row.refers_to(specialty_names),
+      weekly_hours: row.hours("hours_per_week", 0.01, hours_in_a_week),
+      places: List.filled(term.weeks, 0),
+    })
+  }
+
+  var on_duty = Set<(Size, Text, Int)>()
+  for row in Sheet.supervisors.rows(files, ["site", "supervisor", "from", "to", "students"]) {
+    (site, supervisor) = (row.refers_to(names), row.name("supervisor"))
+    (from, to) = row.dates()
+    students = row.count("students")
+    weeks = term.weeks_within(from, to)
+    for week in weeks.first..weeks.end {
+      if not on_duty.add((site, unicode.name_key(supervisor), week)) {
+        fail row.problem("{supervisor} is already counted at this site in one of these weeks")
+      }
+
+      sites[site].places[week] += students
+    }
+  }
+
+  sites
+}
+
+fn read_students(files: Files, term: Term, specialty_count: Size, sites: [Site]) -> List<Student> {
+  columns: List<Text> = ["home"]
+  travel = Sheet.travel.rows(files, columns + sites.map(site => site.name))
+  homes = Names.listed_in(travel, "home")
+  var commutes = List<List<Minutes?>>(), students = List<Student>()
+  for row in travel { commutes.push(read_commutes(row, sites)) }
+
+  rows = Sheet.students.rows(files, ["student", "home", "travel_limit_minutes"])
+  _ = Names.listed_in(rows, "student")
+  for row in rows {
+    students.push(Student {
+      name: row.name("student"),
+      travel_limit: row.number("travel_limit_minutes", 0, minutes_in_a_day),
+      commutes: commutes[row.refers_to(homes)],
+      earned: List.filled(specialty_count, 0),
+      is_free: List.filled(term.weeks, true),
+    })
+  }
+
+  students
+}
+
+fn read_commutes(row: Row, sites: [Site]) -> List<Minutes?> {
+  var commutes = List<Minutes?>.filled(sites.size, none)
+  for at, site in sites {
+    if row.text(site.name) != "" { commutes[at] = row.number(site.name, 0, minutes_in_a_day) }
+  }
+
+  commutes
+}
+
+// Rows aren't added up, since one that was pasted twice could then make a student ready.
+fn add_earned_hours(edit students: [Student], files: Files, names: Names, specialty_names: Names) {
+  var seen = Set<(Size, Size)>()
+  for row in Sheet.earned.rows(files, ["student", "specialty", "hours"]) {
+    (student, specialty) = (row.refers_to(names), row.refers_to(specialty_names))
+    if not seen.add((student, specialty)) {
+      fail row.problem("this student already has a row for this specialty")
+    }
+
+    students[student].earned[specialty] = row.hours("hours", 0, hours_in_two_years)
+  }
+}
+
+fn add_time_away(edit students: [Student], files: Files, names: Names, term: Term) {
+  for row in Sheet.breaks.rows(files, ["from", "to"]) {
+    (from, to) = row.dates()
+    weeks = term.weeks_touching(from, to)
+    for edit student in students { student.is_free[weeks.first..weeks.end].fill(false) }
+  }
+
+  for row in Sheet.absences.rows(files, ["student", "from", "to"]) {
+    (from, to) = row.dates()
+    weeks = term.weeks_touching(from, to)
+    students[row.refers_to(names)].is_free[weeks.first..weeks.end].fill(false)
+  }
+}
