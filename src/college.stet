@@ -46,3 +46,7 @@ pub data College {
 pub fn Student.can_reach(self, site: Size) -> Bool {
   @commutes[site] is some(minutes) and minutes <= @travel_limit
 }
+
+pub fn Student.commute(self, site: Size) -> Minutes {
+  @commutes[site] else panic("only asked of a site that the student can reach")
+}

@@ -1,0 +1,118 @@
+// A plan that's being worked on, and the search for one student's next block.
+import ./college { College, Hours }
+import ./plan { Block, Plan }
+import ./term { Span, Weeks, max_weeks }
+
+pub type Board {
+  pub readonly college: read College,
+  pub readonly calendars: List<List<Block>>,  // By student, in order of time.
+  taken: List<List<Int>>,                     // By site, and then by week.
+}
+
+pub fn Board.new(college: College) -> Board {
+  Board {
+    college,
+    calendars: List.filled(college.students.size, []),
+    taken: college.sites.map(_ => List.filled(college.term.weeks, 0)),
+  }
+}
+
+pub fn Board.book(edit self, student: Size, block: Block) {
+  at = @calendars[student].partition_point(other => other.weeks.first < block.weeks.first)
+  @calendars[student].insert(at, block)
+  for week in block.weeks.first..block.weeks.end { @taken[block.site][week] += 1 }
+}
+
+pub fn Board.missing(self, student: Size, specialty: Size) -> Hours {
+  plan.missing_hours(@college, @college.students[student], @calendars[student], specialty)
+}
+
+pub fn Board.finish(self) -> Plan {
+  Plan.checked(@college, @calendars.map(blocks => joined(blocks))) catch _ {
+    panic("the search broke a rule")
+  }
+}
+
+// Makes one block of those that follow each other at the same site.
+fn joined(blocks: [Block]) -> List<Block> {
+  var result = List<Block>()
+  for block in blocks {
+    if edit result.last() is some(last)
+        and last.site == block.site
+        and last.weeks.end == block.weeks.first {
+      last.weeks = Span { first: last.weeks.first, end: block.weeks.end }
+    } else {
+      result.push(block)
+    }
+  }
+
+  result
+}
+
+// Books the best block that the student can have in a specialty, or returns false if there's none.
+pub fn Board.book_next(edit self, student: Size, specialty: Size) -> Bool {
+  block = @best_block(student, specialty) else return false
+  @book(student, block)
+  true
+}
+
+pub fn Board.fill(edit self, student: Size, specialty: Size) {
+  while @book_next(student, specialty) {}
+}
+
+// A whole block is best. If none fits, the longest gap is used, and the rest becomes makeup time.
+fn Board.best_block(self, student: Size, specialty: Size) -> Block? {
+  missing = @missing(student, specialty)
+  if missing == 0 { return none }
+  window = try @window(student, specialty)
+  is_open = @open_weeks(student)
+  person = @college.students[student]
+  var best: Block? = none, best_rank = (0, 0, 0)
+  for at, site in @college.sites {
+    if site.specialty != specialty or not person.can_reach(at) { continue }
+    commute = person.commute(at)
+    wanted = block_length(
+      missing.units.ceil_div(site.weekly_hours.units),
+      @college.specialties[specialty].block_weeks,
+    )
+
+    var run = 0  // How many weeks in a row can be booked, starting with `first`.
+    for first in reverse window.first..window.end {
+      run = if is_open[first] and @taken[at][first] < site.places[first] { run + 1 } else { 0 }
+      if run == 0 { continue }
+      length = min(run, wanted)
+      rank = (wanted - length, first, Int(commute))
+      if best is none or rank < best_rank {
+        best = Block { site: at, weeks: Span { first, end: first + length } }
+        best_rank = rank
+      }
+    }
+  }
+
+  best
+}
+
+// The last block is stretched, so that it doesn't leave a few weeks to be done somewhere else.
+fn block_length(weeks_needed: Int, block_weeks: Weeks) -> Int {
+  if weeks_needed < 2 * block_weeks { weeks_needed } else { block_weeks }
+}
+
+// Returns the weeks after a specialty's prerequisites, or none if one of them is short of hours.
+fn Board.window(self, student: Size, specialty: Size) -> Span? {
+  prerequisites = @college.specialties[specialty].prerequisites
+  if prerequisites.any(needed => @missing(student, needed) > 0) { return none }
+
+  var first = 0
+  for block in @calendars[student] {
+    if prerequisites.has(block.specialty(@college)) { first = block.weeks.end }
+  }
+
+  Span { first, end: @college.term.weeks }
+}
+
+fn Board.open_weeks(self, student: Size) -> [Bool; max_weeks] {
+  var is_open = [false; max_weeks]
+  for week, is_free in @college.students[student].is_free { is_open[week] = is_free }
+  for block in @calendars[student] { is_open[block.weeks.first..block.weeks.end].fill(false) }
+  is_open
+}
