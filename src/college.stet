@@ -50,3 +50,7 @@ pub fn Student.can_reach(self, site: Size) -> Bool {
 pub fn Student.commute(self, site: Size) -> Minutes {
   @commutes[site] else panic("only asked of a site that the student can reach")
 }
+
+pub fn College.is_prerequisite(self, specialty: Size) -> Bool {
+  @specialties.any(other => other.prerequisites.has(specialty))
+}

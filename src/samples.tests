@@ -1,7 +1,8 @@
 // Small colleges for tests. Every site gives 40 hours a week and is 10 minutes away, until a test
 // changes that.
+import random
 import time { Date }
-import ./college { BlockWeeks, College, CourseHours, Site, Specialty, Student }
+import ./college { BlockWeeks, College, CourseHours, Hours, Site, Specialty, Student }
 import ./input { Files }
 import ./plan { Block }
 import ./term { Span, Term, Weeks }
@@ -65,4 +66,39 @@ pub fn small_files() -> Files {
   files[:breaks] = "from,to\n2027-09-22,2027-09-22\n"
   files[:absences] = "student,from,to\nBo,2027-09-01,2027-09-06\n"
   files
+}
+
+// A small, awkward college, with uneven places, gaps, missing routes and odd numbers of hours.
+pub fn random_college(seed: u32) -> College {
+  var rng = random.new(seed), specialties = List<Specialty>(), sites = List<(Size, Size)>()
+  for at in 0..1 + rng.below(4) {
+    var after = List<Size>()
+    if at > 0 and rng.chance(0.5) {
+      direct = rng.below(at)
+      after = specialties[direct].prerequisites + [direct]
+    }
+
+    specialties.push(specialty(Hours.units(rng.below(9) * 2500), 1 + rng.below(4), after))
+    for _ in 0..rng.below(4) { sites.push((at, 0)) }
+  }
+
+  var college = college_of(1 + rng.below(24), rng.below(7), specialties, sites)
+  for edit site in college.sites {
+    site.weekly_hours = Hours.units(2250 + 750 * rng.below(3))
+    for edit places in site.places { places = rng.below(3) }
+  }
+
+  for edit student in college.students {
+    for edit commute in student.commutes {
+      commute = if rng.chance(0.1) { none } else { rng.below(11) * 10 }
+    }
+
+    for edit hours in student.earned {
+      if rng.chance(0.3) { hours = Hours.units(rng.below(20_000)) }
+    }
+
+    for edit is_free in student.is_free { is_free = rng.chance(0.9) }
+  }
+
+  college
 }

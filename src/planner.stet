@@ -1,0 +1,57 @@
+// Shares out the places, one specialty at a time.
+import ./board { Board }
+import ./college { College, Hours }
+import ./plan { Plan }
+import ./scarcity
+
+pub fn make_plan(college: College) -> Plan {
+  var board = Board.new(college)
+  share_out(edit board, scarcity.planning_order(college))
+  board.finish()
+}
+
+// A student's place in the queue for a specialty. The first field that differs decides.
+data Turn {
+  hours_rank: Hours,
+  shortfall_rank: Hours,  // Whoever has gone short in earlier specialties goes first.
+  choices: Size,          // Then whoever can reach the fewest sites.
+  student: Size,
+}
+
+Turn is Ordered
+
+fn share_out(edit board: Board, order: [Size]) {
+  for position, specialty in order {
+    earlier = order[..position]
+    var queue = Heap<Turn>()
+    for student in 0..board.calendars.size {
+      queue.push(turn_of(board, student, specialty, earlier), (a, b) => a < b)
+    }
+
+    while queue.pop((a, b) => a < b) is some(turn) {
+      if board.college.is_prerequisite(specialty) {
+        board.fill(turn.student, specialty)
+      } else if board.book_next(turn.student, specialty) {
+        queue.push(turn_of(board, turn.student, specialty, earlier), (a, b) => a < b)
+      }
+    }
+  }
+}
+
+// Usually a turn is one block, and goes to whoever has the fewest hours. But half of a prerequisite
+// leads nowhere, so there a turn is all the hours, and goes to whoever is closest to finishing.
+fn turn_of(board: Board, student: Size, specialty: Size, earlier: [Size]) -> Turn {
+  college = board.college
+  missing = board.missing(student, specialty)
+  var choices = 0
+  for at, site in college.sites {
+    if site.specialty == specialty and college.students[student].can_reach(at) { choices += 1 }
+  }
+
+  Turn {
+    hours_rank: if college.is_prerequisite(specialty) { missing } else { -missing },
+    shortfall_rank: -earlier.sum(other => board.missing(student, other)),
+    choices,
+    student,
+  }
+}

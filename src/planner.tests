@@ -1,0 +1,62 @@
+import ./samples { block, college_of, random_college, specialty }
+
+fn shortfalls(made: Plan, specialty: Size) -> List<Hours> {
+  List.filled_by(made.calendars.size, student => made.missing(student, specialty))
+}
+
+test "the scarce ward gets the weeks that it needs" {
+  var college = college_of(4, 1, [specialty(80, 2), specialty(80, 2)], [(0, 1), (1, 1)])
+  college.sites[1].places = [1, 1, 0, 0]
+  expect make_plan(college).calendars == [[block(1, 0, 2), block(0, 2, 4)]]
+}
+
+test "everyone has one block of a scarce ward before anyone has a second" {
+  college = college_of(8, 3, [specialty(160, 2)], [(0, 1)])
+  expect shortfalls(make_plan(college), 0) == [0, 80, 80]
+}
+
+test "a student who has already had a block waits for those who haven't" {
+  var college = college_of(4, 3, [specialty(160, 2)], [(0, 1)])
+  college.students[0].earned[0] = 80
+  expect shortfalls(make_plan(college), 0) == [80, 80, 80]
+}
+
+test "the same student doesn't miss out twice" {
+  made = make_plan(college_of(2, 3, [specialty(40, 1), specialty(40, 1)], [(0, 1), (1, 1)]))
+  expect shortfalls(made, 0) == [0, 0, 40] and shortfalls(made, 1)[2] == 0
+}
+
+test "a scarce prerequisite is given whole, so that some students can go on" {
+  specialties = [specialty(160, 2), specialty(40, 1, after: [0])]
+  var college = college_of(5, 2, specialties, [(0, 1), (1, 1)])
+  college.sites[0].places[4] = 0
+  expect make_plan(college).is_ready(0)
+}
+
+test "a student with only one site in reach gets it" {
+  var college = college_of(2, 2, [specialty(80, 2)], [(0, 1), (0, 1)])
+  college.students[1].commutes[1] = none
+  expect make_plan(college).calendars == [[block(1, 0, 2)], [block(0, 0, 2)]]
+}
+
+// `make_plan` panics if it breaks a rule, so this looks for what a valid plan can still get wrong.
+test "no place that a short student could take is left empty, or given needlessly" (seed: u32) {
+  college = random_college(seed)
+  made = make_plan(college)
+  for student, blocks in made.calendars {
+    for site, ward in college.sites {
+      if made.missing(student, ward.specialty) == 0 { continue }
+      for week in 0..college.term.weeks {
+        var more = copy made.calendars
+        more[student] = (blocks + [block(site, week, week + 1)]).sorted_by(each => each.weeks.first)
+        expect Plan.checked(college, more) fails _
+      }
+    }
+
+    for at, needs in college.specialties {
+      wanted = max(needs.required - college.students[student].earned[at], 0)
+      expect plan.planned_hours(college, blocks, at)
+        < if wanted == 0 { 0.01 } else { wanted + 37.5 }
+    }
+  }
+}
