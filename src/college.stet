@@ -54,3 +54,16 @@ pub fn Student.commute(self, site: Size) -> Minutes {
 pub fn College.is_prerequisite(self, specialty: Size) -> Bool {
   @specialties.any(other => other.prerequisites.has(specialty))
 }
+
+pub fn College.sites_in_reach(self, student: Size, specialty: Size) -> List<Size> {
+  var found = List<Size>()
+  for at, site in @sites {
+    if site.specialty == specialty and @students[student].can_reach(at) { found.push(at) }
+  }
+
+  found
+}
+
+pub fn College.is_long_commute(self, student: Size, site: Size) -> Bool {
+  @students[student].commute(site) > @long_commute
+}

@@ -92,6 +92,12 @@ pub fn Block.hours(self, college: College) -> Hours {
   college.sites[@site].weekly_hours * @weeks.size()
 }
 
+// A makeup block is shorter than usual, and only tops up other hours.
+pub fn Block.is_makeup(self, college: College) -> Bool {
+  specialty = college.specialties[@specialty(college)]
+  @weeks.size() < specialty.block_weeks and @hours(college) < specialty.required
+}
+
 pub fn planned_hours(college: College, blocks: [Block], specialty: Size) -> Hours {
   claim result.units == blocks.sum(block => rules.hours_from(college, block, specialty))
 

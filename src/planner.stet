@@ -43,15 +43,10 @@ fn share_out(edit board: Board, order: [Size]) {
 fn turn_of(board: Board, student: Size, specialty: Size, earlier: [Size]) -> Turn {
   college = board.college
   missing = board.missing(student, specialty)
-  var choices = 0
-  for at, site in college.sites {
-    if site.specialty == specialty and college.students[student].can_reach(at) { choices += 1 }
-  }
-
   Turn {
     hours_rank: if college.is_prerequisite(specialty) { missing } else { -missing },
     shortfall_rank: -earlier.sum(other => board.missing(student, other)),
-    choices,
+    choices: college.sites_in_reach(student, specialty).size,
     student,
   }
 }

@@ -1,0 +1,76 @@
+// Prints a student's blocks, and their hours in each specialty.
+import ./layout
+import ./plan { Block, Plan }
+import ./rules
+
+// Every report takes its word for a student from here.
+pub fn status(made: Plan, student: Size) -> Str {
+  require student < made.college.students.size
+  claim (result == "ready") == every specialty in 0..made.college.specialties.size {
+    rules.is_met(made.college, made.college.students[student], made.calendars[student], specialty)
+  }
+
+  if made.is_ready(student) { "ready" } else { "NOT READY" }
+}
+
+pub fn calendar(made: Plan, student: Size) -> Text {
+  heading = "{made.college.students[student].name}: {status(made, student)}"
+  "{heading}\n{block_table(made, student)}\n{hours_table(made, student)}"
+}
+
+fn block_table(made: Plan, student: Size) -> Text {
+  college = made.college
+  if made.calendars[student].is_empty() { return "  No placements are planned.\n" }
+
+  rows = made.calendars[student].map(
+    block => layout.period(college.term, block.weeks) + [
+      college.specialties[block.specialty(college)].name,
+      college.sites[block.site].name,
+      layout.hours(block.hours(college)),
+      "{college.students[student].commute(block.site)} min",
+      notes(made, student, block),
+    ]
+  )
+  headings: List<Text> = ["Weeks", "From", "To", "Specialty", "Site", "Hours", "Commute", "Notes"]
+  layout.grid(headings, rows, numeric: [5, 6])
+}
+
+fn notes(made: Plan, student: Size, block: Block) -> Text {
+  var found = List<Text>()
+  if block.is_makeup(made.college) { found.push("makeup") }
+  if made.college.is_long_commute(student, block.site) { found.push("long commute") }
+  found.join(", ")
+}
+
+fn hours_table(made: Plan, student: Size) -> Text {
+  college = made.college
+  var rows = List<List<Text>>()
+  for at, specialty in college.specialties {
+    missing = made.missing(student, at)
+    rows.push([
+      specialty.name,
+      layout.hours(college.students[student].earned[at]),
+      layout.hours(plan.planned_hours(college, made.calendars[student], at)),
+      layout.hours(specialty.required),
+      if missing == 0 {
+        "met"
+      } else {
+        "{layout.hours(missing)} short: {obstacle(made, student, at)}"
+      },
+    ])
+  }
+
+  layout.grid(["Specialty", "Earned", "Planned", "Required", "Result"], rows, numeric: [1, 2, 3])
+}
+
+fn obstacle(made: Plan, student: Size, specialty: Size) -> Text {
+  college = made.college
+  if college.sites_in_reach(student, specialty).is_empty() {
+    return "no site is within the travel limit"
+  }
+
+  waiting = college.specialties[specialty].prerequisites.filter(at => made.missing(student, at) > 0)
+  if waiting.is_empty() { return "no place is free in the weeks that are left" }
+  names = waiting.map(at => college.specialties[at].name).join(" and ")
+  "{names} must be finished first"
+}

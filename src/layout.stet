@@ -1,0 +1,22 @@
+// The pieces of text that the reports have in common.
+import unicode { Align }
+import ./college { Hours }
+import ./term { Span, Term }
+
+pub fn hours(amount: Hours) -> Text { amount.text().without_trailing_zeros() }
+
+// The cells for the columns Weeks, From and To. People count weeks from 1.
+pub fn period(term: Term, span: Span) -> List<Text> {
+  weeks = if span.size() == 1 { "{span.end}" } else { "{span.first + 1}-{span.end}" }
+  [weeks, "{term.first_day(span)}", "{term.last_day(span)}"]
+}
+
+// Returns an indented table. The columns in `numeric` are aligned to the right.
+pub fn grid(headings: List<Text>, rows: [List<Text>], numeric: [Size] = []) -> Text {
+  alignments =
+    List<Align>.filled_by(headings.size, at => if numeric.has(at) { :right } else { :left })
+  var all_rows: List<List<Text>> = [headings]
+  all_rows.extend(rows)
+  aligned = unicode.format_table(all_rows, alignments)
+  aligned.lines().map(line => "  {line.trim_end()}\n").join("")
+}

@@ -1,0 +1,79 @@
+// These tests run the real main on a simulated machine.
+import server/scenarios { CommandResult, run_command, write_file }
+import ./samples { small_files }
+
+// Runs a test's commands with the small sample in the folder "in".
+fn with_tool(scene: fn()) {
+  files = small_files().map((each, text) => ("in/{each.file()}", text))
+  scenarios.run(
+    main,
+    autostart: false,
+    files: files.map(((name, text)) => (name[..], text.bytes)),
+    scene,
+  )
+}
+
+fn printed(text: Str) -> CommandResult { CommandResult { stdout: "{text}\n" } }
+
+test "calendars show blocks, makeup time and why hours are short" with scenarios {
+  with_tool(() => {
+    expect run_command("calendars in") == printed("""
+      Ann: NOT READY
+        Weeks  From        To          Specialty  Site  Hours  Commute  Notes
+        1-2    2027-09-06  2027-09-17  Medical    Elm      75   10 min
+        4      2027-09-27  2027-10-01  Intensive  ICU      40   50 min  makeup, long commute
+
+        Specialty  Earned  Planned  Required  Result
+        Medical         0       75        75  met
+        Intensive       0       40        80  40 short: no place is free in the weeks that are left
+
+      Bo: NOT READY
+        Weeks  From        To          Specialty  Site  Hours  Commute  Notes
+        2      2027-09-13  2027-09-17  Medical    Elm    37.5   30 min  makeup
+
+        Specialty  Earned  Planned  Required  Result
+        Medical      60.5     37.5        75  met
+        Intensive       0        0        80  80 short: no site is within the travel limit
+      """)
+  })
+}
+
+test "a student is ready once every specialty is met, and can be printed alone" with scenarios {
+  with_tool(() => {
+    write_file("in/earned.csv", "student,specialty,hours\nAnn,Intensive,40\n")
+    output = run_command("calendars in --student ann").stdout
+    expect output.starts_with("Ann: ready\n") and not output.contains("Bo")
+  })
+}
+
+test "a short prerequisite is named" with scenarios {
+  with_tool(() => {
+    write_file("in/supervisors.csv", "site,supervisor,from,to,students\n")
+    output = run_command("calendars in --student Ann").stdout
+    expect output.contains("No placements") and output.contains("Medical must be finished first")
+  })
+}
+
+test "mistakes are reported, and nothing is printed" with scenarios {
+  with_tool(() => {
+    expect run_command("calendars in --student Cy")
+      == CommandResult { exit_code: 2, stderr: "rotations: there's no student \"Cy\"\n" }
+    expect run_command("calendars x")
+      == CommandResult { exit_code: 1, stderr: "rotations: \"x\": no such file or folder\n" }
+    expect run_command("").exit_code == 2
+
+    write_file("in/earned.csv", "student,specialty,hours\nCy,Medical,8\n")
+    expect run_command("calendars in") == CommandResult {
+      exit_code: 1,
+      stderr: "rotations: earned.csv, line 2: there's no student \"Cy\"\n",
+    }
+  })
+}
+
+test "a misspelled file gets a warning" with scenarios {
+  with_tool(() => {
+    write_file("in/absence.csv", "")
+    expect run_command("calendars in").stderr
+      == "rotations: ignoring absence.csv, which isn't one of the input files\n"
+  })
+}
