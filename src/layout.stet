@@ -20,3 +20,16 @@ pub fn grid(headings: List<Text>, rows: [List<Text>], numeric: [Size] = []) -> T
   aligned = unicode.format_table(all_rows, alignments)
   aligned.lines().map(line => "  {line.trim_end()}\n").join("")
 }
+
+// Splits the term into runs of weeks that have the same value, so that each run can be one row.
+pub fn runs<T: Equal>(by_week: [T]) -> List<Span> {
+  var spans = List<Span>(), first = 0
+  for end in 1..=by_week.size {
+    if end == by_week.size or by_week[end] != by_week[first] {
+      spans.push(Span { first, end })
+      first = end
+    }
+  }
+
+  spans
+}

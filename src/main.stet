@@ -3,19 +3,29 @@ import cli
 import io
 import system
 import ./calendars
+import ./college { College }
 import ./input { Files, Sheet }
 import ./planner
+import ./rosters
 import ./sheet { Names, Problem }
+import ./summary
 
 // Plans nursing students' clinical placements from a folder of CSV files.
 type Command =
+  | summary(folder: cli.File)                // print who is ready, and what is scarce
   | calendars(folder: cli.File, OneStudent)  // print each student's blocks and hours
+  | rosters(folder: cli.File, OneSite)       // print who is at each site, week by week
 
 data OneStudent {
   student: Text?,  // print only this student's
 }
 
+data OneSite {
+  site: Text?,  // print only this site's
+}
+
 Command is cli.Cli
+OneSite is cli.Cli { site as "--site NAME" }
 OneStudent is cli.Cli { student as "--student NAME" }
 
 data UnknownName { kind: Text, name: Text }
@@ -40,13 +50,22 @@ fn chosen(kind: Str, names: [Text], wanted: Text?) -> List<Size> {
   [Names.of(kind, names).find(name) else fail UnknownName { kind, name }]
 }
 
+fn load(folder: cli.File) -> College { input.read_college(read_files(folder.path())) }
+
 fn run(command: Command) -> Text {
   match command {
+    :summary(folder) => summary.summary(planner.make_plan(load(folder)))
     :calendars(folder, only) => {
-      college = input.read_college(read_files(folder.path()))
+      college = load(folder)
       students = chosen("student", college.students.map(each => each.name), only.student)
       made = planner.make_plan(college)
       students.map(student => calendars.calendar(made, student)).join("\n")
+    }
+    :rosters(folder, only) => {
+      college = load(folder)
+      sites = chosen("site", college.sites.map(each => each.name), only.site)
+      made = planner.make_plan(college)
+      sites.map(site => rosters.roster(made, site)).join("\n")
     }
   }
 }

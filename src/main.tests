@@ -54,6 +54,45 @@ test "a short prerequisite is named" with scenarios {
   })
 }
 
+test "the summary shows scarcity, readiness and long commutes" with scenarios {
+  with_tool(() => {
+    write_file("in/breaks.csv", "from,to\n")
+    expect run_command("summary in") == printed("""
+      5 weeks from 2027-09-06, for the exam on 2027-10-11
+      Students ready: 1 of 2
+
+        Scarcest first  Hours needed  On offer  Still short
+        Intensive                160       160           80
+        Medical                 89.5       225            0
+
+        Student  Status     Weeks  Long commute weeks  Hours short
+        Ann      ready          4                   2
+        Bo       NOT READY      1                   0  Intensive 80
+      """)
+  })
+}
+
+test "rosters show each run of weeks with the same students and places" with scenarios {
+  with_tool(() => {
+    expect run_command("rosters in") == printed("""
+      Elm: Medical
+        Weeks  From        To          Places  Students
+        1      2027-09-06  2027-09-10  1 of 1  Ann
+        2      2027-09-13  2027-09-17  2 of 3  Ann; Bo
+        3-5    2027-09-20  2027-10-08  0 of 1
+
+      ICU: Intensive
+        Weeks  From        To          Places  Students
+        1-3    2027-09-06  2027-09-24  0 of 1
+        4      2027-09-27  2027-10-01  1 of 1  Ann
+      """)
+
+    write_file("in/supervisors.csv", "site,supervisor,from,to,students\n")
+    expect run_command("rosters in --site icu")
+      == printed("ICU: Intensive\n  It has no places in any week.")
+  })
+}
+
 test "mistakes are reported, and nothing is printed" with scenarios {
   with_tool(() => {
     expect run_command("calendars in --student Cy")

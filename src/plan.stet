@@ -98,6 +98,14 @@ pub fn Block.is_makeup(self, college: College) -> Bool {
   @weeks.size() < specialty.block_weeks and @hours(college) < specialty.required
 }
 
+pub fn long_commute_weeks(college: College, student: Size, blocks: [Block]) -> Int {
+  blocks.sum(block => if college.is_long_commute(student, block.site) {
+    block.weeks.size()
+  } else {
+    0
+  })
+}
+
 pub fn planned_hours(college: College, blocks: [Block], specialty: Size) -> Hours {
   claim result.units == blocks.sum(block => rules.hours_from(college, block, specialty))
 
