@@ -23,6 +23,35 @@ pub fn Board.book(edit self, student: Size, block: Block) {
   for week in block.weeks.first..block.weeks.end { @taken[block.site][week] += 1 }
 }
 
+// Takes back a student's blocks in one specialty.
+pub fn Board.release(edit self, student: Size, specialty: Size) {
+  for at in reverse 0..@calendars[student].size {
+    if @calendars[student][at].specialty(@college) == specialty { @cancel(student, at) }
+  }
+}
+
+// Puts back a calendar that the student had earlier.
+pub fn Board.restore(edit self, student: Size, blocks: [Block]) {
+  for at in reverse 0..@calendars[student].size { @cancel(student, at) }
+  for block in blocks { @book(student, block) }
+}
+
+fn Board.cancel(edit self, student: Size, at: Size) {
+  block = @calendars[student].remove(at)
+  for week in block.weeks.first..block.weeks.end { @taken[block.site][week] -= 1 }
+}
+
+// Whether the student is short of hours that only a lack of places or time keeps them from.
+pub fn Board.could_use_more(self, student: Size, specialty: Size) -> Bool {
+  @missing(student, specialty) > 0
+    and @is_unlocked(student, specialty)
+    and not @college.sites_in_reach(student, specialty).is_empty()
+}
+
+fn Board.is_unlocked(self, student: Size, specialty: Size) -> Bool {
+  @college.specialties[specialty].prerequisites.all(needed => @missing(student, needed) == 0)
+}
+
 pub fn Board.missing(self, student: Size, specialty: Size) -> Hours {
   plan.missing_hours(@college, @college.students[student], @calendars[student], specialty)
 }
@@ -49,28 +78,32 @@ fn joined(blocks: [Block]) -> List<Block> {
   result
 }
 
+// How to choose among blocks that fit equally well. The default is the earliest.
+pub data Aim { week: Weeks = 0, prefers_near: Bool = false }
+
 // Books the best block that the student can have in a specialty, or returns false if there's none.
-pub fn Board.book_next(edit self, student: Size, specialty: Size) -> Bool {
-  block = @best_block(student, specialty) else return false
+pub fn Board.book_next(edit self, student: Size, specialty: Size, aim: Aim = Aim {}) -> Bool {
+  block = @best_block(student, specialty, aim) else return false
   @book(student, block)
   true
 }
 
-pub fn Board.fill(edit self, student: Size, specialty: Size) {
-  while @book_next(student, specialty) {}
+pub fn Board.fill(edit self, student: Size, specialty: Size, aim: Aim = Aim {}) {
+  while @book_next(student, specialty, aim) {}
 }
 
 // A whole block is best. If none fits, the longest gap is used, and the rest becomes makeup time.
-fn Board.best_block(self, student: Size, specialty: Size) -> Block? {
+fn Board.best_block(self, student: Size, specialty: Size, aim: Aim) -> Block? {
   missing = @missing(student, specialty)
-  if missing == 0 { return none }
-  window = try @window(student, specialty)
+  if missing == 0 or not @is_unlocked(student, specialty) { return none }
+  window = @window(student, specialty)
   is_open = @open_weeks(student)
   person = @college.students[student]
-  var best: Block? = none, best_rank = (0, 0, 0)
+  var best: Block? = none, best_rank = (0, 0, 0, 0)
   for at, site in @college.sites {
     if site.specialty != specialty or not person.can_reach(at) { continue }
     commute = person.commute(at)
+    distance = if aim.prefers_near { commute } else { 0 }
     wanted = block_length(
       missing.units.ceil_div(site.weekly_hours.units),
       @college.specialties[specialty].block_weeks,
@@ -81,7 +114,7 @@ fn Board.best_block(self, student: Size, specialty: Size) -> Block? {
       run = if is_open[first] and @taken[at][first] < site.places[first] { run + 1 } else { 0 }
       if run == 0 { continue }
       length = min(run, wanted)
-      rank = (wanted - length, first, Int(commute))
+      rank = (wanted - length, Int(distance), (first - aim.week).abs(), Int(commute))
       if best is none or rank < best_rank {
         best = Block { site: at, weeks: Span { first, end: first + length } }
         best_rank = rank
@@ -97,17 +130,18 @@ fn block_length(weeks_needed: Int, block_weeks: Weeks) -> Int {
   if weeks_needed < 2 * block_weeks { weeks_needed } else { block_weeks }
 }
 
-// Returns the weeks after a specialty's prerequisites, or none if one of them is short of hours.
-fn Board.window(self, student: Size, specialty: Size) -> Span? {
-  prerequisites = @college.specialties[specialty].prerequisites
-  if prerequisites.any(needed => @missing(student, needed) > 0) { return none }
-
-  var first = 0
+// Returns the weeks after a specialty's prerequisites, and before the blocks that depend on it.
+fn Board.window(self, student: Size, specialty: Size) -> Span {
+  var first = 0, end = @college.term.weeks
   for block in @calendars[student] {
-    if prerequisites.has(block.specialty(@college)) { first = block.weeks.end }
+    other = block.specialty(@college)
+    if @college.specialties[specialty].prerequisites.has(other) { first = block.weeks.end }
+    if @college.specialties[other].prerequisites.has(specialty) {
+      end = min(end, block.weeks.first)
+    }
   }
 
-  Span { first, end: @college.term.weeks }
+  Span { first, end }
 }
 
 fn Board.open_weeks(self, student: Size) -> [Bool; max_weeks] {

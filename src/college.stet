@@ -67,3 +67,9 @@ pub fn College.sites_in_reach(self, student: Size, specialty: Size) -> List<Size
 pub fn College.is_long_commute(self, student: Size, site: Size) -> Bool {
   @students[student].commute(site) > @long_commute
 }
+
+pub fn College.has_nearer_site(self, student: Size, site: Size) -> Bool {
+  person = @students[student]
+  others = @sites_in_reach(student, @sites[site].specialty)
+  others.any(other => person.commute(other) < person.commute(site))
+}

@@ -2,11 +2,16 @@
 import ./board { Board }
 import ./college { College, Hours }
 import ./plan { Plan }
+import ./rework
 import ./scarcity
 
 pub fn make_plan(college: College) -> Plan {
   var board = Board.new(college)
-  share_out(edit board, scarcity.planning_order(college))
+  order = scarcity.planning_order(college)
+  share_out(edit board, order)
+  for goal in rework.Goal.all { rework.improve(edit board, order, goal) }
+  rework.pull_forward(edit board, order)
+  share_out(edit board, order)  // Reworking can leave places free.
   board.finish()
 }
 

@@ -1,0 +1,168 @@
+// Improves a plan by taking back a few students' blocks and booking them again in another way. A
+// change is kept only if none of those students ends up shorter of hours in any specialty.
+import random { Rng }
+import ./board { Aim, Board }
+import ./college { Hours }
+import ./plan { Block }
+
+// The work is a fixed number of tries from a fixed seed, so the same files give the same plan.
+const seed = 1
+
+// While the goal is more hours, commutes are ignored. That lets a student who has a choice move
+// further away, and free a place for one who hasn't.
+pub table Goal     | tries_per_student: Int {
+  more_hours       | 500
+  fairer_commutes  | 400
+  shorter_commutes | 100
+}
+
+// A student who might do better in a specialty.
+data Wish { student: Size, specialty: Size }
+
+// Lower is better, and the first field that differs decides. Squaring each student's long weeks
+// makes it better to share them than to pile them on one person.
+data Cost {
+  missing: Hours = 0,
+  makeup_blocks: Int = 0,
+  long_weeks_squared: Int = 0,
+  travel_minutes: Int = 0,
+  lateness: Int = 0,
+}
+
+Cost is Ordered
+
+// `order` is the planning order of the specialties.
+type Search { goal: Goal, order: [Size], rng: Rng }
+
+pub fn improve(edit board: Board, order: [Size], goal: Goal) {
+  var search = Search { goal, order, rng: random.new(seed) }
+  for _ in 0..goal.tries_per_student {
+    wishes = search.wishes(board)
+    if wishes.is_empty() { return }
+    for _ in board.college.students {
+      search.try_change(edit board, wishes[search.rng.below(wishes.size)])
+    }
+  }
+}
+
+// The search leaves blocks scattered over the term. This moves each one as early as it can go for
+// nothing, which keeps the last weeks free for hours that are missed later.
+pub fn pull_forward(edit board: Board, order: [Size]) {
+  search = Search { goal: :shorter_commutes, order, rng: random.new(seed) }
+  for specialty in order {
+    for student in 0..board.college.students.size {
+      before = search.snapshot(board, [student])
+      board.release(student, specialty)
+      board.fill(student, specialty, Aim { prefers_near: true })
+      search.undo_if_worse(edit board, before)
+    }
+  }
+}
+
+fn Search.wishes(self, board: Board) -> List<Wish> {
+  college = board.college
+  var wishes = List<Wish>()
+  for student, blocks in board.calendars {
+    match @goal {
+      :more_hours => for specialty in @order {
+        if board.could_use_more(student, specialty) { wishes.push(Wish { student, specialty }) }
+      }
+      :fairer_commutes | :shorter_commutes => for block in blocks {
+        matters = @goal == :shorter_commutes or college.is_long_commute(student, block.site)
+        if block.is_makeup(college) or (matters and college.has_nearer_site(student, block.site)) {
+          wishes.push(Wish { student, specialty: block.specialty(college) })
+        }
+      }
+    }
+  }
+
+  wishes
+}
+
+// Reworks the calendars of the student and of up to two others.
+fn Search.try_change(edit self, edit board: Board, wish: Wish) {
+  var group: List<Size> = [wish.student]
+  for _ in 0..@rng.below(3) { group.push_unique(@rng.below(board.calendars.size)) }
+  before = @snapshot(board, group)
+  @release(edit board, group, wish.specialty)
+  @rebook(edit board, group, wish.specialty)
+  @undo_if_worse(edit board, before)
+}
+
+data Snapshot { group: List<Size>, calendars: List<List<Block>>, missing: List<Hours>, cost: Cost }
+
+fn Search.snapshot(self, board: Board, group: [Size]) -> Snapshot {
+  Snapshot {
+    group: copy group,
+    calendars: group.map(member => copy board.calendars[member]),
+    missing: @missing(board, group),
+    cost: @cost(board, group),
+  }
+}
+
+// A change that's only as good is kept, since it may open the way to a better one.
+fn Search.undo_if_worse(self, edit board: Board, before: Snapshot) {
+  missing = @missing(board, before.group)
+  has_lost_hours = any at in 0..missing.size { missing[at] > before.missing[at] }
+  if has_lost_hours or @cost(board, before.group) > before.cost {
+    for at, member in before.group { board.restore(member, before.calendars[at]) }
+  }
+}
+
+// Each member gives up this specialty, and none, a few or all of the others.
+fn Search.release(edit self, edit board: Board, group: [Size], specialty: Size) {
+  for member in group {
+    share = [0.0, 0.2, 1.0][@rng.below(3)]
+    for other in @order {
+      if other == specialty or @rng.chance(share) { board.release(member, other) }
+    }
+  }
+}
+
+// The wished-for specialty is booked first, with its prerequisites as early as they can be.
+fn Search.rebook(edit self, edit board: Board, group: [Size], specialty: Size) {
+  college = board.college
+  for member in group {
+    for other in @order {
+      if college.specialties[specialty].prerequisites.has(other) {
+        board.fill(member, other, Aim { ..@random_aim(board), week: 0 })
+      }
+    }
+
+    board.fill(member, specialty, @random_aim(board))
+  }
+
+  for other in @order {
+    for member in group { board.fill(member, other, @random_aim(board)) }
+  }
+}
+
+fn Search.random_aim(edit self, board: Board) -> Aim {
+  Aim {
+    week: if @rng.chance(0.5) { 0 } else { @rng.below(board.college.term.weeks) },
+    prefers_near: @goal != :more_hours and @rng.chance(0.8),
+  }
+}
+
+fn Search.missing(self, board: Board, group: [Size]) -> List<Hours> {
+  group.flat_map(member => @order.map(specialty => board.missing(member, specialty)))
+}
+
+fn Search.cost(self, board: Board, group: [Size]) -> Cost {
+  college = board.college
+  var total = Cost {}
+  for member in group {
+    blocks = board.calendars[member]
+    total.missing += @order.sum(specialty => board.missing(member, specialty))
+    total.makeup_blocks += blocks.count(block => block.is_makeup(college))
+    if @goal == :more_hours { continue }
+
+    total.long_weeks_squared += plan.long_commute_weeks(college, member, blocks).pow(2)
+    for block in blocks {
+      total.travel_minutes += college.students[member].commute(block.site) * block.weeks.size()
+      total.lateness += block.weeks.end
+    }
+  }
+
+  total
+}
