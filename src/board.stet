@@ -2,25 +2,46 @@
 import ./college { College, Hours }
 import ./plan { Block, Plan }
 import ./term { Span, Weeks, max_weeks }
+import ./week_set { WeekSet }
 
 pub type Board {
   pub readonly college: read College,
   pub readonly calendars: List<List<Block>>,  // By student, in order of time.
-  taken: List<List<Int>>,                     // By site, and then by week.
+  open_weeks: List<WeekSet>,  // By student, the weeks that are free and have no block.
+  spare_places: List<List<Int>>,  // By site, and then by week.
+  weeks_with_room: List<WeekSet>,  // By site, the weeks that have a spare place.
 }
 
 pub fn Board.new(college: College) -> Board {
   Board {
     college,
     calendars: List.filled(college.students.size, []),
-    taken: college.sites.map(_ => List.filled(college.term.weeks, 0)),
+    open_weeks: college.students.map(student => WeekSet.where_true(student.is_free)),
+    spare_places: college.sites.map(site => site.places.map(places => Int(places))),
+    weeks_with_room: college.sites.map(
+      site => WeekSet.where_true(site.places.map(places => places > 0))
+    ),
   }
 }
 
 pub fn Board.book(edit self, student: Size, block: Block) {
   at = @calendars[student].partition_point(other => other.weeks.first < block.weeks.first)
   @calendars[student].insert(at, block)
-  for week in block.weeks.first..block.weeks.end { @taken[block.site][week] += 1 }
+  @open_weeks[student] = @open_weeks[student].without(block.weeks)
+  @add_places(block, -1)
+}
+
+fn Board.cancel(edit self, student: Size, at: Size) {
+  block = @calendars[student].remove(at)
+  @open_weeks[student] = @open_weeks[student].including(block.weeks)
+  @add_places(block, 1)
+}
+
+fn Board.add_places(edit self, block: Block, change: Int) {
+  for week in block.weeks.first..block.weeks.end {
+    @spare_places[block.site][week] += change
+    @weeks_with_room[block.site].put(week, @spare_places[block.site][week] > 0)
+  }
 }
 
 // Takes back a student's blocks in one specialty.
@@ -34,11 +55,6 @@ pub fn Board.release(edit self, student: Size, specialty: Size) {
 pub fn Board.restore(edit self, student: Size, blocks: [Block]) {
   for at in reverse 0..@calendars[student].size { @cancel(student, at) }
   for block in blocks { @book(student, block) }
-}
-
-fn Board.cancel(edit self, student: Size, at: Size) {
-  block = @calendars[student].remove(at)
-  for week in block.weeks.first..block.weeks.end { @taken[block.site][week] -= 1 }
 }
 
 // Whether the student is short of hours that only a lack of places or time keeps them from.
@@ -78,7 +94,8 @@ fn joined(blocks: [Block]) -> List<Block> {
   result
 }
 
-// How to choose among blocks that fit equally well. The default is the earliest.
+// How to choose among blocks that fit equally well: the first from `week` on, at any site or
+// at the nearest.
 pub data Aim { week: Weeks = 0, prefers_near: Bool = false }
 
 // Books the best block that the student can have in a specialty, or returns false if there's none.
@@ -96,8 +113,7 @@ pub fn Board.fill(edit self, student: Size, specialty: Size, aim: Aim = Aim {}) 
 fn Board.best_block(self, student: Size, specialty: Size, aim: Aim) -> Block? {
   missing = @missing(student, specialty)
   if missing == 0 or not @is_unlocked(student, specialty) { return none }
-  window = @window(student, specialty)
-  is_open = @open_weeks(student)
+  open = @open_weeks[student].intersection(WeekSet.of(@window(student, specialty)))
   person = @college.students[student]
   var best: Block? = none, best_rank = (0, 0, 0, 0)
   for at, site in @college.sites {
@@ -109,16 +125,12 @@ fn Board.best_block(self, student: Size, specialty: Size, aim: Aim) -> Block? {
       @college.specialties[specialty].block_weeks,
     )
 
-    var run = 0  // How many weeks in a row can be booked, starting with `first`.
-    for first in reverse window.first..window.end {
-      run = if is_open[first] and @taken[at][first] < site.places[first] { run + 1 } else { 0 }
-      if run == 0 { continue }
-      length = min(run, wanted)
-      rank = (wanted - length, Int(distance), (first - aim.week).abs(), Int(commute))
-      if best is none or rank < best_rank {
-        best = Block { site: at, weeks: Span { first, end: first + length } }
-        best_rank = rank
-      }
+    weeks = open.intersection(@weeks_with_room[at]).longest_run(wanted, aim.week) else continue
+    wait = (weeks.first - aim.week).floor_mod(max_weeks)
+    rank = (wanted - weeks.size(), Int(distance), Int(wait), Int(commute))
+    if best is none or rank < best_rank {
+      best = Block { site: at, weeks }
+      best_rank = rank
     }
   }
 
@@ -142,11 +154,4 @@ fn Board.window(self, student: Size, specialty: Size) -> Span {
   }
 
   Span { first, end }
-}
-
-fn Board.open_weeks(self, student: Size) -> [Bool; max_weeks] {
-  var is_open = [false; max_weeks]
-  for week, is_free in @college.students[student].is_free { is_open[week] = is_free }
-  for block in @calendars[student] { is_open[block.weeks.first..block.weeks.end].fill(false) }
-  is_open
 }
