@@ -1,5 +1,5 @@
 // A plan that's being worked on, and the search for one student's next block.
-import ./college { College, Hours }
+import ./college { College, Hours, Site }
 import ./plan { Block, Plan }
 import ./term { Span, Weeks, max_weeks }
 import ./week_set { WeekSet }
@@ -8,7 +8,7 @@ pub type Board {
   pub readonly college: read College,
   pub readonly calendars: List<List<Block>>,  // By student, in order of time.
   open_weeks: List<WeekSet>,  // By student, the weeks that are free and have no block.
-  spare_places: List<List<Int>>,  // By site, and then by week.
+  pub readonly spare_places: List<List<Int>>,  // By site, and then by week.
   weeks_with_room: List<WeekSet>,  // By site, the weeks that have a spare place.
 }
 
@@ -24,6 +24,13 @@ pub fn Board.new(college: College) -> Board {
   }
 }
 
+pub fn Board.of(made: Plan) -> Board {
+  var board = Board.new(made.college)
+  for student, blocks in made.calendars { board.restore(student, blocks) }
+  board
+}
+
+// This doesn't look for room. If there's none, the site's spare places go below zero.
 pub fn Board.book(edit self, student: Size, block: Block) {
   at = @calendars[student].partition_point(other => other.weeks.first < block.weeks.first)
   @calendars[student].insert(at, block)
@@ -59,8 +66,7 @@ pub fn Board.restore(edit self, student: Size, blocks: [Block]) {
 
 // Whether the student is short of hours that only a lack of places or time keeps them from.
 pub fn Board.could_use_more(self, student: Size, specialty: Size) -> Bool {
-  @missing(student, specialty) > 0
-    and @is_unlocked(student, specialty)
+  @need(student, specialty) is not none
     and not @college.sites_in_reach(student, specialty).is_empty()
 }
 
@@ -72,8 +78,11 @@ pub fn Board.missing(self, student: Size, specialty: Size) -> Hours {
   plan.missing_hours(@college, @college.students[student], @calendars[student], specialty)
 }
 
-pub fn Board.finish(self) -> Plan {
-  Plan.checked(@college, @calendars.map(blocks => joined(blocks))) catch _ {
+pub fn Board.finish(self) -> Plan { @finish_for(@college) }
+
+// Checks the calendars against another version of the college, such as one with more places.
+pub fn Board.finish_for(self, college: College) -> Plan {
+  Plan.checked(college, @calendars.map(blocks => joined(blocks))) catch _ {
     panic("the search broke a rule")
   }
 }
@@ -111,21 +120,16 @@ pub fn Board.fill(edit self, student: Size, specialty: Size, aim: Aim = Aim {}) 
 
 // A whole block is best. If none fits, the longest gap is used, and the rest becomes makeup time.
 fn Board.best_block(self, student: Size, specialty: Size, aim: Aim) -> Block? {
-  missing = @missing(student, specialty)
-  if missing == 0 or not @is_unlocked(student, specialty) { return none }
-  open = @open_weeks[student].intersection(WeekSet.of(@window(student, specialty)))
+  need = try @need(student, specialty)
   person = @college.students[student]
   var best: Block? = none, best_rank = (0, 0, 0, 0)
   for at, site in @college.sites {
     if site.specialty != specialty or not person.can_reach(at) { continue }
     commute = person.commute(at)
     distance = if aim.prefers_near { commute } else { 0 }
-    wanted = block_length(
-      missing.units.ceil_div(site.weekly_hours.units),
-      @college.specialties[specialty].block_weeks,
-    )
-
-    weeks = open.intersection(@weeks_with_room[at]).longest_run(wanted, aim.week) else continue
+    wanted = need.block_length(site)
+    weeks =
+      need.weeks.intersection(@weeks_with_room[at]).longest_run(wanted, aim.week) else continue
     wait = (weeks.first - aim.week).floor_mod(max_weeks)
     rank = (wanted - weeks.size(), Int(distance), Int(wait), Int(commute))
     if best is none or rank < best_rank {
@@ -137,9 +141,24 @@ fn Board.best_block(self, student: Size, specialty: Size, aim: Aim) -> Block? {
   best
 }
 
+// The hours that a student lacks in a specialty, and the weeks in which they could work them.
+pub data Need { missing: Hours, block_weeks: Weeks, weeks: WeekSet }
+
+// Returns none if the hours are met, or if a prerequisite is short.
+pub fn Board.need(self, student: Size, specialty: Size) -> Need? {
+  missing = @missing(student, specialty)
+  if missing == 0 or not @is_unlocked(student, specialty) { return none }
+  Need {
+    missing,
+    block_weeks: @college.specialties[specialty].block_weeks,
+    weeks: @open_weeks[student].intersection(WeekSet.of(@window(student, specialty))),
+  }
+}
+
 // The last block is stretched, so that it doesn't leave a few weeks to be done somewhere else.
-fn block_length(weeks_needed: Int, block_weeks: Weeks) -> Int {
-  if weeks_needed < 2 * block_weeks { weeks_needed } else { block_weeks }
+pub fn Need.block_length(self, site: Site) -> Int {
+  weeks_needed = @missing.units.ceil_div(site.weekly_hours.units)
+  if weeks_needed < 2 * @block_weeks { weeks_needed } else { @block_weeks }
 }
 
 // Returns the weeks after a specialty's prerequisites, and before the blocks that depend on it.

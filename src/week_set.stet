@@ -14,6 +14,8 @@ pub fn WeekSet.where_true(by_week: [Bool]) -> WeekSet {
 
 fn below(week: Weeks) -> i128 { (i128(1) << week) - 1 }
 
+pub fn WeekSet.has(self, week: Weeks) -> Bool { ((@bits >> week) & 1) == 1 }
+
 pub fn WeekSet.put(edit self, week: Weeks, is_in: Bool) {
   bit = i128(1) << week
   @bits = if is_in { @bits | bit } else { @bits & ~bit }
