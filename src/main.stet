@@ -3,9 +3,11 @@ import cli
 import io
 import system
 import ./calendars
-import ./college { College }
+import ./extra_places
 import ./input { Files, Sheet }
+import ./plan { Plan }
 import ./planner
+import ./requests
 import ./rosters
 import ./sheet { Names, Problem }
 import ./summary
@@ -15,6 +17,8 @@ type Command =
   | summary(folder: cli.File)                // print who is ready, and what is scarce
   | calendars(folder: cli.File, OneStudent)  // print each student's blocks and hours
   | rosters(folder: cli.File, OneSite)       // print who is at each site, week by week
+  | requests(folder: cli.File)               // print the extra places to ask for
+  | report(folder: cli.File)                 // print all four
 
 data OneStudent {
   student: Text?,  // print only this student's
@@ -50,23 +54,38 @@ fn chosen(kind: Str, names: [Text], wanted: Text?) -> List<Size> {
   [Names.of(kind, names).find(name) else fail UnknownName { kind, name }]
 }
 
-fn load(folder: cli.File) -> College { input.read_college(read_files(folder.path())) }
+fn plan_for(folder: cli.File) -> Plan {
+  planner.make_plan(input.read_college(read_files(folder.path())))
+}
+
+fn calendars_of(made: Plan, wanted: Text? = none) -> Text {
+  students = chosen("student", made.college.students.map(each => each.name), wanted)
+  students.map(student => calendars.calendar(made, student)).join("\n")
+}
+
+fn rosters_of(made: Plan, wanted: Text? = none) -> Text {
+  sites = chosen("site", made.college.sites.map(each => each.name), wanted)
+  sites.map(site => rosters.roster(made, site)).join("\n")
+}
+
+fn requests_of(made: Plan) -> Text { requests.requests(made, extra_places.plan_if_granted(made)) }
+
+fn full_report(made: Plan) -> Text {
+  [
+    "SUMMARY\n\n{summary.summary(made)}",
+    "CALENDARS\n\n{calendars_of(made)}",
+    "ROSTERS\n\n{rosters_of(made)}",
+    "EXTRA PLACES\n\n{requests_of(made)}",
+  ].join("\n")
+}
 
 fn run(command: Command) -> Text {
   match command {
-    :summary(folder) => summary.summary(planner.make_plan(load(folder)))
-    :calendars(folder, only) => {
-      college = load(folder)
-      students = chosen("student", college.students.map(each => each.name), only.student)
-      made = planner.make_plan(college)
-      students.map(student => calendars.calendar(made, student)).join("\n")
-    }
-    :rosters(folder, only) => {
-      college = load(folder)
-      sites = chosen("site", college.sites.map(each => each.name), only.site)
-      made = planner.make_plan(college)
-      sites.map(site => rosters.roster(made, site)).join("\n")
-    }
+    :summary(folder) => summary.summary(plan_for(folder))
+    :calendars(folder, only) => calendars_of(plan_for(folder), only.student)
+    :rosters(folder, only) => rosters_of(plan_for(folder), only.site)
+    :requests(folder) => requests_of(plan_for(folder))
+    :report(folder) => full_report(plan_for(folder))
   }
 }
 

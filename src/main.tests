@@ -93,6 +93,39 @@ test "rosters show each run of weeks with the same students and places" with sce
   })
 }
 
+test "requests list the extra places, and who they wouldn't help" with scenarios {
+  with_tool(() => {
+    expect run_command("requests in") == printed("""
+      Students ready now: 0 of 2
+      If every place below is granted: 1 of 2
+
+      ICU: Intensive, 1 student-week more
+        Weeks  From        To          Places now  Ask for
+        5      2027-10-04  2027-10-08           0        1
+
+      Extra places aren't enough for:
+        Student  Why
+        Bo       no site is within the travel limit for Intensive
+      """)
+
+    write_file("in/breaks.csv", "from,to\n2027-09-20,2027-10-01\n")
+    expect run_command("requests in").stdout.contains("Ann      too few free weeks")
+
+    write_file(
+      "in/earned.csv",
+      "student,specialty,hours\nAnn,Intensive,80\nBo,Intensive,80\nBo,Medical,75",
+    )
+    expect run_command("requests in") == printed("No extra places are needed.")
+  })
+}
+
+test "the report holds the same plan as each of its parts" with scenarios {
+  with_tool(() => {
+    part = run_command("{each("summary", "calendars", "rosters", "requests")} in").stdout
+    expect part != "" and run_command("report in").stdout.contains(part)
+  })
+}
+
 test "mistakes are reported, and nothing is printed" with scenarios {
   with_tool(() => {
     expect run_command("calendars in --student Cy")

@@ -146,3 +146,12 @@ pub fn Plan.is_ready(self, student: Size) -> Bool {
 
   true
 }
+
+pub fn Plan.ready_count(self) -> Size {
+  var count = 0
+  for student in 0..@college.students.size {
+    if @is_ready(student) { count += 1 }
+  }
+
+  count
+}

@@ -7,10 +7,9 @@ import ./scarcity
 pub fn summary(made: Plan) -> Text {
   term = made.college.term
   students = List<Size>.filled_by(made.calendars.size, at => at)
-  ready = students.count(student => made.is_ready(student))
   [
     "{term.weeks.with_noun("week", "weeks")} from {term.first_monday}, for the exam on {term.exam}\n"
-      + "Students ready: {ready} of {students.size}\n",
+      + "Students ready: {made.ready_count()} of {students.size}\n",
     layout.grid(
       ["Scarcest first", "Hours needed", "On offer", "Still short"],
       scarcity.scarcest_first(made.college).map(at => specialty_row(made, at, students)),
