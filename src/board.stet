@@ -13,7 +13,7 @@ pub type Board {
 }
 
 pub fn Board.new(college: College) -> Board {
-  Board {
+  var board = Board {
     college,
     calendars: List.filled(college.students.size, []),
     open_weeks: college.students.map(student => WeekSet.where_true(student.is_free)),
@@ -22,6 +22,9 @@ pub fn Board.new(college: College) -> Board {
       site => WeekSet.where_true(site.places.map(places => places > 0))
     ),
   }
+
+  for at, student in college.students { board.restore(at, student.booked) }
+  board
 }
 
 pub fn Board.of(made: Plan) -> Board {
@@ -51,10 +54,14 @@ fn Board.add_places(edit self, block: Block, change: Int) {
   }
 }
 
-// Takes back a student's blocks in one specialty.
+// Takes back a student's blocks in one specialty, apart from those in booked.csv.
 pub fn Board.release(edit self, student: Size, specialty: Size) {
   for at in reverse 0..@calendars[student].size {
     if @calendars[student][at].specialty(@college) == specialty { @cancel(student, at) }
+  }
+
+  for block in @college.students[student].booked {
+    if block.specialty(@college) == specialty { @book(student, block) }
   }
 }
 

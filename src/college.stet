@@ -1,4 +1,5 @@
 // All that the coordinator provides. Specialties, sites and students are known by their positions.
+import ./plan { Block }
 import ./term { Term, max_weeks }
 
 pub type Hours = Decimal(2)
@@ -33,6 +34,7 @@ pub data Student {
   commutes: List<Minutes?>,   // By site, and none if there's no way to get there.
   earned: List<CourseHours>,  // By specialty.
   is_free: List<Bool>,        // By week, and false during a break or an absence.
+  booked: List<Block> = [],   // Blocks that are agreed, and that every plan keeps.
 }
 
 pub data College {

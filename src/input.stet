@@ -1,5 +1,6 @@
 // Builds a College from the coordinator's CSV files, which README.md describes.
 import unicode
+import ./bookings
 import ./college {
   College, Minutes, Site, Specialty, Student, hours_in_a_week, hours_in_two_years, minutes_in_a_day,
 }
@@ -16,6 +17,7 @@ pub table Sheet | is_required: Bool {
   travel        | true
   earned        | false
   breaks        | false
+  booked        | false
   absences      | false
 }
 
@@ -46,7 +48,10 @@ pub fn read_college(files: Files) -> College {
   student_names = Names.of("student", students.map(student => student.name))
   add_earned_hours(edit students, files, student_names, specialty_names)
   add_time_away(edit students, files, student_names, term)
-  College { term, long_commute, specialties, sites, students }
+  var college = College { term, long_commute, specialties, sites, students }
+  booked = bookings.read(college, Sheet.booked.rows(files, bookings.columns))
+  for at, blocks in booked { college.students[at].booked = blocks }
+  college
 }
 
 fn read_term(settings: Row) -> Term {

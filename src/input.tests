@@ -31,7 +31,7 @@ test "only some files may be left out" {
   var files = small_files()
   missing = each(Sheet.all)
   _ = files.swap_remove(missing)
-  if missing is :earned | :breaks | :absences {
+  if missing is :earned | :breaks | :absences | :booked {
     expect read_college(files) succeeds
   } else {
     expect read_college(files) fails Problem { message: "this file is missing", .. }

@@ -2,6 +2,7 @@
 import cli
 import io
 import system
+import ./bookings
 import ./calendars
 import ./extra_places
 import ./input { Files, Sheet }
@@ -19,6 +20,7 @@ type Command =
   | rosters(folder: cli.File, OneSite)       // print who is at each site, week by week
   | requests(folder: cli.File)               // print the extra places to ask for
   | report(folder: cli.File)                 // print all four
+  | blocks(folder: cli.File, Scope)          // print every block as CSV, in the form of booked.csv
 
 data OneStudent {
   student: Text?,  // print only this student's
@@ -28,7 +30,12 @@ data OneSite {
   site: Text?,  // print only this site's
 }
 
+data Scope {
+  if_granted: Bool,  // print the plan that the extra places would allow
+}
+
 Command is cli.Cli
+Scope is cli.Cli
 OneSite is cli.Cli { site as "--site NAME" }
 OneStudent is cli.Cli { student as "--student NAME" }
 
@@ -86,6 +93,10 @@ fn run(command: Command) -> Text {
     :rosters(folder, only) => rosters_of(plan_for(folder), only.site)
     :requests(folder) => requests_of(plan_for(folder))
     :report(folder) => full_report(plan_for(folder))
+    :blocks(folder, scope) => {
+      made = plan_for(folder)
+      bookings.write(if scope.if_granted { extra_places.plan_if_granted(made) } else { made })
+    }
   }
 }
 

@@ -126,6 +126,31 @@ test "the report holds the same plan as each of its parts" with scenarios {
   })
 }
 
+test "blocks at extra places count only once they're granted" with scenarios {
+  with_tool(() => {
+    expect run_command("blocks in").stdout.contains("Ann,ICU,2027-09-27,2027-10-01\n")
+    blocks = run_command("blocks in --if-granted")
+    expect blocks == printed("""
+      student,site,from,to
+      Ann,Elm,2027-09-06,2027-09-17
+      Ann,ICU,2027-09-27,2027-10-08
+      Bo,Elm,2027-09-13,2027-09-17
+      """)
+
+    write_file("in/booked.csv", blocks.stdout)
+    expect run_command("summary in") == CommandResult {
+      exit_code: 1,
+      stderr: "rotations: booked.csv, line 3: ICU has too few places in the week of 2027-10-04\n",
+    }
+
+    write_file(
+      "in/supervisors.csv",
+      small_files()[:supervisors] + "\nICU,Lee,2027-10-04,2027-10-08,1",
+    )
+    expect run_command("calendars in").stdout.starts_with("Ann: ready\n")
+  })
+}
+
 test "mistakes are reported, and nothing is printed" with scenarios {
   with_tool(() => {
     expect run_command("calendars in --student Cy")

@@ -1,0 +1,76 @@
+// Reads and writes booked.csv, which holds the blocks that are agreed and mustn't be moved.
+import csv
+import ./college { College }
+import ./plan { Block, Fault, Plan }
+import ./sheet { Names, Problem, Row }
+import ./term { Span, Term }
+
+pub const columns: List<Text> = ["student", "site", "from", "to"]
+
+data Booking { student: Size, block: Block, row: Row }
+
+// Returns each student's booked blocks. They have to keep the rules by themselves.
+pub fn read(college: College, rows: [Row]) -> List<List<Block>> {
+  students = Names.of("student", college.students.map(student => student.name))
+  sites = Names.of("site", college.sites.map(site => site.name))
+  var bookings = List<Booking>()
+  for row in rows {
+    student = row.position_of(csv.unescape_formula(row.text("student")), students)
+    site = row.position_of(csv.unescape_formula(row.text("site")), sites)
+    weeks = read_weeks(row, college.term)
+    if weeks.size() > 0 {
+      bookings.push(Booking { student, block: Block { site, weeks }, row })
+    }
+  }
+
+  var calendars = List<List<Block>>.filled(college.students.size, [])
+  for booking in bookings { calendars[booking.student].push(booking.block) }
+  for edit blocks in calendars { blocks.sort_by(block => block.weeks.first) }
+  _ = Plan.checked(college, calendars) catch fault { fail problem(college, bookings, fault) }
+  calendars
+}
+
+// Weeks before the start are left out, since their hours belong in earned.csv.
+fn read_weeks(row: Row, term: Term) -> Span {
+  (from, to) = row.dates()
+  if from.weekday() != 1 or to.weekday() != 5 {
+    fail row.problem("a block runs from a Monday to a Friday")
+  }
+
+  if to >= term.exam { fail row.problem("this block isn't over before the exam") }
+  term.weeks_within(from, to)
+}
+
+fn problem(college: College, bookings: [Booking], fault: Fault) -> Problem {
+  match fault {
+    :overfull(site, week) => {
+      last = bookings.last_where(each => each.block.site == site and each.block.weeks.has(week))
+        else panic("an overfull site has a booking")
+      monday = college.term.first_day(Span { first: week, end: week + 1 })
+      last.row.problem("{college.sites[site].name} has too few places in the week of {monday}")
+    }
+    :bad_block(student, block, breach) => {
+      last = bookings.last_where(each => each.student == student and each.block == block)
+        else panic("every block is from a booking")
+      last.row.problem("this block {breach.message}")
+    }
+  }
+}
+
+pub fn write(made: Plan) -> Text {
+  college = made.college
+  var writer = csv.Writer.for_people(',', line_ending: :lf)
+  writer.write_row(columns)
+  for student, blocks in made.calendars {
+    for block in blocks {
+      writer.write_row([
+        college.students[student].name,
+        college.sites[block.site].name,
+        "{college.term.first_day(block.weeks)}",
+        "{college.term.last_day(block.weeks)}",
+      ])
+    }
+  }
+
+  writer.take_text()
+}
