@@ -54,7 +54,8 @@ fn places_needed(places: [Size], calendars: [List<Block>], site: Size) -> List<S
   List.filled_by(places.size, week => max(places[week], plan.headcount(calendars, site, week)))
 }
 
-// Keeps the attempt that leaves the fewest hours missing, and then asks for the fewest places.
+// Keeps the attempt that leaves the fewest hours missing, then the one that asks for the fewest
+// places, and then the one that piles them up least.
 fn complete(edit board: Board, student: Size, order: [Size]) {
   original = copy board.calendars[student]
   var best = original, best_cost = cost(board, student, order)
@@ -82,13 +83,18 @@ fn complete(edit board: Board, student: Size, order: [Size]) {
   board.restore(student, best)
 }
 
-fn cost(board: Board, student: Size, order: [Size]) -> (Hours, Int) {
+fn cost(board: Board, student: Size, order: [Size]) -> (Hours, Int, Int) {
   missing = order.sum(specialty => board.missing(student, specialty))
-  extra_weeks = board.calendars[student].sum(block => {
-    board.spare_places[block.site][block.weeks.first..block.weeks.end].count(spare => spare < 0)
-  })
+  var extra_weeks = 0, crowding = 0
+  for block in board.calendars[student] {
+    for spare in board.spare_places[block.site][block.weeks.first..block.weeks.end] {
+      if spare >= 0 { continue }
+      extra_weeks += 1
+      crowding -= spare
+    }
+  }
 
-  (missing, extra_weeks)
+  (missing, extra_weeks, crowding)
 }
 
 // Returns the student's next block, whether or not its site has room.

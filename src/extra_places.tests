@@ -8,6 +8,14 @@ test "extra places are spread over the weeks, and not piled up" {
   expect granted.college.sites[0].places == [2, 2, 2, 2]
 }
 
+test "a prerequisite is moved earlier if that spreads the extra places" {
+  var college = college_of(3, 3, [specialty(40, 1), specialty(40, 1, after: [0])], [(0, 3), (1, 1)])
+  college.sites[1].places = [0, 0, 1]
+  late = block(0, 1, 2)
+  made = Plan.checked(college, [[late, block(1, 2, 3)], [late], [late]])
+  expect plan_if_granted(made).college.sites[1].places == [0, 1, 2]
+}
+
 test "a week with supervisors is asked for before one without" {
   var college = college_of(4, 2, [specialty(80, 2)], [(0, 1)])
   college.sites[0].places = [0, 0, 1, 1]
