@@ -11,3 +11,18 @@
 4. Nobody is sent to two places in one week, or anywhere during a break, an absence or after the exam.
 5. Nobody is sent further than their travel limit.
 6. The college asks for just the extra places that it would fill, and they count for nothing until they're granted.
+
+## Other rules
+- A week runs from Monday to Friday, and is planned only if it's wholly between the start and the day of the exam. The exam can be at most two years after the start.
+- A supervisor counts only in weeks that their dates cover in full. A break or an absence takes out every week that it touches.
+- A student works a site's full weekly hours, so the last week may take them past the requirement.
+- A prerequisite's own prerequisites count too, even if its hours are already earned.
+- Scarcity is the hours that students need, divided by the hours on offer in places that they could take. A scarce specialty's prerequisites are planned just before it.
+- Places go out a block at a time, to whoever has the fewest hours in that specialty. A prerequisite goes out whole, first to whoever is closest to finishing it, since half of one leads nowhere.
+- Ties go to whoever has gone shorter in earlier specialties, then to whoever can reach fewer sites, and then by the order of students.csv.
+- The plan is then reworked for more hours, fewer makeup blocks, fewer and more even long-commute weeks, less travel and earlier blocks, in that order of importance. Reworking never leaves anyone shorter of hours.
+- A block is marked as makeup if it's shorter than `block_weeks` and doesn't hold the whole requirement. Blocks that follow each other at one site are shown as one.
+- Extra places are asked for only at existing sites within the student's travel limit. Where there's a choice, they're spread out, and in weeks that already have a supervisor.
+- Names are matched without regard to case. A name that's listed twice is refused, and so are two rows of earned hours for one student and specialty, and a supervisor who's counted twice in a week at one site.
+- Booked blocks have to keep rules 1, 2, 4 and 5 by themselves, or they're refused. Booked weeks before the start earn nothing.
+- A CSV file with any other name is ignored, with a warning.
