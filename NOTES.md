@@ -22,7 +22,7 @@
 - Ties go to whoever has gone shorter in earlier specialties, then to whoever can reach fewer sites, and then by the order of students.csv.
 - The plan is then reworked for more hours, fewer makeup blocks, fewer and more even long-commute weeks, less travel and earlier blocks, in that order of importance. Reworking never leaves anyone shorter of hours.
 - A block is marked as makeup if it's shorter than `block_weeks` and doesn't hold the whole requirement. Blocks that follow each other at one site are shown as one.
-- Extra places are asked for only at existing sites within the student's travel limit. Where there's a choice, they're spread out, and in weeks that already have a supervisor.
+- Extra places are asked for only at existing sites within the student's travel limit. Where there's a choice, they're spread out, and in weeks that already have a supervisor. The plan that uses them may move the other blocks of a student who's short, but never those of one who's ready.
 - Names are matched without regard to case. A name that's listed twice is refused, and so are two rows of earned hours for one student and specialty, and a supervisor who's counted twice in a week at one site.
 - Booked blocks have to keep rules 1, 2, 4 and 5 by themselves, or they're refused. Booked weeks before the start earn nothing.
 - A CSV file with any other name is ignored, with a warning.

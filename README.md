@@ -12,7 +12,7 @@ Build it with `stet build`, which writes tmp/main. The folder example/ has a cla
     tmp/main report example                          # all four
     tmp/main blocks example                          # every block, as CSV
 
-The same files always give the same plan. A class of 200 takes a few seconds, and one of 1,000 about half a minute. The exit code is 0 if a plan was printed, even if some students aren't ready, 1 for a mistake in the files, 2 for one in the command, and 3 if output was lost.
+The same files always give the same plan. A class of 200 takes a few seconds, and one of 1,000 up to a minute. The exit code is 0 if a plan was printed, even if some students aren't ready, 1 for a mistake in the files, 2 for one in the command, and 3 if output was lost.
 
 ## The files
 A folder holds these CSV files, in UTF-8. Dates are written 2027-09-06, hours may have two decimals, and travel times are minutes one way. Other columns are ignored.

@@ -1,11 +1,17 @@
 // Works out the plan that the college could have if its sites gave it more places. The calendars
 // of students who are already ready aren't touched.
-import ./board { Board }
+import random { Rng }
+import ./board { Aim, Board }
 import ./college { College, Hours, Site }
 import ./plan { Block, Plan }
 import ./rules
 import ./scarcity
-import ./term { Span }
+import ./term { Span, Weeks, max_weeks }
+
+// As in rework.stet, the work is fixed, so the same files give the same request.
+const seed = 1
+const trimming_rounds = 3
+const tries_per_round = 300
 
 type Choice = easiest_to_grant | earliest | fastest
 
@@ -13,9 +19,7 @@ type Choice = easiest_to_grant | earliest | fastest
 // as few weeks as possible, so it works whenever the student has the time.
 table Attempt  | keeps_blocks: Bool | fills_gaps: Bool | choice: Choice {
   top_up       | true               | true             | :easiest_to_grant
-  top_up_early | true               | true             | :earliest
   afresh       | false              | true             | :easiest_to_grant
-  afresh_early | false              | true             | :earliest
   whole_blocks | false              | false            | :earliest
   packed       | false              | false            | :fastest
 }
@@ -24,8 +28,13 @@ table Attempt  | keeps_blocks: Bool | fills_gaps: Bool | choice: Choice {
 pub fn plan_if_granted(made: Plan) -> Plan {
   var board = Board.of(made)
   order = scarcity.planning_order(made.college)
-  for student in 0..made.calendars.size {
-    if not made.is_ready(student) { complete(edit board, student, order) }
+  students = List<Size>.filled_by(made.calendars.size, at => at)
+  short = students.filter(student => not made.is_ready(student))
+  for student in short { complete(edit board, student, order) }
+
+  var rng = random.new(seed)
+  for _ in 0..trimming_rounds {
+    for student in short { trim(edit board, edit rng, student, order) }
   }
 
   board.finish_for(with_room_for(made.college, board.calendars))
@@ -54,8 +63,7 @@ fn places_needed(places: [Size], calendars: [List<Block>], site: Size) -> List<S
   List.filled_by(places.size, week => max(places[week], plan.headcount(calendars, site, week)))
 }
 
-// Keeps the attempt that leaves the fewest hours missing, then the one that asks for the fewest
-// places, and then the one that piles them up least.
+// Gives the student the best calendar that any attempt finds.
 fn complete(edit board: Board, student: Size, order: [Size]) {
   original = copy board.calendars[student]
   var best = original, best_cost = cost(board, student, order)
@@ -66,9 +74,7 @@ fn complete(edit board: Board, student: Size, order: [Size]) {
 
     for specialty in order {
       if attempt.fills_gaps { board.fill(student, specialty) }
-      while extra_block(board, student, specialty, attempt.choice) is some(block) {
-        board.book(student, block)
-      }
+      overbook(edit board, student, specialty, attempt.choice, from: 0)
     }
 
     attempt_cost = cost(board, student, order)
@@ -83,22 +89,81 @@ fn complete(edit board: Board, student: Size, order: [Size]) {
   board.restore(student, best)
 }
 
-fn cost(board: Board, student: Size, order: [Size]) -> (Hours, Int, Int) {
-  missing = order.sum(specialty => board.missing(student, specialty))
-  var extra_weeks = 0, crowding = 0
-  for block in board.calendars[student] {
-    for spare in board.spare_places[block.site][block.weeks.first..block.weeks.end] {
-      if spare >= 0 { continue }
-      extra_weeks += 1
-      crowding -= spare
+// An attempt may overbook a whole calendar where one early block would have been enough. This moves
+// a few specialties at a time, and keeps the calendar that asks for least.
+fn trim(edit board: Board, edit rng: Rng, student: Size, order: [Size]) {
+  var best = copy board.calendars[student], best_cost = cost(board, student, order)
+  for _ in 0..tries_per_round {
+    if best_cost.extra_weeks == 0 { break }
+    before = copy board.calendars[student]
+    for specialty in order {
+      if rng.chance(0.3) { board.release(student, specialty) }
+    }
+
+    for specialty in order {
+      week = if rng.chance(0.5) { 0 } else { rng.below(board.college.term.weeks) }
+      if rng.chance(0.5) { board.fill(student, specialty, Aim { week }) }
+      choice: Choice = if rng.chance(0.8) { :easiest_to_grant } else { :earliest }
+      overbook(edit board, student, specialty, choice, from: week)
+    }
+
+    // A change that's only as good is built on, but it isn't worth showing to the student.
+    new_cost = cost(board, student, order)
+    if new_cost > best_cost { board.restore(student, before) }
+    if new_cost < best_cost {
+      best = board.calendars[student]
+      best_cost = new_cost
     }
   }
 
-  (missing, extra_weeks, crowding)
+  board.restore(student, best)
 }
 
-// Returns the student's next block, whether or not its site has room.
-fn extra_block(board: Board, student: Size, specialty: Size, choice: Choice) -> Block? {
+// Lower is better, and the first field that differs decides.
+data Cost {
+  missing: Hours,
+  extra_weeks: Int = 0,
+  crowding: Int = 0,  // How far over their places the sites are, in the student's extra weeks.
+  makeup_blocks: Int,
+  long_commute_weeks: Int,
+}
+
+Cost is Ordered
+
+fn cost(board: Board, student: Size, order: [Size]) -> Cost {
+  blocks = board.calendars[student]
+  var total = Cost {
+    missing: order.sum(specialty => board.missing(student, specialty)),
+    makeup_blocks: blocks.count(block => block.is_makeup(board.college)),
+    long_commute_weeks: plan.long_commute_weeks(board.college, student, blocks),
+  }
+
+  for block in blocks {
+    for spare in board.spare_places[block.site][block.weeks.first..block.weeks.end] {
+      if spare >= 0 { continue }
+      total.extra_weeks += 1
+      total.crowding -= spare
+    }
+  }
+
+  total
+}
+
+fn overbook(edit board: Board, student: Size, specialty: Size, choice: Choice, from: Weeks) {
+  while extra_block(board, student, specialty, choice, from) is some(block) {
+    board.book(student, block)
+  }
+}
+
+// Returns the student's next block, whether or not its site has room. Weeks before `from` count as
+// the latest.
+fn extra_block(
+  board: Board,
+  student: Size,
+  specialty: Size,
+  choice: Choice,
+  from: Weeks,
+) -> Block? {
   college = board.college
   need = try board.need(student, specialty)
   var best: Block? = none, best_rank = (0, 0, 0, 0)
@@ -113,10 +178,11 @@ fn extra_block(board: Board, student: Size, specialty: Size, choice: Choice) -> 
 
       block = Block { site: at, weeks: Span { first, end: first + min(run, wanted) } }
       weeks_lacking = wanted - block.weeks.size()
+      wait = Int((first - from).floor_mod(max_weeks))
       rank: (Int, Int, Int, Int) = match choice {
-        :easiest_to_grant => (weeks_lacking, strain(board, block), commute, first)
-        :earliest => (weeks_lacking, first, strain(board, block), commute)
-        :fastest => (-site.weekly_hours.units, first, strain(board, block), commute)
+        :easiest_to_grant => (weeks_lacking, strain(board, block), commute, wait)
+        :earliest => (weeks_lacking, wait, strain(board, block), commute)
+        :fastest => (-site.weekly_hours.units, wait, strain(board, block), commute)
       }
 
       if best is none or rank < best_rank {

@@ -30,6 +30,17 @@ test "only the prerequisite is asked for, if what follows it has room" {
   expect granted.college.sites.map(site => site.places) == [[1, 1, 1], [1, 1, 1]]
 }
 
+test "a late prerequisite costs one early place, and not a whole calendar of them" {
+  specialties = [specialty(40, 1), specialty(40, 1, after: [0]), specialty(40, 1, after: [0, 1])]
+  var college = college_of(6, 1, specialties, [(0, 0), (1, 0), (2, 0)])
+  college.sites[0].places[5] = 1
+  college.sites[1].places[3] = 1
+  college.sites[2].places[4] = 1
+  granted = if_granted(college)
+  expect granted.is_ready(0)
+  expect granted.college.sites.map(site => site.places.sum()) == [2, 1, 1]
+}
+
 // With places to spare, a student could spend every free week at the site with the longest hours.
 fn has_time_and_sites(college: College, student: Size) -> Bool {
   person = college.students[student]
