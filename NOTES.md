@@ -1,16 +1,13 @@
 # Notes
 
-## Open questions
-- **What is fair when a ward can't take everyone?** The spec doesn't say. Students take turns, so a shortage is spread over the class. Giving the last places to whoever is nearly ready would make more students ready, and leave the others further behind.
-- **What is makeup time?** It's taken to be a short block that tops up missing hours. No weeks are held back for absences that haven't happened yet.
-
 ## Rules that must always hold
 1. No site has more students in any week than its supervisors can take.
-2. A student's prerequisites are finished before the placement that needs them starts.
+2. A student's prerequisites are finished before the placement that needs them starts, also in the plan that goes with a request.
 3. A student is shown as ready only when earned and planned hours reach the requirement in every specialty separately.
 4. Nobody is sent to two places in one week, or anywhere during a break, an absence or after the exam.
 5. Nobody is sent further than their travel limit.
 6. The college asks for just the extra places that it would fill, and they count for nothing until they're granted.
+7. Files that are accepted always get a plan and a request, however many students can't finish.
 
 ## Other rules
 - A week runs from Monday to Friday, and is planned only if it's wholly between the start and the day of the exam. The exam can be at most two years after the start.
@@ -18,11 +15,14 @@
 - A student works a site's full weekly hours, so the last week may take them past the requirement.
 - A prerequisite's own prerequisites count too, even if its hours are already earned.
 - Scarcity is the hours that students need, divided by the hours on offer in places that they could take. A scarce specialty's prerequisites are planned just before it.
+- When a ward can't take everyone, students take turns, even if fewer end up ready.
 - Places go out a block at a time, to whoever has the fewest hours in that specialty. A prerequisite goes out whole, first to whoever is closest to finishing it, since half of one leads nowhere.
 - Ties go to whoever has gone shorter in earlier specialties, then to whoever can reach fewer sites, and then by the order of students.csv.
 - The plan is then reworked for more hours, fewer makeup blocks, fewer and more even long-commute weeks, less travel and earlier blocks, in that order of importance. Reworking never leaves anyone shorter of hours.
+- Makeup time is a short block that tops up missing hours. No weeks are held back for absences that haven't happened.
 - A block is marked as makeup if it's shorter than `block_weeks` and doesn't hold the whole requirement. Blocks that follow each other at one site are shown as one.
 - Extra places are asked for only at existing sites within the student's travel limit. Where there's a choice, they're spread out, and in weeks that already have a supervisor. The plan that uses them may move the other blocks of a student who's short, but never those of one who's ready.
+- Places are also asked for a student who can't finish, where they leave that student fewer hours short over all specialties together. That may trade hours in one specialty for more in another.
 - Names are matched without regard to case. A name that's listed twice is refused, and so are two rows of earned hours for one student and specialty, and a supervisor who's counted twice in a week at one site.
 - Booked blocks have to keep rules 1, 2, 4 and 5 by themselves, or they're refused. Booked weeks before the start earn nothing.
 - A CSV file with any other name is ignored, with a warning.
