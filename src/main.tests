@@ -119,6 +119,229 @@ test "requests list the extra places, and who they wouldn't help" with scenarios
   })
 }
 
+// Replaces the sample with a class that starts on 2027-09-06 and lives 20 minutes from every site.
+// The last three arguments are the rows of those files.
+fn write_class(exam: Str, students: [Str], specialties: Str, sites: Str, supervisors: Str) {
+  names = sites.lines().map(row => row.cut(',').0)
+  commutes = ",20".repeat(names.size)
+  people = students.map(name => "{name},Town,60\n").join("")
+  write_file("in/college.csv", "start,exam,long_commute_minutes\n2027-09-06,{exam},45")
+  write_file("in/specialties.csv", "specialty,hours,block_weeks,prerequisites\n{specialties}")
+  write_file("in/sites.csv", "site,specialty,hours_per_week\n{sites}")
+  write_file("in/supervisors.csv", "site,supervisor,from,to,students\n{supervisors}")
+  write_file("in/students.csv", "student,home,travel_limit_minutes\n{people}")
+  write_file("in/travel.csv", "home,{names.join(",")}\nTown{commutes}")
+  write_file("in/earned.csv", "student,specialty,hours")
+  write_file("in/breaks.csv", "from,to")
+  write_file("in/absences.csv", "student,from,to")
+}
+
+const three_sites = "Ward 3,Medical,30\nICU,Intensive care,40\nDistrict Team,Community,40"
+
+test "a student who can't finish gets a request that keeps her prerequisite" with scenarios {
+  with_tool(() => {
+    write_class(
+      exam: "2027-09-27",
+      students: ["Ann"],
+      specialties: "Medical,30,1,\nIntensive care,40,1,Medical\nCommunity,80,2,",
+      sites: three_sites,
+      supervisors: "Ward 3,Patel,2027-09-13,2027-09-17,1\nICU,Novak,2027-09-06,2027-09-24,1",
+    )
+    request = """
+      Students ready now: 0 of 1
+      If every place below is granted: 0 of 1
+
+      District Team: Community, 1 student-week more
+        Weeks  From        To          Places now  Ask for
+        1      2027-09-06  2027-09-10           0        1
+
+      Extra places aren't enough for:
+        Student  Why
+        Ann      too few free weeks are left before the exam
+      """
+    expect run_command("requests in") == printed(request)
+    expect run_command("blocks in --if-granted") == printed("""
+      student,site,from,to
+      Ann,District Team,2027-09-06,2027-09-10
+      Ann,Ward 3,2027-09-13,2027-09-17
+      Ann,ICU,2027-09-20,2027-09-24
+      """)
+    expect run_command("report in") == printed("""
+      SUMMARY
+
+      3 weeks from 2027-09-06, for the exam on 2027-09-27
+      Students ready: 0 of 1
+
+        Scarcest first  Hours needed  On offer  Still short
+        Community                 80         0           80
+        Medical                   30        30            0
+        Intensive care            40       120            0
+
+        Student  Status     Weeks  Long commute weeks  Hours short
+        Ann      NOT READY      2                   0  Community 80
+
+      CALENDARS
+
+      Ann: NOT READY
+        Weeks  From        To          Specialty       Site    Hours  Commute  Notes
+        2      2027-09-13  2027-09-17  Medical         Ward 3     30   20 min
+        3      2027-09-20  2027-09-24  Intensive care  ICU        40   20 min
+
+        Specialty       Earned  Planned  Required  Result
+        Medical              0       30        30  met
+        Intensive care       0       40        40  met
+        Community            0        0        80  80 short: no place is free in the weeks that are left
+
+      ROSTERS
+
+      Ward 3: Medical
+        Weeks  From        To          Places  Students
+        2      2027-09-13  2027-09-17  1 of 1  Ann
+
+      ICU: Intensive care
+        Weeks  From        To          Places  Students
+        1-2    2027-09-06  2027-09-17  0 of 1
+        3      2027-09-20  2027-09-24  1 of 1  Ann
+
+      District Team: Community
+        It has no places in any week.
+
+      EXTRA PLACES
+
+      {request}
+      """)
+  })
+}
+
+test "a student who can't finish gets a request beside a classmate who's ready" with scenarios {
+  with_tool(() => {
+    write_class(
+      exam: "2027-10-11",
+      students: ["Ann", "Bo"],
+      specialties: "Medical,60,2,\nIntensive care,80,2,Medical\nCommunity,80,2,",
+      sites: three_sites,
+      supervisors: "Ward 3,Patel,2027-09-06,2027-10-08,1\nICU,Novak,2027-09-06,2027-10-01,1",
+    )
+    write_file("in/earned.csv", "student,specialty,hours\nBo,Medical,60\nBo,Community,80")
+    expect run_command("requests in") == printed("""
+      Students ready now: 1 of 2
+      If every place below is granted: 1 of 2
+
+      District Team: Community, 1 student-week more
+        Weeks  From        To          Places now  Ask for
+        5      2027-10-04  2027-10-08           0        1
+
+      Extra places aren't enough for:
+        Student  Why
+        Ann      too few free weeks are left before the exam
+      """)
+  })
+}
+
+test "a student who can't finish keeps a whole chain of prerequisites" with scenarios {
+  with_tool(() => {
+    write_class(
+      exam: "2027-09-27",
+      students: ["Ann"],
+      specialties: """
+        Fundamentals,30,1,
+        Medical,30,1,Fundamentals
+        Intensive care,40,1,Medical
+        Community,60,2,
+        """,
+      sites: """
+        Rowan House,Fundamentals,30
+        Ward 3,Medical,30
+        ICU,Intensive care,40
+        District Team,Community,30
+        """,
+      supervisors: """
+        Rowan House,Lund,2027-09-06,2027-09-24,1
+        Ward 3,Patel,2027-09-06,2027-09-10,1
+        ICU,Novak,2027-09-20,2027-09-24,1
+        District Team,Fraser,2027-09-06,2027-09-24,1
+        """,
+    )
+    expect run_command("blocks in --if-granted") == printed("""
+      student,site,from,to
+      Ann,Rowan House,2027-09-06,2027-09-10
+      Ann,Ward 3,2027-09-13,2027-09-17
+      Ann,ICU,2027-09-20,2027-09-24
+      """)
+  })
+}
+
+test "a student whose absence keeps her from finishing gets a request" with scenarios {
+  with_tool(() => {
+    write_class(
+      exam: "2027-10-18",
+      students: ["Ann"],
+      specialties: "Medical,30,1,\nIntensive care,80,2,Medical\nCommunity,120,3,",
+      sites: three_sites,
+      supervisors: "Ward 3,Patel,2027-09-20,2027-10-01,1\nICU,Novak,2027-09-06,2027-10-08,1",
+    )
+    write_file("in/absences.csv", "student,from,to\nAnn,2027-10-11,2028-06-30")
+    expect run_command("requests in") == printed("""
+      Students ready now: 0 of 1
+      If every place below is granted: 0 of 1
+
+      District Team: Community, 2 student-weeks more
+        Weeks  From        To          Places now  Ask for
+        1-2    2027-09-06  2027-09-17           0        1
+
+      Extra places aren't enough for:
+        Student  Why
+        Ann      too few free weeks are left before the exam
+      """)
+  })
+}
+
+test "places are asked for both a student who can't finish and her classmate" with scenarios {
+  with_tool(() => {
+    write_class(
+      exam: "2027-09-27",
+      students: ["Ann", "Bo"],
+      specialties: """
+        Fundamentals,40,1,
+        Medical,30,1,Fundamentals
+        Intensive care,120,3,Medical
+        Community,30,1,
+        """,
+      sites: """
+        Rowan House,Fundamentals,40
+        Ward 3,Medical,30
+        ICU,Intensive care,40
+        District Team,Community,30
+        """,
+      supervisors: """
+        Rowan House,Lund,2027-09-06,2027-09-24,1
+        District Team,Fraser,2027-09-06,2027-09-24,1
+        """,
+    )
+    write_file(
+      "in/earned.csv",
+      "student,specialty,hours\nBo,Fundamentals,40\nBo,Medical,30\nBo,Community,30",
+    )
+    expect run_command("requests in") == printed("""
+      Students ready now: 0 of 2
+      If every place below is granted: 1 of 2
+
+      Ward 3: Medical, 1 student-week more
+        Weeks  From        To          Places now  Ask for
+        2      2027-09-13  2027-09-17           0        1
+
+      ICU: Intensive care, 4 student-weeks more
+        Weeks  From        To          Places now  Ask for
+        1-2    2027-09-06  2027-09-17           0        1
+        3      2027-09-20  2027-09-24           0        2
+
+      Extra places aren't enough for:
+        Student  Why
+        Ann      too few free weeks are left before the exam
+      """)
+  })
+}
+
 test "the report holds the same plan as each of its parts" with scenarios {
   with_tool(() => {
     part = run_command("{each("summary", "calendars", "rosters", "requests")} in").stdout
