@@ -1,5 +1,5 @@
 import ./planner
-import ./samples { block, college_of, random_college, specialty }
+import ./samples { block, college_of, random_college, rushed_college, specialty }
 
 fn if_granted(college: College) -> Plan { plan_if_granted(planner.make_plan(college)) }
 
@@ -65,7 +65,7 @@ fn has_time_and_sites(college: College, student: Size) -> Bool {
 }
 
 test "the extra places make everyone ready who could be, and all of them are filled" (seed: u32) {
-  college = random_college(seed)
+  college = if each(true, false) { random_college(seed) } else { rushed_college(seed) }
   made = planner.make_plan(college)
   granted = plan_if_granted(made)
   for student, blocks in made.calendars {
@@ -77,6 +77,34 @@ test "the extra places make everyone ready who could be, and all of them are fil
     for week, places in site.places {
       expect places
         == max(college.sites[at].places[week], plan.headcount(granted.calendars, at, week))
+    }
+  }
+}
+
+fn hours_short(made: Plan, student: Size) -> Hours {
+  var total: Hours = 0
+  for at in 0..made.college.specialties.size { total += made.missing(student, at) }
+  total
+}
+
+// `plan_if_granted` panics if it breaks a rule, so this also tests that there's always a request.
+test "students who can't finish get every week that they could use" (seed: u32, bookings: u8) {
+  var college = rushed_college(seed)
+  for at, blocks in planner.make_plan(college).calendars {
+    college.students[at].booked = copy blocks.first_items((Int(bookings) >> at) & 1)
+  }
+
+  made = planner.make_plan(college)
+  granted = plan_if_granted(made)
+  for student, blocks in granted.calendars {
+    expect hours_short(granted, student) <= hours_short(made, student)
+    for site, ward in college.sites {
+      if granted.missing(student, ward.specialty) == 0 { continue }
+      for week in 0..college.term.weeks {
+        var more = copy granted.calendars
+        more[student] = (blocks + [block(site, week, week + 1)]).sorted_by(each => each.weeks.first)
+        expect Plan.checked(with_room_for(college, more), more) fails :bad_block(_, _, _)
+      }
     }
   }
 }

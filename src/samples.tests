@@ -102,3 +102,45 @@ pub fn random_college(seed: u32) -> College {
 
   college
 }
+
+// A small college whose term is too short for many of its students, so that their specialties
+// compete for weeks. Most specialties have prerequisites, and the sites' weekly hours differ.
+pub fn rushed_college(seed: u32) -> College {
+  var rng = random.new(seed), specialties = List<Specialty>(), sites = List<(Size, Size)>()
+  var total_weeks = 0
+  for at in 0..3 + rng.below(3) {
+    var after = List<Size>()
+    for earlier in 0..at {
+      if not rng.chance(0.4) { continue }
+      for needed in specialties[earlier].prerequisites + [earlier] { after.push_unique(needed) }
+    }
+
+    weeks = 1 + rng.below(3)
+    total_weeks += weeks
+    specialties.push(specialty(Hours.units(weeks * 3750), 1 + rng.below(3), after))
+    for _ in 0..1 + rng.below(2) { sites.push((at, 0)) }
+  }
+
+  var college = college_of(total_weeks + rng.below(3), 2 + rng.below(4), specialties, sites)
+  for edit site in college.sites {
+    site.weekly_hours = Hours.units(2250 + 750 * rng.below(4))
+    openness = rng.float()
+    for edit places in site.places {
+      places = if rng.chance(openness) { 1 } else { 0 }
+    }
+  }
+
+  for edit student in college.students {
+    for edit commute in student.commutes {
+      if rng.chance(0.05) { commute = none }
+    }
+
+    for edit hours in student.earned {
+      if rng.chance(0.15) { hours = Hours.units(rng.below(10_000)) }
+    }
+
+    for edit is_free in student.is_free { is_free = rng.chance(0.9) }
+  }
+
+  college
+}
