@@ -54,7 +54,8 @@ fn Board.add_places(edit self, block: Block, change: Int) {
   }
 }
 
-// Takes back a student's blocks in one specialty, apart from those in booked.csv.
+// Takes back a student's blocks in one specialty, apart from those in booked.csv. Blocks that
+// depend on it stay, so the calendar isn't valid if its hours aren't made up again.
 pub fn Board.release(edit self, student: Size, specialty: Size) {
   for at in reverse 0..@calendars[student].size {
     if @calendars[student][at].specialty(@college) == specialty { @cancel(student, at) }
@@ -79,6 +80,11 @@ pub fn Board.could_use_more(self, student: Size, specialty: Size) -> Bool {
 
 fn Board.is_unlocked(self, student: Size, specialty: Size) -> Bool {
   @college.specialties[specialty].prerequisites.all(needed => @missing(student, needed) == 0)
+}
+
+// Whether the student has all the hours of every block's prerequisites.
+pub fn Board.has_prerequisites(self, student: Size) -> Bool {
+  @calendars[student].all(block => @is_unlocked(student, block.specialty(@college)))
 }
 
 pub fn Board.missing(self, student: Size, specialty: Size) -> Hours {

@@ -110,7 +110,10 @@ fn trim(edit board: Board, edit rng: Rng, student: Size, order: [Size]) {
     // A change that's only as good is built on, but it isn't worth showing to the student.
     new_cost = cost(board, student, order)
     if new_cost > best_cost { board.restore(student, before) }
-    if new_cost < best_cost {
+
+    // For a student who can't finish, giving a prerequisite's weeks to something else can cost
+    // less. That's built on too, since a later try may mend it, but it can't be the answer.
+    if new_cost < best_cost and board.has_prerequisites(student) {
       best = board.calendars[student]
       best_cost = new_cost
     }
