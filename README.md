@@ -43,11 +43,12 @@ Every plan, including the one that goes with a request, is **checked on every ru
 - No site has more students in any week than it has places.
 - A prerequisite's hours are met, and all its blocks are over, before a block that needs it starts.
 - Nobody is in two places at once, beyond their travel limit, or placed in a week that they're away or that's outside the term.
+- Every booked block is kept.
 
 It's also **proved** that:
 - The word "ready" is chosen for a student exactly when earned and planned hours reach the requirement in every specialty separately.
 - The places worked out for a site under a request hold everyone in the plan that goes with it, and one is added only where a student would fill it.
 
-These are **only tested**: that the search always finds a plan and a request that pass the check, however many students can't finish; reading the files, which includes turning dates into weeks, adding up supervisors and following chains of prerequisites; laying out the reports; keeping booked blocks; the order of specialties; and the fair sharing of wards and commutes.
+These are **only tested**: that the search always finds a plan and a request that pass the check, however many students can't finish; reading the files, which includes turning dates into weeks, adding up supervisors and following chains of prerequisites; laying out the reports; the order of specialties; and the fair sharing of wards and commutes.
 
 The search doesn't always find the best plan, so it may ask for places that a perfect plan would do without. One test has 1,000 students and not a single place to spare. There it makes over 99% of them ready, and asks for about 0.1% more places.

@@ -11,6 +11,7 @@ pub table Breach | message: Str {
   too_far        | "is beyond the travel limit"
   overlaps       | "overlaps another"
   too_early      | "starts before its prerequisites are finished"
+  not_kept       | "is booked, but isn't in the plan"
 }
 
 pub type Fault =
@@ -63,6 +64,16 @@ fn check_calendar(college: College, at: Size, blocks: [Block]) {
       fail Fault.bad_block(at, block, :too_early)
     }
   }
+
+  for booked in student.booked {
+    if not blocks.any(block => block.includes(booked)) {
+      fail Fault.bad_block(at, booked, :not_kept)
+    }
+  }
+}
+
+fn Block.includes(self, other: Block) -> Bool {
+  @site == other.site and @weeks.first <= other.weeks.first and other.weeks.end <= @weeks.end
 }
 
 fn is_available(college: College, student: Student, block: Block) -> Bool {

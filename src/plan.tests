@@ -33,6 +33,16 @@ test "a student is in one place at a time, in reach, and only when free" {
   expect breach_by(college, [block(0, 2, 4)]) == :too_far
 }
 
+test "a booked block may grow, but can't be dropped, cut short or moved" {
+  var college = college_of(6, 2, [specialty(80, 2)], [(0, 1), (0, 1)])
+  college.students[0].booked = [block(0, 1, 3)]
+  expect breach_by(college, [block(0, 1, 3)]) is none
+  expect breach_by(college, [block(0, 0, 4)]) is none
+  expect breach_by(college, []) == :not_kept
+  expect breach_by(college, [each(block(0, 1, 2), block(0, 2, 4), block(1, 1, 3))]) == :not_kept
+  expect Plan.checked(college, [[], [block(0, 1, 3)]]) fails :bad_block(0, _, :not_kept)
+}
+
 test "spare hours in one specialty don't make up for another" {
   var college = two_wards()
   college.students[0].earned = [1000, 39.99]

@@ -80,8 +80,21 @@ pub spec fn is_prepared(college: College, student: Student, blocks: [Block], blo
   }
 }
 
+pub spec fn is_part_of(part: Block, whole: Block) -> Bool {
+  part.site == whole.site
+    and whole.weeks.first <= part.weeks.first
+    and part.weeks.end <= whole.weeks.end
+}
+
+// A booked block may have been joined to the weeks before or after it.
+pub spec fn keeps_bookings(student: Student, blocks: [Block]) -> Bool {
+  every booked in student.booked {
+    any block in blocks { is_part_of(booked, block) }
+  }
+}
+
 pub spec fn is_valid_calendar(college: College, student: Student, blocks: [Block]) -> Bool {
-  is_one_at_a_time(blocks) and every block in blocks {
+  is_one_at_a_time(blocks) and keeps_bookings(student, blocks) and every block in blocks {
     is_available(college, student, block)
       and is_within_reach(student, block)
       and is_prepared(college, student, blocks, block)
