@@ -20,6 +20,21 @@ pub fn Span.has(self, week: Int) -> Bool {
 
 pub data Term { first_monday: Date, weeks: Weeks, exam: Date }
 
+// Days are counted from 1970, and a week's working days are the five from its Monday on.
+pub spec fn Term.monday(self, week: Int) -> Int { time.epoch_day(@first_monday) + 7 * week }
+
+pub spec fn Term.is_week_within(self, week: Int, from: Date, to: Date) -> Bool {
+  every day in 0..5 {
+    time.epoch_day(from) <= @monday(week) + day <= time.epoch_day(to)
+  }
+}
+
+pub spec fn Term.is_week_touched(self, week: Int, from: Date, to: Date) -> Bool {
+  any day in 0..5 {
+    time.epoch_day(from) <= @monday(week) + day <= time.epoch_day(to)
+  }
+}
+
 pub table TermProblem | message: Str {
   no_weeks            | "there's no whole week between the start and the exam"
   too_long            | "the exam is more than two years after the start"
@@ -27,6 +42,21 @@ pub table TermProblem | message: Str {
 
 // Returns the whole weeks that begin on or after `start`, and are over before the day of the exam.
 pub fn Term.between(start: Date, exam: Date) -> Term {
+  claim if succeeds {
+    result.exam == exam
+      and result.first_monday.weekday() == 1
+      and 0 <= time.days_between(start, result.first_monday) < 7
+  }
+
+  // The last week's Friday is before the exam, and the next one isn't.
+  claim if succeeds {
+    result.monday(result.weeks - 1) + 4 < time.epoch_day(exam) <= result.monday(result.weeks) + 4
+  }
+
+  // Any dates from two weeks to two years apart are accepted.
+  claim if 14 <= time.days_between(start, exam) <= 730 { succeeds }
+  claim never panics
+
   if start.plus_months(24) is some(latest) and exam > latest { fail TermProblem.too_long }
   first_monday = start.plus_days((8 - start.weekday()) % 7) else fail TermProblem.no_weeks
   weeks = (time.days_between(first_monday, exam) + 2).floor_div(7)
@@ -34,9 +64,17 @@ pub fn Term.between(start: Date, exam: Date) -> Term {
   Term { first_monday, weeks, exam }
 }
 
-pub fn Term.first_day(self, span: Span) -> Date { @day(span.first * 7) }
+pub fn Term.first_day(self, span: Span) -> Date {
+  claim time.epoch_day(result) == @monday(span.first)
 
-pub fn Term.last_day(self, span: Span) -> Date { @day(span.end * 7 - 3) }
+  @day(span.first * 7)
+}
+
+pub fn Term.last_day(self, span: Span) -> Date {
+  claim time.epoch_day(result) == @monday(span.end - 1) + 4
+
+  @day(span.end * 7 - 3)
+}
 
 fn Term.day(self, offset: Int) -> Date {
   @first_monday.plus_days(offset) else panic("a day of the term is before the exam")
@@ -44,11 +82,19 @@ fn Term.day(self, offset: Int) -> Date {
 
 // Returns the weeks that lie wholly between two dates, which are both included.
 pub fn Term.weeks_within(self, from: Date, to: Date) -> Span {
+  claim result.end <= @weeks
+  claim every week in 0..@weeks { result.has(week) == @is_week_within(week, from, to) }
+
   @clipped(@offset(from).ceil_div(7), (@offset(to) + 3).floor_div(7))
 }
 
-// Returns the weeks that have any day between two dates, which are both included.
+// Returns the weeks that have any working day between two dates, which are both included.
 pub fn Term.weeks_touching(self, from: Date, to: Date) -> Span {
+  claim result.end <= @weeks
+  claim if from <= to {
+    every week in 0..@weeks { result.has(week) == @is_week_touched(week, from, to) }
+  }
+
   @clipped((@offset(from) + 2).floor_div(7), @offset(to).floor_div(7) + 1)
 }
 
