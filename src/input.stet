@@ -5,6 +5,7 @@ import ./college {
   College, Minutes, Site, Specialty, Student, hours_in_a_week, hours_in_two_years, minutes_in_a_day,
 }
 import ./sheet { Names, Problem, Row }
+import ./supervision { Duty, Rota }
 import ./term { Term, max_weeks }
 
 // Each sheet is the file NAME.csv.
@@ -118,26 +119,29 @@ fn read_sites(files: Files, term: Term, specialty_names: Names) -> List<Site> {
       name: row.name("site"),
       specialty: row.refers_to(specialty_names),
       weekly_hours: row.hours("hours_per_week", 0.01, hours_in_a_week),
-      places: List.filled(term.weeks, 0),
+      places: [],
     })
   }
 
-  var on_duty = Set<(Size, Text, Int)>()
+  rota = read_rota(files, term, names)
+  for at, edit site in sites { site.places = rota.places_at(at) }
+  sites
+}
+
+fn read_rota(files: Files, term: Term, site_names: Names) -> Rota {
+  claim if succeeds { result.term == term }
+
+  var rota = Rota.new(term)
   for row in Sheet.supervisors.rows(files, ["site", "supervisor", "from", "to", "students"]) {
-    (site, supervisor) = (row.refers_to(names), row.name("supervisor"))
+    (site, name) = (row.refers_to(site_names), row.name("supervisor"))
     (from, to) = row.dates()
     students = row.count("students")
-    weeks = term.weeks_within(from, to)
-    for week in weeks.first..weeks.end {
-      if not on_duty.add((site, unicode.name_key(supervisor), week)) {
-        fail row.problem("{supervisor} is already counted at this site in one of these weeks")
-      }
-
-      sites[site].places[week] += students
+    if not rota.add(Duty { site, supervisor: unicode.name_key(name), from, to, students }) {
+      fail row.problem("{name} is already counted at this site in one of these weeks")
     }
   }
 
-  sites
+  rota
 }
 
 fn read_students(files: Files, term: Term, specialty_count: Size, sites: [Site]) -> List<Student> {
