@@ -4,6 +4,8 @@ import ./bookings
 import ./college {
   College, Minutes, Site, Specialty, Student, hours_in_a_week, hours_in_two_years, minutes_in_a_day,
 }
+import ./prerequisites
+import ./rules
 import ./sheet { Names, Problem, Row }
 import ./supervision { Duty, Rota }
 import ./term { Term, max_weeks }
@@ -61,6 +63,8 @@ fn read_term(settings: Row) -> Term {
 }
 
 fn read_specialties(files: Files) -> List<Specialty> {
+  claim if succeeds { result.size > 0 and rules.has_whole_chains(result) }
+
   rows = Sheet.specialties.rows(files, ["specialty", "hours", "block_weeks", "prerequisites"])
 
   // With nothing required, every student would be shown as ready.
@@ -69,12 +73,43 @@ fn read_specialties(files: Files) -> List<Specialty> {
   }
 
   names = Names.listed_in(rows, "specialty")
-  var direct = List<List<Size>>(), specialties = List<Specialty>()
+  var direct = List<List<Size>>()
   for row in rows { direct.push(read_prerequisites(row, names)) }
+  specialties = specialties_in(rows, direct)
+  prove every at, specialty in specialties {
+    every needed in specialty.prerequisites {
+      needed < specialties.size and every further in specialties[needed].prerequisites {
+        specialty.prerequisites.has(further)
+      }
+    }
+  } by {
+    prerequisites.chains_join(
+      direct,
+      at,
+      specialty.prerequisites,
+      needed,
+      specialties[needed].prerequisites,
+    )
+  }
+
+  specialties
+}
+
+// `direct` has the prerequisites that each row lists.
+fn specialties_in(rows: [Row], direct: [List<Size>]) -> List<Specialty> {
+  claim if succeeds {
+    result.size == rows.size and every at, specialty in result {
+      prerequisites.has_all(direct, at, specialty.prerequisites)
+        and prerequisites.has_only(direct, at, specialty.prerequisites)
+        and not specialty.prerequisites.has(at)
+    }
+  }
+
+  var specialties = List<Specialty>()
   for at, row in rows {
     name = row.name("specialty")
-    prerequisites = all_prerequisites(direct, at)
-    if prerequisites.has(at) {
+    needed = prerequisites.all_of(direct, at)
+    if needed.has(at) {
       fail row.problem("the prerequisites of {name} lead back to it")
     }
 
@@ -82,7 +117,7 @@ fn read_specialties(files: Files) -> List<Specialty> {
       name,
       required: row.hours("hours", 0, hours_in_two_years),
       block_weeks: row.number("block_weeks", 1, max_weeks),
-      prerequisites,
+      prerequisites: needed,
     })
   }
 
@@ -95,16 +130,6 @@ fn read_prerequisites(row: Row, names: Names) -> List<Size> {
   for part in cell.split(';') {
     name = unicode.trim(part)
     if not name.is_empty() { found.push_unique(row.position_of(name, names)) }
-  }
-
-  found
-}
-
-fn all_prerequisites(direct: [List<Size>], specialty: Size) -> List<Size> {
-  var found = copy direct[specialty], next = 0
-  while next < found.size {
-    for further in direct[found[next]] { found.push_unique(further) }
-    next += 1
   }
 
   found

@@ -1,7 +1,21 @@
 // What a plan must satisfy, in words for the prover. plan.stet has the code that checks it, and
 // the two share nothing but types, so that one slip can't change both.
-import ./college { College, Student }
+import ./college { College, Specialty, Student }
 import ./plan { Block }
+
+// Each specialty lists the prerequisites of its prerequisites too, and none of them leads back to
+// it.
+pub spec fn has_whole_chains(specialties: [Specialty]) -> Bool {
+  every at, specialty in specialties {
+    every needed in specialty.prerequisites {
+      needed < specialties.size
+        and needed != at
+        and every further in specialties[needed].prerequisites {
+          specialty.prerequisites.has(further)
+        }
+    }
+  }
+}
 
 pub spec fn headcount(calendars: [List<Block>], site: Int, week: Int) -> Int {
   calendars.count(
