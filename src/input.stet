@@ -8,7 +8,7 @@ import ./prerequisites
 import ./rules
 import ./sheet { Names, Problem, Row }
 import ./supervision { Duty, Rota }
-import ./term { Term, max_weeks }
+import ./term { Term, TimeAway, max_weeks }
 
 // Each sheet is the file NAME.csv.
 pub table Sheet | is_required: Bool {
@@ -47,7 +47,7 @@ pub fn read_college(files: Files) -> College {
   specialties = read_specialties(files)
   specialty_names = Names.of("specialty", specialties.map(specialty => specialty.name))
   sites = read_sites(files, term, specialty_names)
-  var students = read_students(files, term, specialties.size, sites)
+  var students = read_students(files, specialties.size, sites)
   student_names = Names.of("student", students.map(student => student.name))
   add_earned_hours(edit students, files, student_names, specialty_names)
   add_time_away(edit students, files, student_names, term)
@@ -169,7 +169,7 @@ fn read_rota(files: Files, term: Term, site_names: Names) -> Rota {
   rota
 }
 
-fn read_students(files: Files, term: Term, specialty_count: Size, sites: [Site]) -> List<Student> {
+fn read_students(files: Files, specialty_count: Size, sites: [Site]) -> List<Student> {
   columns: List<Text> = ["home"]
   travel = Sheet.travel.rows(files, columns + sites.map(site => site.name))
   homes = Names.listed_in(travel, "home")
@@ -184,7 +184,7 @@ fn read_students(files: Files, term: Term, specialty_count: Size, sites: [Site])
       travel_limit: row.number("travel_limit_minutes", 0, minutes_in_a_day),
       commutes: commutes[row.refers_to(homes)],
       earned: List.filled(specialty_count, 0),
-      is_free: List.filled(term.weeks, true),
+      is_free: [],
     })
   }
 
@@ -214,15 +214,19 @@ fn add_earned_hours(edit students: [Student], files: Files, names: Names, specia
 }
 
 fn add_time_away(edit students: [Student], files: Files, names: Names, term: Term) {
-  for row in Sheet.breaks.rows(files, ["from", "to"]) {
-    (from, to) = row.dates()
-    weeks = term.weeks_touching(from, to)
-    for edit student in students { student.is_free[weeks.first..weeks.end].fill(false) }
+  var breaks = List<TimeAway>(), absences = List<List<TimeAway>>.filled(students.size, [])
+  for row in Sheet.breaks.rows(files, ["from", "to"]) { breaks.push(read_time_away(row)) }
+  for row in Sheet.absences.rows(files, ["student", "from", "to"]) {
+    absence = read_time_away(row)
+    absences[row.refers_to(names)].push(absence)
   }
 
-  for row in Sheet.absences.rows(files, ["student", "from", "to"]) {
-    (from, to) = row.dates()
-    weeks = term.weeks_touching(from, to)
-    students[row.refers_to(names)].is_free[weeks.first..weeks.end].fill(false)
+  for at, edit student in students {
+    student.is_free = term.free_weeks(copy breaks + absences[at])
   }
+}
+
+fn read_time_away(row: Row) -> TimeAway {
+  (from, to) = row.dates()
+  TimeAway { from, to }
 }

@@ -98,6 +98,25 @@ pub fn Term.weeks_touching(self, from: Date, to: Date) -> Span {
   @clipped((@offset(from) + 2).floor_div(7), @offset(to).floor_div(7) + 1)
 }
 
+// A break or an absence, which includes both dates.
+pub data TimeAway { from: Date, to: Date } where from <= to
+
+// Returns whether each week is clear of all this time away.
+pub fn Term.free_weeks(self, away: [TimeAway]) -> List<Bool> {
+  claim result.size == @weeks
+  claim every week, is_free in result {
+    is_free == every period in away { not @is_week_touched(week, period.from, period.to) }
+  }
+
+  var by_week = List.filled(@weeks, true)
+  for period in away {
+    weeks = @weeks_touching(period.from, period.to)
+    by_week[weeks.first..weeks.end].fill(false)
+  }
+
+  by_week
+}
+
 fn Term.offset(self, date: Date) -> Int { time.days_between(@first_monday, date) }
 
 // Dates outside the term are allowed, so that old rows can stay when the start is moved on.
