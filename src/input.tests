@@ -1,3 +1,6 @@
+import random { Rng }
+import time { Date }
+import ./college { Hours }
 import ./samples { small_files }
 
 fn problem_after(changed: Sheet, before: Str, after: Str) -> Text {
@@ -61,4 +64,126 @@ test "a damaged file is read or refused, and never panics" (damaged: Sheet, at: 
   rest = if byte is some(b) { "{Char(b)}{text[min(cut + 1, text.size)..]}" } else { "" }
   files[damaged] = "{text[..cut]}{rest}"
   _ = read_college(files) catch e { expect e.file.ends_with(".csv") }
+}
+
+// The proofs begin at the dates and numbers in a row. The tests below begin at the text of the
+// files, so they also see a row that's skipped, or that's given to the wrong site or student.
+
+// The small sample's term has five weeks. Days are counted from its first Monday.
+const sample_weeks = 5
+
+data Days { first: Int, last: Int }
+
+fn random_days(edit rng: Rng) -> Days {
+  first = rng.between(-9, 40)
+  Days { first, last: first + rng.below(if rng.chance(0.5) { 4 } else { 40 }) }
+}
+
+fn Days.cells(self) -> Text {
+  monday = Date.of(2027, 9, 6) else panic("that's a date")
+  [@first, @last].map(day => "{monday.plus_days(day) else panic("it's before 9999")}").join(",")
+}
+
+fn Days.working_days_in(self, week: Int) -> Int {
+  [0, 1, 2, 3, 4].count(day => @first <= week * 7 + day <= @last)
+}
+
+test "drawn supervisors give the places that counting them day by day does" (seed: u32) {
+  var rng = random.new(seed), files = small_files(), is_repeated = false
+  var places = [[0; sample_weeks]; 2], counted = Set<(Int, Int, Int)>()
+  files[:supervisors] = "students,supervisor,from,to,site\n"
+  for _ in 0..rng.below(8) {
+    (site, person, students, days) =
+      (rng.below(2), rng.below(3), rng.below(4), random_days(edit rng))
+    name = "{if rng.chance(0.5) { "Pat" } else { " PAT" }}{person}"
+    files[:supervisors] += "{students},{name},{days.cells()},{["elm", "ICU"][site]}\n"
+    for week in 0..sample_weeks {
+      if days.working_days_in(week) < 5 { continue }
+      places[site][week] += students
+      if not counted.add((site, person, week)) { is_repeated = true }
+    }
+  }
+
+  if is_repeated {
+    expect read_college(files) fails Problem { file: "supervisors.csv", .. }
+  } else {
+    for at, site in read_college(files).sites {
+      expect site.places.map(each => Int(each)) == places[at]
+    }
+  }
+}
+
+test "drawn breaks and absences give the free weeks that looking at each day does" (seed: u32) {
+  var rng = random.new(seed), files = small_files(), is_free = [[true; sample_weeks]; 2]
+  files[:breaks] = "from,to\n"
+  files[:absences] = "student,from,to\n"
+  for _ in 0..rng.below(6) {
+    (student, days, is_break) = (rng.below(2), random_days(edit rng), rng.chance(0.3))
+    if is_break {
+      files[:breaks] += "{days.cells()}\n"
+    } else {
+      files[:absences] += "{["Ann", "bo"][student]},{days.cells()}\n"
+    }
+
+    for week in 0..sample_weeks {
+      if days.working_days_in(week) == 0 { continue }
+      is_free[student][week] = false
+      if is_break { is_free[1 - student][week] = false }
+    }
+  }
+
+  for at, student in read_college(files).students { expect student.is_free == is_free[at] }
+}
+
+test "drawn prerequisites are followed to the end of every chain, or refused as a loop" (
+  seed: u32,
+) {
+  names: List<Text> = ["Medical", "Intensive", "A", "B", "C", "D"]
+  var rng = random.new(seed), files = small_files(), needs = [[false; 6]; 6]
+  files[:specialties] = "specialty,hours,block_weeks,prerequisites\n"
+  for at, name in names {
+    for other in 0..names.size {
+      needs[at][other] = rng.chance(if at == other { 0.02 } else { 0.2 })
+    }
+
+    listed = List.filled_by(names.size, other => if needs[at][other] { names[other] } else { "" })
+    files[:specialties] += "{name},40,1,{listed.join(";")}\n"
+  }
+
+  for through in 0..names.size {
+    for at in 0..names.size {
+      for other in 0..names.size {
+        if needs[at][through] and needs[through][other] { needs[at][other] = true }
+      }
+    }
+  }
+
+  if any at in 0..names.size { needs[at][at] } {
+    expect read_college(files) fails Problem { file: "specialties.csv", .. }
+  } else {
+    for at, specialty in read_college(files).specialties {
+      for other in 0..names.size {
+        expect specialty.prerequisites.has(other) == needs[at][other]
+      }
+    }
+  }
+}
+
+test "drawn hours and travel times go to the right student, specialty and site" (seed: u32) {
+  var rng = random.new(seed), files = small_files()
+  minutes = List.filled_by(4, _ => rng.below(200))
+  hours = List.filled_by(4, _ => Hours.units(rng.below(20_000)))
+  files[:travel] = "ICU,home,Elm\n{minutes[3]},Farm,{minutes[2]}\n{minutes[1]},Town,{minutes[0]}"
+  var rows = List.filled_by(
+    4,
+    at => "{["Ann", "Bo"][at / 2]},{["Medical", "Intensive"][at % 2]},{hours[at]}",
+  )
+  rng.shuffle(edit rows)
+  files[:earned] = "student,specialty,hours\n{rows.join("\n")}"
+  for at, student in read_college(files).students {
+    for column in 0..2 {
+      expect student.commutes[column] == minutes[at * 2 + column]
+      expect student.earned[column] == hours[at * 2 + column]
+    }
+  }
 }
