@@ -2,6 +2,7 @@
 import csv
 import ./college { College }
 import ./plan { Block, Fault, Plan }
+import ./rules
 import ./sheet { Names, Problem, Row }
 import ./term { Span, Term }
 
@@ -9,8 +10,10 @@ pub const columns: List<Text> = ["student", "site", "from", "to"]
 
 data Booking { student: Size, block: Block, row: Row }
 
-// Returns each student's booked blocks. They have to keep the rules by themselves.
-pub fn read(college: College, rows: [Row]) -> List<List<Block>> {
+// Gives each student their booked blocks, which have to keep the rules by themselves.
+pub fn add(edit college: College, rows: [Row]) {
+  claim if succeeds and rules.is_well_formed(old college) { rules.can_be_planned(college) }
+
   students = Names.of("student", college.students.map(student => student.name))
   sites = Names.of("site", college.sites.map(site => site.name))
   var bookings = List<Booking>()
@@ -26,8 +29,10 @@ pub fn read(college: College, rows: [Row]) -> List<List<Block>> {
   var calendars = List<List<Block>>.filled(college.students.size, [])
   for booking in bookings { calendars[booking.student].push(booking.block) }
   for edit blocks in calendars { blocks.sort_by(block => block.weeks.first) }
-  _ = Plan.checked(college, calendars) catch fault { fail problem(college, bookings, fault) }
-  calendars
+  for at, edit student in college.students { student.booked = calendars[at] }
+  _ = Plan.checked(college, college.students.map(student => copy student.booked)) catch fault {
+    fail problem(college, bookings, fault)
+  }
 }
 
 // Weeks before the start are left out, since their hours belong in earned.csv.

@@ -33,7 +33,8 @@ test "written blocks read back, whatever the names" (seed: u32) {
   var college = random_college(seed)
   for at, edit student in college.students { student.name = "={at}, \"Zoë\"" }
   made = planner.make_plan(college)
-  expect read(college, sheet.rows("booked.csv", write(made), columns)) == made.calendars
+  add(edit college, sheet.rows("booked.csv", write(made), columns))
+  expect college.students.map(student => copy student.booked) == made.calendars
 }
 
 fn keeps_bookings(made: Plan) -> Bool {

@@ -39,6 +39,8 @@ fn Sheet.rows(self, files: Files, columns: [Text]) -> List<Row> {
 }
 
 pub fn read_college(files: Files) -> College {
+  claim if succeeds { rules.can_be_planned(result) }
+
   [settings] = Sheet.college.rows(files, ["start", "exam", "long_commute_minutes"])
     else fail Problem { file: Sheet.college.file(), message: "there must be exactly one row" }
 
@@ -52,8 +54,7 @@ pub fn read_college(files: Files) -> College {
   add_earned_hours(edit students, files, student_names, specialty_names)
   add_time_away(edit students, files, student_names, term)
   var college = College { term, long_commute, specialties, sites, students }
-  booked = bookings.read(college, Sheet.booked.rows(files, bookings.columns))
-  for at, blocks in booked { college.students[at].booked = blocks }
+  bookings.add(edit college, Sheet.booked.rows(files, bookings.columns))
   college
 }
 
@@ -136,6 +137,12 @@ fn read_prerequisites(row: Row, names: Names) -> List<Size> {
 }
 
 fn read_sites(files: Files, term: Term, specialty_names: Names) -> List<Site> {
+  claim if succeeds {
+    every site in result {
+      site.specialty < specialty_names.count and site.places.size == term.weeks
+    }
+  }
+
   rows = Sheet.sites.rows(files, ["site", "specialty", "hours_per_week"])
   names = Names.listed_in(rows, "site")
   var sites = List<Site>()
@@ -170,6 +177,12 @@ fn read_rota(files: Files, term: Term, site_names: Names) -> Rota {
 }
 
 fn read_students(files: Files, specialty_count: Size, sites: [Site]) -> List<Student> {
+  claim if succeeds {
+    every student in result {
+      student.commutes.size == sites.size and student.earned.size == specialty_count
+    }
+  }
+
   columns: List<Text> = ["home"]
   travel = Sheet.travel.rows(files, columns + sites.map(site => site.name))
   homes = Names.listed_in(travel, "home")
@@ -192,6 +205,8 @@ fn read_students(files: Files, specialty_count: Size, sites: [Site]) -> List<Stu
 }
 
 fn read_commutes(row: Row, sites: [Site]) -> List<Minutes?> {
+  claim if succeeds { result.size == sites.size }
+
   var commutes = List<Minutes?>.filled(sites.size, none)
   for at, site in sites {
     if row.text(site.name) != "" { commutes[at] = row.number(site.name, 0, minutes_in_a_day) }
@@ -202,6 +217,12 @@ fn read_commutes(row: Row, sites: [Site]) -> List<Minutes?> {
 
 // Rows aren't added up, since one that was pasted twice could then make a student ready.
 fn add_earned_hours(edit students: [Student], files: Files, names: Names, specialty_names: Names) {
+  claim every at, student in students {
+    before = (old students)[at]
+    student == Student { ..before, earned: student.earned }
+      and student.earned.size == before.earned.size
+  }
+
   var seen = Set<(Size, Size)>()
   for row in Sheet.earned.rows(files, ["student", "specialty", "hours"]) {
     (student, specialty) = (row.refers_to(names), row.refers_to(specialty_names))
@@ -214,6 +235,13 @@ fn add_earned_hours(edit students: [Student], files: Files, names: Names, specia
 }
 
 fn add_time_away(edit students: [Student], files: Files, names: Names, term: Term) {
+  claim if succeeds {
+    every at, student in students {
+      student == Student { ..(old students)[at], is_free: student.is_free }
+        and student.is_free.size == term.weeks
+    }
+  }
+
   var breaks = List<TimeAway>(), absences = List<List<TimeAway>>.filled(students.size, [])
   for row in Sheet.breaks.rows(files, ["from", "to"]) { breaks.push(read_time_away(row)) }
   for row in Sheet.absences.rows(files, ["student", "from", "to"]) {

@@ -4,7 +4,7 @@ import ./rules
 import ./term { Span }
 
 // Consecutive weeks that one student spends at one site.
-pub data Block { site: Size, weeks: Span }
+pub data Block { site: Size, weeks: Span } where weeks.first < weeks.end
 
 pub table Breach | message: Str {
   not_free       | "falls in a break or an absence"

@@ -17,12 +17,14 @@ pub spec fn has_whole_chains(specialties: [Specialty]) -> Bool {
   }
 }
 
+pub spec fn is_at(blocks: [Block], site: Int, week: Int) -> Bool {
+  any block in blocks {
+    block.site == site and block.weeks.first <= week < block.weeks.end
+  }
+}
+
 pub spec fn headcount(calendars: [List<Block>], site: Int, week: Int) -> Int {
-  calendars.count(
-    blocks => blocks.any(
-      block => block.site == site and block.weeks.first <= week < block.weeks.end
-    )
-  )
+  calendars.count(blocks => is_at(blocks, site, week))
 }
 
 // No site has more students in any week than its supervisors can take.
@@ -119,4 +121,23 @@ pub spec fn is_valid_plan(college: College, calendars: [List<Block>]) -> Bool {
   calendars.size == college.students.size
     and is_within_capacity(college, calendars)
     and every at, student in college.students { is_valid_calendar(college, student, calendars[at]) }
+}
+
+// Each list has an entry for every week, site or specialty.
+pub spec fn is_well_formed(college: College) -> Bool {
+  has_whole_chains(college.specialties)
+    and every site in college.sites {
+      site.specialty < college.specialties.size and site.places.size == college.term.weeks
+    }
+    and every student in college.students {
+      student.is_free.size == college.term.weeks
+        and student.commutes.size == college.sites.size
+        and student.earned.size == college.specialties.size
+    }
+}
+
+// All that the search takes for granted. The booked blocks are a valid plan by themselves.
+pub spec fn can_be_planned(college: College) -> Bool {
+  is_well_formed(college)
+    and is_valid_plan(college, college.students.map(student => student.booked))
 }

@@ -91,12 +91,13 @@ pub fn Row.dates(self) -> (Date, Date) {
 }
 
 // Names that are listed in one file, and that other files refer to. Case doesn't matter.
-pub type Names { kind: Text, positions: Map<Text, Size> }
+pub type Names { kind: Text, pub readonly count: Size, positions: Map<Text, Size> }
+  claim every _, at in @positions { at < @count }
 
 pub fn Names.of(kind: Str, names: [Text]) -> Names {
   var positions = Map<Text, Size>()
   for at, name in names { positions[unicode.name_key(name)] = at }
-  Names { kind, positions }
+  Names { kind, count: names.size, positions }
 }
 
 // Gives each row's name the position of that row.
