@@ -1,57 +1,117 @@
 // A plan that's being worked on, and the search for one student's next block.
 import ./college { College, Hours, Site }
+import ./drafts
 import ./plan { Block, Plan }
+import ./rules
 import ./term { Span, Weeks, max_weeks }
+import ./vacancies { Vacancies }
 import ./week_set { WeekSet }
 
 pub type Board {
   pub readonly college: read College,
   pub readonly calendars: List<List<Block>>,  // By student, in order of time.
   open_weeks: List<WeekSet>,  // By student, the weeks that are free and have no block.
-  pub readonly spare_places: List<List<Int>>,  // By site, and then by week.
-  weeks_with_room: List<WeekSet>,  // By site, the weeks that have a spare place.
+  pub readonly vacancies: List<Vacancies>,  // By site.
 }
-
-pub fn Board.new(college: College) -> Board {
-  var board = Board {
-    college,
-    calendars: List.filled(college.students.size, []),
-    open_weeks: college.students.map(student => WeekSet.where_true(student.is_free)),
-    spare_places: college.sites.map(site => site.places.map(places => Int(places))),
-    weeks_with_room: college.sites.map(
-      site => WeekSet.where_true(site.places.map(places => places > 0))
-    ),
+  claim rules.can_be_planned(@college)
+  claim @calendars.size == @college.students.size and every at, student in @college.students {
+    drafts.is_orderly(@college, student, @calendars[at])
   }
 
-  for at, student in college.students { board.restore(at, student.booked) }
-  board
+  // The open weeks and the vacancies are never out of date.
+  claim are_open_weeks(@college, @calendars, @open_weeks)
+  claim are_vacancies(@college, @calendars, @vacancies)
+
+spec fn are_open_weeks(college: College, calendars: [List<Block>], open_weeks: [WeekSet]) -> Bool {
+  open_weeks.size == college.students.size
+    and calendars.size == college.students.size
+    and every at, student in college.students {
+      every week, is_free in student.is_free {
+        open_weeks[at].holds(week) == (is_free and not drafts.is_busy(calendars[at], week))
+      }
+    }
+}
+
+spec fn are_vacancies(college: College, calendars: [List<Block>], vacancies: [Vacancies]) -> Bool {
+  vacancies.size == college.sites.size and every at, site in college.sites {
+    vacancies[at].spare.size == site.places.size and every week, places in site.places {
+      vacancies[at].spare[week] == places - rules.headcount(calendars, at, week)
+    }
+  }
+}
+
+// Starts with the booked blocks.
+pub fn Board.new(college: College) -> Board {
+  proved require rules.can_be_planned(college)
+  claim result.college == college and rules.is_valid_plan(college, result.calendars)
+
+  Board.holding(college, college.students.map(student => copy student.booked))
 }
 
 pub fn Board.of(made: Plan) -> Board {
-  var board = Board.new(made.college)
-  for student, blocks in made.calendars { board.restore(student, blocks) }
+  proved require rules.can_be_planned(made.college)
+  claim result.college == made.college and result.calendars == made.calendars
+
+  Board.holding(made.college, made.calendars)
+}
+
+fn Board.holding(college: College, calendars: [List<Block>]) -> Board {
+  proved require rules.can_be_planned(college), rules.is_valid_plan(college, calendars)
+  claim result.college == college and result.calendars == calendars
+
+  var board = Board.empty(college)
+  for student, blocks in calendars {
+    invariant board.college == college and board.calendars[..student] == calendars[..student]
+
+    proof drafts.valid_is_orderly(college, college.students[student], blocks)
+    board.restore(student, blocks)
+  }
+
   board
+}
+
+fn Board.empty(college: College) -> Board {
+  proved require rules.can_be_planned(college)
+  claim result.college == college
+
+  Board {
+    college,
+    calendars: List.filled(college.students.size, []),
+    open_weeks: college.students.map(student => WeekSet.where_true(student.is_free)),
+    vacancies: college.sites.map(site => Vacancies.new(site.places)),
+  }
 }
 
 // This doesn't look for room. If there's none, the site's spare places go below zero.
 pub fn Board.book(edit self, student: Size, block: Block) {
+  proved require student < @calendars.size
+  proved require drafts.fits(@college, @college.students[student], @calendars[student], block)
+  claim @calendars == (old @calendars).with_item_at(student, @calendars[student])
+  claim drafts.is_one_more((old @calendars)[student], block, @calendars[student])
+
+  spec before = @calendars
   at = @calendars[student].partition_point(other => other.weeks.first < block.weeks.first)
+  proof drafts.adding(@college, @college.students[student], before[student], at, block)
   @calendars[student].insert(at, block)
   @open_weeks[student] = @open_weeks[student].without(block.weeks)
-  @add_places(block, -1)
+  @vacancies[block.site].add(block.weeks, -1)
+  prove @calendars[student].without(at) == before[student]
+  proof drafts.weeks_with(before[student], block, @calendars[student])
+  proof drafts.headcounts_with(before, student, @calendars[student])
 }
 
 fn Board.cancel(edit self, student: Size, at: Size) {
+  proved require student < @calendars.size and at < @calendars[student].size
+  claim @calendars == (old @calendars).with_item_at(student, @calendars[student])
+  claim @calendars[student] == (old @calendars)[student].without(at)
+
+  spec before = @calendars
+  proof drafts.removing(@college, @college.students[student], before[student], at)
   block = @calendars[student].remove(at)
   @open_weeks[student] = @open_weeks[student].including(block.weeks)
-  @add_places(block, 1)
-}
-
-fn Board.add_places(edit self, block: Block, change: Int) {
-  for week in block.weeks.first..block.weeks.end {
-    @spare_places[block.site][week] += change
-    @weeks_with_room[block.site].put(week, @spare_places[block.site][week] > 0)
-  }
+  @vacancies[block.site].add(block.weeks, 1)
+  proof drafts.weeks_with(@calendars[student], block, before[student])
+  proof drafts.headcounts_with(before, student, @calendars[student])
 }
 
 // Takes back a student's blocks in one specialty, apart from those in booked.csv. Blocks that
@@ -68,8 +128,24 @@ pub fn Board.release(edit self, student: Size, specialty: Size) {
 
 // Puts back a calendar that the student had earlier.
 pub fn Board.restore(edit self, student: Size, blocks: [Block]) {
-  for at in reverse 0..@calendars[student].size { @cancel(student, at) }
-  for block in blocks { @book(student, block) }
+  proved require student < @calendars.size
+  proved require drafts.is_orderly(@college, @college.students[student], blocks)
+  claim @calendars == (old @calendars).with_item_at(student, @calendars[student])
+  claim @calendars[student] == blocks
+
+  for at in reverse 0..@calendars[student].size {
+    invariant @calendars == (old @calendars).with_item_at(student, @calendars[student])
+    invariant @calendars[student].size == at
+
+    @cancel(student, at)
+  }
+
+  for at, block in blocks {
+    invariant @calendars == (old @calendars).with_item_at(student, @calendars[student])
+    invariant @calendars[student] == blocks[..at]
+
+    @book(student, block)
+  }
 }
 
 // Whether the student is short of hours that only a lack of places or time keeps them from.
@@ -141,8 +217,8 @@ fn Board.best_block(self, student: Size, specialty: Size, aim: Aim) -> Block? {
     commute = person.commute(at)
     distance = if aim.prefers_near { commute } else { 0 }
     wanted = need.block_length(site)
-    weeks =
-      need.weeks.intersection(@weeks_with_room[at]).longest_run(wanted, aim.week) else continue
+    weeks = need.weeks.intersection(@vacancies[at].weeks_with_room).longest_run(wanted, aim.week)
+      else continue
     wait = (weeks.first - aim.week).floor_mod(max_weeks)
     rank = (wanted - weeks.size(), Int(distance), Int(wait), Int(commute))
     if best is none or rank < best_rank {

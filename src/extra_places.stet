@@ -142,7 +142,7 @@ fn cost(board: Board, student: Size, order: [Size]) -> Cost {
   }
 
   for block in blocks {
-    for spare in board.spare_places[block.site][block.weeks.first..block.weeks.end] {
+    for spare in board.vacancies[block.site].spare[block.weeks.first..block.weeks.end] {
       if spare >= 0 { continue }
       total.extra_weeks += 1
       total.crowding -= spare
@@ -203,7 +203,7 @@ fn extra_block(
 fn strain(board: Board, block: Block) -> Int {
   var total = 0
   for week in block.weeks.first..block.weeks.end {
-    spare = board.spare_places[block.site][week]
+    spare = board.vacancies[block.site].spare[week]
     if spare <= 0 { total += 1 - spare }
     if board.college.sites[block.site].places[week] == 0 { total += 2 }
   }
