@@ -155,6 +155,10 @@ pub fn Board.could_use_more(self, student: Size, specialty: Size) -> Bool {
 }
 
 fn Board.is_unlocked(self, student: Size, specialty: Size) -> Bool {
+  proved require student < @calendars.size
+  claim result
+    == drafts.is_unlocked(@college, @college.students[student], @calendars[student], specialty)
+
   @college.specialties[specialty].prerequisites.all(needed => @missing(student, needed) == 0)
 }
 
@@ -198,21 +202,46 @@ pub data Aim { week: Weeks = 0, prefers_near: Bool = false }
 
 // Books the best block that the student can have in a specialty, or returns false if there's none.
 pub fn Board.book_next(edit self, student: Size, specialty: Size, aim: Aim = Aim {}) -> Bool {
+  proved require student < @calendars.size
+  claim @calendars == (old @calendars).with_item_at(student, @calendars[student])
+  claim drafts.has_grown(@college, old @calendars, @calendars)
+
+  proof drafts.grows_by_nothing(@college, @calendars)
   block = @best_block(student, specialty, aim) else return false
   @book(student, block)
+  proof drafts.grows_by_one(@college, old @calendars, student, block, @calendars[student])
   true
 }
 
 pub fn Board.fill(edit self, student: Size, specialty: Size, aim: Aim = Aim {}) {
-  while @book_next(student, specialty, aim) {}
+  proved require student < @calendars.size
+  claim @calendars == (old @calendars).with_item_at(student, @calendars[student])
+  claim drafts.has_grown(@college, old @calendars, @calendars)
+
+  proof drafts.grows_by_nothing(@college, @calendars)
+  while @book_next(student, specialty, aim) {
+    invariant @calendars == (old @calendars).with_item_at(student, @calendars[student])
+    invariant drafts.has_grown(@college, old @calendars, @calendars)
+  }
 }
 
 // A whole block is best. If none fits, the longest gap is used, and the rest becomes makeup time.
 fn Board.best_block(self, student: Size, specialty: Size, aim: Aim) -> Block? {
+  proved require student < @calendars.size
+  claim if result is some(block) {
+    drafts.can_add(@college, @college.students[student], @calendars[student], block)
+      and drafts.has_room(@college, @calendars, block)
+  }
+
   need = try @need(student, specialty)
   person = @college.students[student]
   var best: Block? = none, best_rank = (0, 0, 0, 0)
   for at, site in @college.sites {
+    invariant if best is some(block) {
+      drafts.can_add(@college, person, @calendars[student], block)
+        and drafts.has_room(@college, @calendars, block)
+    }
+
     if site.specialty != specialty or not person.can_reach(at) { continue }
     commute = person.commute(at)
     distance = if aim.prefers_near { commute } else { 0 }
@@ -222,6 +251,7 @@ fn Board.best_block(self, student: Size, specialty: Size, aim: Aim) -> Block? {
     wait = (weeks.first - aim.week).floor_mod(max_weeks)
     rank = (wanted - weeks.size(), Int(distance), Int(wait), Int(commute))
     if best is none or rank < best_rank {
+      proof drafts.open_weeks_fit(@college, person, @calendars[student], Block { site: at, weeks })
       best = Block { site: at, weeks }
       best_rank = rank
     }
@@ -235,6 +265,16 @@ pub data Need { missing: Hours, block_weeks: Weeks, weeks: WeekSet }
 
 // Returns none if the hours are met, or if a prerequisite is short.
 pub fn Board.need(self, student: Size, specialty: Size) -> Need? {
+  proved require student < @calendars.size
+  claim if result is some(need) {
+    person = @college.students[student]
+    drafts.is_unlocked(@college, person, @calendars[student], specialty) and every week: Int {
+      if need.weeks.holds(week) {
+        drafts.is_open(@college, person, @calendars[student], specialty, week)
+      }
+    }
+  }
+
   missing = @missing(student, specialty)
   if missing == 0 or not @is_unlocked(student, specialty) { return none }
   Need {
@@ -252,6 +292,14 @@ pub fn Need.block_length(self, site: Site) -> Int {
 
 // Returns the weeks after a specialty's prerequisites, and before the blocks that depend on it.
 fn Board.window(self, student: Size, specialty: Size) -> Span {
+  proved require student < @calendars.size
+  claim result.end <= @college.term.weeks
+  claim every block in @calendars[student] {
+    other = drafts.specialty_of(@college, block)
+    (not drafts.needs(@college, specialty, other) or block.weeks.end <= result.first)
+      and (not drafts.needs(@college, other, specialty) or result.end <= block.weeks.first)
+  }
+
   var first = 0, end = @college.term.weeks
   for block in @calendars[student] {
     other = block.specialty(@college)

@@ -42,3 +42,74 @@ pub spec fn fits(college: College, student: Student, blocks: [Block], block: Blo
 pub spec fn is_busy(blocks: [Block], week: Int) -> Bool {
   any block in blocks { block.weeks.first <= week < block.weeks.end }
 }
+
+pub spec fn is_unlocked(
+  college: College,
+  student: Student,
+  blocks: [Block],
+  specialty: Int,
+) -> Bool {
+  every needed in 0..college.specialties.size {
+    if needs(college, specialty, needed) { rules.shortfall(college, student, blocks, needed) == 0 }
+  }
+}
+
+// A week that's free, after the specialty's prerequisites and before the blocks that depend on it.
+pub spec fn is_open(
+  college: College,
+  student: Student,
+  blocks: [Block],
+  specialty: Int,
+  week: Int,
+) -> Bool {
+  0 <= week < student.is_free.size and student.is_free[week] and every block in blocks {
+    (block.weeks.end <= week and not needs(college, specialty_of(college, block), specialty))
+      or (week < block.weeks.first and not needs(college, specialty, specialty_of(college, block)))
+  }
+}
+
+// The block can be the student's next one, if its site has room.
+pub spec fn can_add(college: College, student: Student, blocks: [Block], block: Block) -> Bool {
+  fits(college, student, blocks, block)
+    and is_unlocked(college, student, blocks, specialty_of(college, block))
+}
+
+pub spec fn has_room(college: College, calendars: [List<Block>], block: Block) -> Bool {
+  block.site < college.sites.size and every week, places in college.sites[block.site].places {
+    if block.weeks.has(week) { rules.headcount(calendars, block.site, week) < places }
+  }
+}
+
+pub spec fn loses_no_hours(
+  college: College,
+  student: Student,
+  before: [Block],
+  after: [Block],
+) -> Bool {
+  every specialty in 0..college.specialties.size {
+    rules.shortfall(college, student, after, specialty)
+      <= rules.shortfall(college, student, before, specialty)
+  }
+}
+
+// Blocks were only added, and each new one has its prerequisites' hours.
+pub spec fn adds_to(college: College, student: Student, before: [Block], after: [Block]) -> Bool {
+  loses_no_hours(college, student, before, after)
+    and every block in before { after.has(block) }
+    and every block in after {
+      before.has(block) or is_unlocked(college, student, after, specialty_of(college, block))
+    }
+}
+
+// Every calendar was only added to, and that overfilled no site.
+pub spec fn has_grown(college: College, before: [List<Block>], after: [List<Block>]) -> Bool {
+  opaque
+  before.size == college.students.size
+    and after.size == college.students.size
+    and every at, student in college.students { adds_to(college, student, before[at], after[at]) }
+    and if rules.is_within_capacity(college, before) {
+      rules.is_within_capacity(college, after)
+    } else {
+      true
+    }
+}

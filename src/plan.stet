@@ -136,6 +136,7 @@ pub fn missing_hours(
 ) -> Hours {
   claim (result == 0) == rules.is_met(college, student, blocks, specialty)
   claim result >= 0
+  claim result.units == rules.shortfall(college, student, blocks, specialty)
 
   total = student.earned[specialty] + planned_hours(college, blocks, specialty)
   max(college.specialties[specialty].required - total, 0)

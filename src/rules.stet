@@ -73,6 +73,16 @@ pub spec fn is_met(college: College, student: Student, blocks: [Block], specialt
       >= college.specialties[specialty].required.units
 }
 
+// What the student lacks in this specialty alone, in hundredths of an hour.
+pub spec fn shortfall(college: College, student: Student, blocks: [Block], specialty: Int) -> Int {
+  if not (0 <= specialty < college.specialties.size and specialty < student.earned.size) {
+    return 0
+  }
+
+  planned = blocks.sum(block => hours_from(college, block, specialty))
+  max(college.specialties[specialty].required.units - student.earned[specialty].units - planned, 0)
+}
+
 // The specialty's hours are met, and all of its blocks are over when this week starts.
 pub spec fn is_finished(
   college: College,

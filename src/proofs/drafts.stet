@@ -50,3 +50,102 @@ pub proof fn headcounts_with(calendars: [List<Block>], student: Int, blocks: Lis
     }
   }
 }
+
+pub proof fn open_weeks_fit(college: College, student: Student, blocks: [Block], block: Block) {
+  require rules.is_well_formed(college), student.is_free.size == college.term.weeks
+  require block.site < college.sites.size, rules.is_within_reach(student, block)
+  require every week in block.weeks.first..block.weeks.end {
+    is_open(college, student, blocks, specialty_of(college, block), week)
+  }
+
+  claim fits(college, student, blocks, block)
+
+  prove is_open(college, student, blocks, specialty_of(college, block), block.weeks.first)
+  prove is_open(college, student, blocks, specialty_of(college, block), block.weeks.end - 1)
+  prove every other in blocks {
+    may_follow(college, other, block) or may_follow(college, block, other)
+  } by {
+    if block.weeks.has(other.weeks.first) {
+      prove is_open(college, student, blocks, specialty_of(college, block), other.weeks.first)
+    }
+  }
+}
+
+pub proof fn one_more_adds(
+  college: College,
+  student: Student,
+  before: [Block],
+  block: Block,
+  after: [Block],
+) {
+  require is_one_more(before, block, after),
+    is_unlocked(college, student, before, specialty_of(college, block))
+  claim adds_to(college, student, before, after)
+
+  weeks_with(before, block, after)
+  prove every specialty in 0..college.specialties.size {
+    rules.hours_from(college, block, specialty) >= 0
+      and after.sum(each => rules.hours_from(college, each, specialty))
+        == before.sum(each => rules.hours_from(college, each, specialty))
+          + rules.hours_from(college, block, specialty)
+  }
+}
+
+pub proof fn adds_twice(
+  college: College,
+  student: Student,
+  first: [Block],
+  second: [Block],
+  third: [Block],
+) {
+  require adds_to(college, student, first, second), adds_to(college, student, second, third)
+  claim adds_to(college, student, first, third)
+}
+
+pub proof fn grows_by_nothing(college: College, calendars: [List<Block>]) {
+  require calendars.size == college.students.size
+  claim has_grown(college, calendars, calendars)
+}
+
+pub proof fn grows_by_one(
+  college: College,
+  before: [List<Block>],
+  student: Int,
+  block: Block,
+  blocks: List<Block>,
+) {
+  require before.size == college.students.size, 0 <= student < before.size
+  require is_one_more(before[student], block, blocks)
+  require is_unlocked(
+    college,
+    college.students[student],
+    before[student],
+    specialty_of(college, block),
+  )
+  require has_room(college, before, block)
+  claim has_grown(college, before, before.with_item_at(student, blocks))
+
+  one_more_adds(college, college.students[student], before[student], block, blocks)
+  weeks_with(before[student], block, blocks)
+  headcounts_with(before, student, blocks)
+}
+
+pub proof fn grows_twice(
+  college: College,
+  first: [List<Block>],
+  second: [List<Block>],
+  third: [List<Block>],
+) {
+  about has_grown(college, first, second), has_grown(college, second, third)
+  claim if has_grown(college, first, second) and has_grown(college, second, third) {
+    has_grown(college, first, third)
+  }
+
+  if has_grown(college, first, second) and has_grown(college, second, third) {
+    prove every at, student in college.students {
+      adds_to(college, student, first[at], third[at])
+    } by {
+      adds_twice(college, student, first[at], second[at], third[at])
+    }
+  }
+}
