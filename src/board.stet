@@ -1,6 +1,7 @@
 // A plan that's being worked on, and the search for one student's next block.
 import ./college { College, Hours, Site }
 import ./drafts
+import ./joining
 import ./plan { Block, Plan }
 import ./rules
 import ./term { Span, Weeks, max_weeks }
@@ -171,29 +172,38 @@ pub fn Board.missing(self, student: Size, specialty: Size) -> Hours {
   plan.missing_hours(@college, @college.students[student], @calendars[student], specialty)
 }
 
-pub fn Board.finish(self) -> Plan { @finish_for(@college) }
+pub fn Board.finish(self) -> Plan {
+  proved require rules.is_valid_plan(@college, @calendars)
+  claim result.college == @college
+  claim every at, blocks in @calendars {
+    drafts.is_same_work(@college, blocks, result.calendars[at])
+  }
+
+  var calendars = List<List<Block>>()
+  for at, student in @college.students {
+    invariant calendars.size == at and every done, blocks in calendars {
+      rules.is_valid_calendar(@college, @college.students[done], blocks)
+        and drafts.is_same_work(@college, @calendars[done], blocks)
+    }
+
+    calendars.push(joining.joined(@college, student, @calendars[at]))
+  }
+
+  proof drafts.fewer_keep_capacity(@college, @calendars, calendars)
+  Plan.proved(@college, calendars)
+}
 
 // Checks the calendars against another version of the college, such as one with more places.
 pub fn Board.finish_for(self, college: College) -> Plan {
-  Plan.checked(college, @calendars.map(blocks => joined(blocks))) catch _ {
+  Plan.checked(
+    college,
+    List.filled_by(
+      @calendars.size,
+      at => joining.joined(@college, @college.students[at], @calendars[at]),
+    ),
+  ) catch _ {
     panic("the search broke a rule")
   }
-}
-
-// Makes one block of those that follow each other at the same site.
-fn joined(blocks: [Block]) -> List<Block> {
-  var result = List<Block>()
-  for block in blocks {
-    if edit result.last() is some(last)
-        and last.site == block.site
-        and last.weeks.end == block.weeks.first {
-      last.weeks = Span { first: last.weeks.first, end: block.weeks.end }
-    } else {
-      result.push(block)
-    }
-  }
-
-  result
 }
 
 // How to choose among blocks that fit equally well: the first from `week` on, at any site or

@@ -113,3 +113,28 @@ pub spec fn has_grown(college: College, before: [List<Block>], after: [List<Bloc
       true
     }
 }
+
+pub spec fn has_prerequisites(college: College, student: Student, blocks: [Block]) -> Bool {
+  every block in blocks {
+    is_unlocked(college, student, blocks, specialty_of(college, block))
+  }
+}
+
+// The same weeks at the same sites, however they're cut into blocks.
+pub spec fn is_same_work(college: College, before: [Block], after: [Block]) -> Bool {
+  every site: Int {
+    every week: Int {
+      rules.is_at(after, site, week) == rules.is_at(before, site, week)
+    }
+  }
+    and every specialty in 0..college.specialties.size {
+      after.sum(block => rules.hours_from(college, block, specialty))
+        == before.sum(block => rules.hours_from(college, block, specialty))
+    }
+}
+
+pub spec fn is_within(parts: [Block], wholes: [Block]) -> Bool {
+  every part in parts {
+    any whole in wholes { rules.is_part_of(part, whole) }
+  }
+}

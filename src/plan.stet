@@ -32,6 +32,15 @@ pub fn Plan.checked(college: College, calendars: [List<Block>]) -> Plan {
   Plan { college, calendars: copy calendars }
 }
 
+// For calendars that the caller proves valid. They're still checked, since that's cheap, and it
+// also catches a college that a test has built wrongly.
+pub fn Plan.proved(college: College, calendars: [List<Block>]) -> Plan {
+  proved require rules.is_valid_plan(college, calendars)
+  claim result.college == college and result.calendars == calendars
+
+  Plan.checked(college, calendars) catch _ { panic("the search broke a rule") }
+}
+
 fn check_capacity(college: College, calendars: [List<Block>]) {
   claim succeeds == rules.is_within_capacity(college, calendars)
 

@@ -149,3 +149,95 @@ pub proof fn grows_twice(
     }
   }
 }
+
+pub proof fn valid_means(college: College, student: Student, blocks: [Block]) {
+  require rules.is_well_formed(college), student.earned.size == college.specialties.size
+  claim rules.is_valid_calendar(college, student, blocks)
+    == (is_orderly(college, student, blocks)
+      and has_prerequisites(college, student, blocks)
+      and rules.keeps_bookings(student, blocks))
+
+  if rules.is_valid_calendar(college, student, blocks) {
+    valid_is_orderly(college, student, blocks)
+    prove has_prerequisites(college, student, blocks)
+  }
+
+  if is_orderly(college, student, blocks) and has_prerequisites(college, student, blocks) {
+    prove every block in blocks { rules.is_prepared(college, student, blocks, block) } by {
+      unlocked_is_prepared(college, student, blocks, block)
+    }
+  }
+}
+
+proof fn unlocked_is_prepared(college: College, student: Student, blocks: [Block], block: Block) {
+  require rules.is_well_formed(college), student.earned.size == college.specialties.size
+  require is_orderly(college, student, blocks), blocks.has(block)
+  require is_unlocked(college, student, blocks, specialty_of(college, block))
+  claim rules.is_prepared(college, student, blocks, block)
+
+  prove every other in blocks {
+    other == block or may_follow(college, other, block) or may_follow(college, block, other)
+  }
+}
+
+pub proof fn adding_keeps_valid(
+  college: College,
+  student: Student,
+  before: [Block],
+  after: [Block],
+) {
+  require rules.is_well_formed(college), student.earned.size == college.specialties.size
+  require rules.is_valid_calendar(college, student, before)
+  require is_orderly(college, student, after), adds_to(college, student, before, after)
+  claim rules.is_valid_calendar(college, student, after)
+
+  valid_means(college, student, before)
+  valid_means(college, student, after)
+}
+
+pub proof fn growing_keeps_valid(college: College, before: [List<Block>], after: [List<Block>]) {
+  require rules.is_well_formed(college),
+    rules.is_valid_plan(college, before),
+    has_grown(college, before, after)
+  require after.size == college.students.size
+  require every at, student in college.students { is_orderly(college, student, after[at]) }
+  claim rules.is_valid_plan(college, after)
+
+  prove every at, student in college.students {
+    rules.is_valid_calendar(college, student, after[at])
+  } by {
+    adding_keeps_valid(college, student, before[at], after[at])
+  }
+}
+
+pub proof fn fewer_keep_capacity(college: College, before: [List<Block>], after: [List<Block>]) {
+  require rules.is_within_capacity(college, before), before.size == after.size
+  require every at, blocks in after {
+    every site: Int {
+      every week: Int {
+        if rules.is_at(blocks, site, week) { rules.is_at(before[at], site, week) }
+      }
+    }
+  }
+
+  claim rules.is_within_capacity(college, after)
+
+  prove every at, site in college.sites {
+    every week, places in site.places { rules.headcount(after, at, week) <= places }
+  } by {
+    fewer_at(before, after, at, week)
+  }
+}
+
+proof fn fewer_at(before: [List<Block>], after: [List<Block>], site: Int, week: Int) {
+  require before.size == after.size
+  require every at, blocks in after {
+    if rules.is_at(blocks, site, week) { rules.is_at(before[at], site, week) }
+  }
+
+  claim rules.headcount(after, site, week) <= rules.headcount(before, site, week)
+
+  if after.size > 0 {
+    fewer_at(before[..before.size - 1], after[..after.size - 1], site, week)
+  }
+}
