@@ -118,12 +118,45 @@ fn Board.cancel(edit self, student: Size, at: Size) {
 // Takes back a student's blocks in one specialty, apart from those in booked.csv. Blocks that
 // depend on it stay, so the calendar isn't valid if its hours aren't made up again.
 pub fn Board.release(edit self, student: Size, specialty: Size) {
-  for at in reverse 0..@calendars[student].size {
-    if @calendars[student][at].specialty(@college) == specialty { @cancel(student, at) }
+  proved require student < @calendars.size
+  proved require rules.keeps_bookings(@college.students[student], @calendars[student])
+  claim @calendars == (old @calendars).with_item_at(student, @calendars[student])
+  claim rules.keeps_bookings(@college.students[student], @calendars[student])
+  claim drafts.has_shrunk(@college, old @calendars, @calendars)
+
+  person = @college.students[student]
+  spec before = @calendars[student]
+  @cancel_all(student, specialty)
+  proof drafts.valid_is_orderly(@college, person, person.booked)
+  for at, block in person.booked {
+    invariant @calendars == (old @calendars).with_item_at(student, @calendars[student])
+    invariant drafts.is_released(@college, person, before, specialty, at, @calendars[student])
+
+    if block.specialty(@college) != specialty { continue }
+    spec without = @calendars[student]
+    proof drafts.booking_fits_again(@college, person, before, at, without)
+    @book(student, block)
+    proof drafts.weeks_with(without, block, @calendars[student])
   }
 
-  for block in @college.students[student].booked {
-    if block.specialty(@college) == specialty { @book(student, block) }
+  proof drafts.releasing_takes(@college, person, before, specialty, @calendars[student])
+  proof drafts.shrinks_by_one(@college, old @calendars, student, @calendars[student])
+}
+
+fn Board.cancel_all(edit self, student: Size, specialty: Size) {
+  proved require student < @calendars.size
+  claim @calendars == (old @calendars).with_item_at(student, @calendars[student])
+  claim @calendars[student]
+    == (old @calendars)[student].filter(block => drafts.specialty_of(@college, block) != specialty)
+
+  spec before = @calendars[student]
+  for at in reverse 0..@calendars[student].size {
+    invariant @calendars == (old @calendars).with_item_at(student, @calendars[student])
+    invariant @calendars[student]
+      == before[..at]
+        + before[at..].filter(block => drafts.specialty_of(@college, block) != specialty)
+
+    if @calendars[student][at].specialty(@college) == specialty { @cancel(student, at) }
   }
 }
 
@@ -151,6 +184,8 @@ pub fn Board.restore(edit self, student: Size, blocks: [Block]) {
 
 // Whether the student is short of hours that only a lack of places or time keeps them from.
 pub fn Board.could_use_more(self, student: Size, specialty: Size) -> Bool {
+  proved require student < @calendars.size
+
   @need(student, specialty) is not none
     and not @college.sites_in_reach(student, specialty).is_empty()
 }
@@ -165,6 +200,10 @@ fn Board.is_unlocked(self, student: Size, specialty: Size) -> Bool {
 
 // Whether the student has all the hours of every block's prerequisites.
 pub fn Board.has_prerequisites(self, student: Size) -> Bool {
+  proved require student < @calendars.size
+  claim result
+    == drafts.has_prerequisites(@college, @college.students[student], @calendars[student])
+
   @calendars[student].all(block => @is_unlocked(student, block.specialty(@college)))
 }
 

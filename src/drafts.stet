@@ -138,3 +138,47 @@ pub spec fn is_within(parts: [Block], wholes: [Block]) -> Bool {
     any whole in wholes { rules.is_part_of(part, whole) }
   }
 }
+
+// Weeks were only taken away, and none that's booked.
+pub spec fn takes_from(student: Student, before: [Block], after: [Block]) -> Bool {
+  is_within(after, before)
+    and (rules.keeps_bookings(student, after) or not rules.keeps_bookings(student, before))
+}
+
+pub spec fn has_shrunk(college: College, before: [List<Block>], after: [List<Block>]) -> Bool {
+  opaque
+  before.size == college.students.size
+    and after.size == college.students.size
+    and every at, student in college.students { takes_from(student, before[at], after[at]) }
+}
+
+// Each block has its prerequisites' hours now, or had them at the start. So this is a valid plan
+// as soon as nobody is shorter of hours than they were then.
+pub spec fn is_rework_of(college: College, start: [List<Block>], calendars: [List<Block>]) -> Bool {
+  opaque
+  start.size == college.students.size
+    and calendars.size == college.students.size
+    and rules.is_within_capacity(college, calendars)
+    and every at, student in college.students {
+      rules.keeps_bookings(student, calendars[at]) and every block in calendars[at] {
+        is_unlocked(college, student, calendars[at], specialty_of(college, block))
+          or is_unlocked(college, student, start[at], specialty_of(college, block))
+      }
+    }
+}
+
+pub spec fn nobody_loses_hours(
+  college: College,
+  before: [List<Block>],
+  after: [List<Block>],
+) -> Bool {
+  before.size == college.students.size
+    and after.size == college.students.size
+    and every at, student in college.students {
+      loses_no_hours(college, student, before[at], after[at])
+    }
+}
+
+pub spec fn only_changes(group: [Size], before: [List<Block>], after: [List<Block>]) -> Bool {
+  after.size == before.size and every at, blocks in before { after[at] == blocks or group.has(at) }
+}

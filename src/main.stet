@@ -10,6 +10,7 @@ import ./plan { Plan }
 import ./planner
 import ./requests
 import ./rosters
+import ./rules
 import ./sheet { Names, Problem }
 import ./summary
 
@@ -62,6 +63,8 @@ fn chosen(kind: Str, names: [Text], wanted: Text?) -> List<Size> {
 }
 
 fn plan_for(folder: cli.File) -> Plan {
+  claim if succeeds { rules.can_be_planned(result.college) }
+
   planner.make_plan(input.read_college(read_files(folder.path())))
 }
 

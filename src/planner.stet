@@ -1,15 +1,25 @@
 // Shares out the places, one specialty at a time.
 import ./board { Board }
 import ./college { College, Hours }
+import ./drafts
 import ./plan { Plan }
 import ./rework
+import ./rules
 import ./scarcity
 
 pub fn make_plan(college: College) -> Plan {
+  proved require rules.can_be_planned(college)
+  claim result.college == college
+
   var board = Board.new(college)
   order = scarcity.planning_order(college)
   share_out(edit board, order)
-  for goal in rework.Goal.all { rework.improve(edit board, order, goal) }
+  for goal in rework.Goal.all {
+    invariant board.college == college and rules.is_valid_plan(college, board.calendars)
+
+    rework.improve(edit board, order, goal)
+  }
+
   rework.pull_forward(edit board, order)
   share_out(edit board, order)  // Reworking can leave places free.
   board.finish()
@@ -26,14 +36,25 @@ data Turn {
 Turn is Ordered
 
 fn share_out(edit board: Board, order: [Size]) {
+  proved require rules.is_valid_plan(board.college, board.calendars)
+  claim rules.is_valid_plan(board.college, board.calendars)
+
+  proof drafts.grows_by_nothing(board.college, board.calendars)
   for position, specialty in order {
+    invariant drafts.has_grown(board.college, old board.calendars, board.calendars)
+
     earlier = order[..position]
     var queue = Heap<Turn>()
     for student in 0..board.calendars.size {
+      invariant every turn in queue.items() { turn.student < board.calendars.size }
+
       queue.push(turn_of(board, student, specialty, earlier), (a, b) => a < b)
     }
 
     while queue.pop((a, b) => a < b) is some(turn) {
+      invariant every waiting in queue.items() { waiting.student < board.calendars.size }
+      invariant drafts.has_grown(board.college, old board.calendars, board.calendars)
+
       if board.college.is_prerequisite(specialty) {
         board.fill(turn.student, specialty)
       } else if board.book_next(turn.student, specialty) {
@@ -41,6 +62,8 @@ fn share_out(edit board: Board, order: [Size]) {
       }
     }
   }
+
+  proof drafts.growing_keeps_valid(board.college, old board.calendars, board.calendars)
 }
 
 // Usually a turn is one block, and goes to whoever has the fewest hours. But half of a prerequisite

@@ -3,7 +3,9 @@
 import random { Rng }
 import ./board { Aim, Board }
 import ./college { Hours }
+import ./drafts
 import ./plan { Block }
+import ./rules
 
 // The work is a fixed number of tries from a fixed seed, so the same files give the same plan.
 const seed = 1
@@ -35,11 +37,21 @@ Cost is Ordered
 type Search { goal: Goal, order: [Size], rng: Rng }
 
 pub fn improve(edit board: Board, order: [Size], goal: Goal) {
+  proved require rules.is_valid_plan(board.college, board.calendars)
+  claim rules.is_valid_plan(board.college, board.calendars)
+  claim drafts.nobody_loses_hours(board.college, old board.calendars, board.calendars)
+
   var search = Search { goal, order, rng: random.new(seed) }
   for _ in 0..goal.tries_per_student {
+    invariant rules.is_valid_plan(board.college, board.calendars)
+    invariant drafts.nobody_loses_hours(board.college, old board.calendars, board.calendars)
+
     wishes = search.wishes(board)
     if wishes.is_empty() { return }
     for _ in board.college.students {
+      invariant rules.is_valid_plan(board.college, board.calendars)
+      invariant drafts.nobody_loses_hours(board.college, old board.calendars, board.calendars)
+
       search.try_change(edit board, wishes[search.rng.below(wishes.size)])
     }
   }
@@ -48,18 +60,32 @@ pub fn improve(edit board: Board, order: [Size], goal: Goal) {
 // The search leaves blocks scattered over the term. This moves each one as early as it can go for
 // nothing, which keeps the last weeks free for hours that are missed later.
 pub fn pull_forward(edit board: Board, order: [Size]) {
+  proved require rules.is_valid_plan(board.college, board.calendars)
+  claim rules.is_valid_plan(board.college, board.calendars)
+  claim drafts.nobody_loses_hours(board.college, old board.calendars, board.calendars)
+
   search = Search { goal: :shorter_commutes, order, rng: random.new(seed) }
   for specialty in order {
+    invariant rules.is_valid_plan(board.college, board.calendars)
+    invariant drafts.nobody_loses_hours(board.college, old board.calendars, board.calendars)
+
     for student in 0..board.college.students.size {
+      invariant rules.is_valid_plan(board.college, board.calendars)
+      invariant drafts.nobody_loses_hours(board.college, old board.calendars, board.calendars)
+
       before = search.snapshot(board, [student])
       board.release(student, specialty)
+      spec released = board.calendars
       board.fill(student, specialty, Aim { prefers_near: true })
+      proof drafts.reworking(board.college, before.start, released, board.calendars)
       search.undo_if_worse(edit board, before)
     }
   }
 }
 
 fn Search.wishes(self, board: Board) -> List<Wish> {
+  claim every wish in result { wish.student < board.calendars.size }
+
   college = board.college
   var wishes = List<Wish>()
   for student, blocks in board.calendars {
@@ -81,39 +107,115 @@ fn Search.wishes(self, board: Board) -> List<Wish> {
 
 // Reworks the calendars of the student and of up to two others.
 fn Search.try_change(edit self, edit board: Board, wish: Wish) {
+  proved require wish.student < board.calendars.size
+  proved require rules.is_valid_plan(board.college, board.calendars)
+  claim rules.is_valid_plan(board.college, board.calendars)
+  claim drafts.nobody_loses_hours(board.college, old board.calendars, board.calendars)
+
   var group: List<Size> = [wish.student]
   for _ in 0..@rng.below(3) { group.push_unique(@rng.below(board.calendars.size)) }
   before = @snapshot(board, group)
   @release(edit board, group, wish.specialty)
+  spec released = board.calendars
   @rebook(edit board, group, wish.specialty)
+  proof drafts.reworking(board.college, before.start, released, board.calendars)
   @undo_if_worse(edit board, before)
 }
 
-data Snapshot { group: List<Size>, calendars: List<List<Block>>, missing: List<Hours>, cost: Cost }
+// `calendars` has the group's, and `start` has everyone's.
+data Snapshot {
+  group: List<Size>,
+  calendars: List<List<Block>>,
+  cost: Cost,
+  start: ProofOnly<List<List<Block>>>,
+}
+
+spec fn Snapshot.is_of_start(self) -> Bool {
+  @calendars.size == @group.size
+    and every at, member in @group { member < @start.size and @calendars[at] == @start[member] }
+}
 
 fn Search.snapshot(self, board: Board, group: [Size]) -> Snapshot {
+  proved require every member in group { member < board.calendars.size }
+  claim result.group == group and result.start == board.calendars and result.is_of_start()
+
   Snapshot {
     group: copy group,
     calendars: group.map(member => copy board.calendars[member]),
-    missing: @missing(board, group),
     cost: @cost(board, group),
+    start: proof_only(board.calendars),
   }
 }
 
 // A change that's only as good is kept, since it may open the way to a better one.
 fn Search.undo_if_worse(self, edit board: Board, before: Snapshot) {
-  missing = @missing(board, before.group)
-  has_lost_hours = any at in 0..missing.size { missing[at] > before.missing[at] }
-  if has_lost_hours or @cost(board, before.group) > before.cost {
-    for at, member in before.group { board.restore(member, before.calendars[at]) }
+  proved require before.is_of_start(), rules.is_valid_plan(board.college, before.start)
+  proved require drafts.only_changes(before.group, before.start, board.calendars)
+  proved require drafts.is_rework_of(board.college, before.start, board.calendars)
+  claim rules.is_valid_plan(board.college, board.calendars)
+  claim drafts.nobody_loses_hours(board.college, before.start, board.calendars)
+
+  if keeps_hours(board, before) and @cost(board, before.group) <= before.cost {
+    proof drafts.rework_is_valid(board.college, before.start, board.calendars)
+    return
   }
+
+  for at, member in before.group {
+    invariant drafts.only_changes(before.group[at..], before.start, board.calendars)
+
+    proof drafts.valid_is_orderly(
+      board.college,
+      board.college.students[member],
+      before.calendars[at],
+    )
+    board.restore(member, before.calendars[at])
+  }
+
+  prove board.calendars == before.start
+}
+
+fn keeps_hours(board: Board, before: Snapshot) -> Bool {
+  proved require before.is_of_start(),
+    drafts.only_changes(before.group, before.start, board.calendars)
+  claim result == drafts.nobody_loses_hours(board.college, before.start, board.calendars)
+
+  college = board.college
+  for at, member in before.group {
+    invariant every done in before.group[..at] {
+      drafts.loses_no_hours(
+        college,
+        college.students[done],
+        before.start[done],
+        board.calendars[done],
+      )
+    }
+
+    for specialty in 0..college.specialties.size {
+      had = plan.missing_hours(college, college.students[member], before.calendars[at], specialty)
+      if board.missing(member, specialty) > had { return false }
+    }
+  }
+
+  true
 }
 
 // Each member gives up this specialty, and none, a few or all of the others.
 fn Search.release(edit self, edit board: Board, group: [Size], specialty: Size) {
+  proved require every member in group { member < board.calendars.size }
+  proved require rules.is_valid_plan(board.college, board.calendars)
+  claim drafts.only_changes(group, old board.calendars, board.calendars)
+  claim drafts.has_shrunk(board.college, old board.calendars, board.calendars)
+
+  proof drafts.shrinks_by_nothing(board.college, board.calendars)
   for member in group {
+    invariant drafts.only_changes(group, old board.calendars, board.calendars)
+    invariant drafts.has_shrunk(board.college, old board.calendars, board.calendars)
+
     share = [0.0, 0.2, 1.0][@rng.below(3)]
     for other in @order {
+      invariant drafts.only_changes(group, old board.calendars, board.calendars)
+      invariant drafts.has_shrunk(board.college, old board.calendars, board.calendars)
+
       if other == specialty or @rng.chance(share) { board.release(member, other) }
     }
   }
@@ -121,9 +223,17 @@ fn Search.release(edit self, edit board: Board, group: [Size], specialty: Size) 
 
 // The wished-for specialty is booked first, with its prerequisites as early as they can be.
 fn Search.rebook(edit self, edit board: Board, group: [Size], specialty: Size) {
+  proved require every member in group { member < board.calendars.size }
+  claim is_rebooked(board, group, old board.calendars)
+
+  proof drafts.grows_by_nothing(board.college, board.calendars)
   college = board.college
   for member in group {
+    invariant is_rebooked(board, group, old board.calendars)
+
     for other in @order {
+      invariant is_rebooked(board, group, old board.calendars)
+
       if college.specialties[specialty].prerequisites.has(other) {
         board.fill(member, other, Aim { ..@random_aim(board), week: 0 })
       }
@@ -133,8 +243,19 @@ fn Search.rebook(edit self, edit board: Board, group: [Size], specialty: Size) {
   }
 
   for other in @order {
-    for member in group { board.fill(member, other, @random_aim(board)) }
+    invariant is_rebooked(board, group, old board.calendars)
+
+    for member in group {
+      invariant is_rebooked(board, group, old board.calendars)
+
+      board.fill(member, other, @random_aim(board))
+    }
   }
+}
+
+spec fn is_rebooked(board: Board, group: [Size], before: [List<Block>]) -> Bool {
+  drafts.only_changes(group, before, board.calendars)
+    and drafts.has_grown(board.college, before, board.calendars)
 }
 
 fn Search.random_aim(edit self, board: Board) -> Aim {
@@ -142,10 +263,6 @@ fn Search.random_aim(edit self, board: Board) -> Aim {
     week: if @rng.chance(0.5) { 0 } else { @rng.below(board.college.term.weeks) },
     prefers_near: @goal != :more_hours and @rng.chance(0.8),
   }
-}
-
-fn Search.missing(self, board: Board, group: [Size]) -> List<Hours> {
-  group.flat_map(member => @order.map(specialty => board.missing(member, specialty)))
 }
 
 fn Search.cost(self, board: Board, group: [Size]) -> Cost {

@@ -241,3 +241,177 @@ proof fn fewer_at(before: [List<Block>], after: [List<Block>], site: Int, week: 
     fewer_at(before[..before.size - 1], after[..after.size - 1], site, week)
   }
 }
+
+// What's left of a calendar while a specialty is released, when `count` of the student's bookings
+// have been looked at.
+pub spec fn is_released(
+  college: College,
+  student: Student,
+  before: [Block],
+  specialty: Int,
+  count: Int,
+  after: [Block],
+) -> Bool {
+  0 <= count <= student.booked.size and every block: Block {
+    after.has(block)
+      == if specialty_of(college, block) == specialty {
+        student.booked[..count].has(block)
+      } else {
+        before.has(block)
+      }
+  }
+}
+
+pub proof fn booking_fits_again(
+  college: College,
+  student: Student,
+  before: [Block],
+  count: Int,
+  after: [Block],
+) {
+  require 0 <= count < student.booked.size
+  require is_orderly(college, student, before),
+    is_orderly(college, student, student.booked),
+    rules.keeps_bookings(student, before)
+  require is_released(
+    college,
+    student,
+    before,
+    specialty_of(college, student.booked[count]),
+    count,
+    after,
+  )
+  claim fits(college, student, after, student.booked[count])
+
+  spec booked = student.booked[count]
+  if before.first_where(each => rules.is_part_of(booked, each)) is some(whole) {
+    prove every other in after {
+      may_follow(college, other, booked) or may_follow(college, booked, other)
+    } by {
+      prove after.has(other)
+      if specialty_of(college, other) != specialty_of(college, booked) {
+        prove may_follow(college, other, whole) or may_follow(college, whole, other)
+      }
+    }
+  }
+}
+
+pub proof fn releasing_takes(
+  college: College,
+  student: Student,
+  before: [Block],
+  specialty: Int,
+  after: [Block],
+) {
+  require rules.keeps_bookings(student, before),
+    is_released(college, student, before, specialty, student.booked.size, after)
+  claim is_within(after, before) and rules.keeps_bookings(student, after)
+
+  prove every block in after {
+    any whole in before { rules.is_part_of(block, whole) }
+  } by {
+    prove after.has(block)
+  }
+
+  prove every booked in student.booked {
+    any block in after { rules.is_part_of(booked, block) }
+  } by {
+    if before.first_where(each => rules.is_part_of(booked, each)) is some(whole) {
+      prove after.has(booked) or after.has(whole)
+    }
+  }
+}
+
+pub proof fn shrinks_by_one(
+  college: College,
+  before: [List<Block>],
+  student: Int,
+  blocks: List<Block>,
+) {
+  require before.size == college.students.size, 0 <= student < before.size
+  require takes_from(college.students[student], before[student], blocks)
+  claim has_shrunk(college, before, before.with_item_at(student, blocks))
+}
+
+pub proof fn shrinks_by_nothing(college: College, calendars: [List<Block>]) {
+  require calendars.size == college.students.size
+  claim has_shrunk(college, calendars, calendars)
+}
+
+pub proof fn takes_twice(student: Student, first: [Block], second: [Block], third: [Block]) {
+  require takes_from(student, first, second), takes_from(student, second, third)
+  claim takes_from(student, first, third)
+}
+
+pub proof fn shrinks_twice(
+  college: College,
+  first: [List<Block>],
+  second: [List<Block>],
+  third: [List<Block>],
+) {
+  about has_shrunk(college, first, second), has_shrunk(college, second, third)
+  claim if has_shrunk(college, first, second) and has_shrunk(college, second, third) {
+    has_shrunk(college, first, third)
+  }
+
+  if has_shrunk(college, first, second) and has_shrunk(college, second, third) {
+    prove every at, student in college.students { takes_from(student, first[at], third[at]) } by {
+      takes_twice(student, first[at], second[at], third[at])
+    }
+  }
+}
+
+pub proof fn reworking(
+  college: College,
+  start: [List<Block>],
+  released: [List<Block>],
+  after: [List<Block>],
+) {
+  require rules.is_well_formed(college), rules.is_valid_plan(college, start)
+  require has_shrunk(college, start, released), has_grown(college, released, after)
+  claim is_rework_of(college, start, after)
+
+  fewer_keep_capacity(college, start, released)
+  prove every at, student in college.students {
+    rules.keeps_bookings(student, after[at]) and every block in after[at] {
+      is_unlocked(college, student, after[at], specialty_of(college, block))
+        or is_unlocked(college, student, start[at], specialty_of(college, block))
+    }
+  } by {
+    reworking_one(college, student, start[at], released[at], after[at])
+  }
+}
+
+proof fn reworking_one(
+  college: College,
+  student: Student,
+  start: [Block],
+  released: [Block],
+  after: [Block],
+) {
+  require rules.is_well_formed(college), student.earned.size == college.specialties.size
+  require rules.is_valid_calendar(college, student, start)
+  require takes_from(student, start, released), adds_to(college, student, released, after)
+  claim rules.keeps_bookings(student, after)
+  claim every block in after {
+    is_unlocked(college, student, after, specialty_of(college, block))
+      or is_unlocked(college, student, start, specialty_of(college, block))
+  }
+
+  valid_means(college, student, start)
+}
+
+pub proof fn rework_is_valid(college: College, start: [List<Block>], after: [List<Block>]) {
+  require rules.is_well_formed(college),
+    is_rework_of(college, start, after),
+    nobody_loses_hours(college, start, after)
+  require every at, student in college.students { is_orderly(college, student, after[at]) }
+  claim rules.is_valid_plan(college, after)
+
+  prove every at, student in college.students {
+    rules.is_valid_calendar(college, student, after[at])
+  } by {
+    valid_means(college, student, after[at])
+    prove has_prerequisites(college, student, after[at])
+  }
+}
