@@ -211,6 +211,16 @@ pub fn Board.missing(self, student: Size, specialty: Size) -> Hours {
   plan.missing_hours(@college, @college.students[student], @calendars[student], specialty)
 }
 
+pub fn Board.total_missing(self, student: Size) -> Hours {
+  proved require student < @calendars.size
+  claim result.units
+    == rules.total_shortfall(@college, @college.students[student], @calendars[student])
+
+  var total: Hours = 0
+  for specialty in 0..@college.specialties.size { total += @missing(student, specialty) }
+  total
+}
+
 pub fn Board.finish(self) -> Plan {
   proved require rules.is_valid_plan(@college, @calendars)
   claim result.college == @college
@@ -230,19 +240,6 @@ pub fn Board.finish(self) -> Plan {
 
   proof drafts.fewer_keep_capacity(@college, @calendars, calendars)
   Plan.proved(@college, calendars)
-}
-
-// Checks the calendars against another version of the college, such as one with more places.
-pub fn Board.finish_for(self, college: College) -> Plan {
-  Plan.checked(
-    college,
-    List.filled_by(
-      @calendars.size,
-      at => joining.joined(@college, @college.students[at], @calendars[at]),
-    ),
-  ) catch _ {
-    panic("the search broke a rule")
-  }
 }
 
 // How to choose among blocks that fit equally well: the first from `week` on, at any site or

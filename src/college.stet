@@ -58,6 +58,13 @@ pub fn College.is_prerequisite(self, specialty: Size) -> Bool {
 }
 
 pub fn College.sites_in_reach(self, student: Size, specialty: Size) -> List<Size> {
+  claim every at in result {
+    at < @sites.size
+      and @sites[at].specialty == specialty
+      and student < @students.size
+      and @students[student].can_reach(at)
+  }
+
   var found = List<Size>()
   for at, site in @sites {
     if site.specialty == specialty and @students[student].can_reach(at) { found.push(at) }

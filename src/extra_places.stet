@@ -3,10 +3,14 @@
 import random { Rng }
 import ./board { Aim, Board }
 import ./college { College, Hours, Site }
+import ./drafts
+import ./joining
 import ./plan { Block, Plan }
 import ./rules
 import ./scarcity
 import ./term { Span, Weeks, max_weeks }
+
+part proofs/extra_places
 
 // As in rework.stet, the work is fixed, so the same files give the same request.
 const seed = 1
@@ -26,21 +30,78 @@ table Attempt  | keeps_blocks: Bool | fills_gaps: Bool | choice: Choice {
 
 // The result's college has the extra places added to its sites.
 pub fn plan_if_granted(made: Plan) -> Plan {
+  proved require rules.can_be_planned(made.college)
+  claim rules.has_just_enough_added(made.college, result.college, result.calendars)
+
+  // A student who's ready keeps their calendar.
+  claim every at, student in made.college.students {
+    if rules.is_ready(made.college, student, made.calendars[at]) {
+      result.calendars[at] == made.calendars[at]
+    }
+  }
+
+  // Nobody is left more hours short, over all specialties together.
+  claim every at, student in made.college.students {
+    rules.total_shortfall(made.college, student, result.calendars[at])
+      <= rules.total_shortfall(made.college, student, made.calendars[at])
+  }
+
+  board = overbooked(made)
+  college = made.college
+  var calendars = List<List<Block>>()
+  for at, student in college.students {
+    invariant calendars.size == at and every done, blocks in calendars {
+      is_as_good(made, done, blocks)
+        and (blocks == made.calendars[done]
+          or not rules.is_ready(college, college.students[done], made.calendars[done]))
+    }
+
+    if made.is_ready(at) {
+      calendars.push(made.calendars[at])
+    } else {
+      blocks = joining.joined(college, student, board.calendars[at])
+      proof same_work_same_total(college, student, board.calendars[at], blocks)
+      calendars.push(blocks)
+    }
+  }
+
+  granted = with_room_for(college, calendars)
+  proof granting_makes_valid(college, granted, calendars)
+  Plan.proved(granted, calendars)
+}
+
+// Gives the students who are short all the hours that it can, whether or not the sites have room.
+fn overbooked(made: Plan) -> Board {
+  proved require rules.can_be_planned(made.college)
+  claim are_all_as_good(made, result)
+
   var board = Board.of(made)
   order = scarcity.planning_order(made.college)
   students = List<Size>.filled_by(made.calendars.size, at => at)
   short = students.filter(student => not made.is_ready(student))
-  for student in short { complete(edit board, student, order) }
+  for student in short {
+    invariant are_all_as_good(made, board)
+
+    complete(edit board, student, order)
+  }
 
   var rng = random.new(seed)
   for _ in 0..trimming_rounds {
-    for student in short { trim(edit board, edit rng, student, order) }
+    invariant are_all_as_good(made, board)
+
+    for student in short {
+      invariant are_all_as_good(made, board)
+
+      trim(edit board, edit rng, student, order)
+    }
   }
 
-  board.finish_for(with_room_for(made.college, board.calendars))
+  board
 }
 
 fn with_room_for(college: College, calendars: [List<Block>]) -> College {
+  claim rules.has_just_enough_added(college, result, calendars)
+
   College {
     ..college,
     sites: List.filled_by(college.sites.size, at => {
@@ -65,19 +126,17 @@ fn places_needed(places: [Size], calendars: [List<Block>], site: Size) -> List<S
 
 // Gives the student the best calendar that any attempt finds.
 fn complete(edit board: Board, student: Size, order: [Size]) {
+  proved require has_valid_calendar(board, student)
+  claim is_no_worse(board, student, old board.calendars)
+
   original = copy board.calendars[student]
-  var best = original, best_cost = cost(board, student, order)
+  var best = original, best_cost = cost(board, student)
   for attempt in Attempt.all {
-    if not attempt.keeps_blocks {
-      for specialty in order { board.release(student, specialty) }
-    }
+    invariant board.calendars == old board.calendars
+    invariant is_candidate(board.college, student, original, best, best_cost)
 
-    for specialty in order {
-      if attempt.fills_gaps { board.fill(student, specialty) }
-      overbook(edit board, student, specialty, attempt.choice, from: 0)
-    }
-
-    attempt_cost = cost(board, student, order)
+    try_attempt(edit board, student, order, attempt)
+    attempt_cost = cost(board, student)
     if attempt_cost < best_cost {
       best = board.calendars[student]
       best_cost = attempt_cost
@@ -89,37 +148,82 @@ fn complete(edit board: Board, student: Size, order: [Size]) {
   board.restore(student, best)
 }
 
+fn try_attempt(edit board: Board, student: Size, order: [Size], attempt: Attempt) {
+  proved require has_valid_calendar(board, student)
+  claim has_valid_calendar(board, student) and only_changes(board, student, old board.calendars)
+
+  person = board.college.students[student]
+  if not attempt.keeps_blocks {
+    proof drafts.valid_is_orderly(board.college, person, person.booked)
+    board.restore(student, person.booked)
+  }
+
+  for specialty in order {
+    invariant has_valid_calendar(board, student)
+      and only_changes(board, student, old board.calendars)
+
+    spec before = board.calendars[student]
+    if attempt.fills_gaps { board.fill(student, specialty) }
+    spec filled = board.calendars[student]
+    proof drafts.adding_keeps_valid(board.college, person, before, filled)
+    overbook(edit board, student, specialty, attempt.choice, from: 0)
+    proof drafts.adding_keeps_valid(board.college, person, filled, board.calendars[student])
+  }
+}
+
 // An attempt may overbook a whole calendar where one early block would have been enough. This moves
 // a few specialties at a time, and keeps the calendar that asks for least.
 fn trim(edit board: Board, edit rng: Rng, student: Size, order: [Size]) {
-  var best = copy board.calendars[student], best_cost = cost(board, student, order)
+  proved require has_valid_calendar(board, student)
+  claim is_no_worse(board, student, old board.calendars)
+
+  var best = copy board.calendars[student], best_cost = cost(board, student)
   for _ in 0..tries_per_round {
+    invariant keeps_bookings(board, student) and only_changes(board, student, old board.calendars)
+    invariant is_candidate(board.college, student, (old board.calendars)[student], best, best_cost)
+
     if best_cost.extra_weeks == 0 { break }
     before = copy board.calendars[student]
-    for specialty in order {
-      if rng.chance(0.3) { board.release(student, specialty) }
-    }
-
-    for specialty in order {
-      week = if rng.chance(0.5) { 0 } else { rng.below(board.college.term.weeks) }
-      if rng.chance(0.5) { board.fill(student, specialty, Aim { week }) }
-      choice: Choice = if rng.chance(0.8) { :easiest_to_grant } else { :earliest }
-      overbook(edit board, student, specialty, choice, from: week)
-    }
+    move_some(edit board, edit rng, student, order)
 
     // A change that's only as good is built on, but it isn't worth showing to the student.
-    new_cost = cost(board, student, order)
+    new_cost = cost(board, student)
     if new_cost > best_cost { board.restore(student, before) }
 
     // For a student who can't finish, giving a prerequisite's weeks to something else can cost
     // less. That's built on too, since a later try may mend it, but it can't be the answer.
     if new_cost < best_cost and board.has_prerequisites(student) {
+      proof drafts.valid_means(
+        board.college,
+        board.college.students[student],
+        board.calendars[student],
+      )
       best = board.calendars[student]
       best_cost = new_cost
     }
   }
 
   board.restore(student, best)
+}
+
+fn move_some(edit board: Board, edit rng: Rng, student: Size, order: [Size]) {
+  proved require keeps_bookings(board, student)
+  claim keeps_bookings(board, student) and only_changes(board, student, old board.calendars)
+
+  for specialty in order {
+    invariant keeps_bookings(board, student) and only_changes(board, student, old board.calendars)
+
+    if rng.chance(0.3) { board.release(student, specialty) }
+  }
+
+  for specialty in order {
+    invariant keeps_bookings(board, student) and only_changes(board, student, old board.calendars)
+
+    week = if rng.chance(0.5) { 0 } else { rng.below(board.college.term.weeks) }
+    if rng.chance(0.5) { board.fill(student, specialty, Aim { week }) }
+    choice: Choice = if rng.chance(0.8) { :easiest_to_grant } else { :earliest }
+    overbook(edit board, student, specialty, choice, from: week)
+  }
 }
 
 // Lower is better, and the first field that differs decides.
@@ -133,10 +237,17 @@ data Cost {
 
 Cost is Ordered
 
-fn cost(board: Board, student: Size, order: [Size]) -> Cost {
+fn cost(board: Board, student: Size) -> Cost {
+  proved require student < board.calendars.size
+  claim result.missing.units == rules.total_shortfall(
+    board.college,
+    board.college.students[student],
+    board.calendars[student],
+  )
+
   blocks = board.calendars[student]
   var total = Cost {
-    missing: order.sum(specialty => board.missing(student, specialty)),
+    missing: board.total_missing(student),
     makeup_blocks: blocks.count(block => block.is_makeup(board.college)),
     long_commute_weeks: plan.long_commute_weeks(board.college, student, blocks),
   }
@@ -153,8 +264,23 @@ fn cost(board: Board, student: Size, order: [Size]) -> Cost {
 }
 
 fn overbook(edit board: Board, student: Size, specialty: Size, choice: Choice, from: Weeks) {
+  proved require student < board.calendars.size
+  claim only_adds(board, student, old board.calendars)
+
   while extra_block(board, student, specialty, choice, from) is some(block) {
+    invariant only_adds(board, student, old board.calendars)
+
+    spec person = board.college.students[student]
+    spec before = board.calendars[student]
     board.book(student, block)
+    proof drafts.one_more_adds(board.college, person, before, block, board.calendars[student])
+    proof drafts.adds_twice(
+      board.college,
+      person,
+      (old board.calendars)[student],
+      before,
+      board.calendars[student],
+    )
   }
 }
 
@@ -167,15 +293,23 @@ fn extra_block(
   choice: Choice,
   from: Weeks,
 ) -> Block? {
+  proved require student < board.calendars.size
+  claim can_add(board, student, result)
+
   college = board.college
   need = try board.need(student, specialty)
   var best: Block? = none, best_rank = (0, 0, 0, 0)
   for at in college.sites_in_reach(student, specialty) {
+    invariant can_add(board, student, best)
+
     site = college.sites[at]
     wanted = need.block_length(site)
     commute = Int(college.students[student].commute(at))
     var run = 0  // How many weeks in a row the student has, starting with `first`.
     for first in reverse 0..college.term.weeks {
+      invariant can_add(board, student, best)
+      invariant run >= 0 and every week in first..first + run { need.weeks.holds(week) }
+
       run = if need.weeks.has(first) { run + 1 } else { 0 }
       if run == 0 { continue }
 
@@ -189,6 +323,12 @@ fn extra_block(
       }
 
       if best is none or rank < best_rank {
+        proof drafts.open_weeks_fit(
+          college,
+          college.students[student],
+          board.calendars[student],
+          block,
+        )
         best = block
         best_rank = rank
       }

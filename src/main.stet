@@ -78,9 +78,15 @@ fn rosters_of(made: Plan, wanted: Text? = none) -> Text {
   sites.map(site => rosters.roster(made, site)).join("\n")
 }
 
-fn requests_of(made: Plan) -> Text { requests.requests(made, extra_places.plan_if_granted(made)) }
+fn requests_of(made: Plan) -> Text {
+  proved require rules.can_be_planned(made.college)
+
+  requests.requests(made, extra_places.plan_if_granted(made))
+}
 
 fn full_report(made: Plan) -> Text {
+  proved require rules.can_be_planned(made.college)
+
   [
     "SUMMARY\n\n{summary.summary(made)}",
     "CALENDARS\n\n{calendars_of(made)}",

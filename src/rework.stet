@@ -270,7 +270,7 @@ fn Search.cost(self, board: Board, group: [Size]) -> Cost {
   var total = Cost {}
   for member in group {
     blocks = board.calendars[member]
-    total.missing += @order.sum(specialty => board.missing(member, specialty))
+    total.missing += board.total_missing(member)
     total.makeup_blocks += blocks.count(block => block.is_makeup(college))
     if @goal == :more_hours { continue }
 

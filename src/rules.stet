@@ -1,6 +1,6 @@
 // What a plan must satisfy, in words for the prover. plan.stet has the code that checks it, and
 // the two share nothing but types, so that one slip can't change both.
-import ./college { College, Specialty, Student }
+import ./college { College, Site, Specialty, Student }
 import ./plan { Block }
 
 // Each specialty lists the prerequisites of its prerequisites too, and none of them leads back to
@@ -73,6 +73,10 @@ pub spec fn is_met(college: College, student: Student, blocks: [Block], specialt
       >= college.specialties[specialty].required.units
 }
 
+pub spec fn is_ready(college: College, student: Student, blocks: [Block]) -> Bool {
+  every specialty in 0..college.specialties.size { is_met(college, student, blocks, specialty) }
+}
+
 // What the student lacks in this specialty alone, in hundredths of an hour.
 pub spec fn shortfall(college: College, student: Student, blocks: [Block], specialty: Int) -> Int {
   if not (0 <= specialty < college.specialties.size and specialty < student.earned.size) {
@@ -81,6 +85,11 @@ pub spec fn shortfall(college: College, student: Student, blocks: [Block], speci
 
   planned = blocks.sum(block => hours_from(college, block, specialty))
   max(college.specialties[specialty].required.units - student.earned[specialty].units - planned, 0)
+}
+
+pub spec fn total_shortfall(college: College, student: Student, blocks: [Block]) -> Int {
+  range_list(0, college.specialties.size)
+    .sum(specialty => shortfall(college, student, blocks, specialty))
 }
 
 // The specialty's hours are met, and all of its blocks are over when this week starts.
@@ -150,4 +159,27 @@ pub spec fn is_well_formed(college: College) -> Bool {
 pub spec fn can_be_planned(college: College) -> Bool {
   is_well_formed(college)
     and is_valid_plan(college, college.students.map(student => student.booked))
+}
+
+// Only the sites' places differ.
+pub spec fn is_same_but_for_places(college: College, other: College) -> Bool {
+  other == College { ..college, sites: other.sites }
+    and other.sites.size == college.sites.size
+    and every at, site in college.sites {
+      other.sites[at] == Site { ..site, places: other.sites[at].places }
+        and other.sites[at].places.size == site.places.size
+    }
+}
+
+// There's room for everyone, and a place is added only where a student would fill it.
+pub spec fn has_just_enough_added(
+  college: College,
+  granted: College,
+  calendars: [List<Block>],
+) -> Bool {
+  is_same_but_for_places(college, granted) and every at, site in college.sites {
+    every week, places in site.places {
+      granted.sites[at].places[week] == max(places, headcount(calendars, at, week))
+    }
+  }
 }

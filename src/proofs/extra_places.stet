@@ -1,0 +1,132 @@
+// What holds while a request is worked out, and why the plan that goes with it is valid.
+part of extra_places
+
+spec fn has_valid_calendar(board: Board, student: Size) -> Bool {
+  student < board.calendars.size
+    and rules.is_valid_calendar(
+      board.college,
+      board.college.students[student],
+      board.calendars[student],
+    )
+}
+
+spec fn keeps_bookings(board: Board, student: Size) -> Bool {
+  student < board.calendars.size
+    and rules.keeps_bookings(board.college.students[student], board.calendars[student])
+}
+
+spec fn can_add(board: Board, student: Size, next: Block?) -> Bool {
+  block = next else return true
+  student < board.calendars.size
+    and drafts.can_add(
+      board.college,
+      board.college.students[student],
+      board.calendars[student],
+      block,
+    )
+}
+
+spec fn only_changes(board: Board, student: Size, before: [List<Block>]) -> Bool {
+  student < board.calendars.size
+    and student < before.size
+    and board.calendars == before.with_item_at(student, board.calendars[student])
+}
+
+spec fn only_adds(board: Board, student: Size, before: [List<Block>]) -> Bool {
+  only_changes(board, student, before)
+    and drafts.adds_to(
+      board.college,
+      board.college.students[student],
+      before[student],
+      board.calendars[student],
+    )
+}
+
+// The calendar keeps the rules, and leaves the student no more hours short than the original.
+spec fn can_replace(college: College, student: Int, original: [Block], blocks: [Block]) -> Bool {
+  if not (0 <= student < college.students.size) { return false }
+  person = college.students[student]
+  rules.is_valid_calendar(college, person, blocks)
+    and drafts.is_orderly(college, person, blocks)
+    and rules.total_shortfall(college, person, blocks)
+      <= rules.total_shortfall(college, person, original)
+}
+
+spec fn is_candidate(
+  college: College,
+  student: Size,
+  original: [Block],
+  best: [Block],
+  best_cost: Cost,
+) -> Bool {
+  can_replace(college, student, original, best)
+    and best_cost.missing.units == rules.total_shortfall(college, college.students[student], best)
+}
+
+spec fn is_no_worse(board: Board, student: Size, before: [List<Block>]) -> Bool {
+  only_changes(board, student, before)
+    and can_replace(board.college, student, before[student], board.calendars[student])
+}
+
+spec fn is_as_good(made: Plan, student: Int, blocks: [Block]) -> Bool {
+  if not (0 <= student < made.calendars.size) { return false }
+  person = made.college.students[student]
+  rules.is_valid_calendar(made.college, person, blocks)
+    and rules.total_shortfall(made.college, person, blocks)
+      <= rules.total_shortfall(made.college, person, made.calendars[student])
+}
+
+spec fn are_all_as_good(made: Plan, board: Board) -> Bool {
+  board.college == made.college
+    and every at, blocks in board.calendars { is_as_good(made, at, blocks) }
+}
+
+proof fn same_work_same_total(
+  college: College,
+  student: college.Student,
+  before: [Block],
+  after: [Block],
+) {
+  require drafts.is_same_work(college, before, after)
+  claim rules.total_shortfall(college, student, after)
+    == rules.total_shortfall(college, student, before)
+}
+
+proof fn granting_makes_valid(college: College, granted: College, calendars: [List<Block>]) {
+  require rules.has_just_enough_added(college, granted, calendars),
+    calendars.size == college.students.size
+  require every at, student in college.students {
+    rules.is_valid_calendar(college, student, calendars[at])
+  }
+
+  claim rules.is_valid_plan(granted, calendars)
+
+  prove every at, student in college.students {
+    rules.is_valid_calendar(granted, student, calendars[at])
+  } by {
+    places_leave_calendar_valid(college, granted, student, calendars[at])
+  }
+}
+
+proof fn places_leave_calendar_valid(
+  college: College,
+  granted: College,
+  student: college.Student,
+  blocks: [Block],
+) {
+  require rules.is_same_but_for_places(college, granted),
+    rules.is_valid_calendar(college, student, blocks)
+  claim rules.is_valid_calendar(granted, student, blocks)
+
+  places_leave_hours(college, granted, blocks)
+  prove every block in blocks { rules.is_available(granted, student, block) }
+  prove every block in blocks { rules.is_prepared(granted, student, blocks, block) }
+}
+
+proof fn places_leave_hours(college: College, granted: College, blocks: [Block]) {
+  require rules.is_same_but_for_places(college, granted)
+  claim every specialty: Int {
+    blocks.sum(block => rules.hours_from(granted, block, specialty))
+      == blocks.sum(block => rules.hours_from(college, block, specialty))
+  }
+}
