@@ -1,5 +1,5 @@
 // A plan that's being worked on, and the search for one student's next block.
-import ./college { College, Hours, Site }
+import ./college { BlockWeeks, College, Hours, Site }
 import ./drafts
 import ./joining
 import ./plan { Block, Plan }
@@ -39,6 +39,10 @@ spec fn are_vacancies(college: College, calendars: [List<Block>], vacancies: [Va
       vacancies[at].spare[week] == places - rules.headcount(calendars, at, week)
     }
   }
+}
+
+pub spec fn Board.has(self, student: Size, specialty: Size) -> Bool {
+  student < @calendars.size and specialty < @college.specialties.size
 }
 
 // Starts with the booked blocks.
@@ -184,14 +188,14 @@ pub fn Board.restore(edit self, student: Size, blocks: [Block]) {
 
 // Whether the student is short of hours that only a lack of places or time keeps them from.
 pub fn Board.could_use_more(self, student: Size, specialty: Size) -> Bool {
-  proved require student < @calendars.size
+  proved require @has(student, specialty)
 
   @need(student, specialty) is not none
     and not @college.sites_in_reach(student, specialty).is_empty()
 }
 
 fn Board.is_unlocked(self, student: Size, specialty: Size) -> Bool {
-  proved require student < @calendars.size
+  proved require @has(student, specialty)
   claim result
     == drafts.is_unlocked(@college, @college.students[student], @calendars[student], specialty)
 
@@ -208,6 +212,8 @@ pub fn Board.has_prerequisites(self, student: Size) -> Bool {
 }
 
 pub fn Board.missing(self, student: Size, specialty: Size) -> Hours {
+  proved require @has(student, specialty)
+
   plan.missing_hours(@college, @college.students[student], @calendars[student], specialty)
 }
 
@@ -248,7 +254,7 @@ pub data Aim { week: Weeks = 0, prefers_near: Bool = false }
 
 // Books the best block that the student can have in a specialty, or returns false if there's none.
 pub fn Board.book_next(edit self, student: Size, specialty: Size, aim: Aim = Aim {}) -> Bool {
-  proved require student < @calendars.size
+  proved require @has(student, specialty)
   claim @calendars == (old @calendars).with_item_at(student, @calendars[student])
   claim drafts.has_grown(@college, old @calendars, @calendars)
 
@@ -260,7 +266,7 @@ pub fn Board.book_next(edit self, student: Size, specialty: Size, aim: Aim = Aim
 }
 
 pub fn Board.fill(edit self, student: Size, specialty: Size, aim: Aim = Aim {}) {
-  proved require student < @calendars.size
+  proved require @has(student, specialty)
   claim @calendars == (old @calendars).with_item_at(student, @calendars[student])
   claim drafts.has_grown(@college, old @calendars, @calendars)
 
@@ -273,7 +279,7 @@ pub fn Board.fill(edit self, student: Size, specialty: Size, aim: Aim = Aim {}) 
 
 // A whole block is best. If none fits, the longest gap is used, and the rest becomes makeup time.
 fn Board.best_block(self, student: Size, specialty: Size, aim: Aim) -> Block? {
-  proved require student < @calendars.size
+  proved require @has(student, specialty)
   claim if result is some(block) {
     drafts.can_add(@college, @college.students[student], @calendars[student], block)
       and drafts.has_room(@college, @calendars, block)
@@ -307,18 +313,20 @@ fn Board.best_block(self, student: Size, specialty: Size, aim: Aim) -> Block? {
 }
 
 // The hours that a student lacks in a specialty, and the weeks in which they could work them.
-pub data Need { missing: Hours, block_weeks: Weeks, weeks: WeekSet }
+pub data Need { missing: Hours, block_weeks: BlockWeeks, weeks: WeekSet }
 
 // Returns none if the hours are met, or if a prerequisite is short.
 pub fn Board.need(self, student: Size, specialty: Size) -> Need? {
-  proved require student < @calendars.size
+  proved require @has(student, specialty)
   claim if result is some(need) {
     person = @college.students[student]
-    drafts.is_unlocked(@college, person, @calendars[student], specialty) and every week: Int {
-      if need.weeks.holds(week) {
-        drafts.is_open(@college, person, @calendars[student], specialty, week)
+    need.missing > 0
+      and drafts.is_unlocked(@college, person, @calendars[student], specialty)
+      and every week: Int {
+        if need.weeks.holds(week) {
+          drafts.is_open(@college, person, @calendars[student], specialty, week)
+        }
       }
-    }
   }
 
   missing = @missing(student, specialty)
@@ -338,7 +346,7 @@ pub fn Need.block_length(self, site: Site) -> Int {
 
 // Returns the weeks after a specialty's prerequisites, and before the blocks that depend on it.
 fn Board.window(self, student: Size, specialty: Size) -> Span {
-  proved require student < @calendars.size
+  proved require @has(student, specialty)
   claim result.end <= @college.term.weeks
   claim every block in @calendars[student] {
     other = drafts.specialty_of(@college, block)
@@ -347,7 +355,17 @@ fn Board.window(self, student: Size, specialty: Size) -> Span {
   }
 
   var first = 0, end = @college.term.weeks
-  for block in @calendars[student] {
+  for at, block in @calendars[student] {
+    invariant 0 <= first <= end <= @college.term.weeks
+    invariant first == 0 or any earlier in @calendars[student][..at] {
+      earlier.weeks.end == first
+        and drafts.needs(@college, specialty, drafts.specialty_of(@college, earlier))
+    }
+
+    invariant end == @college.term.weeks or any earlier in @calendars[student][..at] {
+      drafts.needs(@college, drafts.specialty_of(@college, earlier), specialty)
+    }
+
     other = block.specialty(@college)
     if @college.specialties[specialty].prerequisites.has(other) { first = block.weeks.end }
     if @college.specialties[other].prerequisites.has(specialty) {

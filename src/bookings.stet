@@ -12,7 +12,21 @@ data Booking { student: Size, block: Block, row: Row }
 
 // Gives each student their booked blocks, which have to keep the rules by themselves.
 pub fn add(edit college: College, rows: [Row]) {
-  claim if succeeds and rules.is_well_formed(old college) { rules.can_be_planned(college) }
+  proved require rules.is_well_formed(college)
+  claim if succeeds { rules.can_be_planned(college) }
+
+  bookings = read_bookings(college, rows)
+  calendars = by_student(college, bookings)
+  for at, edit student in college.students { student.booked = calendars[at] }
+  _ = Plan.checked(college, college.students.map(student => copy student.booked)) catch fault {
+    fail problem(college, bookings, fault)
+  }
+}
+
+fn read_bookings(college: College, rows: [Row]) -> List<Booking> {
+  claim if succeeds {
+    every booking in result { booking.block.site < college.sites.size }
+  }
 
   students = Names.of("student", college.students.map(student => student.name))
   sites = Names.of("site", college.sites.map(site => site.name))
@@ -26,13 +40,22 @@ pub fn add(edit college: College, rows: [Row]) {
     }
   }
 
+  bookings
+}
+
+fn by_student(college: College, bookings: [Booking]) -> List<List<Block>> {
+  // Each student gets all of their own bookings, and no others.
+  claim result.size == college.students.size and every student, blocks in result {
+    every block: Block {
+      blocks.has(block)
+        == any booking in bookings { booking.student == student and booking.block == block }
+    }
+  }
+
   var calendars = List<List<Block>>.filled(college.students.size, [])
   for booking in bookings { calendars[booking.student].push(booking.block) }
   for edit blocks in calendars { blocks.sort_by(block => block.weeks.first) }
-  for at, edit student in college.students { student.booked = calendars[at] }
-  _ = Plan.checked(college, college.students.map(student => copy student.booked)) catch fault {
-    fail problem(college, bookings, fault)
-  }
+  calendars
 }
 
 // Weeks before the start are left out, since their hours belong in earned.csv.

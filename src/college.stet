@@ -46,11 +46,19 @@ pub data College {
 }
 
 pub fn Student.can_reach(self, site: Size) -> Bool {
+  require site < @commutes.size
+
   @commutes[site] is some(minutes) and minutes <= @travel_limit
 }
 
 pub fn Student.commute(self, site: Size) -> Minutes {
+  require site < @commutes.size and @commutes[site] is not none
+
   @commutes[site] else panic("only asked of a site that the student can reach")
+}
+
+pub spec fn College.has_specialties(self, specialties: [Size]) -> Bool {
+  every at in specialties { at < @specialties.size }
 }
 
 pub fn College.is_prerequisite(self, specialty: Size) -> Bool {
@@ -58,6 +66,7 @@ pub fn College.is_prerequisite(self, specialty: Size) -> Bool {
 }
 
 pub fn College.sites_in_reach(self, student: Size, specialty: Size) -> List<Size> {
+  require student < @students.size and @students[student].commutes.size == @sites.size
   claim every at in result {
     at < @sites.size
       and @sites[at].specialty == specialty
@@ -74,10 +83,16 @@ pub fn College.sites_in_reach(self, student: Size, specialty: Size) -> List<Size
 }
 
 pub fn College.is_long_commute(self, student: Size, site: Size) -> Bool {
+  require student < @students.size and @students[student].commutes.size == @sites.size
+  require site < @sites.size and @students[student].can_reach(site)
+
   @students[student].commute(site) > @long_commute
 }
 
 pub fn College.has_nearer_site(self, student: Size, site: Size) -> Bool {
+  require student < @students.size and @students[student].commutes.size == @sites.size
+  require site < @sites.size and @students[student].can_reach(site)
+
   person = @students[student]
   others = @sites_in_reach(student, @sites[site].specialty)
   others.any(other => person.commute(other) < person.commute(site))

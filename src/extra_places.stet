@@ -33,6 +33,17 @@ pub fn plan_if_granted(made: Plan) -> Plan {
   proved require rules.can_be_planned(made.college)
   claim rules.has_just_enough_added(made.college, result.college, result.calendars)
 
+  // As in make_plan, only adding up hours or costs could stop the program.
+  claim never panics except [
+    plan.planned_hours,
+    plan.missing_hours,
+    Board.total_missing,
+    plan.long_commute_weeks,
+    cost,
+    strain,
+    scarcity.demand,
+  ]
+
   // A student who's ready keeps their calendar.
   claim every at, student in made.college.students {
     if rules.is_ready(made.college, student, made.calendars[at]) {
@@ -77,8 +88,7 @@ fn overbooked(made: Plan) -> Board {
 
   var board = Board.of(made)
   order = scarcity.planning_order(made.college)
-  students = List<Size>.filled_by(made.calendars.size, at => at)
-  short = students.filter(student => not made.is_ready(student))
+  short = short_students(made)
   for student in short {
     invariant are_all_as_good(made, board)
 
@@ -97,6 +107,17 @@ fn overbooked(made: Plan) -> Board {
   }
 
   board
+}
+
+fn short_students(made: Plan) -> List<Size> {
+  claim every student in result { student < made.calendars.size }
+
+  var short = List<Size>()
+  for student in 0..made.calendars.size {
+    if not made.is_ready(student) { short.push(student) }
+  }
+
+  short
 }
 
 fn with_room_for(college: College, calendars: [List<Block>]) -> College {
@@ -126,6 +147,7 @@ fn places_needed(places: [Size], calendars: [List<Block>], site: Size) -> List<S
 
 // Gives the student the best calendar that any attempt finds.
 fn complete(edit board: Board, student: Size, order: [Size]) {
+  proved require board.college.has_specialties(order)
   proved require has_valid_calendar(board, student)
   claim is_no_worse(board, student, old board.calendars)
 
@@ -149,6 +171,7 @@ fn complete(edit board: Board, student: Size, order: [Size]) {
 }
 
 fn try_attempt(edit board: Board, student: Size, order: [Size], attempt: Attempt) {
+  proved require board.college.has_specialties(order)
   proved require has_valid_calendar(board, student)
   claim has_valid_calendar(board, student) and only_changes(board, student, old board.calendars)
 
@@ -174,6 +197,7 @@ fn try_attempt(edit board: Board, student: Size, order: [Size], attempt: Attempt
 // An attempt may overbook a whole calendar where one early block would have been enough. This moves
 // a few specialties at a time, and keeps the calendar that asks for least.
 fn trim(edit board: Board, edit rng: Rng, student: Size, order: [Size]) {
+  proved require board.college.has_specialties(order)
   proved require has_valid_calendar(board, student)
   claim is_no_worse(board, student, old board.calendars)
 
@@ -207,6 +231,7 @@ fn trim(edit board: Board, edit rng: Rng, student: Size, order: [Size]) {
 }
 
 fn move_some(edit board: Board, edit rng: Rng, student: Size, order: [Size]) {
+  proved require board.college.has_specialties(order)
   proved require keeps_bookings(board, student)
   claim keeps_bookings(board, student) and only_changes(board, student, old board.calendars)
 
@@ -264,7 +289,7 @@ fn cost(board: Board, student: Size) -> Cost {
 }
 
 fn overbook(edit board: Board, student: Size, specialty: Size, choice: Choice, from: Weeks) {
-  proved require student < board.calendars.size
+  proved require board.has(student, specialty)
   claim only_adds(board, student, old board.calendars)
 
   while extra_block(board, student, specialty, choice, from) is some(block) {
@@ -293,7 +318,7 @@ fn extra_block(
   choice: Choice,
   from: Weeks,
 ) -> Block? {
-  proved require student < board.calendars.size
+  proved require board.has(student, specialty)
   claim can_add(board, student, result)
 
   college = board.college

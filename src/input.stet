@@ -59,6 +59,8 @@ pub fn read_college(files: Files) -> College {
 }
 
 fn read_term(settings: Row) -> Term {
+  claim if succeeds { result.weeks > 0 }
+
   (start, exam) = (settings.date("start"), settings.date("exam"))
   Term.between(start, exam) catch e { fail settings.problem(e.message) }
 }

@@ -23,6 +23,8 @@ pub type Plan { pub readonly college: College, pub readonly calendars: List<List
   claim rules.is_valid_plan(@college, @calendars)
 
 pub fn Plan.checked(college: College, calendars: [List<Block>]) -> Plan {
+  proved require rules.is_well_formed(college)
+  proved require every blocks in calendars { rules.has_real_sites(college, blocks) }
   require calendars.size == college.students.size
   claim succeeds == rules.is_valid_plan(college, calendars)
   claim if succeeds { result.college == college and result.calendars == calendars }
@@ -35,6 +37,7 @@ pub fn Plan.checked(college: College, calendars: [List<Block>]) -> Plan {
 // For calendars that the caller proves valid. They're still checked, since that's cheap, and it
 // also catches a college that a test has built wrongly.
 pub fn Plan.proved(college: College, calendars: [List<Block>]) -> Plan {
+  proved require rules.is_well_formed(college)
   proved require rules.is_valid_plan(college, calendars)
   claim result.college == college and result.calendars == calendars
 
@@ -58,6 +61,7 @@ pub fn headcount(calendars: [List<Block>], site: Size, week: Size) -> Size {
 }
 
 fn check_calendar(college: College, at: Size, blocks: [Block]) {
+  proved require rules.is_well_formed(college), rules.has_real_sites(college, blocks)
   require at < college.students.size
   claim succeeds == rules.is_valid_calendar(college, college.students[at], blocks)
 
@@ -86,6 +90,7 @@ fn Block.includes(self, other: Block) -> Bool {
 }
 
 fn is_available(college: College, student: Student, block: Block) -> Bool {
+  require block.site < college.sites.size
   claim result == rules.is_available(college, student, block)
 
   end = block.weeks.end
@@ -96,6 +101,9 @@ fn is_available(college: College, student: Student, block: Block) -> Bool {
 }
 
 fn is_prepared(college: College, student: Student, blocks: [Block], block: Block) -> Bool {
+  proved require rules.is_well_formed(college),
+    rules.has_real_sites(college, blocks),
+    blocks.has(block)
   claim result == rules.is_prepared(college, student, blocks, block)
 
   college.specialties[block.specialty(college)].prerequisites.all(needed => {
@@ -106,14 +114,22 @@ fn is_prepared(college: College, student: Student, blocks: [Block], block: Block
   })
 }
 
-pub fn Block.specialty(self, college: College) -> Size { college.sites[@site].specialty }
+pub fn Block.specialty(self, college: College) -> Size {
+  require @site < college.sites.size
+
+  college.sites[@site].specialty
+}
 
 pub fn Block.hours(self, college: College) -> Hours {
+  require @site < college.sites.size
+
   college.sites[@site].weekly_hours * @weeks.size()
 }
 
 // A makeup block is shorter than usual, and only tops up other hours.
 pub fn Block.is_makeup(self, college: College) -> Bool {
+  require @site < college.sites.size and college.sites[@site].specialty < college.specialties.size
+
   specialty = college.specialties[@specialty(college)]
   @weeks.size() < specialty.block_weeks and @hours(college) < specialty.required
 }
@@ -152,6 +168,8 @@ pub fn missing_hours(
 }
 
 pub fn Plan.missing(self, student: Size, specialty: Size) -> Hours {
+  require student < @college.students.size
+
   missing_hours(@college, @college.students[student], @calendars[student], specialty)
 }
 

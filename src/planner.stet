@@ -11,6 +11,19 @@ pub fn make_plan(college: College) -> Plan {
   proved require rules.can_be_planned(college)
   claim result.college == college
 
+  // It can't stop the program, unless in a function that adds up hours or costs, where the prover
+  // knows no limit to the totals. `demand` has to be listed, though `stet prove` notes otherwise.
+  claim never panics except [
+    plan.planned_hours,
+    plan.missing_hours,
+    Board.total_missing,
+    plan.long_commute_weeks,
+    rework.Search.cost,
+    prelude.overflow,
+    prelude.Slice.sum,
+    scarcity.demand,
+  ]
+
   var board = Board.new(college)
   order = scarcity.planning_order(college)
   share_out(edit board, order)
@@ -36,6 +49,7 @@ data Turn {
 Turn is Ordered
 
 fn share_out(edit board: Board, order: [Size]) {
+  proved require board.college.has_specialties(order)
   proved require rules.is_valid_plan(board.college, board.calendars)
   claim rules.is_valid_plan(board.college, board.calendars)
 
@@ -69,6 +83,8 @@ fn share_out(edit board: Board, order: [Size]) {
 // Usually a turn is one block, and goes to whoever has the fewest hours. But half of a prerequisite
 // leads nowhere, so there a turn is all the hours, and goes to whoever is closest to finishing.
 fn turn_of(board: Board, student: Size, specialty: Size, earlier: [Size]) -> Turn {
+  proved require board.has(student, specialty), board.college.has_specialties(earlier)
+
   college = board.college
   missing = board.missing(student, specialty)
   Turn {

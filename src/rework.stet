@@ -37,6 +37,7 @@ Cost is Ordered
 type Search { goal: Goal, order: [Size], rng: Rng }
 
 pub fn improve(edit board: Board, order: [Size], goal: Goal) {
+  proved require board.college.has_specialties(order)
   proved require rules.is_valid_plan(board.college, board.calendars)
   claim rules.is_valid_plan(board.college, board.calendars)
   claim drafts.nobody_loses_hours(board.college, old board.calendars, board.calendars)
@@ -60,6 +61,7 @@ pub fn improve(edit board: Board, order: [Size], goal: Goal) {
 // The search leaves blocks scattered over the term. This moves each one as early as it can go for
 // nothing, which keeps the last weeks free for hours that are missed later.
 pub fn pull_forward(edit board: Board, order: [Size]) {
+  proved require board.college.has_specialties(order)
   proved require rules.is_valid_plan(board.college, board.calendars)
   claim rules.is_valid_plan(board.college, board.calendars)
   claim drafts.nobody_loses_hours(board.college, old board.calendars, board.calendars)
@@ -84,7 +86,8 @@ pub fn pull_forward(edit board: Board, order: [Size]) {
 }
 
 fn Search.wishes(self, board: Board) -> List<Wish> {
-  claim every wish in result { wish.student < board.calendars.size }
+  proved require board.college.has_specialties(@order)
+  claim every wish in result { board.has(wish.student, wish.specialty) }
 
   college = board.college
   var wishes = List<Wish>()
@@ -107,7 +110,8 @@ fn Search.wishes(self, board: Board) -> List<Wish> {
 
 // Reworks the calendars of the student and of up to two others.
 fn Search.try_change(edit self, edit board: Board, wish: Wish) {
-  proved require wish.student < board.calendars.size
+  proved require board.college.has_specialties(@order)
+  proved require board.has(wish.student, wish.specialty)
   proved require rules.is_valid_plan(board.college, board.calendars)
   claim rules.is_valid_plan(board.college, board.calendars)
   claim drafts.nobody_loses_hours(board.college, old board.calendars, board.calendars)
@@ -139,9 +143,11 @@ fn Search.snapshot(self, board: Board, group: [Size]) -> Snapshot {
   proved require every member in group { member < board.calendars.size }
   claim result.group == group and result.start == board.calendars and result.is_of_start()
 
+  var calendars = List<List<Block>>()
+  for member in group { calendars.push(board.calendars[member]) }
   Snapshot {
     group: copy group,
-    calendars: group.map(member => copy board.calendars[member]),
+    calendars,
     cost: @cost(board, group),
     start: proof_only(board.calendars),
   }
@@ -223,6 +229,8 @@ fn Search.release(edit self, edit board: Board, group: [Size], specialty: Size) 
 
 // The wished-for specialty is booked first, with its prerequisites as early as they can be.
 fn Search.rebook(edit self, edit board: Board, group: [Size], specialty: Size) {
+  proved require specialty < board.college.specialties.size
+  proved require board.college.has_specialties(@order)
   proved require every member in group { member < board.calendars.size }
   claim is_rebooked(board, group, old board.calendars)
 

@@ -43,6 +43,10 @@ pub spec fn is_available(college: College, student: Student, block: Block) -> Bo
     and every week in block.weeks.first..block.weeks.end { student.is_free[week] }
 }
 
+pub spec fn has_real_sites(college: College, blocks: [Block]) -> Bool {
+  every block in blocks { block.site < college.sites.size }
+}
+
 pub spec fn is_within_reach(student: Student, block: Block) -> Bool {
   block.site < student.commutes.size
     and student.commutes[block.site] is some(minutes)
@@ -144,7 +148,8 @@ pub spec fn is_valid_plan(college: College, calendars: [List<Block>]) -> Bool {
 
 // Each list has an entry for every week, site or specialty.
 pub spec fn is_well_formed(college: College) -> Bool {
-  has_whole_chains(college.specialties)
+  college.term.weeks > 0
+    and has_whole_chains(college.specialties)
     and every site in college.sites {
       site.specialty < college.specialties.size and site.places.size == college.term.weeks
     }

@@ -31,6 +31,8 @@ fn Demand.scarcity(self) -> F64 {
 }
 
 pub fn scarcest_first(college: College) -> List<Size> {
+  claim college.has_specialties(result)
+
   scarcities = List.filled_by(college.specialties.size, at => demand(college, at).scarcity())
   var order = List<Size>.filled_by(college.specialties.size, at => at)
   order.sort_by(at => -scarcities[at])
@@ -39,6 +41,8 @@ pub fn scarcest_first(college: College) -> List<Size> {
 
 // The scarcest come first, but each one takes its prerequisites ahead with it.
 pub fn planning_order(college: College) -> List<Size> {
+  claim college.has_specialties(result)
+
   by_scarcity = scarcest_first(college)
   var order = List<Size>()
   for specialty in by_scarcity {

@@ -95,6 +95,8 @@ pub type Names { kind: Text, pub readonly count: Size, positions: Map<Text, Size
   claim every _, at in @positions { at < @count }
 
 pub fn Names.of(kind: Str, names: [Text]) -> Names {
+  claim result.count == names.size
+
   var positions = Map<Text, Size>()
   for at, name in names { positions[unicode.name_key(name)] = at }
   Names { kind, count: names.size, positions }
