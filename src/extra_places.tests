@@ -1,5 +1,6 @@
+import ./every_plan { Schedule, every_schedule, is_possible, schedules_in }
 import ./planner
-import ./samples { block, college_of, random_college, rushed_college, specialty }
+import ./samples { block, college_of, random_college, rushed_college, specialty, tiny_college }
 
 fn if_granted(college: College) -> Plan { plan_if_granted(planner.make_plan(college)) }
 
@@ -107,4 +108,35 @@ test "students who can't finish get every week that they could use" (seed: u32, 
       }
     }
   }
+}
+
+// The search is a heuristic, so this limits how often it misses. The draws are fixed, so that the
+// counts only change when the search does.
+test "a request is nearly always the smallest that gives those hours, and gives the most hours" {
+  var all_asked = 0, needless = 0, too_large = 0, too_few_hours = 0
+  for draw in 0..1000 {
+    college = tiny_college(draw, specialty_count: 1 + draw % 3, places: 1)
+    made = planner.make_plan(college)
+    granted = plan_if_granted(made)
+    got = schedules_in(college, granted.calendars)
+    var choices = List<List<Schedule>>()
+    for at, student in college.students {
+      as_good =
+        every_schedule(college, student).filter(each => each.short.sum() <= got[at].short.sum())
+      if as_good.any(each => each.short.sum() < got[at].short.sum()) { too_few_hours += 1 }
+      choices.push(if made.is_ready(at) { [got[at]] } else { as_good })
+    }
+
+    asked = granted.college.sites.sum(site => site.places.sum())
+      - college.sites.sum(site => site.places.sum())
+    expect is_possible(college, choices, extra: asked)
+    var least = asked
+    while least > 0 and is_possible(college, choices, extra: least - 1) { least -= 1 }
+    if least < asked { too_large += 1 }
+    needless += asked - least
+    all_asked += asked
+  }
+
+  expect too_large <= 52 and too_few_hours <= 40
+  expect needless <= 60 and all_asked > 2900
 }

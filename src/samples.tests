@@ -144,3 +144,35 @@ pub fn rushed_college(seed: u32) -> College {
 
   college
 }
+
+// A college that's small enough to try every plan for. Its students differ in their absences, their
+// routes and their earned hours, and its places are scarce unless `places` is high.
+pub fn tiny_college(seed: Int, specialty_count: Size, places: Size) -> College {
+  var rng = random.new(seed), specialties = List<Specialty>(), sites = List<(Size, Size)>()
+  for at in 0..specialty_count {
+    after: List<Size> = if at > 0 and rng.chance(0.5) { [0] } else { [] }
+    weeks = 1 + rng.below(4 - specialty_count)
+    specialties.push(specialty(Hours.units(weeks * 4000), 1 + rng.below(2), after))
+    for _ in 0..1 + rng.below(2) { sites.push((at, 0)) }
+  }
+
+  var college = college_of(4, 3, specialties, sites)
+  for edit site in college.sites {
+    if rng.chance(0.2) { site.weekly_hours = 30 }
+    for edit count in site.places { count = rng.below(places + 1) }
+  }
+
+  for edit student in college.students {
+    for edit commute in student.commutes {
+      commute = if rng.chance(0.1) { none } else { 10 + 20 * rng.below(4) }
+    }
+
+    for edit hours in student.earned {
+      if rng.chance(0.15) { hours = 40 }
+    }
+
+    for edit is_free in student.is_free { is_free = rng.chance(0.9) }
+  }
+
+  college
+}

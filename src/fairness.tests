@@ -1,0 +1,121 @@
+// Sets the search against the best plan that's possible, on tiny drawn colleges. The search is a
+// heuristic, so most of these tests limit how often it misses, and by how much. The draws are
+// fixed, so that those counts only change when the search does.
+import random
+import ./college { College, Hours }
+import ./every_plan { Schedule, every_schedule, is_possible, lowest_cost, schedules_in }
+import ./planner
+import ./samples { college_of, specialty, tiny_college }
+
+const draws = 1000
+
+// In hundredths of an hour, at a site with the longest hours.
+const one_week = 4000
+
+fn planned(college: College) -> List<Schedule> {
+  schedules_in(college, planner.make_plan(college).calendars)
+}
+
+fn choices_where(college: College, is_good: fn(Size, Schedule) -> Bool) -> List<List<Schedule>> {
+  List.filled_by(college.students.size, at => {
+    every_schedule(college, college.students[at]).filter(each => is_good(at, each))
+  })
+}
+
+// The lowest cost of any plan that leaves nobody shorter of hours in any specialty than `got` does.
+fn best_without_loss(college: College, got: [Schedule], cost: fn(Schedule) -> Int) -> Int {
+  choices = choices_where(college, (student, each) => every at, hours in each.short {
+    hours <= got[student].short[at]
+  })
+
+  lowest_cost(college, choices, 0, cost) else panic("the search's own plan is one of them")
+}
+
+// How many more hours the worst-off student could have had, in a college with one specialty.
+fn unfairness(college: College) -> Int {
+  worst = planned(college).map(each => each.short[0]).max() else 0
+  var best = worst
+  while is_possible(college, choices_where(college, (_, each) => each.short[0] < best)) {
+    best -= 1000
+  }
+
+  worst - best
+}
+
+// Everyone is always free and can reach every site, and the sites' hours are the same.
+fn with_equal_access(take college: College) -> College {
+  for edit site in college.sites { site.weekly_hours = 40 }
+  for edit student in college.students {
+    student.is_free.fill(true)
+    student.commutes.fill(10)
+  }
+
+  college
+}
+
+test "with equal access and one-week blocks, no plan is better for the worst-off student" {
+  for seed in 0..draws {
+    var college = with_equal_access(tiny_college(seed, specialty_count: 1, places: 1))
+    college.specialties[0].block_weeks = 1
+    expect unfairness(college) == 0
+  }
+}
+
+test "the worst-off student is within one block of the best that any plan gives" {
+  var misses = [0, 0, 0]  // By the length of a block.
+  for seed in 0..draws {
+    college = tiny_college(seed, specialty_count: 1, places: 1)
+    block_weeks = college.specialties[0].block_weeks
+    gap = unfairness(college)
+    expect gap <= block_weeks * one_week
+    if gap > 0 { misses[block_weeks] += 1 }
+  }
+
+  expect misses[1] <= 20 and misses[2] <= 85
+}
+
+test "hours that would cost nobody else anything are seldom left unplanned" {
+  var misses = 0
+  for seed in 0..draws {
+    college = tiny_college(seed, specialty_count: 1 + seed % 2, places: 1)
+    got = planned(college)
+    gap = got.sum(each => each.short.sum())
+      - best_without_loss(college, got, each => each.short.sum())
+    expect 0 <= gap <= one_week
+    if gap > 0 { misses += 1 }
+  }
+
+  expect misses <= 10
+}
+
+// Fewer makeup blocks come first. Squaring makes an even share of long weeks the cheapest.
+fn commute_cost(schedule: Schedule) -> Int {
+  schedule.makeup_blocks * 1000 + schedule.long_weeks.pow(2)
+}
+
+test "long commutes are nearly always as few and as even as any plan with those hours has" {
+  var misses = 0
+  for seed in 0..draws {
+    college = tiny_college(seed, specialty_count: 1 + seed % 2, places: 2)
+    got = planned(college)
+    if got.sum(commute_cost) > best_without_loss(college, got, commute_cost) { misses += 1 }
+  }
+
+  expect misses <= 20
+}
+
+test "when the near wards are too few, the long commutes are shared as evenly as they can be" {
+  for seed in 0..draws / 5 {
+    var rng = random.new(seed)
+    hours = List.filled_by(2, _ => Hours.units(one_week * rng.between(1, 2)))
+    var college =
+      college_of(4, 3, hours.map(each => specialty(each, 1)), [(0, 0), (1, 0), (0, 3), (1, 3)])
+    for edit site in college.sites[..2] {
+      for edit places in site.places { places = rng.below(2) }
+    }
+
+    for edit student in college.students { student.commutes = [10, 10, 80, 80] }
+    got = planned(college)
+    expect got.sum(commute_cost) == best_without_loss(college, got, commute_cost)
+  }
+}
