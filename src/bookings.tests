@@ -16,12 +16,23 @@ fn refusal(rows: Str) -> Text {
 
 test refusal {
   "Ann,Elm,2027-09-07,2027-09-17"                                => "2: a block runs from a Monday to a Friday"
+  "Ann,Elm,2027-09-06,2027-09-16"                                => "2: a block runs from a Monday to a Friday"
   "Ann,Elm,2027-10-04,2027-10-15"                                => "2: this block isn't over before the exam"
   "Ann,Elm,2027-09-20,2027-09-24"                                => "2: this block falls in a break or an absence"
   "Bo,ICU,2027-09-13,2027-09-17"                                 => "2: this block is beyond the travel limit"
   "Ann,ICU,2027-09-13,2027-09-17"                                => "2: this block starts before its prerequisites are finished"
   "Ann,Elm,2027-09-13,2027-09-17\nAnn,Elm,2027-09-06,2027-09-17" => "2: this block overlaps another"
   "Ann,Elm,2027-09-27,2027-10-01\nBo,Elm,2027-09-27,2027-10-01"  => "3: Elm has too few places in the week of 2027-09-27"
+}
+
+test "a block can't end on the day of the exam" {
+  var files = small_files()
+  files[:college] = files[:college].replace("2027-10-11", "2027-10-08")
+  files[:booked] = "student,site,from,to\nAnn,Elm,2027-09-27,2027-10-08"
+  expect input.read_college(files) fails Problem {
+    message: "this block isn't over before the exam",
+    ..,
+  }
 }
 
 test "booked weeks before the start earn nothing" {

@@ -51,3 +51,14 @@ test "spare hours in one specialty don't make up for another" {
   expect not plan.is_ready(0) and plan.missing(0, 1) == 0.01
   expect plan.is_ready(1)
 }
+
+test "a commute is long only if it takes more than the college's limit" {
+  var college = two_wards()
+  college.students[0].commutes = [45, 46]
+  expect long_commute_weeks(college, 0, [block(0, 0, 2), block(1, 2, 3)]) == 1
+}
+
+test "a short block is makeup time, unless it holds the whole requirement" {
+  college = college_of(6, 1, [specialty(80, 4)], [(0, 1)])
+  expect block(0, 0, 1).is_makeup(college) and not block(0, 0, 2).is_makeup(college)
+}

@@ -24,6 +24,13 @@ test "nobody travels far if a nearer place is free later" {
   expect planner.make_plan(college).calendars.all(blocks => blocks.map(each => each.site) == [1])
 }
 
+test "blocks are packed at the start, so that the last weeks stay free" {
+  var college = college_of(60, 20, [specialty(80, 2)], [(0, 20), (0, 1)])
+  for edit student in college.students { student.commutes = [40, 10] }
+  ends = planner.make_plan(college).calendars.flat_map(blocks => blocks.map(each => each.weeks.end))
+  expect ends.max() == 40
+}
+
 test "a commute isn't shortened at the cost of hours" {
   var college = college_of(2, 1, [specialty(80, 2)], [(0, 1), (0, 1)])
   college.students[0].commutes = [80, 10]
