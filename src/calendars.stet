@@ -14,6 +14,17 @@ pub fn status(made: Plan, student: Size) -> Str {
 }
 
 pub fn calendar(made: Plan, student: Size) -> Text {
+  require student < made.college.students.size
+
+  // The first line is this student's name, and says "ready" exactly when they are.
+  claim {
+    person = made.college.students[student]
+    is_ready = rules.is_ready(made.college, person, made.calendars[student])
+    (
+      person.name.bytes + if is_ready { ": ready\n".bytes } else { ": NOT READY\n".bytes }
+    ).is_prefix_of(result.bytes)
+  }
+
   heading = "{made.college.students[student].name}: {status(made, student)}"
   "{heading}\n{block_table(made, student)}\n{hours_table(made, student)}"
 }

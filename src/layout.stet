@@ -23,6 +23,17 @@ pub fn grid(headings: List<Text>, rows: [List<Text>], numeric: [Size] = []) -> T
 
 // Splits the term into runs of weeks that have the same value, so that each run can be one row.
 pub fn runs<T: Equal>(by_week: [T]) -> List<Span> {
+  // Every week is in just one run, and has the value of that run's first week.
+  claim every week in 0..by_week.size {
+    any span in result { span.has(week) }
+  }
+
+  claim every at in 1..result.size { result[at - 1].end == result[at].first }
+  claim every span in result {
+    span.first < span.end <= by_week.size
+      and every week in span.first + 1..span.end { by_week[week] == by_week[span.first] }
+  }
+
   var spans = List<Span>(), first = 0
   for end in 1..=by_week.size {
     if end == by_week.size or by_week[end] != by_week[first] {

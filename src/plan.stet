@@ -187,6 +187,9 @@ pub fn Plan.is_ready(self, student: Size) -> Bool {
 }
 
 pub fn Plan.ready_count(self) -> Size {
+  claim result == range_list(0, @college.students.size)
+    .count(at => rules.is_ready(@college, @college.students[at], @calendars[at]))
+
   var count = 0
   for student in 0..@college.students.size {
     if @is_ready(student) { count += 1 }

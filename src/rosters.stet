@@ -24,6 +24,9 @@ fn present(made: Plan, site: Size, week: Size) -> List<Size> {
   require site < made.college.sites.size and week < made.college.sites[site].places.size
   claim result.size == rules.headcount(made.calendars, site, week)
   claim result.size <= made.college.sites[site].places[week]
+  claim every student, blocks in made.calendars {
+    result.has(student) == rules.is_at(blocks, site, week)
+  }
 
   var students = List<Size>()
   for student, blocks in made.calendars {
