@@ -108,8 +108,20 @@ def hours_short(college, student, calendar):
     return sum(max(needs.hours - done[name], 0) for name, needs in SPECIALTIES.items())
 
 
-def over_capacity(college, calendars):
-    return collections.Counter((s, w) for each in calendars.values() for w, s in each) - college.places
+def headcounts(calendars):
+    return collections.Counter((site, week) for each in calendars.values() for week, site in each)
+
+
+def could_take(college, student, calendar, site, week):
+    """Whether the student is short of this site's specialty, and could work there in this week."""
+    done = {name: student.earned[name] for name in SPECIALTIES}
+    for at, other in calendar:
+        if at < week or SITES[other] == SITES[site]:
+            done[SITES[other]] += college.weekly_hours[other]
+    return (done[SITES[site]] < SPECIALTIES[SITES[site]].hours
+            and all(done[each] >= SPECIALTIES[each].hours for each in needs_first(SITES[site]))
+            and student.commutes[site] <= student.limit
+            and week not in student.away and week not in dict(calendar))
 
 
 def places_asked_for(requests):
@@ -125,14 +137,15 @@ def places_asked_for(requests):
 def audit(college, booked):
     now, granted = calendars_in(run("blocks", "in")), calendars_in(run("blocks", "in", "--if-granted"))
     requests = run("requests", "in")
-    assert not over_capacity(college, now)
-    assert over_capacity(college, granted) == places_asked_for(requests)
+    assert not headcounts(now) - college.places
+    assert headcounts(granted) - college.places == places_asked_for(requests)
 
-    ready, stuck = 0, []
+    ready, stuck, empty = 0, [], college.places - headcounts(now)
     for name, student in college.students.items():
         before, after = (hours_short(college, student, plan[name]) for plan in (now, granted))
         assert after <= before and (before > 0 or granted[name] == now[name])
         assert set(booked[name]) <= set(now[name]) & set(granted[name])
+        assert before == 0 or not any(could_take(college, student, now[name], *place) for place in empty)
         ready += before == 0
         stuck += [name] * (after > 0)
     assert f"ready now: {ready} of {STUDENTS}\n" in requests
