@@ -66,8 +66,6 @@ fn Board.holding(college: College, calendars: [List<Block>]) -> Board {
 
   var board = Board.empty(college)
   for student, blocks in calendars {
-    invariant board.college == college and board.calendars[..student] == calendars[..student]
-
     proof drafts.valid_is_orderly(college, college.students[student], blocks)
     board.restore(student, blocks)
   }
@@ -133,7 +131,6 @@ pub fn Board.release(edit self, student: Size, specialty: Size) {
   @cancel_all(student, specialty)
   proof drafts.valid_is_orderly(@college, person, person.booked)
   for at, block in person.booked {
-    invariant @calendars == (old @calendars).with_item_at(student, @calendars[student])
     invariant drafts.is_released(@college, person, before, specialty, at, @calendars[student])
 
     if block.specialty(@college) != specialty { continue }
@@ -144,7 +141,6 @@ pub fn Board.release(edit self, student: Size, specialty: Size) {
   }
 
   proof drafts.releasing_takes(@college, person, before, specialty, @calendars[student])
-  proof drafts.shrinks_by_one(@college, old @calendars, student, @calendars[student])
 }
 
 fn Board.cancel_all(edit self, student: Size, specialty: Size) {
@@ -155,7 +151,6 @@ fn Board.cancel_all(edit self, student: Size, specialty: Size) {
 
   spec before = @calendars[student]
   for at in reverse 0..@calendars[student].size {
-    invariant @calendars == (old @calendars).with_item_at(student, @calendars[student])
     invariant @calendars[student]
       == before[..at]
         + before[at..].filter(block => drafts.specialty_of(@college, block) != specialty)
@@ -172,14 +167,12 @@ pub fn Board.restore(edit self, student: Size, blocks: [Block]) {
   claim @calendars[student] == blocks
 
   for at in reverse 0..@calendars[student].size {
-    invariant @calendars == (old @calendars).with_item_at(student, @calendars[student])
     invariant @calendars[student].size == at
 
     @cancel(student, at)
   }
 
   for at, block in blocks {
-    invariant @calendars == (old @calendars).with_item_at(student, @calendars[student])
     invariant @calendars[student] == blocks[..at]
 
     @book(student, block)
@@ -258,7 +251,6 @@ pub fn Board.book_next(edit self, student: Size, specialty: Size, aim: Aim = Aim
   claim @calendars == (old @calendars).with_item_at(student, @calendars[student])
   claim drafts.has_grown(@college, old @calendars, @calendars)
 
-  proof drafts.grows_by_nothing(@college, @calendars)
   block = @best_block(student, specialty, aim) else return false
   @book(student, block)
   proof drafts.grows_by_one(@college, old @calendars, student, block, @calendars[student])
@@ -270,9 +262,7 @@ pub fn Board.fill(edit self, student: Size, specialty: Size, aim: Aim = Aim {}) 
   claim @calendars == (old @calendars).with_item_at(student, @calendars[student])
   claim drafts.has_grown(@college, old @calendars, @calendars)
 
-  proof drafts.grows_by_nothing(@college, @calendars)
   while @book_next(student, specialty, aim) {
-    invariant @calendars == (old @calendars).with_item_at(student, @calendars[student])
     invariant drafts.has_grown(@college, old @calendars, @calendars)
   }
 }
@@ -289,11 +279,6 @@ fn Board.best_block(self, student: Size, specialty: Size, aim: Aim) -> Block? {
   person = @college.students[student]
   var best: Block? = none, best_rank = (0, 0, 0, 0)
   for at, site in @college.sites {
-    invariant if best is some(block) {
-      drafts.can_add(@college, person, @calendars[student], block)
-        and drafts.has_room(@college, @calendars, block)
-    }
-
     if site.specialty != specialty or not person.can_reach(at) { continue }
     commute = person.commute(at)
     distance = if aim.prefers_near { commute } else { 0 }

@@ -89,21 +89,13 @@ fn overbooked(made: Plan) -> Board {
   var board = Board.of(made)
   order = scarcity.planning_order(made.college)
   short = short_students(made)
-  for student in short {
-    invariant are_all_as_good(made, board)
-
-    complete(edit board, student, order)
-  }
+  for student in short { complete(edit board, student, order) }
 
   var rng = random.new(seed)
   for _ in 0..trimming_rounds {
     invariant are_all_as_good(made, board)
 
-    for student in short {
-      invariant are_all_as_good(made, board)
-
-      trim(edit board, edit rng, student, order)
-    }
+    for student in short { trim(edit board, edit rng, student, order) }
   }
 
   board
@@ -154,7 +146,6 @@ fn complete(edit board: Board, student: Size, order: [Size]) {
   original = copy board.calendars[student]
   var best = original, best_cost = cost(board, student)
   for attempt in Attempt.all {
-    invariant board.calendars == old board.calendars
     invariant is_candidate(board.college, student, original, best, best_cost)
 
     try_attempt(edit board, student, order, attempt)
@@ -182,15 +173,11 @@ fn try_attempt(edit board: Board, student: Size, order: [Size], attempt: Attempt
   }
 
   for specialty in order {
-    invariant has_valid_calendar(board, student)
-      and only_changes(board, student, old board.calendars)
-
     spec before = board.calendars[student]
     if attempt.fills_gaps { board.fill(student, specialty) }
     spec filled = board.calendars[student]
     proof drafts.adding_keeps_valid(board.college, person, before, filled)
     overbook(edit board, student, specialty, attempt.choice, from: 0)
-    proof drafts.adding_keeps_valid(board.college, person, filled, board.calendars[student])
   }
 }
 
@@ -236,8 +223,6 @@ fn move_some(edit board: Board, edit rng: Rng, student: Size, order: [Size]) {
   claim keeps_bookings(board, student) and only_changes(board, student, old board.calendars)
 
   for specialty in order {
-    invariant keeps_bookings(board, student) and only_changes(board, student, old board.calendars)
-
     if rng.chance(0.3) { board.release(student, specialty) }
   }
 
@@ -293,8 +278,6 @@ fn overbook(edit board: Board, student: Size, specialty: Size, choice: Choice, f
   claim only_adds(board, student, old board.calendars)
 
   while extra_block(board, student, specialty, choice, from) is some(block) {
-    invariant only_adds(board, student, old board.calendars)
-
     spec person = board.college.students[student]
     spec before = board.calendars[student]
     board.book(student, block)
@@ -332,9 +315,6 @@ fn extra_block(
     commute = Int(college.students[student].commute(at))
     var run = 0  // How many weeks in a row the student has, starting with `first`.
     for first in reverse 0..college.term.weeks {
-      invariant can_add(board, student, best)
-      invariant run >= 0 and every week in first..first + run { need.weeks.holds(week) }
-
       run = if need.weeks.has(first) { run + 1 } else { 0 }
       if run == 0 { continue }
 

@@ -14,9 +14,9 @@ pub fn joined(college: College, student: Student, blocks: [Block]) -> List<Block
   claim rules.is_valid_calendar(college, student, result)
   claim drafts.is_same_work(college, blocks, result)
 
-  proof drafts.valid_is_orderly(college, student, blocks)
   var result = List<Block>()
   for at, block in blocks {
+    // The result so far is orderly, and has just the weeks of the blocks so far.
     invariant is_joined_up_to(college, student, blocks, at, result)
 
     if result.last() is some(last)

@@ -27,11 +27,7 @@ pub fn make_plan(college: College) -> Plan {
   var board = Board.new(college)
   order = scarcity.planning_order(college)
   share_out(edit board, order)
-  for goal in rework.Goal.all {
-    invariant board.college == college and rules.is_valid_plan(college, board.calendars)
-
-    rework.improve(edit board, order, goal)
-  }
+  for goal in rework.Goal.all { rework.improve(edit board, order, goal) }
 
   rework.pull_forward(edit board, order)
   share_out(edit board, order)  // Reworking can leave places free.
@@ -53,10 +49,7 @@ fn share_out(edit board: Board, order: [Size]) {
   proved require rules.is_valid_plan(board.college, board.calendars)
   claim rules.is_valid_plan(board.college, board.calendars)
 
-  proof drafts.grows_by_nothing(board.college, board.calendars)
   for position, specialty in order {
-    invariant drafts.has_grown(board.college, old board.calendars, board.calendars)
-
     earlier = order[..position]
     var queue = Heap<Turn>()
     for student in 0..board.calendars.size {

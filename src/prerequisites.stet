@@ -30,9 +30,8 @@ pub fn all_of(direct: [List<Size>], specialty: Size) -> List<Size> {
 
   var found = copy direct[specialty], next = 0
   while next < found.size {
-    invariant next <= found.size and has_only(direct, specialty, found)
-    invariant every needed in direct[specialty] { found.has(needed) }
-    invariant every at in found[..next] {
+    // Those before `next` have had their own prerequisites added.
+    invariant next <= found.size and every at in found[..next] {
       at < direct.size and every further in direct[at] { found.has(further) }
     }
 

@@ -44,15 +44,9 @@ pub fn improve(edit board: Board, order: [Size], goal: Goal) {
 
   var search = Search { goal, order, rng: random.new(seed) }
   for _ in 0..goal.tries_per_student {
-    invariant rules.is_valid_plan(board.college, board.calendars)
-    invariant drafts.nobody_loses_hours(board.college, old board.calendars, board.calendars)
-
     wishes = search.wishes(board)
     if wishes.is_empty() { return }
     for _ in board.college.students {
-      invariant rules.is_valid_plan(board.college, board.calendars)
-      invariant drafts.nobody_loses_hours(board.college, old board.calendars, board.calendars)
-
       search.try_change(edit board, wishes[search.rng.below(wishes.size)])
     }
   }
@@ -69,12 +63,8 @@ pub fn pull_forward(edit board: Board, order: [Size]) {
   search = Search { goal: :shorter_commutes, order, rng: random.new(seed) }
   for specialty in order {
     invariant rules.is_valid_plan(board.college, board.calendars)
-    invariant drafts.nobody_loses_hours(board.college, old board.calendars, board.calendars)
 
     for student in 0..board.college.students.size {
-      invariant rules.is_valid_plan(board.college, board.calendars)
-      invariant drafts.nobody_loses_hours(board.college, old board.calendars, board.calendars)
-
       before = search.snapshot(board, [student])
       board.release(student, specialty)
       spec released = board.calendars
@@ -212,16 +202,11 @@ fn Search.release(edit self, edit board: Board, group: [Size], specialty: Size) 
   claim drafts.only_changes(group, old board.calendars, board.calendars)
   claim drafts.has_shrunk(board.college, old board.calendars, board.calendars)
 
-  proof drafts.shrinks_by_nothing(board.college, board.calendars)
   for member in group {
-    invariant drafts.only_changes(group, old board.calendars, board.calendars)
     invariant drafts.has_shrunk(board.college, old board.calendars, board.calendars)
 
     share = [0.0, 0.2, 1.0][@rng.below(3)]
     for other in @order {
-      invariant drafts.only_changes(group, old board.calendars, board.calendars)
-      invariant drafts.has_shrunk(board.college, old board.calendars, board.calendars)
-
       if other == specialty or @rng.chance(share) { board.release(member, other) }
     }
   }
@@ -234,14 +219,11 @@ fn Search.rebook(edit self, edit board: Board, group: [Size], specialty: Size) {
   proved require every member in group { member < board.calendars.size }
   claim is_rebooked(board, group, old board.calendars)
 
-  proof drafts.grows_by_nothing(board.college, board.calendars)
   college = board.college
   for member in group {
     invariant is_rebooked(board, group, old board.calendars)
 
     for other in @order {
-      invariant is_rebooked(board, group, old board.calendars)
-
       if college.specialties[specialty].prerequisites.has(other) {
         board.fill(member, other, Aim { ..@random_aim(board), week: 0 })
       }
@@ -251,13 +233,7 @@ fn Search.rebook(edit self, edit board: Board, group: [Size], specialty: Size) {
   }
 
   for other in @order {
-    invariant is_rebooked(board, group, old board.calendars)
-
-    for member in group {
-      invariant is_rebooked(board, group, old board.calendars)
-
-      board.fill(member, other, @random_aim(board))
-    }
+    for member in group { board.fill(member, other, @random_aim(board)) }
   }
 }
 

@@ -52,7 +52,6 @@ pub fn WeekSet.put(edit self, week: Weeks, is_in: Bool) {
 
   bit = i128(1) << week
   proof weeks_of_both(@bits, bit)
-  proof weeks_of_bit(week)
   @bits = if is_in { @bits | bit } else { @bits & ~bit }
 }
 

@@ -60,8 +60,6 @@ pub proof fn open_weeks_fit(college: College, student: Student, blocks: [Block],
 
   claim fits(college, student, blocks, block)
 
-  prove is_open(college, student, blocks, specialty_of(college, block), block.weeks.first)
-  prove is_open(college, student, blocks, specialty_of(college, block), block.weeks.end - 1)
   prove every other in blocks {
     may_follow(college, other, block) or may_follow(college, block, other)
   } by {
@@ -81,14 +79,6 @@ pub proof fn one_more_adds(
   require is_one_more(before, block, after),
     is_unlocked(college, student, before, specialty_of(college, block))
   claim adds_to(college, student, before, after)
-
-  weeks_with(before, block, after)
-  prove every specialty in 0..college.specialties.size {
-    rules.hours_from(college, block, specialty) >= 0
-      and after.sum(each => rules.hours_from(college, each, specialty))
-        == before.sum(each => rules.hours_from(college, each, specialty))
-          + rules.hours_from(college, block, specialty)
-  }
 }
 
 pub proof fn adds_twice(
@@ -100,11 +90,6 @@ pub proof fn adds_twice(
 ) {
   require adds_to(college, student, first, second), adds_to(college, student, second, third)
   claim adds_to(college, student, first, third)
-}
-
-pub proof fn grows_by_nothing(college: College, calendars: [List<Block>]) {
-  require calendars.size == college.students.size
-  claim has_grown(college, calendars, calendars)
 }
 
 pub proof fn grows_by_one(
@@ -124,10 +109,6 @@ pub proof fn grows_by_one(
   )
   require has_room(college, before, block)
   claim has_grown(college, before, before.with_item_at(student, blocks))
-
-  one_more_adds(college, college.students[student], before[student], block, blocks)
-  weeks_with(before[student], block, blocks)
-  headcounts_with(before, student, blocks)
 }
 
 pub proof fn grows_twice(
@@ -140,14 +121,6 @@ pub proof fn grows_twice(
   claim if has_grown(college, first, second) and has_grown(college, second, third) {
     has_grown(college, first, third)
   }
-
-  if has_grown(college, first, second) and has_grown(college, second, third) {
-    prove every at, student in college.students {
-      adds_to(college, student, first[at], third[at])
-    } by {
-      adds_twice(college, student, first[at], second[at], third[at])
-    }
-  }
 }
 
 pub proof fn valid_means(college: College, student: Student, blocks: [Block]) {
@@ -156,28 +129,6 @@ pub proof fn valid_means(college: College, student: Student, blocks: [Block]) {
     == (is_orderly(college, student, blocks)
       and has_prerequisites(college, student, blocks)
       and rules.keeps_bookings(student, blocks))
-
-  if rules.is_valid_calendar(college, student, blocks) {
-    valid_is_orderly(college, student, blocks)
-    prove has_prerequisites(college, student, blocks)
-  }
-
-  if is_orderly(college, student, blocks) and has_prerequisites(college, student, blocks) {
-    prove every block in blocks { rules.is_prepared(college, student, blocks, block) } by {
-      unlocked_is_prepared(college, student, blocks, block)
-    }
-  }
-}
-
-proof fn unlocked_is_prepared(college: College, student: Student, blocks: [Block], block: Block) {
-  require rules.is_well_formed(college), student.earned.size == college.specialties.size
-  require is_orderly(college, student, blocks), blocks.has(block)
-  require is_unlocked(college, student, blocks, specialty_of(college, block))
-  claim rules.is_prepared(college, student, blocks, block)
-
-  prove every other in blocks {
-    other == block or may_follow(college, other, block) or may_follow(college, block, other)
-  }
 }
 
 pub proof fn adding_keeps_valid(
@@ -221,25 +172,6 @@ pub proof fn fewer_keep_capacity(college: College, before: [List<Block>], after:
   }
 
   claim rules.is_within_capacity(college, after)
-
-  prove every at, site in college.sites {
-    every week, places in site.places { rules.headcount(after, at, week) <= places }
-  } by {
-    fewer_at(before, after, at, week)
-  }
-}
-
-proof fn fewer_at(before: [List<Block>], after: [List<Block>], site: Int, week: Int) {
-  require before.size == after.size
-  require every at, blocks in after {
-    if rules.is_at(blocks, site, week) { rules.is_at(before[at], site, week) }
-  }
-
-  claim rules.headcount(after, site, week) <= rules.headcount(before, site, week)
-
-  if after.size > 0 {
-    fewer_at(before[..before.size - 1], after[..after.size - 1], site, week)
-  }
 }
 
 // What's left of a calendar while a specialty is released, when `count` of the student's bookings
@@ -282,18 +214,6 @@ pub proof fn booking_fits_again(
     after,
   )
   claim fits(college, student, after, student.booked[count])
-
-  spec booked = student.booked[count]
-  if before.first_where(each => rules.is_part_of(booked, each)) is some(whole) {
-    prove every other in after {
-      may_follow(college, other, booked) or may_follow(college, booked, other)
-    } by {
-      prove after.has(other)
-      if specialty_of(college, other) != specialty_of(college, booked) {
-        prove may_follow(college, other, whole) or may_follow(college, whole, other)
-      }
-    }
-  }
 }
 
 pub proof fn releasing_takes(
@@ -306,41 +226,6 @@ pub proof fn releasing_takes(
   require rules.keeps_bookings(student, before),
     is_released(college, student, before, specialty, student.booked.size, after)
   claim is_within(after, before) and rules.keeps_bookings(student, after)
-
-  prove every block in after {
-    any whole in before { rules.is_part_of(block, whole) }
-  } by {
-    prove after.has(block)
-  }
-
-  prove every booked in student.booked {
-    any block in after { rules.is_part_of(booked, block) }
-  } by {
-    if before.first_where(each => rules.is_part_of(booked, each)) is some(whole) {
-      prove after.has(booked) or after.has(whole)
-    }
-  }
-}
-
-pub proof fn shrinks_by_one(
-  college: College,
-  before: [List<Block>],
-  student: Int,
-  blocks: List<Block>,
-) {
-  require before.size == college.students.size, 0 <= student < before.size
-  require takes_from(college.students[student], before[student], blocks)
-  claim has_shrunk(college, before, before.with_item_at(student, blocks))
-}
-
-pub proof fn shrinks_by_nothing(college: College, calendars: [List<Block>]) {
-  require calendars.size == college.students.size
-  claim has_shrunk(college, calendars, calendars)
-}
-
-pub proof fn takes_twice(student: Student, first: [Block], second: [Block], third: [Block]) {
-  require takes_from(student, first, second), takes_from(student, second, third)
-  claim takes_from(student, first, third)
 }
 
 pub proof fn shrinks_twice(
@@ -352,12 +237,6 @@ pub proof fn shrinks_twice(
   about has_shrunk(college, first, second), has_shrunk(college, second, third)
   claim if has_shrunk(college, first, second) and has_shrunk(college, second, third) {
     has_shrunk(college, first, third)
-  }
-
-  if has_shrunk(college, first, second) and has_shrunk(college, second, third) {
-    prove every at, student in college.students { takes_from(student, first[at], third[at]) } by {
-      takes_twice(student, first[at], second[at], third[at])
-    }
   }
 }
 
@@ -411,7 +290,6 @@ pub proof fn rework_is_valid(college: College, start: [List<Block>], after: [Lis
   prove every at, student in college.students {
     rules.is_valid_calendar(college, student, after[at])
   } by {
-    valid_means(college, student, after[at])
     prove has_prerequisites(college, student, after[at])
   }
 }

@@ -118,15 +118,6 @@ proof fn places_leave_calendar_valid(
     rules.is_valid_calendar(college, student, blocks)
   claim rules.is_valid_calendar(granted, student, blocks)
 
-  places_leave_hours(college, granted, blocks)
   prove every block in blocks { rules.is_available(granted, student, block) }
   prove every block in blocks { rules.is_prepared(granted, student, blocks, block) }
-}
-
-proof fn places_leave_hours(college: College, granted: College, blocks: [Block]) {
-  require rules.is_same_but_for_places(college, granted)
-  claim every specialty: Int {
-    blocks.sum(block => rules.hours_from(granted, block, specialty))
-      == blocks.sum(block => rules.hours_from(college, block, specialty))
-  }
 }

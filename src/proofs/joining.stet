@@ -25,10 +25,7 @@ proof fn pushing(college: College, student: Student, blocks: [Block], at: Int, d
   require is_joined_up_to(college, student, blocks, at, done)
   claim is_joined_up_to(college, student, blocks, at + 1, done + [blocks[at]])
 
-  prove blocks[..at + 1] == blocks[..at] + [blocks[at]]
-  prove drafts.is_orderly(college, student, done + [blocks[at]])
   prove drafts.is_same_work(college, blocks[..at + 1], done + [blocks[at]])
-  prove drafts.is_within(blocks[..at + 1], done + [blocks[at]])
 }
 
 proof fn stretching(
@@ -44,12 +41,7 @@ proof fn stretching(
   require is_cut_into(whole, done[done.size - 1], blocks[at])
   claim is_joined_up_to(college, student, blocks, at + 1, done.with_item_at(done.size - 1, whole))
 
-  spec after = done.with_item_at(done.size - 1, whole)
-  prove blocks[..at + 1] == blocks[..at] + [blocks[at]]
-  prove drafts.is_allowed(college, student, whole)
-  prove drafts.is_orderly(college, student, after)
   stretching_keeps_work(college, blocks[..at], blocks[at], done, whole)
-  prove drafts.is_within(blocks[..at + 1], after)
 }
 
 spec fn is_cut_into(whole: Block, first: Block, second: Block) -> Bool {
@@ -71,12 +63,6 @@ proof fn stretching_keeps_work(
     is_cut_into(whole, done[done.size - 1], next),
     drafts.is_same_work(college, blocks, done)
   claim drafts.is_same_work(college, blocks + [next], done.with_item_at(done.size - 1, whole))
-
-  prove every specialty: Int {
-    rules.hours_from(college, whole, specialty)
-      == rules.hours_from(college, done[done.size - 1], specialty)
-        + rules.hours_from(college, next, specialty)
-  }
 }
 
 proof fn finishing(college: College, student: Student, blocks: [Block], done: [Block]) {
@@ -86,10 +72,6 @@ proof fn finishing(college: College, student: Student, blocks: [Block], done: [B
   claim rules.is_valid_calendar(college, student, done)
     and drafts.is_same_work(college, blocks, done)
 
-  prove blocks[..blocks.size] == blocks
-
   drafts.valid_means(college, student, blocks)
-  drafts.valid_means(college, student, done)
   prove drafts.has_prerequisites(college, student, done)
-  prove rules.keeps_bookings(student, done)
 }

@@ -22,15 +22,6 @@ proof fn weeks_of_both(a: i128, b: i128) {
   }
 }
 
-proof fn weeks_of_bit(week: Weeks) {
-  require week < max_weeks
-  claim every other: Int { has_week(i128(1) << week, other) == (other == week) }
-
-  prove every other in 0..max_weeks {
-    ((((i128(1) << week) >> other) & 1) == 1) == (other == week)
-  } by bits
-}
-
 // Each week in `starts` begins a run of this length in `bits`.
 spec fn starts_runs(starts: i128, length: Int, bits: i128) -> Bool {
   every first in 0..max_weeks {
@@ -45,11 +36,6 @@ proof fn runs_grow(starts: i128, length: Int, bits: i128) {
   claim starts_runs(starts & (starts >> 1), length + 1, bits)
 
   weeks_of_both(starts, starts >> 1)
-  prove every week in 0..max_weeks {
-    if (((starts >> 1) >> week) & 1) == 1 {
-      week + 1 < max_weeks and ((starts >> (week + 1)) & 1) == 1
-    }
-  } by bits
 
   prove every week in 0..max_weeks {
     if has_week(starts >> 1, week) { has_week(starts, week + 1) }
