@@ -1,5 +1,8 @@
 # Notes
 
+## Open question
+Should a student give up a week of a scarce ward to one who can only go in that week? Say that a ward has one place in each of two weeks, Ann and Bo each need both, and Bo is away in the second. If the first turn is Ann's, she takes the first week, Bo has none to take, and she gets the second too. One week each would be fairer, though then nobody is ready. Today Ann keeps both, since a turn takes the earliest block and reworking takes nobody's hours.
+
 ## Rules that must always hold
 1. No site has more students in any week than its supervisors can take.
 2. A student's prerequisites are finished before the placement that needs them starts, also in the plan that goes with a request.
@@ -8,6 +11,8 @@
 5. Nobody is sent further than their travel limit.
 6. The college asks for just the extra places that it would fill, and they count for nothing until they're granted.
 7. Files that are accepted always get a plan and a request, however many students can't finish.
+8. Every plan keeps the booked blocks.
+9. A request leaves a ready student's calendar alone, and leaves nobody more hours short over all specialties together.
 
 ## Other rules
 - A week runs from Monday to Friday, and is planned only if it's wholly between the start and the day of the exam. The exam can be at most two years after the start.
@@ -21,7 +26,7 @@
 - The plan is then reworked for more hours, fewer makeup blocks, fewer and more even long-commute weeks, less travel and earlier blocks, in that order of importance. Reworking never leaves anyone shorter of hours.
 - Makeup time is a short block that tops up missing hours. No weeks are held back for absences that haven't happened.
 - A block is marked as makeup if it's shorter than `block_weeks` and doesn't hold the whole requirement. Blocks that follow each other at one site are shown as one.
-- Extra places are asked for only at existing sites within the student's travel limit. Where there's a choice, they're spread out, and in weeks that already have a supervisor. The plan that uses them may move the other blocks of a student who's short, but never those of one who's ready.
+- Extra places are asked for only at existing sites within the student's travel limit. Where there's a choice, they're spread out, and in weeks that already have a supervisor. The plan that uses them may move the unbooked blocks of a student who's short.
 - Places are also asked for a student who can't finish, where they leave that student fewer hours short over all specialties together. That may trade hours in one specialty for more in another.
 - Names are matched without regard to case. A name that's listed twice is refused, and so are two rows of earned hours for one student and specialty, and a supervisor who's counted twice in a week at one site.
 - Booked blocks have to keep rules 1, 2, 4 and 5 by themselves, or they're refused. Booked weeks before the start earn nothing.

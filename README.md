@@ -39,16 +39,51 @@ To use extra places, save the plan that needs them **before** you change any fil
 When the sites agree, add the places to supervisors.csv, and move granted.csv into the folder as booked.csv.
 
 ## What's proved, and what's tested
-Every plan, including the one that goes with a request, is **checked on every run** before it's printed, and the program stops if the check fails. The check is **proved** to accept a plan exactly when:
+### Proved
+**Every plan** that the search makes, including the one that goes with a request, keeps these rules. src/rules.stet has their exact words.
 - No site has more students in any week than it has places.
 - A prerequisite's hours are met, and all its blocks are over, before a block that needs it starts.
 - Nobody is in two places at once, beyond their travel limit, or placed in a week that they're away or that's outside the term.
 - Every booked block is kept.
 
-It's also **proved** that:
-- The word "ready" is chosen for a student exactly when earned and planned hours reach the requirement in every specialty separately.
-- The places worked out for a site under a request hold everyone in the plan that goes with it, and one is added only where a student would fill it.
+Each plan is also **checked on every run**, by a check that's proved to accept it exactly when it keeps those rules. The same check refuses bookings that break them.
 
-These are **only tested**: that the search always finds a plan and a request that pass the check, however many students can't finish; reading the files, which includes turning dates into weeks, adding up supervisors and following chains of prerequisites; laying out the reports; the order of specialties; and the fair sharing of wards and commutes.
+**The search**
+- For any files that are accepted, that check never refuses the search's plan or request. Nor can the search stop the program in any other way, except in the few functions that add up hours and costs, which `make_plan` and `plan_if_granted` list. Those are only tested, and so is the fact that the search comes to an end.
+- Reworking leaves nobody shorter of hours in any specialty.
 
-The search doesn't always find the best plan, so it may ask for places that a perfect plan would do without. One test has 1,000 students and not a single place to spare. There it makes over 99% of them ready, and asks for about 0.1% more places.
+**A request**
+- Its places hold everyone in the plan that goes with it, and one is added only where a student would fill it.
+- A student who's ready keeps their calendar exactly.
+- Nobody is left more hours short over all specialties together.
+
+**The files,** from the point where a row's cells have become dates, numbers and positions:
+- The term is the whole weeks from the start until the day before the exam, and a block's dates are its first Monday and last Friday.
+- A site's places in a week are the sum over the supervisors who are there on all five days, and none of them counts twice.
+- A week is free exactly when none of the breaks and absences that it's given touches one of its five days.
+- A specialty's prerequisites are just those that a chain leads to, and none leads back to it.
+
+**The reports**
+- The word "ready" is chosen for a student exactly when earned and planned hours reach the requirement in every specialty separately. The first line of a calendar has that student's name and word, and the count of ready students is worked out by the same rule.
+- The students picked for a week of a roster are just those whom the plan has there.
+
+The proofs assume that Stet's libraries do what they say.
+
+### Only tested
+- Reading the text of the files, and giving each row to the right site, student or specialty. Drawn files are compared with a day-by-day count.
+- The rest of each report's text, such as its tables. Scripts audit the printed plans and requests of twelve classes of 80, and the report for a class of 1,000, against the files.
+- That a plan gives anyone any hours beyond their bookings. Tests on drawn classes find no place left empty that a short student could take, and a request that makes everyone ready who has the time and a site in reach.
+- The order of specialties, the fair sharing of wards and commutes, and the size of a request.
+
+### How good the plans are
+The search doesn't always find the best plan. Tests set it against every possible plan, each on 1,000 drawn colleges of three students and four weeks, and fail if it gets much worse than this:
+
+| | The search misses the best | By how much |
+|-|-|-|
+| Hours of the worst-off student in one specialty | 10% of colleges, and none with equal access and one-week blocks | at most one block |
+| Hours that would cost nobody else any | 1% of colleges | at most one week |
+| Fewest makeup blocks, and then fewest and most even long commutes | 2% of colleges | |
+| Fewest extra places for the hours that a request gives | 5% of colleges | 2% more places in all |
+| Most hours that a request could give | 1% of students | |
+
+Larger colleges can't be tried in that way. One test has 1,000 students and not a single place to spare. There the search makes over 99% of them ready, and asks for about 0.1% more places.
