@@ -60,3 +60,18 @@ test "no place that a short student could take is left empty, or given needlessl
     }
   }
 }
+
+test "a student goes further for longer hours, if the nearer site would leave her short" {
+  var college = college_of(8, 1, [specialty(320, 2)], [(0, 1), (0, 1)])
+  college.sites[0].weekly_hours = 30
+  college.students[0].commutes = [10, 20]
+  expect make_plan(college).calendars == [[block(1, 0, 8)]]
+}
+
+test "a prerequisite is split around a break, if the first whole block of it comes too late" {
+  var college =
+    college_of(14, 1, [specialty(160, 4), specialty(160, 4, after: [0])], [(0, 1), (1, 1)])
+  college.sites[0].places[5..10].fill(0)
+  college.students[0].is_free[2] = false
+  expect make_plan(college).calendars == [[block(0, 0, 2), block(0, 3, 5), block(1, 5, 9)]]
+}
