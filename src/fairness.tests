@@ -88,6 +88,24 @@ test "hours that would cost nobody else anything are seldom left unplanned" {
   expect misses <= 10
 }
 
+test "nobody could have more hours by changing just their own calendar" {
+  var misses = 0
+  for seed in 0..draws {
+    college = tiny_college(seed, specialty_count: 1 + seed % 3, places: 1)
+    got = planned(college)
+    for student, own in got {
+      var choices = got.map(each => List.filled(1, each))
+      choices[student] = every_schedule(college, college.students[student]).filter(each => {
+        each.short != own.short and every at, hours in each.short { hours <= own.short[at] }
+      })
+
+      if is_possible(college, choices) { misses += 1 }
+    }
+  }
+
+  expect misses == 0
+}
+
 // Fewer makeup blocks come first. Squaring makes an even share of long weeks the cheapest.
 fn commute_cost(schedule: Schedule) -> Int {
   schedule.makeup_blocks * 1000 + schedule.long_weeks.pow(2)

@@ -1,4 +1,4 @@
-import ./samples { block, college_of, random_college, specialty }
+import ./samples { block, college_of, college_with_a_way_through, random_college, specialty }
 
 fn shortfalls(made: Plan, specialty: Size) -> List<Hours> {
   List.filled_by(made.calendars.size, student => made.missing(student, specialty))
@@ -74,4 +74,10 @@ test "a prerequisite is split around a break, if the first whole block of it com
   college.sites[0].places[5..10].fill(0)
   college.students[0].is_free[2] = false
   expect make_plan(college).calendars == [[block(0, 0, 2), block(0, 3, 5), block(1, 5, 9)]]
+}
+
+// The search is a heuristic, so the draws are fixed.
+test "a student who has the college to herself is ready whenever there's a way" {
+  seeds = List.filled_by(2000, seed => seed)
+  expect seeds.count(seed => not make_plan(college_with_a_way_through(seed)).is_ready(0)) == 0
 }

@@ -176,3 +176,43 @@ pub fn tiny_college(seed: Int, specialty_count: Size, places: Size) -> College {
 
   college
 }
+
+// A college that's built around a hidden calendar, which gives its one student just the hours that
+// she needs. The sites' hours differ, and they have other places too, which may lead her astray.
+pub fn college_with_a_way_through(seed: Int) -> College {
+  var rng = random.new(seed), specialties = List<Specialty>(), sites = List<(Size, Size)>()
+  for at in 0..1 + rng.below(4) {
+    var after = List<Size>()
+    if at > 0 and rng.chance(0.6) {
+      direct = rng.below(at)
+      after = specialties[direct].prerequisites + [direct]
+    }
+
+    specialties.push(specialty(0, 1 + rng.below(4), after))
+    sites.extend([(at, 0), (at, 0)])
+  }
+
+  var college = college_of(specialties.size * rng.between(4, 10), 1, specialties, sites)
+  for at, edit site in college.sites {
+    site.weekly_hours = Hours.units(3000 + 500 * rng.below(3))
+    college.students[0].commutes[at] = 10 + 20 * rng.below(4)
+    var is_open = rng.chance(0.5)
+    for edit places in site.places {
+      if rng.chance(0.2) { is_open = not is_open }
+      places = Int(is_open)
+    }
+  }
+
+  for week in 0..college.term.weeks {
+    at = week * specialties.size / college.term.weeks
+    site = 2 * at + rng.below(2)
+    if rng.chance(0.1) {
+      college.students[0].is_free[week] = false
+    } else if rng.chance(0.8) {
+      college.sites[site].places[week] = 1
+      college.specialties[at].required += college.sites[site].weekly_hours
+    }
+  }
+
+  college
+}
