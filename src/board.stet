@@ -241,9 +241,15 @@ pub fn Board.finish(self) -> Plan {
   Plan.proved(@college, calendars)
 }
 
-// How to choose among blocks that fit equally well: the first from `week` on, at any site or
-// at the nearest.
-pub data Aim { week: Weeks = 0, prefers_near: Bool = false }
+// What counts most in a student's next block.
+pub type Priority =
+  | whole_block  // If none fits, the longest gap is used, and the rest becomes makeup time.
+  | long_hours   // Filling a specialty this way gives it the most hours.
+  | early_week   // One week at a time. From week 0, this finishes a specialty soonest.
+
+// Among blocks that fit equally well, the choice is the first from `week` on, at any site or at the
+// nearest.
+pub data Aim { priority: Priority = :whole_block, week: Weeks = 0, prefers_near: Bool = false }
 
 // Books the best block that the student can have in a specialty, or returns false if there's none.
 pub fn Board.book_next(edit self, student: Size, specialty: Size, aim: Aim = Aim {}) -> Bool {
@@ -267,7 +273,6 @@ pub fn Board.fill(edit self, student: Size, specialty: Size, aim: Aim = Aim {}) 
   }
 }
 
-// A whole block is best. If none fits, the longest gap is used, and the rest becomes makeup time.
 fn Board.best_block(self, student: Size, specialty: Size, aim: Aim) -> Block? {
   proved require @has(student, specialty)
   claim if result is some(block) {
@@ -282,11 +287,17 @@ fn Board.best_block(self, student: Size, specialty: Size, aim: Aim) -> Block? {
     if site.specialty != specialty or not person.can_reach(at) { continue }
     commute = person.commute(at)
     distance = if aim.prefers_near { commute } else { 0 }
-    wanted = need.block_length(site)
+    wanted = if aim.priority == :early_week { 1 } else { need.block_length(site) }
     weeks = need.weeks.intersection(@vacancies[at].weeks_with_room).longest_run(wanted, aim.week)
       else continue
-    wait = (weeks.first - aim.week).floor_mod(max_weeks)
-    rank = (wanted - weeks.size(), Int(distance), Int(wait), Int(commute))
+    wait = Int((weeks.first - aim.week).floor_mod(max_weeks))
+    (weeks_lacking, hours) = (wanted - weeks.size(), site.weekly_hours.units)
+    rank: (Int, Int, Int, Int) = match aim.priority {
+      :whole_block => (weeks_lacking, distance, wait, commute)
+      :long_hours => (-hours, weeks_lacking, wait, commute)
+      :early_week => (wait, -hours, 0, commute)
+    }
+
     if best is none or rank < best_rank {
       proof drafts.open_weeks_fit(@college, person, @calendars[student], Block { site: at, weeks })
       best = Block { site: at, weeks }

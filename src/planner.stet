@@ -30,7 +30,11 @@ pub fn make_plan(college: College) -> Plan {
   for goal in rework.Goal.all { rework.improve(edit board, order, goal) }
 
   rework.pull_forward(edit board, order)
-  share_out(edit board, order)  // Reworking can leave places free.
+  loop {
+    share_out(edit board, order)  // Reworking can leave places free.
+    if not rework.catch_up(edit board, order) { break }
+  }
+
   board.finish()
 }
 

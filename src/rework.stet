@@ -1,7 +1,7 @@
 // Improves a plan by taking back a few students' blocks and booking them again in another way. A
 // change is kept only if none of those students ends up shorter of hours in any specialty.
 import random { Rng }
-import ./board { Aim, Board }
+import ./board { Aim, Board, Priority }
 import ./college { Hours }
 import ./drafts
 import ./plan { Block }
@@ -9,6 +9,7 @@ import ./rules
 
 // The work is a fixed number of tries from a fixed seed, so the same files give the same plan.
 const seed = 1
+const tries_alone = 200
 
 // While the goal is more hours, commutes are ignored. That lets a student who has a choice move
 // further away, and free a place for one who hasn't.
@@ -34,7 +35,7 @@ data Cost {
 Cost is Ordered
 
 // `order` is the planning order of the specialties.
-type Search { goal: Goal, order: [Size], rng: Rng }
+type Search { goal: Goal, order: [Size], rng: Rng, prefers_whole_blocks: Bool = true }
 
 pub fn improve(edit board: Board, order: [Size], goal: Goal) {
   proved require board.college.has_specialties(order)
@@ -75,6 +76,57 @@ pub fn pull_forward(edit board: Board, order: [Size]) {
   }
 }
 
+// Whole blocks at near sites can leave a student short, though the empty places would do. This
+// tries split blocks and longer hours for each one who's short, and returns whether anyone gained
+// hours.
+pub fn catch_up(edit board: Board, order: [Size]) -> Bool {
+  proved require board.college.has_specialties(order)
+  proved require rules.is_valid_plan(board.college, board.calendars)
+  claim rules.is_valid_plan(board.college, board.calendars)
+  claim drafts.nobody_loses_hours(board.college, old board.calendars, board.calendars)
+
+  var has_gained = false
+  for student in 0..board.college.students.size {
+    invariant rules.is_valid_plan(board.college, board.calendars)
+
+    missing = board.total_missing(student)
+    if missing == 0 { continue }
+
+    var search = Search {
+      goal: :shorter_commutes,
+      order,
+      rng: random.new(seed),
+      prefers_whole_blocks: false,
+    }
+
+    spec start = board.calendars
+    original = copy board.calendars[student]
+    search.try_alone(edit board, student)
+    if board.total_missing(student) < missing {
+      has_gained = true
+      search.try_alone(edit board, student)  // This tidies a calendar that was only just found.
+    } else {
+      board.restore(student, original)
+      prove board.calendars == start
+    }
+  }
+
+  has_gained
+}
+
+fn Search.try_alone(edit self, edit board: Board, student: Size) {
+  proved require board.college.has_specialties(@order), student < board.calendars.size
+  proved require rules.is_valid_plan(board.college, board.calendars)
+  claim rules.is_valid_plan(board.college, board.calendars)
+  claim drafts.nobody_loses_hours(board.college, old board.calendars, board.calendars)
+  claim drafts.only_changes([student], old board.calendars, board.calendars)
+
+  for _ in 0..tries_alone {
+    specialty = @rng.choice(@order) else return
+    @try_group(edit board, [student], specialty)
+  }
+}
+
 fn Search.wishes(self, board: Board) -> List<Wish> {
   proved require board.college.has_specialties(@order)
   claim every wish in result { board.has(wish.student, wish.specialty) }
@@ -108,10 +160,21 @@ fn Search.try_change(edit self, edit board: Board, wish: Wish) {
 
   var group: List<Size> = [wish.student]
   for _ in 0..@rng.below(3) { group.push_unique(@rng.below(board.calendars.size)) }
+  @try_group(edit board, group, wish.specialty)
+}
+
+fn Search.try_group(edit self, edit board: Board, group: [Size], specialty: Size) {
+  proved require board.college.has_specialties(@order), specialty < board.college.specialties.size
+  proved require every member in group { member < board.calendars.size }
+  proved require rules.is_valid_plan(board.college, board.calendars)
+  claim rules.is_valid_plan(board.college, board.calendars)
+  claim drafts.nobody_loses_hours(board.college, old board.calendars, board.calendars)
+  claim drafts.only_changes(group, old board.calendars, board.calendars)
+
   before = @snapshot(board, group)
-  @release(edit board, group, wish.specialty)
+  @release(edit board, group, specialty)
   spec released = board.calendars
-  @rebook(edit board, group, wish.specialty)
+  @rebook(edit board, group, specialty)
   proof drafts.reworking(board.college, before.start, released, board.calendars)
   @undo_if_worse(edit board, before)
 }
@@ -150,6 +213,7 @@ fn Search.undo_if_worse(self, edit board: Board, before: Snapshot) {
   proved require drafts.is_rework_of(board.college, before.start, board.calendars)
   claim rules.is_valid_plan(board.college, board.calendars)
   claim drafts.nobody_loses_hours(board.college, before.start, board.calendars)
+  claim drafts.only_changes(before.group, before.start, board.calendars)
 
   if keeps_hours(board, before) and @cost(board, before.group) <= before.cost {
     proof drafts.rework_is_valid(board.college, before.start, board.calendars)
@@ -244,6 +308,11 @@ spec fn is_rebooked(board: Board, group: [Size], before: [List<Block>]) -> Bool 
 
 fn Search.random_aim(edit self, board: Board) -> Aim {
   Aim {
+    priority: if @prefers_whole_blocks {
+      :whole_block
+    } else {
+      Priority.all[@rng.below(Priority.all.size)]
+    },
     week: if @rng.chance(0.5) { 0 } else { @rng.below(board.college.term.weeks) },
     prefers_near: @goal != :more_hours and @rng.chance(0.8),
   }
