@@ -20,3 +20,17 @@ test "where the request's search beats the planner's, the gain isn't put down to
   expect requests(made, granted).contains("With no extra places")
     == (granted.ready_count() > made.ready_count())
 }
+
+// Starting from empty calendars, the request's search often needs no extra place.
+test "more ready students are promised either for places that are listed, or for none" (seed: u32) {
+  college = random_college(seed)
+  made = Plan.checked(college, List.filled(college.students.size, []))
+  granted = extra_places.plan_if_granted(made)
+  if granted.ready_count() == made.ready_count() { return }
+
+  request = requests(made, granted)
+  has_places = granted.college != college
+  expect request.contains("student-week") == has_places
+  expect request.contains("If every place below") == has_places
+  expect request.contains("--if-granted") != has_places
+}
