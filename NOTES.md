@@ -29,6 +29,7 @@ Should a student give up a week of a scarce ward to one who can only go in that 
 - A block is marked as makeup if it's shorter than `block_weeks` and doesn't hold the whole requirement. Blocks that follow each other at one site are shown as one.
 - Extra places are asked for only at existing sites within the student's travel limit. Where there's a choice, they're spread out, and in weeks that already have a supervisor. The plan that uses them may move the unbooked blocks of a student who's short.
 - Places are also asked for a student who can't finish, where they leave that student fewer hours short over all specialties together. That may trade hours in one specialty for more in another.
+- If the plan that goes with a request makes more students ready with no extra place at all, the request says so.
 - Names are matched without regard to case. A name that's listed twice is refused, and so are two rows of earned hours for one student and specialty, and a supervisor who's counted twice in a week at one site.
 - Booked blocks have to keep rules 1, 2, 4 and 5 by themselves, or they're refused. Booked weeks before the start earn nothing.
 - A CSV file with any other name is ignored, with a warning.

@@ -7,13 +7,23 @@ pub fn requests(made: Plan, granted: Plan) -> Text {
   class_size = made.calendars.size
   if made.ready_count() == class_size { return "No extra places are needed.\n" }
 
+  var by_site = List<Text>()
+  for site in 0..made.college.sites.size {
+    if site_request(made, granted, site) is some(request) { by_site.push(request) }
+  }
+
+  // The request's search can come upon a better plan for the places that there are.
+  condition = if by_site.is_empty() and granted.ready_count() > made.ready_count() {
+    "With no extra places, in the plan that `blocks --if-granted` prints"
+  } else {
+    "If every place below is granted"
+  }
+
   var sections: List<Text> = [
     "Students ready now: {made.ready_count()} of {class_size}\n"
-      + "If every place below is granted: {granted.ready_count()} of {class_size}\n",
+      + "{condition}: {granted.ready_count()} of {class_size}\n",
   ]
-  for site in 0..made.college.sites.size {
-    if site_request(made, granted, site) is some(request) { sections.push(request) }
-  }
+  sections.extend(by_site)
 
   var stuck = List<List<Text>>()
   for student, person in made.college.students {
