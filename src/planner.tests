@@ -81,3 +81,11 @@ test "a student who has the college to herself is ready whenever there's a way" 
   seeds = List.filled_by(2000, seed => seed)
   expect seeds.count(seed => not make_plan(college_with_a_way_through(seed)).is_ready(0)) == 0
 }
+
+test "a student who can't finish a prerequisite doesn't take it from one who can" {
+  var college =
+    college_of(8, 2, [specialty(160, 4), specialty(160, 4, after: [0])], [(0, 1), (1, 2)])
+  college.sites[0].places[4..].fill(0)
+  college.students[0].is_free[1..4].fill(false)
+  expect make_plan(college).calendars == [[], [block(0, 0, 4), block(1, 4, 8)]]
+}
