@@ -106,6 +106,27 @@ test "nobody could have more hours by changing just their own calendar" {
   expect misses == 0
 }
 
+test "a prerequisite isn't left in pieces that would let one more student finish it" {
+  var misses = 0
+  for seed in 0..draws * 2 {
+    var college = tiny_college(seed, specialty_count: 1, places: 1)
+    college.specialties.push(specialty(40, 1, after: [0]))
+    for edit student in college.students { student.earned.push(0) }
+
+    // Those who finished keep their weeks, and the others give theirs up.
+    got = planned(college)
+    finished = got.filter(each => each.short[0] == 0).map(each => List.filled(1, each))
+    for at, student in college.students {
+      if got[at].short[0] == 0 { continue }
+      var choices = copy finished
+      choices.push(every_schedule(college, student).filter(each => each.short[0] == 0))
+      if is_possible(college, choices) { misses += 1 }
+    }
+  }
+
+  expect misses == 0
+}
+
 // Fewer makeup blocks come first. Squaring makes an even share of long weeks the cheapest.
 fn commute_cost(schedule: Schedule) -> Int {
   schedule.makeup_blocks * 1000 + schedule.long_weeks.pow(2)
