@@ -21,7 +21,7 @@ Should a student give up a week of a scarce ward to one who can only go in that 
 - A prerequisite's own prerequisites count too, even if its hours are already earned.
 - Scarcity is the hours that students need, divided by the hours on offer in places that they could take. A scarce specialty's prerequisites are planned just before it.
 - When a ward can't take everyone, students take turns, even if fewer end up ready.
-- Places go out a block at a time, to whoever has the fewest hours in that specialty. A prerequisite goes out whole, first to whoever is closest to finishing it, since half of one leads nowhere.
+- Places go out a block at a time, to whoever has the fewest hours in that specialty. A prerequisite goes out whole, first to whoever is closest to finishing it, since half of one leads nowhere. Those who can't finish it get what's left over, and give that up if it would let one more student finish.
 - Ties go to whoever has gone shorter in earlier specialties, then to whoever can reach fewer sites, and then by the order of students.csv.
 - The plan is then reworked for more hours, fewer makeup blocks, fewer and more even long-commute weeks, less travel and earlier blocks, in that order of importance. Reworking never leaves anyone shorter of hours.
 - A student who's still short is then tried with split blocks, and with sites that are further away but have longer hours, using only empty places. Their calendar changes only if they gain hours.

@@ -125,6 +125,12 @@ pub fn Board.release(edit self, student: Size, specialty: Size) {
   claim @calendars == (old @calendars).with_item_at(student, @calendars[student])
   claim rules.keeps_bookings(@college.students[student], @calendars[student])
   claim drafts.has_shrunk(@college, old @calendars, @calendars)
+  claim drafts.keeps_other_hours(
+    @college,
+    specialty,
+    (old @calendars)[student],
+    @calendars[student],
+  )
 
   person = @college.students[student]
   spec before = @calendars[student]
@@ -132,6 +138,7 @@ pub fn Board.release(edit self, student: Size, specialty: Size) {
   proof drafts.valid_is_orderly(@college, person, person.booked)
   for at, block in person.booked {
     invariant drafts.is_released(@college, person, before, specialty, at, @calendars[student])
+    invariant drafts.keeps_other_hours(@college, specialty, before, @calendars[student])
 
     if block.specialty(@college) != specialty { continue }
     spec without = @calendars[student]
@@ -141,6 +148,27 @@ pub fn Board.release(edit self, student: Size, specialty: Size) {
   }
 
   proof drafts.releasing_takes(@college, person, before, specialty, @calendars[student])
+}
+
+// Nothing can depend on a specialty that isn't finished, so the plan stays valid without it.
+pub fn Board.release_unfinished(edit self, student: Size, specialty: Size) {
+  proved require @has(student, specialty), rules.is_valid_plan(@college, @calendars)
+  proved require not rules.is_met(
+    @college,
+    @college.students[student],
+    @calendars[student],
+    specialty,
+  )
+  claim rules.is_valid_plan(@college, @calendars)
+
+  @release(student, specialty)
+  proof drafts.dropping_unfinished(
+    @college,
+    old @calendars,
+    student,
+    specialty,
+    @calendars[student],
+  )
 }
 
 fn Board.cancel_all(edit self, student: Size, specialty: Size) {

@@ -92,6 +92,19 @@ pub spec fn loses_no_hours(
   }
 }
 
+pub spec fn keeps_other_hours(
+  college: College,
+  specialty: Int,
+  before: [Block],
+  after: [Block],
+) -> Bool {
+  every other in 0..college.specialties.size {
+    other == specialty
+      or after.sum(block => rules.hours_from(college, block, other))
+        == before.sum(block => rules.hours_from(college, block, other))
+  }
+}
+
 // Blocks were only added, and each new one has its prerequisites' hours.
 pub spec fn adds_to(college: College, student: Student, before: [Block], after: [Block]) -> Bool {
   loses_no_hours(college, student, before, after)

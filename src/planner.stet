@@ -1,5 +1,5 @@
 // Shares out the places, one specialty at a time.
-import ./board { Board }
+import ./board { Aim, Board, Priority }
 import ./college { College, Hours }
 import ./drafts
 import ./plan { Plan }
@@ -32,7 +32,7 @@ pub fn make_plan(college: College) -> Plan {
   rework.pull_forward(edit board, order)
   loop {
     share_out(edit board, order)  // Reworking can leave places free.
-    if not rework.catch_up(edit board, order) { break }
+    if not gather_pieces(edit board, order) and not rework.catch_up(edit board, order) { break }
   }
 
   board.finish()
@@ -53,28 +53,102 @@ fn share_out(edit board: Board, order: [Size]) {
   proved require rules.is_valid_plan(board.college, board.calendars)
   claim rules.is_valid_plan(board.college, board.calendars)
 
-  for position, specialty in order {
-    earlier = order[..position]
-    var queue = Heap<Turn>()
-    for student in 0..board.calendars.size {
-      invariant every turn in queue.items() { turn.student < board.calendars.size }
+  for position, specialty in order { take_turns(edit board, specialty, order[..position]) }
+}
 
-      queue.push(turn_of(board, student, specialty, earlier), (a, b) => a < b)
-    }
+fn take_turns(edit board: Board, specialty: Size, earlier: [Size]) {
+  proved require specialty < board.college.specialties.size, board.college.has_specialties(earlier)
+  proved require rules.is_valid_plan(board.college, board.calendars)
+  claim rules.is_valid_plan(board.college, board.calendars)
 
-    while queue.pop((a, b) => a < b) is some(turn) {
-      invariant every waiting in queue.items() { waiting.student < board.calendars.size }
-      invariant drafts.has_grown(board.college, old board.calendars, board.calendars)
+  var queue = Heap<Turn>(), unfinished = List<Size>()
+  for student in 0..board.calendars.size {
+    invariant every turn in queue.items() { turn.student < board.calendars.size }
 
-      if board.college.is_prerequisite(specialty) {
-        board.fill(turn.student, specialty)
-      } else if board.book_next(turn.student, specialty) {
-        queue.push(turn_of(board, turn.student, specialty, earlier), (a, b) => a < b)
-      }
+    queue.push(turn_of(board, student, specialty, earlier), (a, b) => a < b)
+  }
+
+  while queue.pop((a, b) => a < b) is some(turn) {
+    invariant every waiting in queue.items() { waiting.student < board.calendars.size }
+    invariant every student in unfinished { student < board.calendars.size }
+    invariant drafts.has_grown(board.college, old board.calendars, board.calendars)
+
+    if board.college.is_prerequisite(specialty) {
+      if not give_whole(edit board, turn.student, specialty) { unfinished.push(turn.student) }
+    } else if board.book_next(turn.student, specialty) {
+      queue.push(turn_of(board, turn.student, specialty, earlier), (a, b) => a < b)
     }
   }
 
+  // Those who can't finish a prerequisite get only what's left of it.
+  for student in unfinished { board.fill(student, specialty) }
   proof drafts.growing_keeps_valid(board.college, old board.calendars, board.calendars)
+}
+
+// After reworking, the pieces that students hold of a prerequisite may add up to a whole one. This
+// shares them out again if that lets one more student finish, and returns whether it did.
+fn gather_pieces(edit board: Board, order: [Size]) -> Bool {
+  proved require board.college.has_specialties(order)
+  proved require rules.is_valid_plan(board.college, board.calendars)
+  claim rules.is_valid_plan(board.college, board.calendars)
+  claim board.college == old board.college
+
+  for position, specialty in order {
+    if not board.college.is_prerequisite(specialty) { continue }
+
+    var trial = copy board
+    for student in 0..trial.calendars.size {
+      invariant rules.is_valid_plan(trial.college, trial.calendars)
+
+      if trial.missing(student, specialty) > 0 { trial.release_unfinished(student, specialty) }
+    }
+
+    take_turns(edit trial, specialty, order[..position])
+    if finished_count(trial, specialty) > finished_count(board, specialty) {
+      board = trial
+      return true
+    }
+  }
+
+  false
+}
+
+fn finished_count(board: Board, specialty: Size) -> Size {
+  proved require specialty < board.college.specialties.size
+
+  var count = 0
+  for student in 0..board.calendars.size {
+    if board.missing(student, specialty) == 0 { count += 1 }
+  }
+
+  count
+}
+
+// Gives the student all the hours that they lack in the specialty, or else none, and returns false.
+fn give_whole(edit board: Board, student: Size, specialty: Size) -> Bool {
+  proved require board.has(student, specialty)
+  claim drafts.has_grown(board.college, old board.calendars, board.calendars)
+  claim if result {
+    rules.is_met(
+      board.college,
+      board.college.students[student],
+      board.calendars[student],
+      specialty,
+    )
+  } else {
+    board.calendars == old board.calendars
+  }
+
+  original = copy board.calendars[student]
+  for priority in [Priority.whole_block, Priority.long_hours] {
+    invariant board.calendars == old board.calendars
+
+    board.fill(student, specialty, Aim { priority })
+    if board.missing(student, specialty) == 0 { return true }
+    board.restore(student, original)
+  }
+
+  false
 }
 
 // Usually a turn is one block, and goes to whoever has the fewest hours. But half of a prerequisite

@@ -293,3 +293,24 @@ pub proof fn rework_is_valid(college: College, start: [List<Block>], after: [Lis
     prove has_prerequisites(college, student, after[at])
   }
 }
+
+pub proof fn dropping_unfinished(
+  college: College,
+  before: [List<Block>],
+  student: Int,
+  specialty: Size,
+  blocks: List<Block>,
+) {
+  require rules.is_well_formed(college), rules.is_valid_plan(college, before)
+  require 0 <= student < before.size
+  require not rules.is_met(college, college.students[student], before[student], specialty)
+  require has_shrunk(college, before, before.with_item_at(student, blocks))
+  require keeps_other_hours(college, specialty, before[student], blocks)
+  require is_orderly(college, college.students[student], blocks)
+  claim rules.is_valid_plan(college, before.with_item_at(student, blocks))
+
+  fewer_keep_capacity(college, before, before.with_item_at(student, blocks))
+  valid_means(college, college.students[student], before[student])
+  prove has_prerequisites(college, college.students[student], blocks)
+  valid_means(college, college.students[student], blocks)
+}
