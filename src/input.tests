@@ -57,6 +57,16 @@ test problem_after {
   :absences, "09-01", "09-07"                               => "absences.csv, line 2: it ends before it starts"
 }
 
+test "a site's travel times are never read from the column of homes" {
+  var files = small_files()
+  name = each("Home", "home", " HOME")
+  files[:sites] = files[:sites].replace("Elm", name)
+  files[:supervisors] = files[:supervisors].replace("Elm", name)
+  files[:students] = "student,home,travel_limit_minutes\nAnn,12,60\nBo,12,60"
+  files[:travel] = each("home,ICU\n12,50", "home,ICU,Home\n12,50,90")
+  expect read_college(files) fails Problem { file: "sites.csv", line: some(2), .. }
+}
+
 test "a damaged file is read or refused, and never panics" (damaged: Sheet, at: u8, byte: Ascii?) {
   var files = small_files()
   text = files.get(damaged) else ""
