@@ -67,6 +67,16 @@ test "a site's travel times are never read from the column of homes" {
   expect read_college(files) fails Problem { file: "sites.csv", line: some(2), .. }
 }
 
+test "a site with no column of travel times is refused, even if it's named like a heading" {
+  var files = small_files()
+  headings = files.values().flat_map(text => text.lines()[0].split(',').map(cell => "{cell}"))
+  name = each(headings.filter(heading => heading != "Elm" and heading != "ICU"))
+  files[:sites] += "{name},Medical,40"
+  files[:students] = "student,home,travel_limit_minutes\nAnn,12,60\nBo,12,60"
+  files[:travel] = "home,ICU,Elm\n12,50,10"
+  expect read_college(files) fails Problem { .. }
+}
+
 test "a damaged file is read or refused, and never panics" (damaged: Sheet, at: u8, byte: Ascii?) {
   var files = small_files()
   text = files.get(damaged) else ""
