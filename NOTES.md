@@ -31,5 +31,6 @@ Should a student give up a week of a scarce ward to one who can only go in that 
 - Places are also asked for a student who can't finish, where they leave that student fewer hours short over all specialties together. That may trade hours in one specialty for more in another.
 - If the plan that goes with a request makes more students ready with no extra place at all, the request says so.
 - Names are matched without regard to case. A name that's listed twice is refused, and so are two rows of earned hours for one student and specialty, and a supervisor who's counted twice in a week at one site.
+- A site can't be called "home", since that's another column of travel.csv. Two columns with one name are refused, even if they'd be ignored.
 - Booked blocks have to keep rules 1, 2, 4 and 5 by themselves, or they're refused. Booked weeks before the start earn nothing.
 - A CSV file with any other name is ignored, with a warning.

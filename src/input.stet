@@ -147,6 +147,10 @@ fn read_sites(files: Files, term: Term, specialty_names: Names) -> List<Site> {
 
   rows = Sheet.sites.rows(files, ["site", "specialty", "hours_per_week"])
   names = Names.listed_in(rows, "site")
+  if names.find("home") is some(at) {
+    fail rows[at].problem("a site can't be called \"home\", which is another column of travel.csv")
+  }
+
   var sites = List<Site>()
   for row in rows {
     sites.push(Site {
