@@ -296,9 +296,7 @@ pub fn Board.fill(edit self, student: Size, specialty: Size, aim: Aim = Aim {}) 
   claim @calendars == (old @calendars).with_item_at(student, @calendars[student])
   claim drafts.has_grown(@college, old @calendars, @calendars)
 
-  while @book_next(student, specialty, aim) {
-    invariant drafts.has_grown(@college, old @calendars, @calendars)
-  }
+  while @book_next(student, specialty, aim) {}
 }
 
 fn Board.best_block(self, student: Size, specialty: Size, aim: Aim) -> Block? {

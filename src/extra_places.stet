@@ -167,10 +167,7 @@ fn try_attempt(edit board: Board, student: Size, order: [Size], attempt: Attempt
   claim has_valid_calendar(board, student) and only_changes(board, student, old board.calendars)
 
   person = board.college.students[student]
-  if not attempt.keeps_blocks {
-    proof drafts.valid_is_orderly(board.college, person, person.booked)
-    board.restore(student, person.booked)
-  }
+  if not attempt.keeps_blocks { board.restore(student, person.booked) }
 
   for specialty in order {
     spec before = board.calendars[student]
@@ -308,8 +305,6 @@ fn extra_block(
   need = try board.need(student, specialty)
   var best: Block? = none, best_rank = (0, 0, 0, 0)
   for at in college.sites_in_reach(student, specialty) {
-    invariant can_add(board, student, best)
-
     site = college.sites[at]
     wanted = need.block_length(site)
     commute = Int(college.students[student].commute(at))

@@ -153,6 +153,8 @@ fn read_sites(files: Files, term: Term, specialty_names: Names) -> List<Site> {
 
   var sites = List<Site>()
   for row in rows {
+    invariant every site in sites { site.specialty < specialty_names.count }
+
     sites.push(Site {
       name: row.name("site"),
       specialty: row.refers_to(specialty_names),

@@ -63,8 +63,6 @@ fn take_turns(edit board: Board, specialty: Size, earlier: [Size]) {
 
   var queue = Heap<Turn>(), unfinished = List<Size>()
   for student in 0..board.calendars.size {
-    invariant every turn in queue.items() { turn.student < board.calendars.size }
-
     queue.push(turn_of(board, student, specialty, earlier), (a, b) => a < b)
   }
 
@@ -98,8 +96,6 @@ fn gather_pieces(edit board: Board, order: [Size]) -> Bool {
 
     var trial = copy board
     for student in 0..trial.calendars.size {
-      invariant rules.is_valid_plan(trial.college, trial.calendars)
-
       if trial.missing(student, specialty) > 0 { trial.release_unfinished(student, specialty) }
     }
 

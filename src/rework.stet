@@ -87,8 +87,6 @@ pub fn catch_up(edit board: Board, order: [Size]) -> Bool {
 
   var has_gained = false
   for student in 0..board.college.students.size {
-    invariant rules.is_valid_plan(board.college, board.calendars)
-
     missing = board.total_missing(student)
     if missing == 0 { continue }
 

@@ -286,12 +286,6 @@ pub proof fn rework_is_valid(college: College, start: [List<Block>], after: [Lis
     nobody_loses_hours(college, start, after)
   require every at, student in college.students { is_orderly(college, student, after[at]) }
   claim rules.is_valid_plan(college, after)
-
-  prove every at, student in college.students {
-    rules.is_valid_calendar(college, student, after[at])
-  } by {
-    prove has_prerequisites(college, student, after[at])
-  }
 }
 
 pub proof fn dropping_unfinished(
@@ -309,8 +303,6 @@ pub proof fn dropping_unfinished(
   require is_orderly(college, college.students[student], blocks)
   claim rules.is_valid_plan(college, before.with_item_at(student, blocks))
 
-  fewer_keep_capacity(college, before, before.with_item_at(student, blocks))
   valid_means(college, college.students[student], before[student])
   prove has_prerequisites(college, college.students[student], blocks)
-  valid_means(college, college.students[student], blocks)
 }

@@ -118,6 +118,5 @@ proof fn places_leave_calendar_valid(
     rules.is_valid_calendar(college, student, blocks)
   claim rules.is_valid_calendar(granted, student, blocks)
 
-  prove every block in blocks { rules.is_available(granted, student, block) }
   prove every block in blocks { rules.is_prepared(granted, student, blocks, block) }
 }
