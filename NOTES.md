@@ -1,7 +1,9 @@
 # Notes
 
-## Open question
-Should a student give up a week of a scarce ward to one who can only go in that week? Say that a ward has one place in each of two weeks, Ann and Bo each need both, and Bo is away in the second. If the first turn is Ann's, she takes the first week, Bo has none to take, and she gets the second too. One week each would be fairer, though then nobody is ready. Today Ann keeps both, since a turn takes the earliest block and reworking takes nobody's hours.
+## Open questions
+1. **Should a student give up a block of a scarce ward to one who can only go then?** Say that a ward has one place for 16 weeks, in blocks of four. Ann and Bo each need all 16, and Bo is away after the fourth. Today Ann takes the first block, Bo has none to take, and she gets the other three too. Giving Bo the first would be closer to taking turns, but then Ann isn't ready. In drawn classes of 80, about 2% of students are more than a block behind a classmate who holds a week that they could use.
+2. **Should a last block be stretched when the ward is scarce?** Say that three students each need 7 weeks, in blocks of four, and the ward has 14. Today they get 7, 7 and none, and two are ready. Strict turns would give 6, 4 and 4, and nobody would be.
+3. **May a request take a finished specialty from a student who can't be ready anyway?** Say that Ann has four weeks, which finish a specialty of 120 hours. Today the college asks for four places that give her 128 of another's 200 hours instead, so that she finishes neither. It could keep what's finished, and ask for less.
 
 ## Rules that must always hold
 1. No site has more students in any week than its supervisors can take.
@@ -22,6 +24,7 @@ Should a student give up a week of a scarce ward to one who can only go in that 
 - Scarcity is the hours that students need, divided by the hours on offer in places that they could take. A scarce specialty's prerequisites are planned just before it.
 - When a ward can't take everyone, students take turns, even if fewer end up ready.
 - Places go out a block at a time, to whoever has the fewest hours in that specialty. A prerequisite goes out whole, first to whoever is closest to finishing it, since half of one leads nowhere. Those who can't finish it get what's left over, and give that up if it would let one more student finish.
+- A student who needs fewer than two blocks' worth of weeks gets them as one longer block, in one turn.
 - Ties go to whoever has gone shorter in earlier specialties, then to whoever can reach fewer sites, and then by the order of students.csv.
 - The plan is then reworked for more hours, fewer makeup blocks, fewer and more even long-commute weeks, less travel and earlier blocks, in that order of importance. Reworking never leaves anyone shorter of hours.
 - A student who's still short is then tried with split blocks, and with sites that are further away but have longer hours, using only empty places. Their calendar changes only if they gain hours.

@@ -50,7 +50,7 @@ Each plan is also **checked on every run**, by a check that's proved to accept i
 
 **The search**
 - For any files that are accepted, that check never refuses the search's plan or request. Nor can the search stop the program in any other way, except in the few functions that add up hours and costs, which `make_plan` and `plan_if_granted` list. Those are only tested, and so is the fact that the search comes to an end.
-- Reworking leaves nobody shorter of hours in any specialty.
+- Reworking a plan, for more hours or better commutes, leaves nobody shorter of hours in any specialty. A separate step can take the pieces of a prerequisite from students who can't finish it, to let one more finish.
 
 **A request**
 - Its places hold everyone in the plan that goes with it, and one is added only where a student would fill it.
@@ -73,6 +73,8 @@ The proofs assume that Stet's libraries do what they say.
 - Reading the text of the files, and giving each row to the right site, student or specialty. Drawn files are compared with a day-by-day count.
 - The rest of each report's text, such as its tables. Scripts audit the printed plans and requests of twelve classes of 80, and the report for a class of 1,000, against the files.
 - That a plan gives anyone any hours beyond their bookings. Tests on drawn classes find no place left empty that a short student could take, and a request that makes everyone ready who has the time and a site in reach.
+- That a student isn't left short when the empty places would do, and that a prerequisite isn't left in pieces that would let one more student finish. Neither happens in thousands of small drawn colleges.
+- That a request is needed. The proofs would allow one for places that a better plan could do without.
 - The order of specialties, the fair sharing of wards and commutes, and the size of a request.
 
 ### How good the plans are
@@ -86,4 +88,6 @@ The search doesn't always find the best plan. Tests set it against every possibl
 | Fewest extra places for the hours that a request gives | 5% of colleges | 2% more places in all |
 | Most hours that a request could give | 1% of students | |
 
-Larger colleges can't be tried in that way. One test has 1,000 students and not a single place to spare. There the search makes over 99% of them ready, and asks for about 0.1% more places.
+Larger colleges can't be tried in that way, and **these limits don't hold for them**. A student who can only go in certain weeks may end up several blocks behind a classmate (see NOTES.md). Among 200 students who live in one place, long commutes can differ by two blocks.
+
+One test has 1,000 students and not a single place to spare. There the search makes over 99% of them ready, and asks for about 0.1% more places.
