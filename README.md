@@ -73,7 +73,7 @@ The proofs assume that Stet's libraries do what they say.
 - Reading the text of the files, and giving each row to the right site, student or specialty. Drawn files are compared with a day-by-day count.
 - The rest of each report's text, such as its tables. Scripts audit the printed plans and requests of twelve classes of 80, and the report for a class of 1,000, against the files.
 - That a plan gives anyone any hours beyond their bookings. Tests on drawn classes find no place left empty that a short student could take, and a request that makes everyone ready who has the time and a site in reach.
-- That a student isn't left short when the empty places would do, and that a prerequisite isn't left in pieces that would let one more student finish. Neither happens in thousands of small drawn colleges.
+- That a student isn't left short when moving just their own blocks to empty places would do, and that a prerequisite isn't left in pieces that would let one more student finish. Neither happens in thousands of small drawn colleges.
 - That a request is needed. The proofs would allow one for places that a better plan could do without.
 - The order of specialties, the fair sharing of wards and commutes, and the size of a request.
 
