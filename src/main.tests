@@ -342,6 +342,70 @@ test "places are asked for both a student who can't finish and her classmate" wi
   })
 }
 
+// Town Ward is 20 minutes away and has one place. Coast Ward is 60 minutes away.
+fn write_two_wards(exam: Str, students: [Str], hours: Int, coast_places: Int) {
+  write_class(
+    exam,
+    students,
+    specialties: "Medical,{hours},4,",
+    sites: "Town Ward,Medical,40\nCoast Ward,Medical,40",
+    supervisors: """
+      Town Ward,Patel,2027-09-06,2027-11-26,1
+      Coast Ward,Novak,2027-09-06,2027-11-26,{coast_places}
+      """,
+  )
+  write_file("in/travel.csv", "home,Town Ward,Coast Ward\nTown,20,60")
+}
+
+test "two students change over, so that they share the long commute" with scenarios {
+  with_tool(() => {
+    write_two_wards(exam: "2027-11-01", students: ["Ann", "Bo"], hours: 320, coast_places: 1)
+    expect run_command("summary in") == printed("""
+      8 weeks from 2027-09-06, for the exam on 2027-11-01
+      Students ready: 2 of 2
+
+        Scarcest first  Hours needed  On offer  Still short
+        Medical                  640       640            0
+
+        Student  Status  Weeks  Long commute weeks  Hours short
+        Ann      ready       8                   4
+        Bo       ready       8                   4
+      """)
+  })
+}
+
+test "three students each have a block at the near ward" with scenarios {
+  with_tool(() => {
+    write_two_wards(exam: "2027-11-29", students: ["Ann", "Bo", "Cy"], hours: 480, coast_places: 2)
+    expect run_command("summary in") == printed("""
+      12 weeks from 2027-09-06, for the exam on 2027-11-29
+      Students ready: 3 of 3
+
+        Scarcest first  Hours needed  On offer  Still short
+        Medical                 1440      1440            0
+
+        Student  Status  Weeks  Long commute weeks  Hours short
+        Ann      ready      12                   8
+        Bo       ready      12                   8
+        Cy       ready      12                   8
+      """)
+  })
+}
+
+test "students change over after a booked block" with scenarios {
+  with_tool(() => {
+    write_two_wards(exam: "2027-11-01", students: ["Ann", "Bo"], hours: 320, coast_places: 1)
+    write_file("in/booked.csv", "student,site,from,to\nAnn,Town Ward,2027-09-06,2027-10-01")
+    expect run_command("blocks in") == printed("""
+      student,site,from,to
+      Ann,Town Ward,2027-09-06,2027-10-01
+      Ann,Coast Ward,2027-10-04,2027-10-29
+      Bo,Coast Ward,2027-09-06,2027-10-01
+      Bo,Town Ward,2027-10-04,2027-10-29
+      """)
+  })
+}
+
 test "the report holds the same plan as each of its parts" with scenarios {
   with_tool(() => {
     part = run_command("{each("summary", "calendars", "rosters", "requests")} in").stdout
