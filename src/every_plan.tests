@@ -11,7 +11,7 @@ pub data Schedule {
   makeup_blocks: Int,
 }
 
-fn Schedule.new(college: College, student: Student, sites: [Size?]) -> Schedule {
+pub fn Schedule.new(college: College, student: Student, sites: [Size?]) -> Schedule {
   var short = List.filled_by(college.specialties.size, at => {
     college.specialties[at].required.units - student.earned[at].units
   })

@@ -1,11 +1,12 @@
 // Sets the search against the best plan that's possible, on tiny drawn colleges. The search is a
 // heuristic, so most of these tests limit how often it misses, and by how much. The draws are
-// fixed, so that those counts only change when the search does.
+// fixed, so that those counts only change when the search does. The tests at the end are of rules
+// that hold in every plan.
 import random
-import ./college { College, Hours }
+import ./college { College, Hours, Student }
 import ./every_plan { Schedule, every_schedule, is_possible, lowest_cost, schedules_in }
 import ./planner
-import ./samples { college_of, specialty, tiny_college }
+import ./samples { college_of, crowded_college, specialty, tiny_college }
 
 const draws = 1000
 
@@ -157,4 +158,56 @@ test "when the near wards are too few, the long commutes are shared as evenly as
     got = planned(college)
     expect got.sum(commute_cost) == best_without_loss(college, got, commute_cost)
   }
+}
+
+fn is_booked(student: Student, week: Int) -> Bool {
+  student.booked.any(block => block.weeks.first <= week < block.weeks.end)
+}
+
+fn is_in_reach(student: Student, site: Size) -> Bool {
+  student.commutes[site] is some(minutes) and minutes <= student.travel_limit
+}
+
+// The student's term with a block at `site` from the week `first`, in place of one that they have
+// at another site of that specialty. It's none if they have no such block, or needn't give it up.
+fn traded(college: College, student: Student, own: Schedule, first: Size, site: Size) -> Schedule? {
+  taught = college.sites[site].specialty
+  end = first + college.specialties[taught].block_weeks
+  from = try own.sites[first]
+  if from == site or college.sites[from].specialty != taught or end > college.term.weeks {
+    return none
+  }
+
+  var sites = copy own.sites
+  for week in first..end {
+    if sites[week] != from or is_booked(student, week) { return none }
+    sites[week] = site
+  }
+
+  after = Schedule.new(college, student, sites)
+  is_no_worse =
+    after.short[taught] <= own.short[taught] and after.makeup_blocks <= own.makeup_blocks
+  if is_in_reach(student, site) and is_no_worse { after } else { none }
+}
+
+fn has_fairer_trade(college: College, got: [Schedule]) -> Bool {
+  for at, one in got {
+    for other_at, other in got {
+      for first in 0..college.term.weeks {
+        (some(here), some(there)) = (one.sites[first], other.sites[first]) else continue
+        one_after = traded(college, college.students[at], one, first, there) else continue
+        other_after = traded(college, college.students[other_at], other, first, here) else continue
+        larger = max(one.long_weeks, other.long_weeks)
+        if max(one_after.long_weeks, other_after.long_weeks) < larger { return true }
+      }
+    }
+  }
+
+  false
+}
+
+test "no two students could share their long commutes more evenly by a trade" {
+  set_time_limit(120s)
+  colleges = List.filled_by(draws / 2, crowded_college)
+  expect colleges.count(college => has_fairer_trade(college, planned(college))) == 0
 }

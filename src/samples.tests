@@ -216,3 +216,43 @@ pub fn college_with_a_way_through(seed: Int) -> College {
 
   college
 }
+
+// A college whose students compete for the same few wards over several blocks. Many share a home,
+// some are away for long, and some have a booking.
+pub fn crowded_college(seed: Int) -> College {
+  var rng = random.new(seed), specialties = List<Specialty>(), sites = List<(Size, Size)>()
+  for at in 0..1 + rng.below(3) {
+    after: List<Size> = if at > 0 and rng.chance(0.4) { [0] } else { [] }
+    specialties.push(specialty(Hours.units(rng.between(4, 20) * 2000), 1 + rng.below(4), after))
+    for _ in 0..1 + rng.below(3) { sites.push((at, 1 + rng.below(2))) }
+  }
+
+  var college = college_of(rng.between(8, 24), rng.between(2, 8), specialties, sites)
+  for edit site in college.sites {
+    if rng.chance(0.3) { site.weekly_hours = Hours.units(3000 + 250 * rng.below(4)) }
+    if rng.chance(0.3) { site.places[rng.below(college.term.weeks)..].fill(0) }
+  }
+
+  homes = List.filled_by(2, _ => List.filled_by(sites.size, _ => 20 + 20 * rng.below(4)))
+  for edit student in college.students {
+    for site, minutes in homes[rng.below(2)] { student.commutes[site] = minutes }
+    if rng.chance(0.2) { student.travel_limit = 60 }
+    if rng.chance(0.2) { student.earned[0] = Hours.units(rng.below(20_000)) }
+    if rng.chance(0.3) { student.is_free[rng.below(college.term.weeks)..].fill(false) }
+    if rng.chance(0.3) { student.is_free[rng.below(college.term.weeks)] = false }
+  }
+
+  // The first specialty has no prerequisites, and each of its sites is booked by one student.
+  for at, edit student in college.students {
+    if at >= sites.size or sites[at].0 != 0 or not student.can_reach(at) { continue }
+    first = rng.below(college.term.weeks - 2)
+    booked = block(at, first, first + rng.between(1, 3))
+    is_open = every week in first..booked.weeks.end {
+      student.is_free[week] and college.sites[at].places[week] > 0
+    }
+
+    if is_open and rng.chance(0.4) { student.booked = [booked] }
+  }
+
+  college
+}

@@ -12,6 +12,8 @@ import random
 import re
 import subprocess
 
+import fair_shares
+
 STUDENTS, WEEKS, WEEKLY_HOURS, SITES_EACH = 1000, 104, 37.5, 12
 BREAKS = {15, 16, 30, 31, 45, 46, 47, 48, 67, 68, 82, 83}
 Specialty = collections.namedtuple("Specialty", "blocks block_weeks prerequisites")
@@ -113,6 +115,16 @@ def audit_calendar(student, status, rows):
     return site_by_week
 
 
+def audit_fairness(students, calendars):
+    fair_shares.Plan(
+        {name: fair_shares.Specialty(weeks_required(name) * WEEKLY_HOURS, s.block_weeks, s.prerequisites)
+         for name, s in SPECIALTIES.items()},
+        {site: fair_shares.Site(name, WEEKLY_HOURS) for site, name in SITES.items()},
+        {name: fair_shares.Student(s.commutes, s.limit, {}, BREAKS | {s.absent}, (), calendars[name])
+         for name, s in students.items()},
+    ).audit()
+
+
 def main():
     locations = {site: (rng.random(), rng.random()) for site in SITES}
     students = {f"s{n}": new_student(locations) for n in range(STUDENTS)}
@@ -121,14 +133,16 @@ def main():
     report = subprocess.check_output([os.environ["PROGRAM"], "report", "in"], text=True)
     summary, calendars, rosters, requests = re.split(r"\n(?:CALENDARS|ROSTERS|EXTRA PLACES)\n", report)
 
-    present, statuses = collections.defaultdict(list), {}
+    present, statuses, planned = collections.defaultdict(list), {}, {}
     for name, status, rows in entries(calendars):
         statuses[name] = status
-        for week, site in audit_calendar(students[name], status, rows).items():
+        planned[name] = audit_calendar(students[name], status, rows)
+        for week, site in planned[name].items():
             present[site, week].append(name)
     assert list(statuses) == list(students)
     assert dict(re.findall(r"^  (s\d+) +(ready|NOT READY)", summary, re.M)) == statuses
     assert all(len(names) <= places[at] for at, names in present.items())
+    audit_fairness(students, planned)
 
     listed = {(site, week): row[4].split("; ") for site, _, rows in entries(rosters)
               for row in rows if len(row) == 5 for week in weeks_between(row[1], row[2])}

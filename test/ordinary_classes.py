@@ -13,6 +13,8 @@ import re
 import shutil
 import subprocess
 
+import fair_shares
+
 CLASSES, STUDENTS, WEEKS = 12, 80, 52
 Specialty = collections.namedtuple("Specialty", "hours block_weeks prerequisites")
 SPECIALTIES = {
@@ -134,11 +136,20 @@ def places_asked_for(requests):
     return asked
 
 
+def audit_fairness(college, booked, calendars):
+    sites = {site: fair_shares.Site(name, college.weekly_hours[site]) for site, name in SITES.items()}
+    students = {name: fair_shares.Student(s.commutes, s.limit, s.earned, s.away,
+                                          dict(booked[name]), dict(calendars[name]))
+                for name, s in college.students.items()}
+    fair_shares.Plan(SPECIALTIES, sites, students).audit()
+
+
 def audit(college, booked):
     now, granted = calendars_in(run("blocks", "in")), calendars_in(run("blocks", "in", "--if-granted"))
     requests = run("requests", "in")
     assert not headcounts(now) - college.places
     assert headcounts(granted) - college.places == places_asked_for(requests)
+    audit_fairness(college, booked, now)
 
     ready, stuck, empty = 0, [], college.places - headcounts(now)
     for name, student in college.students.items():
