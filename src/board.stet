@@ -207,6 +207,16 @@ pub fn Board.restore(edit self, student: Size, blocks: [Block]) {
   }
 }
 
+// Makes one block of those that follow each other at one site, as they're printed.
+pub fn Board.join_blocks(edit self) {
+  proved require rules.is_valid_plan(@college, @calendars)
+  claim rules.is_valid_plan(@college, @calendars)
+
+  for at, student in @college.students {
+    @restore(at, joining.joined(@college, student, @calendars[at]))
+  }
+}
+
 // Whether the student is short of hours that only a lack of places or time keeps them from.
 pub fn Board.could_use_more(self, student: Size, specialty: Size) -> Bool {
   proved require @has(student, specialty)

@@ -60,6 +60,15 @@ pub fn headcount(calendars: [List<Block>], site: Size, week: Size) -> Size {
   calendars.count(blocks => blocks.any(block => block.site == site and block.weeks.has(week)))
 }
 
+pub fn is_valid_calendar(college: College, student: Size, blocks: [Block]) -> Bool {
+  proved require rules.is_well_formed(college), rules.has_real_sites(college, blocks)
+  proved require student < college.students.size
+  claim result == rules.is_valid_calendar(college, college.students[student], blocks)
+
+  check_calendar(college, student, blocks) catch _ { return false }
+  true
+}
+
 fn check_calendar(college: College, at: Size, blocks: [Block]) {
   proved require rules.is_well_formed(college), rules.has_real_sites(college, blocks)
   require at < college.students.size

@@ -6,6 +6,7 @@ import ./plan { Plan }
 import ./rework
 import ./rules
 import ./scarcity
+import ./trades
 
 pub fn make_plan(college: College) -> Plan {
   proved require rules.can_be_planned(college)
@@ -32,7 +33,8 @@ pub fn make_plan(college: College) -> Plan {
   rework.pull_forward(edit board, order)
   loop {
     share_out(edit board, order)  // Reworking can leave places free.
-    if not gather_pieces(edit board, order) and not rework.catch_up(edit board, order) { break }
+    if gather_pieces(edit board, order) or rework.catch_up(edit board, order) { continue }
+    if not trades.share_commutes(edit board) { break }
   }
 
   board.finish()
