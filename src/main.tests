@@ -406,6 +406,73 @@ test "students change over after a booked block" with scenarios {
   })
 }
 
+// Lark Ward has one place, and teaches Children for 40 hours a week.
+fn write_lark_ward(exam: Str, students: [Str], hours: Int, block_weeks: Int) {
+  write_class(
+    exam,
+    students,
+    specialties: "Children,{hours},{block_weeks},",
+    sites: "Lark Ward,Children,40",
+    supervisors: "Lark Ward,Patel,2027-09-06,2027-12-24,1",
+  )
+}
+
+test "a student who can only go early gets a turn" with scenarios {
+  with_tool(() => {
+    write_lark_ward(exam: "2027-12-27", students: ["Ann", "Bo"], hours: 640, block_weeks: 4)
+    write_file("in/absences.csv", "student,from,to\nBo,2027-10-04,2027-12-24")
+    expect run_command("blocks in") == printed("""
+      student,site,from,to
+      Ann,Lark Ward,2027-10-04,2027-12-24
+      Bo,Lark Ward,2027-09-06,2027-10-01
+      """)
+  })
+}
+
+test "a student who's behind gets the part of a block that isn't booked" with scenarios {
+  with_tool(() => {
+    write_lark_ward(exam: "2027-12-27", students: ["Ann", "Bo"], hours: 640, block_weeks: 4)
+    write_file("in/absences.csv", "student,from,to\nBo,2027-10-04,2027-12-24")
+    write_file("in/booked.csv", "student,site,from,to\nAnn,Lark Ward,2027-09-06,2027-09-17")
+    expect run_command("blocks in") == printed("""
+      student,site,from,to
+      Ann,Lark Ward,2027-09-06,2027-09-17
+      Ann,Lark Ward,2027-10-04,2027-12-24
+      Bo,Lark Ward,2027-09-20,2027-10-01
+      """)
+  })
+}
+
+test "a student who's exactly two blocks behind gets a turn" with scenarios {
+  with_tool(() => {
+    write_lark_ward(exam: "2027-09-20", students: ["Ann", "Bo"], hours: 80, block_weeks: 1)
+    write_file("in/absences.csv", "student,from,to\nBo,2027-09-13,2027-09-17")
+    expect run_command("blocks in") == printed("""
+      student,site,from,to
+      Ann,Lark Ward,2027-09-13,2027-09-17
+      Bo,Lark Ward,2027-09-06,2027-09-10
+      """)
+  })
+}
+
+test "a stretched block is one turn, even at a scarce ward" with scenarios {
+  with_tool(() => {
+    write_lark_ward(exam: "2027-12-13", students: ["Ann", "Bo", "Cy"], hours: 280, block_weeks: 4)
+    expect run_command("summary in") == printed("""
+      14 weeks from 2027-09-06, for the exam on 2027-12-13
+      Students ready: 2 of 3
+
+        Scarcest first  Hours needed  On offer  Still short
+        Children                 840       560          280
+
+        Student  Status     Weeks  Long commute weeks  Hours short
+        Ann      ready          7                   0
+        Bo       ready          7                   0
+        Cy       NOT READY      0                   0  Children 280
+      """)
+  })
+}
+
 test "the report holds the same plan as each of its parts" with scenarios {
   with_tool(() => {
     part = run_command("{each("summary", "calendars", "rosters", "requests")} in").stdout
