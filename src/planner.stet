@@ -11,6 +11,7 @@ import ./trades
 pub fn make_plan(college: College) -> Plan {
   proved require rules.can_be_planned(college)
   claim result.college == college
+  claim rules.has_even_turns(college, result.calendars)
 
   // It can't stop the program, unless in a function that adds up hours or costs, where the prover
   // knows no limit to the totals. `demand` has to be listed, though `stet prove` notes otherwise.

@@ -146,6 +146,65 @@ pub spec fn is_valid_plan(college: College, calendars: [List<Block>]) -> Bool {
     and every at, student in college.students { is_valid_calendar(college, student, calendars[at]) }
 }
 
+// The student is neither away nor placed in this week, the site is within their limit, and the
+// prerequisites of its specialty are finished.
+pub spec fn could_take(
+  college: College,
+  student: Student,
+  blocks: [Block],
+  site: Size,
+  week: Int,
+) -> Bool {
+  site < college.sites.size
+    and 0 <= week < student.is_free.size
+    and student.is_free[week]
+    and every block in blocks { not (block.weeks.first <= week < block.weeks.end) }
+    and site < student.commutes.size
+    and student.commutes[site] is some(minutes)
+    and minutes <= student.travel_limit
+    and college.sites[site].specialty < college.specialties.size
+    and every needed in college.specialties[college.sites[site].specialty].prerequisites {
+      is_finished(college, student, blocks, needed, week)
+    }
+}
+
+// In a specialty that's nobody's prerequisite, the student is two blocks or more behind a classmate
+// who holds this week at this site. It isn't booked, and the student could take it.
+pub spec fn is_owed_a_turn(
+  college: College,
+  calendars: [List<Block>],
+  student: Int,
+  classmate: Int,
+  site: Size,
+  week: Int,
+) -> Bool {
+  if not (0 <= student < calendars.size and 0 <= classmate < calendars.size) { return false }
+  if calendars.size != college.students.size or site >= college.sites.size { return false }
+  specialty = college.sites[site].specialty
+  if specialty >= college.specialties.size { return false }
+
+  behind = shortfall(college, college.students[student], calendars[student], specialty)
+    - shortfall(college, college.students[classmate], calendars[classmate], specialty)
+  block = college.specialties[specialty].block_weeks * college.sites[site].weekly_hours.units
+  behind >= 2 * block
+    and every other in college.specialties { not other.prerequisites.has(specialty) }
+    and is_at(calendars[classmate], site, week)
+    and not is_at(college.students[classmate].booked, site, week)
+    and could_take(college, college.students[student], calendars[student], site, week)
+}
+
+pub spec fn has_even_turns(college: College, calendars: [List<Block>]) -> Bool {
+  every student in 0..calendars.size {
+    every classmate in 0..calendars.size {
+      every site in 0..college.sites.size {
+        every week in 0..college.term.weeks {
+          not is_owed_a_turn(college, calendars, student, classmate, site, week)
+        }
+      }
+    }
+  }
+}
+
 // Each list has an entry for every week, site or specialty.
 pub spec fn is_well_formed(college: College) -> Bool {
   college.term.weeks > 0

@@ -1,6 +1,7 @@
 """Looks for what's unfair in a printed plan, week by week. The scripts beside this one import it."""
 import collections
 import itertools
+import math
 
 Specialty = collections.namedtuple("Specialty", "hours block_weeks prerequisites")
 Site = collections.namedtuple("Site", "specialty weekly_hours")
@@ -57,9 +58,41 @@ class Plan:
                 for other, other_before, other_after in moves.get((first, there, here), [])
                 if one < other and max(one_after, other_after) < max(one_before, other_before)]
 
+    def finishing_week(self, student, name):
+        """Returns the first week in which the specialty and its own prerequisites are finished."""
+        if self.hours_short(student, name) > 0:
+            return math.inf
+        ends = [week + 1 for week, site in student.calendar.items() if self.sites[site].specialty == name]
+        return max([*ends, self.opening_week(student, name)])
+
+    def opening_week(self, student, name):
+        return max((self.finishing_week(student, each) for each in self.specialties[name].prerequisites),
+                   default=0)
+
+    def turns_owed(self):
+        """Yields those who are two blocks behind a classmate whose week they could take."""
+        for name, specialty in self.specialties.items():
+            if any(name in other.prerequisites for other in self.specialties.values()):
+                continue
+            least_short = {}  # By site and week, among those who hold it unbooked.
+            for classmate in self.students.values():
+                short = self.hours_short(classmate, name)
+                for week, site in classmate.calendar.items():
+                    if self.sites[site].specialty == name and week not in classmate.booked:
+                        least_short[site, week] = min(short, least_short.get((site, week), short))
+            for who, student in self.students.items():
+                short, opening = self.hours_short(student, name), self.opening_week(student, name)
+                if any(short - least >= 2 * specialty.block_weeks * self.sites[site].weekly_hours
+                       and week >= opening and week not in student.away and week not in student.calendar
+                       and student.commutes[site] <= student.limit
+                       for (site, week), least in least_short.items()):
+                    yield who, name
+
     def audit(self):
         trades = self.fairer_trades()
         assert not trades, f"{len(trades)} trades would be fairer, such as {trades[0]}"
+        owed = list(self.turns_owed())
+        assert not owed, f"{len(owed)} turns are owed, such as {owed[0]}"
 
 
 def long_weeks(student):
