@@ -1,9 +1,7 @@
 # Notes
 
 ## Open questions
-1. **Should a student give up a block of a scarce ward to one who can only go then?** Say that a ward has one place for 16 weeks, in blocks of four. Ann and Bo each need all 16, and Bo is away after the fourth. Today Ann takes the first block, Bo has none to take, and she gets the other three too. Giving Bo the first would be closer to taking turns, but then Ann isn't ready. In drawn classes of 80, about 2% of students are more than a block behind a classmate who holds a week that they could use.
-2. **Should a last block be stretched when the ward is scarce?** Say that three students each need 7 weeks, in blocks of four, and the ward has 14. Today they get 7, 7 and none, and two are ready. Strict turns would give 6, 4 and 4, and nobody would be.
-3. **May a request take a finished specialty from a student who can't be ready anyway?** Say that Ann has four weeks, which finish a specialty of 120 hours. Today the college asks for four places that give her 128 of another's 200 hours instead, so that she finishes neither. It could keep what's finished, and ask for less.
+1. **May a request take a finished specialty from a student who can't be ready anyway?** Say that Ann has four weeks, which finish a specialty of 120 hours. Today the college asks for four places that give her 128 of another's 200 hours instead, so that she finishes neither. It could keep what's finished, and ask for less.
 
 ## Rules that must always hold
 1. No site has more students in any week than its supervisors can take.
@@ -16,6 +14,7 @@
 8. Every plan keeps the booked blocks.
 9. A request leaves a ready student's calendar alone, and leaves nobody more hours short over all specialties together.
 10. In the plan for the places that exist, no two students are left with a trade of sites that would lower the larger of their totals of long-commute weeks. A trade is of `block_weeks` unbooked weeks in a row, which each of them spends at one site of the same specialty. It isn't made if it would break another of these rules, leave either shorter of hours, or give either more makeup blocks.
+11. In that plan, and in a specialty that's nobody's prerequisite, nobody is two blocks or more behind a classmate who holds an unbooked week that they could take. Behind is the difference in their hours short, and a block is `block_weeks` times the weekly hours of that week's site. A student could take a week if they're neither away nor placed, the site is within their limit, and their prerequisites are finished.
 
 ## Other rules
 - A week runs from Monday to Friday, and is planned only if it's wholly between the start and the day of the exam. The exam can be at most two years after the start.
@@ -25,10 +24,11 @@
 - Scarcity is the hours that students need, divided by the hours on offer in places that they could take. A scarce specialty's prerequisites are planned just before it.
 - When a ward can't take everyone, students take turns, even if fewer end up ready.
 - Places go out a block at a time, to whoever has the fewest hours in that specialty. A prerequisite goes out whole, first to whoever is closest to finishing it, since half of one leads nowhere. Those who can't finish it get what's left over, and give that up if it would let one more student finish.
-- A student who needs fewer than two blocks' worth of weeks gets them as one longer block, in one turn.
+- A student who needs fewer than two blocks' worth of weeks gets them as one longer block, in one turn, even at a scarce ward.
 - Ties go to whoever has gone shorter in earlier specialties, then to whoever can reach fewer sites, and then by the order of students.csv.
 - The plan is then reworked for more hours, fewer makeup blocks, fewer and more even long-commute weeks, less travel and earlier blocks, in that order of importance. Reworking never leaves anyone shorter of hours.
 - Each student who's still short is then tried, in the order of students.csv, with split blocks, and with sites that are further away but have longer hours, using only empty places. Their calendar changes only if they gain hours.
+- A student who's owed a turn under rule 11 gets up to `block_weeks` weeks in a row from one classmate, leaving out any that they can't take. The classmate makes them up from empty places, if there are any. The shortest student goes first, and gets as many weeks as they can, from whoever is furthest ahead, at the nearest site. If that's a tie, the later in students.csv gives them up.
 - Trades of sites go first to whoever has the most long-commute weeks. If a trade's longer hours leave a student with a week to spare, they give up their last such week.
 - Makeup time is a short block that tops up missing hours. No weeks are held back for absences that haven't happened.
 - A block is marked as makeup if it's shorter than `block_weeks` and doesn't hold the whole requirement. Blocks that follow each other at one site are shown as one.

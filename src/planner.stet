@@ -7,6 +7,7 @@ import ./rework
 import ./rules
 import ./scarcity
 import ./trades
+import ./turns
 
 pub fn make_plan(college: College) -> Plan {
   proved require rules.can_be_planned(college)
@@ -35,7 +36,8 @@ pub fn make_plan(college: College) -> Plan {
   loop {
     share_out(edit board, order)  // Reworking can leave places free.
     if gather_pieces(edit board, order) or rework.catch_up(edit board, order) { continue }
-    if not trades.share_commutes(edit board) { break }
+    has_given_turns = turns.even_out(edit board)
+    if not trades.share_commutes(edit board) and not has_given_turns { break }
   }
 
   board.finish()
