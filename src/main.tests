@@ -238,7 +238,7 @@ test "a student who can't finish gets a request beside a classmate who's ready" 
   })
 }
 
-test "a student who can't finish keeps a whole chain of prerequisites" with scenarios {
+test "a finished specialty isn't given up for a chain of others" with scenarios {
   with_tool(() => {
     write_class(
       exam: "2027-09-27",
@@ -265,8 +265,7 @@ test "a student who can't finish keeps a whole chain of prerequisites" with scen
     expect run_command("blocks in --if-granted") == printed("""
       student,site,from,to
       Ann,Rowan House,2027-09-06,2027-09-10
-      Ann,Ward 3,2027-09-13,2027-09-17
-      Ann,ICU,2027-09-20,2027-09-24
+      Ann,District Team,2027-09-13,2027-09-24
       """)
   })
 }
@@ -328,12 +327,35 @@ test "places are asked for both a student who can't finish and her classmate" wi
 
       Ward 3: Medical, 1 student-week more
         Weeks  From        To          Places now  Ask for
-        2      2027-09-13  2027-09-17           0        1
+        3      2027-09-20  2027-09-24           0        1
 
-      ICU: Intensive care, 4 student-weeks more
+      ICU: Intensive care, 3 student-weeks more
         Weeks  From        To          Places now  Ask for
-        1-2    2027-09-06  2027-09-17           0        1
-        3      2027-09-20  2027-09-24           0        2
+        1-3    2027-09-06  2027-09-24           0        1
+
+      Extra places aren't enough for:
+        Student  Why
+        Ann      too few free weeks are left before the exam
+      """)
+  })
+}
+
+test "a request keeps a finished specialty, though another would give more hours" with scenarios {
+  with_tool(() => {
+    write_class(
+      exam: "2027-10-11",
+      students: ["Ann"],
+      specialties: "Children,120,4,\nCommunity,200,4,",
+      sites: "Lark Ward,Children,30\nDistrict Team,Community,32",
+      supervisors: "Lark Ward,Patel,2027-09-06,2027-10-01,1",
+    )
+    expect run_command("requests in") == printed("""
+      Students ready now: 0 of 1
+      If every place below is granted: 0 of 1
+
+      District Team: Community, 1 student-week more
+        Weeks  From        To          Places now  Ask for
+        5      2027-10-04  2027-10-08           0        1
 
       Extra places aren't enough for:
         Student  Why
