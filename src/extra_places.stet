@@ -57,6 +57,11 @@ pub fn plan_if_granted(made: Plan) -> Plan {
       <= rules.total_shortfall(made.college, student, made.calendars[at])
   }
 
+  // Nobody loses a specialty that they had finished.
+  claim every at, student in made.college.students {
+    rules.keeps_finished(made.college, student, made.calendars[at], result.calendars[at])
+  }
+
   board = overbooked(made)
   college = made.college
   var calendars = List<List<Block>>()

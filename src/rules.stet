@@ -81,6 +81,17 @@ pub spec fn is_ready(college: College, student: Student, blocks: [Block]) -> Boo
   every specialty in 0..college.specialties.size { is_met(college, student, blocks, specialty) }
 }
 
+pub spec fn keeps_finished(
+  college: College,
+  student: Student,
+  before: [Block],
+  after: [Block],
+) -> Bool {
+  every specialty in 0..college.specialties.size {
+    if is_met(college, student, before, specialty) { is_met(college, student, after, specialty) }
+  }
+}
+
 // What the student lacks in this specialty alone, in hundredths of an hour.
 pub spec fn shortfall(college: College, student: Student, blocks: [Block], specialty: Int) -> Int {
   if not (0 <= specialty < college.specialties.size and specialty < student.earned.size) {

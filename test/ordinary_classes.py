@@ -99,7 +99,7 @@ def needs_first(name):
 
 
 def hours_short(college, student, calendar):
-    """Checks one calendar's rules, and returns its hours short over all specialties."""
+    """Checks one calendar's rules, and returns its hours short in each specialty."""
     done, last_week = dict(student.earned), -1
     for week, site in calendar:
         assert last_week < week < WEEKS and week not in student.away
@@ -107,7 +107,7 @@ def hours_short(college, student, calendar):
         assert all(done[each] >= SPECIALTIES[each].hours for each in needs_first(SITES[site]))
         done[SITES[site]] += college.weekly_hours[site]
         last_week = week
-    return sum(max(needs.hours - done[name], 0) for name, needs in SPECIALTIES.items())
+    return [max(needs.hours - done[name], 0) for name, needs in SPECIALTIES.items()]
 
 
 def headcounts(calendars):
@@ -153,7 +153,9 @@ def audit(college, booked):
 
     ready, stuck, empty = 0, [], college.places - headcounts(now)
     for name, student in college.students.items():
-        before, after = (hours_short(college, student, plan[name]) for plan in (now, granted))
+        shorts = [hours_short(college, student, plan[name]) for plan in (now, granted)]
+        assert all(was > 0 or hours == 0 for was, hours in zip(*shorts)), f"{name} loses a specialty"
+        before, after = map(sum, shorts)
         assert after <= before and (before > 0 or granted[name] == now[name])
         assert set(booked[name]) <= set(now[name]) & set(granted[name])
         assert before == 0 or not any(could_take(college, student, now[name], *place) for place in empty)
