@@ -1,7 +1,7 @@
 # Notes
 
 ## Open questions
-1. **May a request take a finished specialty from a student who can't be ready anyway?** Say that Ann has four weeks, which finish a specialty of 120 hours. Today the college asks for four places that give her 128 of another's 200 hours instead, so that she finishes neither. It could keep what's finished, and ask for less.
+None.
 
 ## Rules that must always hold
 1. No site has more students in any week than its supervisors can take.
@@ -12,7 +12,7 @@
 6. The college asks for just the extra places that it would fill, and they count for nothing until they're granted.
 7. Files that are accepted always get a plan and a request, however many students can't finish.
 8. Every plan keeps the booked blocks.
-9. A request leaves a ready student's calendar alone, and leaves nobody more hours short over all specialties together.
+9. A request leaves a ready student's calendar alone, takes no finished specialty from anyone, and leaves nobody more hours short over all specialties together.
 10. In the plan for the places that exist, no two students are left with a trade of sites that would lower the larger of their totals of long-commute weeks. A trade is of `block_weeks` unbooked weeks in a row, which each of them spends at one site of the same specialty. It isn't made if it would break another of these rules, leave either shorter of hours, or give either more makeup blocks.
 11. In that plan, and in a specialty that's nobody's prerequisite, nobody is two blocks or more behind a classmate who holds an unbooked week that they could take. Behind is the difference in their hours short, and a block is `block_weeks` times the weekly hours of that week's site. A student could take a week if they're neither away nor placed, the site is within their limit, and their prerequisites are finished.
 
@@ -33,7 +33,7 @@
 - Makeup time is a short block that tops up missing hours. No weeks are held back for absences that haven't happened.
 - A block is marked as makeup if it's shorter than `block_weeks` and doesn't hold the whole requirement. Blocks that follow each other at one site are shown as one.
 - Extra places are asked for only at existing sites within the student's travel limit. Where there's a choice, they're spread out, and in weeks that already have a supervisor. The plan that uses them may move the unbooked blocks of a student who's short.
-- Places are also asked for a student who can't finish, where they leave that student fewer hours short over all specialties together. That may trade hours in one specialty for more in another.
+- Places are also asked for a student who can't finish, where they leave that student fewer hours short over all specialties together. That may trade hours in one unfinished specialty for more in another.
 - If the plan that goes with a request makes more students ready with no extra place at all, the request says so.
 - Names are matched without regard to case. A name that's listed twice is refused, and so are two rows of earned hours for one student and specialty, and a supervisor who's counted twice in a week at one site.
 - A site can't be called "home", since that's another column of travel.csv. Two columns with one name are refused, even if they'd be ignored.

@@ -100,7 +100,9 @@ fn overbooked(made: Plan) -> Board {
   for _ in 0..trimming_rounds {
     invariant are_all_as_good(made, board)
 
-    for student in short { trim(edit board, edit rng, student, order) }
+    for student in short {
+      trim(edit board, edit rng, student, made.calendars[student], order)
+    }
   }
 
   board
@@ -149,12 +151,17 @@ fn complete(edit board: Board, student: Size, order: [Size]) {
   claim is_no_worse(board, student, old board.calendars)
 
   original = copy board.calendars[student]
-  var best = original, best_cost = cost(board, student)
+  finished_first = order.sorted_by(specialty => board.missing(student, specialty) > 0)
+  var best = original, best_cost = cost(board, student, original)
   for attempt in Attempt.all {
     invariant is_candidate(board.college, student, original, best, best_cost)
 
     try_attempt(edit board, student, order, attempt)
-    attempt_cost = cost(board, student)
+    if loses_specialty(board, student, original) {
+      try_attempt(edit board, student, finished_first, attempt)
+    }
+
+    attempt_cost = cost(board, student, original)
     if attempt_cost < best_cost {
       best = board.calendars[student]
       best_cost = attempt_cost
@@ -185,12 +192,12 @@ fn try_attempt(edit board: Board, student: Size, order: [Size], attempt: Attempt
 
 // An attempt may overbook a whole calendar where one early block would have been enough. This moves
 // a few specialties at a time, and keeps the calendar that asks for least.
-fn trim(edit board: Board, edit rng: Rng, student: Size, order: [Size]) {
+fn trim(edit board: Board, edit rng: Rng, student: Size, original: [Block], order: [Size]) {
   proved require board.college.has_specialties(order)
   proved require has_valid_calendar(board, student)
   claim is_no_worse(board, student, old board.calendars)
 
-  var best = copy board.calendars[student], best_cost = cost(board, student)
+  var best = copy board.calendars[student], best_cost = cost(board, student, original)
   for _ in 0..tries_per_round {
     invariant keeps_bookings(board, student) and only_changes(board, student, old board.calendars)
     invariant is_candidate(board.college, student, (old board.calendars)[student], best, best_cost)
@@ -200,7 +207,7 @@ fn trim(edit board: Board, edit rng: Rng, student: Size, order: [Size]) {
     move_some(edit board, edit rng, student, order)
 
     // A change that's only as good is built on, but it isn't worth showing to the student.
-    new_cost = cost(board, student)
+    new_cost = cost(board, student, original)
     if new_cost > best_cost { board.restore(student, before) }
 
     // For a student who can't finish, giving a prerequisite's weeks to something else can cost
@@ -240,6 +247,7 @@ fn move_some(edit board: Board, edit rng: Rng, student: Size, order: [Size]) {
 
 // Lower is better, and the first field that differs decides.
 data Cost {
+  loses_specialty: Bool,  // So nothing that's gained can make up for it.
   missing: Hours,
   extra_weeks: Int = 0,
   crowding: Int = 0,  // How far over their places the sites are, in the student's extra weeks.
@@ -249,7 +257,8 @@ data Cost {
 
 Cost is Ordered
 
-fn cost(board: Board, student: Size) -> Cost {
+// `original` is the student's calendar in the plan for the places that exist.
+fn cost(board: Board, student: Size, original: [Block]) -> Cost {
   proved require student < board.calendars.size
   claim result.missing.units == rules.total_shortfall(
     board.college,
@@ -259,6 +268,7 @@ fn cost(board: Board, student: Size) -> Cost {
 
   blocks = board.calendars[student]
   var total = Cost {
+    loses_specialty: loses_specialty(board, student, original),
     missing: board.total_missing(student),
     makeup_blocks: blocks.count(block => block.is_makeup(board.college)),
     long_commute_weeks: plan.long_commute_weeks(board.college, student, blocks),
@@ -273,6 +283,20 @@ fn cost(board: Board, student: Size) -> Cost {
   }
 
   total
+}
+
+fn loses_specialty(board: Board, student: Size, original: [Block]) -> Bool {
+  proved require student < board.calendars.size
+
+  college = board.college
+  for specialty in 0..college.specialties.size {
+    if board.missing(student, specialty) > 0
+        and plan.missing_hours(college, college.students[student], original, specialty) == 0 {
+      return true
+    }
+  }
+
+  false
 }
 
 fn overbook(edit board: Board, student: Size, specialty: Size, choice: Choice, from: Weeks) {

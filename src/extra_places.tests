@@ -42,6 +42,13 @@ test "a late prerequisite costs one early place, and not a whole calendar of the
   expect granted.college.sites.map(site => site.places.sum()) == [2, 1, 1]
 }
 
+test "a finished specialty moves, if that makes room for more hours of another" {
+  var college = college_of(3, 1, [specialty(80, 2), specialty(160, 2)], [(0, 1), (0, 0), (1, 0)])
+  college.sites[0].weekly_hours = 30
+  made = Plan.checked(college, [[block(0, 0, 3)]])
+  expect plan_if_granted(made).calendars == [[block(1, 0, 2), block(2, 2, 3)]]
+}
+
 // With places to spare, a student could spend every free week at the site with the longest hours.
 fn has_time_and_sites(college: College, student: Size) -> Bool {
   person = college.students[student]
@@ -110,6 +117,10 @@ test "students who can't finish get every week that they could use" (seed: u32, 
   }
 }
 
+fn keeps_finished(before: Schedule, after: Schedule) -> Bool {
+  every at, hours in before.short { hours > 0 or after.short[at] == 0 }
+}
+
 // The search is a heuristic, so this limits how often it misses. The draws are fixed, so that the
 // counts only change when the search does.
 test "a request is nearly always the smallest that gives those hours, and gives the most hours" {
@@ -118,11 +129,14 @@ test "a request is nearly always the smallest that gives those hours, and gives 
     college = tiny_college(draw, specialty_count: 1 + draw % 3, places: 1)
     made = planner.make_plan(college)
     granted = plan_if_granted(made)
+    had = schedules_in(college, made.calendars)
     got = schedules_in(college, granted.calendars)
     var choices = List<List<Schedule>>()
     for at, student in college.students {
-      as_good =
-        every_schedule(college, student).filter(each => each.short.sum() <= got[at].short.sum())
+      as_good = every_schedule(college, student).filter(each => {
+        each.short.sum() <= got[at].short.sum() and keeps_finished(had[at], each)
+      })
+
       if as_good.any(each => each.short.sum() < got[at].short.sum()) { too_few_hours += 1 }
       choices.push(if made.is_ready(at) { [got[at]] } else { as_good })
     }

@@ -14,11 +14,21 @@ test "a better plan that needs no extra place is offered as that" {
 }
 
 test "where the request's search beats the planner's, the gain isn't put down to extra places" {
-  college = each(random_college(13_823), tiny_college(18_573, specialty_count: 3, places: 2))
+  college = each(random_college(13_823), tiny_college(3216, specialty_count: 3, places: 2))
   made = planner.make_plan(college)
   granted = extra_places.plan_if_granted(made)
   expect requests(made, granted).contains("With no extra places")
     == (granted.ready_count() > made.ready_count())
+}
+
+test "a place is asked for, if only a classmate's finished specialty could free one" {
+  made = planner.make_plan(tiny_college(18_573, specialty_count: 3, places: 2))
+  expect request_for(made).starts_with("""
+    Students ready now: 1 of 3
+    If every place below is granted: 2 of 3
+
+    ward3: care2, 1 student-week more
+    """)
 }
 
 // Starting from empty calendars, the request's search often needs no extra place.
