@@ -49,6 +49,15 @@ test "a finished specialty moves, if that makes room for more hours of another" 
   expect plan_if_granted(made).calendars == [[block(1, 0, 2), block(2, 2, 3)]]
 }
 
+test "a block stays where it is, when only another has to move" {
+  specialties = [specialty(40, 1), specialty(40, 1, after: [0]), specialty(40, 1)]
+  var college = college_of(4, 1, specialties, [(0, 1), (1, 0), (2, 1)])
+  college.sites[0].places[1] = 0
+  college.sites[1].places[1] = 1
+  made = Plan.checked(college, [[block(0, 2, 3), block(2, 3, 4)]])
+  expect plan_if_granted(made).calendars == [[block(0, 0, 1), block(1, 1, 2), block(2, 3, 4)]]
+}
+
 // With places to spare, a student could spend every free week at the site with the longest hours.
 fn has_time_and_sites(college: College, student: Size) -> Bool {
   person = college.students[student]
