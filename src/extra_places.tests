@@ -163,3 +163,55 @@ test "a request is nearly always the smallest that gives those hours, and gives 
   expect too_large <= 52 and too_few_hours <= 40
   expect needless <= 60 and all_asked > 2900
 }
+
+// What a student's term comes to, beside their classmates'.
+fn worth(college: College, got: [Schedule], student: Size, own: Schedule) -> List<Int> {
+  var extra_weeks = 0, crowding = 0
+  for week, place in own.sites {
+    site = place else continue
+    others = got.count(each => each.sites[week] == site) - Int(got[student].sites[week] == site)
+    over = others + 1 - college.sites[site].places[week]
+    if over <= 0 { continue }
+    extra_weeks += 1
+    crowding += over
+  }
+
+  [own.short.sum(), extra_weeks, crowding, own.makeup_blocks, own.long_weeks]
+}
+
+// Whether a schedule has every week that another left in place, and a block that it moved.
+fn moves_less(had: [Block], got: Schedule, other: Schedule) -> Bool {
+  var has_more = false
+  for block in had {
+    (first, end) = (block.weeks.first, block.weeks.end)
+    for week in first..end {
+      if got.sites[week] == block.site and other.sites[week] != block.site { return false }
+    }
+
+    has_more = has_more
+      or (other.sites[first..end].all(site => site == block.site)
+        and got.sites[first..end].any(site => site != block.site))
+  }
+
+  has_more
+}
+
+test "a request moves no block that could have stayed at no cost" {
+  set_time_limit(120s)
+  var moved_for_nothing = 0
+  for draw in 0..1000 {
+    college = tiny_college(draw, specialty_count: 2 + draw % 2, places: 1)
+    made = planner.make_plan(college)
+    had = schedules_in(college, made.calendars)
+    got = schedules_in(college, plan_if_granted(made).calendars)
+    for at, student in college.students {
+      moved_for_nothing += Int(every_schedule(college, student).any(each => {
+        moves_less(made.calendars[at], got[at], each)
+          and keeps_finished(had[at], each)
+          and worth(college, got, at, each) == worth(college, got, at, got[at])
+      }))
+    }
+  }
+
+  expect moved_for_nothing == 0
+}
