@@ -32,7 +32,8 @@ None.
 - Trades of sites go first to whoever has the most long-commute weeks. If a trade's longer hours leave a student with a week to spare, they give up their last such week.
 - Makeup time is a short block that tops up missing hours. No weeks are held back for absences that haven't happened.
 - A block is marked as makeup if it's shorter than `block_weeks` and doesn't hold the whole requirement. Blocks that follow each other at one site are shown as one.
-- Extra places are asked for only at existing sites within the student's travel limit. Where there's a choice, they're spread out, and in weeks that already have a supervisor. The plan that uses them may move the unbooked blocks of a student who's short.
+- Extra places are asked for only at existing sites within the student's travel limit. Where there's a choice, they're spread out, and in weeks that already have a supervisor.
+- The plan that goes with a request may move the unbooked blocks of a student who's short, but puts back those whose move gains nothing. A gain is more hours, fewer extra places, less crowded ones, fewer makeup blocks or fewer long-commute weeks, in that order of importance.
 - Places are also asked for a student who can't finish, where they leave that student fewer hours short over all specialties together. That may trade hours in one unfinished specialty for more in another.
 - If the plan that goes with a request makes more students ready with no extra place at all, the request says so.
 - Names are matched without regard to case. A name that's listed twice is refused, and so are two rows of earned hours for one student and specialty, and a supervisor who's counted twice in a week at one site.

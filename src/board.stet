@@ -103,6 +103,23 @@ pub fn Board.book(edit self, student: Size, block: Block) {
   proof drafts.headcounts_with(before, student, @calendars[student])
 }
 
+// Books the weeks of this block that the student has open, up to the hours that they lack. It
+// doesn't look for room, or for the hours of prerequisites.
+pub fn Board.book_open_weeks(edit self, student: Size, block: Block) {
+  proved require student < @calendars.size
+  proved require drafts.is_allowed(@college, @college.students[student], block)
+  claim @calendars == (old @calendars).with_item_at(student, @calendars[student])
+
+  site = @college.sites[block.site]
+  loop {
+    wanted = @missing(student, site.specialty).units.ceil_div(site.weekly_hours.units)
+    if wanted == 0 { return }
+    open = @weeks_for(student, site.specialty).intersection(WeekSet.of(block.weeks))
+    weeks = open.longest_run(wanted, 0) else return
+    @book(student, Block { site: block.site, weeks })
+  }
+}
+
 fn Board.cancel(edit self, student: Size, at: Size) {
   proved require student < @calendars.size and at < @calendars[student].size
   claim @calendars == (old @calendars).with_item_at(student, @calendars[student])
@@ -366,8 +383,19 @@ pub fn Board.need(self, student: Size, specialty: Size) -> Need? {
   Need {
     missing,
     block_weeks: @college.specialties[specialty].block_weeks,
-    weeks: @open_weeks[student].intersection(WeekSet.of(@window(student, specialty))),
+    weeks: @weeks_for(student, specialty),
   }
+}
+
+fn Board.weeks_for(self, student: Size, specialty: Size) -> WeekSet {
+  proved require @has(student, specialty)
+  claim every week: Int {
+    if result.holds(week) {
+      drafts.is_open(@college, @college.students[student], @calendars[student], specialty, week)
+    }
+  }
+
+  @open_weeks[student].intersection(WeekSet.of(@window(student, specialty)))
 }
 
 // The last block is stretched, so that it doesn't leave a few weeks to be done somewhere else.

@@ -11,6 +11,11 @@ pub fn reassigned(blocks: [Block], weeks: Span, site: Size?) -> List<Block> {
   result + within(blocks, Span { first: weeks.end, end: max_weeks })
 }
 
+// Returns the weeks that two calendars spend at the same site.
+pub fn in_common(blocks: [Block], others: [Block]) -> List<Block> {
+  blocks.flat_map(block => within(others, block.weeks).filter(part => part.site == block.site))
+}
+
 fn within(blocks: [Block], weeks: Span) -> List<Block> {
   var parts = List<Block>()
   for block in blocks {

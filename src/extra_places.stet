@@ -3,6 +3,7 @@
 import random { Rng }
 import ./board { Aim, Board }
 import ./college { College, Hours, Site }
+import ./cutting
 import ./drafts
 import ./joining
 import ./plan { Block, Plan }
@@ -16,6 +17,8 @@ part proofs/extra_places
 const seed = 1
 const trimming_rounds = 3
 const tries_per_round = 300
+const putting_back_rounds = 2
+const tries_to_put_back = 150
 
 type Choice = easiest_to_grant | earliest | fastest
 
@@ -102,6 +105,15 @@ fn overbooked(made: Plan) -> Board {
 
     for student in short {
       trim(edit board, edit rng, student, made.calendars[student], order)
+    }
+  }
+
+  // One student's going back can make way for another's.
+  for _ in 0..putting_back_rounds {
+    invariant are_all_as_good(made, board)
+
+    for student in short {
+      put_back(edit board, edit rng, student, made.calendars[student], order)
     }
   }
 
@@ -235,6 +247,14 @@ fn move_some(edit board: Board, edit rng: Rng, student: Size, order: [Size]) {
     if rng.chance(0.3) { board.release(student, specialty) }
   }
 
+  top_up_at_random(edit board, edit rng, student, order)
+}
+
+fn top_up_at_random(edit board: Board, edit rng: Rng, student: Size, order: [Size]) {
+  proved require board.college.has_specialties(order)
+  proved require keeps_bookings(board, student)
+  claim keeps_bookings(board, student) and only_changes(board, student, old board.calendars)
+
   for specialty in order {
     invariant keeps_bookings(board, student) and only_changes(board, student, old board.calendars)
 
@@ -243,6 +263,71 @@ fn move_some(edit board: Board, edit rng: Rng, student: Size, order: [Size]) {
     choice: Choice = if rng.chance(0.8) { :easiest_to_grant } else { :earliest }
     overbook(edit board, student, specialty, choice, from: week)
   }
+}
+
+// The search moves more blocks than it has to. This puts back those whose move gains nothing.
+fn put_back(edit board: Board, edit rng: Rng, student: Size, original: [Block], order: [Size]) {
+  proved require board.college.has_specialties(order)
+  proved require has_valid_calendar(board, student)
+
+  college = board.college
+  person = college.students[student]
+  var best = joining.joined(college, person, board.calendars[student])
+  board.restore(student, best)
+  var best_cost = cost(board, student, original)
+  for _ in 0..tries_to_put_back {
+    moved = original.filter(block => weeks_in_common([block], best) < block.weeks.size())
+    block = rng.choice(moved) else break
+
+    staying = [block] + cutting.in_common(original, best)
+    rebuild(edit board, edit rng, student, staying, original, best, order)
+    if not plan.is_valid_calendar(college, student, board.calendars[student]) { continue }
+
+    blocks = joining.joined(college, person, board.calendars[student])
+    board.restore(student, blocks)
+    new_cost = cost(board, student, original)
+    if new_cost <= best_cost
+        and weeks_in_common(original, blocks) > weeks_in_common(original, best) {
+      best = blocks
+      best_cost = new_cost
+    }
+  }
+
+  board.restore(student, best)
+}
+
+// Makes a new calendar around the blocks that stay. Each specialty begins as it is in the
+// original or the latest calendar, or at any site and week, or empty, and is then topped up.
+fn rebuild(
+  edit board: Board,
+  edit rng: Rng,
+  student: Size,
+  staying: [Block],
+  original: [Block],
+  latest: [Block],
+  order: [Size],
+) {
+  college = board.college
+  board.restore(student, college.students[student].booked)
+  for block in staying { board.book_open_weeks(student, block) }
+  for specialty in order {
+    if rng.chance(0.5) {
+      model = if rng.chance(0.5) { original } else { latest }
+      for block in model {
+        if block.specialty(college) == specialty { board.book_open_weeks(student, block) }
+      }
+    } else if rng.chance(0.5) {
+      site = rng.choice(college.sites_in_reach(student, specialty)) else continue
+      weeks = Span { first: rng.below(college.term.weeks), end: college.term.weeks }
+      board.book_open_weeks(student, Block { site, weeks })
+    }
+  }
+
+  top_up_at_random(edit board, edit rng, student, order)
+}
+
+fn weeks_in_common(blocks: [Block], others: [Block]) -> Int {
+  cutting.in_common(blocks, others).sum(block => block.weeks.size())
 }
 
 // Lower is better, and the first field that differs decides.
