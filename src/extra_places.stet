@@ -117,6 +117,7 @@ fn overbooked(made: Plan) -> Board {
     }
   }
 
+  while undo_needless_changes(edit board, made) {}
   board
 }
 
@@ -294,6 +295,29 @@ fn put_back(edit board: Board, edit rng: Rng, student: Size, original: [Block], 
   }
 
   board.restore(student, best)
+}
+
+// Gives their whole calendar back to each student who gains nothing by a new one, and returns
+// whether there were any. `put_back` tries at random, so it can miss one.
+fn undo_needless_changes(edit board: Board, made: Plan) -> Bool {
+  proved require are_all_as_good(made, board)
+  claim are_all_as_good(made, board)
+
+  var has_changed = false
+  for student, original in made.calendars {
+    latest = copy board.calendars[student]
+    if latest == original { continue }
+
+    latest_cost = cost(board, student, original)
+    board.restore(student, original)
+    if cost(board, student, original) <= latest_cost {
+      has_changed = true
+    } else {
+      board.restore(student, latest)
+    }
+  }
+
+  has_changed
 }
 
 // Makes a new calendar around the blocks that stay. Each specialty begins as it is in the

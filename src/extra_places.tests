@@ -1,6 +1,8 @@
 import ./every_plan { Schedule, every_schedule, is_possible, schedules_in }
 import ./planner
-import ./samples { block, college_of, random_college, rushed_college, specialty, tiny_college }
+import ./samples {
+  block, college_of, crowded_college, random_college, rushed_college, specialty, tiny_college,
+}
 
 fn if_granted(college: College) -> Plan { plan_if_granted(planner.make_plan(college)) }
 
@@ -164,8 +166,8 @@ test "a request is nearly always the smallest that gives those hours, and gives 
   expect needless <= 60 and all_asked > 2900
 }
 
-// What a student's term comes to, beside their classmates'.
-fn worth(college: College, got: [Schedule], student: Size, own: Schedule) -> List<Int> {
+// What a student's term costs, beside their classmates'. The first number that differs decides.
+fn cost_of(college: College, got: [Schedule], student: Size, own: Schedule) -> List<Int> {
   var extra_weeks = 0, crowding = 0
   for week, place in own.sites {
     site = place else continue
@@ -208,10 +210,23 @@ test "a request moves no block that could have stayed at no cost" {
       moved_for_nothing += Int(every_schedule(college, student).any(each => {
         moves_less(made.calendars[at], got[at], each)
           and keeps_finished(had[at], each)
-          and worth(college, got, at, each) == worth(college, got, at, got[at])
+          and cost_of(college, got, at, each) == cost_of(college, got, at, got[at])
       }))
     }
   }
 
   expect moved_for_nothing == 0
+}
+
+test "a student who would gain nothing by a new calendar keeps her own" {
+  set_time_limit(120s)
+  for draw in 0..200 {
+    college = crowded_college(draw)
+    made = planner.make_plan(college)
+    had = schedules_in(college, made.calendars)
+    got = schedules_in(college, plan_if_granted(made).calendars)
+    for at, own in got {
+      expect own == had[at] or cost_of(college, got, at, own) < cost_of(college, got, at, had[at])
+    }
+  }
 }
