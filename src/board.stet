@@ -107,8 +107,9 @@ pub fn Board.book(edit self, student: Size, block: Block) {
 // doesn't look for room, or for the hours of prerequisites.
 pub fn Board.book_open_weeks(edit self, student: Size, block: Block) {
   proved require student < @calendars.size
-  proved require drafts.is_allowed(@college, @college.students[student], block)
+  proved require rules.is_within_reach(@college.students[student], block)
   claim @calendars == (old @calendars).with_item_at(student, @calendars[student])
+  claim every other in (old @calendars)[student] { @calendars[student].has(other) }
 
   site = @college.sites[block.site]
   loop {
@@ -116,7 +117,11 @@ pub fn Board.book_open_weeks(edit self, student: Size, block: Block) {
     if wanted == 0 { return }
     open = @weeks_for(student, site.specialty).intersection(WeekSet.of(block.weeks))
     weeks = open.longest_run(wanted, 0) else return
-    @book(student, Block { site: block.site, weeks })
+    part = Block { site: block.site, weeks }
+    proof drafts.open_weeks_fit(@college, @college.students[student], @calendars[student], part)
+    spec before = @calendars[student]
+    @book(student, part)
+    proof drafts.weeks_with(before, part, @calendars[student])
   }
 }
 
@@ -228,10 +233,18 @@ pub fn Board.restore(edit self, student: Size, blocks: [Block]) {
 pub fn Board.join_blocks(edit self) {
   proved require rules.is_valid_plan(@college, @calendars)
   claim rules.is_valid_plan(@college, @calendars)
+  claim drafts.are_same_work(@college, old @calendars, @calendars)
 
   for at, student in @college.students {
+    invariant drafts.are_same_work(@college, old @calendars, @calendars)
+    invariant every done, blocks in @calendars {
+      rules.is_valid_calendar(@college, @college.students[done], blocks)
+    }
+
     @restore(at, joining.joined(@college, student, @calendars[at]))
   }
+
+  proof drafts.fewer_keep_capacity(@college, old @calendars, @calendars)
 }
 
 // Whether the student is short of hours that only a lack of places or time keeps them from.
@@ -277,23 +290,11 @@ pub fn Board.total_missing(self, student: Size) -> Hours {
 
 pub fn Board.finish(self) -> Plan {
   proved require rules.is_valid_plan(@college, @calendars)
-  claim result.college == @college
-  claim every at, blocks in @calendars {
-    drafts.is_same_work(@college, blocks, result.calendars[at])
-  }
+  claim result.college == @college and drafts.are_same_work(@college, @calendars, result.calendars)
 
-  var calendars = List<List<Block>>()
-  for at, student in @college.students {
-    invariant calendars.size == at and every done, blocks in calendars {
-      rules.is_valid_calendar(@college, @college.students[done], blocks)
-        and drafts.is_same_work(@college, @calendars[done], blocks)
-    }
-
-    calendars.push(joining.joined(@college, student, @calendars[at]))
-  }
-
-  proof drafts.fewer_keep_capacity(@college, @calendars, calendars)
-  Plan.proved(@college, calendars)
+  var board = copy self
+  board.join_blocks()
+  Plan.proved(@college, board.calendars)
 }
 
 // What counts most in a student's next block.
@@ -367,14 +368,18 @@ pub data Need { missing: Hours, block_weeks: BlockWeeks, weeks: WeekSet }
 // Returns none if the hours are met, or if a prerequisite is short.
 pub fn Board.need(self, student: Size, specialty: Size) -> Need? {
   proved require @has(student, specialty)
-  claim if result is some(need) {
-    person = @college.students[student]
-    need.missing > 0
-      and drafts.is_unlocked(@college, person, @calendars[student], specialty)
-      and every week: Int {
-        if need.weeks.holds(week) {
-          drafts.is_open(@college, person, @calendars[student], specialty, week)
-        }
+  claim {
+    (person, blocks) = (@college.students[student], @calendars[student])
+    short = rules.shortfall(@college, person, blocks, specialty)
+    (result is not none) == (short > 0 and drafts.is_unlocked(@college, person, blocks, specialty))
+      and if result is some(need) {
+        need.missing.units == short
+          and need.block_weeks == @college.specialties[specialty].block_weeks
+          and every week: Int {
+            need.weeks.holds(week) == drafts.is_open(@college, person, blocks, specialty, week)
+          }
+      } else {
+        true
       }
   }
 
@@ -390,9 +395,8 @@ pub fn Board.need(self, student: Size, specialty: Size) -> Need? {
 fn Board.weeks_for(self, student: Size, specialty: Size) -> WeekSet {
   proved require @has(student, specialty)
   claim every week: Int {
-    if result.holds(week) {
-      drafts.is_open(@college, @college.students[student], @calendars[student], specialty, week)
-    }
+    result.holds(week)
+      == drafts.is_open(@college, @college.students[student], @calendars[student], specialty, week)
   }
 
   @open_weeks[student].intersection(WeekSet.of(@window(student, specialty)))
@@ -414,6 +418,17 @@ fn Board.window(self, student: Size, specialty: Size) -> Span {
       and (not drafts.needs(@college, other, specialty) or result.end <= block.weeks.first)
   }
 
+  // It's no narrower than it has to be.
+  claim result.first == 0 or any block in @calendars[student] {
+    block.weeks.end == result.first
+      and drafts.needs(@college, specialty, drafts.specialty_of(@college, block))
+  }
+
+  claim result.end == @college.term.weeks or any block in @calendars[student] {
+    block.weeks.first == result.end
+      and drafts.needs(@college, drafts.specialty_of(@college, block), specialty)
+  }
+
   var first = 0, end = @college.term.weeks
   for at, block in @calendars[student] {
     invariant 0 <= first <= end <= @college.term.weeks
@@ -423,7 +438,8 @@ fn Board.window(self, student: Size, specialty: Size) -> Span {
     }
 
     invariant end == @college.term.weeks or any earlier in @calendars[student][..at] {
-      drafts.needs(@college, drafts.specialty_of(@college, earlier), specialty)
+      earlier.weeks.first == end
+        and drafts.needs(@college, drafts.specialty_of(@college, earlier), specialty)
     }
 
     other = block.specialty(@college)

@@ -146,6 +146,11 @@ pub spec fn is_same_work(college: College, before: [Block], after: [Block]) -> B
     }
 }
 
+pub spec fn are_same_work(college: College, before: [List<Block>], after: [List<Block>]) -> Bool {
+  after.size == before.size
+    and every at, blocks in before { is_same_work(college, blocks, after[at]) }
+}
+
 pub spec fn is_within(parts: [Block], wholes: [Block]) -> Bool {
   every part in parts {
     any whole in wholes { rules.is_part_of(part, whole) }

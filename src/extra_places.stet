@@ -161,7 +161,8 @@ fn places_needed(places: [Size], calendars: [List<Block>], site: Size) -> List<S
 fn complete(edit board: Board, student: Size, order: [Size]) {
   proved require board.college.has_specialties(order)
   proved require has_valid_calendar(board, student)
-  claim is_no_worse(board, student, old board.calendars)
+  claim only_changes(board, student, old board.calendars)
+  claim is_no_worse(board, student, (old board.calendars)[student])
 
   original = copy board.calendars[student]
   finished_first = order.sorted_by(specialty => board.missing(student, specialty) > 0)
@@ -207,13 +208,13 @@ fn try_attempt(edit board: Board, student: Size, order: [Size], attempt: Attempt
 // a few specialties at a time, and keeps the calendar that asks for least.
 fn trim(edit board: Board, edit rng: Rng, student: Size, original: [Block], order: [Size]) {
   proved require board.college.has_specialties(order)
-  proved require has_valid_calendar(board, student)
-  claim is_no_worse(board, student, old board.calendars)
+  proved require is_no_worse(board, student, original)
+  claim is_no_worse(board, student, original) and only_changes(board, student, old board.calendars)
 
   var best = copy board.calendars[student], best_cost = cost(board, student, original)
   for _ in 0..tries_per_round {
     invariant keeps_bookings(board, student) and only_changes(board, student, old board.calendars)
-    invariant is_candidate(board.college, student, (old board.calendars)[student], best, best_cost)
+    invariant is_candidate(board.college, student, original, best, best_cost)
 
     if best_cost.extra_weeks == 0 { break }
     before = copy board.calendars[student]
@@ -269,7 +270,8 @@ fn top_up_at_random(edit board: Board, edit rng: Rng, student: Size, order: [Siz
 // The search moves more blocks than it has to. This puts back those whose move gains nothing.
 fn put_back(edit board: Board, edit rng: Rng, student: Size, original: [Block], order: [Size]) {
   proved require board.college.has_specialties(order)
-  proved require has_valid_calendar(board, student)
+  proved require is_no_worse(board, student, original)
+  claim is_no_worse(board, student, original) and only_changes(board, student, old board.calendars)
 
   college = board.college
   person = college.students[student]
@@ -277,6 +279,9 @@ fn put_back(edit board: Board, edit rng: Rng, student: Size, original: [Block], 
   board.restore(student, best)
   var best_cost = cost(board, student, original)
   for _ in 0..tries_to_put_back {
+    invariant only_changes(board, student, old board.calendars)
+    invariant is_candidate(college, student, original, best, best_cost)
+
     moved = original.filter(block => weeks_in_common([block], best) < block.weeks.size())
     block = rng.choice(moved) else break
 
@@ -331,6 +336,12 @@ fn rebuild(
   latest: [Block],
   order: [Size],
 ) {
+  proved require board.college.has_specialties(order), student < board.calendars.size
+  proved require are_in_reach(board, student, staying),
+    are_in_reach(board, student, original),
+    are_in_reach(board, student, latest)
+  claim only_changes(board, student, old board.calendars)
+
   college = board.college
   board.restore(student, college.students[student].booked)
   for block in staying { board.book_open_weeks(student, block) }
@@ -369,6 +380,12 @@ Cost is Ordered
 // `original` is the student's calendar in the plan for the places that exist.
 fn cost(board: Board, student: Size, original: [Block]) -> Cost {
   proved require student < board.calendars.size
+  claim result.loses_specialty != rules.keeps_finished(
+    board.college,
+    board.college.students[student],
+    original,
+    board.calendars[student],
+  )
   claim result.missing.units == rules.total_shortfall(
     board.college,
     board.college.students[student],
@@ -396,6 +413,12 @@ fn cost(board: Board, student: Size, original: [Block]) -> Cost {
 
 fn loses_specialty(board: Board, student: Size, original: [Block]) -> Bool {
   proved require student < board.calendars.size
+  claim result != rules.keeps_finished(
+    board.college,
+    board.college.students[student],
+    original,
+    board.calendars[student],
+  )
 
   college = board.college
   for specialty in 0..college.specialties.size {

@@ -37,10 +37,14 @@ pub fn make_plan(college: College) -> Plan {
     share_out(edit board, order)  // Reworking can leave places free.
     if gather_pieces(edit board, order) or rework.catch_up(edit board, order) { continue }
     has_given_turns = turns.even_out(edit board)
-    if not trades.share_commutes(edit board) and not has_given_turns { break }
-  }
+    spec evened = board.calendars
+    if trades.share_commutes(edit board) or has_given_turns { continue }
 
-  board.finish()
+    proof turns.same_work_keeps_turns(college, evened, board.calendars)
+    made = board.finish()
+    proof turns.same_work_keeps_turns(college, board.calendars, made.calendars)
+    return made
+  }
 }
 
 // A student's place in the queue for a specialty. The first field that differs decides.

@@ -15,6 +15,8 @@ data Offer { student: Size, before: Int, after: Int }
 pub fn share_commutes(edit board: Board) -> Bool {
   proved require rules.is_valid_plan(board.college, board.calendars)
   claim rules.is_valid_plan(board.college, board.calendars)
+  claim drafts.nobody_loses_hours(board.college, old board.calendars, board.calendars)
+  claim result or drafts.are_same_work(board.college, old board.calendars, board.calendars)
 
   board.join_blocks()
   var has_traded = false
@@ -27,6 +29,8 @@ pub fn share_commutes(edit board: Board) -> Bool {
 fn trade_each_week(edit board: Board) -> Bool {
   proved require rules.is_valid_plan(board.college, board.calendars)
   claim rules.is_valid_plan(board.college, board.calendars)
+  claim drafts.nobody_loses_hours(board.college, old board.calendars, board.calendars)
+  claim result or board.calendars == old board.calendars
 
   var has_traded = false
   for first in 0..board.college.term.weeks {
@@ -47,6 +51,11 @@ fn trade_each_week(edit board: Board) -> Bool {
 // Returns who could move for a block from the week `first`, by the sites that they'd leave and
 // join.
 fn offers(board: Board, first: Weeks) -> Map<(Size, Size), List<Offer>> {
+  proved require rules.is_valid_plan(board.college, board.calendars)
+  claim every _, each in result {
+    every offer in each { offer.student < board.calendars.size }
+  }
+
   college = board.college
   var by_move = Map<(Size, Size), List<Offer>>()
   for student, blocks in board.calendars {
@@ -69,6 +78,8 @@ fn trade(edit board: Board, one: Size, other: Size, first: Weeks) -> Bool {
   proved require one < board.calendars.size and other < board.calendars.size
   proved require rules.is_valid_plan(board.college, board.calendars)
   claim rules.is_valid_plan(board.college, board.calendars)
+  claim drafts.nobody_loses_hours(board.college, old board.calendars, board.calendars)
+  claim result or board.calendars == old board.calendars
 
   college = board.college
   (some(here), some(there)) =
@@ -88,6 +99,12 @@ fn trade(edit board: Board, one: Size, other: Size, first: Weeks) -> Bool {
 
   board.restore(one, one_after)
   board.restore(other, other_after)
+  proof drafts.headcounts_with(old board.calendars, one, one_after)
+  proof drafts.headcounts_with(
+    (old board.calendars).with_item_at(one, one_after),
+    other,
+    other_after,
+  )
   drop_spare_weeks(edit board, one, here.specialty(college))
   drop_spare_weeks(edit board, other, here.specialty(college))
   true
@@ -96,6 +113,7 @@ fn trade(edit board: Board, one: Size, other: Size, first: Weeks) -> Bool {
 // Returns the `block_weeks` weeks from `first`, if the student spends them all at one site.
 fn block_from(board: Board, student: Size, first: Weeks) -> Block? {
   proved require student < board.calendars.size
+  claim if result is some(part) { drafts.is_within([part], board.calendars[student]) }
 
   college = board.college
   whole = try board.calendars[student].first_where(block => block.weeks.has(first))
@@ -107,11 +125,26 @@ fn block_from(board: Board, student: Size, first: Weeks) -> Block? {
 // Returns the student's calendar with this part of it spent at another site. It's none if that
 // would break a rule, such as a booking, or cost them hours, or give them more makeup blocks.
 fn moved(board: Board, student: Size, part: Block, site: Size) -> List<Block>? {
-  proved require student < board.calendars.size
+  proved require student < board.calendars.size and site < board.college.sites.size
+  proved require drafts.is_within([part], board.calendars[student])
+  claim if result is some(calendar) {
+    is_no_worse(board, student, calendar) and every other: Int {
+      every week: Int {
+        rules.is_at(calendar, other, week)
+          == if part.weeks.has(week) {
+            other == site
+          } else {
+            rules.is_at(board.calendars[student], other, week)
+          }
+      }
+    }
+  }
 
   college = board.college
   (person, blocks) = (college.students[student], board.calendars[student])
-  pieces = cutting.reassigned(blocks, part.weeks, site)
+  at = blocks.find_where(block => block.weeks.has(part.weeks.first))
+    else panic("it's a part of one")
+  pieces = cutting.reassigned(blocks, at, part.weeks, site)
   if not can_replace(board, student, pieces) { return none }
   calendar = joining.joined(college, person, pieces)
   if makeup_blocks(college, calendar) > makeup_blocks(college, blocks) { return none }
@@ -123,18 +156,22 @@ fn drop_spare_weeks(edit board: Board, student: Size, specialty: Size) {
   proved require board.has(student, specialty)
   proved require rules.is_valid_plan(board.college, board.calendars)
   claim rules.is_valid_plan(board.college, board.calendars)
+  claim drafts.nobody_loses_hours(board.college, old board.calendars, board.calendars)
 
   for week in reverse 0..board.college.term.weeks {
     blocks = board.calendars[student]
-    block = blocks.first_where(each => each.weeks.has(week)) else continue
-    if block.specialty(board.college) != specialty { continue }
-    fewer = cutting.reassigned(blocks, Span { first: week, end: week + 1 }, none)
+    at = blocks.find_where(block => block.weeks.has(week)) else continue
+    if blocks[at].specialty(board.college) != specialty { continue }
+    fewer = cutting.reassigned(blocks, at, Span { first: week, end: week + 1 }, none)
     if can_replace(board, student, fewer) { board.restore(student, fewer) }
   }
 }
 
 // Whether these blocks keep the rules, and leave the student no shorter of hours in any specialty.
 fn can_replace(board: Board, student: Size, blocks: [Block]) -> Bool {
+  proved require student < board.calendars.size, rules.has_real_sites(board.college, blocks)
+  claim result == is_no_worse(board, student, blocks)
+
   college = board.college
   for specialty in 0..college.specialties.size {
     missing = plan.missing_hours(college, college.students[student], blocks, specialty)
@@ -142,6 +179,14 @@ fn can_replace(board: Board, student: Size, blocks: [Block]) -> Bool {
   }
 
   plan.is_valid_calendar(college, student, blocks)
+}
+
+spec fn is_no_worse(board: Board, student: Size, blocks: [Block]) -> Bool {
+  if student >= board.calendars.size { return false }
+  person = board.college.students[student]
+  rules.is_valid_calendar(board.college, person, blocks)
+    and drafts.is_orderly(board.college, person, blocks)
+    and drafts.loses_no_hours(board.college, person, board.calendars[student], blocks)
 }
 
 fn makeup_blocks(college: College, blocks: [Block]) -> Size {

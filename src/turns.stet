@@ -1,21 +1,23 @@
 // Gives a turn to each student who has fallen two blocks behind a classmate. Places go out in turns
 // to begin with, but a student who can only go in certain weeks may find those weeks gone.
 import ./board { Board, Need }
-import ./college { Hours }
+import ./college { College, Hours, Student }
 import ./cutting
 import ./drafts
 import ./plan { Block }
 import ./rules
-import ./term { Span, Weeks }
+import ./term { Span, Weeks, max_weeks }
 
-// The student gets those of the block's weeks that they can take, and that aren't booked.
-data Handover { classmate: Size, block: Block }
+part proofs/turns
+
+data Handover { classmate: Size, site: Size, weeks: List<Weeks> }
 
 // Hands blocks over until nobody is owed a turn, and returns whether anybody was. Each one leaves
 // both students less short than the one who was behind, so it comes to an end.
 pub fn even_out(edit board: Board) -> Bool {
   proved require rules.is_valid_plan(board.college, board.calendars)
   claim rules.is_valid_plan(board.college, board.calendars)
+  claim rules.has_even_turns(board.college, board.calendars)
 
   var has_changed = false
   while give_turns(edit board) { has_changed = true }
@@ -26,52 +28,106 @@ pub fn even_out(edit board: Board) -> Bool {
 fn give_turns(edit board: Board) -> Bool {
   proved require rules.is_valid_plan(board.college, board.calendars)
   claim rules.is_valid_plan(board.college, board.calendars)
+  claim result or rules.has_even_turns(board.college, board.calendars)
 
   board.join_blocks()
   var has_changed = false
   for specialty in 0..board.college.specialties.size {
-    if board.college.is_prerequisite(specialty) { continue }
-
-    students = List<Size>.filled_by(board.calendars.size, at => at)
-    for student in students.sorted_by(each => -board.missing(each, specialty)) {
-      handover = best_handover(board, student, specialty) else continue
-      hand_over(edit board, student, handover)
-      board.fill(handover.classmate, specialty)
-      has_changed = true
+    invariant rules.is_valid_plan(board.college, board.calendars)
+    invariant has_changed or every done in 0..specialty {
+      every student in 0..board.calendars.size {
+        is_owed_nothing(board.college, board.calendars, student, done)
+      }
     }
+
+    if board.college.is_prerequisite(specialty) { continue }
+    if give_turns_in(edit board, specialty) { has_changed = true }
+  }
+
+  prove has_changed or rules.has_even_turns(board.college, board.calendars) by {
+    if not has_changed { nobody_is_owed(board.college, board.calendars) }
   }
 
   has_changed
 }
 
+fn give_turns_in(edit board: Board, specialty: Size) -> Bool {
+  proved require specialty < board.college.specialties.size,
+    not board.college.is_prerequisite(specialty)
+  proved require rules.is_valid_plan(board.college, board.calendars)
+  claim rules.is_valid_plan(board.college, board.calendars)
+  claim result or board.calendars == old board.calendars
+  claim result or every student in 0..board.calendars.size {
+    is_owed_nothing(board.college, board.calendars, student, specialty)
+  }
+
+  var has_changed = false
+  queue = shortest_first(board, specialty)
+  for position, student in queue {
+    invariant rules.is_valid_plan(board.college, board.calendars)
+    invariant has_changed or board.calendars == old board.calendars
+    invariant has_changed or every done in queue[..position] {
+      is_owed_nothing(board.college, board.calendars, done, specialty)
+    }
+
+    handover = best_handover(board, student, specialty) else continue
+    hand_over(edit board, student, handover)
+    spec before = board.calendars
+    board.fill(handover.classmate, specialty)
+    proof drafts.growing_keeps_valid(board.college, before, board.calendars)
+    has_changed = true
+  }
+
+  has_changed
+}
+
+fn shortest_first(board: Board, specialty: Size) -> List<Size> {
+  proved require specialty < board.college.specialties.size
+  claim every student in result { student < board.calendars.size }
+  claim every student in 0..board.calendars.size { result.has(student) }
+
+  students = List<Size>.filled_by(board.calendars.size, at => at)
+  students.sorted_by(student => -board.missing(student, specialty))
+}
+
 // The best has the most weeks. Then it's from whoever is furthest ahead, and at the nearest site.
 fn best_handover(board: Board, student: Size, specialty: Size) -> Handover? {
-  proved require board.has(student, specialty)
+  proved require board.has(student, specialty), not board.college.is_prerequisite(specialty)
+  claim match result {
+    some(handover) => can_hand_over(board, student, handover)
+    none => is_owed_nothing(board.college, board.calendars, student, specialty)
+  }
 
   college = board.college
   need = try board.need(student, specialty)
   person = college.students[student]
   var best: Handover? = none, best_rank: (Int, Hours, Int) = (0, 0, 0)
   for classmate in reverse 0..board.calendars.size {
+    invariant if best is some(handover) { can_hand_over(board, student, handover) }
+    invariant best is not none or every done in classmate..board.calendars.size {
+      gives_nothing(board, student, specialty, done, board.calendars[done])
+    }
+
     missing = board.missing(classmate, specialty)
-    for held in board.calendars[classmate] {
+    for at, held in board.calendars[classmate] {
+      invariant if best is some(handover) { can_hand_over(board, student, handover) }
+      invariant best is not none or every done in classmate + 1..board.calendars.size {
+        gives_nothing(board, student, specialty, done, board.calendars[done])
+      }
+
+      invariant best is not none
+        or gives_nothing(board, student, specialty, classmate, board.calendars[classmate][..at])
+
       site = college.sites[held.site]
       if site.specialty != specialty or not person.can_reach(held.site) { continue }
       if need.missing - missing < site.weekly_hours * (2 * need.block_weeks) { continue }
 
-      for first in held.weeks.first..held.weeks.end {
-        if not can_pass(board, need, classmate, first) { continue }
-        weeks = Span { first, end: min(first + need.block_weeks, held.weeks.end) }
-        var count = 0
-        for week in weeks.first..weeks.end {
-          if can_pass(board, need, classmate, week) { count += 1 }
-        }
-
-        rank = (-count, missing, Int(person.commute(held.site)))
-        if best is none or rank < best_rank {
-          best = Handover { classmate, block: Block { site: held.site, weeks } }
-          best_rank = rank
-        }
+      weeks = weeks_to_pass(need, college.students[classmate], held)
+      if weeks.is_empty() { continue }
+      rank = (-weeks.size, missing, Int(person.commute(held.site)))
+      if best is none or rank < best_rank {
+        best = Handover { classmate, site: held.site, weeks }
+        best_rank = rank
       }
     }
   }
@@ -79,21 +135,92 @@ fn best_handover(board: Board, student: Size, specialty: Size) -> Handover? {
   best
 }
 
-// Whether the student with this need could take the week, and the classmate hasn't booked it.
-fn can_pass(board: Board, need: Need, classmate: Size, week: Weeks) -> Bool {
-  proved require classmate < board.calendars.size
+// Returns the most weeks that the student could take within a block's length, of those that the
+// classmate holds here and hasn't booked.
+fn weeks_to_pass(need: Need, classmate: Student, held: Block) -> List<Weeks> {
+  claim every week in result { can_pass(need, classmate, held, week) }
+  claim not result.is_empty()
+    or every week in 0..max_weeks { not can_pass(need, classmate, held, week) }
 
-  need.weeks.has(week)
-    and not board.college.students[classmate].booked.any(block => block.weeks.has(week))
+  var open = List<Weeks>()
+  for week in held.weeks.first..held.weeks.end {
+    is_booked = classmate.booked.any(block => block.site == held.site and block.weeks.has(week))
+    if need.weeks.has(week) and not is_booked { open.push(week) }
+  }
+
+  first =
+    open.min_by(from => -open.count(week => from <= week < from + need.block_weeks)) else return []
+  open.filter(week => first <= week < first + need.block_weeks)
 }
 
 fn hand_over(edit board: Board, student: Size, handover: Handover) {
-  Handover { classmate, block } = handover
-  for week in block.weeks.first..block.weeks.end {
-    need = board.need(student, block.specialty(board.college)) else return
-    if not can_pass(board, need, classmate, week) { continue }
-    weeks = Span { first: week, end: week + 1 }
-    board.restore(classmate, cutting.reassigned(board.calendars[classmate], weeks, none))
-    board.book(student, Block { site: block.site, weeks })
+  proved require rules.is_valid_plan(board.college, board.calendars)
+  proved require can_hand_over(board, student, handover)
+  claim rules.is_valid_plan(board.college, board.calendars)
+
+  Handover { classmate, site, weeks } = handover
+  for week in 0..board.college.term.weeks {
+    invariant rules.is_valid_plan(board.college, board.calendars)
+    invariant every later in weeks {
+      later < week or can_move(board, student, classmate, site, later)
+    }
+
+    if weeks.has(week) { move_week(edit board, student, classmate, site, week) }
   }
+}
+
+fn move_week(edit board: Board, student: Size, classmate: Size, site: Size, week: Weeks) {
+  proved require rules.is_valid_plan(board.college, board.calendars)
+  proved require can_move(board, student, classmate, site, week)
+  claim rules.is_valid_plan(board.college, board.calendars)
+  claim every other in 0..max_weeks {
+    other == week
+      or not can_move(old board, student, classmate, site, other)
+      or can_move(board, student, classmate, site, other)
+  }
+
+  spec college = board.college
+  block = Block { site, weeks: Span { first: week, end: week + 1 } }
+  give_up(edit board, classmate, block)
+  spec before = board.calendars
+  proof drafts.open_weeks_fit(college, college.students[student], before[student], block)
+  board.book(student, block)
+  proof drafts.weeks_with(before[student], block, board.calendars[student])
+  proof drafts.one_more_adds(
+    college,
+    college.students[student],
+    before[student],
+    block,
+    board.calendars[student],
+  )
+  proof drafts.grows_by_one(college, before, student, block, board.calendars[student])
+  proof drafts.growing_keeps_valid(college, before, board.calendars)
+}
+
+// Nothing depends on a specialty that's nobody's prerequisite, so the plan stays valid.
+fn give_up(edit board: Board, student: Size, part: Block) {
+  proved require rules.is_valid_plan(board.college, board.calendars)
+  proved require part.weeks.size() == 1 and can_spare(board, student, part.site, part.weeks.first)
+  claim rules.is_valid_plan(board.college, board.calendars)
+  claim board.calendars == (old board.calendars).with_item_at(student, board.calendars[student])
+  claim drafts.has_room(board.college, board.calendars, part)
+  claim every week: Int {
+    part.weeks.has(week)
+      or rules.is_at(board.calendars[student], part.site, week)
+        == rules.is_at((old board.calendars)[student], part.site, week)
+  }
+
+  blocks = board.calendars[student]
+  at = blocks.find_where(block => block.weeks.has(part.weeks.first))
+    else panic("it's a part of one")
+  fewer = cutting.reassigned(blocks, at, part.weeks, none)
+  spec person = board.college.students[student]
+  prove drafts.is_orderly(board.college, person, fewer)
+  prove rules.keeps_bookings(person, fewer)
+  prove drafts.keeps_other_hours(board.college, part.specialty(board.college), blocks, fewer)
+  proof drafts.valid_means(board.college, person, blocks)
+  prove drafts.has_prerequisites(board.college, person, fewer)
+  proof drafts.valid_means(board.college, person, fewer)
+  proof drafts.headcounts_with(board.calendars, student, fewer)
+  board.restore(student, fewer)
 }

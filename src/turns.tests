@@ -1,4 +1,3 @@
-import ./college { College }
 import ./plan { Plan }
 import ./samples { block, college_of, specialty }
 

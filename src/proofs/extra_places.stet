@@ -15,6 +15,12 @@ spec fn keeps_bookings(board: Board, student: Size) -> Bool {
     and rules.keeps_bookings(board.college.students[student], board.calendars[student])
 }
 
+spec fn are_in_reach(board: Board, student: Size, blocks: [Block]) -> Bool {
+  student < board.calendars.size and every block in blocks {
+    rules.is_within_reach(board.college.students[student], block)
+  }
+}
+
 spec fn can_add(board: Board, student: Size, next: Block?) -> Bool {
   block = next else return true
   student < board.calendars.size
@@ -42,12 +48,14 @@ spec fn only_adds(board: Board, student: Size, before: [List<Block>]) -> Bool {
     )
 }
 
-// The calendar keeps the rules, and leaves the student no more hours short than the original.
+// The calendar keeps the rules, and leaves the student with the specialties that the original
+// finishes, and no more hours short.
 spec fn can_replace(college: College, student: Int, original: [Block], blocks: [Block]) -> Bool {
   if not (0 <= student < college.students.size) { return false }
   person = college.students[student]
   rules.is_valid_calendar(college, person, blocks)
     and drafts.is_orderly(college, person, blocks)
+    and rules.keeps_finished(college, person, original, blocks)
     and rules.total_shortfall(college, person, blocks)
       <= rules.total_shortfall(college, person, original)
 }
@@ -60,18 +68,21 @@ spec fn is_candidate(
   best_cost: Cost,
 ) -> Bool {
   can_replace(college, student, original, best)
+    and not best_cost.loses_specialty
     and best_cost.missing.units == rules.total_shortfall(college, college.students[student], best)
 }
 
-spec fn is_no_worse(board: Board, student: Size, before: [List<Block>]) -> Bool {
-  only_changes(board, student, before)
-    and can_replace(board.college, student, before[student], board.calendars[student])
+spec fn is_no_worse(board: Board, student: Size, original: [Block]) -> Bool {
+  student < board.calendars.size
+    and drafts.is_orderly(board.college, board.college.students[student], original)
+    and can_replace(board.college, student, original, board.calendars[student])
 }
 
 spec fn is_as_good(made: Plan, student: Int, blocks: [Block]) -> Bool {
   if not (0 <= student < made.calendars.size) { return false }
   person = made.college.students[student]
   rules.is_valid_calendar(made.college, person, blocks)
+    and rules.keeps_finished(made.college, person, made.calendars[student], blocks)
     and rules.total_shortfall(made.college, person, blocks)
       <= rules.total_shortfall(made.college, person, made.calendars[student])
 }
