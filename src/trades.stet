@@ -105,8 +105,9 @@ fn trade(edit board: Board, one: Size, other: Size, first: Weeks) -> Bool {
     other,
     other_after,
   )
-  drop_spare_weeks(edit board, one, here.specialty(college))
-  drop_spare_weeks(edit board, other, here.specialty(college))
+  specialty = here.specialty(college)
+  if there.hours(college) > here.hours(college) { drop_spare_weeks(edit board, one, specialty) }
+  if here.hours(college) > there.hours(college) { drop_spare_weeks(edit board, other, specialty) }
   true
 }
 

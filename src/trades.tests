@@ -55,3 +55,12 @@ test "a week that a trade makes needless is given up" {
   expect after_trades(college, [[block(0, 0, 4)], [block(1, 0, 5)]])
     == [[block(1, 0, 2), block(0, 2, 4)], [block(0, 0, 2), block(1, 2, 4)]]
 }
+
+test "a trade between sites with the same hours shortens no block" {
+  var college = college_of(6, 2, [specialty(170, 2)], [(0, 1), (0, 1), (0, 2)])
+  for edit student in college.students { student.commutes = [20, 60, 20] }
+  college.sites[2].weekly_hours = 10
+  rest = block(2, 4, 6)
+  expect after_trades(college, [[block(0, 0, 4), rest], [block(1, 0, 4), rest]])
+    == [[block(1, 0, 2), block(0, 2, 4), rest], [block(0, 0, 2), block(1, 2, 4), rest]]
+}
