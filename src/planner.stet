@@ -33,18 +33,37 @@ pub fn make_plan(college: College) -> Plan {
   for goal in rework.Goal.all { rework.improve(edit board, order, goal) }
 
   rework.pull_forward(edit board, order)
+  while use_empty_places(edit board, order) {}
+
+  // Each of these steps can make work for the others, so they go round until none changes anything.
+  var has_gained = false
   loop {
-    share_out(edit board, order)  // Reworking can leave places free.
-    if gather_pieces(edit board, order) or rework.catch_up(edit board, order) { continue }
     has_given_turns = turns.even_out(edit board)
     spec evened = board.calendars
-    if trades.share_commutes(edit board) or has_given_turns { continue }
+    has_traded = trades.share_commutes(edit board)
+    if not (has_gained or has_given_turns or has_traded) {
+      proof turns.same_work_keeps_turns(college, evened, board.calendars)
+      break
+    }
 
-    proof turns.same_work_keeps_turns(college, evened, board.calendars)
-    made = board.finish()
-    proof turns.same_work_keeps_turns(college, board.calendars, made.calendars)
-    return made
+    has_gained = use_empty_places(edit board, order)
   }
+
+  made = board.finish()
+  proof turns.same_work_keeps_turns(college, board.calendars, made.calendars)
+  made
+}
+
+// Reworking can leave places free. This fills them, and returns whether it also moved any blocks
+// for more hours, which can free others.
+fn use_empty_places(edit board: Board, order: [Size]) -> Bool {
+  proved require board.college.has_specialties(order)
+  proved require rules.is_valid_plan(board.college, board.calendars)
+  claim rules.is_valid_plan(board.college, board.calendars)
+  claim board.college == old board.college
+
+  share_out(edit board, order)
+  gather_pieces(edit board, order) or rework.catch_up(edit board, order)
 }
 
 // A student's place in the queue for a specialty. The first field that differs decides.

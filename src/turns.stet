@@ -109,6 +109,10 @@ fn best_handover(board: Board, student: Size, specialty: Size) -> Handover? {
     }
 
     missing = board.missing(classmate, specialty)
+
+    // None could be better.
+    if best is not none and best_rank <= (-need.block_weeks, missing, 0) { continue }
+
     for at, held in board.calendars[classmate] {
       invariant if best is some(handover) { can_hand_over(board, student, handover) }
       invariant best is not none or every done in classmate + 1..board.calendars.size {
