@@ -464,17 +464,15 @@ fn extra_block(
 
   college = board.college
   need = try board.need(student, specialty)
+  gaps = need.weeks.runs_from_each()
   var best: Block? = none, best_rank = (0, 0, 0, 0)
   for at in college.sites_in_reach(student, specialty) {
     site = college.sites[at]
     wanted = need.block_length(site)
     commute = Int(college.students[student].commute(at))
-    var run = 0  // How many weeks in a row the student has, starting with `first`.
-    for first in reverse 0..college.term.weeks {
-      run = if need.weeks.has(first) { run + 1 } else { 0 }
-      if run == 0 { continue }
-
-      block = Block { site: at, weeks: Span { first, end: first + min(run, wanted) } }
+    for gap in gaps {
+      first = gap.first
+      block = Block { site: at, weeks: Span { first, end: first + min(gap.size(), wanted) } }
       weeks_lacking = wanted - block.weeks.size()
       wait = Int((first - from).floor_mod(max_weeks))
       rank: (Int, Int, Int, Int) = match choice {

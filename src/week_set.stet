@@ -103,6 +103,20 @@ pub fn WeekSet.longest_run(self, wanted: Int, from: Weeks) -> Span? {
   Span { first, end: first + length }
 }
 
+// Returns the run of consecutive weeks that starts at each week of the set, latest first.
+pub fn WeekSet.runs_from_each(self) -> List<Span> {
+  claim every run in result {
+    run.first < run.end and every week in run.first..run.end { @holds(week) }
+  }
+
+  var runs = List<Span>(), end = max_weeks
+  for first in reverse 0..max_weeks {
+    if @has(first) { runs.push(Span { first, end }) } else { end = first }
+  }
+
+  runs
+}
+
 fn first_week(bits: i128) -> Int {
   claim if 0 < bits < 1 << max_weeks {
     0 <= result < max_weeks and ((bits >> result) & 1) == 1

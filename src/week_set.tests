@@ -36,3 +36,8 @@ test "a set can hold the whole of two years" {
   whole = Span { first: 0, end: max_weeks }
   expect WeekSet.of(whole).longest_run(500, 0) == whole
 }
+
+test "a run starts at each week of a set" {
+  runs = WeekSet.where_true([true, false, true, true]).runs_from_each()
+  expect runs.map(run => (run.first, run.end)) == [(3, 4), (2, 4), (0, 1)]
+}
