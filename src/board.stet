@@ -119,9 +119,7 @@ pub fn Board.book_open_weeks(edit self, student: Size, block: Block) {
     weeks = open.longest_run(wanted, 0) else return
     part = Block { site: block.site, weeks }
     proof drafts.open_weeks_fit(@college, @college.students[student], @calendars[student], part)
-    spec before = @calendars[student]
     @book(student, part)
-    proof drafts.weeks_with(before, part, @calendars[student])
   }
 }
 
@@ -236,15 +234,8 @@ pub fn Board.join_blocks(edit self) {
   claim drafts.are_same_work(@college, old @calendars, @calendars)
 
   for at, student in @college.students {
-    invariant drafts.are_same_work(@college, old @calendars, @calendars)
-    invariant every done, blocks in @calendars {
-      rules.is_valid_calendar(@college, @college.students[done], blocks)
-    }
-
     @restore(at, joining.joined(@college, student, @calendars[at]))
   }
-
-  proof drafts.fewer_keep_capacity(@college, old @calendars, @calendars)
 }
 
 // Whether the student is short of hours that only a lack of places or time keeps them from.

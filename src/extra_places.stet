@@ -101,8 +101,6 @@ fn overbooked(made: Plan) -> Board {
 
   var rng = random.new(seed)
   for _ in 0..trimming_rounds {
-    invariant are_all_as_good(made, board)
-
     for student in short {
       trim(edit board, edit rng, student, made.calendars[student], order)
     }
@@ -213,7 +211,6 @@ fn trim(edit board: Board, edit rng: Rng, student: Size, original: [Block], orde
 
   var best = copy board.calendars[student], best_cost = cost(board, student, original)
   for _ in 0..tries_per_round {
-    invariant keeps_bookings(board, student) and only_changes(board, student, old board.calendars)
     invariant is_candidate(board.college, student, original, best, best_cost)
 
     if best_cost.extra_weeks == 0 { break }

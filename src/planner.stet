@@ -12,6 +12,8 @@ import ./turns
 pub fn make_plan(college: College) -> Plan {
   proved require rules.can_be_planned(college)
   claim result.college == college
+
+  // Nobody is two blocks behind a classmate whose week they could take.
   claim rules.has_even_turns(college, result.calendars)
 
   // It can't stop the program, unless in a function that adds up hours or costs, where the prover
@@ -49,6 +51,7 @@ pub fn make_plan(college: College) -> Plan {
     has_gained = use_empty_places(edit board, order)
   }
 
+  // Finishing only joins blocks, so the turns stay even.
   made = board.finish()
   proof turns.same_work_keeps_turns(college, board.calendars, made.calendars)
   made

@@ -33,7 +33,6 @@ fn give_turns(edit board: Board) -> Bool {
   board.join_blocks()
   var has_changed = false
   for specialty in 0..board.college.specialties.size {
-    invariant rules.is_valid_plan(board.college, board.calendars)
     invariant has_changed or every done in 0..specialty {
       every student in 0..board.calendars.size {
         is_owed_nothing(board.college, board.calendars, student, done)
@@ -64,8 +63,6 @@ fn give_turns_in(edit board: Board, specialty: Size) -> Bool {
   var has_changed = false
   queue = shortest_first(board, specialty)
   for position, student in queue {
-    invariant rules.is_valid_plan(board.college, board.calendars)
-    invariant has_changed or board.calendars == old board.calendars
     invariant has_changed or every done in queue[..position] {
       is_owed_nothing(board.college, board.calendars, done, specialty)
     }
@@ -103,7 +100,6 @@ fn best_handover(board: Board, student: Size, specialty: Size) -> Handover? {
   person = college.students[student]
   var best: Handover? = none, best_rank: (Int, Hours, Int) = (0, 0, 0)
   for classmate in reverse 0..board.calendars.size {
-    invariant if best is some(handover) { can_hand_over(board, student, handover) }
     invariant best is not none or every done in classmate..board.calendars.size {
       gives_nothing(board, student, specialty, done, board.calendars[done])
     }
@@ -164,7 +160,6 @@ fn hand_over(edit board: Board, student: Size, handover: Handover) {
 
   Handover { classmate, site, weeks } = handover
   for week in 0..board.college.term.weeks {
-    invariant rules.is_valid_plan(board.college, board.calendars)
     invariant every later in weeks {
       later < week or can_move(board, student, classmate, site, later)
     }
@@ -197,7 +192,6 @@ fn move_week(edit board: Board, student: Size, classmate: Size, site: Size, week
     block,
     board.calendars[student],
   )
-  proof drafts.grows_by_one(college, before, student, block, board.calendars[student])
   proof drafts.growing_keeps_valid(college, before, board.calendars)
 }
 

@@ -91,7 +91,6 @@ pub proof fn same_work_keeps_turns(college: College, before: [List<Block>], afte
       }
     }
   } by {
-    prove not rules.is_owed_a_turn(college, before, student, classmate, site, week)
     if student < college.students.size {
       same_work_same_weeks(
         college,
