@@ -1,7 +1,7 @@
 # Notes
 
 ## Open questions
-None.
+1. **Should a request move a student's blocks when she gets no more hours from it?** The rule is that blocks stay where moving gains nothing. Today it counts as a gain if the move frees a place for a classmate, so that the college asks for less, or if it gives her fewer makeup blocks or long commutes. It could move only those who get more hours, and sometimes ask for more places.
 
 ## Rules that must always hold
 1. No site has more students in any week than its supervisors can take.

@@ -48,13 +48,16 @@ When the sites agree, add the places to supervisors.csv, and move granted.csv in
 
 Each plan is also **checked on every run**, by a check that's proved to accept it exactly when it keeps those rules. The same check refuses bookings that break them.
 
+**The plan for the places that exist** has even turns. In a specialty that's nobody's prerequisite, nobody is two blocks or more behind a classmate who holds an unbooked week that they could take. This holds for a class of any size.
+
 **The search**
 - For any files that are accepted, that check never refuses the search's plan or request. Nor can the search stop the program in any other way, except in the few functions that add up hours and costs, which `make_plan` and `plan_if_granted` list. Those are only tested, and so is the fact that the search comes to an end.
-- Reworking a plan, for more hours or better commutes, leaves nobody shorter of hours in any specialty. A separate step can take the pieces of a prerequisite from students who can't finish it, to let one more finish.
+- Reworking a plan, for more hours or better commutes, leaves nobody shorter of hours in any specialty, and nor does a trade of sites. Separate steps can take the pieces of a prerequisite from students who can't finish it, to let one more finish, and take a block from a classmate to even out turns.
 
 **A request**
 - Its places hold everyone in the plan that goes with it, and one is added only where a student would fill it.
 - A student who's ready keeps their calendar exactly.
+- Nobody loses a specialty that they had finished.
 - Nobody is left more hours short over all specialties together.
 
 **The files,** from the point where a row's cells have become dates, numbers and positions:
@@ -71,23 +74,26 @@ The proofs assume that Stet's libraries do what they say.
 
 ### Only tested
 - Reading the text of the files, and giving each row to the right site, student or specialty. Drawn files are compared with a day-by-day count.
-- The rest of each report's text, such as its tables. Scripts audit the printed plans and requests of twelve classes of 80, and the report for a class of 1,000, against the files.
+- The rest of each report's text, such as its tables. Scripts audit the printed plans and requests of twelve classes of 80, the plan for 200 students from one home, and the report for a class of 1,000, against the files.
 - That a plan gives anyone any hours beyond their bookings. Tests on drawn classes find no place left empty that a short student could take, and a request that makes everyone ready who has the time and a site in reach.
 - That a student isn't left short when moving just their own blocks to empty places would do, and that a prerequisite isn't left in pieces that would let one more student finish. Neither happens in thousands of small drawn colleges.
+- That no two students are left with a trade of sites that would share their long commutes more evenly. The search ends only when it finds none. A separate search of every pair and week finds none either, in 500 drawn colleges and in the scripts' classes.
+- That a classmate who gives up a turn gives no more than a block at a time, and makes it up from empty places.
+- That a request moves no block for nothing. In drawn colleges, a student whose new calendar would be no better keeps her own. Single blocks are put back by a random search, which misses none in 1,000 tiny colleges, but can in larger ones.
 - That a request is needed. The proofs would allow one for places that a better plan could do without.
-- The order of specialties, the fair sharing of wards and commutes, and the size of a request.
+- The order of specialties, the rest of how wards and commutes are shared, and the size of a request.
 
 ### How good the plans are
 The search doesn't always find the best plan. Tests set it against every possible plan, each on 1,000 drawn colleges of three students and four weeks, and fail if it gets much worse than this:
 
 | | The search misses the best | By how much |
 |-|-|-|
-| Hours of the worst-off student in one specialty | 10% of colleges, and none with equal access and one-week blocks | at most one block |
+| Hours of the worst-off student in one specialty | 9% of colleges, and none with equal access and one-week blocks | at most one block |
 | Hours that would cost nobody else any | 1% of colleges | at most one week |
 | Fewest makeup blocks, and then fewest and most even long commutes | 2% of colleges | |
-| Fewest extra places for the hours that a request gives | 5% of colleges | 2% more places in all |
-| Most hours that a request could give | 1% of students | |
+| Fewest extra places for the hours that a request gives | 3% of colleges | 1% more places in all |
+| Most hours that a request could give, while keeping finished specialties | 1% of students | |
 
-Larger colleges can't be tried in that way, and **these limits don't hold for them**. A student who can only go in certain weeks may end up several blocks behind a classmate (see NOTES.md). Among 200 students who live in one place, long commutes can differ by two blocks.
+Larger colleges can't be tried in that way, and **these limits don't hold for them**. The rules on turns and on trades of sites do. Two students who are never in one specialty at the same time have nothing to trade, so their long commutes can still differ by more than a block.
 
 One test has 1,000 students and not a single place to spare. There the search makes over 99% of them ready, and asks for about 0.1% more places.

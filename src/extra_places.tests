@@ -162,8 +162,8 @@ test "a request is nearly always the smallest that gives those hours, and gives 
     all_asked += asked
   }
 
-  expect too_large <= 52 and too_few_hours <= 40
-  expect needless <= 60 and all_asked > 2900
+  expect too_large <= 35 and too_few_hours <= 35
+  expect needless <= 40 and all_asked > 2900
 }
 
 // What a student's term costs, beside their classmates'. The first number that differs decides.
