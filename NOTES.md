@@ -1,7 +1,9 @@
 # Notes
 
 ## Open questions
-1. **Should a request move a student's blocks when she gets no more hours from it?** The rule is that blocks stay where moving gains nothing. Today it counts as a gain if the move frees a place for a classmate, so that the college asks for less, or if it gives her fewer makeup blocks or long commutes. It could move only those who get more hours, and sometimes ask for more places.
+1. **What if a published week of a prerequisite comes after a booked block that needs it?** The booking is accepted only if the hours are met without that week, so none of the five reasons fits it. But a prerequisite isn't finished until all its blocks are over, so keeping it would break rule 2 or rule 8. Today it's dropped, with the reason `prerequisite`.
+2. **What if the exam is brought forward, and a published block now runs past it?** No reason fits those weeks either, and leaving them out would tell nobody. Today the row is refused, as it is in booked.csv.
+3. **Does a newly added week count as being "at that site the week before"?** Today only a past, booked or kept week does, since added weeks get the places that are left afterward.
 
 ## Rules that must always hold
 1. No site has more students in any week than its supervisors can take.
@@ -15,6 +17,9 @@
 9. A request leaves a ready student's calendar alone, takes no finished specialty from anyone, and leaves nobody more hours short over all specialties together.
 10. In the plan for the places that exist, no two students are left with a trade of sites that would lower the larger of their totals of long-commute weeks. A trade is of `block_weeks` unbooked weeks in a row, which each of them spends at one site of the same specialty. It isn't made if it would break another of these rules, leave either shorter of hours, or give either more makeup blocks.
 11. In that plan, and in a specialty that's nobody's prerequisite, nobody is two blocks or more behind a classmate who holds an unbooked week that they could take. Behind is the difference in their hours short, and a block is `block_weeks` times the weekly hours of that week's site. A student could take a week if they're neither away nor placed, the site is within their limit, and their prerequisites are finished.
+12. Nobody loses a published week, except for a reason that README.md lists and that's true of the new plan. Question 1 has the one exception. Kept weeks count as booked in rules 8, 10 and 11, and makeup weeks don't.
+13. Past weeks never change, and each day worked counts exactly once.
+14. If what `blocks` prints is published and nothing else changes, `changes` lists nothing.
 
 ## Other rules
 - A week runs from Monday to Friday, and is planned only if it's wholly between the start and the day of the exam. The exam can be at most two years after the start.
@@ -31,12 +36,16 @@
 - A student who's owed a turn under rule 11 gets up to `block_weeks` weeks in a row from one classmate, leaving out any that they can't take. The classmate makes them up from empty places, if there are any. The shortest student goes first, and gets as many weeks as they can, from whoever is furthest ahead, at the nearest site. If that's a tie, the later in students.csv gives them up.
 - Trades of sites go first to whoever has the most long-commute weeks. If a trade's longer hours leave a student with a week to spare, they give up their last such week.
 - Makeup time is a short block that tops up missing hours. No weeks are held back for absences that haven't happened.
-- A block is marked as makeup if it's shorter than `block_weeks` and doesn't hold the whole requirement. Blocks that follow each other at one site are shown as one.
+- A block is marked as makeup if it's shorter than `block_weeks` and doesn't hold the whole requirement. If it's under way, its past weeks count in full toward both, whatever days were missed. Blocks that follow each other at one site are shown as one.
 - Extra places are asked for only at existing sites within the student's travel limit. Where there's a choice, they're spread out, and in weeks that already have a supervisor.
 - The plan that goes with a request may move the unbooked blocks of a student who's short, but puts back those whose move gains nothing. A gain is more hours, fewer extra places, less crowded ones, fewer makeup blocks or fewer long-commute weeks, in that order of importance.
 - Places are also asked for a student who can't finish, where they leave that student fewer hours short over all specialties together. That may trade hours in one unfinished specialty for more in another.
 - If the plan that goes with a request makes more students ready with no extra place at all, the request says so.
 - Names are matched without regard to case. A name that's listed twice is refused, and so are two rows of earned hours for one student and specialty, and a supervisor who's counted twice in a week at one site.
 - A site can't be called "home", since that's another column of travel.csv. Two columns with one name are refused, even if they'd be ignored.
-- Booked blocks have to keep rules 1, 2, 4 and 5 by themselves, or they're refused. Booked weeks before the start earn nothing.
+- Coming booked weeks have to keep rules 1, 2, 4 and 5 by themselves, with earned and worked hours, or they're refused. Booked and published weeks before the start earn nothing, and aren't printed.
+- Two rows of booked.csv that give one student the same week are refused, even if it's past.
+- A prerequisite is finished when its hours are met and all its coming blocks are over. So a published week is dropped if a week of its prerequisite is kept or booked after it.
+- Makeup goes ahead of other missing hours only where it saves a published week. Whoever is closest to finishing gets it first, but moves to other places for a classmate if that costs them no published week.
+- The plan that goes with a request has every kept week, and may move the makeup before them. It doesn't try to win back dropped weeks.
 - A CSV file with any other name is ignored, with a warning.
