@@ -62,7 +62,11 @@ fn read_term(settings: Row) -> Term {
   claim if succeeds { result.weeks > 0 }
 
   (start, exam) = (settings.date("start"), settings.date("exam"))
-  Term.between(start, exam) catch e { fail settings.problem(e.message) }
+  whole = Term.between(start, exam) catch e { fail settings.problem(e.message) }
+  if settings.is_blank("replan_from") { return whole }
+
+  whole.rest_from(settings.date("replan_from"))
+    else fail settings.misfit("replan_from", "the Monday of one of the term's weeks")
 }
 
 fn read_specialties(files: Files) -> List<Specialty> {

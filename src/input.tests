@@ -1,7 +1,7 @@
 import random { Rng }
 import time { Date }
 import ./college { Hours }
-import ./samples { small_files }
+import ./samples { replanned_files, small_files }
 
 fn problem_after(changed: Sheet, before: Str, after: Str) -> Text {
   var files = small_files()
@@ -206,4 +206,22 @@ test "drawn hours and travel times go to the right student, specialty and site" 
       expect student.earned[column] == hours[at * 2 + column]
     }
   }
+}
+
+test "a blank replan_from is the first week" {
+  expect read_college(replanned_files(each("", "2027-09-06"))) == read_college(small_files())
+}
+
+test "replan_from gives the college that a later start would, but for the weeks' numbers" {
+  (monday, past_weeks) = each(("2027-09-13", 1), ("2027-10-04", 4))
+  var files = small_files()
+  files[:college] = files[:college].replace("2027-09-06", monday)
+  var later = read_college(files)
+  later.term.past_weeks = past_weeks
+  expect read_college(replanned_files(monday)) == later
+}
+
+test "replan_from has to be the Monday of one of the term's weeks" {
+  files = replanned_files(each("2027-08-30", "2027-09-15", "2027-09-12", "2027-10-11", "soon"))
+  expect read_college(files) fails Problem { file: "college.csv", line: some(2), .. }
 }

@@ -7,7 +7,8 @@ pub fn hours(amount: Hours) -> Text { amount.text().without_trailing_zeros() }
 
 // The cells for the columns Weeks, From and To. People count weeks from 1.
 pub fn period(term: Term, span: Span) -> List<Text> {
-  weeks = if span.size() == 1 { "{span.end}" } else { "{span.first + 1}-{span.end}" }
+  (first, last) = (term.past_weeks + span.first + 1, term.past_weeks + span.end)
+  weeks = if first == last { "{last}" } else { "{first}-{last}" }
   [weeks, "{term.first_day(span)}", "{term.last_day(span)}"]
 }
 

@@ -1,6 +1,6 @@
 // These tests run the real main on a simulated machine.
 import server/scenarios { CommandResult, run_command, write_file }
-import ./samples { small_files }
+import ./samples { replanned_files, small_files }
 
 // Runs a test's commands with the small sample in the folder "in".
 fn with_tool(scene: fn()) {
@@ -548,5 +548,23 @@ test "a misspelled file gets a warning" with scenarios {
     write_file("in/absence.csv", "")
     expect run_command("calendars in").stderr
       == "rotations: ignoring absence.csv, which isn't one of the input files\n"
+  })
+}
+
+test "in mid-course, reports cover the coming weeks, which keep their numbers" with scenarios {
+  with_tool(() => {
+    write_file("in/college.csv", replanned_files("2027-09-27")[:college])
+    expect run_command("summary in").stdout.starts_with("2 weeks from 2027-09-27, for the exam")
+    expect run_command("rosters in --site ICU") == printed("""
+      ICU: Intensive
+        Weeks  From        To          Places  Students
+        4      2027-09-27  2027-10-01  0 of 1
+      """)
+
+    write_file("in/college.csv", replanned_files("2027-09-15")[:college])
+    expect run_command("summary in") == CommandResult {
+      exit_code: 1,
+      stderr: "rotations: college.csv, line 2: replan_from must be the Monday of one of the term's weeks, not \"2027-09-15\"\n",
+    }
   })
 }

@@ -68,6 +68,13 @@ pub fn small_files() -> Files {
   files
 }
 
+pub fn replanned_files(replan_from: Str) -> Files {
+  var files = small_files()
+  files[:college] =
+    "start,exam,long_commute_minutes,replan_from\n2027-09-06,2027-10-11,45,{replan_from}\n"
+  files
+}
+
 // A small, awkward college, with uneven places, gaps, missing routes and odd numbers of hours.
 pub fn random_college(seed: u32) -> College {
   var rng = random.new(seed), specialties = List<Specialty>(), sites = List<(Size, Size)>()

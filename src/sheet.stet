@@ -46,7 +46,12 @@ pub fn Row.text(self, column: Str) -> Text {
   @cells.get(unicode.name_key(column)) else panic("`rows` was asked for this column")
 }
 
-fn Row.misfit(self, column: Str, expected: Str) -> Problem {
+// A column that the file doesn't have is blank too.
+pub fn Row.is_blank(self, column: Str) -> Bool {
+  @cells.get(unicode.name_key(column))?.is_empty() else true
+}
+
+pub fn Row.misfit(self, column: Str, expected: Str) -> Problem {
   @problem("{column} must be {expected}, not \"{@text(column)}\"")
 }
 

@@ -18,7 +18,8 @@ pub fn Span.has(self, week: Int) -> Bool {
   @first <= week < @end
 }
 
-pub data Term { first_monday: Date, weeks: Weeks, exam: Date }
+// In mid-course, the term is just the coming weeks, and `past_weeks` went before its first.
+pub data Term { first_monday: Date, weeks: Weeks, exam: Date, past_weeks: Weeks = 0 }
 
 // Days are counted from 1970, and a week's working days are the five from its Monday on.
 pub spec fn Term.monday(self, week: Int) -> Int { time.epoch_day(@first_monday) + 7 * week }
@@ -62,6 +63,22 @@ pub fn Term.between(start: Date, exam: Date) -> Term {
   weeks = (time.days_between(first_monday, exam) + 2).floor_div(7)
   if weeks < 1 { fail TermProblem.no_weeks }
   Term { first_monday, weeks, exam }
+}
+
+// Returns the weeks from this date on, or none if it isn't the Monday of one of them.
+pub fn Term.rest_from(self, date: Date) -> Term? {
+  claim (result is not none) == any week in 0..@weeks { @monday(week) == time.epoch_day(date) }
+  claim if result is some(rest) {
+    rest.first_monday == date
+      and rest.weeks > 0
+      and rest.monday(rest.weeks) == @monday(@weeks)
+      and rest.monday(-rest.past_weeks) == @monday(-@past_weeks)
+  }
+
+  days = @offset(date)
+  if days % 7 != 0 or not (0 <= days < 7 * @weeks) { return none }
+  gone = days / 7
+  Term { ..self, first_monday: date, weeks: @weeks - gone, past_weeks: @past_weeks + gone }
 }
 
 pub fn Term.first_day(self, span: Span) -> Date {
