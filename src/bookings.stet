@@ -1,21 +1,23 @@
-// Reads and writes booked.csv, which holds the blocks that are agreed and mustn't be moved.
+// Reads and writes booked.csv, which holds the blocks that are agreed and mustn't be moved, and
+// published.csv, which has the same form.
 import csv
 import ./college { College }
-import ./plan { Block, Fault, Plan }
+import ./plan { Block, Breach, Fault, Plan }
 import ./rules
 import ./sheet { Names, Problem, Row }
 import ./term { Span, Term }
+import ./timetable { Timetable }
 
 pub const columns: List<Text> = ["student", "site", "from", "to"]
 
 data Booking { student: Size, block: Block, row: Row }
 
-// Gives each student their booked blocks, which have to keep the rules by themselves.
+// Gives each student their coming booked blocks, which have to keep the rules by themselves.
 pub fn add(edit college: College, rows: [Row]) {
   proved require rules.is_well_formed(college)
   claim if succeeds { rules.can_be_planned(college) }
 
-  bookings = read_bookings(college, rows)
+  bookings = read_bookings(college, college.term, rows)
   calendars = by_student(college, bookings)
   for at, edit student in college.students { student.booked = calendars[at] }
   _ = Plan.checked(college, college.students.map(student => copy student.booked)) catch fault {
@@ -23,7 +25,25 @@ pub fn add(edit college: College, rows: [Row]) {
   }
 }
 
-fn read_bookings(college: College, rows: [Row]) -> List<Booking> {
+// Returns each student's sites in the weeks of `term`. They may break any rule, except that
+// nobody can be given a week twice.
+pub fn timetables(college: College, term: Term, rows: [Row]) -> List<Timetable> {
+  var found = List.filled(college.students.size, Timetable.filled(term.weeks, none))
+  for booking in read_bookings(college, term, rows) {
+    edit sites = found[booking.student]
+    for week in booking.block.weeks.first..booking.block.weeks.end {
+      if sites[week] is not none {
+        fail booking.row.problem("this block {Breach.overlaps.message}")
+      }
+
+      sites[week] = booking.block.site
+    }
+  }
+
+  found
+}
+
+fn read_bookings(college: College, term: Term, rows: [Row]) -> List<Booking> {
   claim if succeeds {
     every booking in result { booking.block.site < college.sites.size }
   }
@@ -34,7 +54,7 @@ fn read_bookings(college: College, rows: [Row]) -> List<Booking> {
   for row in rows {
     student = row.position_of(csv.unescape_formula(row.text("student")), students)
     site = row.position_of(csv.unescape_formula(row.text("site")), sites)
-    weeks = read_weeks(row, college.term)
+    weeks = read_weeks(row, term)
     if weeks.size() > 0 {
       bookings.push(Booking { student, block: Block { site, weeks }, row })
     }
@@ -85,17 +105,20 @@ fn problem(college: College, bookings: [Booking], fault: Fault) -> Problem {
   }
 }
 
+// Past weeks are written too, so that the text can replace published.csv.
 pub fn write(made: Plan) -> Text {
   college = made.college
+  whole = college.term.whole()
   var writer = csv.Writer.for_people(',', line_ending: :lf)
   writer.write_row(columns)
   for student, blocks in made.calendars {
-    for block in blocks {
+    sites = college.students[student].worked + timetable.of(blocks, college.term.weeks)
+    for block in timetable.blocks(sites) {
       writer.write_row([
         college.students[student].name,
         college.sites[block.site].name,
-        "{college.term.first_day(block.weeks)}",
-        "{college.term.last_day(block.weeks)}",
+        "{whole.first_day(block.weeks)}",
+        "{whole.last_day(block.weeks)}",
       ])
     }
   }

@@ -48,7 +48,7 @@ fn block_table(made: Plan, student: Size) -> Text {
 
 fn notes(made: Plan, student: Size, block: Block) -> Text {
   var found = List<Text>()
-  if block.is_makeup(made.college) { found.push("makeup") }
+  if block.is_makeup(made.college, made.college.students[student]) { found.push("makeup") }
   if made.college.is_long_commute(student, block.site) { found.push("long commute") }
   found.join(", ")
 }

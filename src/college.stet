@@ -1,6 +1,7 @@
 // All that the coordinator provides. Specialties, sites and students are known by their positions.
 import ./plan { Block }
 import ./term { Term, max_weeks }
+import ./timetable { Timetable }
 
 pub type Hours = Decimal(2)
 
@@ -11,6 +12,9 @@ pub const minutes_in_a_day = 1440
 pub type WeeklyHours = Hours where 0 < it <= hours_in_a_week
 pub type CourseHours = Hours where 0 <= it <= hours_in_two_years
 pub type Minutes = Int where 0 <= it <= minutes_in_a_day
+
+// Those in earned.csv, and those of the term's past weeks.
+pub type EarnedHours = Hours where 0 <= it <= hours_in_two_years * 2
 
 pub type BlockWeeks = Int where 1 <= it <= max_weeks
 
@@ -32,9 +36,10 @@ pub data Student {
   name: Text,
   travel_limit: Minutes,
   commutes: List<Minutes?>,   // By site, and none if there's no way to get there.
-  earned: List<CourseHours>,  // By specialty.
+  earned: List<EarnedHours>,  // By specialty.
   is_free: List<Bool>,        // By week, and false during a break or an absence.
   booked: List<Block> = [],   // Blocks that are agreed, and that every plan keeps.
+  worked: Timetable = [],     // By past week.
 }
 
 pub data College {
@@ -55,6 +60,11 @@ pub fn Student.commute(self, site: Size) -> Minutes {
   require site < @commutes.size and @commutes[site] is not none
 
   @commutes[site] else panic("only asked of a site that the student can reach")
+}
+
+// How many past weeks in a row the student has been at this site, up to the first coming week.
+pub fn Student.weeks_so_far(self, site: Size) -> Size {
+  @worked.size - (@worked.find_last_where(other => other != site).map(week => week + 1) else 0)
 }
 
 pub spec fn College.has_specialties(self, specialties: [Size]) -> Bool {

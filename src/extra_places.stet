@@ -389,11 +389,11 @@ fn cost(board: Board, student: Size, original: [Block]) -> Cost {
     board.calendars[student],
   )
 
-  blocks = board.calendars[student]
+  (person, blocks) = (board.college.students[student], board.calendars[student])
   var total = Cost {
     loses_specialty: loses_specialty(board, student, original),
     missing: board.total_missing(student),
-    makeup_blocks: blocks.count(block => block.is_makeup(board.college)),
+    makeup_blocks: blocks.count(block => block.is_makeup(board.college, person)),
     long_commute_weeks: plan.long_commute_weeks(board.college, student, blocks),
   }
 

@@ -4,6 +4,7 @@ import ./bookings
 import ./college {
   College, Minutes, Site, Specialty, Student, hours_in_a_week, hours_in_two_years, minutes_in_a_day,
 }
+import ./past
 import ./prerequisites
 import ./rules
 import ./sheet { Names, Problem, Row }
@@ -22,6 +23,7 @@ pub table Sheet | is_required: Bool {
   breaks        | false
   booked        | false
   absences      | false
+  published     | false
 }
 
 pub fn Sheet.file(self) -> Text { "{@name}.csv" }
@@ -52,10 +54,33 @@ pub fn read_college(files: Files) -> College {
   var students = read_students(files, specialties.size, sites)
   student_names = Names.of("student", students.map(student => student.name))
   add_earned_hours(edit students, files, student_names, specialty_names)
-  add_time_away(edit students, files, student_names, term)
+  away = time_away(files, student_names)
+  for at, edit student in students { student.is_free = term.free_weeks(away[at]) }
   var college = College { term, long_commute, specialties, sites, students }
-  bookings.add(edit college, Sheet.booked.rows(files, bookings.columns))
+  booked = Sheet.booked.rows(files, bookings.columns)
+  add_history(edit college, booked, Sheet.published.rows(files, bookings.columns), away)
+  bookings.add(edit college, booked)
   college
+}
+
+// Gives each student the weeks that they've worked, and the hours for them.
+fn add_history(
+  edit college: College,
+  booked_rows: [Row],
+  published_rows: [Row],
+  away: [List<TimeAway>],
+) {
+  proved require rules.is_well_formed(college)
+  claim rules.is_well_formed(college)
+
+  term = college.term
+  whole = term.whole()
+  booked = bookings.timetables(college, Term { ..whole, weeks: term.past_weeks }, booked_rows)
+  published = bookings.timetables(college, whole, published_rows)
+  for at, edit student in college.students {
+    student.worked = past.worked_weeks(term, booked[at], published[at])
+    past.add_hours(edit student, college.sites, whole, away[at])
+  }
 }
 
 fn read_term(settings: Row) -> Term {
@@ -246,24 +271,18 @@ fn add_earned_hours(edit students: [Student], files: Files, names: Names, specia
   }
 }
 
-fn add_time_away(edit students: [Student], files: Files, names: Names, term: Term) {
-  claim if succeeds {
-    every at, student in students {
-      student == Student { ..(old students)[at], is_free: student.is_free }
-        and student.is_free.size == term.weeks
-    }
-  }
-
-  var breaks = List<TimeAway>(), absences = List<List<TimeAway>>.filled(students.size, [])
+// Returns each student's breaks and absences.
+fn time_away(files: Files, names: Names) -> List<List<TimeAway>> {
+  var breaks = List<TimeAway>()
   for row in Sheet.breaks.rows(files, ["from", "to"]) { breaks.push(read_time_away(row)) }
+
+  var away = List.filled(names.count, breaks)
   for row in Sheet.absences.rows(files, ["student", "from", "to"]) {
     absence = read_time_away(row)
-    absences[row.refers_to(names)].push(absence)
+    away[row.refers_to(names)].push(absence)
   }
 
-  for at, edit student in students {
-    student.is_free = term.free_weeks(copy breaks + absences[at])
-  }
+  away
 }
 
 fn read_time_away(row: Row) -> TimeAway {

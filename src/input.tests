@@ -34,7 +34,7 @@ test "only some files may be left out" {
   var files = small_files()
   missing = each(Sheet.all)
   _ = files.swap_remove(missing)
-  if missing is :earned | :breaks | :absences | :booked {
+  if missing is :earned | :breaks | :absences | :booked | :published {
     expect read_college(files) succeeds
   } else {
     expect read_college(files) fails Problem { message: "this file is missing", .. }
@@ -212,16 +212,89 @@ test "a blank replan_from is the first week" {
   expect read_college(replanned_files(each("", "2027-09-06"))) == read_college(small_files())
 }
 
-test "replan_from gives the college that a later start would, but for the weeks' numbers" {
+test "replan_from gives the college that a later start would, but for its past weeks" {
   (monday, past_weeks) = each(("2027-09-13", 1), ("2027-10-04", 4))
   var files = small_files()
   files[:college] = files[:college].replace("2027-09-06", monday)
   var later = read_college(files)
   later.term.past_weeks = past_weeks
+  for edit student in later.students { student.worked = List.filled(past_weeks, none) }
   expect read_college(replanned_files(monday)) == later
 }
 
 test "replan_from has to be the Monday of one of the term's weeks" {
   files = replanned_files(each("2027-08-30", "2027-09-15", "2027-09-12", "2027-10-11", "soon"))
   expect read_college(files) fails Problem { file: "college.csv", line: some(2), .. }
+}
+
+test "drawn past weeks earn the hours that counting each day once does" (seed: u32) {
+  var rng = random.new(seed), files = replanned_files("2027-10-04"), away = List<Days>()
+  files[:sites] = files[:sites].replace("37.5", "33.33")
+  files[:breaks] = "from,to\n"
+  files[:absences] = "student,from,to\nAnn,{random_days(edit rng).cells()}\n"
+  for _ in 0..rng.below(4) {
+    days = random_days(edit rng)
+    away.push(days)
+    if rng.chance(0.5) {
+      files[:breaks] += "{days.cells()}\n"
+    } else {
+      files[:absences] += "Bo,{days.cells()}\n"
+    }
+  }
+
+  // Bo has no route to the ICU, and lacks its prerequisite.
+  var earned = [6050, 0], worked = List<Size?>.filled(4, none)
+  for file in [Sheet.published, Sheet.booked] {
+    files[file] = "student,site,from,to\n"
+    for week in -1..4 {
+      if rng.chance(0.4) { continue }
+      (site, days) = (rng.below(2), Days { first: 7 * week, last: 7 * week + 4 })
+      files[file] += "Bo,{["Elm", "ICU"][site]},{days.cells()}\n"
+      if week >= 0 { worked[week] = site }
+    }
+  }
+
+  for week, place in worked {
+    site = place else continue
+    days =
+      [0, 1, 2, 3, 4].count(day => not away.any(off => off.first <= 7 * week + day <= off.last))
+    earned[site] += [3333, 4000][site] * days / 5
+  }
+
+  students = read_college(files).students
+  expect students[1].worked == worked and students[1].earned.map(hours => hours.units) == earned
+  expect students[0].earned == [0, 0]
+}
+
+test "worked hours are added to the most that earned.csv can hold" {
+  var files = replanned_files("2027-09-13")
+  files[:earned] = "student,specialty,hours\nAnn,Medical,17544"
+  files[:published] = "student,site,from,to\nAnn,Elm,2027-09-06,2027-09-10"
+  expect read_college(files).students[0].earned[0] == 17_581.5
+}
+
+test "two rows can't give a student the same week, past or coming" {
+  var files = replanned_files(each("", "2027-09-27"))
+  file = each(Sheet.published, Sheet.booked)
+  files[file] = "student,site,from,to\nAnn,Elm,2027-09-06,2027-09-17\nAnn,Elm,2027-09-13,2027-09-17"
+  _ = read_college(files) catch e {
+    expect e.text() == "{file.file()}, line 3: this block overlaps another"
+    return
+  }
+
+  expect false
+}
+
+test "a coming booking can rest on worked hours, but not on missed or published ones" {
+  var files = replanned_files("2027-09-20")
+  files[:published] = "student,site,from,to\nAnn,Elm,2027-09-06,2027-09-17"
+  files[:booked] = "student,site,from,to\nAnn,ICU,2027-09-27,2027-10-01"
+  expect read_college(files) succeeds
+  if each(true, false) {
+    files[:absences] += "Ann,2027-09-07,2027-09-07"
+  } else {
+    files[:college] = replanned_files("2027-09-13")[:college]
+  }
+
+  expect read_college(files) fails Problem { file: "booked.csv", .. }
 }

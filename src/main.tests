@@ -3,8 +3,10 @@ import server/scenarios { CommandResult, run_command, write_file }
 import ./samples { replanned_files, small_files }
 
 // Runs a test's commands with the small sample in the folder "in".
-fn with_tool(scene: fn()) {
-  files = small_files().map((each, text) => ("in/{each.file()}", text))
+fn with_tool(scene: fn()) { with_folder(small_files(), scene) }
+
+fn with_folder(folder: Files, scene: fn()) {
+  files = folder.map((each, text) => ("in/{each.file()}", text))
   scenarios.run(
     main,
     autostart: false,
@@ -567,4 +569,53 @@ test "in mid-course, reports cover the coming weeks, which keep their numbers" w
       stderr: "rotations: college.csv, line 2: replan_from must be the Monday of one of the term's weeks, not \"2027-09-15\"\n",
     }
   })
+}
+
+fn expect_output(files: Files, command: Str, output: Str) {
+  with_folder(files, () => { expect run_command("{command} in") == printed(output) })
+}
+
+test "past days are earned once, and a block under way is judged whole" with scenarios {
+  var files = Files()
+  files[:college] = """
+    start,exam,long_commute_minutes,replan_from
+    2027-09-06,2027-10-11,45,2027-09-20
+    """
+  files[:specialties] = "specialty,hours,block_weeks,prerequisites\nMedical,150,4,"
+  files[:sites] = "site,specialty,hours_per_week\nLark Ward,Medical,37.5\nTown Ward,Medical,33.33"
+  files[:supervisors] = """
+    site,supervisor,from,to,students
+    Lark Ward,Patel,2027-09-06,2027-10-08,2
+    Town Ward,Novak,2027-09-06,2027-09-17,1
+    """
+  files[:students] = "student,home,travel_limit_minutes\nAnn,Town,60\nBo,Town,60"
+  files[:travel] = "home,Lark Ward,Town Ward\nTown,20,60"
+  files[:published] = """
+    student,site,from,to
+    Ann,Lark Ward,2027-09-06,2027-10-01
+    Bo,Lark Ward,2027-09-06,2027-10-01
+    """
+  files[:absences] = "student,from,to\nAnn,2027-09-13,2027-09-14"
+  files[:breaks] = "from,to\n2027-09-13,2027-09-13"
+  files[:booked] = "student,site,from,to\nBo,Town Ward,2027-09-13,2027-09-17"
+  files[:earned] = "student,specialty,hours\nAnn,Medical,10"
+  expect_output(
+    files,
+    "calendars",
+    """
+      Ann: ready
+        Weeks  From        To          Specialty  Site       Hours  Commute  Notes
+        3-5    2027-09-20  2027-10-08  Medical    Lark Ward  112.5   20 min
+
+        Specialty  Earned  Planned  Required  Result
+        Medical        70    112.5       150  met
+
+      Bo: ready
+        Weeks  From        To          Specialty  Site       Hours  Commute  Notes
+        3-5    2027-09-20  2027-10-08  Medical    Lark Ward  112.5   20 min  makeup
+
+        Specialty  Earned  Planned  Required  Result
+        Medical     64.16    112.5       150  met
+      """,
+  )
 }

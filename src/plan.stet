@@ -135,12 +135,14 @@ pub fn Block.hours(self, college: College) -> Hours {
   college.sites[@site].weekly_hours * @weeks.size()
 }
 
-// A makeup block is shorter than usual, and only tops up other hours.
-pub fn Block.is_makeup(self, college: College) -> Bool {
+// A makeup block is shorter than usual, and only tops up other hours. One that's under way is
+// judged by its whole length.
+pub fn Block.is_makeup(self, college: College, student: Student) -> Bool {
   require @site < college.sites.size and college.sites[@site].specialty < college.specialties.size
 
   specialty = college.specialties[@specialty(college)]
-  @weeks.size() < specialty.block_weeks and @hours(college) < specialty.required
+  length = @weeks.size() + if @weeks.first == 0 { student.weeks_so_far(@site) } else { 0 }
+  length < specialty.block_weeks and college.sites[@site].weekly_hours * length < specialty.required
 }
 
 pub fn long_commute_weeks(college: College, student: Size, blocks: [Block]) -> Int {

@@ -60,5 +60,17 @@ test "a commute is long only if it takes more than the college's limit" {
 
 test "a short block is makeup time, unless it holds the whole requirement" {
   college = college_of(6, 1, [specialty(80, 4)], [(0, 1)])
-  expect block(0, 0, 1).is_makeup(college) and not block(0, 0, 2).is_makeup(college)
+  student = college.students[0]
+  expect block(0, 0, 1).is_makeup(college, student)
+    and not block(0, 0, 2).is_makeup(college, student)
+}
+
+test "a block that's under way is makeup time only if its whole length is short" {
+  college = college_of(6, 1, [specialty(400, 3)], [(0, 1), (0, 1)])
+  var student = copy college.students[0]
+  student.worked = [1, 0, 0]
+  expect not block(0, 0, 1).is_makeup(college, student)
+  expect block(0, 1, 2).is_makeup(college, student) and block(1, 0, 2).is_makeup(college, student)
+  student.worked = [0, none, 0]
+  expect block(0, 0, 1).is_makeup(college, student)
 }

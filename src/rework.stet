@@ -138,7 +138,8 @@ fn Search.wishes(self, board: Board) -> List<Wish> {
       }
       :fairer_commutes | :shorter_commutes => for block in blocks {
         matters = @goal == :shorter_commutes or college.is_long_commute(student, block.site)
-        if block.is_makeup(college) or (matters and college.has_nearer_site(student, block.site)) {
+        if block.is_makeup(college, college.students[student])
+            or (matters and college.has_nearer_site(student, block.site)) {
           wishes.push(Wish { student, specialty: block.specialty(college) })
         }
       }
@@ -322,7 +323,7 @@ fn Search.cost(self, board: Board, group: [Size]) -> Cost {
   for member in group {
     blocks = board.calendars[member]
     total.missing += board.total_missing(member)
-    total.makeup_blocks += blocks.count(block => block.is_makeup(college))
+    total.makeup_blocks += blocks.count(block => block.is_makeup(college, college.students[member]))
     if @goal == :more_hours { continue }
 
     total.long_weeks_squared += plan.long_commute_weeks(college, member, blocks).pow(2)

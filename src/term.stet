@@ -81,6 +81,13 @@ pub fn Term.rest_from(self, date: Date) -> Term? {
   Term { ..self, first_monday: date, weeks: @weeks - gone, past_weeks: @past_weeks + gone }
 }
 
+// Returns the term from its start, with the past weeks in it.
+pub fn Term.whole(self) -> Term {
+  claim result.weeks == @past_weeks + @weeks and result.monday(@past_weeks) == @monday(0)
+
+  Term { first_monday: @day(-7 * @past_weeks), weeks: @past_weeks + @weeks, exam: @exam }
+}
+
 pub fn Term.first_day(self, span: Span) -> Date {
   claim time.epoch_day(result) == @monday(span.first)
 
@@ -132,6 +139,24 @@ pub fn Term.free_weeks(self, away: [TimeAway]) -> List<Bool> {
   }
 
   by_week
+}
+
+pub spec fn Term.days_present(self, week: Int, away: [TimeAway]) -> Int {
+  range_list(0, 5).count(day => every period in away {
+    not (time.epoch_day(period.from) <= @monday(week) + day <= time.epoch_day(period.to))
+  })
+}
+
+pub fn Term.days_worked(self, week: Weeks, away: [TimeAway]) -> Int {
+  claim result == @days_present(week, away)
+
+  var days = 0
+  for weekday in 0..5 {
+    day = 7 * week + weekday
+    if not away.any(period => @offset(period.from) <= day <= @offset(period.to)) { days += 1 }
+  }
+
+  days
 }
 
 fn Term.offset(self, date: Date) -> Int { time.days_between(@first_monday, date) }

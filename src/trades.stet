@@ -1,6 +1,6 @@
 // Shares out long commutes, by having two students trade sites for a block.
 import ./board { Board }
-import ./college { College }
+import ./college { College, Student }
 import ./cutting
 import ./drafts
 import ./joining
@@ -148,7 +148,10 @@ fn moved(board: Board, student: Size, part: Block, site: Size) -> List<Block>? {
   pieces = cutting.reassigned(blocks, at, part.weeks, site)
   if not can_replace(board, student, pieces) { return none }
   calendar = joining.joined(college, person, pieces)
-  if makeup_blocks(college, calendar) > makeup_blocks(college, blocks) { return none }
+  if makeup_blocks(college, person, calendar) > makeup_blocks(college, person, blocks) {
+    return none
+  }
+
   calendar
 }
 
@@ -190,6 +193,6 @@ spec fn is_no_worse(board: Board, student: Size, blocks: [Block]) -> Bool {
     and drafts.loses_no_hours(board.college, person, board.calendars[student], blocks)
 }
 
-fn makeup_blocks(college: College, blocks: [Block]) -> Size {
-  blocks.count(block => block.is_makeup(college))
+fn makeup_blocks(college: College, student: Student, blocks: [Block]) -> Size {
+  blocks.count(block => block.is_makeup(college, student))
 }

@@ -1,0 +1,23 @@
+// A calendar that's laid out week by week, for work that looks at single weeks and not at blocks.
+import ./layout
+import ./plan { Block }
+import ./term { Weeks }
+
+// The site for each week, or none.
+pub type Timetable = List<Size?>
+
+pub fn of(calendar: [Block], weeks: Weeks) -> Timetable {
+  var sites = Timetable.filled(weeks, none)
+  for block in calendar { sites[block.weeks.first..block.weeks.end].fill(block.site) }
+  sites
+}
+
+// Weeks that follow each other at one site make one block.
+pub fn blocks(sites: [Size?]) -> List<Block> {
+  var found = List<Block>()
+  for weeks in layout.runs(sites) {
+    if sites[weeks.first] is some(site) { found.push(Block { site, weeks }) }
+  }
+
+  found
+}
