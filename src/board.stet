@@ -14,7 +14,7 @@ pub type Board {
   open_weeks: List<WeekSet>,  // By student, the weeks that are free and have no block.
   pub readonly vacancies: List<Vacancies>,  // By site.
 }
-  claim rules.can_be_planned(@college)
+  claim drafts.can_be_reworked(@college)
   claim @calendars.size == @college.students.size and every at, student in @college.students {
     drafts.is_orderly(@college, student, @calendars[at])
   }
@@ -54,14 +54,14 @@ pub fn Board.new(college: College) -> Board {
 }
 
 pub fn Board.of(made: Plan) -> Board {
-  proved require rules.can_be_planned(made.college)
+  proved require drafts.can_be_reworked(made.college)
   claim result.college == made.college and result.calendars == made.calendars
 
   Board.holding(made.college, made.calendars)
 }
 
 fn Board.holding(college: College, calendars: [List<Block>]) -> Board {
-  proved require rules.can_be_planned(college), rules.is_valid_plan(college, calendars)
+  proved require drafts.can_be_reworked(college), rules.is_valid_plan(college, calendars)
   claim result.college == college and result.calendars == calendars
 
   var board = Board.empty(college)
@@ -74,7 +74,7 @@ fn Board.holding(college: College, calendars: [List<Block>]) -> Board {
 }
 
 fn Board.empty(college: College) -> Board {
-  proved require rules.can_be_planned(college)
+  proved require drafts.can_be_reworked(college)
   claim result.college == college
 
   Board {
@@ -155,7 +155,6 @@ pub fn Board.release(edit self, student: Size, specialty: Size) {
   person = @college.students[student]
   spec before = @calendars[student]
   @cancel_all(student, specialty)
-  proof drafts.valid_is_orderly(@college, person, person.booked)
   for at, block in person.booked {
     invariant drafts.is_released(@college, person, before, specialty, at, @calendars[student])
     invariant drafts.keeps_other_hours(@college, specialty, before, @calendars[student])

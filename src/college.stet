@@ -35,11 +35,12 @@ pub data Site {
 pub data Student {
   name: Text,
   travel_limit: Minutes,
-  commutes: List<Minutes?>,   // By site, and none if there's no way to get there.
-  earned: List<EarnedHours>,  // By specialty.
-  is_free: List<Bool>,        // By week, and false during a break or an absence.
-  booked: List<Block> = [],   // Blocks that are agreed, and that every plan keeps.
-  worked: Timetable = [],     // By past week.
+  commutes: List<Minutes?>,     // By site, and none if there's no way to get there.
+  earned: List<EarnedHours>,    // By specialty.
+  is_free: List<Bool>,          // By week, and false during a break or an absence.
+  booked: List<Block> = [],     // Blocks that are agreed, and that every plan keeps.
+  published: List<Block> = [],  // The coming weeks of the plan that the student was given.
+  worked: Timetable = [],       // By past week.
 }
 
 pub data College {
@@ -65,6 +66,11 @@ pub fn Student.commute(self, site: Size) -> Minutes {
 // How many past weeks in a row the student has been at this site, up to the first coming week.
 pub fn Student.weeks_so_far(self, site: Size) -> Size {
   @worked.size - (@worked.find_last_where(other => other != site).map(week => week + 1) else 0)
+}
+
+// Whether the student is at this site in the week before this one, with these coming weeks.
+pub fn Student.was_at(self, site: Size, week: Size, coming: [Size?]) -> Bool {
+  if week == 0 { @weeks_so_far(site) > 0 } else { coming[week - 1] == site }
 }
 
 pub spec fn College.has_specialties(self, specialties: [Size]) -> Bool {

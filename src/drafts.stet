@@ -32,6 +32,13 @@ pub spec fn is_orderly(college: College, student: Student, blocks: [Block]) -> B
   }
 }
 
+// All that a search from a valid plan takes for granted. Kept weeks count as booked, and may rest
+// on makeup that isn't, so the bookings needn't have their prerequisites' hours.
+pub spec fn can_be_reworked(college: College) -> Bool {
+  rules.is_well_formed(college)
+    and every student in college.students { is_orderly(college, student, student.booked) }
+}
+
 // The calendar would still be orderly with this block in it.
 pub spec fn fits(college: College, student: Student, blocks: [Block], block: Block) -> Bool {
   is_allowed(college, student, block) and every other in blocks {

@@ -33,7 +33,7 @@ table Attempt  | keeps_blocks: Bool | fills_gaps: Bool | choice: Choice {
 
 // The result's college has the extra places added to its sites.
 pub fn plan_if_granted(made: Plan) -> Plan {
-  proved require rules.can_be_planned(made.college)
+  proved require drafts.can_be_reworked(made.college)
   claim rules.has_just_enough_added(made.college, result.college, result.calendars)
 
   // As in make_plan, only adding up hours or costs could stop the program.
@@ -91,7 +91,7 @@ pub fn plan_if_granted(made: Plan) -> Plan {
 
 // Gives the students who are short all the hours that it can, whether or not the sites have room.
 fn overbooked(made: Plan) -> Board {
-  proved require rules.can_be_planned(made.college)
+  proved require drafts.can_be_reworked(made.college)
   claim are_all_as_good(made, result)
 
   var board = Board.of(made)
@@ -174,7 +174,7 @@ fn complete(edit board: Board, student: Size, order: [Size]) {
     }
 
     attempt_cost = cost(board, student, original)
-    if attempt_cost < best_cost {
+    if attempt_cost < best_cost and board.has_prerequisites(student) {
       best = board.calendars[student]
       best_cost = attempt_cost
     }

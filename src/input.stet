@@ -10,6 +10,7 @@ import ./rules
 import ./sheet { Names, Problem, Row }
 import ./supervision { Duty, Rota }
 import ./term { Term, TimeAway, max_weeks }
+import ./timetable
 
 // Each sheet is the file NAME.csv.
 pub table Sheet | is_required: Bool {
@@ -63,7 +64,8 @@ pub fn read_college(files: Files) -> College {
   college
 }
 
-// Gives each student the weeks that they've worked, and the hours for them.
+// Gives each student the weeks that they've worked, the hours for them, and their coming published
+// weeks.
 fn add_history(
   edit college: College,
   booked_rows: [Row],
@@ -78,7 +80,8 @@ fn add_history(
   booked = bookings.timetables(college, Term { ..whole, weeks: term.past_weeks }, booked_rows)
   published = bookings.timetables(college, whole, published_rows)
   for at, edit student in college.students {
-    student.worked = past.worked_weeks(term, booked[at], published[at])
+    student.worked = timetable.merged(booked[at], published[at][..term.past_weeks])
+    student.published = timetable.blocks(published[at][term.past_weeks..])
     past.add_hours(edit student, college.sites, whole, away[at])
   }
 }

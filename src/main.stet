@@ -4,13 +4,13 @@ import io
 import system
 import ./bookings
 import ./calendars
+import ./drafts
 import ./extra_places
 import ./input { Files, Sheet }
 import ./plan { Plan }
-import ./planner
+import ./repair
 import ./requests
 import ./rosters
-import ./rules
 import ./sheet { Names, Problem }
 import ./summary
 
@@ -63,9 +63,9 @@ fn chosen(kind: Str, names: [Text], wanted: Text?) -> List<Size> {
 }
 
 fn plan_for(folder: cli.File) -> Plan {
-  claim if succeeds { rules.can_be_planned(result.college) }
+  claim if succeeds { drafts.can_be_reworked(result.college) }
 
-  planner.make_plan(input.read_college(read_files(folder.path())))
+  repair.make_plan(input.read_college(read_files(folder.path())))
 }
 
 fn calendars_of(made: Plan, wanted: Text? = none) -> Text {
@@ -79,13 +79,13 @@ fn rosters_of(made: Plan, wanted: Text? = none) -> Text {
 }
 
 fn requests_of(made: Plan) -> Text {
-  proved require rules.can_be_planned(made.college)
+  proved require drafts.can_be_reworked(made.college)
 
   requests.requests(made, extra_places.plan_if_granted(made))
 }
 
 fn full_report(made: Plan) -> Text {
-  proved require rules.can_be_planned(made.college)
+  proved require drafts.can_be_reworked(made.college)
 
   [
     "SUMMARY\n\n{summary.summary(made)}",

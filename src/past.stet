@@ -1,20 +1,12 @@
 // Credits a student with the weeks that were worked before `replan_from`.
 import ./college { Hours, Site, Student }
 import ./term { Term, TimeAway }
-import ./timetable { Timetable }
 
 // In hundredths of an hour, which the division rounds down to.
 spec fn hours_in_week(sites: [Site], site: Size?, days: Int, specialty: Int) -> Int {
   at = site else return 0
   if at >= sites.size or sites[at].specialty != specialty { return 0 }
   sites[at].weekly_hours.units * days / 5
-}
-
-// Both timetables begin at the start. A week that's in both counts once, as booked.
-pub fn worked_weeks(term: Term, booked: Timetable, published: Timetable) -> Timetable {
-  claim result.size == term.past_weeks
-
-  List.filled_by(term.past_weeks, week => booked[week] else published[week])
 }
 
 // `whole` is the term from its start.

@@ -29,12 +29,45 @@ pub fn make_plan(college: College) -> Plan {
     scarcity.demand,
   ]
 
-  var board = Board.new(college)
-  order = scarcity.planning_order(college)
+  search(Board.new(college))
+}
+
+// Plans the hours that are still missing. It may move any block that isn't booked.
+pub fn plan_around(start: Plan) -> Plan {
+  proved require drafts.can_be_reworked(start.college)
+  claim result.college == start.college and rules.has_even_turns(start.college, result.calendars)
+
+  search(Board.of(start))
+}
+
+// The same, but much quicker, for a plan that has been reworked already.
+pub fn top_up(start: Plan) -> Plan {
+  proved require drafts.can_be_reworked(start.college)
+  claim result.college == start.college and rules.has_even_turns(start.college, result.calendars)
+
+  settle(Board.of(start), scarcity.planning_order(start.college))
+}
+
+fn search(take board: Board) -> Plan {
+  proved require rules.is_valid_plan(board.college, board.calendars)
+  claim result.college == old board.college
+    and rules.has_even_turns(result.college, result.calendars)
+
+  order = scarcity.planning_order(board.college)
   share_out(edit board, order)
   for goal in rework.Goal.all { rework.improve(edit board, order, goal) }
 
   rework.pull_forward(edit board, order)
+  settle(board, order)
+}
+
+fn settle(take board: Board, order: [Size]) -> Plan {
+  proved require board.college.has_specialties(order)
+  proved require rules.is_valid_plan(board.college, board.calendars)
+  claim result.college == old board.college
+    and rules.has_even_turns(result.college, result.calendars)
+
+  spec college = board.college
   while use_empty_places(edit board, order) {}
 
   // Each of these steps can make work for the others, so they go round until none changes anything.

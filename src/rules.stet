@@ -230,7 +230,7 @@ pub spec fn is_well_formed(college: College) -> Bool {
     }
 }
 
-// All that the search takes for granted. The booked blocks are a valid plan by themselves.
+// What holds of files that are accepted. The booked blocks are a valid plan by themselves.
 pub spec fn can_be_planned(college: College) -> Bool {
   is_well_formed(college)
     and is_valid_plan(college, college.students.map(student => student.booked))

@@ -12,6 +12,11 @@ pub fn of(calendar: [Block], weeks: Weeks) -> Timetable {
   sites
 }
 
+// Where both have a week, the first one's site counts.
+pub fn merged(first: [Size?], second: [Size?]) -> Timetable {
+  List.filled_by(first.size, week => first[week] else second[week])
+}
+
 // Weeks that follow each other at one site make one block.
 pub fn blocks(sites: [Size?]) -> List<Block> {
   var found = List<Block>()

@@ -1,0 +1,28 @@
+// Makes the plan around the published weeks that can be kept.
+import ./college { College }
+import ./drafts
+import ./plan { Plan }
+import ./planner
+import ./rules
+import ./sketch { Sketch }
+
+// The result's college has the kept weeks among its bookings.
+pub fn make_plan(college: College) -> Plan {
+  proved require rules.can_be_planned(college)
+  claim drafts.can_be_reworked(result.college)
+
+  if college.students.all(student => student.published.is_empty()) {
+    return planner.make_plan(college)
+  }
+
+  var sketch = Sketch.new(college)
+  var made = planner.plan_around(sketch.plan())
+
+  // The search may finish a prerequisite in time for a dropped week, which then has to be kept.
+  loop {
+    held = copy sketch.held
+    sketch.follow(made)
+    if sketch.held == held { return made }
+    made = planner.top_up(sketch.plan())
+  }
+}

@@ -1,0 +1,185 @@
+// Decides which published weeks are kept. That depends on the weeks that are added, since they can
+// finish a prerequisite.
+import ./college { College }
+import ./plan { Block, Plan }
+import ./scarcity
+import ./term { Weeks }
+import ./timetable { Timetable }
+
+// Each list of timetables is by student.
+pub data Sketch {
+  college: read College,
+  order: List<Size>,        // The specialties, each after its prerequisites.
+  wanted: List<Timetable>,  // Published weeks that are kept if they have prerequisites and a place.
+  held: List<Timetable>,    // Booked and kept weeks.
+  added: List<Timetable>,
+}
+
+// A student's right to a place. The first field that differs decides, and lower goes first.
+pub data Standing { is_unbooked: Bool, is_arriving: Bool, student: Size }
+
+pub Standing is Ordered
+
+pub fn Sketch.new(college: College) -> Sketch {
+  count = college.students.size
+  var sketch = Sketch {
+    college,
+    order: scarcity.planning_order(college),
+    wanted: List.filled_by(count, student => wanted_weeks(college, student)),
+    held: [],
+    added: List.filled(count, timetable.of([], college.term.weeks)),
+  }
+
+  sketch.settle()
+  sketch
+}
+
+fn wanted_weeks(college: College, student: Size) -> Timetable {
+  person = college.students[student]
+  var sites = timetable.of(person.published, college.term.weeks)
+  for week, edit place in sites {
+    site = place else continue
+    if not person.is_free[week]
+        or not person.can_reach(site)
+        or person.booked.any(block => block.weeks.has(week))
+        or follows_booking_that_needs_it(college, student, site, week) {
+      place = none
+    }
+  }
+
+  sites
+}
+
+// Keeping such a week would leave a prerequisite unfinished when the booked block starts.
+pub fn follows_booking_that_needs_it(
+  college: College,
+  student: Size,
+  site: Size,
+  week: Int,
+) -> Bool {
+  college.students[student].booked.any(block => {
+    needed = college.specialties[block.specialty(college)].prerequisites
+    block.weeks.first < week and needed.has(college.sites[site].specialty)
+  })
+}
+
+// Keeps every published week that has no reason to be dropped. Added weeks give way to them.
+pub fn Sketch.settle(edit self) {
+  @choose_kept_weeks()
+  while @drop_misfits() { @choose_kept_weeks() }
+}
+
+fn Sketch.choose_kept_weeks(edit self) {
+  college = @college
+  @held = college.students.map(person => timetable.of(person.booked, college.term.weeks))
+  var spare = spare_places(college, @held)
+  for specialty in copy @order {
+    openings = List.filled_by(@held.size, student => @opening_week(student, specialty))
+    for week in 0..college.term.weeks {
+      var queue = List<(Standing, Size)>()
+      for student, opening in openings {
+        site = @wanted[student][week] else continue
+        if college.sites[site].specialty == specialty and opening <= week {
+          queue.push((@standing(student, site, week), site))
+        }
+      }
+
+      for (standing, site) in queue.sorted() {
+        if spare[site][week] == 0 { continue }
+        spare[site][week] -= 1
+        @held[standing.student][week] = site
+      }
+    }
+  }
+}
+
+pub fn Sketch.standing(self, student: Size, site: Size, week: Weeks) -> Standing {
+  person = @college.students[student]
+  Standing {
+    is_unbooked: not person.booked.any(block => block.weeks.has(week)),
+    is_arriving: not person.was_at(site, week, @held[student]),
+    student,
+  }
+}
+
+// Returns the week from which the specialty's prerequisites are finished, or else the term's end.
+fn Sketch.opening_week(self, student: Size, specialty: Size) -> Weeks {
+  college = @college
+  (needed, blocks) = (college.specialties[specialty].prerequisites, @calendar(student))
+  if needed.any(each => plan.missing_hours(college, college.students[student], blocks, each) > 0) {
+    return college.term.weeks
+  }
+
+  blocks.last_where(block => needed.has(block.specialty(college)))?.weeks.end else 0
+}
+
+// Takes out the added weeks that break a rule or aren't needed, and returns whether there were any.
+fn Sketch.drop_misfits(edit self) -> Bool {
+  college = @college
+  before = copy @added
+  var spare = spare_places(college, @held)
+  for student, sites in before {
+    openings = List.filled_by(college.specialties.size, at => @opening_week(student, at))
+    for week, place in sites {
+      site = place else continue
+      is_open = @held[student][week] is none and spare[site][week] > 0
+      if is_open and openings[college.sites[site].specialty] <= week {
+        spare[site][week] -= 1
+      } else {
+        @added[student][week] = none
+      }
+    }
+
+    drop_spare_weeks(college, student, @held[student], edit @added[student])
+  }
+
+  @added != before
+}
+
+// Takes out each added week whose specialty is met without it, starting from the last.
+pub fn drop_spare_weeks(college: College, student: Size, held: Timetable, edit added: Timetable) {
+  blocks = timetable.blocks(timetable.merged(held, added))
+  var surplus = List.filled_by(college.specialties.size, at => {
+    college.students[student].earned[at]
+      + plan.planned_hours(college, blocks, at)
+      - college.specialties[at].required
+  })
+
+  for week in reverse 0..added.size {
+    site = college.sites[added[week] else continue]
+    if surplus[site.specialty] < site.weekly_hours { continue }
+    surplus[site.specialty] -= site.weekly_hours
+    added[week] = none
+  }
+}
+
+// By site and week.
+pub fn spare_places(college: College, timetables: [Timetable]) -> List<List<Int>> {
+  var spare = college.sites.map(site => site.places.map(count => Int(count)))
+  for sites in timetables {
+    for week, place in sites {
+      if place is some(site) { spare[site][week] -= 1 }
+    }
+  }
+
+  spare
+}
+
+// Takes its added weeks from a plan that was made around its held ones.
+pub fn Sketch.follow(edit self, made: Plan) {
+  @added = made.calendars.map(blocks => timetable.of(blocks, made.college.term.weeks))
+  _ = @drop_misfits()
+  @settle()
+}
+
+pub fn Sketch.calendar(self, student: Size) -> List<Block> {
+  timetable.blocks(timetable.merged(@held[student], @added[student]))
+}
+
+// In the result's college, kept weeks are booked, so no search can move them.
+pub fn Sketch.plan(self) -> Plan {
+  var college = copy @college
+  for at, edit student in college.students { student.booked = timetable.blocks(@held[at]) }
+  calendars = List.filled_by(college.students.size, student => @calendar(student))
+  Plan.checked(college, calendars) catch _ { panic("a settled sketch keeps the rules") }
+}
