@@ -4,6 +4,7 @@ import io
 import system
 import ./bookings
 import ./calendars
+import ./changes
 import ./drafts
 import ./extra_places
 import ./input { Files, Sheet }
@@ -22,6 +23,7 @@ type Command =
   | requests(folder: cli.File)               // print the extra places to ask for
   | report(folder: cli.File)                 // print all four
   | blocks(folder: cli.File, Scope)          // print every block as CSV, in the form of booked.csv
+  | changes(folder: cli.File)                // print the differences from published.csv, as CSV
 
 data OneStudent {
   student: Text?,  // print only this student's
@@ -95,6 +97,16 @@ fn full_report(made: Plan) -> Text {
   ].join("\n")
 }
 
+fn changes_in(folder: cli.File) -> Text {
+  files = read_files(folder.path())
+  college = input.read_college(files)
+  if not files.has(:published) {
+    fail Problem { file: Sheet.published.file(), message: "this file is missing" }
+  }
+
+  changes.write(college, repair.make_plan(college))
+}
+
 fn run(command: Command) -> Text {
   match command {
     :summary(folder) => summary.summary(plan_for(folder))
@@ -106,6 +118,7 @@ fn run(command: Command) -> Text {
       made = plan_for(folder)
       bookings.write(if scope.if_granted { extra_places.plan_if_granted(made) } else { made })
     }
+    :changes(folder) => changes_in(folder)
   }
 }
 

@@ -619,3 +619,157 @@ test "past days are earned once, and a block under way is judged whole" with sce
       """,
   )
 }
+
+test "the last place goes to whoever was there the week before" with scenarios {
+  var files = Files()
+  files[:college] = """
+    start,exam,long_commute_minutes,replan_from
+    2027-09-06,2027-10-25,45,2027-09-20
+    """
+  files[:specialties] = "specialty,hours,block_weeks,prerequisites\nChildren,75,2,"
+  files[:sites] = "site,specialty,hours_per_week\nLark Ward,Children,37.5"
+  files[:supervisors] = """
+    site,supervisor,from,to,students
+    Lark Ward,Patel,2027-09-06,2027-10-22,1
+    Lark Ward,Novak,2027-09-06,2027-09-17,2
+    """
+  files[:students] = "student,home,travel_limit_minutes\nAnn,Town,60\nBo,Town,60\nCy,Town,60"
+  files[:travel] = "home,Lark Ward\nTown,20"
+  files[:published] = """
+    student,site,from,to
+    Ann,Lark Ward,2027-09-20,2027-10-01
+    Bo,Lark Ward,2027-09-13,2027-09-24
+    Cy,Lark Ward,2027-09-20,2027-10-01
+    """
+  files[:absences] = "student,from,to\nCy,2027-10-04,2027-10-08"
+  expect_output(
+    files,
+    "changes",
+    """
+      student,change,site,from,to,reason
+      Ann,dropped,Lark Ward,2027-09-20,2027-09-24,no place
+      Ann,added,Lark Ward,2027-10-04,2027-10-08,
+      Cy,dropped,Lark Ward,2027-09-20,2027-10-01,no place
+      Cy,added,Lark Ward,2027-10-11,2027-10-22,
+      """,
+  )
+}
+
+test "a dropped week has the first reason that's true" with scenarios {
+  var files = Files()
+  files[:college] = "start,exam,long_commute_minutes,replan_from\n2027-09-06,2027-10-04,45,"
+  files[:specialties] = "specialty,hours,block_weeks,prerequisites\nMedical,112.5,3,"
+  files[:sites] = "site,specialty,hours_per_week\nTown Ward,Medical,37.5\nCoast Ward,Medical,37.5"
+  files[:supervisors] = """
+    site,supervisor,from,to,students
+    Town Ward,Patel,2027-09-06,2027-10-01,2
+    Coast Ward,Novak,2027-09-06,2027-10-01,2
+    """
+  files[:students] = "student,home,travel_limit_minutes\nAnn,Town,45\nBo,Town,60"
+  files[:travel] = "home,Town Ward,Coast Ward\nTown,20,60"
+  files[:published] = """
+    student,site,from,to
+    Ann,Coast Ward,2027-09-06,2027-09-24
+    Bo,Coast Ward,2027-09-06,2027-09-24
+    """
+  files[:absences] = "student,from,to\nAnn,2027-09-08,2027-09-08"
+  files[:booked] = """
+    student,site,from,to
+    Ann,Town Ward,2027-09-20,2027-09-24
+    Bo,Town Ward,2027-09-20,2027-09-24
+    """
+  expect_output(
+    files,
+    "changes",
+    """
+      student,change,site,from,to,reason
+      Ann,dropped,Coast Ward,2027-09-06,2027-09-10,away
+      Ann,dropped,Coast Ward,2027-09-13,2027-09-24,too far
+      Ann,added,Town Ward,2027-09-13,2027-10-01,
+      Bo,dropped,Coast Ward,2027-09-20,2027-09-24,booked
+      Bo,added,Town Ward,2027-09-20,2027-09-24,
+      """,
+  )
+}
+
+test "a week that's dropped for a prerequisite leaves its place to a classmate" with scenarios {
+  var files = Files()
+  files[:college] = """
+    start,exam,long_commute_minutes,replan_from
+    2027-09-06,2027-10-11,45,2027-09-27
+    """
+  files[:specialties] = """
+    specialty,hours,block_weeks,prerequisites
+    Basics,75,2,
+    Medical,75,2,Basics
+    """
+  files[:sites] = "site,specialty,hours_per_week\nBirch House,Basics,37.5\nLark Ward,Medical,37.5"
+  files[:supervisors] = """
+    site,supervisor,from,to,students
+    Birch House,Novak,2027-09-06,2027-09-17,2
+    Lark Ward,Patel,2027-09-06,2027-10-08,1
+    Lark Ward,Osei,2027-09-06,2027-09-24,1
+    """
+  files[:students] = "student,home,travel_limit_minutes\nAnn,Town,60\nBo,Town,60"
+  files[:travel] = "home,Birch House,Lark Ward\nTown,20,20"
+  files[:published] = """
+    student,site,from,to
+    Ann,Birch House,2027-09-06,2027-09-17
+    Ann,Lark Ward,2027-09-20,2027-10-01
+    Bo,Birch House,2027-09-06,2027-09-17
+    Bo,Lark Ward,2027-09-27,2027-10-08
+    """
+  files[:absences] = "student,from,to\nAnn,2027-09-16,2027-09-16"
+  expect_output(
+    files,
+    "changes",
+    """
+      student,change,site,from,to,reason
+      Ann,dropped,Lark Ward,2027-09-27,2027-10-01,prerequisite
+      """,
+  )
+}
+
+test "kept weeks aren't traded, so nothing changes" with scenarios {
+  var files = Files()
+  files[:college] = """
+    start,exam,long_commute_minutes,replan_from
+    2027-09-06,2027-11-08,45,2027-09-13
+    """
+  files[:specialties] = "specialty,hours,block_weeks,prerequisites\nMedical,360,4,"
+  files[:sites] = "site,specialty,hours_per_week\nTown Ward,Medical,40\nCoast Ward,Medical,40"
+  files[:supervisors] = """
+    site,supervisor,from,to,students
+    Town Ward,Patel,2027-09-06,2027-11-05,1
+    Coast Ward,Novak,2027-09-06,2027-11-05,1
+    """
+  files[:students] = "student,home,travel_limit_minutes\nAnn,Town,60\nBo,Town,60"
+  files[:travel] = "home,Town Ward,Coast Ward\nTown,20,60"
+  files[:published] = """
+    student,site,from,to
+    Ann,Coast Ward,2027-09-06,2027-11-05
+    Bo,Town Ward,2027-09-06,2027-11-05
+    """
+  expect_output(
+    files,
+    "changes",
+    """
+      student,change,site,from,to,reason
+      """,
+  )
+}
+
+test "changes needs published.csv, though it may have no rows" with scenarios {
+  with_tool(() => {
+    expect run_command("changes in")
+      == CommandResult { exit_code: 1, stderr: "rotations: published.csv: this file is missing\n" }
+
+    write_file("in/published.csv", "student,site,from,to")
+    expect run_command("changes in") == printed("""
+      student,change,site,from,to,reason
+      Ann,added,Elm,2027-09-06,2027-09-17,
+      Ann,added,ICU,2027-09-27,2027-10-01,
+      Bo,added,Elm,2027-09-13,2027-09-17,
+      """)
+  })
+}

@@ -1,6 +1,7 @@
 // Makes the plan around the published weeks that can be kept.
 import ./college { College }
 import ./drafts
+import ./losses
 import ./plan { Plan }
 import ./planner
 import ./rules
@@ -22,7 +23,13 @@ pub fn make_plan(college: College) -> Plan {
   loop {
     held = copy sketch.held
     sketch.follow(made)
-    if sketch.held == held { return made }
+    if sketch.held == held { break }
     made = planner.top_up(sketch.plan())
   }
+
+  if not losses.all_have_reasons(college, made.calendars) {
+    panic("a week was dropped for no reason")
+  }
+
+  made
 }

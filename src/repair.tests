@@ -1,6 +1,10 @@
+import random
+import ./cutting
 import ./extra_places
+import ./plan { Block }
 import ./samples { block, college_of, specialty }
 import ./term
+import ./timetable
 
 // Each student has worked these past weeks, whose hours a test gives them itself.
 fn after_weeks(take college: College, worked: [List<Size?>]) -> College {
@@ -68,4 +72,66 @@ test "a request can move the makeup that a kept week rests on" {
   expect made.calendars == [[block(0, 1, 2), block(1, 2, 3)]]
   expect made.college.students[0].booked == [block(1, 2, 3)]
   expect extra_places.plan_if_granted(made).calendars == [[block(0, 0, 1), block(1, 1, 3)]]
+}
+
+fn with_published(take college: College, calendars: [List<Block>]) -> College {
+  for at, edit student in college.students { student.published = calendars[at] }
+  college
+}
+
+// A drawn college whose plan was published before hours were missed and places changed. A few
+// students were given weeks that follow no rule at all.
+fn upset_college(seed: u32) -> College {
+  var rng = random.new(seed)
+  before = match seed % 3 {
+    0 => samples.random_college(seed)
+    1 => samples.rushed_college(seed)
+    else => samples.crowded_college(seed)
+  }
+
+  var college = with_published(before, planner.make_plan(before).calendars)
+  for edit needs in college.specialties {
+    if rng.chance(0.4) { needs.required += 8 }
+  }
+
+  for edit site in college.sites {
+    for edit places in site.places {
+      if rng.chance(0.2) { places = rng.below(3) }
+    }
+  }
+
+  for edit student in college.students {
+    if rng.chance(0.2) and college.sites.size > 0 {
+      sites = List<Size?>.filled_by(college.term.weeks, _ => rng.below(college.sites.size))
+      student.published = timetable.blocks(sites)
+    }
+
+    if student.booked.is_empty() {
+      student.is_free[rng.below(college.term.weeks)] = false
+      if rng.chance(0.1) { student.travel_limit = 40 }
+    }
+
+    for booked in student.booked {
+      college.sites[booked.site].places[booked.weeks.first..booked.weeks.end].fill(1)
+    }
+  }
+
+  college
+}
+
+// `make_plan` panics if it breaks a rule, or drops a week for no reason.
+test "a repaired plan that's published needs no repair" (seed: u32) {
+  college = upset_college(seed)
+  calendars = make_plan(college).calendars
+  expect make_plan(with_published(college, calendars)).calendars == calendars
+}
+
+test "the plan that goes with a request has every kept week" (seed: u32) {
+  college = upset_college(seed)
+  made = make_plan(college)
+  granted = extra_places.plan_if_granted(made)
+  for at, student in college.students {
+    kept = cutting.in_common(student.published, made.calendars[at])
+    expect cutting.in_common(kept, granted.calendars[at]) == kept
+  }
 }

@@ -1,6 +1,7 @@
 // Decides which published weeks are kept. That depends on the weeks that are added, since they can
 // finish a prerequisite.
 import ./college { College }
+import ./losses
 import ./plan { Block, Plan }
 import ./scarcity
 import ./term { Weeks }
@@ -42,25 +43,12 @@ fn wanted_weeks(college: College, student: Size) -> Timetable {
     if not person.is_free[week]
         or not person.can_reach(site)
         or person.booked.any(block => block.weeks.has(week))
-        or follows_booking_that_needs_it(college, student, site, week) {
+        or losses.follows_booking_that_needs_it(college, person, site, week) {
       place = none
     }
   }
 
   sites
-}
-
-// Keeping such a week would leave a prerequisite unfinished when the booked block starts.
-pub fn follows_booking_that_needs_it(
-  college: College,
-  student: Size,
-  site: Size,
-  week: Int,
-) -> Bool {
-  college.students[student].booked.any(block => {
-    needed = college.specialties[block.specialty(college)].prerequisites
-    block.weeks.first < week and needed.has(college.sites[site].specialty)
-  })
 }
 
 // Keeps every published week that has no reason to be dropped. Added weeks give way to them.

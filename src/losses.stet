@@ -1,0 +1,118 @@
+// Says why a published week isn't in a finished plan. It shares no search with sketch.stet, so it's
+// also the check on that.
+import ./college { College, Student }
+import ./plan { Block }
+import ./term { Weeks }
+
+pub table Reason | words: Str {
+  away           | "away"
+  too_far        | "too far"
+  booked         | "booked"
+  prerequisite   | "prerequisite"
+  no_place       | "no place"
+}
+
+// Returns the first reason that's true of these calendars, for the student not to be at this site
+// in this week. The college's bookings are those of booked.csv alone.
+pub fn reason(
+  college: College,
+  calendars: [List<Block>],
+  student: Size,
+  site: Size,
+  week: Weeks,
+) -> Reason? {
+  person = college.students[student]
+  if not person.is_free[week] { return :away }
+  if not person.can_reach(site) { return :too_far }
+  if person.booked.any(block => block.site != site and block.weeks.has(week)) { return :booked }
+  if lacks_prerequisite(college, person, calendars[student], site, week)
+      or follows_booking_that_needs_it(college, person, site, week) {
+    return :prerequisite
+  }
+
+  if count_ahead(college, calendars, student, site, week) >= college.sites[site].places[week] {
+    return :no_place
+  }
+
+  none
+}
+
+fn lacks_prerequisite(
+  college: College,
+  student: Student,
+  blocks: [Block],
+  site: Size,
+  week: Weeks,
+) -> Bool {
+  college.specialties[college.sites[site].specialty].prerequisites.any(needed => {
+    plan.missing_hours(college, student, blocks, needed) > 0
+      or blocks.any(block => block.specialty(college) == needed and block.weeks.end > week)
+  })
+}
+
+// Keeping such a week would leave a prerequisite unfinished when the booked block starts.
+pub fn follows_booking_that_needs_it(
+  college: College,
+  student: Student,
+  site: Size,
+  week: Weeks,
+) -> Bool {
+  student.booked.any(block => {
+    needed = college.specialties[block.specialty(college)].prerequisites
+    block.weeks.first < week and needed.has(college.sites[site].specialty)
+  })
+}
+
+// Counts the booked and kept weeks at this site that go before the student's.
+fn count_ahead(
+  college: College,
+  calendars: [List<Block>],
+  student: Size,
+  site: Size,
+  week: Weeks,
+) -> Size {
+  own = precedence(college.students[student], calendars[student], site, week)
+  var count = 0
+  for other, blocks in calendars {
+    person = college.students[other]
+    if holds(person, blocks, site, week)
+        and (precedence(person, blocks, site, week), other) < (own, student) {
+      count += 1
+    }
+  }
+
+  count
+}
+
+fn precedence(student: Student, blocks: [Block], site: Size, week: Weeks) -> Int {
+  if is_at(student.booked, site, week) { return 0 }
+  was_there = if week == 0 {
+    student.weeks_so_far(site) > 0
+  } else {
+    holds(student, blocks, site, week - 1)
+  }
+
+  if was_there { 1 } else { 2 }
+}
+
+fn holds(student: Student, blocks: [Block], site: Size, week: Weeks) -> Bool {
+  is_at(blocks, site, week)
+    and (is_at(student.booked, site, week) or is_at(student.published, site, week))
+}
+
+fn is_at(blocks: [Block], site: Size, week: Weeks) -> Bool {
+  blocks.any(block => block.site == site and block.weeks.has(week))
+}
+
+pub fn all_have_reasons(college: College, calendars: [List<Block>]) -> Bool {
+  for student, person in college.students {
+    for block in person.published {
+      for week in block.weeks.first..block.weeks.end {
+        if is_at(calendars[student], block.site, week) { continue }
+        if reason(college, calendars, student, block.site, week) is none { return false }
+      }
+    }
+  }
+
+  true
+}
