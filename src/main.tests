@@ -773,3 +773,60 @@ test "changes needs published.csv, though it may have no rows" with scenarios {
       """)
   })
 }
+
+test "the makeup place goes to whoever is closest, and the other loses one week" with scenarios {
+  var files = Files()
+  files[:college] = """
+    start,exam,long_commute_minutes,replan_from
+    2027-09-06,2027-11-01,45,2027-09-20
+    """
+  files[:specialties] = """
+    specialty,hours,block_weeks,prerequisites
+    Basics,75,2,
+    Medical,150,4,Basics
+    """
+  files[:sites] = "site,specialty,hours_per_week\nBirch House,Basics,37.5\nLark Ward,Medical,37.5"
+  files[:supervisors] = """
+    site,supervisor,from,to,students
+    Birch House,Novak,2027-09-06,2027-10-29,1
+    Birch House,Osei,2027-09-06,2027-09-17,2
+    Lark Ward,Patel,2027-09-06,2027-10-29,3
+    """
+  files[:students] = "student,home,travel_limit_minutes\nAnn,Town,60\nBo,Town,60\nCy,Town,60"
+  files[:travel] = "home,Birch House,Lark Ward\nTown,20,20"
+  files[:published] = """
+    student,site,from,to
+    Ann,Birch House,2027-09-06,2027-09-17
+    Ann,Lark Ward,2027-09-27,2027-10-22
+    Bo,Birch House,2027-09-06,2027-09-17
+    Bo,Lark Ward,2027-09-27,2027-10-22
+    Cy,Birch House,2027-09-06,2027-09-17
+    Cy,Lark Ward,2027-09-27,2027-10-22
+    """
+  files[:absences] = "student,from,to\nAnn,2027-09-14,2027-09-15\nBo,2027-09-10,2027-09-12"
+  expect_output(
+    files,
+    "changes",
+    """
+      student,change,site,from,to,reason
+      Ann,dropped,Lark Ward,2027-09-27,2027-10-01,prerequisite
+      Ann,added,Birch House,2027-09-27,2027-10-01,
+      Ann,added,Lark Ward,2027-10-25,2027-10-29,
+      Bo,added,Birch House,2027-09-20,2027-09-24,
+      """,
+  )
+  expect_output(
+    files,
+    "blocks",
+    """
+      student,site,from,to
+      Ann,Birch House,2027-09-06,2027-09-17
+      Ann,Birch House,2027-09-27,2027-10-01
+      Ann,Lark Ward,2027-10-04,2027-10-29
+      Bo,Birch House,2027-09-06,2027-09-24
+      Bo,Lark Ward,2027-09-27,2027-10-22
+      Cy,Birch House,2027-09-06,2027-09-17
+      Cy,Lark Ward,2027-09-27,2027-10-22
+      """,
+  )
+}

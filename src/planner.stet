@@ -2,7 +2,7 @@
 import ./board { Aim, Board, Priority }
 import ./college { College, Hours }
 import ./drafts
-import ./plan { Plan }
+import ./plan { Block, Plan }
 import ./rework
 import ./rules
 import ./scarcity
@@ -103,14 +103,14 @@ fn use_empty_places(edit board: Board, order: [Size]) -> Bool {
 }
 
 // A student's place in the queue for a specialty. The first field that differs decides.
-data Turn {
+pub data Turn {
   hours_rank: Hours,
   shortfall_rank: Hours,  // Whoever has gone short in earlier specialties goes first.
   choices: Size,          // Then whoever can reach the fewest sites.
   student: Size,
 }
 
-Turn is Ordered
+pub Turn is Ordered
 
 fn share_out(edit board: Board, order: [Size]) {
   proved require board.college.has_specialties(order)
@@ -127,7 +127,8 @@ fn take_turns(edit board: Board, specialty: Size, earlier: [Size]) {
 
   var queue = Heap<Turn>(), unfinished = List<Size>()
   for student in 0..board.calendars.size {
-    queue.push(turn_of(board, student, specialty, earlier), (a, b) => a < b)
+    turn = turn_of(board.college, student, board.calendars[student], specialty, earlier)
+    queue.push(turn, (a, b) => a < b)
   }
 
   while queue.pop((a, b) => a < b) is some(turn) {
@@ -138,7 +139,8 @@ fn take_turns(edit board: Board, specialty: Size, earlier: [Size]) {
     if board.college.is_prerequisite(specialty) {
       if not give_whole(edit board, turn.student, specialty) { unfinished.push(turn.student) }
     } else if board.book_next(turn.student, specialty) {
-      queue.push(turn_of(board, turn.student, specialty, earlier), (a, b) => a < b)
+      next = turn_of(board.college, turn.student, board.calendars[turn.student], specialty, earlier)
+      queue.push(next, (a, b) => a < b)
     }
   }
 
@@ -213,14 +215,18 @@ fn give_whole(edit board: Board, student: Size, specialty: Size) -> Bool {
 
 // Usually a turn is one block, and goes to whoever has the fewest hours. But half of a prerequisite
 // leads nowhere, so there a turn is all the hours, and goes to whoever is closest to finishing.
-fn turn_of(board: Board, student: Size, specialty: Size, earlier: [Size]) -> Turn {
-  proved require board.has(student, specialty), board.college.has_specialties(earlier)
-
-  college = board.college
-  missing = board.missing(student, specialty)
+pub fn turn_of(
+  college: College,
+  student: Size,
+  blocks: [Block],
+  specialty: Size,
+  earlier: [Size],
+) -> Turn {
+  person = college.students[student]
+  missing = plan.missing_hours(college, person, blocks, specialty)
   Turn {
     hours_rank: if college.is_prerequisite(specialty) { missing } else { -missing },
-    shortfall_rank: -earlier.sum(other => board.missing(student, other)),
+    shortfall_rank: -earlier.sum(other => plan.missing_hours(college, person, blocks, other)),
     choices: college.sites_in_reach(student, specialty).size,
     student,
   }

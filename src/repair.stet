@@ -2,6 +2,7 @@
 import ./college { College }
 import ./drafts
 import ./losses
+import ./makeup
 import ./plan { Plan }
 import ./planner
 import ./rules
@@ -17,13 +18,17 @@ pub fn make_plan(college: College) -> Plan {
   }
 
   var sketch = Sketch.new(college)
+  makeup.save_weeks(edit sketch)
   var made = planner.plan_around(sketch.plan())
 
-  // The search may finish a prerequisite in time for a dropped week, which then has to be kept.
+  // The search moves makeup. That may finish a prerequisite in time for a dropped week, or free a
+  // place that would, and then the week has to be kept.
   loop {
     held = copy sketch.held
     sketch.follow(made)
+    makeup.save_weeks(edit sketch)
     if sketch.held == held { break }
+    sketch.fill_from(made)
     made = planner.top_up(sketch.plan())
   }
 

@@ -21,6 +21,21 @@ pub data Standing { is_unbooked: Bool, is_arriving: Bool, student: Size }
 
 pub Standing is Ordered
 
+pub fn Standing.of(
+  college: College,
+  student: Size,
+  held: Timetable,
+  site: Size,
+  week: Weeks,
+) -> Standing {
+  person = college.students[student]
+  Standing {
+    is_unbooked: not person.booked.any(block => block.weeks.has(week)),
+    is_arriving: not person.was_at(site, week, held),
+    student,
+  }
+}
+
 pub fn Sketch.new(college: College) -> Sketch {
   count = college.students.size
   var sketch = Sketch {
@@ -68,7 +83,7 @@ fn Sketch.choose_kept_weeks(edit self) {
       for student, opening in openings {
         site = @wanted[student][week] else continue
         if college.sites[site].specialty == specialty and opening <= week {
-          queue.push((@standing(student, site, week), site))
+          queue.push((Standing.of(college, student, @held[student], site, week), site))
         }
       }
 
@@ -81,13 +96,21 @@ fn Sketch.choose_kept_weeks(edit self) {
   }
 }
 
-pub fn Sketch.standing(self, student: Size, site: Size, week: Weeks) -> Standing {
-  person = @college.students[student]
-  Standing {
-    is_unbooked: not person.booked.any(block => block.weeks.has(week)),
-    is_arriving: not person.was_at(site, week, @held[student]),
-    student,
+// By site and week, the last standing that would still get a place.
+pub fn Sketch.cutoffs(self) -> List<List<Standing>> {
+  var cutoffs = spare_places(@college, @held).map(by_week => by_week.map(spare => {
+    Standing { is_unbooked: spare > 0, is_arriving: true, student: @held.size }
+  }))
+
+  for student, held in @held {
+    for week, place in held {
+      site = place else continue
+      standing = Standing.of(@college, student, held, site, week)
+      if standing > cutoffs[site][week] { cutoffs[site][week] = standing }
+    }
   }
+
+  cutoffs
 }
 
 // Returns the week from which the specialty's prerequisites are finished, or else the term's end.
@@ -144,19 +167,38 @@ pub fn drop_spare_weeks(college: College, student: Size, held: Timetable, edit a
 // By site and week.
 pub fn spare_places(college: College, timetables: [Timetable]) -> List<List<Int>> {
   var spare = college.sites.map(site => site.places.map(count => Int(count)))
-  for sites in timetables {
-    for week, place in sites {
-      if place is some(site) { spare[site][week] -= 1 }
-    }
-  }
-
+  for sites in timetables { add_places(edit spare, sites, -1) }
   spare
+}
+
+pub fn add_places(edit spare: [List<Int>], sites: Timetable, change: Int) {
+  for week, place in sites {
+    if place is some(site) { spare[site][week] += change }
+  }
 }
 
 // Takes its added weeks from a plan that was made around its held ones.
 pub fn Sketch.follow(edit self, made: Plan) {
-  @added = made.calendars.map(blocks => timetable.of(blocks, made.college.term.weeks))
-  _ = @drop_misfits()
+  for edit sites in @added { sites.fill(none) }
+  @fill_from(made)
+}
+
+// Adds the weeks of an earlier plan that still fit, in specialties that are short.
+pub fn Sketch.fill_from(edit self, made: Plan) {
+  college = @college
+  var spare = spare_places(college, @held + @added)
+  for student, person in college.students {
+    calendar = @calendar(student)
+    for block in made.calendars[student] {
+      if plan.missing_hours(college, person, calendar, block.specialty(college)) == 0 { continue }
+      for week in block.weeks.first..block.weeks.end {
+        if spare[block.site][week] == 0 or calendar.any(other => other.weeks.has(week)) { continue }
+        spare[block.site][week] -= 1
+        @added[student][week] = block.site
+      }
+    }
+  }
+
   @settle()
 }
 

@@ -1,0 +1,104 @@
+// Shares out the empty places among students who have to make up a prerequisite in time for their
+// published weeks.
+import ./plan
+import ./planner { Turn }
+import ./routes
+import ./sketch { Sketch, Standing, add_places, spare_places }
+import ./timetable { Timetable }
+
+// Afterward, the sketch's added weeks are just the makeup that its kept weeks rest on.
+pub fn save_weeks(edit sketch: Sketch) {
+  order = copy sketch.order
+  drop_unneeded(edit sketch)
+
+  // Makeup can turn out to save nothing, and then its places are offered again.
+  loop {
+    before = copy sketch.held
+    for position, specialty in order { take_turns(edit sketch, specialty, order[..position]) }
+    drop_unneeded(edit sketch)
+    if sketch.held == before { return }
+  }
+}
+
+fn drop_unneeded(edit sketch: Sketch) {
+  for student, edit added in sketch.added {
+    routes.drop_unneeded(sketch.college, student, sketch.held[student], edit added)
+  }
+}
+
+// The sharing out of one prerequisite. `cutoffs` and `spare` are by site and week.
+type Round {
+  specialty: Size,
+  earlier: List<Size>,
+  cutoffs: List<List<Standing>>,
+  spare: List<List<Int>>,
+}
+
+fn take_turns(edit sketch: Sketch, specialty: Size, earlier: [Size]) {
+  var queue = List<Turn>()
+  for student in 0..sketch.held.size {
+    if turn_of(sketch, student, specialty, earlier) is some(turn) { queue.push(turn) }
+  }
+
+  if queue.is_empty() { return }
+  var round = Round {
+    specialty,
+    earlier: copy earlier,
+    cutoffs: sketch.cutoffs(),
+    spare: spare_places(sketch.college, sketch.held + sketch.added),
+  }
+
+  for turn in queue.sorted() { round.take_turn(edit sketch, turn.student) }
+  sketch.settle()
+}
+
+// Returns none unless the student has hours to make up, and a dropped week that needs them.
+fn turn_of(sketch: Sketch, student: Size, specialty: Size, earlier: [Size]) -> Turn? {
+  college = sketch.college
+  is_at_stake = any week, place in sketch.wanted[student] {
+    place is some(site)
+      and sketch.held[student][week] is none
+      and college.specialties[college.sites[site].specialty].prerequisites.has(specialty)
+  }
+
+  if not is_at_stake { return none }
+  others =
+    timetable.blocks(sketch.added[student]).filter(block => block.specialty(college) != specialty)
+  blocks = timetable.blocks(sketch.held[student]) + others
+  if plan.missing_hours(college, college.students[student], blocks, specialty) == 0 { return none }
+  planner.turn_of(college, student, blocks, specialty, earlier)
+}
+
+fn Round.take_turn(edit self, edit sketch: Sketch, student: Size) {
+  route = @best_route(sketch, student) else return
+  if route.weeks_saved > 0 { @follow(edit sketch, student, route) }
+}
+
+// The student's own makeup places count as empty.
+fn Round.best_route(edit self, sketch: Sketch, student: Size) -> routes.Route? {
+  add_places(edit @spare, sketch.added[student], 1)
+  route = routes.best(sketch, @cutoffs, @spare, student)
+  add_places(edit @spare, sketch.added[student], -1)
+  route
+}
+
+// A route may count on a later prerequisite too, but the student has to wait for a turn at that
+// one, unless they've had it already.
+fn Round.follow(edit self, edit sketch: Sketch, student: Size, take route: routes.Route) {
+  college = sketch.college
+  had = timetable.blocks(sketch.added[student]).map(block => block.specialty(college))
+  for edit place in route.makeup {
+    specialty = college.sites[place else continue].specialty
+    if specialty != @specialty and not @earlier.has(specialty) and not had.has(specialty) {
+      place = none
+    }
+  }
+
+  @assign(edit sketch, student, route.makeup)
+}
+
+fn Round.assign(edit self, edit sketch: Sketch, student: Size, makeup: Timetable) {
+  add_places(edit @spare, sketch.added[student], 1)
+  add_places(edit @spare, makeup, -1)
+  sketch.added[student] = makeup
+}

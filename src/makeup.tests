@@ -1,0 +1,106 @@
+import random
+import ./college { College, Hours }
+import ./cutting
+import ./plan { Block }
+import ./repair
+import ./samples { block, college_of, specialty }
+import ./losses
+
+fn repaired(college: College) -> List<List<Block>> { repair.make_plan(college).calendars }
+
+test "makeup goes further away for longer hours, if that's in time" {
+  specialties = [specialty(40, 2), specialty(80, 2, after: [0])]
+  var college = college_of(5, 1, specialties, [(0, 1), (0, 1), (1, 1)])
+  college.sites[0].weekly_hours = 20
+  college.students[0].commutes[1] = 80
+  college.students[0].published = [block(2, 1, 3)]
+  expect repaired(college) == [[block(1, 0, 1), block(2, 1, 3)]]
+}
+
+test "of two prerequisites, the one that can wait does" {
+  specialties = [specialty(40, 1), specialty(40, 1), specialty(80, 2, after: [0, 1])]
+  var college = college_of(6, 1, specialties, [(0, 1), (1, 1), (2, 1)])
+  urgent = each(0, 1)
+  college.sites[urgent].places[1] = 0
+  college.sites[1 - urgent].places[2..].fill(0)
+  college.students[0].published = [block(2, 2, 4)]
+  expect repaired(college) == [[block(urgent, 0, 1), block(1 - urgent, 1, 2), block(2, 2, 4)]]
+}
+
+test "a week that makeup replaces is made up in its turn, in time for what needs it" {
+  specialties = [specialty(40, 1), specialty(80, 2, after: [0]), specialty(80, 2, after: [0, 1])]
+  var college = college_of(6, 1, specialties, [(0, 1), (1, 1), (2, 1)])
+  college.students[0].published = [block(1, 0, 2), block(2, 2, 4)]
+  expect repaired(college) == [[block(0, 0, 1), block(1, 1, 3), block(2, 3, 5)]]
+}
+
+test "makeup doesn't replace a published week that doesn't need it" {
+  specialties = [specialty(40, 1), specialty(40, 1), specialty(80, 2, after: [0])]
+  var college = college_of(3, 1, specialties, [(0, 0), (1, 1), (2, 1)])
+  college.sites[0].places[0] = 1
+  college.students[0].published = [block(1, 0, 1), block(2, 1, 3)]
+  expect repaired(college) == [[block(1, 0, 1)]]
+}
+
+test "whoever is closest to finishing doesn't go first for makeup that would save nothing" {
+  var college = college_of(4, 2, [specialty(40, 1), specialty(40, 1, after: [0])], [(0, 1), (1, 1)])
+  college.sites[1].places[2] = 0
+  college.students[0].earned[0] = 32
+  college.students[0].published = [block(1, 2, 3)]
+  college.students[1].published = [block(1, 1, 2)]
+  expect repaired(college) == [[block(0, 1, 2), block(1, 3, 4)], [block(0, 0, 1), block(1, 1, 2)]]
+}
+
+// One student, who has missed hours in several specialties whose sites are often full.
+fn student_behind(seed: Int) -> College {
+  var rng = random.new(seed), college = samples.rushed_college(u32(seed))
+  college.students.truncate(1)
+  edit student = college.students[0]
+  for at, needs in college.specialties {
+    student.earned[at] = max(needs.required - Hours.units(750 * rng.below(7)), 0)
+  }
+
+  for week in 1..college.term.weeks {
+    if rng.chance(0.3) { continue }
+    site = week * college.sites.size / college.term.weeks
+    student.published.push(block(site, week, week + 1))
+    if rng.chance(0.9) { college.sites[site].places[week] = 1 }
+  }
+
+  college
+}
+
+fn weeks_kept(college: College, blocks: [Block]) -> Int {
+  cutting.in_common(college.students[0].published, blocks).sum(part => part.weeks.size())
+}
+
+// Tries every calendar that begins with these blocks, keeps the rules and has a reason for each
+// dropped week.
+fn most_weeks_kept(college: College, blocks: List<Block>, week: Int) -> Int {
+  if not plan.is_valid_calendar(college, 0, blocks) { return 0 }
+  if week == college.term.weeks {
+    return if losses.all_have_reasons(college, [blocks]) { weeks_kept(college, blocks) } else { 0 }
+  }
+
+  var most = most_weeks_kept(college, blocks, week + 1)
+  for at, site in college.sites {
+    is_of_use = college.students[0].published.has(block(at, week, week + 1))
+      or (college.is_prerequisite(site.specialty)
+        and plan.missing_hours(college, college.students[0], blocks, site.specialty) > 0)
+    if is_of_use and site.places[week] > 0 {
+      most = max(most, most_weeks_kept(college, blocks + [block(at, week, week + 1)], week + 1))
+    }
+  }
+
+  most
+}
+
+test "no other calendar would keep more of a student's published weeks" {
+  set_time_limit(120s)
+  missed = List.filled_by(1000, seed => seed).filter(seed => {
+    college = student_behind(seed)
+    weeks_kept(college, repaired(college)[0]) != most_weeks_kept(college, [], 0)
+  })
+
+  expect missed == []
+}

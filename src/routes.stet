@@ -1,0 +1,186 @@
+// Finds the makeup that saves the most of one student's published weeks. It goes through the term a
+// week at a time, and follows each choice of which prerequisite to make up.
+import ./college { College, Hours }
+import ./plan
+import ./sketch { Sketch, Standing }
+import ./term { Weeks }
+import ./timetable { Timetable }
+
+// There are more than this only if many weeks of several prerequisites were missed. Then the
+// search goes on with the most promising, since there could be millions.
+const max_routes = 32
+
+// One way through the term so far. `missing` is by specialty, and counts the later held weeks too.
+pub data Route { held: Timetable, makeup: Timetable, missing: List<Hours>, weeks_saved: Size = 0 }
+
+// What the search needs to know of a specialty.
+data Timing {
+  ends: Weeks = 0,  // It isn't finished before this, because of its own booked and kept weeks.
+  needed_in: List<Weeks> = [],  // The weeks that could be kept, and have it as a prerequisite.
+}
+
+type Search {
+  sketch: read Sketch,
+  cutoffs: [List<Standing>],
+  student: Size,
+  timings: List<Timing> = [],
+}
+
+// `cutoffs` and `spare` are by site and week. Returns none if the spare places aren't enough even
+// for the weeks that the student holds now.
+pub fn best(
+  sketch: Sketch,
+  cutoffs: [List<Standing>],
+  spare: [List<Int>],
+  student: Size,
+) -> Route? {
+  college = sketch.college
+  var search = Search { sketch, cutoffs, student }
+  search.timings = search.find_timings()
+  blocks = timetable.blocks(sketch.held[student])
+  var routes: List<Route> = [
+    Route {
+      held: sketch.held[student],
+      makeup: timetable.of([], college.term.weeks),
+      missing: List.filled_by(college.specialties.size, at => {
+        plan.missing_hours(college, college.students[student], blocks, at)
+      }),
+    },
+  ]
+
+  for week in 0..college.term.weeks {
+    var next = List<Route>()
+    for route in take routes { search.advance(route, week, spare, edit next) }
+    routes = most_promising(next, week)
+  }
+
+  var found = copy try routes.first()
+  drop_unneeded(college, student, found.held, edit found.makeup)
+  found
+}
+
+// Leaves only the makeup that a held week rests on.
+pub fn drop_unneeded(college: College, student: Size, held: Timetable, edit added: Timetable) {
+  needed = timetable.blocks(held)
+    .flat_map(block => copy college.specialties[block.specialty(college)].prerequisites)
+  for edit place in added {
+    if place is some(site) and not needed.has(college.sites[site].specialty) { place = none }
+  }
+
+  sketch.drop_spare_weeks(college, student, held, edit added)
+}
+
+fn Search.find_timings(self) -> List<Timing> {
+  college = @sketch.college
+  held = @sketch.held[@student]
+  var timings = List.filled(college.specialties.size, Timing {}), at_best = copy held
+  for week in 0..college.term.weeks {
+    site = held[week] else @place_to_win(week, at_best) else continue
+    at_best[week] = site
+    specialty = college.sites[site].specialty
+    if (held[week] else @place_to_win(week, held)) is not none {
+      timings[specialty].ends = week + 1
+    }
+
+    for needed in college.specialties[specialty].prerequisites {
+      timings[needed].needed_in.push(week)
+    }
+  }
+
+  timings
+}
+
+// Returns the published site for this week, if the student would get a place there.
+fn Search.place_to_win(self, week: Weeks, held: Timetable) -> Size? {
+  site = try @sketch.wanted[@student][week]
+  if Standing.of(@sketch.college, @student, held, site, week) <= @cutoffs[site][week] {
+    site
+  } else {
+    none
+  }
+}
+
+// Adds each way to spend this week to `next`.
+fn Search.advance(
+  self,
+  take route: Route,
+  week: Weeks,
+  spare: [List<Int>],
+  edit next: List<Route>,
+) {
+  college = @sketch.college
+  if route.held[week] is some(site) {
+    if @is_prepared(route, college.sites[site].specialty, week) { next.push(route) }
+    return
+  }
+
+  if @place_to_win(week, route.held) is some(site)
+      and @is_prepared(route, college.sites[site].specialty, week) {
+    route.held[week] = site
+    route.weeks_saved += 1
+    route.earn(college, site)
+    next.push(route)
+    return
+  }
+
+  sites = @makeup_sites(route, week, spare)
+  for site in sites {
+    var further = copy route
+    further.makeup[week] = site
+    further.earn(college, site)
+    next.push(further)
+  }
+
+  if sites.is_empty() { next.push(route) }
+}
+
+fn Route.earn(edit self, college: College, at: Size) {
+  site = college.sites[at]
+  @missing[site.specialty] = max(@missing[site.specialty] - site.weekly_hours, 0)
+}
+
+fn Search.is_prepared(self, route: Route, specialty: Size, week: Weeks) -> Bool {
+  @sketch.college.specialties[specialty].prerequisites.all(
+    needed => route.missing[needed] == 0 and @timings[needed].ends <= week
+  )
+}
+
+// Returns the best site for each prerequisite that could be made up in this week, starting with the
+// one that's needed first. The best gives the most of the missing hours, and then is nearest.
+fn Search.makeup_sites(self, route: Route, week: Weeks, spare: [List<Int>]) -> List<Size> {
+  college = @sketch.college
+  if not college.students[@student].is_free[week] { return [] }
+
+  var sites = List<Size>()
+  for specialty, missing in route.missing {
+    last_use = @timings[specialty].needed_in.last() else continue
+    if missing == 0 or last_use <= week or not @is_prepared(route, specialty, week) { continue }
+
+    open = college.sites_in_reach(@student, specialty).filter(site => spare[site][week] > 0)
+    chosen = open.min_by(site => {
+      (-min(college.sites[site].weekly_hours, missing), college.students[@student].commute(site))
+    })
+
+    if chosen is some(site) { sites.push(site) }
+  }
+
+  sites.sorted_by(site => @timings[college.sites[site].specialty].needed_in[0])
+}
+
+fn most_promising(take routes: List<Route>, week: Weeks) -> List<Route> {
+  routes.sort_by(route => (-route.weeks_saved, route.missing.sum(), route.held[week] is none))
+  var chosen = List<Route>()
+  for route in take routes {
+    if chosen.size == max_routes { break }
+    if not chosen.any(other => other.is_as_good_as(route, week)) { chosen.push(route) }
+  }
+
+  chosen
+}
+
+// Keeping this week matters by itself, since it puts the student first for the next.
+fn Route.is_as_good_as(self, other: Route, week: Weeks) -> Bool {
+  @weeks_saved >= other.weeks_saved
+    and (@held[week] is not none or other.held[week] is none)
+    and every at, hours in @missing { hours <= other.missing[at] }
+}
