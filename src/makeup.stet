@@ -2,7 +2,7 @@
 // published weeks.
 import ./plan
 import ./planner { Turn }
-import ./routes
+import ./routes { Route }
 import ./sketch { Sketch, Standing, add_places, spare_places }
 import ./timetable { Timetable }
 
@@ -32,6 +32,8 @@ type Round {
   earlier: List<Size>,
   cutoffs: List<List<Standing>>,
   spare: List<List<Int>>,
+  weeks_saved: List<Size>,  // By student, in this round.
+  may_move: List<Bool>,     // By student, until they've been asked to make way and couldn't.
 }
 
 fn take_turns(edit sketch: Sketch, specialty: Size, earlier: [Size]) {
@@ -46,6 +48,8 @@ fn take_turns(edit sketch: Sketch, specialty: Size, earlier: [Size]) {
     earlier: copy earlier,
     cutoffs: sketch.cutoffs(),
     spare: spare_places(sketch.college, sketch.held + sketch.added),
+    weeks_saved: List.filled(sketch.held.size, 0),
+    may_move: List.filled(sketch.held.size, true),
   }
 
   for turn in queue.sorted() { round.take_turn(edit sketch, turn.student) }
@@ -70,12 +74,71 @@ fn turn_of(sketch: Sketch, student: Size, specialty: Size, earlier: [Size]) -> T
 }
 
 fn Round.take_turn(edit self, edit sketch: Sketch, student: Size) {
-  route = @best_route(sketch, student) else return
-  if route.weeks_saved > 0 { @follow(edit sketch, student, route) }
+  if @best_route(sketch, student) is some(route) and route.weeks_saved > 0 {
+    @follow(edit sketch, student, route)
+  }
+
+  // Those who went first took the earliest places, though they may have had time to wait.
+  while @route_if_others_move(sketch, student) is some(route)
+      and route.weeks_saved > @weeks_saved[student] {
+    if @make_way(edit sketch, student, route) { return }
+  }
+}
+
+fn Round.route_if_others_move(self, sketch: Sketch, student: Size) -> Route? {
+  var spare = copy @spare
+  add_places(edit spare, sketch.added[student], 1)
+  for other, sites in sketch.added {
+    if other == student or not @may_move[other] { continue }
+    for week, place in sites {
+      if place is some(site) and sketch.college.sites[site].specialty == @specialty {
+        spare[site][week] += 1
+      }
+    }
+  }
+
+  routes.best(sketch, @cutoffs, spare, student)
+}
+
+// Gives the student this route, and moves whoever is in its way to empty places. If that would cost
+// one of them a published week, it puts everyone back and returns false.
+fn Round.make_way(edit self, edit sketch: Sketch, student: Size, route: Route) -> Bool {
+  var before: List<(Size, Timetable, Size)> = [
+    (student, sketch.added[student], @weeks_saved[student]),
+  ]
+  @follow(edit sketch, student, route)
+  for week, place in copy sketch.added[student] {
+    site = place else continue
+    if @spare[site][week] >= 0 { continue }
+
+    other = @occupant(sketch, site, week, student)
+    before.push((other, sketch.added[other], @weeks_saved[other]))
+    if @best_route(sketch, other) is some(detour) and detour.weeks_saved >= @weeks_saved[other] {
+      @follow(edit sketch, other, detour)
+      continue
+    }
+
+    for (moved, makeup, weeks_saved) in reverse before {
+      @assign(edit sketch, moved, makeup, weeks_saved)
+    }
+
+    @may_move[other] = false
+    return false
+  }
+
+  true
+}
+
+fn Round.occupant(self, sketch: Sketch, site: Size, week: Size, besides: Size) -> Size {
+  for other, sites in sketch.added {
+    if other != besides and @may_move[other] and sites[week] == site { return other }
+  }
+
+  panic("a route takes only an empty place, or that of someone who may move")
 }
 
 // The student's own makeup places count as empty.
-fn Round.best_route(edit self, sketch: Sketch, student: Size) -> routes.Route? {
+fn Round.best_route(edit self, sketch: Sketch, student: Size) -> Route? {
   add_places(edit @spare, sketch.added[student], 1)
   route = routes.best(sketch, @cutoffs, @spare, student)
   add_places(edit @spare, sketch.added[student], -1)
@@ -84,7 +147,7 @@ fn Round.best_route(edit self, sketch: Sketch, student: Size) -> routes.Route? {
 
 // A route may count on a later prerequisite too, but the student has to wait for a turn at that
 // one, unless they've had it already.
-fn Round.follow(edit self, edit sketch: Sketch, student: Size, take route: routes.Route) {
+fn Round.follow(edit self, edit sketch: Sketch, student: Size, take route: Route) {
   college = sketch.college
   had = timetable.blocks(sketch.added[student]).map(block => block.specialty(college))
   for edit place in route.makeup {
@@ -94,11 +157,18 @@ fn Round.follow(edit self, edit sketch: Sketch, student: Size, take route: route
     }
   }
 
-  @assign(edit sketch, student, route.makeup)
+  @assign(edit sketch, student, route.makeup, route.weeks_saved)
 }
 
-fn Round.assign(edit self, edit sketch: Sketch, student: Size, makeup: Timetable) {
+fn Round.assign(
+  edit self,
+  edit sketch: Sketch,
+  student: Size,
+  makeup: Timetable,
+  weeks_saved: Size,
+) {
   add_places(edit @spare, sketch.added[student], 1)
   add_places(edit @spare, makeup, -1)
   sketch.added[student] = makeup
+  @weeks_saved[student] = weeks_saved
 }

@@ -51,6 +51,21 @@ test "whoever is closest to finishing doesn't go first for makeup that would sav
   expect repaired(college) == [[block(0, 1, 2), block(1, 3, 4)], [block(0, 0, 1), block(1, 1, 2)]]
 }
 
+test "whoever is closest to finishing makes way, but only if that costs her nothing" {
+  var college = college_of(5, 3, [specialty(40, 1), specialty(40, 1, after: [0])], [(0, 1), (1, 3)])
+  college.sites[0].places[2..].fill(0)
+  for at, edit student in college.students {
+    student.earned[0] = Hours.units(3200 - 800 * at)
+    student.published = [block(1, 2, 3)]
+  }
+
+  college.students[1].published = [block(1, 1, 2)]
+  (early, late) = ([block(0, 0, 1), block(1, 1, 2)], [block(0, 1, 2), block(1, 2, 3)])
+  expect repaired(college) == [late, early, []]
+  college.students[0].published = [block(1, 1, 2)]
+  expect repaired(college) == [early, [], late]
+}
+
 // One student, who has missed hours in several specialties whose sites are often full.
 fn student_behind(seed: Int) -> College {
   var rng = random.new(seed), college = samples.rushed_college(u32(seed))
