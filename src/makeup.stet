@@ -3,7 +3,7 @@
 import ./plan
 import ./planner { Turn }
 import ./routes { Route }
-import ./sketch { Sketch, Standing, add_places, spare_places }
+import ./sketch { Sketch, Standing, spare_places }
 import ./timetable { Timetable }
 
 // Afterward, the sketch's added weeks are just the makeup that its kept weeks rest on.
@@ -32,8 +32,9 @@ type Round {
   earlier: List<Size>,
   cutoffs: List<List<Standing>>,
   spare: List<List<Int>>,
+  spare_if_moved: List<List<Int>>,  // If all who may move gave up their makeup in this specialty.
   weeks_saved: List<Size>,  // By student, in this round.
-  may_move: List<Bool>,     // By student, until they've been asked to make way and couldn't.
+  may_move: List<Bool>,  // By student, until they've been asked to make way and couldn't.
 }
 
 fn take_turns(edit sketch: Sketch, specialty: Size, earlier: [Size]) {
@@ -43,15 +44,18 @@ fn take_turns(edit sketch: Sketch, specialty: Size, earlier: [Size]) {
   }
 
   if queue.is_empty() { return }
+  spare = spare_places(sketch.college, sketch.held)
   var round = Round {
     specialty,
     earlier: copy earlier,
     cutoffs: sketch.cutoffs(),
-    spare: spare_places(sketch.college, sketch.held + sketch.added),
+    spare,
+    spare_if_moved: spare,
     weeks_saved: List.filled(sketch.held.size, 0),
     may_move: List.filled(sketch.held.size, true),
   }
 
+  for student in 0..sketch.held.size { round.count_places(sketch, student, -1) }
   for turn in queue.sorted() { round.take_turn(edit sketch, turn.student) }
   sketch.settle()
 }
@@ -79,25 +83,10 @@ fn Round.take_turn(edit self, edit sketch: Sketch, student: Size) {
   }
 
   // Those who went first took the earliest places, though they may have had time to wait.
-  while @route_if_others_move(sketch, student) is some(route)
+  while @best_route(sketch, student, others_move: true) is some(route)
       and route.weeks_saved > @weeks_saved[student] {
     if @make_way(edit sketch, student, route) { return }
   }
-}
-
-fn Round.route_if_others_move(self, sketch: Sketch, student: Size) -> Route? {
-  var spare = copy @spare
-  add_places(edit spare, sketch.added[student], 1)
-  for other, sites in sketch.added {
-    if other == student or not @may_move[other] { continue }
-    for week, place in sites {
-      if place is some(site) and sketch.college.sites[site].specialty == @specialty {
-        spare[site][week] += 1
-      }
-    }
-  }
-
-  routes.best(sketch, @cutoffs, spare, student)
 }
 
 // Gives the student this route, and moves whoever is in its way to empty places. If that would cost
@@ -122,7 +111,9 @@ fn Round.make_way(edit self, edit sketch: Sketch, student: Size, route: Route) -
       @assign(edit sketch, moved, makeup, weeks_saved)
     }
 
+    @count_places(sketch, other, 1)
     @may_move[other] = false
+    @count_places(sketch, other, -1)
     return false
   }
 
@@ -138,11 +129,21 @@ fn Round.occupant(self, sketch: Sketch, site: Size, week: Size, besides: Size) -
 }
 
 // The student's own makeup places count as empty.
-fn Round.best_route(edit self, sketch: Sketch, student: Size) -> Route? {
-  add_places(edit @spare, sketch.added[student], 1)
-  route = routes.best(sketch, @cutoffs, @spare, student)
-  add_places(edit @spare, sketch.added[student], -1)
+fn Round.best_route(edit self, sketch: Sketch, student: Size, others_move: Bool = false) -> Route? {
+  @count_places(sketch, student, 1)
+  route = routes.best(sketch, @cutoffs, if others_move { @spare_if_moved } else { @spare }, student)
+  @count_places(sketch, student, -1)
   route
+}
+
+// Adds `change` to the spare places wherever the student has makeup.
+fn Round.count_places(edit self, sketch: Sketch, student: Size, change: Int) {
+  for week, place in sketch.added[student] {
+    site = place else continue
+    @spare[site][week] += change
+    could_move = @may_move[student] and sketch.college.sites[site].specialty == @specialty
+    if not could_move { @spare_if_moved[site][week] += change }
+  }
 }
 
 // A route may count on a later prerequisite too, but the student has to wait for a turn at that
@@ -167,8 +168,8 @@ fn Round.assign(
   makeup: Timetable,
   weeks_saved: Size,
 ) {
-  add_places(edit @spare, sketch.added[student], 1)
-  add_places(edit @spare, makeup, -1)
+  @count_places(sketch, student, 1)
   sketch.added[student] = makeup
+  @count_places(sketch, student, -1)
   @weeks_saved[student] = weeks_saved
 }

@@ -6,9 +6,11 @@ import ./sketch { Sketch, Standing }
 import ./term { Weeks }
 import ./timetable { Timetable }
 
-// There are more than this only if many weeks of several prerequisites were missed. Then the
-// search goes on with the most promising, since there could be millions.
+// There are more routes than this only if many weeks of several prerequisites were missed, and then
+// there could be millions. From there on, the search follows only the most promising, and the
+// class shares `routes_per_class`, so that a large one doesn't take minutes.
 const max_routes = 32
+const routes_per_class = 1000
 
 // One way through the term so far. `missing` is by specialty, and counts the later held weeks too.
 pub data Route { held: Timetable, makeup: Timetable, missing: List<Hours>, weeks_saved: Size = 0 }
@@ -24,6 +26,7 @@ type Search {
   cutoffs: [List<Standing>],
   student: Size,
   timings: List<Timing> = [],
+  by_urgency: List<(Size, List<Size>)> = [],  // Prerequisites, each with its sites in reach.
 }
 
 // `cutoffs` and `spare` are by site and week. Returns none if the spare places aren't enough even
@@ -37,6 +40,7 @@ pub fn best(
   college = sketch.college
   var search = Search { sketch, cutoffs, student }
   search.timings = search.find_timings()
+  search.by_urgency = search.prerequisites_by_urgency()
   blocks = timetable.blocks(sketch.held[student])
   var routes: List<Route> = [
     Route {
@@ -48,10 +52,15 @@ pub fn best(
     },
   ]
 
+  var width = max_routes
   for week in 0..college.term.weeks {
     var next = List<Route>()
     for route in take routes { search.advance(route, week, spare, edit next) }
-    routes = most_promising(next, week)
+    routes = search.most_promising(next, week, width + 1)
+    if routes.size > width {
+      width = min(width, routes_per_class.ceil_div(college.students.size))
+      routes.truncate(width)
+    }
   }
 
   var found = copy try routes.first()
@@ -88,6 +97,13 @@ fn Search.find_timings(self) -> List<Timing> {
   }
 
   timings
+}
+
+fn Search.prerequisites_by_urgency(self) -> List<(Size, List<Size>)> {
+  @sketch.order
+    .filter(at => not @timings[at].needed_in.is_empty())
+    .sorted_by(at => @timings[at].needed_in[0])
+    .map(at => (at, @sketch.college.sites_in_reach(@student, at)))
 }
 
 // Returns the published site for this week, if the student would get a place there.
@@ -145,37 +161,54 @@ fn Search.is_prepared(self, route: Route, specialty: Size, week: Weeks) -> Bool 
   )
 }
 
-// Returns the best site for each prerequisite that could be made up in this week, starting with the
-// one that's needed first. The best gives the most of the missing hours, and then is nearest.
+// Returns the best site for each prerequisite that could be made up in this week. The best gives
+// the most of the missing hours, and then is nearest.
 fn Search.makeup_sites(self, route: Route, week: Weeks, spare: [List<Int>]) -> List<Size> {
   college = @sketch.college
-  if not college.students[@student].is_free[week] { return [] }
+  person = college.students[@student]
+  if not person.is_free[week] { return [] }
 
   var sites = List<Size>()
-  for specialty, missing in route.missing {
-    last_use = @timings[specialty].needed_in.last() else continue
-    if missing == 0 or last_use <= week or not @is_prepared(route, specialty, week) { continue }
+  for (specialty, in_reach) in @by_urgency {
+    missing = route.missing[specialty]
+    if missing == 0 or not @is_prepared(route, specialty, week) { continue }
+    if not @timings[specialty].needed_in.any(later => later > week) { continue }
 
-    open = college.sites_in_reach(@student, specialty).filter(site => spare[site][week] > 0)
-    chosen = open.min_by(site => {
-      (-min(college.sites[site].weekly_hours, missing), college.students[@student].commute(site))
+    chosen = in_reach.min_by(site => {
+      (
+        spare[site][week] <= 0,
+        -min(college.sites[site].weekly_hours, missing),
+        person.commute(site),
+      )
     })
 
-    if chosen is some(site) { sites.push(site) }
+    if chosen is some(site) and spare[site][week] > 0 { sites.push(site) }
   }
 
-  sites.sorted_by(site => @timings[college.sites[site].specialty].needed_in[0])
+  sites
 }
 
-fn most_promising(take routes: List<Route>, week: Weeks) -> List<Route> {
-  routes.sort_by(route => (-route.weeks_saved, route.missing.sum(), route.held[week] is none))
+// Returns up to `count` routes, best first, and none that another is as good as in every way.
+fn Search.most_promising(self, take routes: List<Route>, week: Weeks, count: Size) -> List<Route> {
+  if routes.size <= 1 { return routes }
+
+  routes.sort_with((one, other) => @is_ahead(one, other, week))
   var chosen = List<Route>()
   for route in take routes {
-    if chosen.size == max_routes { break }
+    if chosen.size == count { break }
     if not chosen.any(other => other.is_as_good_as(route, week)) { chosen.push(route) }
   }
 
   chosen
+}
+
+fn Search.is_ahead(self, one: Route, other: Route, week: Weeks) -> Bool {
+  if one.weeks_saved != other.weeks_saved { return one.weeks_saved > other.weeks_saved }
+  for (at, _) in @by_urgency {
+    if one.missing[at] != other.missing[at] { return one.missing[at] < other.missing[at] }
+  }
+
+  one.held[week] is not none and other.held[week] is none
 }
 
 // Keeping this week matters by itself, since it puts the student first for the next.

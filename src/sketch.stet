@@ -167,14 +167,13 @@ pub fn drop_spare_weeks(college: College, student: Size, held: Timetable, edit a
 // By site and week.
 pub fn spare_places(college: College, timetables: [Timetable]) -> List<List<Int>> {
   var spare = college.sites.map(site => site.places.map(count => Int(count)))
-  for sites in timetables { add_places(edit spare, sites, -1) }
-  spare
-}
-
-pub fn add_places(edit spare: [List<Int>], sites: Timetable, change: Int) {
-  for week, place in sites {
-    if place is some(site) { spare[site][week] += change }
+  for sites in timetables {
+    for week, place in sites {
+      if place is some(site) { spare[site][week] -= 1 }
+    }
   }
+
+  spare
 }
 
 // Takes its added weeks from a plan that was made around its held ones.
