@@ -8,16 +8,37 @@ import ./timetable { Timetable }
 
 // Afterward, the sketch's added weeks are just the makeup that its kept weeks rest on.
 pub fn save_weeks(edit sketch: Sketch) {
-  order = copy sketch.order
-  drop_unneeded(edit sketch)
+  share_out(edit sketch, everyone(sketch))
+  offer_again(edit sketch)
+}
 
-  // Makeup can turn out to save nothing, and then its places are offered again.
+// Places come free when makeup is moved, or turns out to save nothing. This offers them until
+// nobody can save another week.
+pub fn offer_again(edit sketch: Sketch) {
+  drop_unneeded(edit sketch)
   loop {
     before = copy sketch.held
-    for position, specialty in order { take_turns(edit sketch, specialty, order[..position]) }
-    drop_unneeded(edit sketch)
+    share_out(edit sketch, who_could_gain(sketch))
     if sketch.held == before { return }
   }
+}
+
+fn everyone(sketch: Sketch) -> List<Size> { List<Size>.filled_by(sketch.held.size, at => at) }
+
+fn who_could_gain(sketch: Sketch) -> List<Size> {
+  (cutoffs, spare) = (sketch.cutoffs(), spare_places(sketch.college, sketch.held + sketch.added))
+  everyone(sketch).filter(
+    student => routes.best(sketch, cutoffs, spare, student) is some(route) and route.weeks_saved > 0
+  )
+}
+
+fn share_out(edit sketch: Sketch, students: [Size]) {
+  order = copy sketch.order
+  for position, specialty in order {
+    take_turns(edit sketch, students, specialty, order[..position])
+  }
+
+  drop_unneeded(edit sketch)
 }
 
 fn drop_unneeded(edit sketch: Sketch) {
@@ -37,9 +58,9 @@ type Round {
   may_move: List<Bool>,  // By student, until they've been asked to make way and couldn't.
 }
 
-fn take_turns(edit sketch: Sketch, specialty: Size, earlier: [Size]) {
+fn take_turns(edit sketch: Sketch, students: [Size], specialty: Size, earlier: [Size]) {
   var queue = List<Turn>()
-  for student in 0..sketch.held.size {
+  for student in students {
     if turn_of(sketch, student, specialty, earlier) is some(turn) { queue.push(turn) }
   }
 

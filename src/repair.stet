@@ -26,7 +26,7 @@ pub fn make_plan(college: College) -> Plan {
   loop {
     held = copy sketch.held
     sketch.follow(made)
-    makeup.save_weeks(edit sketch)
+    makeup.offer_again(edit sketch)
     if sketch.held == held { break }
     sketch.fill_from(made)
     made = planner.top_up(sketch.plan())
