@@ -50,6 +50,7 @@ pub fn Board.new(college: College) -> Board {
   proved require rules.can_be_planned(college)
   claim result.college == college and rules.is_valid_plan(college, result.calendars)
 
+  proof drafts.planned_can_be_reworked(college)
   Board.holding(college, college.students.map(student => copy student.booked))
 }
 

@@ -4,6 +4,7 @@ import ./college { College }
 import ./layout
 import ./losses
 import ./plan { Plan }
+import ./rules
 import ./term { Span }
 import ./timetable
 
@@ -13,6 +14,8 @@ data Change { kind: Kind, site: Size, reason: losses.Reason? = none }
 
 // `college` is the one that was read from the files.
 pub fn write(college: College, made: Plan) -> Text {
+  proved require rules.is_well_formed(college), rules.is_valid_plan(college, made.calendars)
+
   var writer = csv.Writer.for_people(',', line_ending: :lf)
   writer.write_row(["student", "change", "site", "from", "to", "reason"])
   for student, person in college.students {
@@ -32,6 +35,8 @@ pub fn write(college: College, made: Plan) -> Text {
 }
 
 fn changes_for(college: College, made: Plan, student: Size) -> List<(Span, Change)> {
+  proved require rules.is_well_formed(college), rules.is_valid_plan(college, made.calendars)
+
   weeks = college.term.weeks
   before = timetable.of(college.students[student].published, weeks)
   after = timetable.of(made.calendars[student], weeks)

@@ -65,6 +65,8 @@ pub fn Student.commute(self, site: Size) -> Minutes {
 
 // How many past weeks in a row the student has been at this site, up to the first coming week.
 pub fn Student.weeks_so_far(self, site: Size) -> Size {
+  claim (result > 0) == (@worked.size > 0 and @worked[@worked.size - 1] == site)
+
   @worked.size - (@worked.find_last_where(other => other != site).map(week => week + 1) else 0)
 }
 

@@ -173,8 +173,14 @@ fn complete(edit board: Board, student: Size, order: [Size]) {
       try_attempt(edit board, student, finished_first, attempt)
     }
 
+    // An attempt that starts afresh may not replace the makeup that a kept week rests on.
     attempt_cost = cost(board, student, original)
     if attempt_cost < best_cost and board.has_prerequisites(student) {
+      proof drafts.valid_means(
+        board.college,
+        board.college.students[student],
+        board.calendars[student],
+      )
       best = board.calendars[student]
       best_cost = attempt_cost
     }
@@ -187,17 +193,16 @@ fn complete(edit board: Board, student: Size, order: [Size]) {
 
 fn try_attempt(edit board: Board, student: Size, order: [Size], attempt: Attempt) {
   proved require board.college.has_specialties(order)
-  proved require has_valid_calendar(board, student)
-  claim has_valid_calendar(board, student) and only_changes(board, student, old board.calendars)
+  proved require keeps_bookings(board, student)
+  claim keeps_bookings(board, student) and only_changes(board, student, old board.calendars)
 
   person = board.college.students[student]
   if not attempt.keeps_blocks { board.restore(student, person.booked) }
 
   for specialty in order {
-    spec before = board.calendars[student]
+    invariant keeps_bookings(board, student) and only_changes(board, student, old board.calendars)
+
     if attempt.fills_gaps { board.fill(student, specialty) }
-    spec filled = board.calendars[student]
-    proof drafts.adding_keeps_valid(board.college, person, before, filled)
     overbook(edit board, student, specialty, attempt.choice, from: 0)
   }
 }

@@ -2,6 +2,7 @@
 // also the check on that.
 import ./college { College, Student }
 import ./plan { Block }
+import ./rules
 import ./term { Weeks }
 
 pub table Reason | words: Str {
@@ -21,6 +22,17 @@ pub fn reason(
   site: Size,
   week: Weeks,
 ) -> Reason? {
+  proved require rules.is_well_formed(college), rules.is_valid_plan(college, calendars)
+  require student < calendars.size
+  claim (result is not none) == rules.may_drop(college, calendars, student, site, week)
+  claim if result is some(given) {
+    rules.is_true(given, college, calendars, student, site, week) and every other: Reason {
+      if Int(other) < Int(given) {
+        not rules.is_true(other, college, calendars, student, site, week)
+      }
+    }
+  }
+
   person = college.students[student]
   if not person.is_free[week] { return :away }
   if not person.can_reach(site) { return :too_far }
@@ -71,6 +83,9 @@ fn count_ahead(
   site: Size,
   week: Weeks,
 ) -> Size {
+  proved require calendars.size == college.students.size
+  claim result == rules.count_ahead(college, calendars, student, site, week)
+
   own = precedence(college.students[student], calendars[student], site, week)
   var count = 0
   for other, blocks in calendars {
@@ -85,6 +100,8 @@ fn count_ahead(
 }
 
 fn precedence(student: Student, blocks: [Block], site: Size, week: Weeks) -> Int {
+  claim result == rules.precedence(student, blocks, site, week)
+
   if is_at(student.booked, site, week) { return 0 }
   was_there = if week == 0 {
     student.weeks_so_far(site) > 0
@@ -105,13 +122,36 @@ fn is_at(blocks: [Block], site: Size, week: Weeks) -> Bool {
 }
 
 pub fn all_have_reasons(college: College, calendars: [List<Block>]) -> Bool {
+  proved require rules.is_well_formed(college), rules.is_valid_plan(college, calendars)
+  claim result == rules.drops_only_for_reasons(college, calendars)
+
   for student, person in college.students {
     for block in person.published {
-      for week in block.weeks.first..block.weeks.end {
-        if is_at(calendars[student], block.site, week) { continue }
-        if reason(college, calendars, student, block.site, week) is none { return false }
-      }
+      if not is_kept_or_explained(college, calendars, student, block) { return false }
     }
+  }
+
+  true
+}
+
+fn is_kept_or_explained(
+  college: College,
+  calendars: [List<Block>],
+  student: Size,
+  block: Block,
+) -> Bool {
+  proved require rules.is_well_formed(college), rules.is_valid_plan(college, calendars)
+  proved require student < calendars.size
+  claim result == rules.is_kept_or_explained(college, calendars, student, block)
+
+  for week in block.weeks.first..block.weeks.end {
+    invariant every done in block.weeks.first..week {
+      rules.is_at(calendars[student], block.site, done)
+        or rules.may_drop(college, calendars, student, block.site, done)
+    }
+
+    if is_at(calendars[student], block.site, week) { continue }
+    if reason(college, calendars, student, block.site, week) is none { return false }
   }
 
   true

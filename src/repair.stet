@@ -3,23 +3,28 @@ import ./college { College }
 import ./drafts
 import ./losses
 import ./makeup
-import ./plan { Plan }
+import ./plan { Block, Plan }
 import ./planner
 import ./rules
 import ./sketch { Sketch }
+import ./timetable
 
 // The result's college has the kept weeks among its bookings.
 pub fn make_plan(college: College) -> Plan {
   proved require rules.can_be_planned(college)
   claim drafts.can_be_reworked(result.college)
+  claim rules.is_valid_plan(college, result.calendars)
+  claim rules.drops_only_for_reasons(college, result.calendars)
+  claim rules.has_even_turns(result.college, result.calendars)
 
   if college.students.all(student => student.published.is_empty()) {
+    proof drafts.planned_can_be_reworked(college)
     return planner.make_plan(college)
   }
 
   var sketch = Sketch.new(college)
   makeup.save_weeks(edit sketch)
-  var made = planner.plan_around(sketch.plan())
+  var made = planner.plan_around(starting_plan(copy college, sketch))
 
   // The search moves makeup. That may finish a prerequisite in time for a dropped week, or free a
   // place that would, and then the week has to be kept.
@@ -29,12 +34,41 @@ pub fn make_plan(college: College) -> Plan {
     makeup.offer_again(edit sketch)
     if sketch.held == held { break }
     sketch.fill_from(made)
-    made = planner.top_up(sketch.plan())
+    made = planner.top_up(starting_plan(copy college, sketch))
   }
 
+  _ = checked(college, made.calendars)
   if not losses.all_have_reasons(college, made.calendars) {
     panic("a week was dropped for no reason")
   }
 
   made
+}
+
+// Kept weeks are booked in the result's college, so no search can move them.
+fn starting_plan(take college: College, sketch: Sketch) -> Plan {
+  proved require rules.is_well_formed(college)
+  claim drafts.can_be_reworked(result.college)
+
+  for at, edit student in college.students { student.booked = timetable.blocks(sketch.held[at]) }
+  made = checked(college, List.filled_by(college.students.size, at => sketch.calendar(at)))
+  prove every at, student in college.students {
+    drafts.is_orderly(college, student, student.booked)
+  } by {
+    drafts.bookings_are_orderly(college, student, made.calendars[at])
+  }
+
+  made
+}
+
+// Unlike a board, a sketch isn't proved to keep the rules.
+fn checked(college: College, calendars: [List<Block>]) -> Plan {
+  proved require rules.is_well_formed(college)
+  claim result.college == college and result.calendars == calendars
+
+  if calendars.any(blocks => blocks.any(block => block.site >= college.sites.size)) {
+    panic("the repair made up a site")
+  }
+
+  Plan.checked(college, calendars) catch _ { panic("the repair broke a rule") }
 }

@@ -1,6 +1,7 @@
-// What a plan must satisfy, in words for the prover. plan.stet has the code that checks it, and
-// the two share nothing but types, so that one slip can't change both.
+// What a plan must satisfy, in words for the prover. plan.stet and losses.stet check it, and
+// they share nothing but types, so that one slip can't change both.
 import ./college { College, Site, Specialty, Student }
+import ./losses { Reason }
 import ./plan { Block }
 
 // Each specialty lists the prerequisites of its prerequisites too, and none of them leads back to
@@ -213,6 +214,138 @@ pub spec fn has_even_turns(college: College, calendars: [List<Block>]) -> Bool {
         }
       }
     }
+  }
+}
+
+// The student is at this site in this week, and it was booked or published.
+pub spec fn holds(student: Student, blocks: [Block], site: Int, week: Int) -> Bool {
+  is_at(blocks, site, week)
+    and (is_at(student.booked, site, week) or is_at(student.published, site, week))
+}
+
+// Bookings go first, and then those who are at the site the week before.
+pub spec fn precedence(student: Student, blocks: [Block], site: Int, week: Int) -> Int {
+  if is_at(student.booked, site, week) { return 0 }
+  was_there = if week > 0 {
+    holds(student, blocks, site, week - 1)
+  } else {
+    student.worked.size > 0
+      and student.worked[student.worked.size - 1] is some(last)
+      and last == site
+  }
+
+  if was_there { 1 } else { 2 }
+}
+
+// The other student holds a place here, and has the better right to it.
+pub spec fn goes_before(
+  college: College,
+  calendars: [List<Block>],
+  other: Int,
+  student: Int,
+  site: Int,
+  week: Int,
+) -> Bool {
+  if calendars.size != college.students.size { return false }
+  if not (0 <= other < calendars.size and 0 <= student < calendars.size) { return false }
+  theirs = precedence(college.students[other], calendars[other], site, week)
+  own = precedence(college.students[student], calendars[student], site, week)
+  holds(college.students[other], calendars[other], site, week)
+    and (theirs < own or (theirs == own and other < student))
+}
+
+pub spec fn count_ahead(
+  college: College,
+  calendars: [List<Block>],
+  student: Int,
+  site: Int,
+  week: Int,
+) -> Int {
+  range_list(0, calendars.size)
+    .count(other => goes_before(college, calendars, other, student, site, week))
+}
+
+pub spec fn prerequisites_at(college: College, site: Size) -> [Size] {
+  if site >= college.sites.size or college.sites[site].specialty >= college.specialties.size {
+    return []
+  }
+
+  college.specialties[college.sites[site].specialty].prerequisites
+}
+
+// A prerequisite isn't finished by this week, or this week would leave one unfinished when an
+// earlier booking starts.
+pub spec fn is_out_of_order(
+  college: College,
+  student: Student,
+  blocks: [Block],
+  site: Size,
+  week: Int,
+) -> Bool {
+  any needed in prerequisites_at(college, site) {
+    not is_finished(college, student, blocks, needed, week)
+  }
+    or any booked in student.booked {
+      site < college.sites.size
+        and booked.weeks.first < week
+        and prerequisites_at(college, booked.site).has(college.sites[site].specialty)
+    }
+}
+
+// This reason for dropping the student's week at this site is true of the calendars.
+pub spec fn is_true(
+  reason: Reason,
+  college: College,
+  calendars: [List<Block>],
+  at: Int,
+  site: Size,
+  week: Int,
+) -> Bool {
+  if not (0 <= at < calendars.size and at < college.students.size) { return false }
+  student = college.students[at]
+  match reason {
+    :away => 0 <= week < student.is_free.size and not student.is_free[week]
+    :too_far => site < student.commutes.size
+      and not (student.commutes[site] is some(minutes) and minutes <= student.travel_limit)
+    :booked => any block in student.booked {
+      block.site != site and block.weeks.first <= week < block.weeks.end
+    }
+    :prerequisite => is_out_of_order(college, student, calendars[at], site, week)
+    :no_place => site < college.sites.size
+      and 0 <= week < college.sites[site].places.size
+      and count_ahead(college, calendars, at, site, week) >= college.sites[site].places[week]
+  }
+}
+
+pub spec fn may_drop(
+  college: College,
+  calendars: [List<Block>],
+  at: Int,
+  site: Size,
+  week: Int,
+) -> Bool {
+  is_true(:away, college, calendars, at, site, week)
+    or is_true(:too_far, college, calendars, at, site, week)
+    or is_true(:booked, college, calendars, at, site, week)
+    or is_true(:prerequisite, college, calendars, at, site, week)
+    or is_true(:no_place, college, calendars, at, site, week)
+}
+
+pub spec fn is_kept_or_explained(
+  college: College,
+  calendars: [List<Block>],
+  at: Int,
+  block: Block,
+) -> Bool {
+  0 <= at < calendars.size and every week in block.weeks.first..block.weeks.end {
+    is_at(calendars[at], block.site, week) or may_drop(college, calendars, at, block.site, week)
+  }
+}
+
+// Nobody loses a published week, except for a reason that's true of the calendars.
+pub spec fn drops_only_for_reasons(college: College, calendars: [List<Block>]) -> Bool {
+  every at, student in college.students {
+    every block in student.published { is_kept_or_explained(college, calendars, at, block) }
   }
 }
 

@@ -204,11 +204,3 @@ pub fn Sketch.fill_from(edit self, made: Plan) {
 pub fn Sketch.calendar(self, student: Size) -> List<Block> {
   timetable.blocks(timetable.merged(@held[student], @added[student]))
 }
-
-// In the result's college, kept weeks are booked, so no search can move them.
-pub fn Sketch.plan(self) -> Plan {
-  var college = copy @college
-  for at, edit student in college.students { student.booked = timetable.blocks(@held[at]) }
-  calendars = List.filled_by(college.students.size, student => @calendar(student))
-  Plan.checked(college, calendars) catch _ { panic("a settled sketch keeps the rules") }
-}

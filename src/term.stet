@@ -78,6 +78,7 @@ pub fn Term.rest_from(self, date: Date) -> Term? {
   days = @offset(date)
   if days % 7 != 0 or not (0 <= days < 7 * @weeks) { return none }
   gone = days / 7
+  prove @monday(gone) == time.epoch_day(date)
   Term { ..self, first_monday: date, weeks: @weeks - gone, past_weeks: @past_weeks + gone }
 }
 

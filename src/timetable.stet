@@ -1,6 +1,7 @@
 // A calendar that's laid out week by week, for work that looks at single weeks and not at blocks.
 import ./layout
 import ./plan { Block }
+import ./rules
 import ./term { Weeks }
 
 // The site for each week, or none.
@@ -19,8 +20,13 @@ pub fn merged(first: [Size?], second: [Size?]) -> Timetable {
 
 // Weeks that follow each other at one site make one block.
 pub fn blocks(sites: [Size?]) -> List<Block> {
+  claim rules.is_one_at_a_time(result)
+
   var found = List<Block>()
-  for weeks in layout.runs(sites) {
+  runs = layout.runs(sites)
+  for at, weeks in runs {
+    invariant every block in found { at > 0 and block.weeks.end <= runs[at - 1].end }
+
     if sites[weeks.first] is some(site) { found.push(Block { site, weeks }) }
   }
 
