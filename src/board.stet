@@ -50,7 +50,6 @@ pub fn Board.new(college: College) -> Board {
   proved require rules.can_be_planned(college)
   claim result.college == college and rules.is_valid_plan(college, result.calendars)
 
-  proof drafts.planned_can_be_reworked(college)
   Board.holding(college, college.students.map(student => copy student.booked))
 }
 
@@ -164,7 +163,6 @@ pub fn Board.release(edit self, student: Size, specialty: Size) {
     spec without = @calendars[student]
     proof drafts.booking_fits_again(@college, person, before, at, without)
     @book(student, block)
-    proof drafts.weeks_with(without, block, @calendars[student])
   }
 
   proof drafts.releasing_takes(@college, person, before, specialty, @calendars[student])

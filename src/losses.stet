@@ -145,11 +145,6 @@ fn is_kept_or_explained(
   claim result == rules.is_kept_or_explained(college, calendars, student, block)
 
   for week in block.weeks.first..block.weeks.end {
-    invariant every done in block.weeks.first..week {
-      rules.is_at(calendars[student], block.site, done)
-        or rules.may_drop(college, calendars, student, block.site, done)
-    }
-
     if is_at(calendars[student], block.site, week) { continue }
     if reason(college, calendars, student, block.site, week) is none { return false }
   }

@@ -83,6 +83,9 @@ fn take_turns(edit sketch: Sketch, students: [Size], specialty: Size, earlier: [
 
 // Returns none unless the student has hours to make up, and a dropped week that needs them.
 fn turn_of(sketch: Sketch, student: Size, specialty: Size, earlier: [Size]) -> Turn? {
+  require student < sketch.college.students.size and specialty < sketch.college.specialties.size
+  require earlier.all(at => at < sketch.college.specialties.size)
+
   college = sketch.college
   is_at_stake = any week, place in sketch.wanted[student] {
     place is some(site)

@@ -84,8 +84,9 @@ fn settle(take board: Board, order: [Size]) -> Plan {
     has_gained = use_empty_places(edit board, order)
   }
 
-  // Finishing only joins blocks, so the turns stay even.
   made = board.finish()
+
+  // Finishing only joins blocks, so the turns stay even.
   proof turns.same_work_keeps_turns(college, board.calendars, made.calendars)
   made
 }
@@ -222,6 +223,9 @@ pub fn turn_of(
   specialty: Size,
   earlier: [Size],
 ) -> Turn {
+  proved require student < college.students.size and specialty < college.specialties.size
+  proved require college.has_specialties(earlier)
+
   person = college.students[student]
   missing = plan.missing_hours(college, person, blocks, specialty)
   Turn {

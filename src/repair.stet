@@ -18,7 +18,6 @@ pub fn make_plan(college: College) -> Plan {
   claim rules.has_even_turns(result.college, result.calendars)
 
   if college.students.all(student => student.published.is_empty()) {
-    proof drafts.planned_can_be_reworked(college)
     return planner.make_plan(college)
   }
 

@@ -100,10 +100,6 @@ fn best_handover(board: Board, student: Size, specialty: Size) -> Handover? {
   person = college.students[student]
   var best: Handover? = none, best_rank: (Int, Hours, Int) = (0, 0, 0)
   for classmate in reverse 0..board.calendars.size {
-    invariant best is not none or every done in classmate..board.calendars.size {
-      gives_nothing(board, student, specialty, done, board.calendars[done])
-    }
-
     missing = board.missing(classmate, specialty)
 
     // None could be better.

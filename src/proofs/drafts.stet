@@ -10,17 +10,6 @@ pub proof fn bookings_are_orderly(college: College, student: Student, blocks: [B
   require rules.is_well_formed(college), rules.is_valid_calendar(college, student, blocks)
   require rules.is_one_at_a_time(student.booked)
   claim is_orderly(college, student, student.booked)
-
-  valid_is_orderly(college, student, blocks)
-}
-
-pub proof fn planned_can_be_reworked(college: College) {
-  require rules.can_be_planned(college)
-  claim can_be_reworked(college)
-
-  prove every student in college.students { is_orderly(college, student, student.booked) } by {
-    valid_is_orderly(college, student, student.booked)
-  }
 }
 
 pub proof fn adding(college: College, student: Student, blocks: [Block], at: Int, block: Block) {

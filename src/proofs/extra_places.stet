@@ -128,6 +128,4 @@ proof fn places_leave_calendar_valid(
   require rules.is_same_but_for_places(college, granted),
     rules.is_valid_calendar(college, student, blocks)
   claim rules.is_valid_calendar(granted, student, blocks)
-
-  prove every block in blocks { rules.is_prepared(granted, student, blocks, block) }
 }
