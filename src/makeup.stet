@@ -152,12 +152,8 @@ fn Round.occupant(self, sketch: Sketch, site: Size, week: Size, besides: Size) -
   panic("a route takes only an empty place, or that of someone who may move")
 }
 
-// The student's own makeup places count as empty.
-fn Round.best_route(edit self, sketch: Sketch, student: Size, others_move: Bool = false) -> Route? {
-  @count_places(sketch, student, 1)
-  route = routes.best(sketch, @cutoffs, if others_move { @spare_if_moved } else { @spare }, student)
-  @count_places(sketch, student, -1)
-  route
+fn Round.best_route(self, sketch: Sketch, student: Size, others_move: Bool = false) -> Route? {
+  routes.best(sketch, @cutoffs, if others_move { @spare_if_moved } else { @spare }, student)
 }
 
 // Adds `change` to the spare places wherever the student has makeup.

@@ -66,6 +66,16 @@ test "whoever is closest to finishing makes way, but only if that costs her noth
   expect repaired(college) == [early, [], late]
 }
 
+test "a place that comes free is offered to a student who already has some makeup" {
+  var college =
+    college_of(5, 1, [specialty(80, 2), specialty(120, 3, after: [0])], [(0, 1), (1, 1)])
+  college.students[0].published = [block(1, 2, 5)]
+  var sketch = Sketch.new(college)
+  sketch.follow(plan.Plan.checked(college, [[block(0, 1, 3), block(1, 3, 5)]]))
+  offer_again(edit sketch)
+  expect sketch.calendar(0) == [block(0, 0, 2), block(1, 2, 5)]
+}
+
 // One student, who has missed hours in several specialties whose sites are often full.
 fn student_behind(seed: Int) -> College {
   var rng = random.new(seed), college = samples.rushed_college(u32(seed))

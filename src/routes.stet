@@ -176,16 +176,21 @@ fn Search.makeup_sites(self, route: Route, week: Weeks, spare: [List<Int>]) -> L
 
     chosen = in_reach.min_by(site => {
       (
-        spare[site][week] <= 0,
+        not @has_room(spare, site, week),
         -min(college.sites[site].weekly_hours, missing),
         person.commute(site),
       )
     })
 
-    if chosen is some(site) and spare[site][week] > 0 { sites.push(site) }
+    if chosen is some(site) and @has_room(spare, site, week) { sites.push(site) }
   }
 
   sites
+}
+
+// The student's own makeup places count as empty, since the route replaces them.
+fn Search.has_room(self, spare: [List<Int>], site: Size, week: Weeks) -> Bool {
+  spare[site][week] + Int(@sketch.added[@student][week] == site) > 0
 }
 
 // Returns up to `count` routes, best first, and none that another is as good as in every way.
