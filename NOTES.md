@@ -46,6 +46,6 @@
 - Coming booked weeks have to keep rules 1, 2, 4 and 5 by themselves, with earned and worked hours, or they're refused. Booked and published weeks before the start earn nothing, and aren't printed.
 - Two rows of booked.csv that give one student the same week are refused, even if it's past.
 - A prerequisite is finished when its hours are met and all its coming blocks are over. So a published week is dropped if a week of its prerequisite is kept or booked after it.
-- Makeup goes ahead of other missing hours only where it saves a published week. Whoever is closest to finishing gets it first, but moves to other places for a classmate if that costs them no published week.
+- Makeup goes ahead of other missing hours only where it saves a published week. Whoever is closest to finishing gets it first, but may be moved to other places for a classmate if that costs them no published week.
 - The plan that goes with a request has every kept week, and may move the makeup before them. It doesn't try to win back dropped weeks.
 - A CSV file with any other name is ignored, with a warning.

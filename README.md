@@ -11,6 +11,7 @@ Build it with `stet build`, which writes tmp/main. The folder example/ has a cla
     tmp/main requests example                        # the extra places to ask for
     tmp/main report example                          # all four
     tmp/main blocks example                          # every block, as CSV
+    tmp/main changes FOLDER                          # what differs from published.csv, as CSV
 
 The same files always give the same plan. A class of 200 takes a few seconds, and one of 1,000 up to a minute. The exit code is 0 if a plan was printed, even if some students aren't ready, 1 for a mistake in the files, 2 for one in the command, and 3 if output was lost.
 
@@ -19,7 +20,7 @@ A folder holds these CSV files, in UTF-8. Dates are written 2027-09-06, hours ma
 
 | File | Columns | Notes |
 |-|-|-|
-| college.csv | start, exam, long_commute_minutes | One row. A commute is long if it takes more than this. |
+| college.csv | start, exam, long_commute_minutes, and optionally replan_from | One row. A commute is long if it takes more than those minutes. `replan_from` is the Monday of one of the term's weeks, and blank means the first. |
 | specialties.csv | specialty, hours, block_weeks, prerequisites | `block_weeks` is a placement's usual length. Put `;` between prerequisites. |
 | sites.csv | site, specialty, hours_per_week | A site teaches one specialty, so list each ward of a hospital. |
 | supervisors.csv | site, supervisor, from, to, students | A site's places in a week are the sum of its supervisors' `students`. |
@@ -29,14 +30,39 @@ A folder holds these CSV files, in UTF-8. Dates are written 2027-09-06, hours ma
 | breaks.csv | from, to | Optional. Nobody is placed then. |
 | absences.csv | student, from, to | Optional. |
 | booked.csv | student, site, from, to | Optional. Agreed blocks, which the plan keeps. |
+| published.csv | student, site, from, to | Optional. The plan that students were given. It may break the rules, but can't give a student the same week twice, or run past the exam. |
 
-Any change to the files can move any block that isn't booked. To fix a plan, save what `blocks` prints, and then move that file into the folder as booked.csv. Later, update earned.csv and move the start on, and missed hours are fitted around the booked blocks. If they were hours of a prerequisite, first remove that student's bookings that depend on it.
+Any change to the files can move any block that isn't booked or published. A booking is never dropped, so the files are refused if its coming weeks break a rule.
 
 To use extra places, save the plan that needs them **before** you change any file:
 
     tmp/main blocks example --if-granted > granted.csv
 
-When the sites agree, add the places to supervisors.csv, and move granted.csv into the folder as booked.csv.
+When the sites agree, add the places to supervisors.csv, and move granted.csv into the folder as booked.csv, or as published.csv.
+
+## Replanning in mid-course
+When you give students their plan, publish it. Save it outside the folder first, since the command reads the file that it will replace.
+
+    tmp/main blocks class > plan.csv && mv plan.csv class/published.csv
+
+When something changes, such as a sick day, add it to the files, and set `replan_from` to the first Monday that can still be changed. Leave the start and earned.csv as they are, since worked hours are counted for you. Then see whom to tell, and publish again:
+
+    tmp/main changes class
+    tmp/main blocks class > plan.csv && mv plan.csv class/published.csv
+
+**Past weeks** never change. Each one that's published or booked was worked, at the booked site if it's both. It earns a fifth of the site's weekly hours for each weekday outside breaks and absences, rounded down to a hundredth for the week. The four reports show those hours as earned, and cover only the coming weeks. `blocks` prints the past weeks too.
+
+**A coming published week** is kept unless one of these is true of the new plan. `changes` lists the weeks that are `dropped` and `added`, and gives the first reason that's true.
+
+| Reason | Meaning |
+|-|-|
+| `away` | A break or an absence touches the week. |
+| `too far` | The site is beyond the student's limit, or has no route. |
+| `booked` | The student is booked elsewhere. |
+| `prerequisite` | A prerequisite isn't finished by then. It's also given for a week of a prerequisite that would come after a booked block that needs it. |
+| `no place` | Booked and kept weeks fill the site. Bookings go first, then those with a past, booked or kept week there the week before, and ties go by the order of students.csv. |
+
+Missed hours of a prerequisite are made up in time to keep as many of that student's published weeks as the empty places allow, and may replace the weeks that need them. Whoever is closest to finishing goes first. Other missing hours get the places that are left. Trades, turns and requests leave kept weeks alone.
 
 ## What's proved, and what's tested
 ### Proved
@@ -50,8 +76,10 @@ Each plan is also **checked on every run**, by a check that's proved to accept i
 
 **The plan for the places that exist** has even turns. In a specialty that's nobody's prerequisite, nobody is two blocks or more behind a classmate who holds an unbooked week that they could take. This holds for a class of any size.
 
+**A repaired plan** is checked on every run in one more way: that nobody loses a published week, except for a reason above that's true of the new plan. That check is proved to accept exactly such plans, and the reason that's chosen for a week is proved to be the first that's true. Turns are even in a repaired plan too, with kept weeks counted as booked.
+
 **The search**
-- For any files that are accepted, that check never refuses the search's plan or request. Nor can the search stop the program in any other way, except in the few functions that add up hours and costs, which `make_plan` and `plan_if_granted` list. Those are only tested, and so is the fact that the search comes to an end.
+- For any files that are accepted and have no coming published weeks, the check of the rules never refuses the search's plan or request. Nor can the search stop the program in any other way, except in the few functions that add up hours and costs, which `make_plan` and `plan_if_granted` list. Those are only tested, and so is the fact that the search comes to an end.
 - Reworking a plan, for more hours or better commutes, leaves nobody shorter of hours in any specialty, and nor does a trade of sites. Separate steps can take the pieces of a prerequisite from students who can't finish it, to let one more finish, and take a block from a classmate to even out turns.
 
 **A request**
@@ -64,6 +92,8 @@ Each plan is also **checked on every run**, by a check that's proved to accept i
 - The term is the whole weeks from the start until the day before the exam, and a block's dates are its first Monday and last Friday.
 - A site's places in a week are the sum over the supervisors who are there on all five days, and none of them counts twice.
 - A week is free exactly when none of the breaks and absences that it's given touches one of its five days.
+- `replan_from` is accepted exactly when it's the Monday of one of the term's weeks.
+- Each of a student's past weeks adds its hours once, for the weekdays outside the breaks and absences that it's given.
 - A specialty's prerequisites are just those that a chain leads to, and none leads back to it.
 
 **The reports**
@@ -80,6 +110,8 @@ The proofs assume that Stet's libraries do what they say.
 - That no two students are left with a trade of sites that would share their long commutes more evenly. The search ends only when it finds none. A separate search of every pair and week finds none either, in 500 drawn colleges and in the scripts' classes.
 - That a classmate who gives up a turn gives no more than a block at a time, and makes it up from empty places.
 - That a request moves no block for nothing. In drawn colleges, a student whose new calendar would be no better keeps her own. Single blocks are put back by a random search, which misses none in 1,000 tiny colleges, but can in larger ones.
+- That a repair comes to an end and passes its checks, that past weeks are read and printed unchanged, that the rows of `changes` are right, and that it lists nothing once the new plan is published. A script audits about 200 drawn classes against their files, and the plan and changes for a class of 1,000.
+- That makeup keeps as many published weeks as it could. No other calendar keeps more for any of 1,000 drawn students. The search can miss the best for a student who lacks many weeks of several prerequisites at once, and more so in a large class. Who goes first has only example tests.
 - That a request is needed. The proofs would allow one for places that a better plan could do without.
 - The order of specialties, the rest of how wards and commutes are shared, and the size of a request.
 
