@@ -172,17 +172,12 @@ fn Search.makeup_sites(self, route: Route, week: Weeks, spare: [List<Int>]) -> L
   for (specialty, in_reach) in @by_urgency {
     missing = route.missing[specialty]
     if missing == 0 or not @is_prepared(route, specialty, week) { continue }
-    if not @timings[specialty].needed_in.any(later => later > week) { continue }
+    if @timings[specialty].needed_in.last() is some(last) and last <= week { continue }
 
-    chosen = in_reach.min_by(site => {
-      (
-        not @has_room(spare, site, week),
-        -min(college.sites[site].weekly_hours, missing),
-        person.commute(site),
-      )
-    })
-
-    if chosen is some(site) and @has_room(spare, site, week) { sites.push(site) }
+    chosen = in_reach
+      .filter(site => @has_room(spare, site, week))
+      .min_by(site => (-min(college.sites[site].weekly_hours, missing), person.commute(site)))
+    if chosen is some(site) { sites.push(site) }
   }
 
   sites
