@@ -1,13 +1,11 @@
 # Notes
 
 ## Open questions
-1. **What if a published week of a prerequisite comes after a booked block that needs it?** The booking is accepted only if the hours are met without that week, so none of the five reasons fits it. But a prerequisite isn't finished until all its blocks are over, so keeping it would break rule 2 or rule 8. Today it's dropped, with the reason `prerequisite`.
-2. **What if the exam is brought forward, and a published block now runs past it?** No reason fits those weeks either, and leaving them out would tell nobody. Today the row is refused, as it is in booked.csv.
-3. **Does a newly added week count as being "at that site the week before"?** Today only a past, booked or kept week does, since added weeks get the places that are left afterward.
+1. **Should a ward week stand in for a lab session that comes too late?** If a prerequisite's hours are met only with a coming session, rule 2 holds back whatever needs it until after that session. A late one can then cost the student published weeks, or leave them not ready, where one more week on the ward would not. Today that week isn't planned or asked for, since plans cover only the hours that are still missing. Moving the session earlier, or taking its row out, mends it.
 
 ## Rules that must always hold
 1. No site has more students in any week than its supervisors can take.
-2. A student's prerequisites are finished before the placement that needs them starts, also in the plan that goes with a request.
+2. A student's prerequisites are finished before the placement that needs them starts, also in the plan that goes with a request. A lab session counts toward that only from the Monday after it.
 3. A student is shown as ready only when earned and planned hours reach the requirement in every specialty separately.
 4. Nobody is sent to two places in one week, or anywhere during a break, an absence or after the exam.
 5. Nobody is sent further than their travel limit.
@@ -17,9 +15,11 @@
 9. A request leaves a ready student's calendar alone, takes no finished specialty from anyone, and leaves nobody more hours short over all specialties together.
 10. In the plan for the places that exist, no two students are left with a trade of sites that would lower the larger of their totals of long-commute weeks. A trade is of `block_weeks` unbooked weeks in a row, which each of them spends at one site of the same specialty. It isn't made if it would break another of these rules, leave either shorter of hours, or give either more makeup blocks.
 11. In that plan, and in a specialty that's nobody's prerequisite, nobody is two blocks or more behind a classmate who holds an unbooked week that they could take. Behind is the difference in their hours short, and a block is `block_weeks` times the weekly hours of that week's site. A student could take a week if they're neither away nor placed, the site is within their limit, and their prerequisites are finished.
-12. Nobody loses a published week, except for a reason that README.md lists and that's true of the new plan. Question 1 has the one exception. Kept weeks count as booked in rules 8, 10 and 11, and makeup weeks don't.
+12. Nobody loses a published week, except for a reason that README.md lists and that's true of the new plan. A week of a prerequisite that comes after a booked block that needs it is dropped as `prerequisite`. Kept weeks count as booked in rules 8, 10 and 11, and makeup weeks don't.
 13. Past weeks never change, and each day worked counts exactly once.
 14. If what `blocks` prints is published and nothing else changes, `changes` lists nothing.
+15. Each lab session that counts is counted once, for its own student and specialty alone.
+16. A folder without lab.csv gets the same answers as if there were no skills lab.
 
 ## Other rules
 - A week runs from Monday to Friday, and is planned only if it's wholly between the start and the day of the exam. The exam can be at most two years after the start.
@@ -43,9 +43,13 @@
 - If the plan that goes with a request makes more students ready with no extra place at all, the request says so.
 - Names are matched without regard to case. A name that's listed twice is refused, and so are two rows of earned hours for one student and specialty, and a supervisor who's counted twice in a week at one site.
 - A site can't be called "home", since that's another column of travel.csv. Two columns with one name are refused, even if they'd be ignored.
-- Coming booked weeks have to keep rules 1, 2, 4 and 5 by themselves, with earned and worked hours, or they're refused. Booked and published weeks before the start earn nothing, and aren't printed.
+- Coming booked weeks have to keep rules 1, 2, 4 and 5 by themselves, with earned and worked hours and the lab sessions before them, or they're refused. Booked and published weeks before the start earn nothing, and aren't printed.
 - Two rows of booked.csv that give one student the same week are refused, even if it's past.
-- A prerequisite is finished when its hours are met and all its coming blocks are over. So a published week is dropped if a week of its prerequisite is kept or booked after it.
+- A published row that runs past the exam is refused, as it is in booked.csv.
+- A prerequisite is finished when its hours are met and all its coming blocks are over. So a published week is dropped if a week of its prerequisite is kept or booked after it. A later lab session holds nothing back if the hours are met without it.
+- Only a past, booked or kept week counts as being at a site the week before. A newly added one doesn't.
 - Makeup goes ahead of other missing hours only where it saves a published week. Whoever is closest to finishing gets it first, but may be moved to other places for a classmate if that costs them no published week.
 - The plan that goes with a request has every kept week, and may move the makeup before them. It doesn't try to win back dropped weeks.
+- A lab session isn't a placement, so it counts even if its specialty's prerequisites aren't finished.
+- A row of lab.csv has to be right even if a break or an absence covers its day, and it's still the student's one session for that day.
 - A CSV file with any other name is ignored, with a warning.
