@@ -1,4 +1,5 @@
 // All that the coordinator provides. Specialties, sites and students are known by their positions.
+import ./lab { Session }
 import ./plan { Block }
 import ./term { Term, max_weeks }
 import ./timetable { Timetable }
@@ -13,8 +14,8 @@ pub type WeeklyHours = Hours where 0 < it <= hours_in_a_week
 pub type CourseHours = Hours where 0 <= it <= hours_in_two_years
 pub type Minutes = Int where 0 <= it <= minutes_in_a_day
 
-// Those in earned.csv, and those of the term's past weeks.
-pub type EarnedHours = Hours where 0 <= it <= hours_in_two_years * 2
+// Those in earned.csv, those of the term's past weeks, and those of past lab sessions.
+pub type EarnedHours = Hours where 0 <= it <= hours_in_two_years * 3
 
 pub type BlockWeeks = Int where 1 <= it <= max_weeks
 
@@ -41,6 +42,7 @@ pub data Student {
   booked: List<Block> = [],     // Blocks that are agreed, and that every plan keeps.
   published: List<Block> = [],  // The coming weeks of the plan that the student was given.
   worked: Timetable = [],       // By past week.
+  lab: List<Session> = [],      // The coming sessions that count, in order of date.
 }
 
 pub data College {

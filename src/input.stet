@@ -1,9 +1,11 @@
 // Builds a College from the coordinator's CSV files, which README.md describes.
+import time { Date }
 import unicode
 import ./bookings
 import ./college {
   College, Minutes, Site, Specialty, Student, hours_in_a_week, hours_in_two_years, minutes_in_a_day,
 }
+import ./lab { Session }
 import ./past
 import ./prerequisites
 import ./rules
@@ -25,6 +27,7 @@ pub table Sheet | is_required: Bool {
   booked        | false
   absences      | false
   published     | false
+  lab           | false
 }
 
 pub fn Sheet.file(self) -> Text { "{@name}.csv" }
@@ -56,7 +59,12 @@ pub fn read_college(files: Files) -> College {
   student_names = Names.of("student", students.map(student => student.name))
   add_earned_hours(edit students, files, student_names, specialty_names)
   away = time_away(files, student_names)
-  for at, edit student in students { student.is_free = term.free_weeks(away[at]) }
+  sessions = read_sessions(files, settings.date("start"), term, student_names, specialty_names)
+  for at, edit student in students {
+    student.is_free = term.free_weeks(away[at])
+    lab.add_sessions(edit student, sessions[at], away[at])
+  }
+
   var college = College { term, long_commute, specialties, sites, students }
   booked = Sheet.booked.rows(files, bookings.columns)
   add_history(edit college, booked, Sheet.published.rows(files, bookings.columns), away)
@@ -272,6 +280,39 @@ fn add_earned_hours(edit students: [Student], files: Files, names: Names, specia
 
     students[student].earned[specialty] = row.hours("hours", 0, hours_in_two_years)
   }
+}
+
+// Returns each student's lab sessions, in order of date.
+fn read_sessions(
+  files: Files,
+  start: Date,
+  term: Term,
+  names: Names,
+  specialty_names: Names,
+) -> List<List<Session>> {
+  var by_student = List<List<Session>>.filled(names.count, [])
+  for row in Sheet.lab.rows(files, ["student", "specialty", "date", "hours"]) {
+    edit sessions = by_student[row.refers_to(names)]
+    date = row.date("date")
+    if date.weekday() < 6 { fail row.misfit("date", "a Saturday or a Sunday") }
+    if not (start <= date < term.exam) {
+      fail row.misfit("date", "on or after the start and before the exam")
+    }
+
+    if sessions.any(other => other.date == date) {
+      fail row.problem("this student already has a session on this day")
+    }
+
+    sessions.push(Session {
+      specialty: row.refers_to(specialty_names),
+      date,
+      hours: row.hours("hours", 0.01, lab.max_hours),
+      next_week: term.week_after(date),
+    })
+  }
+
+  for edit sessions in by_student { sessions.sort_by(session => session.date) }
+  by_student
 }
 
 // Returns each student's breaks and absences.

@@ -1,5 +1,4 @@
 import random { Rng }
-import time { Date }
 import ./college { Hours }
 import ./samples { replanned_files, small_files }
 
@@ -34,7 +33,7 @@ test "only some files may be left out" {
   var files = small_files()
   missing = each(Sheet.all)
   _ = files.swap_remove(missing)
-  if missing is :earned | :breaks | :absences | :booked | :published {
+  if missing is :earned | :breaks | :absences | :booked | :published | :lab {
     expect read_college(files) succeeds
   } else {
     expect read_college(files) fails Problem { message: "this file is missing", .. }
@@ -79,6 +78,7 @@ test "a site with no column of travel times is refused, even if it's named like 
 
 test "a damaged file is read or refused, and never panics" (damaged: Sheet, at: u8, byte: Ascii?) {
   var files = small_files()
+  files[:lab] = "student,specialty,date,hours\nAnn,Medical,2027-09-11,7.5\n"
   text = files.get(damaged) else ""
   cut = Int(at) % (text.size + 1)
   rest = if byte is some(b) { "{Char(b)}{text[min(cut + 1, text.size)..]}" } else { "" }
@@ -99,10 +99,12 @@ fn random_days(edit rng: Rng) -> Days {
   Days { first, last: first + rng.below(if rng.chance(0.5) { 4 } else { 40 }) }
 }
 
-fn Days.cells(self) -> Text {
+fn date_of(day: Int) -> Date {
   monday = Date.of(2027, 9, 6) else panic("that's a date")
-  [@first, @last].map(day => "{monday.plus_days(day) else panic("it's before 9999")}").join(",")
+  monday.plus_days(day) else panic("it's before 9999")
 }
+
+fn Days.cells(self) -> Text { "{date_of(@first)},{date_of(@last)}" }
 
 fn Days.working_days_in(self, week: Int) -> Int {
   [0, 1, 2, 3, 4].count(day => @first <= week * 7 + day <= @last)
@@ -297,4 +299,78 @@ test "a coming booking can rest on worked hours, but not on missed or published 
   }
 
   expect read_college(files) fails Problem { file: "booked.csv", .. }
+}
+
+fn problem_with_lab(rows: Str) -> Text {
+  var files = small_files()
+  files[:absences] += "Bo,2027-09-11,2027-09-11"
+  files[:lab] = "student,specialty,date,hours\n{rows}"
+  _ = read_college(files) catch e { return e.text() }
+  "accepted"
+}
+
+test problem_with_lab {
+  ""                            => "accepted"
+  "Ann,Medical,2027-09-11,0.01\nAnn,Medical,2027-09-12,12\nBo,Medical,2027-09-12,12" => "accepted"
+  "Ann,Medical,2027-09-17,7.5"  => "lab.csv, line 2: date must be a Saturday or a Sunday, not \"2027-09-17\""
+  "Ann,Medical,2027-09-13,7.5"  => "lab.csv, line 2: date must be a Saturday or a Sunday, not \"2027-09-13\""
+  "Ann,Medical,2027-09-05,7.5"  => "lab.csv, line 2: date must be on or after the start and before the exam, not \"2027-09-05\""
+  "Ann,Medical,2027-10-16,7.5"  => "lab.csv, line 2: date must be on or after the start and before the exam, not \"2027-10-16\""
+  "Ann,Medical,2027-09-11,0"    => "lab.csv, line 2: hours must be a number from 0.01 to 12 with at most two decimals, not \"0\""
+  "Bo,Medical,2027-09-11,12.01" => "lab.csv, line 2: hours must be a number from 0.01 to 12 with at most two decimals, not \"12.01\""
+  "Ann,Medical,2027-09-18,4\nAnn,Medical,2027-09-18,3.5" => "lab.csv, line 3: this student already has a session on this day"
+  "Bo,Medical,2027-09-11,4\nBO,Intensive,2027-09-11,4" => "lab.csv, line 3: this student already has a session on this day"
+  "Cy,Medical,2027-09-11,4"     => "lab.csv, line 2: there's no student \"Cy\""
+  "Ann,Dental,2027-09-11,4"     => "lab.csv, line 2: there's no specialty \"Dental\""
+}
+
+test "a session may be on the day of the start, but not on that of the exam" {
+  var files = small_files()
+  files[:college] = "start,exam,long_commute_minutes\n2027-09-05,2027-10-10,45"
+  files[:lab] = "student,specialty,date,hours\nAnn,Medical,2027-09-05,3\nAnn,Medical,2027-10-09,4\n"
+  ann = read_college(files).students[0]
+  expect ann.earned == [3, 0] and ann.lab.map(session => session.next_week) == [5]
+  files[:lab] += "Ann,Medical,{each("2027-09-04", "2027-10-10")},5"
+  expect read_college(files) fails Problem { file: "lab.csv", line: some(4), .. }
+}
+
+test "drawn sessions count once, for their own student and specialty, unless away" (seed: u32) {
+  var rng = random.new(seed), rows = List<Text>()
+  past_weeks = rng.below(sample_weeks)
+  var files = replanned_files(date_of(7 * past_weeks).text())
+  (vacation, absences) = (random_days(edit rng), List.filled_by(2, _ => random_days(edit rng)))
+  files[:breaks] = "from,to\n{vacation.cells()}"
+  files[:absences] = "student,from,to\nAnn,{absences[0].cells()}\nBo,{absences[1].cells()}"
+  var expected = read_college(files)
+  for at, edit student in expected.students {
+    for day in 0..7 * sample_weeks {
+      if day % 7 < 5 or rng.chance(0.4) { continue }
+      (specialty, hours) = (rng.below(2), Hours.units(1 + rng.below(1200)))
+      rows.push("{["ann", "Bo"][at]},{["Medical", "intensive"][specialty]},{date_of(day)},{hours}")
+      if [vacation, absences[at]].any(off => off.first <= day <= off.last) { continue }
+      if day < 7 * past_weeks {
+        student.earned[specialty] += hours
+      } else {
+        next_week = day / 7 + 1 - past_weeks
+        student.lab.push(Session { specialty, date: date_of(day), hours, next_week })
+      }
+    }
+  }
+
+  rng.shuffle(edit rows)
+  files[:lab] = "student,specialty,date,hours\n{rows.join("\n")}"
+  expect read_college(files) == expected
+}
+
+test "past sessions are added to the most that can be earned and worked" {
+  var files = small_files()
+  files[:college] =
+    "start,exam,long_commute_minutes,replan_from\n2027-09-06,2029-09-03,45,2029-08-27"
+  files[:sites] = files[:sites].replace("37.5", "168")
+  files[:breaks] = "from,to"
+  files[:earned] = "student,specialty,hours\nAnn,Medical,17544"
+  files[:published] = "student,site,from,to\nAnn,Elm,2027-09-06,2029-08-24"
+  rows = List.filled_by(206, at => "Ann,Medical,{date_of(at / 2 * 7 + 5 + at % 2)},12")
+  files[:lab] = "student,specialty,date,hours\n{rows.join("\n")}"
+  expect read_college(files).students[0].earned[0] == 37_320
 }

@@ -123,6 +123,14 @@ pub fn Term.weeks_touching(self, from: Date, to: Date) -> Span {
   @clipped((@offset(from) + 2).floor_div(7), @offset(to).floor_div(7) + 1)
 }
 
+// Returns how many of the weeks have begun by this date, which is the position of the next one.
+pub fn Term.week_after(self, date: Date) -> Weeks {
+  claim result <= @weeks
+  claim every week in 0..@weeks { (result <= week) == (time.epoch_day(date) < @monday(week)) }
+
+  (@offset(date).floor_div(7) + 1).clamp(0, @weeks)
+}
+
 // A break or an absence, which includes both dates.
 pub data TimeAway { from: Date, to: Date } where from <= to
 
