@@ -244,21 +244,31 @@ pub fn Board.could_use_more(self, student: Size, specialty: Size) -> Bool {
     and not @college.sites_in_reach(student, specialty).is_empty()
 }
 
-fn Board.is_unlocked(self, student: Size, specialty: Size) -> Bool {
+fn Board.unlocking_week(self, student: Size, specialty: Size) -> Weeks? {
   proved require @has(student, specialty)
-  claim result
-    == drafts.is_unlocked(@college, @college.students[student], @calendars[student], specialty)
+  claim every week in 0..=max_weeks {
+    (result is some(first) and first <= week) == drafts.is_unlocked(
+      @college,
+      @college.students[student],
+      @calendars[student],
+      specialty,
+      week,
+    )
+  }
 
-  @college.specialties[specialty].prerequisites.all(needed => @missing(student, needed) == 0)
+  plan.unlocking_week(@college, @college.students[student], @calendars[student], specialty)
 }
 
-// Whether the student has all the hours of every block's prerequisites.
+// Whether the student has all the hours of every block's prerequisites, by the time that it starts.
 pub fn Board.has_prerequisites(self, student: Size) -> Bool {
   proved require student < @calendars.size
   claim result
     == drafts.has_prerequisites(@college, @college.students[student], @calendars[student])
 
-  @calendars[student].all(block => @is_unlocked(student, block.specialty(@college)))
+  @calendars[student].all(block => {
+    @unlocking_week(student, block.specialty(@college)) is some(first)
+      and first <= block.weeks.first
+  })
 }
 
 pub fn Board.missing(self, student: Size, specialty: Size) -> Hours {
@@ -360,12 +370,15 @@ pub fn Board.need(self, student: Size, specialty: Size) -> Need? {
   claim {
     (person, blocks) = (@college.students[student], @calendars[student])
     short = rules.shortfall(@college, person, blocks, specialty)
-    (result is not none) == (short > 0 and drafts.is_unlocked(@college, person, blocks, specialty))
+    (result is not none)
+        == (short > 0 and drafts.is_unlocked(@college, person, blocks, specialty, max_weeks))
       and if result is some(need) {
         need.missing.units == short
           and need.block_weeks == @college.specialties[specialty].block_weeks
           and every week: Int {
-            need.weeks.holds(week) == drafts.is_open(@college, person, blocks, specialty, week)
+            need.weeks.holds(week)
+              == (drafts.is_open(@college, person, blocks, specialty, week)
+                and drafts.is_unlocked(@college, person, blocks, specialty, week))
           }
       } else {
         true
@@ -373,11 +386,12 @@ pub fn Board.need(self, student: Size, specialty: Size) -> Need? {
   }
 
   missing = @missing(student, specialty)
-  if missing == 0 or not @is_unlocked(student, specialty) { return none }
+  if missing == 0 { return none }
+  too_soon = Span { first: 0, end: try @unlocking_week(student, specialty) }
   Need {
     missing,
     block_weeks: @college.specialties[specialty].block_weeks,
-    weeks: @weeks_for(student, specialty),
+    weeks: @weeks_for(student, specialty).without(too_soon),
   }
 }
 

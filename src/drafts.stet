@@ -50,15 +50,22 @@ pub spec fn is_busy(blocks: [Block], week: Int) -> Bool {
   any block in blocks { block.weeks.first <= week < block.weeks.end }
 }
 
+// The specialty's prerequisites have their hours, and rely on no lab session after this week
+// starts.
 pub spec fn is_unlocked(
   college: College,
   student: Student,
   blocks: [Block],
   specialty: Int,
+  week: Int,
 ) -> Bool {
   every needed in 0..college.specialties.size {
-    if needs(college, specialty, needed) { rules.shortfall(college, student, blocks, needed) == 0 }
+    if needs(college, specialty, needed) { rules.is_met_by(college, student, blocks, needed, week) }
   }
+}
+
+pub spec fn may_start(college: College, student: Student, blocks: [Block], block: Block) -> Bool {
+  is_unlocked(college, student, blocks, specialty_of(college, block), block.weeks.first)
 }
 
 // A week that's free, after the specialty's prerequisites and before the blocks that depend on it.
@@ -77,8 +84,7 @@ pub spec fn is_open(
 
 // The block can be the student's next one, if its site has room.
 pub spec fn can_add(college: College, student: Student, blocks: [Block], block: Block) -> Bool {
-  fits(college, student, blocks, block)
-    and is_unlocked(college, student, blocks, specialty_of(college, block))
+  fits(college, student, blocks, block) and may_start(college, student, blocks, block)
 }
 
 pub spec fn has_room(college: College, calendars: [List<Block>], block: Block) -> Bool {
@@ -114,10 +120,13 @@ pub spec fn keeps_other_hours(
 
 // Blocks were only added, and each new one has its prerequisites' hours.
 pub spec fn adds_to(college: College, student: Student, before: [Block], after: [Block]) -> Bool {
-  loses_no_hours(college, student, before, after)
+  every specialty in 0..college.specialties.size {
+    after.sum(block => rules.hours_from(college, block, specialty))
+      >= before.sum(block => rules.hours_from(college, block, specialty))
+  }
     and every block in before { after.has(block) }
     and every block in after {
-      before.has(block) or is_unlocked(college, student, after, specialty_of(college, block))
+      before.has(block) or may_start(college, student, after, block)
     }
 }
 
@@ -135,9 +144,7 @@ pub spec fn has_grown(college: College, before: [List<Block>], after: [List<Bloc
 }
 
 pub spec fn has_prerequisites(college: College, student: Student, blocks: [Block]) -> Bool {
-  every block in blocks {
-    is_unlocked(college, student, blocks, specialty_of(college, block))
-  }
+  every block in blocks { may_start(college, student, blocks, block) }
 }
 
 // The same weeks at the same sites, however they're cut into blocks.
@@ -177,19 +184,12 @@ pub spec fn has_shrunk(college: College, before: [List<Block>], after: [List<Blo
     and every at, student in college.students { takes_from(student, before[at], after[at]) }
 }
 
-// Each block has its prerequisites' hours now, or had them at the start. So this is a valid plan
-// as soon as nobody is shorter of hours than they were then.
-pub spec fn is_rework_of(college: College, start: [List<Block>], calendars: [List<Block>]) -> Bool {
+// This is a valid plan as soon as every block has its prerequisites' hours.
+pub spec fn is_sound_draft(college: College, calendars: [List<Block>]) -> Bool {
   opaque
-  start.size == college.students.size
-    and calendars.size == college.students.size
+  calendars.size == college.students.size
     and rules.is_within_capacity(college, calendars)
-    and every at, student in college.students {
-      rules.keeps_bookings(student, calendars[at]) and every block in calendars[at] {
-        is_unlocked(college, student, calendars[at], specialty_of(college, block))
-          or is_unlocked(college, student, start[at], specialty_of(college, block))
-      }
-    }
+    and every at, student in college.students { rules.keeps_bookings(student, calendars[at]) }
 }
 
 pub spec fn nobody_loses_hours(

@@ -1,7 +1,8 @@
 // Weekend sessions in the skills lab, which add hours but take no week and no place.
 import time { Date }
 import ./college { Hours, Student }
-import ./term { TimeAway, Weeks }
+import ./rules
+import ./term { TimeAway, Weeks, max_weeks }
 
 pub const max_hours: Hours = 12
 
@@ -42,4 +43,45 @@ pub fn add_sessions(edit student: Student, sessions: [Session], away: [TimeAway]
       student.lab.push(session)
     }
   }
+}
+
+// The hours of the student's coming sessions in this specialty.
+pub fn hours(student: Student, specialty: Size) -> Hours {
+  claim result.units == rules.lab_hours(student, specialty)
+
+  hours_before(student, specialty, max_weeks)
+}
+
+// The same, but only of those that are over when this week starts.
+pub fn hours_before(student: Student, specialty: Size, week: Weeks) -> Hours {
+  claim result.units == rules.lab_hours_before(student, specialty, week)
+
+  var total: Hours = 0
+  for session in student.lab {
+    if session.specialty == specialty and session.next_week <= week { total += session.hours }
+  }
+
+  total
+}
+
+// Returns the first week by whose start the sessions have given these hours, if they ever do.
+pub fn first_week_with(student: Student, specialty: Size, wanted: Hours) -> Weeks? {
+  claim every week in 0..=max_weeks {
+    (rules.lab_hours_before(student, specialty, week) >= wanted.units)
+      == (result is some(first) and first <= week)
+  }
+
+  if wanted <= 0 { return 0 }
+  if wanted > hours(student, specialty) { return none }
+  var low = 0, high = max_weeks
+  while low < high {
+    middle = (low + high) / 2
+    if hours_before(student, specialty, middle) >= wanted {
+      high = middle
+    } else {
+      low = middle + 1
+    }
+  }
+
+  low
 }

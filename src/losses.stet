@@ -57,7 +57,7 @@ fn lacks_prerequisite(
   week: Weeks,
 ) -> Bool {
   college.specialties[college.sites[site].specialty].prerequisites.any(needed => {
-    plan.missing_hours(college, student, blocks, needed) > 0
+    not plan.is_met_by(college, student, blocks, needed, week)
       or blocks.any(block => block.specialty(college) == needed and block.weeks.end > week)
   })
 }

@@ -3,7 +3,7 @@ import ./college { College, Hours }
 import ./cutting
 import ./plan { Block }
 import ./repair
-import ./samples { block, college_of, specialty }
+import ./samples { block, college_of, session, specialty }
 import ./losses
 
 fn repaired(college: College) -> List<List<Block>> { repair.make_plan(college).calendars }
@@ -74,6 +74,25 @@ test "a place that comes free is offered to a student who already has some makeu
   sketch.follow(plan.Plan.checked(college, [[block(0, 1, 3), block(1, 3, 5)]]))
   offer_again(edit sketch)
   expect sketch.calendar(0) == [block(0, 0, 2), block(1, 2, 5)]
+}
+
+test "a session saves the published weeks after it, and takes the place of makeup" {
+  specialties = [specialty(10, 1), specialty(120, 3, after: [0])]
+  var college = college_of(5, 1, specialties, [(0, 1), (1, 1)])
+  college.students[0].published = [block(1, 1, 4)]
+  (next_week, kept) = each((1, block(1, 1, 4)), (2, block(1, 2, 5)))
+  college.students[0].lab = [session(0, next_week, 10)]
+  expect repaired(college) == [[kept]]
+}
+
+test "makeup goes to longer hours, if shorter ones would have to wait for a session" {
+  specialties = [specialty(40, 1), specialty(80, 2, after: [0])]
+  var college = college_of(5, 1, specialties, [(0, 1), (0, 1), (1, 1)])
+  college.sites[0].weekly_hours = 30
+  college.students[0].commutes[1] = 80
+  college.students[0].published = [block(2, 1, 3)]
+  college.students[0].lab = [session(0, 2, 10)]
+  expect repaired(college) == [[block(1, 0, 1), block(2, 1, 3)]]
 }
 
 // One student, who has missed hours in several specialties whose sites are often full.

@@ -1,7 +1,8 @@
 // A plan that has passed the rules. Only such a plan is printed, so the search needn't be trusted.
 import ./college { College, Hours, Student }
+import ./lab
 import ./rules
-import ./term { Span }
+import ./term { Span, Weeks, max_weeks }
 
 // Consecutive weeks that one student spends at one site.
 pub data Block { site: Size, weeks: Span } where weeks.first < weeks.end
@@ -116,7 +117,7 @@ fn is_prepared(college: College, student: Student, blocks: [Block], block: Block
   claim result == rules.is_prepared(college, student, blocks, block)
 
   college.specialties[block.specialty(college)].prerequisites.all(needed => {
-    missing_hours(college, student, blocks, needed) == 0
+    is_met_by(college, student, blocks, needed, block.weeks.first)
       and blocks.all(
         other => other.specialty(college) != needed or other.weeks.end <= block.weeks.first
       )
@@ -174,8 +175,56 @@ pub fn missing_hours(
   claim result >= 0
   claim result.units == rules.shortfall(college, student, blocks, specialty)
 
+  max(missing_without_lab(college, student, blocks, specialty) - lab.hours(student, specialty), 0)
+}
+
+// What the student would lack without their coming lab sessions. It's below zero for a surplus.
+pub fn missing_without_lab(
+  college: College,
+  student: Student,
+  blocks: [Block],
+  specialty: Size,
+) -> Hours {
   total = student.earned[specialty] + planned_hours(college, blocks, specialty)
-  max(college.specialties[specialty].required - total, 0)
+  college.specialties[specialty].required - total
+}
+
+// Whether the hours are met without the sessions that are still to come when this week starts.
+pub fn is_met_by(
+  college: College,
+  student: Student,
+  blocks: [Block],
+  specialty: Size,
+  week: Weeks,
+) -> Bool {
+  claim result == rules.is_met_by(college, student, blocks, specialty, week)
+
+  missing_without_lab(college, student, blocks, specialty)
+    <= lab.hours_before(student, specialty, week)
+}
+
+// Returns the week after the last lab session that the specialty's prerequisites rely on. That's 0
+// if they rely on none, and none if one of them is short.
+pub fn unlocking_week(
+  college: College,
+  student: Student,
+  blocks: [Block],
+  specialty: Size,
+) -> Weeks? {
+  claim every week in 0..=max_weeks {
+    (result is some(first) and first <= week)
+      == every needed in college.specialties[specialty].prerequisites {
+        rules.is_met_by(college, student, blocks, needed, week)
+      }
+  }
+
+  var latest: Weeks = 0
+  for needed in college.specialties[specialty].prerequisites {
+    missing = missing_without_lab(college, student, blocks, needed)
+    latest = max(latest, try lab.first_week_with(student, needed, missing))
+  }
+
+  latest
 }
 
 pub fn Plan.missing(self, student: Size, specialty: Size) -> Hours {

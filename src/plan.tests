@@ -1,4 +1,4 @@
-import ./samples { block, college_of, specialty }
+import ./samples { block, college_of, session, specialty }
 
 // Two students each need two weeks at site 0, and then one at site 1. Each site takes one student.
 fn two_wards() -> College {
@@ -73,4 +73,13 @@ test "a block that's under way is makeup time only if its whole length is short"
   expect block(0, 1, 2).is_makeup(college, student) and block(1, 0, 2).is_makeup(college, student)
   student.worked = [0, none, 0]
   expect block(0, 0, 1).is_makeup(college, student)
+}
+
+test "a lab session counts toward a prerequisite only from the week after it" {
+  var college = two_wards()
+  college.students[0].earned[0] = 30
+  college.students[0].lab = [session(0, 1, 4), session(1, 2, 12), session(0, 3, 6)]
+  expect breach_by(college, [block(0, 0, 1), block(1, 2, 4)]) == :too_early
+  expect breach_by(college, [block(0, 0, 1), block(1, 3, 4)]) is none
+  expect breach_by(college, [block(0, 0, 2), block(1, 2, 3)]) is none
 }

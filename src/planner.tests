@@ -1,4 +1,6 @@
-import ./samples { block, college_of, college_with_a_way_through, random_college, specialty }
+import ./samples {
+  block, college_of, college_with_a_way_through, random_college, session, specialty,
+}
 
 fn shortfalls(made: Plan, specialty: Size) -> List<Hours> {
   List.filled_by(made.calendars.size, student => made.missing(student, specialty))
@@ -88,4 +90,20 @@ test "a student who can't finish a prerequisite doesn't take it from one who can
   college.sites[0].places[4..].fill(0)
   college.students[0].is_free[1..4].fill(false)
   expect make_plan(college).calendars == [[], [block(0, 0, 4), block(1, 4, 8)]]
+}
+
+test "lab hours shorten a plan, and what needs them waits for the last session that it relies on" {
+  var college = college_of(6, 1, [specialty(50, 1), specialty(40, 1, after: [0])], [(0, 1), (1, 1)])
+  college.students[0].lab = [session(0, 2, 5), session(0, 3, 5), session(0, 5, 5)]
+  made = make_plan(college)
+  expect made.calendars == [[block(0, 0, 1), block(1, 3, 4)]] and made.is_ready(0)
+}
+
+test "a prerequisite isn't moved to a nearer site that would make it rely on a late session" {
+  specialties = [specialty(40, 1), specialty(40, 1, after: [0])]
+  var college = college_of(3, 1, specialties, [(0, 1), (0, 1), (1, 1)])
+  college.sites[0].weekly_hours = 30
+  college.students[0].commutes[1] = 80
+  college.students[0].lab = [session(0, 3, 10)]
+  expect make_plan(college).calendars == [[block(1, 0, 1), block(2, 1, 2)]]
 }

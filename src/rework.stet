@@ -209,13 +209,16 @@ fn Search.snapshot(self, board: Board, group: [Size]) -> Snapshot {
 fn Search.undo_if_worse(self, edit board: Board, before: Snapshot) {
   proved require before.is_of_start(), rules.is_valid_plan(board.college, before.start)
   proved require drafts.only_changes(before.group, before.start, board.calendars)
-  proved require drafts.is_rework_of(board.college, before.start, board.calendars)
+  proved require drafts.is_sound_draft(board.college, board.calendars)
   claim rules.is_valid_plan(board.college, board.calendars)
   claim drafts.nobody_loses_hours(board.college, before.start, board.calendars)
   claim drafts.only_changes(before.group, before.start, board.calendars)
 
-  if keeps_hours(board, before) and @cost(board, before.group) <= before.cost {
-    proof drafts.rework_is_valid(board.college, before.start, board.calendars)
+  // A prerequisite that's booked again at shorter hours may come to rely on a later lab session.
+  if keeps_hours(board, before)
+      and @cost(board, before.group) <= before.cost
+      and before.group.all(member => board.has_prerequisites(member)) {
+    proof drafts.rework_is_valid(board.college, before.start, before.group, board.calendars)
     return
   }
 

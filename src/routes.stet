@@ -1,6 +1,7 @@
 // Finds the makeup that saves the most of one student's published weeks. It goes through the term a
 // week at a time, and follows each choice of which prerequisite to make up.
 import ./college { College, Hours }
+import ./lab
 import ./plan
 import ./sketch { Sketch, Standing }
 import ./term { Weeks }
@@ -12,7 +13,8 @@ import ./timetable { Timetable }
 const max_routes = 32
 const routes_per_class = 1000
 
-// One way through the term so far. `missing` is by specialty, and counts the later held weeks too.
+// One way through the term so far. `missing` is by specialty. It counts the later held weeks too,
+// but no coming lab session, since one helps only the weeks after it.
 pub data Route { held: Timetable, makeup: Timetable, missing: List<Hours>, weeks_saved: Size = 0 }
 
 // What the search needs to know of a specialty.
@@ -47,7 +49,7 @@ pub fn best(
       held: sketch.held[student],
       makeup: timetable.of([], college.term.weeks),
       missing: List.filled_by(college.specialties.size, at => {
-        plan.missing_hours(college, college.students[student], blocks, at)
+        max(plan.missing_without_lab(college, college.students[student], blocks, at), 0)
       }),
     },
   ]
@@ -156,9 +158,11 @@ fn Route.earn(edit self, college: College, at: Size) {
 }
 
 fn Search.is_prepared(self, route: Route, specialty: Size, week: Weeks) -> Bool {
-  @sketch.college.specialties[specialty].prerequisites.all(
-    needed => route.missing[needed] == 0 and @timings[needed].ends <= week
-  )
+  college = @sketch.college
+  college.specialties[specialty].prerequisites.all(needed => {
+    route.missing[needed] <= lab.hours_before(college.students[@student], needed, week)
+      and @timings[needed].ends <= week
+  })
 }
 
 // Returns the best site for each prerequisite that could be made up in this week. The best gives
@@ -171,7 +175,10 @@ fn Search.makeup_sites(self, route: Route, week: Weeks, spare: [List<Int>]) -> L
   var sites = List<Size>()
   for (specialty, in_reach) in @by_urgency {
     missing = route.missing[specialty]
-    if missing == 0 or not @is_prepared(route, specialty, week) { continue }
+    if missing <= lab.hours(person, specialty) or not @is_prepared(route, specialty, week) {
+      continue
+    }
+
     if @timings[specialty].needed_in.last() is some(last) and last <= week { continue }
 
     chosen = in_reach

@@ -70,12 +70,52 @@ pub spec fn hours_from(college: College, block: Block, specialty: Int) -> Int {
   college.sites[block.site].weekly_hours.units * (block.weeks.end - block.weeks.first)
 }
 
+// The hours of the student's coming sessions in this specialty, in hundredths.
+pub spec fn lab_hours(student: Student, specialty: Int) -> Int {
+  student.lab.sum(session => if session.specialty == specialty { session.hours.units } else { 0 })
+}
+
+// The same, but only of those that are over when this week starts.
+pub spec fn lab_hours_before(student: Student, specialty: Int, week: Int) -> Int {
+  student.lab.sum(session => {
+    if session.specialty == specialty and session.next_week <= week {
+      session.hours.units
+    } else {
+      0
+    }
+  })
+}
+
+// Earned hours, these blocks and this much lab time reach the specialty's requirement.
+pub spec fn is_met_with(
+  college: College,
+  student: Student,
+  blocks: [Block],
+  specialty: Int,
+  in_lab: Int,
+) -> Bool {
+  0 <= specialty < college.specialties.size
+    and specialty < student.earned.size
+    and student.earned[specialty].units
+        + blocks.sum(block => hours_from(college, block, specialty))
+        + in_lab
+      >= college.specialties[specialty].required.units
+}
+
 // Earned and planned hours in this specialty alone reach its requirement.
 pub spec fn is_met(college: College, student: Student, blocks: [Block], specialty: Size) -> Bool {
-  specialty < college.specialties.size
-    and specialty < student.earned.size
-    and student.earned[specialty].units + blocks.sum(block => hours_from(college, block, specialty))
-      >= college.specialties[specialty].required.units
+  is_met_with(college, student, blocks, specialty, lab_hours(student, specialty))
+}
+
+// They reach it without the sessions that are still to come when this week starts.
+pub spec fn is_met_by(
+  college: College,
+  student: Student,
+  blocks: [Block],
+  specialty: Int,
+  week: Int,
+) -> Bool {
+  is_met_with(college, student, blocks, specialty, lab_hours_before(student, specialty, week))
 }
 
 pub spec fn is_ready(college: College, student: Student, blocks: [Block]) -> Bool {
@@ -99,7 +139,8 @@ pub spec fn shortfall(college: College, student: Student, blocks: [Block], speci
     return 0
   }
 
-  planned = blocks.sum(block => hours_from(college, block, specialty))
+  planned =
+    blocks.sum(block => hours_from(college, block, specialty)) + lab_hours(student, specialty)
   max(college.specialties[specialty].required.units - student.earned[specialty].units - planned, 0)
 }
 
@@ -108,7 +149,7 @@ pub spec fn total_shortfall(college: College, student: Student, blocks: [Block])
     .sum(specialty => shortfall(college, student, blocks, specialty))
 }
 
-// The specialty's hours are met, and all of its blocks are over when this week starts.
+// When this week starts, the specialty's hours are met, and all of its blocks are over.
 pub spec fn is_finished(
   college: College,
   student: Student,
@@ -116,7 +157,7 @@ pub spec fn is_finished(
   specialty: Size,
   week: Int,
 ) -> Bool {
-  is_met(college, student, blocks, specialty) and every block in blocks {
+  is_met_by(college, student, blocks, specialty, week) and every block in blocks {
     if teaches(college, block, specialty) { block.weeks.end <= week }
   }
 }

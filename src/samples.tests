@@ -4,6 +4,7 @@ import random
 import time { Date }
 import ./college { BlockWeeks, College, CourseHours, Hours, Site, Specialty, Student }
 import ./input { Files }
+import ./lab { Session, SessionHours }
 import ./plan { Block }
 import ./term { Span, Term, Weeks }
 
@@ -42,6 +43,12 @@ pub fn college_of(
 
 pub fn block(site: Size, first: Weeks, end: Weeks) -> Block {
   Block { site, weeks: Span { first, end } }
+}
+
+// It's on the Saturday before `next_week`.
+pub fn session(specialty: Size, next_week: Weeks, hours: SessionHours) -> Session {
+  date = Date.of(2027, 9, 4)?.plus_days(next_week * 7) else panic("that's a date")
+  Session { specialty, date, hours, next_week }
 }
 
 // Five weeks, of which the third is a break. Only Ann can reach the intensive care unit.

@@ -1,6 +1,7 @@
 // Decides which published weeks are kept. That depends on the weeks that are added, since they can
 // finish a prerequisite.
 import ./college { College }
+import ./lab
 import ./losses
 import ./plan { Block, Plan }
 import ./scarcity
@@ -117,11 +118,9 @@ pub fn Sketch.cutoffs(self) -> List<List<Standing>> {
 fn Sketch.opening_week(self, student: Size, specialty: Size) -> Weeks {
   college = @college
   (needed, blocks) = (college.specialties[specialty].prerequisites, @calendar(student))
-  if needed.any(each => plan.missing_hours(college, college.students[student], blocks, each) > 0) {
-    return college.term.weeks
-  }
-
-  blocks.last_where(block => needed.has(block.specialty(college)))?.weeks.end else 0
+  unlocked = plan.unlocking_week(college, college.students[student], blocks, specialty)
+    else return college.term.weeks
+  max(unlocked, blocks.last_where(block => needed.has(block.specialty(college)))?.weeks.end else 0)
 }
 
 // Takes out the added weeks that break a rule or aren't needed, and returns whether there were any.
@@ -147,13 +146,17 @@ fn Sketch.drop_misfits(edit self) -> Bool {
   @added != before
 }
 
-// Takes out each added week whose specialty is met without it, starting from the last.
+// Takes out each added week whose specialty is met without it, starting from the last. A lab
+// session can stand in for one only if it's over before the first block that needs the specialty.
 pub fn drop_spare_weeks(college: College, student: Size, held: Timetable, edit added: Timetable) {
+  person = college.students[student]
   blocks = timetable.blocks(timetable.merged(held, added))
   var surplus = List.filled_by(college.specialties.size, at => {
-    college.students[student].earned[at]
-      + plan.planned_hours(college, blocks, at)
-      - college.specialties[at].required
+    dependent = blocks.first_where(
+      block => college.specialties[block.specialty(college)].prerequisites.has(at)
+    )
+    lab.hours_before(person, at, dependent?.weeks.first else college.term.weeks)
+      - plan.missing_without_lab(college, person, blocks, at)
   })
 
   for week in reverse 0..added.size {

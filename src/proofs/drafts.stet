@@ -82,8 +82,7 @@ pub proof fn one_more_adds(
   block: Block,
   after: [Block],
 ) {
-  require is_one_more(before, block, after),
-    is_unlocked(college, student, before, specialty_of(college, block))
+  require is_one_more(before, block, after), may_start(college, student, before, block)
   claim adds_to(college, student, before, after)
 }
 
@@ -107,12 +106,7 @@ pub proof fn grows_by_one(
 ) {
   require before.size == college.students.size, 0 <= student < before.size
   require is_one_more(before[student], block, blocks)
-  require is_unlocked(
-    college,
-    college.students[student],
-    before[student],
-    specialty_of(college, block),
-  )
+  require may_start(college, college.students[student], before[student], block)
   require has_room(college, before, block)
   claim has_grown(college, before, before.with_item_at(student, blocks))
 }
@@ -254,44 +248,31 @@ pub proof fn reworking(
 ) {
   require rules.is_well_formed(college), rules.is_valid_plan(college, start)
   require has_shrunk(college, start, released), has_grown(college, released, after)
-  claim is_rework_of(college, start, after)
+  claim is_sound_draft(college, after)
 
   fewer_keep_capacity(college, start, released)
-  prove every at, student in college.students {
-    rules.keeps_bookings(student, after[at]) and every block in after[at] {
-      is_unlocked(college, student, after[at], specialty_of(college, block))
-        or is_unlocked(college, student, start[at], specialty_of(college, block))
-    }
-  } by {
-    reworking_one(college, student, start[at], released[at], after[at])
-  }
 }
 
-proof fn reworking_one(
+pub proof fn rework_is_valid(
   college: College,
-  student: Student,
-  start: [Block],
-  released: [Block],
-  after: [Block],
+  start: [List<Block>],
+  group: [Size],
+  after: [List<Block>],
 ) {
-  require rules.is_well_formed(college), student.earned.size == college.specialties.size
-  require rules.is_valid_calendar(college, student, start)
-  require takes_from(student, start, released), adds_to(college, student, released, after)
-  claim rules.keeps_bookings(student, after)
-  claim every block in after {
-    is_unlocked(college, student, after, specialty_of(college, block))
-      or is_unlocked(college, student, start, specialty_of(college, block))
+  require rules.is_well_formed(college), rules.is_valid_plan(college, start)
+  require is_sound_draft(college, after), only_changes(group, start, after)
+  require every at, student in college.students {
+    is_orderly(college, student, after[at])
+      and (not group.has(at) or has_prerequisites(college, student, after[at]))
   }
 
-  valid_means(college, student, start)
-}
-
-pub proof fn rework_is_valid(college: College, start: [List<Block>], after: [List<Block>]) {
-  require rules.is_well_formed(college),
-    is_rework_of(college, start, after),
-    nobody_loses_hours(college, start, after)
-  require every at, student in college.students { is_orderly(college, student, after[at]) }
   claim rules.is_valid_plan(college, after)
+
+  prove every at, student in college.students {
+    rules.is_valid_calendar(college, student, after[at])
+  } by {
+    valid_means(college, student, after[at])
+  }
 }
 
 pub proof fn dropping_unfinished(

@@ -53,7 +53,7 @@ spec fn can_move(board: Board, student: Size, classmate: Size, site: Size, week:
   (person, blocks) = (board.college.students[student], board.calendars[student])
   specialty = board.college.sites[site].specialty
   person.can_reach(site)
-    and drafts.is_unlocked(board.college, person, blocks, specialty)
+    and drafts.is_unlocked(board.college, person, blocks, specialty, week)
     and drafts.is_open(board.college, person, blocks, specialty, week)
 }
 
