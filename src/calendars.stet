@@ -1,4 +1,6 @@
 // Prints a student's blocks, and their hours in each specialty.
+import ./college { College }
+import ./lab
 import ./layout
 import ./plan { Block, Plan }
 import ./rules
@@ -26,7 +28,17 @@ pub fn calendar(made: Plan, student: Size) -> Text {
   }
 
   heading = "{made.college.students[student].name}: {status(made, student)}"
-  "{heading}\n{block_table(made, student)}\n{hours_table(made, student)}"
+  sessions = session_lines(made.college, student)
+  "{heading}\n{sessions}{block_table(made, student)}\n{hours_table(made, student)}"
+}
+
+fn session_lines(college: College, student: Size) -> Text {
+  lines = college.students[student].lab.map(session => {
+    specialty = college.specialties[session.specialty].name
+    "  Lab on {session.date}: {layout.hours(session.hours)} hours of {specialty}\n"
+  })
+
+  lines.join("")
 }
 
 fn block_table(made: Plan, student: Size) -> Text {
@@ -58,10 +70,11 @@ fn hours_table(made: Plan, student: Size) -> Text {
   var rows = List<List<Text>>()
   for at, specialty in college.specialties {
     missing = made.missing(student, at)
+    on_wards = plan.planned_hours(college, made.calendars[student], at)
     rows.push([
       specialty.name,
       layout.hours(college.students[student].earned[at]),
-      layout.hours(plan.planned_hours(college, made.calendars[student], at)),
+      layout.hours(on_wards + lab.hours(college.students[student], at)),
       layout.hours(specialty.required),
       if missing == 0 {
         "met"

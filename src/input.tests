@@ -287,6 +287,16 @@ test "two rows can't give a student the same week, past or coming" {
   expect false
 }
 
+test "a coming booking can rest on a lab session before it, but not on one after it" {
+  var files = small_files()
+  files[:earned] = "student,specialty,hours\nAnn,Medical,70"
+  files[:booked] = "student,site,from,to\nAnn,ICU,2027-09-13,2027-09-17"
+  files[:lab] = "student,specialty,date,hours\nAnn,Medical,2027-09-12,5"
+  expect read_college(files) succeeds
+  files[:lab] = files[:lab].replace("09-12", "09-18")
+  expect read_college(files) fails Problem { file: "booked.csv", .. }
+}
+
 test "a coming booking can rest on worked hours, but not on missed or published ones" {
   var files = replanned_files("2027-09-20")
   files[:published] = "student,site,from,to\nAnn,Elm,2027-09-06,2027-09-17"

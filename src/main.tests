@@ -830,3 +830,173 @@ test "the makeup place goes to whoever is closest, and the other loses one week"
       """,
   )
 }
+
+// Four weeks, in which each student needs these hours at one ward. It has places until `last_day`.
+fn lab_files(
+  students: [Str],
+  hours: Str,
+  last_day: Str,
+  places: Int,
+  replan_from: Str = "",
+) -> Files {
+  var files = Files()
+  files[:college] =
+    "start,exam,long_commute_minutes,replan_from\n2027-09-06,2027-10-04,45,{replan_from}"
+  files[:specialties] = "specialty,hours,block_weeks,prerequisites\nChildren,{hours},2,"
+  files[:sites] = "site,specialty,hours_per_week\nWard A,Children,37.5"
+  files[:supervisors] =
+    "site,supervisor,from,to,students\nWard A,Sam,2027-09-06,{last_day},{places}"
+  files[:students] =
+    "student,home,travel_limit_minutes\n{students.map(name => "{name},Town,60").join("\n")}"
+  files[:travel] = "home,Ward A\nTown,20"
+  files
+}
+
+test "a lab session makes up a sick day when the ward is full" with scenarios {
+  var files = lab_files(["Ann", "Bo"], "75", "2027-09-17", places: 2, replan_from: "2027-09-20")
+  files[:published] = """
+    student,site,from,to
+    Ann,Ward A,2027-09-06,2027-09-17
+    Bo,Ward A,2027-09-06,2027-09-17
+    """
+  files[:absences] = """
+    student,from,to
+    Ann,2027-09-08,2027-09-08
+    Bo,2027-09-09,2027-09-09
+    """
+  files[:lab] = "student,specialty,date,hours\nAnn,Children,2027-09-25,7.5"
+  expect_output(
+    files,
+    "calendars",
+    """
+      Ann: ready
+        Lab on 2027-09-25: 7.5 hours of Children
+        No placements are planned.
+
+        Specialty  Earned  Planned  Required  Result
+        Children     67.5      7.5        75  met
+
+      Bo: NOT READY
+        No placements are planned.
+
+        Specialty  Earned  Planned  Required  Result
+        Children     67.5        0        75  7.5 short: no place is free in the weeks that are left
+      """,
+  )
+}
+
+test "past sessions are earned, and coming ones are planned and listed by date" with scenarios {
+  var files = lab_files(["Ann"], "95.25", "2027-10-01", places: 1, replan_from: "2027-09-13")
+  files[:lab] = """
+    student,specialty,date,hours
+    Ann,Children,2027-10-03,4.25
+    ann,children,2027-09-12,10
+    Ann,Children,2027-09-18,6
+    """
+  expect_output(
+    files,
+    "calendars",
+    """
+      Ann: ready
+        Lab on 2027-09-18: 6 hours of Children
+        Lab on 2027-10-03: 4.25 hours of Children
+        Weeks  From        To          Specialty  Site    Hours  Commute  Notes
+        2-3    2027-09-13  2027-09-24  Children   Ward A     75   20 min
+
+        Specialty  Earned  Planned  Required  Result
+        Children       10    85.25     95.25  met
+      """,
+  )
+}
+
+test "a session saves an added week, but a published one is kept" with scenarios {
+  var files =
+    lab_files(["Ann", "Bo", "Cy"], "75", "2027-09-24", places: 3, replan_from: "2027-09-20")
+  files[:published] = """
+    student,site,from,to
+    Ann,Ward A,2027-09-06,2027-09-17
+    Bo,Ward A,2027-09-06,2027-09-17
+    Cy,Ward A,2027-09-06,2027-09-24
+    """
+  files[:absences] = """
+    student,from,to
+    Ann,2027-09-08,2027-09-08
+    Bo,2027-09-09,2027-09-09
+    Cy,2027-09-10,2027-09-10
+    """
+  files[:lab] = """
+    student,specialty,date,hours
+    Ann,Children,2027-09-25,7.5
+    Cy,Children,2027-09-18,7.5
+    """
+  expect_output(
+    files,
+    "changes",
+    """
+      student,change,site,from,to,reason
+      Bo,added,Ward A,2027-09-20,2027-09-24,
+      """,
+  )
+}
+
+test "a session in a break or an absence counts for nothing" with scenarios {
+  var files = lab_files(["Ann", "Bo", "Cy"], "45", "2027-09-10", places: 3)
+  files[:absences] = "student,from,to\nBo,2027-09-17,2027-09-18"
+  files[:breaks] = "from,to\n2027-09-25,2027-09-26"
+  files[:lab] = """
+    student,specialty,date,hours
+    Ann,Children,2027-09-18,7.5
+    Bo,Children,2027-09-18,7.5
+    Cy,Children,2027-09-26,7.5
+    """
+  expect_output(
+    files,
+    "summary",
+    """
+      4 weeks from 2027-09-06, for the exam on 2027-10-04
+      Students ready: 1 of 3
+
+        Scarcest first  Hours needed  On offer  Still short
+        Children               127.5     112.5           15
+
+        Student  Status     Weeks  Long commute weeks  Hours short
+        Ann      ready          1                   0
+        Bo       NOT READY      1                   0  Children 7.5
+        Cy       NOT READY      1                   0  Children 7.5
+      """,
+  )
+}
+
+test "a session after the last week shortens the blocks, and gets no row" with scenarios {
+  var files = lab_files(["Ann"], "45", "2027-09-17", places: 1)
+  files[:lab] = "student,specialty,date,hours\nAnn,Children,2027-10-02,7.5"
+  expect_output(
+    files,
+    "blocks",
+    """
+      student,site,from,to
+      Ann,Ward A,2027-09-06,2027-09-10
+      """,
+  )
+}
+
+test "a session on a weekday, twice in a day or after the exam is refused" with scenarios {
+  var files = lab_files(["Ann"], "75", "2027-10-01", places: 1)
+  files[:lab] = "student,specialty,date,hours\n" + each(
+    "Ann,Children,2027-09-17,7.5",
+    "Ann,Children,2027-09-18,4\nAnn,Children,2027-09-18,3.5",
+    "Ann,Children,2027-10-09,7.5",
+  )
+  with_folder(files, () => {
+    result = run_command("summary in")
+    expect result.exit_code == 1 and result.stdout == "" and result.stderr.contains("lab.csv")
+  })
+}
+
+test "a request asks only for the hours that sessions leave missing" with scenarios {
+  var files = lab_files(["Ann"], "82.5", "2027-09-10", places: 1)
+  files[:lab] = "student,specialty,date,hours\nAnn,Children,2027-10-02,7.5"
+  with_folder(files, () => {
+    expect run_command("requests in").stdout.contains("Ward A: Children, 1 student-week more")
+  })
+}
