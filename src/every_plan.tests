@@ -16,6 +16,7 @@ pub fn Schedule.new(college: College, student: Student, sites: [Size?]) -> Sched
     college.specialties[at].required.units - student.earned[at].units
   })
 
+  for session in student.lab { short[session.specialty] -= session.hours.units }
   var long_weeks = 0, makeup_blocks = 0, run = 0
   for week, place in sites {
     at = place else continue
@@ -46,6 +47,22 @@ pub fn schedules_in(college: College, calendars: [List<Block>]) -> List<Schedule
   })
 }
 
+// Whether the hours are in by the Monday after these first weeks of the term.
+fn has_done(college: College, student: Student, sites: [Size?], specialty: Size) -> Bool {
+  monday = college.term.first_monday.plus_days(7 * sites.size) else panic("it's before 9999")
+  var done = student.earned[specialty]
+  for session in student.lab {
+    if session.specialty == specialty and session.date < monday { done += session.hours }
+  }
+
+  for place in sites {
+    site = college.sites[place else continue]
+    if site.specialty == specialty { done += site.weekly_hours }
+  }
+
+  done >= college.specialties[specialty].required
+}
+
 // Returns every way to spend the term, whether or not the sites have room. Nobody goes on with a
 // specialty whose hours are met, since that can't make a plan better.
 pub fn every_schedule(college: College, student: Student) -> List<Schedule> {
@@ -60,7 +77,7 @@ pub fn every_schedule(college: College, student: Student) -> List<Schedule> {
             and minutes <= student.travel_limit
             and so_far.short[site.specialty] > 0
             and college.specialties[site.specialty].prerequisites.all(
-              needed => so_far.short[needed] == 0
+              needed => has_done(college, student, so_far.sites, needed)
             ) {
           choices.push(at)
         }

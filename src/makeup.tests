@@ -118,11 +118,23 @@ fn weeks_kept(college: College, blocks: [Block]) -> Int {
   cutting.in_common(college.students[0].published, blocks).sum(part => part.weeks.size())
 }
 
+// Whether each week of makeup covers hours that are still missing, after every lab session, every
+// kept week and the makeup before it.
+fn covers_only_missing_hours(college: College, blocks: [Block]) -> Bool {
+  student = college.students[0]
+  every at, week in blocks {
+    others = blocks[..at] + blocks[at + 1..].filter(later => student.published.has(later))
+    student.published.has(week)
+      or plan.missing_hours(college, student, others, week.specialty(college)) > 0
+  }
+}
+
 // Tries every calendar that begins with these blocks, keeps the rules and has a reason for each
-// dropped week.
+// dropped week. No week of it stands in for a session.
 fn most_weeks_kept(college: College, blocks: List<Block>, week: Int) -> Int {
   if not plan.is_valid_calendar(college, 0, blocks) { return 0 }
   if week == college.term.weeks {
+    if not covers_only_missing_hours(college, blocks) { return 0 }
     return if losses.all_have_reasons(college, [blocks]) { weeks_kept(college, blocks) } else { 0 }
   }
 
@@ -141,8 +153,14 @@ fn most_weeks_kept(college: College, blocks: List<Block>, week: Int) -> Int {
 
 test "no other calendar would keep more of a student's published weeks" {
   set_time_limit(120s)
+  has_lab = each(false, true)
   missed = List.filled_by(1000, seed => seed).filter(seed => {
-    college = student_behind(seed)
+    college = if has_lab {
+      samples.with_sessions(student_behind(seed), seed)
+    } else {
+      student_behind(seed)
+    }
+
     weeks_kept(college, repaired(college)[0]) != most_weeks_kept(college, [], 0)
   })
 

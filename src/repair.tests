@@ -119,15 +119,20 @@ fn upset_college(seed: u32) -> College {
   college
 }
 
+fn upset_college_or_lab(seed: u32) -> College {
+  college = upset_college(seed)
+  if each(true, false) { college } else { samples.with_sessions(college, seed) }
+}
+
 // `make_plan` panics if it breaks a rule, or drops a week for no reason.
 test "a repaired plan that's published needs no repair" (seed: u32) {
-  college = upset_college(seed)
+  college = upset_college_or_lab(seed)
   calendars = make_plan(college).calendars
   expect make_plan(with_published(college, calendars)).calendars == calendars
 }
 
 test "the plan that goes with a request has every kept week" (seed: u32) {
-  college = upset_college(seed)
+  college = upset_college_or_lab(seed)
   made = make_plan(college)
   granted = extra_places.plan_if_granted(made)
   for at, student in college.students {

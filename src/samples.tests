@@ -51,6 +51,20 @@ pub fn session(specialty: Size, next_week: Weeks, hours: SessionHours) -> Sessio
   Session { specialty, date, hours, next_week }
 }
 
+// Gives the students sessions at many weekends, so that their prerequisites often rely on one.
+pub fn with_sessions(take college: College, seed: Int) -> College {
+  var rng = random.new(seed + 1)
+  for edit student in college.students {
+    for week in 1..=college.term.weeks {
+      if rng.chance(0.3) { continue }
+      hours: SessionHours = if rng.chance(0.5) { 12 } else { 7.5 }
+      student.lab.push(session(rng.below(college.specialties.size), week, hours))
+    }
+  }
+
+  college
+}
+
 // Five weeks, of which the third is a break. Only Ann can reach the intensive care unit.
 pub fn small_files() -> Files {
   var files = Files()

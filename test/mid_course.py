@@ -63,6 +63,7 @@ class College:
         self.commutes = {f"s{n}": {site: rng.randrange(5, 65) for site in self.sites} for n in range(size)}
         self.limits = dict.fromkeys(self.commutes, 60)
         self.away = collections.defaultdict(set)
+        self.lab = collections.defaultdict(dict)  # Each student's specialty and hours, by date.
         self.booked, self.published = calendars_in(""), calendars_in("")
 
     def save(self):
@@ -79,6 +80,9 @@ class College:
         write("students", "student,home,travel_limit_minutes", [(n, n, m) for n, m in self.limits.items()])
         write("travel", "home," + ",".join(self.sites), [(n, *c.values()) for n, c in self.commutes.items()])
         write("absences", "student,from,to", [(n, d, d) for n, days in self.away.items() for d in sorted(days)])
+        if any(self.lab.values()):
+            write("lab", "student,specialty,date,hours",
+                  [(n, s, d, h / 100) for n, days in self.lab.items() for d, (s, h) in days.items()])
         for file, calendars in ("booked", self.booked), ("published", self.published):
             write(file, "student,site,from,to",
                   [(n, site, first, last) for n, c in calendars.items() for first, last, site in runs(c)])
@@ -106,9 +110,14 @@ class College:
     def days_present(self, name, week):
         return sum(day(week, offset) not in self.away[name] for offset in range(5))
 
+    def sessions(self, name):
+        return [(date, *session) for date, session in self.lab[name].items() if date not in self.away[name]]
+
     def hours(self, name, specialty, calendar, end):
-        return sum(self.sites[site].weekly_hours * self.days_present(name, week) // 5
-                   for week, site in calendar.items() if week < end and self.sites[site].specialty == specialty)
+        on_wards = sum(self.sites[site].weekly_hours * self.days_present(name, week) // 5
+                       for week, site in calendar.items() if week < end and self.sites[site].specialty == specialty)
+        monday = day(end)
+        return on_wards + sum(hours for date, each, hours in self.sessions(name) if each == specialty and date < monday)
 
     def needs(self, site):
         return self.specialties[self.sites[site].specialty].prerequisites
