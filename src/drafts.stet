@@ -184,12 +184,19 @@ pub spec fn has_shrunk(college: College, before: [List<Block>], after: [List<Blo
     and every at, student in college.students { takes_from(student, before[at], after[at]) }
 }
 
-// This is a valid plan as soon as every block has its prerequisites' hours.
-pub spec fn is_sound_draft(college: College, calendars: [List<Block>]) -> Bool {
+// Each block has its prerequisites' hours now, or had them at the start. So this is a valid plan
+// as soon as nobody is shorter of hours than they were then, or relies on a lab session too soon.
+pub spec fn is_rework_of(college: College, start: [List<Block>], calendars: [List<Block>]) -> Bool {
   opaque
-  calendars.size == college.students.size
+  start.size == college.students.size
+    and calendars.size == college.students.size
     and rules.is_within_capacity(college, calendars)
-    and every at, student in college.students { rules.keeps_bookings(student, calendars[at]) }
+    and every at, student in college.students {
+      rules.keeps_bookings(student, calendars[at]) and every block in calendars[at] {
+        may_start(college, student, calendars[at], block)
+          or may_start(college, student, start[at], block)
+      }
+    }
 }
 
 pub spec fn nobody_loses_hours(

@@ -209,15 +209,14 @@ fn Search.snapshot(self, board: Board, group: [Size]) -> Snapshot {
 fn Search.undo_if_worse(self, edit board: Board, before: Snapshot) {
   proved require before.is_of_start(), rules.is_valid_plan(board.college, before.start)
   proved require drafts.only_changes(before.group, before.start, board.calendars)
-  proved require drafts.is_sound_draft(board.college, board.calendars)
+  proved require drafts.is_rework_of(board.college, before.start, board.calendars)
   claim rules.is_valid_plan(board.college, board.calendars)
   claim drafts.nobody_loses_hours(board.college, before.start, board.calendars)
   claim drafts.only_changes(before.group, before.start, board.calendars)
 
-  // A prerequisite that's booked again at shorter hours may come to rely on a later lab session.
   if keeps_hours(board, before)
       and @cost(board, before.group) <= before.cost
-      and before.group.all(member => board.has_prerequisites(member)) {
+      and before.group.all(member => waits_for_lab(board, member)) {
     proof drafts.rework_is_valid(board.college, before.start, before.group, board.calendars)
     return
   }
@@ -234,6 +233,13 @@ fn Search.undo_if_worse(self, edit board: Board, before: Snapshot) {
   }
 
   prove board.calendars == before.start
+}
+
+// A prerequisite that's booked again at shorter hours may come to rely on a later lab session.
+fn waits_for_lab(board: Board, student: Size) -> Bool {
+  proved require student < board.calendars.size
+
+  board.college.students[student].lab.is_empty() or board.has_prerequisites(student)
 }
 
 fn keeps_hours(board: Board, before: Snapshot) -> Bool {

@@ -248,9 +248,34 @@ pub proof fn reworking(
 ) {
   require rules.is_well_formed(college), rules.is_valid_plan(college, start)
   require has_shrunk(college, start, released), has_grown(college, released, after)
-  claim is_sound_draft(college, after)
+  claim is_rework_of(college, start, after)
 
   fewer_keep_capacity(college, start, released)
+  prove every at, student in college.students {
+    rules.keeps_bookings(student, after[at]) and every block in after[at] {
+      may_start(college, student, after[at], block) or may_start(college, student, start[at], block)
+    }
+  } by {
+    reworking_one(college, student, start[at], released[at], after[at])
+  }
+}
+
+proof fn reworking_one(
+  college: College,
+  student: Student,
+  start: [Block],
+  released: [Block],
+  after: [Block],
+) {
+  require rules.is_well_formed(college), student.earned.size == college.specialties.size
+  require rules.is_valid_calendar(college, student, start)
+  require takes_from(student, start, released), adds_to(college, student, released, after)
+  claim rules.keeps_bookings(student, after)
+  claim every block in after {
+    may_start(college, student, after, block) or may_start(college, student, start, block)
+  }
+
+  valid_means(college, student, start)
 }
 
 pub proof fn rework_is_valid(
@@ -260,10 +285,13 @@ pub proof fn rework_is_valid(
   after: [List<Block>],
 ) {
   require rules.is_well_formed(college), rules.is_valid_plan(college, start)
-  require is_sound_draft(college, after), only_changes(group, start, after)
+  require is_rework_of(college, start, after), nobody_loses_hours(college, start, after)
+  require only_changes(group, start, after)
   require every at, student in college.students {
     is_orderly(college, student, after[at])
-      and (not group.has(at) or has_prerequisites(college, student, after[at]))
+      and (not group.has(at)
+        or student.lab.is_empty()
+        or has_prerequisites(college, student, after[at]))
   }
 
   claim rules.is_valid_plan(college, after)
