@@ -1,6 +1,7 @@
 // What holds of a calendar while the search is working on it, in words for the prover. A draft may
 // for a while overfill a site, or lack a prerequisite's hours, but it's always orderly.
 import ./college { College, Student }
+import ./lab
 import ./plan { Block }
 import ./rules
 

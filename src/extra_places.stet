@@ -40,6 +40,7 @@ pub fn plan_if_granted(made: Plan) -> Plan {
   claim never panics except [
     plan.planned_hours,
     plan.missing_hours,
+    plan.missing_without_lab,
     Board.total_missing,
     plan.long_commute_weeks,
     cost,

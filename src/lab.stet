@@ -19,6 +19,12 @@ spec fn counts(session: Session, away: [TimeAway]) -> Bool {
   every period in away { session.date < period.from or period.to < session.date }
 }
 
+// In hundredths of an hour.
+spec fn hours_earned(session: Session, away: [TimeAway], specialty: Int) -> Int {
+  is_earned = counts(session, away) and session.next_week == 0 and session.specialty == specialty
+  if is_earned { session.hours.units } else { 0 }
+}
+
 // Gives the student their own sessions, apart from those on a day that they're away.
 pub fn add_sessions(edit student: Student, sessions: [Session], away: [TimeAway]) {
   claim student == Student { ..old student, earned: student.earned, lab: student.lab }
@@ -28,14 +34,16 @@ pub fn add_sessions(edit student: Student, sessions: [Session], away: [TimeAway]
   claim student.lab == sessions.filter(session => counts(session, away) and session.next_week > 0)
   claim every specialty, before in old student.earned {
     student.earned[specialty].units
-      == before.units + sessions.sum(session => {
-        is_earned = counts(session, away) and session.next_week == 0
-        if is_earned and session.specialty == specialty { session.hours.units } else { 0 }
-      })
+      == before.units + sessions.sum(session => hours_earned(session, away, specialty))
   }
 
   student.lab = []
-  for session in sessions {
+  for at, session in sessions {
+    invariant every specialty, before in old student.earned {
+      student.earned[specialty].units
+        == before.units + sessions[..at].sum(done => hours_earned(done, away, specialty))
+    }
+
     if away.any(period => period.from <= session.date <= period.to) { continue }
     if session.next_week == 0 {
       student.earned[session.specialty] += session.hours
@@ -71,10 +79,15 @@ pub fn first_week_with(student: Student, specialty: Size, wanted: Hours) -> Week
       == (result is some(first) and first <= week)
   }
 
+  proof hours_only_grow(student)
   if wanted <= 0 { return 0 }
   if wanted > hours(student, specialty) { return none }
   var low = 0, high = max_weeks
   while low < high {
+    invariant 0 <= low <= high <= max_weeks
+    invariant low == 0 or rules.lab_hours_before(student, specialty, low - 1) < wanted.units
+    invariant rules.lab_hours_before(student, specialty, high) >= wanted.units
+
     middle = (low + high) / 2
     if hours_before(student, specialty, middle) >= wanted {
       high = middle
@@ -84,4 +97,18 @@ pub fn first_week_with(student: Student, specialty: Size, wanted: Hours) -> Week
   }
 
   low
+}
+
+// A later week has at least the hours that an earlier one has.
+pub proof fn hours_only_grow(student: Student) {
+  claim every specialty: Int {
+    every week: Int {
+      every later: Int {
+        if week <= later {
+          rules.lab_hours_before(student, specialty, week)
+            <= rules.lab_hours_before(student, specialty, later)
+        }
+      }
+    }
+  }
 }

@@ -211,6 +211,7 @@ pub fn unlocking_week(
   blocks: [Block],
   specialty: Size,
 ) -> Weeks? {
+  require specialty < college.specialties.size
   claim every week in 0..=max_weeks {
     (result is some(first) and first <= week)
       == every needed in college.specialties[specialty].prerequisites {

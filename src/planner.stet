@@ -21,6 +21,7 @@ pub fn make_plan(college: College) -> Plan {
   claim never panics except [
     plan.planned_hours,
     plan.missing_hours,
+    plan.missing_without_lab,
     Board.total_missing,
     plan.long_commute_weeks,
     rework.Search.cost,

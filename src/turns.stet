@@ -213,7 +213,8 @@ fn give_up(edit board: Board, student: Size, part: Block) {
   prove rules.keeps_bookings(person, fewer)
   prove drafts.keeps_other_hours(board.college, part.specialty(board.college), blocks, fewer)
   proof drafts.valid_means(board.college, person, blocks)
-  prove drafts.has_prerequisites(board.college, person, fewer)
+  prove every block in fewer { rules.is_at(blocks, block.site, block.weeks.first) }
+  proof drafts.prerequisites_carry_over(board.college, person, blocks, fewer)
   proof drafts.valid_means(board.college, person, fewer)
   proof drafts.headcounts_with(board.calendars, student, fewer)
   board.restore(student, fewer)

@@ -319,5 +319,34 @@ pub proof fn dropping_unfinished(
   claim rules.is_valid_plan(college, before.with_item_at(student, blocks))
 
   valid_means(college, college.students[student], before[student])
-  prove has_prerequisites(college, college.students[student], blocks)
+  lab.hours_only_grow(college.students[student])
+  prerequisites_carry_over(college, college.students[student], before[student], blocks)
+}
+
+// Blocks that have their prerequisites' hours can be cut or joined, if no such hours are lost.
+pub proof fn prerequisites_carry_over(
+  college: College,
+  student: Student,
+  before: [Block],
+  after: [Block],
+) {
+  require has_prerequisites(college, student, before)
+  require every block in after {
+    any other in before {
+      other.site == block.site and other.weeks.first <= block.weeks.first
+    }
+  }
+
+  require every block in after {
+    every needed in 0..college.specialties.size {
+      if needs(college, specialty_of(college, block), needed) {
+        after.sum(each => rules.hours_from(college, each, needed))
+          == before.sum(each => rules.hours_from(college, each, needed))
+      }
+    }
+  }
+
+  claim has_prerequisites(college, student, after)
+
+  lab.hours_only_grow(student)
 }

@@ -73,5 +73,6 @@ proof fn finishing(college: College, student: Student, blocks: [Block], done: [B
     and drafts.is_same_work(college, blocks, done)
 
   drafts.valid_means(college, student, blocks)
-  prove drafts.has_prerequisites(college, student, done)
+  prove every block in done { rules.is_at(blocks, block.site, block.weeks.first) }
+  drafts.prerequisites_carry_over(college, student, blocks, done)
 }
