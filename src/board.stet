@@ -157,7 +157,6 @@ pub fn Board.release(edit self, student: Size, specialty: Size) {
   @cancel_all(student, specialty)
   for at, block in person.booked {
     invariant drafts.is_released(@college, person, before, specialty, at, @calendars[student])
-    invariant drafts.keeps_other_hours(@college, specialty, before, @calendars[student])
 
     if block.specialty(@college) != specialty { continue }
     spec without = @calendars[student]

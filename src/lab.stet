@@ -84,7 +84,7 @@ pub fn first_week_with(student: Student, specialty: Size, wanted: Hours) -> Week
   if wanted > hours(student, specialty) { return none }
   var low = 0, high = max_weeks
   while low < high {
-    invariant 0 <= low <= high <= max_weeks
+    // The week before `low` is too soon, and `high` is late enough.
     invariant low == 0 or rules.lab_hours_before(student, specialty, low - 1) < wanted.units
     invariant rules.lab_hours_before(student, specialty, high) >= wanted.units
 

@@ -224,11 +224,6 @@ fn Search.undo_if_worse(self, edit board: Board, before: Snapshot) {
   for at, member in before.group {
     invariant drafts.only_changes(before.group[at..], before.start, board.calendars)
 
-    proof drafts.valid_is_orderly(
-      board.college,
-      board.college.students[member],
-      before.calendars[at],
-    )
     board.restore(member, before.calendars[at])
   }
 

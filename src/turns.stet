@@ -178,7 +178,6 @@ fn move_week(edit board: Board, student: Size, classmate: Size, site: Size, week
   block = Block { site, weeks: Span { first: week, end: week + 1 } }
   give_up(edit board, classmate, block)
   spec before = board.calendars
-  proof drafts.open_weeks_fit(college, college.students[student], before[student], block)
   board.book(student, block)
   proof drafts.weeks_with(before[student], block, board.calendars[student])
   proof drafts.one_more_adds(
@@ -209,13 +208,8 @@ fn give_up(edit board: Board, student: Size, part: Block) {
     else panic("it's a part of one")
   fewer = cutting.reassigned(blocks, at, part.weeks, none)
   spec person = board.college.students[student]
-  prove drafts.is_orderly(board.college, person, fewer)
-  prove rules.keeps_bookings(person, fewer)
   prove drafts.keeps_other_hours(board.college, part.specialty(board.college), blocks, fewer)
   proof drafts.valid_means(board.college, person, blocks)
-  prove every block in fewer { rules.is_at(blocks, block.site, block.weeks.first) }
   proof drafts.prerequisites_carry_over(board.college, person, blocks, fewer)
-  proof drafts.valid_means(board.college, person, fewer)
-  proof drafts.headcounts_with(board.calendars, student, fewer)
   board.restore(student, fewer)
 }

@@ -143,7 +143,6 @@ pub proof fn adding_keeps_valid(
   claim rules.is_valid_calendar(college, student, after)
 
   valid_means(college, student, before)
-  valid_means(college, student, after)
 }
 
 pub proof fn growing_keeps_valid(college: College, before: [List<Block>], after: [List<Block>]) {
@@ -320,6 +319,12 @@ pub proof fn dropping_unfinished(
 
   valid_means(college, college.students[student], before[student])
   lab.hours_only_grow(college.students[student])
+
+  // The specialty isn't met even with every session, so no block can have needed it.
+  prove every block in before[student] {
+    not needs(college, specialty_of(college, block), specialty)
+  }
+
   prerequisites_carry_over(college, college.students[student], before[student], blocks)
 }
 
@@ -348,5 +353,6 @@ pub proof fn prerequisites_carry_over(
 
   claim has_prerequisites(college, student, after)
 
+  // A block that starts later has had at least the same sessions before it.
   lab.hours_only_grow(student)
 }
