@@ -110,14 +110,12 @@ class College:
     def days_present(self, name, week):
         return sum(day(week, offset) not in self.away[name] for offset in range(5))
 
-    def sessions(self, name):
-        return [(date, *session) for date, session in self.lab[name].items() if date not in self.away[name]]
-
     def hours(self, name, specialty, calendar, end):
         on_wards = sum(self.sites[site].weekly_hours * self.days_present(name, week) // 5
                        for week, site in calendar.items() if week < end and self.sites[site].specialty == specialty)
-        monday = day(end)
-        return on_wards + sum(hours for date, each, hours in self.sessions(name) if each == specialty and date < monday)
+        monday, away = day(end), self.away[name]
+        return on_wards + sum(hours for date, (each, hours) in self.lab[name].items()
+                              if each == specialty and date < monday and date not in away)
 
     def needs(self, site):
         return self.specialties[self.sites[site].specialty].prerequisites

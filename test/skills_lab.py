@@ -3,7 +3,7 @@
 import random
 import re
 
-from mid_course import College, day, run
+from mid_course import College, calendars_in, day, run
 
 
 def add_sessions(college, per_student, hours):
@@ -18,7 +18,8 @@ def audit_printed_hours(college, plan):
     calendars = re.split(r"\n(?=s\d+: )", run("calendars"))
     for name, text in zip(college.limits, calendars, strict=True):
         lines = [f"  Lab on {date}: {hours / 100:g} hours of {specialty}"
-                 for date, specialty, hours in sorted(college.sessions(name)) if date >= day(college.now)]
+                 for date, (specialty, hours) in sorted(college.lab[name].items())
+                 if date >= day(college.now) and date not in college.away[name]]
         assert text.splitlines()[1:1 + len(lines)] == lines and text.count("Lab on") == len(lines)
 
         earned, totals = ([college.hours(name, each, plan[name], end) for each in college.specialties]
@@ -40,10 +41,19 @@ def audit_upset_class(seed, per_student, *shape):
     audit_printed_hours(college, college.published)
 
 
+def audit_largest_class():
+    """A thousand students each have a short session on every weekend day of two years."""
+    college = College(random.Random(1), 1000, 104, 8, 12)
+    add_sessions(college, 208, [1, 50, 100])
+    college.save()
+    college.audit_calendars(calendars_in(run("blocks")), {})
+
+
 def main():
     for seed in range(100):
         audit_upset_class(seed, 2 + seed % 13, 2 + seed % 7, 8 + seed % 11, 2 + seed % 4, 1 + seed % 3)
     audit_upset_class(1, 12, 80, 52, 6, 3)
+    audit_largest_class()
 
 
 main()
