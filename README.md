@@ -13,7 +13,7 @@ Build it with `stet build`, which writes tmp/main. The folder example/ has a cla
     tmp/main blocks example                          # every block, as CSV
     tmp/main changes FOLDER                          # what differs from published.csv, as CSV
 
-The same files always give the same plan. A class of 200 takes a few seconds, and one of 1,000 up to a minute. The exit code is 0 if a plan was printed, even if some students aren't ready, 1 for a mistake in the files, 2 for one in the command, and 3 if output was lost.
+The same files always give the same plan. A class of 200 takes a few seconds, and one of 1,000 up to a minute, or about twice as long with a lab session for everyone on every weekend day. The exit code is 0 if a plan was printed, even if some students aren't ready, 1 for a mistake in the files, 2 for one in the command, and 3 if output was lost.
 
 ## The files
 A folder holds these CSV files, in UTF-8. Dates are written 2027-09-06, hours may have two decimals, and travel times are minutes one way. Other columns are ignored.
@@ -31,6 +31,7 @@ A folder holds these CSV files, in UTF-8. Dates are written 2027-09-06, hours ma
 | absences.csv | student, from, to | Optional. |
 | booked.csv | student, site, from, to | Optional. Agreed blocks, which the plan keeps. |
 | published.csv | student, site, from, to | Optional. The plan that students were given. It may break the rules, but can't give a student the same week twice, or run past the exam. |
+| lab.csv | student, specialty, date, hours | Optional. A row for each session in the skills lab, past or coming. See below. |
 
 Any change to the files can move any block that isn't booked or published. A booking is never dropped, so the files are refused if its coming weeks break a rule.
 
@@ -64,11 +65,26 @@ When something changes, such as a sick day, add it to the files, and set `replan
 
 Missed hours of a prerequisite are made up in time to keep as many of that student's published weeks as the empty places allow, and may replace the weeks that need them. Whoever is closest to finishing goes first. Other missing hours get the places that are left. Trades, turns and requests leave kept weeks alone.
 
+## The skills lab
+Students can make up hours in the skills lab at weekends. List each session in lab.csv:
+
+    student,specialty,date,hours
+    Grace Kim,Children,2027-09-25,7.5
+
+The date is a Saturday or a Sunday, on or after the start and before the exam. The hours are more than 0 and at most 12, and a student has one session a day at most. Anything else is refused.
+
+- A session's hours count toward its specialty, so plans and requests cover only the hours that are still missing, and the summary's hours needed leave them out. Don't put them in earned.csv too.
+- A session on a day that a break or the student's absence covers counts for nothing, and isn't shown.
+- It takes no week, no commute and no site's place. A published week that it makes unnecessary is still kept.
+- A calendar shows the sessions before the first coming week as earned hours, and the rest as planned, each with a line such as `Lab on 2027-09-25: 7.5 hours of Children`. They get no rows in rosters, `blocks` or `changes`.
+
+**Hold a prerequisite's sessions early.** If its hours are met only with a coming session, whatever needs it waits until the Monday after. Published weeks before then are dropped as `prerequisite`, and a booking is refused. No ward week is added to finish it sooner.
+
 ## What's proved, and what's tested
 ### Proved
 **Every plan** that the search makes, including the one that goes with a request, keeps these rules. src/rules.stet has their exact words.
 - No site has more students in any week than it has places.
-- A prerequisite's hours are met, and all its blocks are over, before a block that needs it starts.
+- A prerequisite's hours are met, and all its blocks are over, before a block that needs it starts. Only the lab sessions before that block count.
 - Nobody is in two places at once, beyond their travel limit, or placed in a week that they're away or that's outside the term.
 - Every booked block is kept.
 
@@ -94,10 +110,11 @@ Each plan is also **checked on every run**, by a check that's proved to accept i
 - A week is free exactly when none of the breaks and absences that it's given touches one of its five days.
 - `replan_from` is accepted exactly when it's the Monday of one of the term's weeks.
 - Each of a student's past weeks adds its hours once, for the weekdays outside the breaks and absences that it's given.
+- Each of a student's lab sessions counts once, in its own specialty, either as earned or as coming, unless one of the breaks and absences that it's given covers its day. It's over before just those weeks whose Monday comes after it.
 - A specialty's prerequisites are just those that a chain leads to, and none leads back to it.
 
 **The reports**
-- The word "ready" is chosen for a student exactly when earned and planned hours reach the requirement in every specialty separately. The first line of a calendar has that student's name and word, and the count of ready students is worked out by the same rule.
+- The word "ready" is chosen for a student exactly when earned and planned hours, with their coming lab sessions, reach the requirement in every specialty separately. The first line of a calendar has that student's name and word, and the count of ready students is worked out by the same rule.
 - The students picked for a week of a roster are just those whom the plan has there.
 
 The proofs assume that Stet's libraries do what they say.
@@ -105,18 +122,19 @@ The proofs assume that Stet's libraries do what they say.
 ### Only tested
 - Reading the text of the files, and giving each row to the right site, student or specialty. Drawn files are compared with a day-by-day count.
 - The rest of each report's text, such as its tables. Scripts audit the printed plans and requests of twelve classes of 80, the plan for 200 students from one home, and the report for a class of 1,000, against the files.
-- That a plan gives anyone any hours beyond their bookings. Tests on drawn classes find no place left empty that a short student could take, and a request that makes everyone ready who has the time and a site in reach.
+- That a plan gives anyone any hours beyond their bookings. Tests on drawn classes find no place left empty that a short student could take, and, without lab sessions, a request that makes everyone ready who has the time and a site in reach.
 - That a student isn't left short when moving just their own blocks to empty places would do, and that a prerequisite isn't left in pieces that would let one more student finish. Neither happens in thousands of small drawn colleges.
 - That no two students are left with a trade of sites that would share their long commutes more evenly. The search ends only when it finds none. A separate search of every pair and week finds none either, in 500 drawn colleges and in the scripts' classes.
 - That a classmate who gives up a turn gives no more than a block at a time, and makes it up from empty places.
 - That a request moves no block for nothing. In drawn colleges, a student whose new calendar would be no better keeps her own. Single blocks are put back by a random search, which misses none in 1,000 tiny colleges, but can in larger ones.
 - That a repair comes to an end and passes its checks, that past weeks are read and printed unchanged, that the rows of `changes` are right, and that it lists nothing once the new plan is published. A script audits about 200 drawn classes against their files, and the plan and changes for a class of 1,000.
-- That makeup keeps as many published weeks as it could. No other calendar keeps more for any of 1,000 drawn students. The search can miss the best for a student who lacks many weeks of several prerequisites at once, and more so in a large class. Who goes first has only example tests.
+- That lab.csv's mistakes are refused, that each session goes to the right student, that sessions are printed rightly, and that no week is planned for hours that they cover. A script audits about 100 drawn classes with sessions, and the plan for 1,000 students who have one on every weekend day.
+- That makeup keeps as many published weeks as it could. No other calendar keeps more for any of 1,000 drawn students, with or without lab sessions. The search can miss the best for a student who lacks many weeks of several prerequisites at once, and more so in a large class. Who goes first has only example tests.
 - That a request is needed. The proofs would allow one for places that a better plan could do without.
 - The order of specialties, the rest of how wards and commutes are shared, and the size of a request.
 
 ### How good the plans are
-The search doesn't always find the best plan. Tests set it against every possible plan, each on 1,000 drawn colleges of three students and four weeks, and fail if it gets much worse than this:
+The search doesn't always find the best plan. Tests set it against every possible plan, each on 1,000 drawn colleges of three students, four weeks and no lab sessions, and fail if it gets much worse than this:
 
 | | The search misses the best | By how much |
 |-|-|-|
