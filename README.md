@@ -82,42 +82,44 @@ The date is a Saturday or a Sunday, on or after the start and before the exam. T
 
 ## What's proved, and what's tested
 ### Proved
-**Every plan** that the search makes, including the one that goes with a request, keeps these rules. src/rules.stet has their exact words.
-- No site has more students in any week than it has places.
+The proofs start from dates and numbers. Reading those from the files, and passing them on for the right student, site and specialty, is only tested. The proofs also assume that Stet's libraries do what they say.
+
+**Every plan** keeps these rules in its coming weeks. Past weeks stand as they were, even if they broke one. src/rules.stet has the exact words.
+- No site has more students in any week than it has places. For the plan that goes with a request, that includes the places asked for.
 - A prerequisite's hours are met, and all its blocks are over, before a block that needs it starts. Only the lab sessions before that block count.
 - Nobody is in two places at once, beyond their travel limit, or placed in a week that they're away or that's outside the term.
 - Every booked block is kept.
 
 Each plan is also **checked on every run**, by a check that's proved to accept it exactly when it keeps those rules. The same check refuses bookings that break them.
 
-**The plan for the places that exist** has even turns. In a specialty that's nobody's prerequisite, nobody is two blocks or more behind a classmate who holds an unbooked week that they could take. This holds for a class of any size.
+**Turns are even** in the plan for the places that exist, in a class of any size. In a specialty that's nobody's prerequisite, nobody is two blocks or more behind a classmate who holds an unbooked week that they could take.
 
-**A repaired plan** is checked on every run in one more way: that nobody loses a published week, except for a reason above that's true of the new plan. That check is proved to accept exactly such plans, and the reason that's chosen for a week is proved to be the first that's true. Turns are even in a repaired plan too, with kept weeks counted as booked.
+**A repaired plan** is one that's made around coming published weeks.
+- It's checked on every run that nobody loses a published week, except for a listed reason that's true of the new plan. That check is proved exact, and the reason given is proved to be the first that's true. Whether better makeup could have saved the week is only tested.
+- Turns, requests and reports then work from a copy of the class, in which the kept weeks are booked too. What's proved about them holds of that copy. That the copy is right, with every booking and kept week and no others, is only tested.
 
 **The search**
-- For any files that are accepted and have no coming published weeks, the check of the rules never refuses the search's plan or request. Nor can the search stop the program in any other way, except in the few functions that add up hours and costs, which `make_plan` and `plan_if_granted` list. Those are only tested, and so is the fact that the search comes to an end.
-- Reworking a plan, for more hours or better commutes, leaves nobody shorter of hours in any specialty, and nor does a trade of sites. Separate steps can take the pieces of a prerequisite from students who can't finish it, to let one more finish, and take a block from a classmate to even out turns.
+- If the files are accepted and have no coming published weeks, the plan and the request always pass their check. Nor can the search crash, except perhaps in adding up hours and costs. Those sums are only tested, and so is the fact that the search comes to an end.
+- Reworking a plan for more hours or better commutes leaves nobody shorter of hours in any specialty, and nor does a trade of sites. Two other steps can take hours away: evening out turns, and taking the pieces of a prerequisite from students who can't finish it, so that one more can.
 
 **A request**
-- Its places hold everyone in the plan that goes with it, and one is added only where a student would fill it.
+- A place is asked for only where a student would fill it. That doesn't prove that the student needs it.
 - A student who's ready keeps their calendar exactly.
 - Nobody loses a specialty that they had finished.
 - Nobody is left more hours short over all specialties together.
 
-**The files,** from the point where a row's cells have become dates, numbers and positions:
+**Dates, places and hours**
 - The term is the whole weeks from the start until the day before the exam, and a block's dates are its first Monday and last Friday.
-- A site's places in a week are the sum over the supervisors who are there on all five days, and none of them counts twice.
-- A week is free exactly when none of the breaks and absences that it's given touches one of its five days.
+- A site's places in a week are the sum over the supervisors who are there on all five days. None counts twice at one site, but one who's listed at two sites counts at both.
+- A student is free in a week exactly when no break or absence touches one of its five days.
 - `replan_from` is accepted exactly when it's the Monday of one of the term's weeks.
-- Each of a student's past weeks adds its hours once, for the weekdays outside the breaks and absences that it's given.
-- Each of a student's lab sessions counts once, in its own specialty, either as earned or as coming, unless one of the breaks and absences that it's given covers its day. It's over before just those weeks whose Monday comes after it.
-- A specialty's prerequisites are just those that a chain leads to, and none leads back to it.
+- Each of a student's past weeks adds its hours once, for the weekdays outside breaks and absences.
+- Each of a student's lab sessions counts once, in its own specialty, as either earned or planned, unless a break or an absence covers its day. It counts toward a prerequisite from the next Monday.
+- A specialty's prerequisites are just those listed, and theirs in turn. No specialty is its own prerequisite.
 
 **The reports**
-- The word "ready" is chosen for a student exactly when earned and planned hours, with their coming lab sessions, reach the requirement in every specialty separately. The first line of a calendar has that student's name and word, and the count of ready students is worked out by the same rule.
+- A student is called "ready" exactly when earned and planned hours, with their coming lab sessions, reach the requirement in every specialty separately. That's proved of a calendar's first line, and of the count of ready students.
 - The students picked for a week of a roster are just those whom the plan has there.
-
-The proofs assume that Stet's libraries do what they say.
 
 ### Only tested
 - Reading the text of the files, and giving each row to the right site, student or specialty. Drawn files are compared with a day-by-day count.
