@@ -1000,3 +1000,22 @@ test "a request asks only for the hours that sessions leave missing" with scenar
     expect run_command("requests in").stdout.contains("Ward A: Children, 1 student-week more")
   })
 }
+
+test "a class is ready if it fits only by working up to a break" with scenarios {
+  size = each(2, 80)
+  names = List.filled_by(size, at => "S{at}")
+  with_tool(() => {
+    write_class(
+      exam: "2028-03-20",
+      students: names.map(name => name[..]),
+      specialties: "Basics,300,4,\nMedical,300,4,Basics",
+      sites: "Ward A,Basics,37.5\nWard B,Medical,37.5",
+      supervisors: """
+        Ward A,Sam,2027-09-06,2028-03-17,{size / 2}
+        Ward B,Pat,2027-09-06,2028-03-17,{size / 2}
+        """,
+    )
+    write_file("in/breaks.csv", "from,to\n2027-12-20,2027-12-31")
+    expect run_command("requests in") == printed("No extra places are needed.")
+  })
+}
