@@ -48,7 +48,7 @@ pub fn schedules_in(college: College, calendars: [List<Block>]) -> List<Schedule
 }
 
 // Whether the hours are in by the Monday after these first weeks of the term.
-fn has_done(college: College, student: Student, sites: [Size?], specialty: Size) -> Bool {
+pub fn has_done(college: College, student: Student, sites: [Size?], specialty: Size) -> Bool {
   monday = college.term.first_monday.plus_days(7 * sites.size) else panic("it's before 9999")
   var done = student.earned[specialty]
   for session in student.lab {
