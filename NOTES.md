@@ -20,6 +20,7 @@
 14. If what `blocks` prints is published and nothing else changes, `changes` lists nothing.
 15. Each lab session that counts is counted once, for its own student and specialty alone.
 16. A folder without lab.csv gets the same answers as if there were no skills lab.
+17. If filling the places by hand makes everyone ready, so does the plan. By hand, the weeks are taken in order, and in each the students in order. Each gets an empty place within her limit, in the first listed specialty that she lacks, may start and can get one in. It's at the site with the longest hours, and the first listed on a tie.
 
 ## Other rules
 - A week runs from Monday to Friday, and is planned only if it's wholly between the start and the day of the exam. The exam can be at most two years after the start.
@@ -33,6 +34,7 @@
 - Ties go to whoever has gone shorter in earlier specialties, then to whoever can reach fewer sites, and then by the order of students.csv.
 - The plan is then reworked for more hours, fewer makeup blocks, fewer and more even long-commute weeks, less travel and earlier blocks, in that order of importance. Reworking never leaves anyone shorter of hours.
 - Each student who's still short is then tried, in the order of students.csv, with split blocks, and with sites that are further away but have longer hours, using only empty places. Their calendar changes only if they gain hours.
+- If that leaves someone short and filling by hand wouldn't, the plan starts again from the places filled by hand, and is reworked in the same way. Where weeks are booked or kept, the filling goes around them and the makeup that they rest on.
 - A student who's owed a turn under rule 11 gets up to `block_weeks` weeks in a row from one classmate, leaving out any that they can't take. The classmate makes them up from empty places, if there are any. The shortest student goes first, and gets as many weeks as they can, from whoever is furthest ahead, at the nearest site. If that's a tie, the later in students.csv gives them up.
 - Trades of sites go first to whoever has the most long-commute weeks. If a trade's longer hours leave a student with a week to spare, they give up their last such week.
 - Makeup time is a short block that tops up missing hours. No weeks are held back for absences that haven't happened.

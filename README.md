@@ -125,6 +125,7 @@ Each plan is also **checked on every run**, by a check that's proved to accept i
 - Reading the text of the files, and giving each row to the right site, student or specialty. Drawn files are compared with a day-by-day count.
 - The rest of each report's text, such as its tables. Scripts audit the printed plans and requests of twelve classes of 80, the plan for 200 students from one home, and the report for a class of 1,000, against the files.
 - That a plan gives anyone any hours beyond their bookings. Tests on drawn classes find no place left empty that a short student could take, and, without lab sessions, a request that makes everyone ready who has the time and a site in reach.
+- That everyone is ready if filling the places by hand, as below, makes them so. A separate model of that is tried on about 280 drawn classes that only just fit, with and without some booked or published weeks.
 - That a student isn't left short when moving just their own blocks to empty places would do, and that a prerequisite isn't left in pieces that would let one more student finish. Neither happens in thousands of small drawn colleges.
 - That no two students are left with a trade of sites that would share their long commutes more evenly. The search ends only when it finds none. A separate search of every pair and week finds none either, in 500 drawn colleges and in the scripts' classes.
 - That a classmate who gives up a turn gives no more than a block at a time, and makes it up from empty places.
@@ -147,5 +148,7 @@ The search doesn't always find the best plan. Tests set it against every possibl
 | Most hours that a request could give, while keeping finished specialties | 1% of students | |
 
 Larger colleges can't be tried in that way, and **these limits don't hold for them**. The rules on turns and on trades of sites do. Two students who are never in one specialty at the same time have nothing to trade, so their long commutes can still differ by more than a block.
+
+A class of any size is ready if this simple method would make everyone so: go through the weeks in order, and in each the students in order. Give each an empty place in reach, in the first listed specialty that she lacks, may start and can get one in, at the first listed site with the longest hours. The plan still has whole blocks and fair commutes where the search finds that they cost no hours.
 
 One test has 1,000 students and not a single place to spare. There the search makes over 99% of them ready, and asks for about 0.1% more places.

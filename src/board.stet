@@ -286,6 +286,14 @@ pub fn Board.total_missing(self, student: Size) -> Hours {
   total
 }
 
+pub fn Board.is_everyone_ready(self) -> Bool {
+  for student in 0..@calendars.size {
+    if @total_missing(student) > 0 { return false }
+  }
+
+  true
+}
+
 pub fn Board.finish(self) -> Plan {
   proved require rules.is_valid_plan(@college, @calendars)
   claim result.college == @college and drafts.are_same_work(@college, @calendars, result.calendars)

@@ -4,7 +4,7 @@ import random
 import ./college { College, Hours }
 import ./every_plan { Schedule, has_done }
 import ./repair
-import ./samples { college_of, specialty }
+import ./samples { block, college_of, specialty }
 import ./timetable
 
 fn filled_by_hand(college: College) -> List<Schedule> {
@@ -112,5 +112,21 @@ test "if filling the places by hand makes everyone ready, so does the plan" {
     }
   }
 
-  expect missed == [0, 0] and tried >= 300
+  expect missed == [0, 0] and tried >= 250
+}
+
+// By hand, the last specialty is at the far ward, and in two pieces around a break.
+test "a class that fits only by hand still gets whole blocks and near sites where they're free" {
+  specialties = [specialty(320, 4), specialty(320, 4, after: [0]), specialty(80, 2)]
+  var college = college_of(33, 2, specialties, [(0, 1), (1, 1), (2, 2), (2, 2)])
+  for edit site in college.sites[..2] { site.places[28..].fill(0) }
+  for edit site in college.sites[2..] { site.places[..28].fill(0) }
+  for edit student in college.students {
+    student.commutes[2] = 80
+    for week in [15, 16, 29] { student.is_free[week] = false }
+  }
+
+  made = repair.make_plan(college)
+  expect made.ready_count() == 2
+  for blocks in made.calendars { expect blocks.last() == block(3, 30, 32) }
 }

@@ -1,5 +1,6 @@
 // Shares out the places, one specialty at a time.
 import ./board { Aim, Board, Priority }
+import ./by_hand
 import ./college { College, Hours }
 import ./drafts
 import ./plan { Block, Plan }
@@ -49,7 +50,20 @@ pub fn top_up(start: Plan) -> Plan {
   settle(Board.of(start), scarcity.planning_order(start.college))
 }
 
-fn search(take board: Board) -> Plan {
+// Whole blocks can leave gaps that a tight class can't afford. If it's short where filling the
+// places by hand makes everyone ready, the search starts again from that.
+fn search(start: Board) -> Plan {
+  proved require rules.is_valid_plan(start.college, start.calendars)
+  claim result.college == start.college and rules.has_even_turns(result.college, result.calendars)
+
+  made = search_from(start)
+  if made.ready_count() == made.calendars.size { return made }
+
+  filled = by_hand.filled(start)
+  if filled.is_everyone_ready() { search_from(filled) } else { made }
+}
+
+fn search_from(take board: Board) -> Plan {
   proved require rules.is_valid_plan(board.college, board.calendars)
   claim result.college == old board.college
     and rules.has_even_turns(result.college, result.calendars)
