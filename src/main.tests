@@ -1019,3 +1019,33 @@ test "a class is ready if it fits only by working up to a break" with scenarios 
     expect run_command("requests in") == printed("No extra places are needed.")
   })
 }
+
+test "past weeks at a ward with no supervisor count, but with a warning" with scenarios {
+  var files = Files()
+  files[:college] =
+    "start,exam,long_commute_minutes,replan_from\n2027-09-06,2027-11-01,45,2027-09-20"
+  files[:specialties] = "specialty,hours,block_weeks,prerequisites\nMedical,150,4,"
+  files[:sites] = "site,specialty,hours_per_week\nWard A,Medical,37.5"
+  files[:supervisors] = "site,supervisor,from,to,students\nWard A,Sam,2027-09-20,2027-10-29,1"
+  files[:students] = "student,home,travel_limit_minutes\nAnn,Town,60"
+  files[:travel] = "home,Ward A\nTown,20"
+  files[:published] = "student,site,from,to\nAnn,Ward A,2027-09-06,2027-10-01"
+  with_folder(files, () => {
+    expect run_command("calendars in") == CommandResult {
+      stdout: """
+        Ann: ready
+          Weeks  From        To          Specialty  Site    Hours  Commute  Notes
+          3-4    2027-09-20  2027-10-01  Medical    Ward A     75   20 min
+
+          Specialty  Earned  Planned  Required  Result
+          Medical        75       75       150  met
+
+        """,
+      stderr: """
+        rotations: Ward A had 0 places in the week of 2027-09-06, but hours there count for Ann
+        rotations: Ward A had 0 places in the week of 2027-09-13, but hours there count for Ann
+
+        """,
+    }
+  })
+}
