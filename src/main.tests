@@ -1,4 +1,6 @@
 // These tests run the real main on a simulated machine.
+import random { Rng }
+import time { Date }
 import server/scenarios { CommandResult, run_command, write_file }
 import ./samples { replanned_files, small_files }
 
@@ -1046,6 +1048,86 @@ test "past weeks at a ward with no supervisor count, but with a warning" with sc
         rotations: Ward A had 0 places in the week of 2027-09-13, but hours there count for Ann
 
         """,
+    }
+  })
+}
+
+// Days are counted from the start, on 2027-09-06.
+fn dates(first: Int, last: Int) -> Text {
+  [first, last]
+    .map(day => "{Date.of(2027, 9, 6)?.plus_days(day) else panic("that's a date")}")
+    .join(",")
+}
+
+const ward_names: List<Text> = ["Elm", "ICU"]
+const student_names: List<Text> = ["Ann", "Bo", "Cy"]
+
+// Draws the supervisors of the four past weeks, and returns the places by site and week. One who's
+// listed twice in a week counts once.
+fn draw_past_places(edit files: Files, edit rng: Rng) -> List<List<Int>> {
+  var takes = [[[0; 2]; 4]; 2]
+  files[:supervisors] = "site,supervisor,from,to,students\n"
+  for _ in 0..rng.below(8) {
+    (site, person, students, first) =
+      (rng.below(2), rng.below(2), rng.below(3), rng.between(-9, 20))
+    last = rng.between(first, 27)
+    files[:supervisors] += "{ward_names[site]},Pat{person},{dates(first, last)},{students}\n"
+    for week in 0..4 {
+      if first <= 7 * week and 7 * week + 4 <= last {
+        takes[site][week][person] = max(takes[site][week][person], students)
+      }
+    }
+  }
+
+  takes.map(weeks => weeks.map(people => people.sum()))
+}
+
+// Draws those weeks' rows and absences, and returns who earns hours, by site and week.
+fn draw_past_weeks(edit files: Files, edit rng: Rng) -> List<List<List<Text>>> {
+  var earners = List.filled(2, List<List<Text>>.filled(4, []))
+  files[:absences] = "student,from,to\n"
+  for file in [Sheet.published, Sheet.booked] { files[file] = "student,site,from,to\n" }
+  for name in student_names {
+    for week in 0..4 {
+      var worked: Int? = none
+      for file in [Sheet.published, Sheet.booked] {
+        if rng.chance(0.5) { continue }
+        site = rng.below(2)
+        files[file] += "{name},{ward_names[site]},{dates(7 * week, 7 * week + 4)}\n"
+        worked = site
+      }
+
+      days_away = [0, 0, 4, 5][rng.below(4)]
+      if days_away > 0 {
+        files[:absences] += "{name},{dates(7 * week, 7 * week + days_away - 1)}\n"
+      }
+
+      if worked is some(site) and days_away < 5 { earners[site][week].push(name) }
+    }
+  }
+
+  earners
+}
+
+test "every command warns of just the past weeks that earn hours beyond a site's places" (seed: u32)
+    with scenarios {
+  var rng = random.new(seed), files = replanned_files("2027-10-04"), warnings = ""
+  files[:students] += "Cy,Town,60\n"
+  files[:breaks] = "from,to\n"
+  places = draw_past_places(edit files, edit rng)
+  for site, weeks in draw_past_weeks(edit files, edit rng) {
+    for week, names in weeks {
+      if names.size <= places[site][week] { continue }
+      (had, monday) = (places[site][week].with_noun("place", "places"), dates(7 * week, 0)[..10])
+      warnings += "rotations: {ward_names[site]} had {had} in the week of {monday}, "
+      warnings += "but hours there count for {names.join("; ")}\n"
+    }
+  }
+
+  with_folder(files, () => {
+    for command in ["summary", "calendars", "rosters", "requests", "report", "blocks", "changes"] {
+      result = run_command("{command} in")
+      expect result.exit_code == 0 and result.stderr == warnings
     }
   })
 }
