@@ -21,6 +21,7 @@
 15. Each lab session that counts is counted once, for its own student and specialty alone.
 16. A folder without lab.csv gets the same answers as if there were no skills lab.
 17. If filling the places by hand makes everyone ready, so does the plan. By hand, the weeks are taken in order, and in each the students in order. Each gets an empty place within her limit, in the first listed specialty that she lacks, may start and can get one in. It's at the site with the longest hours, and the first listed on a tie.
+18. No past week earns hours beyond a site's places without a warning, from every command.
 
 ## Other rules
 - A week runs from Monday to Friday, and is planned only if it's wholly between the start and the day of the exam. The exam can be at most two years after the start.
@@ -46,6 +47,7 @@
 - Names are matched without regard to case. A name that's listed twice is refused, and so are two rows of earned hours for one student and specialty, and a supervisor who's counted twice in a week at one site.
 - A site can't be called "home", since that's another column of travel.csv. Two columns with one name are refused, even if they'd be ignored.
 - Coming booked weeks have to keep rules 1, 2, 4 and 5 by themselves, with earned and worked hours and the lab sessions before them, or they're refused. Booked and published weeks before the start earn nothing, and aren't printed.
+- A supervisor whose rows at one site overlap only in past weeks isn't refused, and counts once there, for the larger number of students.
 - Two rows of booked.csv that give one student the same week are refused, even if it's past.
 - A published row that runs past the exam is refused, as it is in booked.csv.
 - A prerequisite is finished when its hours are met and all its coming blocks are over. So a published week is dropped if a week of its prerequisite is kept or booked after it. A later lab session holds nothing back if the hours are met without it.

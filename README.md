@@ -39,7 +39,7 @@ To use extra places, save the plan that needs them **before** you change any fil
 
     tmp/main blocks example --if-granted > granted.csv
 
-When the sites agree, add the places to supervisors.csv, and move granted.csv into the folder as booked.csv, or as published.csv.
+When the sites agree, add the places to supervisors.csv, and move granted.csv into the folder as booked.csv, or as published.csv. If they agreed late, first take out the weeks that weren't worked, since every past week in those files earns hours.
 
 ## Replanning in mid-course
 When you give students their plan, publish it. Save it outside the folder first, since the command reads the file that it will replace.
@@ -52,6 +52,12 @@ When something changes, such as a sick day, add it to the files, and set `replan
     tmp/main blocks class > plan.csv && mv plan.csv class/published.csv
 
 **Past weeks** never change. Each one that's published or booked was worked, at the booked site if it's both. It earns a fifth of the site's weekly hours for each weekday outside breaks and absences, rounded down to a hundredth for the week. The four reports show those hours as earned, and cover only the coming weeks. `blocks` prints the past weeks too.
+
+**The files can't tell who really worked,** so take any week that wasn't worked out of published.csv and booked.csv, or it can make a student look ready. Where more students earn hours at a site in a past week than it had places, every command warns on standard error, with a line for each such site and week:
+
+    rotations: Ward A had 0 places in the week of 2027-09-06, but hours there count for Ann
+
+The hours still count, and the output and exit code stay the same. A week that wasn't worked gets no warning if the site had room. Keep supervisors' past rows in supervisors.csv, since the places are counted from them.
 
 **A coming published week** is kept unless one of these is true of the new plan. `changes` lists the weeks that are `dropped` and `added`, and gives the first reason that's true.
 
@@ -114,6 +120,7 @@ Each plan is also **checked on every run**, by a check that's proved to accept i
 - A student is free in a week exactly when no break or absence touches one of its five days.
 - `replan_from` is accepted exactly when it's the Monday of one of the term's weeks.
 - Each of a student's past weeks adds its hours once, for the weekdays outside breaks and absences.
+- Every past week in which more students earn hours at a site than it had places is found. Counting those past places, and printing the warnings, is only tested.
 - Each of a student's lab sessions counts once, in its own specialty, as either earned or planned, unless a break or an absence covers its day. It counts toward a prerequisite from the next Monday.
 - A specialty's prerequisites are just those listed, and theirs in turn. No specialty is its own prerequisite.
 
@@ -131,6 +138,7 @@ Each plan is also **checked on every run**, by a check that's proved to accept i
 - That a classmate who gives up a turn gives no more than a block at a time, and makes it up from empty places.
 - That a request moves no block for nothing. In drawn colleges, a student whose new calendar would be no better keeps her own. Single blocks are put back by a random search, which misses none in 1,000 tiny colleges, but can in larger ones.
 - That a repair comes to an end and passes its checks, that past weeks are read and printed unchanged, that the rows of `changes` are right, and that it lists nothing once the new plan is published. A script audits about 200 drawn classes against their files, and the plan and changes for a class of 1,000.
+- That the warnings about past weeks are right and complete. Drawn files are run through every command.
 - That lab.csv's mistakes are refused, that each session goes to the right student, that sessions are printed rightly, and that no week is planned for hours that they cover. A script audits about 100 drawn classes with sessions, and the plan for 1,000 students who have one on every weekend day.
 - That makeup keeps as many published weeks as it could. No other calendar keeps more for any of 1,000 drawn students, with or without lab sessions. The search can miss the best for a student who lacks many weeks of several prerequisites at once, and more so in a large class. Who goes first has only example tests.
 - That a request is needed. The proofs would allow one for places that a better plan could do without.

@@ -1,5 +1,6 @@
 // All that the coordinator provides. Specialties, sites and students are known by their positions.
 import ./lab { Session }
+import ./past { Overfull }
 import ./plan { Block }
 import ./term { Term, max_weeks }
 import ./timetable { Timetable }
@@ -51,6 +52,7 @@ pub data College {
   specialties: List<Specialty>,
   sites: List<Site>,
   students: List<Student>,
+  overfull_weeks: List<Overfull> = [],  // Past ones, whose hours count all the same.
 }
 
 pub fn Student.can_reach(self, site: Size) -> Bool {

@@ -54,7 +54,10 @@ pub fn read_college(files: Files) -> College {
   long_commute = settings.number("long_commute_minutes", 0, minutes_in_a_day)
   specialties = read_specialties(files)
   specialty_names = Names.of("specialty", specialties.map(specialty => specialty.name))
-  sites = read_sites(files, term, specialty_names)
+  var sites = read_sites(files, specialty_names)
+  rota = read_rota(files, term, Names.of("site", sites.map(site => site.name)))
+  for at, edit site in sites { site.places = rota.places_at(at) }
+
   var students = read_students(files, specialties.size, sites)
   student_names = Names.of("student", students.map(student => student.name))
   add_earned_hours(edit students, files, student_names, specialty_names)
@@ -68,6 +71,8 @@ pub fn read_college(files: Files) -> College {
   var college = College { term, long_commute, specialties, sites, students }
   booked = Sheet.booked.rows(files, bookings.columns)
   add_history(edit college, booked, Sheet.published.rows(files, bookings.columns), away)
+  past_places = List.filled_by(college.sites.size, at => rota.past_places_at(at))
+  college.overfull_weeks = past.overfull_weeks(college, term.whole(), past_places, away)
   bookings.add(edit college, booked)
   college
 }
@@ -178,11 +183,9 @@ fn read_prerequisites(row: Row, names: Names) -> List<Size> {
   found
 }
 
-fn read_sites(files: Files, term: Term, specialty_names: Names) -> List<Site> {
+fn read_sites(files: Files, specialty_names: Names) -> List<Site> {
   claim if succeeds {
-    every site in result {
-      site.specialty < specialty_names.count and site.places.size == term.weeks
-    }
+    every site in result { site.specialty < specialty_names.count }
   }
 
   rows = Sheet.sites.rows(files, ["site", "specialty", "hours_per_week"])
@@ -203,8 +206,6 @@ fn read_sites(files: Files, term: Term, specialty_names: Names) -> List<Site> {
     })
   }
 
-  rota = read_rota(files, term, names)
-  for at, edit site in sites { site.places = rota.places_at(at) }
   sites
 }
 

@@ -5,6 +5,7 @@ import system
 import ./bookings
 import ./calendars
 import ./changes
+import ./college { College }
 import ./drafts
 import ./extra_places
 import ./input { Files, Sheet }
@@ -12,6 +13,7 @@ import ./plan { Plan }
 import ./repair
 import ./requests
 import ./rosters
+import ./rules
 import ./sheet { Names, Problem }
 import ./summary
 
@@ -58,6 +60,18 @@ fn read_files(folder: Path) -> Files {
   files
 }
 
+// Every command reads its college here, so that none can leave out a warning.
+fn read_and_warn(files: Files) -> College {
+  claim if succeeds { rules.can_be_planned(result) }
+
+  college = input.read_college(files)
+  for overfull in college.overfull_weeks {
+    Log.line("rotations: {system.unquoted_line(overfull.warning(college))}")
+  }
+
+  college
+}
+
 // Returns the position of the name that was asked for, or every position if none was.
 fn chosen(kind: Str, names: [Text], wanted: Text?) -> List<Size> {
   name = wanted else return List<Size>.filled_by(names.size, at => at)
@@ -67,7 +81,7 @@ fn chosen(kind: Str, names: [Text], wanted: Text?) -> List<Size> {
 fn plan_for(folder: cli.File) -> Plan {
   claim if succeeds { drafts.can_be_reworked(result.college) }
 
-  repair.make_plan(input.read_college(read_files(folder.path())))
+  repair.make_plan(read_and_warn(read_files(folder.path())))
 }
 
 fn calendars_of(made: Plan, wanted: Text? = none) -> Text {
@@ -99,7 +113,7 @@ fn full_report(made: Plan) -> Text {
 
 fn changes_in(folder: cli.File) -> Text {
   files = read_files(folder.path())
-  college = input.read_college(files)
+  college = read_and_warn(files)
   if not files.has(:published) {
     fail Problem { file: Sheet.published.file(), message: "this file is missing" }
   }
@@ -108,6 +122,8 @@ fn changes_in(folder: cli.File) -> Text {
 }
 
 fn run(command: Command) -> Text {
+  claim never uses input.read_college except [read_and_warn]
+
   match command {
     :summary(folder) => summary.summary(plan_for(folder))
     :calendars(folder, only) => calendars_of(plan_for(folder), only.student)

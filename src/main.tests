@@ -1131,3 +1131,13 @@ test "every command warns of just the past weeks that earn hours beyond a site's
     }
   })
 }
+
+test "a warning names every student, however many there are" with scenarios {
+  names = List.filled_by(300, at => "Student {at}")
+  var files = lab_files(names.map(name => name[..]), "37.5", "2027-10-01", 1, "2027-09-13")
+  files[:published] = "student,site,from,to\n"
+  for name in names { files[:published] += "{name},Ward A,2027-09-06,2027-09-10\n" }
+  with_folder(files, () => {
+    expect run_command("summary in").stderr.ends_with("count for {names.join("; ")}\n")
+  })
+}

@@ -83,3 +83,18 @@ pub fn Rota.places_at(self, site: Size) -> List<Size> {
 
   places
 }
+
+// By past week. Rows that overlap only there aren't refused, so a supervisor who's listed twice
+// counts once, for the larger number.
+pub fn Rota.past_places_at(self, site: Size) -> List<Size> {
+  past = Term { ..@term.whole(), weeks: @term.past_weeks }
+  var takes = Map<Slot, u32>()
+  for duty in @duties {
+    if duty.site != site { continue }
+    for slot in duty.slots(past) { takes[slot] = max(takes.get(slot) else 0, duty.students) }
+  }
+
+  var places = List<Size>.filled(past.weeks, 0)
+  for slot, students in takes { places[slot.week] += students }
+  places
+}
