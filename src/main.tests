@@ -1141,3 +1141,62 @@ test "a warning names every student, however many there are" with scenarios {
     expect run_command("summary in").stderr.ends_with("count for {names.join("; ")}\n")
   })
 }
+
+// Ann and Bo have ten weeks. Ward B has places until `last_day`.
+fn write_basics_then_children(basics_hours: Str, last_day: Str) {
+  write_class(
+    exam: "2027-11-15",
+    students: ["Ann", "Bo"],
+    specialties: "Basics,{basics_hours},1,\nChildren,75,2,Basics",
+    sites: "Ward A,Basics,37.5\nWard B,Children,37.5",
+    supervisors: "Ward A,Sam,2027-09-06,2027-11-12,5\nWard B,Pat,2027-09-06,{last_day},5",
+  )
+}
+
+test "a calendar names the late week that leaves too little time, and no other" with scenarios {
+  with_tool(() => {
+    write_basics_then_children("37.5", last_day: "2027-10-29")
+    write_file(
+      "in/published.csv",
+      """
+        student,site,from,to
+        Ann,Ward A,2027-11-01,2027-11-05
+        Bo,Ward A,2027-10-25,2027-10-29
+        """,
+    )
+    expect run_command("calendars in") == printed("""
+      Ann: NOT READY
+        Weeks  From        To          Specialty  Site    Hours  Commute  Notes
+        9      2027-11-01  2027-11-05  Basics     Ward A   37.5   20 min
+
+        Specialty  Earned  Planned  Required  Result
+        Basics          0     37.5      37.5  met
+        Children        0        0        75  75 short: waits for the Basics week of 2027-11-01
+
+      Bo: NOT READY
+        Weeks  From        To          Specialty  Site    Hours  Commute  Notes
+        8      2027-10-25  2027-10-29  Basics     Ward A   37.5   20 min
+
+        Specialty  Earned  Planned  Required  Result
+        Basics          0     37.5      37.5  met
+        Children        0        0        75  75 short: no place is free in the weeks that are left
+      """)
+  })
+}
+
+test "a request names the late session or week that a student waits for" with scenarios {
+  with_tool(() => {
+    write_basics_then_children("45", last_day: "2027-11-12")
+    write_file("in/published.csv", "student,site,from,to\nBo,Ward A,2027-11-08,2027-11-12")
+    write_file("in/lab.csv", "student,specialty,date,hours\nAnn,Basics,2027-11-13,7.5")
+    expect run_command("requests in") == printed("""
+      Students ready now: 0 of 2
+      If every place below is granted: 0 of 2
+
+      Extra places aren't enough for:
+        Student  Why
+        Ann      waits for the Basics lab session on 2027-11-13
+        Bo       waits for the Basics week of 2027-11-08
+      """)
+  })
+}
