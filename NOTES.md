@@ -1,7 +1,7 @@
 # Notes
 
 ## Open questions
-1. **Should a ward week stand in for a lab session that comes too late?** If a prerequisite's hours are met only with a coming session, rule 2 holds back whatever needs it until after that session. A late one can then cost the student published weeks, or leave them not ready, where one more week on the ward would not. Today that week isn't planned or asked for, since plans cover only the hours that are still missing. Moving the session earlier, or taking its row out, mends it.
+None.
 
 ## Rules that must always hold
 1. No site has more students in any week than its supervisors can take.
@@ -22,6 +22,7 @@
 16. A folder without lab.csv gets the same answers as if there were no skills lab.
 17. If filling the places by hand makes everyone ready, so does the plan. By hand, the weeks are taken in order, and in each the students in order. Each gets an empty place within her limit, in the first listed specialty that she lacks, may start and can get one in. It's at the site with the longest hours, and the first listed on a tie.
 18. No past week earns hours beyond a site's places without a warning, from every command.
+19. No ward week stands in for a late lab session. Weeks are planned and asked for only to cover hours that are missing with every coming session counted, even if waiting for one costs published weeks or leaves the student not ready.
 
 ## Other rules
 - A week runs from Monday to Friday, and is planned only if it's wholly between the start and the day of the exam. The exam can be at most two years after the start.
@@ -56,4 +57,5 @@
 - The plan that goes with a request has every kept week, and may move the makeup before them. It doesn't try to win back dropped weeks.
 - A lab session isn't a placement, so it counts even if its specialty's prerequisites aren't finished.
 - A row of lab.csv has to be right even if a break or an absence covers its day, and it's still the student's one session for that day.
+- A report doesn't say that a student waits for a session of a prerequisite whose hours aren't met even with it.
 - A CSV file with any other name is ignored, with a warning.

@@ -86,6 +86,14 @@ The date is a Saturday or a Sunday, on or after the start and before the exam. T
 
 **Hold a prerequisite's sessions early.** If its hours are met only with a coming session, whatever needs it waits until the Monday after. Published weeks before then are dropped as `prerequisite`, and a booking is refused. No ward week is added to finish it sooner.
 
+## When a late row holds a student back
+A specialty can't start until its prerequisites' coming booked and kept weeks are over, and the lab sessions that are needed to meet their hours. If a student who's short has an empty week before the last of those, and her empty weeks after it couldn't hold the missing hours at any site in her reach, the reports name it:
+
+    waits for the Basics week of 2027-11-08
+    waits for the Basics lab session on 2027-11-13
+
+An empty week is a coming one in which she's neither away nor placed, and a week is named by its Monday. Move that row earlier, or take it out. This reason takes the place of "no place is free…" in a calendar, and of "too few free weeks…" in a request. A request goes by its own plan, and gives the latest such date over her specialties.
+
 ## What's proved, and what's tested
 ### Proved
 The proofs start from dates and numbers. Reading those from the files, and passing them on for the right student, site and specialty, is only tested. The proofs also assume that Stet's libraries do what they say.
@@ -138,6 +146,7 @@ Each plan is also **checked on every run**, by a check that's proved to accept i
 - That a classmate who gives up a turn gives no more than a block at a time, and makes it up from empty places.
 - That a request moves no block for nothing. In drawn colleges, a student whose new calendar would be no better keeps her own. Single blocks are put back by a random search, which misses none in 1,000 tiny colleges, but can in larger ones.
 - That a repair comes to an end and passes its checks, that past weeks are read and printed unchanged, that the rows of `changes` are right, and that it lists nothing once the new plan is published. A script audits about 200 drawn classes against their files, and the plan and changes for a class of 1,000.
+- That a report names a late row just when it holds the student back. Both reports are set against a separate model in 200 drawn classes.
 - That the warnings about past weeks are right and complete. Drawn files are run through every command.
 - That lab.csv's mistakes are refused, that each session goes to the right student, that sessions are printed rightly, and that no week is planned for hours that they cover. A script audits about 100 drawn classes with sessions, and the plan for 1,000 students who have one on every weekend day.
 - That makeup keeps as many published weeks as it could. No other calendar keeps more for any of 1,000 drawn students, with or without lab sessions. The search can miss the best for a student who lacks many weeks of several prerequisites at once, and more so in a large class. Who goes first has only example tests.

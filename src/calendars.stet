@@ -4,6 +4,7 @@ import ./lab
 import ./layout
 import ./plan { Block, Plan }
 import ./rules
+import ./waits
 
 // Every report takes its word for a student from here.
 pub fn status(made: Plan, student: Size) -> Str {
@@ -94,7 +95,11 @@ fn obstacle(made: Plan, student: Size, specialty: Size) -> Text {
   }
 
   waiting = college.specialties[specialty].prerequisites.filter(at => made.missing(student, at) > 0)
-  if waiting.is_empty() { return "no place is free in the weeks that are left" }
+  if waiting.is_empty() {
+    return waits.too_late_for(made, student, specialty)?.reason(college)
+      else "no place is free in the weeks that are left"
+  }
+
   names = waiting.map(at => college.specialties[at].name).join(" and ")
   "{names} must be finished first"
 }

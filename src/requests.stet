@@ -1,6 +1,7 @@
 // Prints the extra places that the college should ask its sites for.
 import ./layout
 import ./plan { Plan }
+import ./waits { Wait }
 
 // `granted` is the plan that would be possible with those places.
 pub fn requests(made: Plan, granted: Plan) -> Text {
@@ -60,13 +61,19 @@ fn site_request(made: Plan, granted: Plan, at: Size) -> Text? {
 
 fn obstacle(granted: Plan, student: Size) -> Text {
   college = granted.college
-  var out_of_reach = List<Text>()
+  var out_of_reach = List<Text>(), late = List<Wait>()
   for at, specialty in college.specialties {
     if granted.missing(student, at) > 0 and college.sites_in_reach(student, at).is_empty() {
       out_of_reach.push(specialty.name)
     }
+
+    if waits.too_late_for(granted, student, at) is some(wait) { late.push(wait) }
   }
 
-  if out_of_reach.is_empty() { return "too few free weeks are left before the exam" }
+  if out_of_reach.is_empty() {
+    return late.max_by(wait => wait.date)?.reason(college)
+      else "too few free weeks are left before the exam"
+  }
+
   "no site is within the travel limit for {out_of_reach.join(" and ")}"
 }
