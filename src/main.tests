@@ -1200,3 +1200,38 @@ test "a request names the late session or week that a student waits for" with sc
       """)
   })
 }
+
+test "a week at shorter hours is given up once later weeks cover it" with scenarios {
+  with_tool(() => {
+    write_class(
+      exam: "2027-10-25",
+      students: ["Ann"],
+      specialties: "Medical,150,1,",
+      sites: "Ward A,Medical,37.5\nClinic,Medical,30",
+      supervisors: "Ward A,Sam,2027-09-13,2027-10-08,1\nClinic,Kim,2027-09-06,2027-09-10,1",
+    )
+    expect run_command("calendars in") == printed("""
+      Ann: ready
+        Weeks  From        To          Specialty  Site    Hours  Commute  Notes
+        2-5    2027-09-13  2027-10-08  Medical    Ward A    150   20 min
+
+        Specialty  Earned  Planned  Required  Result
+        Medical         0      150       150  met
+      """)
+  })
+}
+
+test "a request asks for no week that the student could do without" with scenarios {
+  with_tool(() => {
+    write_class(
+      exam: "2027-10-25",
+      students: ["Ann"],
+      specialties: "Medical,150,2,",
+      sites: "Ward A,Medical,37.5\nClinic,Medical,30",
+      supervisors: "Clinic,Kim,2027-09-06,2027-09-10,1",
+    )
+    write_file("in/lab.csv", "student,specialty,date,hours\nAnn,Medical,2027-09-11,7.5")
+    request = run_command("requests in").stdout
+    expect request.contains("Ward A: Medical, 3 student-weeks") and not request.contains("Clinic")
+  })
+}
