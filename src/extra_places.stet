@@ -66,6 +66,11 @@ pub fn plan_if_granted(made: Plan) -> Plan {
     rules.keeps_finished(made.college, student, made.calendars[at], result.calendars[at])
   }
 
+  // It adds no week that a student doesn't need.
+  claim if rules.has_no_spare_weeks(made.college, made.calendars) {
+    rules.has_no_spare_weeks(made.college, result.calendars)
+  }
+
   board = overbooked(made)
   college = made.college
   var calendars = List<List<Block>>()

@@ -314,6 +314,43 @@ pub spec fn prerequisites_at(college: College, site: Size) -> [Size] {
   college.specialties[college.sites[site].specialty].prerequisites
 }
 
+// Without this many hundredths of an hour, the specialty would still be met, and in time for each
+// week that needs it.
+pub spec fn can_spare(
+  college: College,
+  student: Student,
+  blocks: [Block],
+  specialty: Size,
+  hours: Int,
+) -> Bool {
+  is_met_with(college, student, blocks, specialty, lab_hours(student, specialty) - hours)
+    and every site in 0..college.sites.size {
+      every week in 0..college.term.weeks {
+        if is_at(blocks, site, week) and prerequisites_at(college, site).has(specialty) {
+          in_lab = lab_hours_before(student, specialty, week)
+          is_met_with(college, student, blocks, specialty, in_lab - hours)
+        }
+      }
+    }
+}
+
+// No week that isn't booked could go without leaving the student shorter of hours, or without a
+// prerequisite.
+pub spec fn needs_every_week(college: College, student: Student, blocks: [Block]) -> Bool {
+  every at, site in college.sites {
+    every week in 0..college.term.weeks {
+      if is_at(blocks, at, week) and not is_at(student.booked, at, week) {
+        not can_spare(college, student, blocks, site.specialty, site.weekly_hours.units)
+      }
+    }
+  }
+}
+
+pub spec fn has_no_spare_weeks(college: College, calendars: [List<Block>]) -> Bool {
+  calendars.size == college.students.size
+    and every at, student in college.students { needs_every_week(college, student, calendars[at]) }
+}
+
 // A prerequisite isn't finished by this week, or this week would leave one unfinished when an
 // earlier booking starts.
 pub spec fn is_out_of_order(
