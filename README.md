@@ -108,6 +108,8 @@ Each plan is also **checked on every run**, by a check that's proved to accept i
 
 **Turns are even** in the plan for the places that exist, in a class of any size. In a specialty that's nobody's prerequisite, nobody is two blocks or more behind a classmate who holds an unbooked week that they could take.
 
+**No week is added that a student doesn't need,** in either plan. Without any one week that isn't booked or kept, they'd be shorter of hours, or a prerequisite wouldn't be met in time.
+
 **A repaired plan** is one that's made around coming published weeks.
 - It's checked on every run that nobody loses a published week, except for a listed reason that's true of the new plan. That check is proved exact, and the reason given is proved to be the first that's true. Whether better makeup could have saved the week is only tested.
 - Turns, requests and reports then work from a copy of the class, in which the kept weeks are booked too. What's proved about them holds of that copy. That the copy is right, with every booking and kept week and no others, is only tested.

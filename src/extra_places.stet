@@ -9,6 +9,7 @@ import ./joining
 import ./plan { Block, Plan }
 import ./rules
 import ./scarcity
+import ./spare_weeks
 import ./term { Span, Weeks, max_weeks }
 
 part proofs/extra_places
@@ -179,6 +180,8 @@ fn complete(edit board: Board, student: Size, order: [Size]) {
       try_attempt(edit board, student, finished_first, attempt)
     }
 
+    drop_spare_weeks(edit board, student, order)
+
     // An attempt that starts afresh may not replace the makeup that a kept week rests on.
     attempt_cost = cost(board, student, original)
     if attempt_cost < best_cost and board.has_prerequisites(student) {
@@ -210,6 +213,17 @@ fn try_attempt(edit board: Board, student: Size, order: [Size], attempt: Attempt
 
     if attempt.fills_gaps { board.fill(student, specialty) }
     overbook(edit board, student, specialty, attempt.choice, from: 0)
+  }
+}
+
+// A week that one specialty can spare may be of use to another that's short.
+fn drop_spare_weeks(edit board: Board, student: Size, order: [Size]) {
+  proved require board.college.has_specialties(order)
+  proved require keeps_bookings(board, student)
+  claim keeps_bookings(board, student) and only_changes(board, student, old board.calendars)
+
+  while spare_weeks.drop_for(edit board, student) {
+    try_attempt(edit board, student, order, :top_up)
   }
 }
 
@@ -273,6 +287,8 @@ fn top_up_at_random(edit board: Board, edit rng: Rng, student: Size, order: [Siz
     choice: Choice = if rng.chance(0.8) { :easiest_to_grant } else { :earliest }
     overbook(edit board, student, specialty, choice, from: week)
   }
+
+  drop_spare_weeks(edit board, student, order)
 }
 
 // The search moves more blocks than it has to. This puts back those whose move gains nothing.

@@ -7,6 +7,7 @@ import ./plan { Block, Plan }
 import ./rework
 import ./rules
 import ./scarcity
+import ./spare_weeks
 import ./trades
 import ./turns
 
@@ -91,7 +92,8 @@ fn settle(take board: Board, order: [Size]) -> Plan {
     has_given_turns = turns.even_out(edit board)
     spec evened = board.calendars
     has_traded = trades.share_commutes(edit board)
-    if not (has_gained or has_given_turns or has_traded) {
+    has_dropped = spare_weeks.drop_all(edit board)
+    if not (has_gained or has_given_turns or has_traded or has_dropped) {
       proof turns.same_work_keeps_turns(college, evened, board.calendars)
       break
     }

@@ -6,6 +6,7 @@ import ./drafts
 import ./joining
 import ./plan { Block }
 import ./rules
+import ./spare_weeks
 import ./term { Span, Weeks }
 
 // A student who could move to another site, with their long-commute weeks before and after.
@@ -105,9 +106,8 @@ fn trade(edit board: Board, one: Size, other: Size, first: Weeks) -> Bool {
     other,
     other_after,
   )
-  specialty = here.specialty(college)
-  if there.hours(college) > here.hours(college) { drop_spare_weeks(edit board, one, specialty) }
-  if here.hours(college) > there.hours(college) { drop_spare_weeks(edit board, other, specialty) }
+  if there.hours(college) > here.hours(college) { _ = spare_weeks.drop_for(edit board, one) }
+  if here.hours(college) > there.hours(college) { _ = spare_weeks.drop_for(edit board, other) }
   true
 }
 
@@ -153,22 +153,6 @@ fn moved(board: Board, student: Size, part: Block, site: Size) -> List<Block>? {
   }
 
   calendar
-}
-
-// A site with longer hours can leave a student with more weeks than they need.
-fn drop_spare_weeks(edit board: Board, student: Size, specialty: Size) {
-  proved require board.has(student, specialty)
-  proved require rules.is_valid_plan(board.college, board.calendars)
-  claim rules.is_valid_plan(board.college, board.calendars)
-  claim drafts.nobody_loses_hours(board.college, old board.calendars, board.calendars)
-
-  for week in reverse 0..board.college.term.weeks {
-    blocks = board.calendars[student]
-    at = blocks.find_where(block => block.weeks.has(week)) else continue
-    if blocks[at].specialty(board.college) != specialty { continue }
-    fewer = cutting.reassigned(blocks, at, Span { first: week, end: week + 1 }, none)
-    if can_replace(board, student, fewer) { board.restore(student, fewer) }
-  }
 }
 
 // Whether these blocks keep the rules, and leave the student no shorter of hours in any specialty.
