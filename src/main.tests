@@ -1235,3 +1235,39 @@ test "a request asks for no week that the student could do without" with scenari
     expect request.contains("Ward A: Medical, 3 student-weeks") and not request.contains("Clinic")
   })
 }
+
+test "nobody is sent far while the near ward is empty in the same weeks" with scenarios {
+  with_tool(() => {
+    write_class(
+      exam: "2027-12-13",
+      students: ["Ann", "Bo"],
+      specialties: """
+        Basics,112.5,4,
+        Medical,150,4,Basics
+        Theatre,37.5,4,Medical
+        ICU,187.5,4,Theatre
+        """,
+      sites: """
+        Ward A,Basics,37.5
+        Near,Medical,37.5
+        Far,Medical,37.5
+        Ward T,Theatre,37.5
+        Ward I,ICU,37.5
+        """,
+      supervisors: """
+        Ward A,Sam,2027-09-06,2027-09-17,1
+        Ward A,Sam,2027-09-27,2027-12-10,1
+        Near,Kim,2027-09-06,2027-12-10,1
+        Far,Lee,2027-09-06,2027-12-10,1
+        Ward T,Pat,2027-09-06,2027-12-10,1
+        Ward I,Max,2027-09-06,2027-12-10,1
+        """,
+    )
+    write_file("in/travel.csv", "home,Ward A,Near,Far,Ward T,Ward I\nTown,20,20,60,20,20")
+    expect run_command("rosters in --site Far") == printed("""
+      Far: Medical
+        Weeks  From        To          Places  Students
+        1-14   2027-09-06  2027-12-10  0 of 1
+      """)
+  })
+}
