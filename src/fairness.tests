@@ -5,8 +5,13 @@
 import random
 import ./college { College, Hours, Student }
 import ./every_plan { Schedule, every_schedule, is_possible, lowest_cost, schedules_in }
+import ./plan { Block, Plan }
 import ./planner
-import ./samples { college_of, crowded_college, specialty, tiny_college }
+import ./repair
+import ./samples {
+  chain_college, college_of, crowded_college, specialty, tiny_college, with_sessions,
+}
+import ./timetable
 
 const draws = 1000
 
@@ -210,4 +215,73 @@ test "no two students could share their long commutes more evenly by a trade" {
   set_time_limit(120s)
   colleges = List.filled_by(draws / 2, crowded_college)
   expect colleges.count(college => has_fairer_trade(college, planned(college))) == 0
+}
+
+// Counts the long-commute blocks that could move to empty places at a site that's no long commute.
+fn needless_long_blocks(made: Plan) -> Int {
+  college = made.college
+  got = schedules_in(college, made.calendars)
+  var count = 0
+  for at, student in college.students {
+    for block in made.calendars[at] {
+      (first, end) = (block.weeks.first, block.weeks.end)
+      count += Int(any site in 0..college.sites.size {
+        var sites = copy got[at].sites
+        sites[first..end].fill(site)
+        after = Schedule.new(college, student, sites)
+        var calendars = copy made.calendars
+        calendars[at] = timetable.blocks(sites)
+        after.long_weeks < got[at].long_weeks
+          and after.makeup_blocks <= got[at].makeup_blocks
+          and every specialty, hours in after.short { hours <= got[at].short[specialty] }
+          and keeps_the_rules(college, calendars)
+      })
+    }
+  }
+
+  count
+}
+
+// A plan's college has the kept weeks among its bookings, so this doesn't let them move.
+fn keeps_the_rules(college: College, calendars: [List<Block>]) -> Bool {
+  _ = Plan.checked(college, calendars) catch _ { return false }
+  true
+}
+
+test "no long-commute block could move to empty places at a near site" {
+  set_time_limit(120s)
+  var needless = 0
+  for seed in 0..draws / 4 {
+    var college = chain_college(seed)
+    if seed % 4 == 1 {
+      for at, blocks in planner.make_plan(college).calendars {
+        college.students[at].published = copy blocks.first_items(1)
+      }
+    }
+
+    if seed % 5 == 1 { college = with_sessions(college, seed) }
+    needless += needless_long_blocks(repair.make_plan(college))
+  }
+
+  expect needless == 0
+}
+
+// A repair ends with `top_up`, which has no random search to fall back on.
+test "nor could one, in a plan that's topped up after being made for other commutes" {
+  set_time_limit(120s)
+  var needless = 0
+  for seed in 0..draws / 10 {
+    college = if seed % 2 == 0 { chain_college(seed) } else { crowded_college(seed) }
+    var reversed = copy college
+    for edit student in reversed.students {
+      for edit commute in student.commutes {
+        if commute is some(minutes) and minutes <= 60 { commute = 80 - minutes }
+      }
+    }
+
+    start = Plan.checked(college, planner.make_plan(reversed).calendars)
+    needless += needless_long_blocks(planner.top_up(start))
+  }
+
+  expect needless == 0
 }

@@ -284,3 +284,28 @@ pub fn crowded_college(seed: Int) -> College {
 
   college
 }
+
+// A college whose term is too short for whole blocks of its chain of specialties. Each has a near
+// ward and a far one, with one place in most weeks.
+pub fn chain_college(seed: Int) -> College {
+  var rng = random.new(seed), specialties = List<Specialty>(), sites = List<(Size, Size)>()
+  var total_weeks = 0
+  for at in 0..rng.between(3, 4) {
+    weeks = rng.between(1, 5)
+    total_weeks += weeks
+    specialties.push(specialty(Hours.units(weeks * 4000), 4, List<Size>.filled_by(at, n => n)))
+    sites.extend([(at, 1), (at, 1)])
+  }
+
+  var college = college_of(total_weeks + rng.below(3), rng.between(2, 4), specialties, sites)
+  for edit site in college.sites {
+    if rng.chance(0.1) { site.weekly_hours = 30 }
+    site.places[rng.below(college.term.weeks)] = 0
+  }
+
+  for edit student in college.students {
+    for site, edit commute in student.commutes { commute = 20 + 40 * (site % 2) }
+  }
+
+  college
+}
