@@ -24,6 +24,7 @@ None.
 18. No past week earns hours beyond a site's places without a warning, from every command.
 19. No ward week stands in for a late lab session. Weeks are planned and asked for only to cover hours that are missing with every coming session counted, even if waiting for one costs published weeks or leaves the student not ready.
 20. Neither the plan nor the one that goes with a request has a week, unless it's booked or kept, that could go without leaving the student shorter of hours or breaking a rule. That holds even if it leaves a shorter block.
+21. In the plan for the places that exist, no long-commute block without booked or kept weeks stays if it could move, for the same weeks, to empty places at a site that's no long commute. It isn't moved if that would break another of these rules, leave the student shorter of hours, or give them more makeup blocks.
 
 ## Other rules
 - A week runs from Monday to Friday, and is planned only if it's wholly between the start and the day of the exam. The exam can be at most two years after the start.
@@ -39,7 +40,7 @@ None.
 - Each student who's still short is then tried, in the order of students.csv, with split blocks, and with sites that are further away but have longer hours, using only empty places. Their calendar changes only if they gain hours.
 - If that leaves someone short and filling by hand wouldn't, the plan starts again from the places filled by hand, and is reworked in the same way. Where weeks are booked or kept, the filling goes around them and the makeup that they rest on.
 - A student who's owed a turn under rule 11 gets up to `block_weeks` weeks in a row from one classmate, leaving out any that they can't take. The classmate makes them up from empty places, if there are any. The shortest student goes first, and gets as many weeks as they can, from whoever is furthest ahead, at the nearest site. If that's a tie, the later in students.csv gives them up.
-- Trades of sites go first to whoever has the most long-commute weeks.
+- Trades of sites, and moves under rule 21, go first to whoever has the most long-commute weeks. A move is to the nearest site that can take the block.
 - Makeup time is a short block that tops up missing hours. No weeks are held back for absences that haven't happened.
 - A block is marked as makeup if it's shorter than `block_weeks` and doesn't hold the whole requirement. If it's under way, its past weeks count in full toward both, whatever days were missed. Blocks that follow each other at one site are shown as one.
 - Extra places are asked for only at existing sites within the student's travel limit. Where there's a choice, they're spread out, and in weeks that already have a supervisor.

@@ -145,6 +145,7 @@ Each plan is also **checked on every run**, by a check that's proved to accept i
 - That everyone is ready if filling the places by hand, as below, makes them so. A separate model of that is tried on about 280 drawn classes that only just fit, with and without some booked or published weeks.
 - That a student isn't left short when moving just their own blocks to empty places would do, and that a prerequisite isn't left in pieces that would let one more student finish. Neither happens in thousands of small drawn colleges.
 - That no two students are left with a trade of sites that would share their long commutes more evenly. The search ends only when it finds none. A separate search of every pair and week finds none either, in 500 drawn colleges and in the scripts' classes.
+- That no long-commute block stays if it could move, for the same weeks, to empty places at a site that's no long commute, unless it has booked or kept weeks, or the move would break a rule, cost hours or add a makeup block. A separate search finds none in 350 drawn colleges, or in the scripts' classes.
 - That a classmate who gives up a turn gives no more than a block at a time, and makes it up from empty places.
 - That a request moves no block for nothing. In drawn colleges, a student whose new calendar would be no better keeps her own. Single blocks are put back by a random search, which misses none in 1,000 tiny colleges, but can in larger ones.
 - That a repair comes to an end and passes its checks, that past weeks are read and printed unchanged, that the rows of `changes` are right, and that it lists nothing once the new plan is published. A script audits about 200 drawn classes against their files, and the plan and changes for a class of 1,000.
@@ -166,7 +167,7 @@ The search doesn't always find the best plan. Tests set it against every possibl
 | Fewest extra places for the hours that a request gives | 3% of colleges | 1% more places in all |
 | Most hours that a request could give, while keeping finished specialties | 1% of students | |
 
-Larger colleges can't be tried in that way, and **these limits don't hold for them**. The rules on turns and on trades of sites do. Two students who are never in one specialty at the same time have nothing to trade, so their long commutes can still differ by more than a block.
+Larger colleges can't be tried in that way, and **these limits don't hold for them**. The rules on turns, trades of sites, empty near places and needless weeks do. Two students who are never in one specialty at the same time have nothing to trade, so their long commutes can still differ by more than a block.
 
 A class of any size is ready if this simple method would make everyone so: go through the weeks in order, and in each the students in order. Give each an empty place in reach, in the first listed specialty that she lacks, may start and can get one in, at the first listed site with the longest hours. The plan still has whole blocks and fair commutes where the search finds that they cost no hours.
 

@@ -92,8 +92,9 @@ fn settle(take board: Board, order: [Size]) -> Plan {
     has_given_turns = turns.even_out(edit board)
     spec evened = board.calendars
     has_traded = trades.share_commutes(edit board)
+    has_moved = trades.use_near_places(edit board)
     has_dropped = spare_weeks.drop_all(edit board)
-    if not (has_gained or has_given_turns or has_traded or has_dropped) {
+    if not (has_gained or has_given_turns or has_traded or has_moved or has_dropped) {
       proof turns.same_work_keeps_turns(college, evened, board.calendars)
       break
     }

@@ -1,4 +1,5 @@
-// Shares out long commutes, by having two students trade sites for a block.
+// Shares out long commutes, by having two students trade sites for a block, and ends those that an
+// empty place makes needless.
 import ./board { Board }
 import ./college { College, Student }
 import ./cutting
@@ -109,6 +110,62 @@ fn trade(edit board: Board, one: Size, other: Size, first: Weeks) -> Bool {
   if there.hours(college) > here.hours(college) { _ = spare_weeks.drop_for(edit board, one) }
   if here.hours(college) > there.hours(college) { _ = spare_weeks.drop_for(edit board, other) }
   true
+}
+
+// Moves long-commute blocks to empty places at near sites until none can, and returns whether any
+// did. Those with the most long weeks go first.
+pub fn use_near_places(edit board: Board) -> Bool {
+  proved require rules.is_valid_plan(board.college, board.calendars)
+  claim rules.is_valid_plan(board.college, board.calendars)
+  claim drafts.nobody_loses_hours(board.college, old board.calendars, board.calendars)
+  claim result or drafts.are_same_work(board.college, old board.calendars, board.calendars)
+
+  board.join_blocks()
+  var has_moved = false
+  while move_each_nearer(edit board) { has_moved = true }
+  has_moved
+}
+
+fn move_each_nearer(edit board: Board) -> Bool {
+  proved require rules.is_valid_plan(board.college, board.calendars)
+  claim rules.is_valid_plan(board.college, board.calendars)
+  claim drafts.nobody_loses_hours(board.college, old board.calendars, board.calendars)
+  claim result or board.calendars == old board.calendars
+
+  var has_moved = false
+  queue = List<Size>
+    .filled_by(board.calendars.size, at => at)
+    .sorted_by(at => -plan.long_commute_weeks(board.college, at, board.calendars[at]))
+  for student in queue {
+    if move_nearer(edit board, student) { has_moved = true }
+  }
+
+  has_moved
+}
+
+// Moves the student's first long-commute block that can go, to the nearest site that can take it.
+fn move_nearer(edit board: Board, student: Size) -> Bool {
+  proved require student < board.calendars.size
+  proved require rules.is_valid_plan(board.college, board.calendars)
+  claim rules.is_valid_plan(board.college, board.calendars)
+  claim drafts.nobody_loses_hours(board.college, old board.calendars, board.calendars)
+  claim result or board.calendars == old board.calendars
+
+  college = board.college
+  for block in copy board.calendars[student] {
+    if not college.is_long_commute(student, block.site) { continue }
+    sites = college.sites_in_reach(student, block.specialty(college))
+    for site in sites.sorted_by(at => college.students[student].commute(at)) {
+      spare = board.vacancies[site].spare[block.weeks.first..block.weeks.end]
+      if college.is_long_commute(student, site) or spare.any(places => places <= 0) { continue }
+      calendar = moved(board, student, block, site) else continue
+      board.restore(student, calendar)
+      proof drafts.headcounts_with(old board.calendars, student, calendar)
+      return true
+    }
+  }
+
+  false
 }
 
 // Returns the `block_weeks` weeks from `first`, if the student spends them all at one site.

@@ -11,8 +11,9 @@ LONG_COMMUTE = 45
 
 
 class Plan:
-    def __init__(self, specialties, sites, students):
-        self.specialties, self.sites, self.students = specialties, sites, students
+    def __init__(self, specialties, sites, students, places):
+        """`places` is by site and week."""
+        self.specialties, self.sites, self.students, self.places = specialties, sites, students, places
 
     def hours_short(self, student, name):
         planned = sum(self.sites[site].weekly_hours for site in student.calendar.values()
@@ -58,6 +59,21 @@ class Plan:
                 for other, other_before, other_after in moves.get((first, there, here), [])
                 if one < other and max(one_after, other_after) < max(one_before, other_before)]
 
+    def needless_long_blocks(self):
+        """Yields the unbooked blocks that could move to empty places, for fewer long weeks."""
+        empty = collections.Counter(self.places)
+        empty.subtract((site, week) for each in self.students.values() for week, site in each.calendar.items())
+        for name, student in self.students.items():
+            for here, run in itertools.groupby(range(max(student.calendar, default=0) + 1), student.calendar.get):
+                weeks = list(run)
+                if not here or any(week in student.booked for week in weeks):
+                    continue
+                for there, site in self.sites.items():
+                    if site.specialty == self.sites[here].specialty and all(empty[there, week] > 0 for week in weeks):
+                        after = self.long_weeks_if_moved(student, weeks, there)
+                        if after is not None and after < long_weeks(student):
+                            yield name, weeks[0], there
+
     def finishing_week(self, student, name):
         """Returns the first week in which the specialty and its own prerequisites are finished."""
         if self.hours_short(student, name) > 0:
@@ -93,6 +109,8 @@ class Plan:
         assert not trades, f"{len(trades)} trades would be fairer, such as {trades[0]}"
         owed = list(self.turns_owed())
         assert not owed, f"{len(owed)} turns are owed, such as {owed[0]}"
+        moves = list(self.needless_long_blocks())
+        assert not moves, f"{len(moves)} blocks could be nearer, such as {moves[0]}"
 
 
 def long_weeks(student):

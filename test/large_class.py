@@ -115,13 +115,14 @@ def audit_calendar(student, status, rows):
     return site_by_week
 
 
-def audit_fairness(students, calendars):
+def audit_fairness(students, places, calendars):
     fair_shares.Plan(
         {name: fair_shares.Specialty(weeks_required(name) * WEEKLY_HOURS, s.block_weeks, s.prerequisites)
          for name, s in SPECIALTIES.items()},
         {site: fair_shares.Site(name, WEEKLY_HOURS) for site, name in SITES.items()},
         {name: fair_shares.Student(s.commutes, s.limit, {}, BREAKS | {s.absent}, (), calendars[name])
          for name, s in students.items()},
+        places,
     ).audit()
 
 
@@ -142,7 +143,7 @@ def main():
     assert list(statuses) == list(students)
     assert dict(re.findall(r"^  (s\d+) +(ready|NOT READY)", summary, re.M)) == statuses
     assert all(len(names) <= places[at] for at, names in present.items())
-    audit_fairness(students, planned)
+    audit_fairness(students, places, planned)
 
     listed = {(site, week): row[4].split("; ") for site, _, rows in entries(rosters)
               for row in rows if len(row) == 5 for week in weeks_between(row[1], row[2])}

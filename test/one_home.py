@@ -38,6 +38,10 @@ def write(name, header, rows):
         print(header, *(",".join(map(str, row)) for row in rows), sep="\n", file=file)
 
 
+def places_at(site):
+    return STUDENTS // (25 if SITES[site].specialty == "Children" else 20)
+
+
 def write_input(students):
     os.mkdir("in")
     write("college", "start,exam,long_commute_minutes", [(day(0), day(WEEKS), fair_shares.LONG_COMMUTE)])
@@ -45,8 +49,7 @@ def write_input(students):
           [(name, s.hours, s.block_weeks, ";".join(s.prerequisites)) for name, s in SPECIALTIES.items()])
     write("sites", "site,specialty,hours_per_week", [(name, *site) for name, site in SITES.items()])
     write("supervisors", "site,supervisor,from,to,students",
-          [(name, "Pat", day(0), day(WEEKS), STUDENTS // (25 if site.specialty == "Children" else 20))
-           for name, site in SITES.items()])
+          [(site, "Pat", day(0), day(WEEKS), places_at(site)) for site in SITES])
     write("students", "student,home,travel_limit_minutes", [(n, "Town", s.limit) for n, s in students.items()])
     write("travel", "home," + ",".join(COMMUTES), [("Town", *COMMUTES.values())])
     write("absences", "student,from,to",
@@ -64,7 +67,8 @@ def main():
     for name, site, first, last in list(csv.reader(blocks.splitlines()))[1:]:
         students[name].calendar.update(dict.fromkeys(range(week_of(first), week_of(last) + 1), site))
     assert all(student.calendar for student in students.values())
-    fair_shares.Plan(SPECIALTIES, SITES, students).audit()
+    places = {(site, week): places_at(site) for site in SITES for week in range(WEEKS)}
+    fair_shares.Plan(SPECIALTIES, SITES, students, places).audit()
 
 
 main()

@@ -141,7 +141,7 @@ def audit_fairness(college, booked, calendars):
     students = {name: fair_shares.Student(s.commutes, s.limit, s.earned, s.away,
                                           dict(booked[name]), dict(calendars[name]))
                 for name, s in college.students.items()}
-    fair_shares.Plan(SPECIALTIES, sites, students).audit()
+    fair_shares.Plan(SPECIALTIES, sites, students, college.places).audit()
 
 
 def audit(college, booked):
