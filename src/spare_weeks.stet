@@ -1,13 +1,13 @@
 // Takes back the weeks that a student doesn't need. A week at shorter hours becomes one when later
 // weeks at longer hours cover it, and so can any week after a move to another site.
 import ./board { Board }
-import ./college { College, Hours, Student }
+import ./college { College, Hours, Site, Student }
 import ./cutting
 import ./drafts
 import ./lab
 import ./plan { Block }
 import ./rules
-import ./term { Span }
+import ./term { Span, Weeks, max_weeks }
 
 // Returns whether anyone had such a week.
 pub fn drop_all(edit board: Board) -> Bool {
@@ -64,9 +64,12 @@ spec fn is_trimmed(college: College, student: Student, before: [Block], after: [
 
 // Returns the week, and the position of its block.
 fn last_spare_week(college: College, student: Student, blocks: [Block]) -> (Size, Span)? {
+  surpluses =
+    List.filled_by(college.specialties.size, at => surplus(college, student, blocks, at, max_weeks))
   for at, block in reverse blocks {
     site = college.sites[block.site]
-    if not can_spare(college, student, blocks, site.specialty, site.weekly_hours) { continue }
+    if surpluses[site.specialty] < site.weekly_hours { continue }
+    if is_relied_on(college, student, blocks, site) { continue }
     for week in reverse block.weeks.first..block.weeks.end {
       if not student.booked.any(booked => booked.site == block.site and booked.weeks.has(week)) {
         return (at, Span { first: week, end: week + 1 })
@@ -77,16 +80,22 @@ fn last_spare_week(college: College, student: Student, blocks: [Block]) -> (Size
   none
 }
 
-fn can_spare(
+// Whether some block would have to wait for a lab session, with one week fewer at this site.
+fn is_relied_on(college: College, student: Student, blocks: [Block], site: Site) -> Bool {
+  blocks.any(block => {
+    college.specialties[block.specialty(college)].prerequisites.has(site.specialty)
+      and surplus(college, student, blocks, site.specialty, block.weeks.first) < site.weekly_hours
+  })
+}
+
+// The hours beyond the requirement, without the sessions that are still to come in this week.
+fn surplus(
   college: College,
   student: Student,
   blocks: [Block],
   specialty: Size,
-  hours: Hours,
-) -> Bool {
-  missing = plan.missing_without_lab(college, student, blocks, specialty) + hours
-  missing <= lab.hours(student, specialty) and blocks.all(block => {
-    not college.specialties[block.specialty(college)].prerequisites.has(specialty)
-      or missing <= lab.hours_before(student, specialty, block.weeks.first)
-  })
+  week: Weeks,
+) -> Hours {
+  lab.hours_before(student, specialty, week)
+    - plan.missing_without_lab(college, student, blocks, specialty)
 }
