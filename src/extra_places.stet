@@ -47,6 +47,7 @@ pub fn plan_if_granted(made: Plan) -> Plan {
     cost,
     strain,
     scarcity.demand,
+    spare_weeks.surplus,
   ]
 
   // A student who's ready keeps their calendar.
@@ -87,6 +88,7 @@ pub fn plan_if_granted(made: Plan) -> Plan {
     } else {
       blocks = joining.joined(college, student, board.calendars[at])
       proof same_work_same_total(college, student, board.calendars[at], blocks)
+      proof spare_weeks.same_work_same_needs(college, student, board.calendars[at], blocks)
       calendars.push(blocks)
     }
   }
@@ -221,6 +223,7 @@ fn drop_spare_weeks(edit board: Board, student: Size, order: [Size]) {
   proved require board.college.has_specialties(order)
   proved require keeps_bookings(board, student)
   claim keeps_bookings(board, student) and only_changes(board, student, old board.calendars)
+  claim needs_every_week(board, student)
 
   while spare_weeks.drop_for(edit board, student) {
     try_attempt(edit board, student, order, :top_up)
@@ -266,6 +269,7 @@ fn move_some(edit board: Board, edit rng: Rng, student: Size, order: [Size]) {
   proved require board.college.has_specialties(order)
   proved require keeps_bookings(board, student)
   claim keeps_bookings(board, student) and only_changes(board, student, old board.calendars)
+  claim needs_every_week(board, student)
 
   for specialty in order {
     if rng.chance(0.3) { board.release(student, specialty) }
@@ -278,6 +282,7 @@ fn top_up_at_random(edit board: Board, edit rng: Rng, student: Size, order: [Siz
   proved require board.college.has_specialties(order)
   proved require keeps_bookings(board, student)
   claim keeps_bookings(board, student) and only_changes(board, student, old board.calendars)
+  claim needs_every_week(board, student)
 
   for specialty in order {
     invariant keeps_bookings(board, student) and only_changes(board, student, old board.calendars)
@@ -300,6 +305,7 @@ fn put_back(edit board: Board, edit rng: Rng, student: Size, original: [Block], 
   college = board.college
   person = college.students[student]
   var best = joining.joined(college, person, board.calendars[student])
+  proof spare_weeks.same_work_same_needs(college, person, board.calendars[student], best)
   board.restore(student, best)
   var best_cost = cost(board, student, original)
   for _ in 0..tries_to_put_back {
@@ -314,6 +320,7 @@ fn put_back(edit board: Board, edit rng: Rng, student: Size, original: [Block], 
     if not plan.is_valid_calendar(college, student, board.calendars[student]) { continue }
 
     blocks = joining.joined(college, person, board.calendars[student])
+    proof spare_weeks.same_work_same_needs(college, person, board.calendars[student], blocks)
     board.restore(student, blocks)
     new_cost = cost(board, student, original)
     if new_cost <= best_cost
@@ -364,7 +371,7 @@ fn rebuild(
   proved require are_in_reach(board, student, staying),
     are_in_reach(board, student, original),
     are_in_reach(board, student, latest)
-  claim only_changes(board, student, old board.calendars)
+  claim only_changes(board, student, old board.calendars) and needs_every_week(board, student)
 
   college = board.college
   board.restore(student, college.students[student].booked)

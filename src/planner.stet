@@ -18,6 +18,9 @@ pub fn make_plan(college: College) -> Plan {
   // Nobody is two blocks behind a classmate whose week they could take.
   claim rules.has_even_turns(college, result.calendars)
 
+  // Nobody has a week that they don't need.
+  claim rules.has_no_spare_weeks(college, result.calendars)
+
   // It can't stop the program, unless in a function that adds up hours or costs, where the prover
   // knows no limit to the totals. `demand` has to be listed, though `stet prove` notes otherwise.
   claim never panics except [
@@ -30,6 +33,7 @@ pub fn make_plan(college: College) -> Plan {
     prelude.overflow,
     prelude.Slice.sum,
     scarcity.demand,
+    spare_weeks.surplus,
   ]
 
   search(Board.new(college))
@@ -39,6 +43,7 @@ pub fn make_plan(college: College) -> Plan {
 pub fn plan_around(start: Plan) -> Plan {
   proved require drafts.can_be_reworked(start.college)
   claim result.college == start.college and rules.has_even_turns(start.college, result.calendars)
+  claim rules.has_no_spare_weeks(result.college, result.calendars)
 
   search(Board.of(start))
 }
@@ -47,6 +52,7 @@ pub fn plan_around(start: Plan) -> Plan {
 pub fn top_up(start: Plan) -> Plan {
   proved require drafts.can_be_reworked(start.college)
   claim result.college == start.college and rules.has_even_turns(start.college, result.calendars)
+  claim rules.has_no_spare_weeks(result.college, result.calendars)
 
   settle(Board.of(start), scarcity.planning_order(start.college))
 }
@@ -56,6 +62,7 @@ pub fn top_up(start: Plan) -> Plan {
 fn search(start: Board) -> Plan {
   proved require rules.is_valid_plan(start.college, start.calendars)
   claim result.college == start.college and rules.has_even_turns(result.college, result.calendars)
+  claim rules.has_no_spare_weeks(result.college, result.calendars)
 
   made = search_from(start)
   if made.ready_count() == made.calendars.size { return made }
@@ -68,6 +75,7 @@ fn search_from(take board: Board) -> Plan {
   proved require rules.is_valid_plan(board.college, board.calendars)
   claim result.college == old board.college
     and rules.has_even_turns(result.college, result.calendars)
+  claim rules.has_no_spare_weeks(result.college, result.calendars)
 
   order = scarcity.planning_order(board.college)
   share_out(edit board, order)
@@ -82,6 +90,7 @@ fn settle(take board: Board, order: [Size]) -> Plan {
   proved require rules.is_valid_plan(board.college, board.calendars)
   claim result.college == old board.college
     and rules.has_even_turns(result.college, result.calendars)
+  claim rules.has_no_spare_weeks(result.college, result.calendars)
 
   spec college = board.college
   while use_empty_places(edit board, order) {}
@@ -92,10 +101,12 @@ fn settle(take board: Board, order: [Size]) -> Plan {
     has_given_turns = turns.even_out(edit board)
     spec evened = board.calendars
     has_traded = trades.share_commutes(edit board)
+    spec traded = board.calendars
     has_moved = trades.use_near_places(edit board)
     has_dropped = spare_weeks.drop_all(edit board)
     if not (has_gained or has_given_turns or has_traded or has_moved or has_dropped) {
-      proof turns.same_work_keeps_turns(college, evened, board.calendars)
+      proof turns.same_work_keeps_turns(college, evened, traded)
+      proof turns.same_work_keeps_turns(college, traded, board.calendars)
       break
     }
 
@@ -104,8 +115,14 @@ fn settle(take board: Board, order: [Size]) -> Plan {
 
   made = board.finish()
 
-  // Finishing only joins blocks, so the turns stay even.
+  // Finishing only joins blocks, so the turns stay even and no week becomes spare.
   proof turns.same_work_keeps_turns(college, board.calendars, made.calendars)
+  prove every at, student in college.students {
+    rules.needs_every_week(college, student, made.calendars[at])
+  } by {
+    spare_weeks.same_work_same_needs(college, student, board.calendars[at], made.calendars[at])
+  }
+
   made
 }
 

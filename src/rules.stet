@@ -337,6 +337,7 @@ pub spec fn can_spare(
 // No week that isn't booked could go without leaving the student shorter of hours, or without a
 // prerequisite.
 pub spec fn needs_every_week(college: College, student: Student, blocks: [Block]) -> Bool {
+  opaque
   every at, site in college.sites {
     every week in 0..college.term.weeks {
       if is_at(blocks, at, week) and not is_at(student.booked, at, week) {

@@ -9,6 +9,8 @@ import ./plan { Block }
 import ./rules
 import ./term { Span, Weeks, max_weeks }
 
+part proofs/spare_weeks
+
 // Returns whether anyone had such a week.
 pub fn drop_all(edit board: Board) -> Bool {
   proved require rules.is_valid_plan(board.college, board.calendars)
@@ -19,6 +21,10 @@ pub fn drop_all(edit board: Board) -> Bool {
 
   var has_dropped = false
   for student in 0..board.calendars.size {
+    invariant every done in 0..student {
+      rules.needs_every_week(board.college, board.college.students[done], board.calendars[done])
+    }
+
     if drop_for(edit board, student) { has_dropped = true }
   }
 
@@ -31,12 +37,16 @@ pub fn drop_for(edit board: Board, student: Size) -> Bool {
   proved require student < board.calendars.size
   claim board.calendars == (old board.calendars).with_item_at(student, board.calendars[student])
   claim result or board.calendars == old board.calendars
-  claim is_trimmed(
-    board.college,
+  claim drafts.nobody_loses_hours(board.college, old board.calendars, board.calendars)
+  claim drafts.takes_from(
     board.college.students[student],
     (old board.calendars)[student],
     board.calendars[student],
   )
+  claim if rules.is_valid_plan(board.college, old board.calendars) {
+    rules.is_valid_plan(board.college, board.calendars)
+  }
+
   claim rules.needs_every_week(
     board.college,
     board.college.students[student],
@@ -47,30 +57,74 @@ pub fn drop_for(edit board: Board, student: Size) -> Bool {
   var has_dropped = false
   while last_spare_week(college, college.students[student], board.calendars[student])
       is some((at, weeks)) {
-    fewer = cutting.reassigned(board.calendars[student], at, weeks, none)
+    invariant is_trimmed(
+      college,
+      college.students[student],
+      (old board.calendars)[student],
+      board.calendars[student],
+    )
+
+    spec before = board.calendars[student]
+    fewer = without_week(college, college.students[student], board.calendars[student], at, weeks)
+    proof trimming_twice(
+      college,
+      college.students[student],
+      (old board.calendars)[student],
+      before,
+      fewer,
+    )
     board.restore(student, fewer)
     has_dropped = true
   }
 
+  proof trimming_keeps_valid(college, old board.calendars, student, board.calendars[student])
+
   has_dropped
 }
 
-spec fn is_trimmed(college: College, student: Student, before: [Block], after: [Block]) -> Bool {
-  drafts.takes_from(student, before, after)
-    and drafts.loses_no_hours(college, student, before, after)
-    and (drafts.has_prerequisites(college, student, after)
-      or not drafts.has_prerequisites(college, student, before))
+// The college and the student are only for the proof.
+fn without_week(
+  college: College,
+  student: Student,
+  blocks: [Block],
+  at: Size,
+  weeks: Span,
+) -> List<Block> {
+  proved require is_draft(college, student, blocks), is_spare(college, student, blocks, at, weeks)
+  claim drafts.is_orderly(college, student, result) and is_trimmed(college, student, blocks, result)
+
+  fewer = cutting.reassigned(blocks, at, weeks, none)
+  spec site = college.sites[blocks[at].site]
+  prove drafts.takes_from(student, blocks, fewer)
+  prove drafts.keeps_other_hours(college, site.specialty, blocks, fewer)
+  prove fewer.sum(block => rules.hours_from(college, block, site.specialty))
+    == blocks.sum(block => rules.hours_from(college, block, site.specialty))
+      - site.weekly_hours.units
+  proof sparing(college, student, blocks, fewer, site.specialty, site.weekly_hours.units)
+  fewer
 }
 
 // Returns the week, and the position of its block.
 fn last_spare_week(college: College, student: Student, blocks: [Block]) -> (Size, Span)? {
+  proved require is_draft(college, student, blocks)
+  claim match result {
+    some((at, weeks)) => is_spare(college, student, blocks, at, weeks)
+    none => rules.needs_every_week(college, student, blocks)
+  }
+
   surpluses =
     List.filled_by(college.specialties.size, at => surplus(college, student, blocks, at, max_weeks))
   for at, block in reverse blocks {
+    invariant every later in blocks[at..] { is_needed(college, student, blocks, later) }
+
     site = college.sites[block.site]
     if surpluses[site.specialty] < site.weekly_hours { continue }
     if is_relied_on(college, student, blocks, site) { continue }
     for week in reverse block.weeks.first..block.weeks.end {
+      invariant every later in week..block.weeks.end {
+        rules.is_at(student.booked, block.site, later)
+      }
+
       if not student.booked.any(booked => booked.site == block.site and booked.weeks.has(week)) {
         return (at, Span { first: week, end: week + 1 })
       }
@@ -82,6 +136,15 @@ fn last_spare_week(college: College, student: Student, blocks: [Block]) -> (Size
 
 // Whether some block would have to wait for a lab session, with one week fewer at this site.
 fn is_relied_on(college: College, student: Student, blocks: [Block], site: Site) -> Bool {
+  proved require is_draft(college, student, blocks), site.specialty < college.specialties.size
+  claim {
+    in_lab = rules.lab_hours(student, site.specialty) - site.weekly_hours.units
+    rules.can_spare(college, student, blocks, site.specialty, site.weekly_hours.units)
+      == (rules.is_met_with(college, student, blocks, site.specialty, in_lab) and not result)
+  }
+
+  proof lab.hours_only_grow(student)
+  prove every block in blocks { rules.is_at(blocks, block.site, block.weeks.first) }
   blocks.any(block => {
     college.specialties[block.specialty(college)].prerequisites.has(site.specialty)
       and surplus(college, student, blocks, site.specialty, block.weeks.first) < site.weekly_hours
@@ -96,6 +159,13 @@ fn surplus(
   specialty: Size,
   week: Weeks,
 ) -> Hours {
+  proved require is_draft(college, student, blocks), specialty < college.specialties.size
+  claim result.units
+    == student.earned[specialty].units
+      + blocks.sum(block => rules.hours_from(college, block, specialty))
+      + rules.lab_hours_before(student, specialty, week)
+      - college.specialties[specialty].required.units
+
   lab.hours_before(student, specialty, week)
     - plan.missing_without_lab(college, student, blocks, specialty)
 }

@@ -15,6 +15,25 @@ spec fn keeps_bookings(board: Board, student: Size) -> Bool {
     and rules.keeps_bookings(board.college.students[student], board.calendars[student])
 }
 
+spec fn needs_every_week(board: Board, student: Size) -> Bool {
+  student < board.calendars.size
+    and rules.needs_every_week(
+      board.college,
+      board.college.students[student],
+      board.calendars[student],
+    )
+}
+
+spec fn adds_no_spare_week(
+  college: College,
+  student: college.Student,
+  original: [Block],
+  blocks: [Block],
+) -> Bool {
+  rules.needs_every_week(college, student, blocks)
+    or not rules.needs_every_week(college, student, original)
+}
+
 spec fn are_in_reach(board: Board, student: Size, blocks: [Block]) -> Bool {
   student < board.calendars.size and every block in blocks {
     rules.is_within_reach(board.college.students[student], block)
@@ -49,12 +68,13 @@ spec fn only_adds(board: Board, student: Size, before: [List<Block>]) -> Bool {
 }
 
 // The calendar keeps the rules, and leaves the student with the specialties that the original
-// finishes, and no more hours short.
+// finishes, no more hours short, and no spare week unless the original has one.
 spec fn can_replace(college: College, student: Int, original: [Block], blocks: [Block]) -> Bool {
   if not (0 <= student < college.students.size) { return false }
   person = college.students[student]
   rules.is_valid_calendar(college, person, blocks)
     and drafts.is_orderly(college, person, blocks)
+    and adds_no_spare_week(college, person, original, blocks)
     and rules.keeps_finished(college, person, original, blocks)
     and rules.total_shortfall(college, person, blocks)
       <= rules.total_shortfall(college, person, original)
@@ -82,6 +102,7 @@ spec fn is_as_good(made: Plan, student: Int, blocks: [Block]) -> Bool {
   if not (0 <= student < made.calendars.size) { return false }
   person = made.college.students[student]
   rules.is_valid_calendar(made.college, person, blocks)
+    and adds_no_spare_week(made.college, person, made.calendars[student], blocks)
     and rules.keeps_finished(made.college, person, made.calendars[student], blocks)
     and rules.total_shortfall(made.college, person, blocks)
       <= rules.total_shortfall(made.college, person, made.calendars[student])
