@@ -116,7 +116,8 @@ Each plan is also **checked on every run**, by a check that's proved to accept i
 
 **The search**
 - If the files are accepted and have no coming published weeks, the plan and the request always pass their check. Nor can the search crash, except perhaps in adding up hours and costs. Those sums are only tested, and so is the fact that the search comes to an end.
-- Reworking a plan for more hours or better commutes leaves nobody shorter of hours in any specialty, and nor does a trade of sites. Two other steps can take hours away: evening out turns, and taking the pieces of a prerequisite from students who can't finish it, so that one more can.
+- If the program's own filling of the places by hand makes everyone ready, so does the plan, where no coming weeks are published. No later step takes that away. That it fills them just as described below is only tested.
+- Reworking a plan for more hours or better commutes leaves nobody shorter of hours in any specialty, and nor does a trade of sites, a move to a near site or taking back a spare week. Two other steps can take hours away: evening out turns, and taking the pieces of a prerequisite from students who can't finish it, so that one more can.
 
 **A request**
 - A place is asked for only where a student would fill it. That doesn't prove that the student needs it.

@@ -287,8 +287,12 @@ pub fn Board.total_missing(self, student: Size) -> Hours {
 }
 
 pub fn Board.is_everyone_ready(self) -> Bool {
+  claim result == rules.is_everyone_ready(@college, @calendars)
+
   for student in 0..@calendars.size {
-    if @total_missing(student) > 0 { return false }
+    for specialty in 0..@college.specialties.size {
+      if @missing(student, specialty) > 0 { return false }
+    }
   }
 
   true

@@ -212,6 +212,14 @@ pub spec fn nobody_loses_hours(
     }
 }
 
+pub spec fn keeps_everyone_ready(
+  college: College,
+  before: [List<Block>],
+  after: [List<Block>],
+) -> Bool {
+  rules.is_everyone_ready(college, after) or not rules.is_everyone_ready(college, before)
+}
+
 pub spec fn only_changes(group: [Size], before: [List<Block>], after: [List<Block>]) -> Bool {
   after.size == before.size and every at, blocks in before { after[at] == blocks or group.has(at) }
 }

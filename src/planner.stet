@@ -18,6 +18,11 @@ pub fn make_plan(college: College) -> Plan {
   // Nobody is two blocks behind a classmate whose week they could take.
   claim rules.has_even_turns(college, result.calendars)
 
+  // If filling the places by hand makes everyone ready, so does the plan.
+  claim if by_hand.filled(Board.new(college)).is_everyone_ready() {
+    rules.is_everyone_ready(college, result.calendars)
+  }
+
   // Nobody has a week that they don't need.
   claim rules.has_no_spare_weeks(college, result.calendars)
 
@@ -63,6 +68,9 @@ fn search(start: Board) -> Plan {
   proved require rules.is_valid_plan(start.college, start.calendars)
   claim result.college == start.college and rules.has_even_turns(result.college, result.calendars)
   claim rules.has_no_spare_weeks(result.college, result.calendars)
+  claim if by_hand.filled(start).is_everyone_ready() {
+    rules.is_everyone_ready(result.college, result.calendars)
+  }
 
   made = search_from(start)
   if made.ready_count() == made.calendars.size { return made }
@@ -76,6 +84,7 @@ fn search_from(take board: Board) -> Plan {
   claim result.college == old board.college
     and rules.has_even_turns(result.college, result.calendars)
   claim rules.has_no_spare_weeks(result.college, result.calendars)
+  claim drafts.keeps_everyone_ready(result.college, old board.calendars, result.calendars)
 
   order = scarcity.planning_order(board.college)
   share_out(edit board, order)
@@ -91,19 +100,28 @@ fn settle(take board: Board, order: [Size]) -> Plan {
   claim result.college == old board.college
     and rules.has_even_turns(result.college, result.calendars)
   claim rules.has_no_spare_weeks(result.college, result.calendars)
+  claim drafts.keeps_everyone_ready(result.college, old board.calendars, result.calendars)
 
   spec college = board.college
-  while use_empty_places(edit board, order) {}
+  spec start = board.calendars
+  while use_empty_places(edit board, order) {
+    invariant drafts.keeps_everyone_ready(college, start, board.calendars)
+  }
 
   // Each of these steps can make work for the others, so they go round until none changes anything.
   var has_gained = false
   loop {
+    invariant drafts.keeps_everyone_ready(college, start, board.calendars)
+
     has_given_turns = turns.even_out(edit board)
     spec evened = board.calendars
     has_traded = trades.share_commutes(edit board)
+    prove drafts.keeps_everyone_ready(college, start, board.calendars)
     spec traded = board.calendars
     has_moved = trades.use_near_places(edit board)
+    prove drafts.keeps_everyone_ready(college, start, board.calendars)
     has_dropped = spare_weeks.drop_all(edit board)
+    prove drafts.keeps_everyone_ready(college, start, board.calendars)
     if not (has_gained or has_given_turns or has_traded or has_moved or has_dropped) {
       proof turns.same_work_keeps_turns(college, evened, traded)
       proof turns.same_work_keeps_turns(college, traded, board.calendars)
@@ -114,6 +132,7 @@ fn settle(take board: Board, order: [Size]) -> Plan {
   }
 
   made = board.finish()
+  prove drafts.keeps_everyone_ready(college, board.calendars, made.calendars)
 
   // Finishing only joins blocks, so the turns stay even and no week becomes spare.
   proof turns.same_work_keeps_turns(college, board.calendars, made.calendars)
@@ -133,6 +152,7 @@ fn use_empty_places(edit board: Board, order: [Size]) -> Bool {
   proved require rules.is_valid_plan(board.college, board.calendars)
   claim rules.is_valid_plan(board.college, board.calendars)
   claim board.college == old board.college
+  claim drafts.keeps_everyone_ready(board.college, old board.calendars, board.calendars)
 
   share_out(edit board, order)
   gather_pieces(edit board, order) or rework.catch_up(edit board, order)
@@ -152,6 +172,7 @@ fn share_out(edit board: Board, order: [Size]) {
   proved require board.college.has_specialties(order)
   proved require rules.is_valid_plan(board.college, board.calendars)
   claim rules.is_valid_plan(board.college, board.calendars)
+  claim drafts.keeps_everyone_ready(board.college, old board.calendars, board.calendars)
 
   for position, specialty in order { take_turns(edit board, specialty, order[..position]) }
 }
@@ -160,6 +181,7 @@ fn take_turns(edit board: Board, specialty: Size, earlier: [Size]) {
   proved require specialty < board.college.specialties.size, board.college.has_specialties(earlier)
   proved require rules.is_valid_plan(board.college, board.calendars)
   claim rules.is_valid_plan(board.college, board.calendars)
+  claim drafts.keeps_everyone_ready(board.college, old board.calendars, board.calendars)
 
   var queue = Heap<Turn>(), unfinished = List<Size>()
   for student in 0..board.calendars.size {
@@ -192,6 +214,7 @@ fn gather_pieces(edit board: Board, order: [Size]) -> Bool {
   proved require rules.is_valid_plan(board.college, board.calendars)
   claim rules.is_valid_plan(board.college, board.calendars)
   claim board.college == old board.college
+  claim drafts.keeps_everyone_ready(board.college, old board.calendars, board.calendars)
 
   for position, specialty in order {
     if not board.college.is_prerequisite(specialty) { continue }

@@ -122,6 +122,11 @@ pub spec fn is_ready(college: College, student: Student, blocks: [Block]) -> Boo
   every specialty in 0..college.specialties.size { is_met(college, student, blocks, specialty) }
 }
 
+pub spec fn is_everyone_ready(college: College, calendars: [List<Block>]) -> Bool {
+  calendars.size == college.students.size
+    and every at, student in college.students { is_ready(college, student, calendars[at]) }
+}
+
 pub spec fn keeps_finished(
   college: College,
   student: Student,

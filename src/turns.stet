@@ -18,6 +18,7 @@ pub fn even_out(edit board: Board) -> Bool {
   proved require rules.is_valid_plan(board.college, board.calendars)
   claim rules.is_valid_plan(board.college, board.calendars)
   claim rules.has_even_turns(board.college, board.calendars)
+  claim drafts.keeps_everyone_ready(board.college, old board.calendars, board.calendars)
 
   var has_changed = false
   while give_turns(edit board) { has_changed = true }
@@ -29,6 +30,7 @@ fn give_turns(edit board: Board) -> Bool {
   proved require rules.is_valid_plan(board.college, board.calendars)
   claim rules.is_valid_plan(board.college, board.calendars)
   claim result or rules.has_even_turns(board.college, board.calendars)
+  claim drafts.keeps_everyone_ready(board.college, old board.calendars, board.calendars)
 
   board.join_blocks()
   var has_changed = false
@@ -60,9 +62,12 @@ fn give_turns_in(edit board: Board, specialty: Size) -> Bool {
     is_owed_nothing(board.college, board.calendars, student, specialty)
   }
 
+  claim drafts.keeps_everyone_ready(board.college, old board.calendars, board.calendars)
+
   var has_changed = false
   queue = shortest_first(board, specialty)
   for position, student in queue {
+    invariant not has_changed or not rules.is_everyone_ready(board.college, old board.calendars)
     invariant has_changed or every done in queue[..position] {
       is_owed_nothing(board.college, board.calendars, done, specialty)
     }
@@ -94,6 +99,8 @@ fn best_handover(board: Board, student: Size, specialty: Size) -> Handover? {
     some(handover) => can_hand_over(board, student, handover)
     none => is_owed_nothing(board.college, board.calendars, student, specialty)
   }
+
+  claim if rules.is_everyone_ready(board.college, board.calendars) { result is none }
 
   college = board.college
   need = try board.need(student, specialty)
