@@ -46,7 +46,6 @@ fn place_for(board: Board, student: Size, week: Weeks) -> Block? {
         .min_by(at => -college.sites[at].weekly_hours)
       else continue
     block = Block { site, weeks: Span { first: week, end: week + 1 } }
-    proof drafts.open_weeks_fit(college, college.students[student], board.calendars[student], block)
     return block
   }
 

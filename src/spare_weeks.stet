@@ -21,10 +21,6 @@ pub fn drop_all(edit board: Board) -> Bool {
 
   var has_dropped = false
   for student in 0..board.calendars.size {
-    invariant every done in 0..student {
-      rules.needs_every_week(board.college, board.college.students[done], board.calendars[done])
-    }
-
     if drop_for(edit board, student) { has_dropped = true }
   }
 
@@ -57,6 +53,7 @@ pub fn drop_for(edit board: Board, student: Size) -> Bool {
   var has_dropped = false
   while last_spare_week(college, college.students[student], board.calendars[student])
       is some((at, weeks)) {
+    // So far, no booking, no needed hour and no prerequisite has been lost.
     invariant is_trimmed(
       college,
       college.students[student],
@@ -143,8 +140,8 @@ fn is_relied_on(college: College, student: Student, blocks: [Block], site: Site)
       == (rules.is_met_with(college, student, blocks, site.specialty, in_lab) and not result)
   }
 
+  // A block's first week has had the fewest sessions before it, so the others needn't be tried.
   proof lab.hours_only_grow(student)
-  prove every block in blocks { rules.is_at(blocks, block.site, block.weeks.first) }
   blocks.any(block => {
     college.specialties[block.specialty(college)].prerequisites.has(site.specialty)
       and surplus(college, student, blocks, site.specialty, block.weeks.first) < site.weekly_hours

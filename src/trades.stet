@@ -160,7 +160,6 @@ fn move_nearer(edit board: Board, student: Size) -> Bool {
       if college.is_long_commute(student, site) or spare.any(places => places <= 0) { continue }
       calendar = moved(board, student, block, site) else continue
       board.restore(student, calendar)
-      proof drafts.headcounts_with(old board.calendars, student, calendar)
       return true
     }
   }

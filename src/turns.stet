@@ -67,6 +67,7 @@ fn give_turns_in(edit board: Board, specialty: Size) -> Bool {
   var has_changed = false
   queue = shortest_first(board, specialty)
   for position, student in queue {
+    // Only someone who's short is given a turn.
     invariant not has_changed or not rules.is_everyone_ready(board.college, old board.calendars)
     invariant has_changed or every done in queue[..position] {
       is_owed_nothing(board.college, board.calendars, done, specialty)

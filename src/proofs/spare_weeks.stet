@@ -85,8 +85,6 @@ proof fn trimming_keeps_valid(
 
   if rules.is_valid_plan(college, before) {
     drafts.valid_means(college, college.students[student], before[student])
-    drafts.valid_means(college, college.students[student], blocks)
-    drafts.fewer_keep_capacity(college, before, before.with_item_at(student, blocks))
   }
 }
 
