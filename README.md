@@ -151,7 +151,7 @@ Each plan is also **checked on every run**, by a check that's proved to accept i
 - That a request moves no block for nothing. In drawn colleges, a student whose new calendar would be no better keeps her own. Single blocks are put back by a random search, which misses none in 1,000 tiny colleges, but can in larger ones.
 - That a repair comes to an end and passes its checks, that past weeks are read and printed unchanged, that the rows of `changes` are right, and that it lists nothing once the new plan is published. A script audits about 200 drawn classes against their files, and the plan and changes for a class of 1,000.
 - That a report names a late row just when it holds the student back. Both reports are set against a separate model in 200 drawn classes.
-- That the warnings about past weeks are right and complete. Drawn files are run through every command.
+- That the warnings about past weeks are right and complete. Drawn files are run through every command, and a script audits the warnings for about 300 drawn classes and one of 1,000.
 - That lab.csv's mistakes are refused, that each session goes to the right student, that sessions are printed rightly, and that no week is planned for hours that they cover. A script audits about 100 drawn classes with sessions, and the plan for 1,000 students who have one on every weekend day.
 - That makeup keeps as many published weeks as it could. No other calendar keeps more for any of 1,000 drawn students, with or without lab sessions. The search can miss the best for a student who lacks many weeks of several prerequisites at once, and more so in a large class. Who goes first has only example tests.
 - That a request is needed. The proofs would allow one for places that a better plan could do without.

@@ -26,8 +26,14 @@ def write(name, header, rows):
         print(header, *(",".join(map(str, row)) for row in rows), sep="\n", file=file)
 
 
+def run_with_warnings(command, *options):
+    result = subprocess.run([os.environ["PROGRAM"], command, "in", *options], text=True, capture_output=True)
+    assert result.returncode == 0, result.stderr
+    return result.stdout, result.stderr.splitlines()
+
+
 def run(command, *options):
-    return subprocess.check_output([os.environ["PROGRAM"], command, "in", *options], text=True)
+    return run_with_warnings(command, *options)[0]
 
 
 def runs(by_week):
@@ -170,9 +176,21 @@ class College:
                 lines.append(f"{name},{change},{site},{first},{last},{reason}")
         return lines
 
+    def warnings(self):
+        earners = collections.defaultdict(list)
+        for name in self.limits:
+            for week, site in (self.published[name] | self.booked[name]).items():
+                if week < self.now and self.days_present(name, week):
+                    earners[site, week].append(name)
+        return [f"rotations: {site} had {count} place{'s' * (count != 1)} in the week of {day(week)}, "
+                f"but hours there count for {'; '.join(earners[site, week])}"
+                for (site, week), count in self.places.items() if len(earners[site, week]) > count]
+
     def audit(self):
         self.save()
-        plan = calendars_in(run("blocks"))
+        blocks, warnings = run_with_warnings("blocks")
+        assert warnings == self.warnings()
+        plan = calendars_in(blocks)
         reasons = self.reasons(plan)
         self.audit_calendars(plan, reasons)
         present = collections.Counter((s, w) for each in plan.values() for w, s in each.items() if w >= self.now)
