@@ -1,7 +1,7 @@
 # Notes
 
 ## Open questions
-None.
+1. **Should a week go if only a late lab session could replace it?** Where sites' hours differ, a prerequisite's weeks can come to a week more than its sessions leave missing, as when 30 hours and then 37.5 are planned for the last 37.5. If a later block starts before the session, that week looks like a stand-in under rule 19. Today it stays, because taking it out would break rule 2, and filling by hand plans it too.
 
 ## Rules that must always hold
 1. No site has more students in any week than its supervisors can take.
@@ -20,7 +20,7 @@ None.
 14. If what `blocks` prints is published and nothing else changes, `changes` lists nothing.
 15. Each lab session that counts is counted once, for its own student and specialty alone.
 16. A folder without lab.csv gets the same answers as if there were no skills lab.
-17. If filling the places by hand makes everyone ready, so does the plan. By hand, the weeks are taken in order, and in each the students in order. Each gets an empty place within her limit, in the first listed specialty that she lacks, may start and can get one in. It's at the site with the longest hours, and the first listed on a tie.
+17. Where nothing is booked or published, if filling the places by hand makes everyone ready, so does the plan. By hand, the weeks are taken in order, and in each the students in order. Each gets an empty place within her limit, in the first listed specialty that she lacks, may start and can get one in. It's at the site with the longest hours, and the first listed on a tie.
 18. No past week earns hours beyond a site's places without a warning, from every command.
 19. No ward week stands in for a late lab session. Weeks are planned and asked for only to cover hours that are missing with every coming session counted, even if waiting for one costs published weeks or leaves the student not ready.
 20. Neither the plan nor the one that goes with a request has a week, unless it's booked or kept, that could go without leaving the student shorter of hours or breaking a rule. That holds even if it leaves a shorter block.
@@ -29,7 +29,7 @@ None.
 ## Other rules
 - A week runs from Monday to Friday, and is planned only if it's wholly between the start and the day of the exam. The exam can be at most two years after the start.
 - A supervisor counts only in weeks that their dates cover in full. A break or an absence takes out every week that it touches.
-- A student works a site's full weekly hours, so they may go past the requirement. Of several weeks that a student could spare, the last goes first. One stays if a later block would otherwise have to wait for a lab session.
+- A student works a site's full weekly hours, so they may go past the requirement. Of several weeks that a student could spare, the last goes first.
 - A prerequisite's own prerequisites count too, even if its hours are already earned.
 - Scarcity is the hours that students need, divided by the hours on offer in places that they could take. A scarce specialty's prerequisites are planned just before it.
 - When a ward can't take everyone, students take turns, even if fewer end up ready.

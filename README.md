@@ -13,7 +13,7 @@ Build it with `stet build`, which writes tmp/main. The folder example/ has a cla
     tmp/main blocks example                          # every block, as CSV
     tmp/main changes FOLDER                          # what differs from published.csv, as CSV
 
-The same files always give the same plan. A class of 200 takes a few seconds, and one of 1,000 up to a minute, or about twice as long with a lab session for everyone on every weekend day. The exit code is 0 if a plan was printed, even if some students aren't ready, 1 for a mistake in the files, 2 for one in the command, and 3 if output was lost.
+The same files always give the same plan. A class of 200 takes a few seconds, and one of 1,000 up to a minute, or about twice as long with a lab session for everyone on every weekend day. With one-week blocks, a class of 1,000 that's short of places can take three minutes. The exit code is 0 if a plan was printed, even if some students aren't ready, 1 for a mistake in the files, 2 for one in the command, and 3 if output was lost.
 
 ## The files
 A folder holds these CSV files, in UTF-8. Dates are written 2027-09-06, hours may have two decimals, and travel times are minutes one way. Other columns are ignored.
@@ -87,7 +87,7 @@ The date is a Saturday or a Sunday, on or after the start and before the exam. T
 **Hold a prerequisite's sessions early.** If its hours are met only with a coming session, whatever needs it waits until the Monday after. Published weeks before then are dropped as `prerequisite`, and a booking is refused. No ward week is added to finish it sooner.
 
 ## When a late row holds a student back
-A specialty can't start until its prerequisites' coming booked and kept weeks are over, and the lab sessions that are needed to meet their hours. If a student who's short has an empty week before the last of those, and her empty weeks after it couldn't hold the missing hours at any site in her reach, the reports name it:
+A specialty has to wait for its prerequisites' coming booked and kept weeks, and for the lab sessions that are needed to meet their hours. If a student who's short has an empty week before the last of those, and her empty weeks after it couldn't hold the missing hours at any site in her reach, the reports name it:
 
     waits for the Basics week of 2027-11-08
     waits for the Basics lab session on 2027-11-13
@@ -170,6 +170,6 @@ The search doesn't always find the best plan. Tests set it against every possibl
 
 Larger colleges can't be tried in that way, and **these limits don't hold for them**. The rules on turns, trades of sites, empty near places and needless weeks do. Two students who are never in one specialty at the same time have nothing to trade, so their long commutes can still differ by more than a block.
 
-A class of any size is ready if this simple method would make everyone so: go through the weeks in order, and in each the students in order. Give each an empty place in reach, in the first listed specialty that she lacks, may start and can get one in, at the first listed site with the longest hours. The plan still has whole blocks and fair commutes where the search finds that they cost no hours.
+With nothing booked or published, a class of any size is ready if this simple method would make everyone so: go through the weeks in order, and in each the students in order. Give each an empty place in reach, in the first listed specialty that she lacks, may start and can get one in, at the first listed site with the longest hours. The plan still has whole blocks and fair commutes where the search finds that they cost no hours. The method is also tried around booked and kept weeks.
 
 One test has 1,000 students and not a single place to spare. There the search makes over 99% of them ready, and asks for about 0.1% more places.

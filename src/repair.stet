@@ -1,4 +1,6 @@
 // Makes the plan around the published weeks that can be kept.
+import ./board { Board }
+import ./by_hand
 import ./college { College }
 import ./drafts
 import ./losses
@@ -17,6 +19,10 @@ pub fn make_plan(college: College) -> Plan {
   claim rules.drops_only_for_reasons(college, result.calendars)
   claim rules.has_even_turns(result.college, result.calendars)
   claim rules.has_no_spare_weeks(result.college, result.calendars)
+  claim if college.students.all(student => student.published.is_empty())
+      and by_hand.filled(Board.new(college)).is_everyone_ready() {
+    rules.is_everyone_ready(college, result.calendars)
+  }
 
   if college.students.all(student => student.published.is_empty()) {
     return planner.make_plan(college)
