@@ -2,6 +2,7 @@
 import random { Rng }
 import time { Date }
 import server/scenarios { CommandResult, run_command, write_file }
+import ./folders { Class, in_town }
 import ./samples { replanned_files, small_files }
 
 // Runs a test's commands with the small sample in the folder "in".
@@ -1269,5 +1270,150 @@ test "nobody is sent far while the near ward is empty in the same weeks" with sc
         Weeks  From        To          Places  Students
         1-14   2027-09-06  2027-12-10  0 of 1
       """)
+  })
+}
+
+// Basics has a week of 30 hours at the Clinic, and then one of 37.5 at Ward A.
+fn clinic_then_ward(basics_hours: Str) -> Class {
+  Class {
+    exam: "2027-10-04",
+    specialties: "Basics,{basics_hours},1,\nChildren,75,2,Basics",
+    sites: "Clinic,Basics,30\nWard A,Basics,37.5\nWard B,Children,37.5",
+    supervisors: """
+      Clinic,Kim,2027-09-06,2027-09-10,1
+      Ward A,Sam,2027-09-13,2027-09-17,1
+      Ward B,Pat,2027-09-06,2027-10-01,1
+      """,
+  }
+}
+
+test "a prerequisite keeps a week that only a late session could replace" with scenarios {
+  class = Class { ..clinic_then_ward("45"), lab: "Ann,Basics,2027-10-02,7.5" }
+  expect_output(
+    class.files(),
+    "blocks",
+    """
+      student,site,from,to
+      Ann,Clinic,2027-09-06,2027-09-10
+      Ann,Ward A,2027-09-13,2027-09-17
+      Ann,Ward B,2027-09-20,2027-10-01
+      """,
+  )
+}
+
+test "makeup at shorter hours is given up once a later week covers it" with scenarios {
+  class = Class { ..clinic_then_ward("37.5"), published: "Ann,Ward B,2027-09-20,2027-10-01" }
+  expect_output(
+    class.files(),
+    "changes",
+    """
+      student,change,site,from,to,reason
+      Ann,added,Ward A,2027-09-13,2027-09-17,
+      """,
+  )
+}
+
+test "a supervisor who's listed twice in a past week counts for the larger number" with scenarios {
+  rows = """
+    Ann,Ward A,2027-09-06,2027-09-10
+    Bo,Ward A,2027-09-06,2027-09-10
+    Cy,Ward A,2027-09-06,2027-09-10
+    """
+  class = Class {
+    exam: "2027-09-20",
+    replan_from: "2027-09-13",
+    students: in_town(["Ann", "Bo", "Cy"]),
+    specialties: "Medical,37.5,1,",
+    sites: "Ward A,Medical,37.5",
+    supervisors: "Ward A,Sam,2027-09-06,2027-09-10,2\nWard A,Sam,2027-09-06,2027-09-17,1",
+    published: rows,
+  }
+
+  with_folder(class.files(), () => {
+    expect run_command("blocks in") == CommandResult {
+      stdout: "student,site,from,to\n{rows}\n",
+      stderr: "rotations: Ward A had 2 places in the week of 2027-09-06, but hours there count for Ann; Bo; Cy\n",
+    }
+  })
+}
+
+test "one absence in a prerequisite gets a booking that needs it refused" with scenarios {
+  class = Class {
+    exam: "2027-10-25",
+    replan_from: "2027-09-13",
+    specialties: "Basics,37.5,1,\nChildren,75,2,Basics",
+    sites: "Ward A,Basics,37.5\nWard B,Children,37.5",
+    supervisors: "Ward A,Sam,2027-09-06,2027-10-22,1\nWard B,Pat,2027-09-06,2027-10-22,1",
+    booked: "Ann,Ward A,2027-09-06,2027-09-10\nAnn,Ward B,2027-09-27,2027-10-08",
+    absences: "Ann,2027-09-07,2027-09-07",
+  }
+
+  with_folder(class.files(), () => {
+    expect run_command("summary in") == CommandResult {
+      exit_code: 1,
+      stderr: "rotations: booked.csv, line 3: this block starts before its prerequisites are finished\n",
+    }
+  })
+}
+
+test "a calendar names a short prerequisite, even behind one that's earned" with scenarios {
+  class = Class {
+    exam: "2027-10-04",
+    students: "Ann,Town,60\nBo,Town,61",
+    specialties: "Basics,75,2,\nMedical,37.5,1,Basics\nIntensive care,37.5,1,Medical",
+    sites: "Ward A,Basics,37.5\nWard B,Medical,37.5\nICU,Intensive care,37.5",
+    supervisors: """
+      Ward A,Sam,2027-09-06,2027-10-01,2
+      Ward B,Pat,2027-09-06,2027-10-01,2
+      ICU,Kim,2027-09-06,2027-10-01,2
+      """,
+    commutes: [61, 20, 20],
+    earned: "Ann,Medical,37.5",
+  }
+
+  with_folder(class.files(), () => {
+    expect run_command("calendars in --student ANN") == printed("""
+      Ann: NOT READY
+        No placements are planned.
+
+        Specialty       Earned  Planned  Required  Result
+        Basics               0        0        75  75 short: no site is within the travel limit
+        Medical           37.5        0      37.5  met
+        Intensive care       0        0      37.5  37.5 short: Basics must be finished first
+      """)
+    expect run_command("calendars in --student Cy")
+      == CommandResult { exit_code: 2, stderr: "rotations: there's no student \"Cy\"\n" }
+  })
+}
+
+test "a roster counts only supervisors' whole weeks, and no misspelled file" with scenarios {
+  class = Class {
+    exam: "2027-09-27",
+    students: in_town(["Ann", "Bo"]),
+    specialties: "Medical,75,2,",
+    sites: "Ward A,Medical,37.5",
+    supervisors: "Ward A,Sam,2027-09-06,2027-09-24,1\nWard A,Kim,2027-09-07,2027-09-23,1",
+    absences: "Bo,2027-09-06,2027-09-06",
+  }
+
+  with_folder(class.files(), () => {
+    write_file("in/break.csv", "from,to\n2027-09-13,2027-09-17\n")
+    warning = "rotations: ignoring break.csv, which isn't one of the input files\n"
+    expect run_command("rosters in") == CommandResult {
+      stdout: """
+        Ward A: Medical
+          Weeks  From        To          Places  Students
+          1      2027-09-06  2027-09-10  1 of 1  Ann
+          2      2027-09-13  2027-09-17  2 of 2  Ann; Bo
+          3      2027-09-20  2027-09-24  1 of 1  Bo
+
+        """,
+      stderr: warning,
+    }
+
+    expect run_command("changes in") == CommandResult {
+      exit_code: 1,
+      stderr: "{warning}rotations: published.csv: this file is missing\n",
+    }
   })
 }
