@@ -45,12 +45,12 @@ pub spec fn Board.has(self, student: Size, specialty: Size) -> Bool {
   student < @calendars.size and specialty < @college.specialties.size
 }
 
-// Starts with the booked blocks.
+// Starts with the held blocks.
 pub fn Board.new(college: College) -> Board {
   proved require rules.can_be_planned(college)
   claim result.college == college and rules.is_valid_plan(college, result.calendars)
 
-  Board.holding(college, college.students.map(student => copy student.booked))
+  Board.holding(college, college.students.map(student => copy student.held))
 }
 
 pub fn Board.of(made: Plan) -> Board {
@@ -137,13 +137,13 @@ fn Board.cancel(edit self, student: Size, at: Size) {
   proof drafts.headcounts_with(before, student, @calendars[student])
 }
 
-// Takes back a student's blocks in one specialty, apart from those in booked.csv. Blocks that
+// Takes back a student's blocks in one specialty, apart from those that are held. Blocks that
 // depend on it stay, so the calendar isn't valid if its hours aren't made up again.
 pub fn Board.release(edit self, student: Size, specialty: Size) {
   proved require student < @calendars.size
-  proved require rules.keeps_bookings(@college.students[student], @calendars[student])
+  proved require rules.keeps_held_blocks(@college.students[student], @calendars[student])
   claim @calendars == (old @calendars).with_item_at(student, @calendars[student])
-  claim rules.keeps_bookings(@college.students[student], @calendars[student])
+  claim rules.keeps_held_blocks(@college.students[student], @calendars[student])
   claim drafts.has_shrunk(@college, old @calendars, @calendars)
   claim drafts.keeps_other_hours(
     @college,
@@ -155,12 +155,12 @@ pub fn Board.release(edit self, student: Size, specialty: Size) {
   person = @college.students[student]
   spec before = @calendars[student]
   @cancel_all(student, specialty)
-  for at, block in person.booked {
+  for at, block in person.held {
     invariant drafts.is_released(@college, person, before, specialty, at, @calendars[student])
 
     if block.specialty(@college) != specialty { continue }
     spec without = @calendars[student]
-    proof drafts.booking_fits_again(@college, person, before, at, without)
+    proof drafts.held_block_fits_again(@college, person, before, at, without)
     @book(student, block)
   }
 

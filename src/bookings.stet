@@ -19,8 +19,12 @@ pub fn add(edit college: College, rows: [Row]) {
 
   bookings = read_bookings(college, college.term, rows)
   calendars = by_student(college, bookings)
-  for at, edit student in college.students { student.booked = calendars[at] }
-  _ = Plan.checked(college, college.students.map(student => copy student.booked)) catch fault {
+  for at, edit student in college.students {
+    student.booked = calendars[at]
+    student.held = calendars[at]
+  }
+
+  _ = Plan.checked(college, college.students.map(student => copy student.held)) catch fault {
     fail problem(college, bookings, fault)
   }
 }

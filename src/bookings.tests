@@ -1,7 +1,7 @@
 import ./extra_places
 import ./input
 import ./planner
-import ./samples { block, random_college, small_files }
+import ./samples { block, book, random_college, small_files }
 
 fn with_bookings(rows: Str) -> College {
   var files = small_files()
@@ -64,7 +64,7 @@ test "booked blocks stay where they are" (seed: u32, count: u8) {
   var college = random_college(seed)
   first_plan = planner.make_plan(college)
   for at, edit student in college.students {
-    student.booked = copy first_plan.calendars[at].first_items((Int(count) + at) % 4)
+    book(edit student, first_plan.calendars[at].first_items((Int(count) + at) % 4))
     for edit commute in student.commutes {
       commute = commute.map(minutes => if minutes <= 90 { 90 - minutes } else { minutes })
     }
@@ -77,7 +77,7 @@ test "booked blocks stay where they are" (seed: u32, count: u8) {
 test "once the places are granted and booked, the promised students are ready" (seed: u32) {
   granted = extra_places.plan_if_granted(planner.make_plan(random_college(seed)))
   var college = copy granted.college
-  for at, edit student in college.students { student.booked = granted.calendars[at] }
+  for at, edit student in college.students { book(edit student, granted.calendars[at]) }
   made = planner.make_plan(college)
   for at in 0..college.students.size { expect made.is_ready(at) == granted.is_ready(at) }
 }

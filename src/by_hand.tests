@@ -4,7 +4,7 @@ import random
 import ./college { College, Hours }
 import ./every_plan { Schedule, has_done }
 import ./repair
-import ./samples { block, college_of, specialty }
+import ./samples { block, book, college_of, specialty }
 import ./timetable
 
 fn filled_by_hand(college: College) -> List<Schedule> {
@@ -95,7 +95,7 @@ fn with_first_weeks_agreed(take college: College, seed: Int) -> College {
   filled = filled_by_hand(college)
   for at, edit student in college.students {
     blocks = timetable.blocks(filled[at].sites.first_items(rng.below(4)))
-    if seed % 2 == 0 { student.booked = blocks } else { student.published = blocks }
+    if seed % 2 == 0 { book(edit student, blocks) } else { student.published = blocks }
   }
 
   college

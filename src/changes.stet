@@ -1,6 +1,5 @@
 // Prints how the coming weeks differ from the published ones, as CSV.
 import csv
-import ./college { College }
 import ./layout
 import ./losses
 import ./plan { Plan }
@@ -12,14 +11,14 @@ type Kind = dropped | added
 
 data Change { kind: Kind, site: Size, reason: losses.Reason? = none }
 
-// `college` is the one that was read from the files.
-pub fn write(college: College, made: Plan) -> Text {
-  proved require rules.is_well_formed(college), rules.is_valid_plan(college, made.calendars)
+pub fn write(made: Plan) -> Text {
+  proved require rules.is_well_formed(made.college)
 
+  college = made.college
   var writer = csv.Writer.for_people(',', line_ending: :lf)
   writer.write_row(["student", "change", "site", "from", "to", "reason"])
   for student, person in college.students {
-    for (weeks, change) in changes_for(college, made, student) {
+    for (weeks, change) in changes_for(made, student) {
       writer.write_row([
         person.name,
         change.kind.name,
@@ -34,9 +33,10 @@ pub fn write(college: College, made: Plan) -> Text {
   writer.take_text()
 }
 
-fn changes_for(college: College, made: Plan, student: Size) -> List<(Span, Change)> {
-  proved require rules.is_well_formed(college), rules.is_valid_plan(college, made.calendars)
+fn changes_for(made: Plan, student: Size) -> List<(Span, Change)> {
+  proved require rules.is_well_formed(made.college)
 
+  college = made.college
   weeks = college.term.weeks
   before = timetable.of(college.students[student].published, weeks)
   after = timetable.of(made.calendars[student], weeks)

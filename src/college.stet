@@ -40,10 +40,13 @@ pub data Student {
   commutes: List<Minutes?>,     // By site, and none if there's no way to get there.
   earned: List<EarnedHours>,    // By specialty.
   is_free: List<Bool>,          // By week, and false during a break or an absence.
-  booked: List<Block> = [],     // Blocks that are agreed, and that every plan keeps.
+  booked: List<Block> = [],     // The coming blocks of booked.csv.
   published: List<Block> = [],  // The coming weeks of the plan that the student was given.
   worked: Timetable = [],       // By past week.
   lab: List<Session> = [],      // The coming sessions that count, in order of date.
+
+  // The blocks that no plan may move: the booked ones, and any published weeks that a repair kept.
+  held: List<Block> = [],
 }
 
 pub data College {

@@ -33,11 +33,11 @@ pub spec fn is_orderly(college: College, student: Student, blocks: [Block]) -> B
   }
 }
 
-// All that a search from a valid plan takes for granted. Kept weeks count as booked, and may rest
-// on makeup that isn't, so the bookings needn't have their prerequisites' hours.
+// All that a search from a valid plan takes for granted. A kept week may rest on makeup that
+// isn't held, so the held blocks needn't have their prerequisites' hours.
 pub spec fn can_be_reworked(college: College) -> Bool {
   rules.is_well_formed(college)
-    and every student in college.students { is_orderly(college, student, student.booked) }
+    and every student in college.students { is_orderly(college, student, student.held) }
 }
 
 // The calendar would still be orderly with this block in it.
@@ -172,10 +172,10 @@ pub spec fn is_within(parts: [Block], wholes: [Block]) -> Bool {
   }
 }
 
-// Weeks were only taken away, and none that's booked.
+// Weeks were only taken away, and none that's held.
 pub spec fn takes_from(student: Student, before: [Block], after: [Block]) -> Bool {
   is_within(after, before)
-    and (rules.keeps_bookings(student, after) or not rules.keeps_bookings(student, before))
+    and (rules.keeps_held_blocks(student, after) or not rules.keeps_held_blocks(student, before))
 }
 
 pub spec fn has_shrunk(college: College, before: [List<Block>], after: [List<Block>]) -> Bool {
@@ -193,7 +193,7 @@ pub spec fn is_rework_of(college: College, start: [List<Block>], calendars: [Lis
     and calendars.size == college.students.size
     and rules.is_within_capacity(college, calendars)
     and every at, student in college.students {
-      rules.keeps_bookings(student, calendars[at]) and every block in calendars[at] {
+      rules.keeps_held_blocks(student, calendars[at]) and every block in calendars[at] {
         may_start(college, student, calendars[at], block)
           or may_start(college, student, start[at], block)
       }

@@ -204,14 +204,15 @@ fn complete(edit board: Board, student: Size, order: [Size]) {
 
 fn try_attempt(edit board: Board, student: Size, order: [Size], attempt: Attempt) {
   proved require board.college.has_specialties(order)
-  proved require keeps_bookings(board, student)
-  claim keeps_bookings(board, student) and only_changes(board, student, old board.calendars)
+  proved require keeps_held_blocks(board, student)
+  claim keeps_held_blocks(board, student) and only_changes(board, student, old board.calendars)
 
   person = board.college.students[student]
-  if not attempt.keeps_blocks { board.restore(student, person.booked) }
+  if not attempt.keeps_blocks { board.restore(student, person.held) }
 
   for specialty in order {
-    invariant keeps_bookings(board, student) and only_changes(board, student, old board.calendars)
+    invariant keeps_held_blocks(board, student)
+      and only_changes(board, student, old board.calendars)
 
     if attempt.fills_gaps { board.fill(student, specialty) }
     overbook(edit board, student, specialty, attempt.choice, from: 0)
@@ -221,8 +222,8 @@ fn try_attempt(edit board: Board, student: Size, order: [Size], attempt: Attempt
 // A week that one specialty can spare may be of use to another that's short.
 fn drop_spare_weeks(edit board: Board, student: Size, order: [Size]) {
   proved require board.college.has_specialties(order)
-  proved require keeps_bookings(board, student)
-  claim keeps_bookings(board, student) and only_changes(board, student, old board.calendars)
+  proved require keeps_held_blocks(board, student)
+  claim keeps_held_blocks(board, student) and only_changes(board, student, old board.calendars)
   claim needs_every_week(board, student)
 
   while spare_weeks.drop_for(edit board, student) {
@@ -267,8 +268,8 @@ fn trim(edit board: Board, edit rng: Rng, student: Size, original: [Block], orde
 
 fn move_some(edit board: Board, edit rng: Rng, student: Size, order: [Size]) {
   proved require board.college.has_specialties(order)
-  proved require keeps_bookings(board, student)
-  claim keeps_bookings(board, student) and only_changes(board, student, old board.calendars)
+  proved require keeps_held_blocks(board, student)
+  claim keeps_held_blocks(board, student) and only_changes(board, student, old board.calendars)
   claim needs_every_week(board, student)
 
   for specialty in order {
@@ -280,12 +281,13 @@ fn move_some(edit board: Board, edit rng: Rng, student: Size, order: [Size]) {
 
 fn top_up_at_random(edit board: Board, edit rng: Rng, student: Size, order: [Size]) {
   proved require board.college.has_specialties(order)
-  proved require keeps_bookings(board, student)
-  claim keeps_bookings(board, student) and only_changes(board, student, old board.calendars)
+  proved require keeps_held_blocks(board, student)
+  claim keeps_held_blocks(board, student) and only_changes(board, student, old board.calendars)
   claim needs_every_week(board, student)
 
   for specialty in order {
-    invariant keeps_bookings(board, student) and only_changes(board, student, old board.calendars)
+    invariant keeps_held_blocks(board, student)
+      and only_changes(board, student, old board.calendars)
 
     week = if rng.chance(0.5) { 0 } else { rng.below(board.college.term.weeks) }
     if rng.chance(0.5) { board.fill(student, specialty, Aim { week }) }
@@ -374,7 +376,7 @@ fn rebuild(
   claim only_changes(board, student, old board.calendars) and needs_every_week(board, student)
 
   college = board.college
-  board.restore(student, college.students[student].booked)
+  board.restore(student, college.students[student].held)
   for block in staying { board.book_open_weeks(student, block) }
   for specialty in order {
     if rng.chance(0.5) {

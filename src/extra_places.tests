@@ -1,7 +1,7 @@
 import ./every_plan { Schedule, every_schedule, is_possible, schedules_in }
 import ./planner
 import ./samples {
-  block, college_of, crowded_college, random_college, rushed_college, specialty, tiny_college,
+  block, book, college_of, crowded_college, random_college, rushed_college, specialty, tiny_college,
 }
 
 fn if_granted(college: College) -> Plan { plan_if_granted(planner.make_plan(college)) }
@@ -110,7 +110,7 @@ fn hours_short(made: Plan, student: Size) -> Hours {
 test "students who can't finish get every week that they could use" (seed: u32, bookings: u8) {
   var college = rushed_college(seed)
   for at, blocks in planner.make_plan(college).calendars {
-    college.students[at].booked = copy blocks.first_items((Int(bookings) >> at) & 1)
+    book(edit college.students[at], blocks.first_items((Int(bookings) >> at) & 1))
   }
 
   made = planner.make_plan(college)

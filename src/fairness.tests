@@ -242,7 +242,6 @@ fn needless_long_blocks(made: Plan) -> Int {
   count
 }
 
-// A plan's college has the kept weeks among its bookings, so this doesn't let them move.
 fn keeps_the_rules(college: College, calendars: [List<Block>]) -> Bool {
   _ = Plan.checked(college, calendars) catch _ { return false }
   true

@@ -14,7 +14,7 @@ pub table Reason | words: Str {
 }
 
 // Returns the first reason that's true of these calendars, for the student not to be at this site
-// in this week. The college's bookings are those of booked.csv alone.
+// in this week.
 pub fn reason(
   college: College,
   calendars: [List<Block>],

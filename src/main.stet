@@ -118,7 +118,7 @@ fn changes_in(folder: cli.File) -> Text {
     fail Problem { file: Sheet.published.file(), message: "this file is missing" }
   }
 
-  changes.write(college, repair.make_plan(college))
+  changes.write(repair.make_plan(college))
 }
 
 fn run(command: Command) -> Text {

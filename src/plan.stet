@@ -12,7 +12,7 @@ pub table Breach | message: Str {
   too_far        | "is beyond the travel limit"
   overlaps       | "overlaps another"
   too_early      | "starts before its prerequisites are finished"
-  not_kept       | "is booked, but isn't in the plan"
+  not_kept       | "is held, but isn't in the plan"
 }
 
 pub type Fault =
@@ -88,10 +88,8 @@ fn check_calendar(college: College, at: Size, blocks: [Block]) {
     }
   }
 
-  for booked in student.booked {
-    if not blocks.any(block => block.includes(booked)) {
-      fail Fault.bad_block(at, booked, :not_kept)
-    }
+  for held in student.held {
+    if not blocks.any(block => block.includes(held)) { fail Fault.bad_block(at, held, :not_kept) }
   }
 }
 

@@ -1,4 +1,4 @@
-import ./samples { block, college_of, session, specialty }
+import ./samples { block, book, college_of, session, specialty }
 
 // Two students each need two weeks at site 0, and then one at site 1. Each site takes one student.
 fn two_wards() -> College {
@@ -35,7 +35,7 @@ test "a student is in one place at a time, in reach, and only when free" {
 
 test "a booked block may grow, but can't be dropped, cut short or moved" {
   var college = college_of(6, 2, [specialty(80, 2)], [(0, 1), (0, 1)])
-  college.students[0].booked = [block(0, 1, 3)]
+  book(edit college.students[0], [block(0, 1, 3)])
   expect breach_by(college, [block(0, 1, 3)]) is none
   expect breach_by(college, [block(0, 0, 4)]) is none
   expect breach_by(college, []) == :not_kept

@@ -44,7 +44,7 @@ pub fn make_plan(college: College) -> Plan {
   search(Board.new(college))
 }
 
-// Plans the hours that are still missing. It may move any block that isn't booked.
+// Plans the hours that are still missing. It may move any block that isn't held.
 pub fn plan_around(start: Plan) -> Plan {
   proved require drafts.can_be_reworked(start.college)
   claim result.college == start.college and rules.has_even_turns(start.college, result.calendars)

@@ -11,10 +11,11 @@ import ./rules
 import ./sketch { Sketch }
 import ./timetable
 
-// The result's college has the kept weeks among its bookings.
+// The result's students hold their kept weeks as well as their booked ones.
 pub fn make_plan(college: College) -> Plan {
   proved require rules.can_be_planned(college)
   claim drafts.can_be_reworked(result.college)
+  claim rules.is_same_but_for_held(college, result.college)
   claim rules.is_valid_plan(college, result.calendars)
   claim rules.drops_only_for_reasons(college, result.calendars)
   claim rules.has_even_turns(result.college, result.calendars)
@@ -51,17 +52,18 @@ pub fn make_plan(college: College) -> Plan {
   made
 }
 
-// Kept weeks are booked in the result's college, so no search can move them.
+// Holds the kept weeks, so that no search can move them.
 fn starting_plan(take college: College, sketch: Sketch) -> Plan {
   proved require rules.is_well_formed(college)
   claim drafts.can_be_reworked(result.college)
+  claim rules.is_same_but_for_held(old college, result.college)
 
-  for at, edit student in college.students { student.booked = timetable.blocks(sketch.held[at]) }
+  for at, edit student in college.students { student.held = timetable.blocks(sketch.held[at]) }
   made = checked(college, List.filled_by(college.students.size, at => sketch.calendar(at)))
   prove every at, student in college.students {
-    drafts.is_orderly(college, student, student.booked)
+    drafts.is_orderly(college, student, student.held)
   } by {
-    drafts.bookings_are_orderly(college, student, made.calendars[at])
+    drafts.held_blocks_are_orderly(college, student, made.calendars[at])
   }
 
   made

@@ -2,7 +2,7 @@ import random
 import ./cutting
 import ./extra_places
 import ./plan { Block }
-import ./samples { block, college_of, specialty }
+import ./samples { block, book, college_of, specialty }
 import ./term
 import ./timetable
 
@@ -17,7 +17,7 @@ test "a place goes to a booking, then to whoever was there last week, then by th
   var college =
     after_weeks(college_of(1, 4, [specialty(40, 1)], [(0, 0)]), [[none], [none], [0], [none]])
   for edit student in college.students { student.published = [block(0, 0, 1)] }
-  college.students[3].booked = [block(0, 0, 1)]
+  book(edit college.students[3], [block(0, 0, 1)])
   (places, placed) = each((1, [0, 0, 0, 1]), (2, [0, 0, 1, 1]), (3, [1, 0, 1, 1]))
   college.sites[0].places[0] = places
   expect make_plan(college).calendars.map(blocks => Int(blocks.size)) == placed
@@ -60,7 +60,7 @@ test "a prerequisite isn't finished until its last kept week, unless a booking n
   college.students[0].earned[0] = 40
   college.students[0].published = [block(1, 0, 2), block(0, 2, 3)]
   expect make_plan(college).calendars == [[block(0, 2, 3), block(1, 3, 5)]]
-  college.students[0].booked = [block(1, 0, 1)]
+  book(edit college.students[0], [block(1, 0, 1)])
   expect make_plan(college).calendars == [[block(1, 0, 2)]]
 }
 
@@ -70,7 +70,7 @@ test "a request can move the makeup that a kept week rests on" {
   college.students[0].published = [block(1, 1, 3)]
   made = make_plan(college)
   expect made.calendars == [[block(0, 1, 2), block(1, 2, 3)]]
-  expect made.college.students[0].booked == [block(1, 2, 3)]
+  expect made.college.students[0].held == [block(1, 2, 3)] and made.college.students[0].booked == []
   expect extra_places.plan_if_granted(made).calendars == [[block(0, 0, 1), block(1, 1, 3)]]
 }
 

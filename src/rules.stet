@@ -183,15 +183,15 @@ pub spec fn is_part_of(part: Block, whole: Block) -> Bool {
     and part.weeks.end <= whole.weeks.end
 }
 
-// A booked block may have been joined to the weeks before or after it.
-pub spec fn keeps_bookings(student: Student, blocks: [Block]) -> Bool {
-  every booked in student.booked {
-    any block in blocks { is_part_of(booked, block) }
+// A held block may have been joined to the weeks before or after it.
+pub spec fn keeps_held_blocks(student: Student, blocks: [Block]) -> Bool {
+  every held in student.held {
+    any block in blocks { is_part_of(held, block) }
   }
 }
 
 pub spec fn is_valid_calendar(college: College, student: Student, blocks: [Block]) -> Bool {
-  is_one_at_a_time(blocks) and keeps_bookings(student, blocks) and every block in blocks {
+  is_one_at_a_time(blocks) and keeps_held_blocks(student, blocks) and every block in blocks {
     is_available(college, student, block)
       and is_within_reach(student, block)
       and is_prepared(college, student, blocks, block)
@@ -227,7 +227,7 @@ pub spec fn could_take(
 }
 
 // In a specialty that's nobody's prerequisite, the student is two blocks or more behind a classmate
-// who holds this week at this site. It isn't booked, and the student could take it.
+// who has this week at this site. It isn't held, and the student could take it.
 pub spec fn is_owed_a_turn(
   college: College,
   calendars: [List<Block>],
@@ -247,7 +247,7 @@ pub spec fn is_owed_a_turn(
   behind >= 2 * block
     and every other in college.specialties { not other.prerequisites.has(specialty) }
     and is_at(calendars[classmate], site, week)
-    and not is_at(college.students[classmate].booked, site, week)
+    and not is_at(college.students[classmate].held, site, week)
     and could_take(college, college.students[student], calendars[student], site, week)
 }
 
@@ -339,13 +339,13 @@ pub spec fn can_spare(
     }
 }
 
-// No week that isn't booked could go without leaving the student shorter of hours, or without a
+// No week that isn't held could go without leaving the student shorter of hours, or without a
 // prerequisite.
 pub spec fn needs_every_week(college: College, student: Student, blocks: [Block]) -> Bool {
   opaque
   every at, site in college.sites {
     every week in 0..college.term.weeks {
-      if is_at(blocks, at, week) and not is_at(student.booked, at, week) {
+      if is_at(blocks, at, week) and not is_at(student.held, at, week) {
         not can_spare(college, student, blocks, site.specialty, site.weekly_hours.units)
       }
     }
@@ -447,10 +447,21 @@ pub spec fn is_well_formed(college: College) -> Bool {
     }
 }
 
-// What holds of files that are accepted. The booked blocks are a valid plan by themselves.
+// What's true of files that are accepted. Just the booked blocks are held, and they're a valid plan
+// by themselves.
 pub spec fn can_be_planned(college: College) -> Bool {
   is_well_formed(college)
-    and is_valid_plan(college, college.students.map(student => student.booked))
+    and every student in college.students { student.held == student.booked }
+    and is_valid_plan(college, college.students.map(student => student.held))
+}
+
+// Only the students' held blocks differ.
+pub spec fn is_same_but_for_held(college: College, other: College) -> Bool {
+  other == College { ..college, students: other.students }
+    and other.students.size == college.students.size
+    and every at, student in college.students {
+      other.students[at] == Student { ..student, held: other.students[at].held }
+    }
 }
 
 // Only the sites' places differ.

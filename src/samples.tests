@@ -45,6 +45,12 @@ pub fn block(site: Size, first: Weeks, end: Weeks) -> Block {
   Block { site, weeks: Span { first, end } }
 }
 
+// Does what rows in booked.csv would.
+pub fn book(edit student: Student, blocks: [Block]) {
+  student.booked = copy blocks
+  student.held = copy blocks
+}
+
 // It's on the Saturday before `next_week`.
 pub fn session(specialty: Size, next_week: Weeks, hours: SessionHours) -> Session {
   date = Date.of(2027, 9, 4)?.plus_days(next_week * 7) else panic("that's a date")
@@ -279,7 +285,7 @@ pub fn crowded_college(seed: Int) -> College {
       student.is_free[week] and college.sites[at].places[week] > 0
     }
 
-    if is_open and rng.chance(0.4) { student.booked = [booked] }
+    if is_open and rng.chance(0.4) { book(edit student, [booked]) }
   }
 
   college

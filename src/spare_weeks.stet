@@ -53,7 +53,7 @@ pub fn drop_for(edit board: Board, student: Size) -> Bool {
   var has_dropped = false
   while last_spare_week(college, college.students[student], board.calendars[student])
       is some((at, weeks)) {
-    // So far, no booking, no needed hour and no prerequisite has been lost.
+    // So far, no held week, no needed hour and no prerequisite has been lost.
     invariant is_trimmed(
       college,
       college.students[student],
@@ -119,10 +119,10 @@ fn last_spare_week(college: College, student: Student, blocks: [Block]) -> (Size
     if is_relied_on(college, student, blocks, site) { continue }
     for week in reverse block.weeks.first..block.weeks.end {
       invariant every later in week..block.weeks.end {
-        rules.is_at(student.booked, block.site, later)
+        rules.is_at(student.held, block.site, later)
       }
 
-      if not student.booked.any(booked => booked.site == block.site and booked.weeks.has(week)) {
+      if not student.held.any(held => held.site == block.site and held.weeks.has(week)) {
         return (at, Span { first: week, end: week + 1 })
       }
     }

@@ -7,7 +7,6 @@ import ./repair
 import ./samples
 import ./timetable
 
-// A plan's college has the kept weeks among its bookings, so no valid calendar is without one.
 fn needless_weeks(made: Plan) -> Int {
   college = made.college
   var count = 0

@@ -180,7 +180,7 @@ fn block_from(board: Board, student: Size, first: Weeks) -> Block? {
 }
 
 // Returns the student's calendar with this part of it spent at another site. It's none if that
-// would break a rule, such as a booking, or cost them hours, or give them more makeup blocks.
+// would move a held week, break another rule, cost them hours or give them more makeup blocks.
 fn moved(board: Board, student: Size, part: Block, site: Size) -> List<Block>? {
   proved require student < board.calendars.size and site < board.college.sites.size
   proved require drafts.is_within([part], board.calendars[student])

@@ -1,5 +1,5 @@
 import ./plan { Plan }
-import ./samples { block, college_of, specialty }
+import ./samples { block, book, college_of, specialty }
 
 // Two students, who are near the first ward and far from the second. Each ward has one place.
 fn two_wards(weeks: Weeks, hours: college.CourseHours) -> College {
@@ -22,7 +22,7 @@ const four_weeks: List<List<Block>> = [[block(0, 0, 4)], [block(1, 0, 4)]]
 test "a trade leaves booked weeks alone" {
   var college = two_wards(4, 160)
   student = each(0, 1)
-  college.students[student].booked = [block(student, 1, 2)]
+  book(edit college.students[student], [block(student, 1, 2)])
   expect after_trades(college, four_weeks)
     == [[block(0, 0, 2), block(1, 2, 4)], [block(1, 0, 2), block(0, 2, 4)]]
 }

@@ -113,7 +113,7 @@ fn best_handover(board: Board, student: Size, specialty: Size) -> Handover? {
     // None could be better.
     if best is not none and best_rank <= (-need.block_weeks, missing, 0) { continue }
 
-    for at, held in board.calendars[classmate] {
+    for at, theirs in board.calendars[classmate] {
       invariant if best is some(handover) { can_hand_over(board, student, handover) }
       invariant best is not none or every done in classmate + 1..board.calendars.size {
         gives_nothing(board, student, specialty, done, board.calendars[done])
@@ -122,15 +122,15 @@ fn best_handover(board: Board, student: Size, specialty: Size) -> Handover? {
       invariant best is not none
         or gives_nothing(board, student, specialty, classmate, board.calendars[classmate][..at])
 
-      site = college.sites[held.site]
-      if site.specialty != specialty or not person.can_reach(held.site) { continue }
+      site = college.sites[theirs.site]
+      if site.specialty != specialty or not person.can_reach(theirs.site) { continue }
       if need.missing - missing < site.weekly_hours * (2 * need.block_weeks) { continue }
 
-      weeks = weeks_to_pass(need, college.students[classmate], held)
+      weeks = weeks_to_pass(need, college.students[classmate], theirs)
       if weeks.is_empty() { continue }
-      rank = (-weeks.size, missing, Int(person.commute(held.site)))
+      rank = (-weeks.size, missing, Int(person.commute(theirs.site)))
       if best is none or rank < best_rank {
-        best = Handover { classmate, site: held.site, weeks }
+        best = Handover { classmate, site: theirs.site, weeks }
         best_rank = rank
       }
     }
@@ -140,16 +140,16 @@ fn best_handover(board: Board, student: Size, specialty: Size) -> Handover? {
 }
 
 // Returns the most weeks that the student could take within a block's length, of those that the
-// classmate holds here and hasn't booked.
-fn weeks_to_pass(need: Need, classmate: Student, held: Block) -> List<Weeks> {
-  claim every week in result { can_pass(need, classmate, held, week) }
+// classmate has in this block and that aren't held.
+fn weeks_to_pass(need: Need, classmate: Student, theirs: Block) -> List<Weeks> {
+  claim every week in result { can_pass(need, classmate, theirs, week) }
   claim not result.is_empty()
-    or every week in 0..max_weeks { not can_pass(need, classmate, held, week) }
+    or every week in 0..max_weeks { not can_pass(need, classmate, theirs, week) }
 
   var open = List<Weeks>()
-  for week in held.weeks.first..held.weeks.end {
-    is_booked = classmate.booked.any(block => block.site == held.site and block.weeks.has(week))
-    if need.weeks.has(week) and not is_booked { open.push(week) }
+  for week in theirs.weeks.first..theirs.weeks.end {
+    is_held = classmate.held.any(block => block.site == theirs.site and block.weeks.has(week))
+    if need.weeks.has(week) and not is_held { open.push(week) }
   }
 
   first =

@@ -1,5 +1,5 @@
 import ./plan { Plan }
-import ./samples { block, college_of, specialty }
+import ./samples { block, book, college_of, specialty }
 
 fn after_turns(college: College, calendars: [List<Block>]) -> List<List<Block>> {
   made = Plan.checked(college, calendars)
@@ -28,7 +28,7 @@ test "a classmate gives up as much of a block as the student can use" {
 
 test "a classmate keeps her booked weeks" {
   var college = one_ward()
-  college.students[0].booked = [block(0, 0, 2), block(0, 4, 8)]
+  book(edit college.students[0], [block(0, 0, 2), block(0, 4, 8)])
   expect after_turns(college, all_to_one) == [[block(0, 0, 2), block(0, 4, 8)], [block(0, 2, 4)]]
 }
 

@@ -49,10 +49,9 @@ pub fn too_late_for(made: Plan, student: Size, specialty: Size) -> Wait? {
   if is_empty[..latest.next_week].has(true) and not has_time { latest } else { none }
 }
 
-// A plan's college has the kept weeks among its bookings.
 fn last_held_week(college: College, student: Size, prerequisite: Size) -> Wait? {
-  booked = college.students[student].booked
-  end = (try booked.last_where(block => block.specialty(college) == prerequisite)).weeks.end
+  held = college.students[student].held
+  end = (try held.last_where(block => block.specialty(college) == prerequisite)).weeks.end
   date = college.term.first_day(Span { first: end - 1, end })
   Wait { kind: :week, prerequisite, date, next_week: end }
 }

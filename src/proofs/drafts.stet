@@ -6,10 +6,10 @@ pub proof fn valid_is_orderly(college: College, student: Student, blocks: [Block
   claim is_orderly(college, student, blocks)
 }
 
-pub proof fn bookings_are_orderly(college: College, student: Student, blocks: [Block]) {
+pub proof fn held_blocks_are_orderly(college: College, student: Student, blocks: [Block]) {
   require rules.is_well_formed(college), rules.is_valid_calendar(college, student, blocks)
-  require rules.is_one_at_a_time(student.booked)
-  claim is_orderly(college, student, student.booked)
+  require rules.is_one_at_a_time(student.held)
+  claim is_orderly(college, student, student.held)
 }
 
 pub proof fn adding(college: College, student: Student, blocks: [Block], at: Int, block: Block) {
@@ -128,7 +128,7 @@ pub proof fn valid_means(college: College, student: Student, blocks: [Block]) {
   claim rules.is_valid_calendar(college, student, blocks)
     == (is_orderly(college, student, blocks)
       and has_prerequisites(college, student, blocks)
-      and rules.keeps_bookings(student, blocks))
+      and rules.keeps_held_blocks(student, blocks))
 }
 
 pub proof fn adding_keeps_valid(
@@ -173,8 +173,8 @@ pub proof fn fewer_keep_capacity(college: College, before: [List<Block>], after:
   claim rules.is_within_capacity(college, after)
 }
 
-// What's left of a calendar while a specialty is released, when `count` of the student's bookings
-// have been looked at.
+// What's left of a calendar while a specialty is released, when `count` of the student's held
+// blocks have been looked at.
 pub spec fn is_released(
   college: College,
   student: Student,
@@ -183,36 +183,36 @@ pub spec fn is_released(
   count: Int,
   after: [Block],
 ) -> Bool {
-  0 <= count <= student.booked.size and every block: Block {
+  0 <= count <= student.held.size and every block: Block {
     after.has(block)
       == if specialty_of(college, block) == specialty {
-        student.booked[..count].has(block)
+        student.held[..count].has(block)
       } else {
         before.has(block)
       }
   }
 }
 
-pub proof fn booking_fits_again(
+pub proof fn held_block_fits_again(
   college: College,
   student: Student,
   before: [Block],
   count: Int,
   after: [Block],
 ) {
-  require 0 <= count < student.booked.size
+  require 0 <= count < student.held.size
   require is_orderly(college, student, before),
-    is_orderly(college, student, student.booked),
-    rules.keeps_bookings(student, before)
+    is_orderly(college, student, student.held),
+    rules.keeps_held_blocks(student, before)
   require is_released(
     college,
     student,
     before,
-    specialty_of(college, student.booked[count]),
+    specialty_of(college, student.held[count]),
     count,
     after,
   )
-  claim fits(college, student, after, student.booked[count])
+  claim fits(college, student, after, student.held[count])
 }
 
 pub proof fn releasing_takes(
@@ -222,9 +222,9 @@ pub proof fn releasing_takes(
   specialty: Int,
   after: [Block],
 ) {
-  require rules.keeps_bookings(student, before),
-    is_released(college, student, before, specialty, student.booked.size, after)
-  claim is_within(after, before) and rules.keeps_bookings(student, after)
+  require rules.keeps_held_blocks(student, before),
+    is_released(college, student, before, specialty, student.held.size, after)
+  claim is_within(after, before) and rules.keeps_held_blocks(student, after)
 }
 
 pub proof fn shrinks_twice(
@@ -251,7 +251,7 @@ pub proof fn reworking(
 
   fewer_keep_capacity(college, start, released)
   prove every at, student in college.students {
-    rules.keeps_bookings(student, after[at]) and every block in after[at] {
+    rules.keeps_held_blocks(student, after[at]) and every block in after[at] {
       may_start(college, student, after[at], block) or may_start(college, student, start[at], block)
     }
   } by {
@@ -269,7 +269,7 @@ proof fn reworking_one(
   require rules.is_well_formed(college), student.earned.size == college.specialties.size
   require rules.is_valid_calendar(college, student, start)
   require takes_from(student, start, released), adds_to(college, student, released, after)
-  claim rules.keeps_bookings(student, after)
+  claim rules.keeps_held_blocks(student, after)
   claim every block in after {
     may_start(college, student, after, block) or may_start(college, student, start, block)
   }

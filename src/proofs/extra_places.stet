@@ -10,9 +10,9 @@ spec fn has_valid_calendar(board: Board, student: Size) -> Bool {
     )
 }
 
-spec fn keeps_bookings(board: Board, student: Size) -> Bool {
+spec fn keeps_held_blocks(board: Board, student: Size) -> Bool {
   student < board.calendars.size
-    and rules.keeps_bookings(board.college.students[student], board.calendars[student])
+    and rules.keeps_held_blocks(board.college.students[student], board.calendars[student])
 }
 
 spec fn needs_every_week(board: Board, student: Size) -> Bool {

@@ -7,7 +7,7 @@ spec fn is_draft(college: College, student: Student, blocks: [Block]) -> Bool {
     and drafts.is_orderly(college, student, blocks)
 }
 
-// It's one week of the block `at`, which isn't booked and whose hours aren't needed.
+// It's one week of the block `at`, which isn't held and whose hours aren't needed.
 spec fn is_spare(
   college: College,
   student: Student,
@@ -19,7 +19,7 @@ spec fn is_spare(
   site = college.sites[blocks[at].site]
   weeks.end == weeks.first + 1
     and blocks[at].weeks.has(weeks.first)
-    and not rules.is_at(student.booked, blocks[at].site, weeks.first)
+    and not rules.is_at(student.held, blocks[at].site, weeks.first)
     and rules.can_spare(college, student, blocks, site.specialty, site.weekly_hours.units)
 }
 
@@ -28,7 +28,7 @@ spec fn is_needed(college: College, student: Student, blocks: [Block], block: Bl
   site = college.sites[block.site]
   not rules.can_spare(college, student, blocks, site.specialty, site.weekly_hours.units)
     or every week in block.weeks.first..block.weeks.end {
-      rules.is_at(student.booked, block.site, week)
+      rules.is_at(student.held, block.site, week)
     }
 }
 

@@ -1,10 +1,10 @@
 // What the search for a turn has ruled out, and why handing one over keeps the plan valid.
 part of turns
 
-spec fn can_pass(need: Need, classmate: Student, held: Block, week: Int) -> Bool {
-  held.weeks.has(week)
+spec fn can_pass(need: Need, classmate: Student, theirs: Block, week: Int) -> Bool {
+  theirs.weeks.has(week)
     and need.weeks.holds(week)
-    and not rules.is_at(classmate.booked, held.site, week)
+    and not rules.is_at(classmate.held, theirs.site, week)
 }
 
 spec fn gives_nothing(
@@ -14,11 +14,11 @@ spec fn gives_nothing(
   classmate: Int,
   blocks: [Block],
 ) -> Bool {
-  every held in blocks {
-    rules.teaches(board.college, held, specialty) == false
-      or every week in held.weeks.first..held.weeks.end {
+  every theirs in blocks {
+    rules.teaches(board.college, theirs, specialty) == false
+      or every week in theirs.weeks.first..theirs.weeks.end {
         not rules.is_owed_a_turn(
-          board.college, board.calendars, student, classmate, held.site, week,
+          board.college, board.calendars, student, classmate, theirs.site, week,
         )
       }
   }
@@ -39,13 +39,13 @@ spec fn is_owed_nothing(
   }
 }
 
-// The student holds this week, hasn't booked it, and needs it for nothing else.
+// The student has this week, it isn't held, and they need it for nothing else.
 spec fn can_spare(board: Board, student: Size, site: Size, week: Int) -> Bool {
   student < board.calendars.size
     and site < board.college.sites.size
     and not board.college.is_prerequisite(board.college.sites[site].specialty)
     and rules.is_at(board.calendars[student], site, week)
-    and not rules.is_at(board.college.students[student].booked, site, week)
+    and not rules.is_at(board.college.students[student].held, site, week)
 }
 
 spec fn can_move(board: Board, student: Size, classmate: Size, site: Size, week: Int) -> Bool {
