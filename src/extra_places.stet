@@ -9,7 +9,7 @@ import ./joining
 import ./plan { Block, Plan }
 import ./rules
 import ./scarcity
-import ./spare_weeks
+import ./needless_weeks
 import ./term { Span, Weeks, max_weeks }
 
 part proofs/extra_places
@@ -47,7 +47,7 @@ pub fn plan_if_granted(made: Plan) -> Plan {
     cost,
     strain,
     scarcity.demand,
-    spare_weeks.surplus,
+    needless_weeks.surplus,
   ]
 
   // A student who's ready keeps their calendar.
@@ -69,8 +69,8 @@ pub fn plan_if_granted(made: Plan) -> Plan {
   }
 
   // It adds no week that a student doesn't need.
-  claim if rules.has_no_spare_weeks(made.college, made.calendars) {
-    rules.has_no_spare_weeks(made.college, result.calendars)
+  claim if rules.has_no_needless_weeks(made.college, made.calendars) {
+    rules.has_no_needless_weeks(made.college, result.calendars)
   }
 
   board = overbooked(made)
@@ -88,7 +88,7 @@ pub fn plan_if_granted(made: Plan) -> Plan {
     } else {
       blocks = joining.joined(college, student, board.calendars[at])
       proof same_work_same_total(college, student, board.calendars[at], blocks)
-      proof spare_weeks.same_work_same_needs(college, student, board.calendars[at], blocks)
+      proof needless_weeks.same_work_same_needs(college, student, board.calendars[at], blocks)
       calendars.push(blocks)
     }
   }
@@ -182,7 +182,7 @@ fn complete(edit board: Board, student: Size, order: [Size]) {
       try_attempt(edit board, student, finished_first, attempt)
     }
 
-    drop_spare_weeks(edit board, student, order)
+    reuse_needless_weeks(edit board, student, order)
 
     // An attempt that starts afresh may not replace the makeup that a kept week rests on.
     attempt_cost = cost(board, student, original)
@@ -219,14 +219,15 @@ fn try_attempt(edit board: Board, student: Size, order: [Size], attempt: Attempt
   }
 }
 
-// A week that one specialty can spare may be of use to another that's short.
-fn drop_spare_weeks(edit board: Board, student: Size, order: [Size]) {
+// Takes back the needless weeks, and tops the calendar up again, since a specialty that's short may
+// have a use for them.
+fn reuse_needless_weeks(edit board: Board, student: Size, order: [Size]) {
   proved require board.college.has_specialties(order)
   proved require keeps_held_blocks(board, student)
   claim keeps_held_blocks(board, student) and only_changes(board, student, old board.calendars)
   claim needs_every_week(board, student)
 
-  while spare_weeks.drop_for(edit board, student) {
+  while needless_weeks.drop_for(edit board, student) {
     try_attempt(edit board, student, order, :top_up)
   }
 }
@@ -295,7 +296,7 @@ fn top_up_at_random(edit board: Board, edit rng: Rng, student: Size, order: [Siz
     overbook(edit board, student, specialty, choice, from: week)
   }
 
-  drop_spare_weeks(edit board, student, order)
+  reuse_needless_weeks(edit board, student, order)
 }
 
 // The search moves more blocks than it has to. This puts back those whose move gains nothing.
@@ -307,7 +308,7 @@ fn put_back(edit board: Board, edit rng: Rng, student: Size, original: [Block], 
   college = board.college
   person = college.students[student]
   var best = joining.joined(college, person, board.calendars[student])
-  proof spare_weeks.same_work_same_needs(college, person, board.calendars[student], best)
+  proof needless_weeks.same_work_same_needs(college, person, board.calendars[student], best)
   board.restore(student, best)
   var best_cost = cost(board, student, original)
   for _ in 0..tries_to_put_back {
@@ -322,7 +323,7 @@ fn put_back(edit board: Board, edit rng: Rng, student: Size, original: [Block], 
     if not plan.is_valid_calendar(college, student, board.calendars[student]) { continue }
 
     blocks = joining.joined(college, person, board.calendars[student])
-    proof spare_weeks.same_work_same_needs(college, person, board.calendars[student], blocks)
+    proof needless_weeks.same_work_same_needs(college, person, board.calendars[student], blocks)
     board.restore(student, blocks)
     new_cost = cost(board, student, original)
     if new_cost <= best_cost

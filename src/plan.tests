@@ -43,7 +43,7 @@ test "a booked block may grow, but can't be dropped, cut short or moved" {
   expect Plan.checked(college, [[], [block(0, 1, 3)]]) fails :bad_block(0, _, :not_kept)
 }
 
-test "spare hours in one specialty don't make up for another" {
+test "surplus hours in one specialty don't make up for another" {
   var college = two_wards()
   college.students[0].earned = [1000, 39.99]
   college.students[1].earned = [40, 0]

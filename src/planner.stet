@@ -7,7 +7,7 @@ import ./plan { Block, Plan }
 import ./rework
 import ./rules
 import ./scarcity
-import ./spare_weeks
+import ./needless_weeks
 import ./trades
 import ./turns
 
@@ -24,7 +24,7 @@ pub fn make_plan(college: College) -> Plan {
   }
 
   // Nobody has a week that they don't need.
-  claim rules.has_no_spare_weeks(college, result.calendars)
+  claim rules.has_no_needless_weeks(college, result.calendars)
 
   // It can't stop the program, unless in a function that adds up hours or costs, where the prover
   // knows no limit to the totals. `demand` has to be listed, though `stet prove` notes otherwise.
@@ -38,7 +38,7 @@ pub fn make_plan(college: College) -> Plan {
     prelude.overflow,
     prelude.Slice.sum,
     scarcity.demand,
-    spare_weeks.surplus,
+    needless_weeks.surplus,
   ]
 
   search(Board.new(college))
@@ -48,7 +48,7 @@ pub fn make_plan(college: College) -> Plan {
 pub fn plan_around(start: Plan) -> Plan {
   proved require drafts.can_be_reworked(start.college)
   claim result.college == start.college and rules.has_even_turns(start.college, result.calendars)
-  claim rules.has_no_spare_weeks(result.college, result.calendars)
+  claim rules.has_no_needless_weeks(result.college, result.calendars)
 
   search(Board.of(start))
 }
@@ -57,7 +57,7 @@ pub fn plan_around(start: Plan) -> Plan {
 pub fn top_up(start: Plan) -> Plan {
   proved require drafts.can_be_reworked(start.college)
   claim result.college == start.college and rules.has_even_turns(start.college, result.calendars)
-  claim rules.has_no_spare_weeks(result.college, result.calendars)
+  claim rules.has_no_needless_weeks(result.college, result.calendars)
 
   settle(Board.of(start), scarcity.planning_order(start.college))
 }
@@ -67,7 +67,7 @@ pub fn top_up(start: Plan) -> Plan {
 fn search(start: Board) -> Plan {
   proved require rules.is_valid_plan(start.college, start.calendars)
   claim result.college == start.college and rules.has_even_turns(result.college, result.calendars)
-  claim rules.has_no_spare_weeks(result.college, result.calendars)
+  claim rules.has_no_needless_weeks(result.college, result.calendars)
   claim if by_hand.filled(start).is_everyone_ready() {
     rules.is_everyone_ready(result.college, result.calendars)
   }
@@ -83,7 +83,7 @@ fn search_from(take board: Board) -> Plan {
   proved require rules.is_valid_plan(board.college, board.calendars)
   claim result.college == old board.college
     and rules.has_even_turns(result.college, result.calendars)
-  claim rules.has_no_spare_weeks(result.college, result.calendars)
+  claim rules.has_no_needless_weeks(result.college, result.calendars)
   claim drafts.keeps_everyone_ready(result.college, old board.calendars, result.calendars)
 
   order = scarcity.planning_order(board.college)
@@ -99,7 +99,7 @@ fn settle(take board: Board, order: [Size]) -> Plan {
   proved require rules.is_valid_plan(board.college, board.calendars)
   claim result.college == old board.college
     and rules.has_even_turns(result.college, result.calendars)
-  claim rules.has_no_spare_weeks(result.college, result.calendars)
+  claim rules.has_no_needless_weeks(result.college, result.calendars)
   claim drafts.keeps_everyone_ready(result.college, old board.calendars, result.calendars)
 
   spec college = board.college
@@ -120,7 +120,7 @@ fn settle(take board: Board, order: [Size]) -> Plan {
     spec traded = board.calendars
     has_moved = trades.use_near_places(edit board)
     prove drafts.keeps_everyone_ready(college, start, board.calendars)
-    has_dropped = spare_weeks.drop_all(edit board)
+    has_dropped = needless_weeks.drop_all(edit board)
     prove drafts.keeps_everyone_ready(college, start, board.calendars)
     if not (has_gained or has_given_turns or has_traded or has_moved or has_dropped) {
       proof turns.same_work_keeps_turns(college, evened, traded)
@@ -134,12 +134,12 @@ fn settle(take board: Board, order: [Size]) -> Plan {
   made = board.finish()
   prove drafts.keeps_everyone_ready(college, board.calendars, made.calendars)
 
-  // Finishing only joins blocks, so the turns stay even and no week becomes spare.
+  // Finishing only joins blocks, so the turns stay even and no week becomes needless.
   proof turns.same_work_keeps_turns(college, board.calendars, made.calendars)
   prove every at, student in college.students {
     rules.needs_every_week(college, student, made.calendars[at])
   } by {
-    spare_weeks.same_work_same_needs(college, student, board.calendars[at], made.calendars[at])
+    needless_weeks.same_work_same_needs(college, student, board.calendars[at], made.calendars[at])
   }
 
   made

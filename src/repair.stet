@@ -19,7 +19,7 @@ pub fn make_plan(college: College) -> Plan {
   claim rules.is_valid_plan(college, result.calendars)
   claim rules.drops_only_for_reasons(college, result.calendars)
   claim rules.has_even_turns(result.college, result.calendars)
-  claim rules.has_no_spare_weeks(result.college, result.calendars)
+  claim rules.has_no_needless_weeks(result.college, result.calendars)
   claim if college.students.all(student => student.published.is_empty())
       and by_hand.filled(Board.new(college)).is_everyone_ready() {
     rules.is_everyone_ready(college, result.calendars)

@@ -78,7 +78,7 @@ pub fn drop_unneeded(college: College, student: Size, held: Timetable, edit adde
     if place is some(site) and not needed.has(college.sites[site].specialty) { place = none }
   }
 
-  sketch.drop_spare_weeks(college, student, held, edit added)
+  sketch.drop_needless_makeup(college, student, held, edit added)
 }
 
 fn Search.find_timings(self) -> List<Timing> {

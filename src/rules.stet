@@ -321,7 +321,7 @@ pub spec fn prerequisites_at(college: College, site: Size) -> [Size] {
 
 // Without this many hundredths of an hour, the specialty would still be met, and in time for each
 // week that needs it.
-pub spec fn can_spare(
+pub spec fn can_do_without(
   college: College,
   student: Student,
   blocks: [Block],
@@ -346,13 +346,13 @@ pub spec fn needs_every_week(college: College, student: Student, blocks: [Block]
   every at, site in college.sites {
     every week in 0..college.term.weeks {
       if is_at(blocks, at, week) and not is_at(student.held, at, week) {
-        not can_spare(college, student, blocks, site.specialty, site.weekly_hours.units)
+        not can_do_without(college, student, blocks, site.specialty, site.weekly_hours.units)
       }
     }
   }
 }
 
-pub spec fn has_no_spare_weeks(college: College, calendars: [List<Block>]) -> Bool {
+pub spec fn has_no_needless_weeks(college: College, calendars: [List<Block>]) -> Bool {
   calendars.size == college.students.size
     and every at, student in college.students { needs_every_week(college, student, calendars[at]) }
 }

@@ -140,7 +140,7 @@ fn Sketch.drop_misfits(edit self) -> Bool {
       }
     }
 
-    drop_spare_weeks(college, student, @held[student], edit @added[student])
+    drop_needless_makeup(college, student, @held[student], edit @added[student])
   }
 
   @added != before
@@ -148,7 +148,12 @@ fn Sketch.drop_misfits(edit self) -> Bool {
 
 // Takes out each added week whose specialty is met without it, starting from the last. A lab
 // session can stand in for one only if it's over before the first block that needs the specialty.
-pub fn drop_spare_weeks(college: College, student: Size, held: Timetable, edit added: Timetable) {
+pub fn drop_needless_makeup(
+  college: College,
+  student: Size,
+  held: Timetable,
+  edit added: Timetable,
+) {
   person = college.students[student]
   blocks = timetable.blocks(timetable.merged(held, added))
   var surplus = List.filled_by(college.specialties.size, at => {

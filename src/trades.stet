@@ -7,7 +7,7 @@ import ./drafts
 import ./joining
 import ./plan { Block }
 import ./rules
-import ./spare_weeks
+import ./needless_weeks
 import ./term { Span, Weeks }
 
 // A student who could move to another site, with their long-commute weeks before and after.
@@ -107,8 +107,8 @@ fn trade(edit board: Board, one: Size, other: Size, first: Weeks) -> Bool {
     other,
     other_after,
   )
-  if there.hours(college) > here.hours(college) { _ = spare_weeks.drop_for(edit board, one) }
-  if here.hours(college) > there.hours(college) { _ = spare_weeks.drop_for(edit board, other) }
+  if there.hours(college) > here.hours(college) { _ = needless_weeks.drop_for(edit board, one) }
+  if here.hours(college) > there.hours(college) { _ = needless_weeks.drop_for(edit board, other) }
   true
 }
 

@@ -201,7 +201,7 @@ fn move_week(edit board: Board, student: Size, classmate: Size, site: Size, week
 // Nothing depends on a specialty that's nobody's prerequisite, so the plan stays valid.
 fn give_up(edit board: Board, student: Size, part: Block) {
   proved require rules.is_valid_plan(board.college, board.calendars)
-  proved require part.weeks.size() == 1 and can_spare(board, student, part.site, part.weeks.first)
+  proved require part.weeks.size() == 1 and can_give_up(board, student, part.site, part.weeks.first)
   claim rules.is_valid_plan(board.college, board.calendars)
   claim board.calendars == (old board.calendars).with_item_at(student, board.calendars[student])
   claim drafts.has_room(board.college, board.calendars, part)

@@ -24,7 +24,7 @@ spec fn needs_every_week(board: Board, student: Size) -> Bool {
     )
 }
 
-spec fn adds_no_spare_week(
+spec fn adds_no_needless_week(
   college: College,
   student: college.Student,
   original: [Block],
@@ -68,13 +68,13 @@ spec fn only_adds(board: Board, student: Size, before: [List<Block>]) -> Bool {
 }
 
 // The calendar keeps the rules, and leaves the student with the specialties that the original
-// finishes, no more hours short, and no spare week unless the original has one.
+// finishes, no more hours short, and no needless week unless the original has one.
 spec fn can_replace(college: College, student: Int, original: [Block], blocks: [Block]) -> Bool {
   if not (0 <= student < college.students.size) { return false }
   person = college.students[student]
   rules.is_valid_calendar(college, person, blocks)
     and drafts.is_orderly(college, person, blocks)
-    and adds_no_spare_week(college, person, original, blocks)
+    and adds_no_needless_week(college, person, original, blocks)
     and rules.keeps_finished(college, person, original, blocks)
     and rules.total_shortfall(college, person, blocks)
       <= rules.total_shortfall(college, person, original)
@@ -102,7 +102,7 @@ spec fn is_as_good(made: Plan, student: Int, blocks: [Block]) -> Bool {
   if not (0 <= student < made.calendars.size) { return false }
   person = made.college.students[student]
   rules.is_valid_calendar(made.college, person, blocks)
-    and adds_no_spare_week(made.college, person, made.calendars[student], blocks)
+    and adds_no_needless_week(made.college, person, made.calendars[student], blocks)
     and rules.keeps_finished(made.college, person, made.calendars[student], blocks)
     and rules.total_shortfall(made.college, person, blocks)
       <= rules.total_shortfall(made.college, person, made.calendars[student])

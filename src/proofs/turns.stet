@@ -40,7 +40,7 @@ spec fn is_owed_nothing(
 }
 
 // The student has this week, it isn't held, and they need it for nothing else.
-spec fn can_spare(board: Board, student: Size, site: Size, week: Int) -> Bool {
+spec fn can_give_up(board: Board, student: Size, site: Size, week: Int) -> Bool {
   student < board.calendars.size
     and site < board.college.sites.size
     and not board.college.is_prerequisite(board.college.sites[site].specialty)
@@ -49,7 +49,10 @@ spec fn can_spare(board: Board, student: Size, site: Size, week: Int) -> Bool {
 }
 
 spec fn can_move(board: Board, student: Size, classmate: Size, site: Size, week: Int) -> Bool {
-  if student >= board.calendars.size or not can_spare(board, classmate, site, week) { return false }
+  if student >= board.calendars.size or not can_give_up(board, classmate, site, week) {
+    return false
+  }
+
   (person, blocks) = (board.college.students[student], board.calendars[student])
   specialty = board.college.sites[site].specialty
   person.can_reach(site)

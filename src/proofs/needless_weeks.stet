@@ -1,5 +1,5 @@
-// Why taking back a spare week keeps a plan valid, and costs nobody any hours.
-part of spare_weeks
+// Why taking back a needless week keeps a plan valid, and costs nobody any hours.
+part of needless_weeks
 
 spec fn is_draft(college: College, student: Student, blocks: [Block]) -> Bool {
   rules.is_well_formed(college)
@@ -8,7 +8,7 @@ spec fn is_draft(college: College, student: Student, blocks: [Block]) -> Bool {
 }
 
 // It's one week of the block `at`, which isn't held and whose hours aren't needed.
-spec fn is_spare(
+spec fn is_needless(
   college: College,
   student: Student,
   blocks: [Block],
@@ -20,13 +20,13 @@ spec fn is_spare(
   weeks.end == weeks.first + 1
     and blocks[at].weeks.has(weeks.first)
     and not rules.is_at(student.held, blocks[at].site, weeks.first)
-    and rules.can_spare(college, student, blocks, site.specialty, site.weekly_hours.units)
+    and rules.can_do_without(college, student, blocks, site.specialty, site.weekly_hours.units)
 }
 
 spec fn is_needed(college: College, student: Student, blocks: [Block], block: Block) -> Bool {
   if block.site >= college.sites.size { return false }
   site = college.sites[block.site]
-  not rules.can_spare(college, student, blocks, site.specialty, site.weekly_hours.units)
+  not rules.can_do_without(college, student, blocks, site.specialty, site.weekly_hours.units)
     or every week in block.weeks.first..block.weeks.end {
       rules.is_at(student.held, block.site, week)
     }
@@ -39,7 +39,7 @@ spec fn is_trimmed(college: College, student: Student, before: [Block], after: [
       or not drafts.has_prerequisites(college, student, before))
 }
 
-proof fn sparing(
+proof fn doing_without(
   college: College,
   student: Student,
   before: [Block],
@@ -48,7 +48,7 @@ proof fn sparing(
   hours: Int,
 ) {
   require is_draft(college, student, before), drafts.takes_from(student, before, after)
-  require rules.can_spare(college, student, before, specialty, hours)
+  require rules.can_do_without(college, student, before, specialty, hours)
   require drafts.keeps_other_hours(college, specialty, before, after)
   require after.sum(block => rules.hours_from(college, block, specialty))
     == before.sum(block => rules.hours_from(college, block, specialty)) - hours
@@ -88,7 +88,7 @@ proof fn trimming_keeps_valid(
   }
 }
 
-// Cutting or joining blocks makes no week spare.
+// Cutting or joining blocks makes no week needless.
 pub proof fn same_work_same_needs(
   college: College,
   student: Student,

@@ -9,14 +9,14 @@ import ./plan { Block }
 import ./rules
 import ./term { Span, Weeks, max_weeks }
 
-part proofs/spare_weeks
+part proofs/needless_weeks
 
 // Returns whether anyone had such a week.
 pub fn drop_all(edit board: Board) -> Bool {
   proved require rules.is_valid_plan(board.college, board.calendars)
   claim rules.is_valid_plan(board.college, board.calendars)
   claim drafts.nobody_loses_hours(board.college, old board.calendars, board.calendars)
-  claim rules.has_no_spare_weeks(board.college, board.calendars)
+  claim rules.has_no_needless_weeks(board.college, board.calendars)
   claim result or board.calendars == old board.calendars
 
   var has_dropped = false
@@ -51,7 +51,7 @@ pub fn drop_for(edit board: Board, student: Size) -> Bool {
 
   college = board.college
   var has_dropped = false
-  while last_spare_week(college, college.students[student], board.calendars[student])
+  while last_needless_week(college, college.students[student], board.calendars[student])
       is some((at, weeks)) {
     // So far, no held week, no needed hour and no prerequisite has been lost.
     invariant is_trimmed(
@@ -87,7 +87,8 @@ fn without_week(
   at: Size,
   weeks: Span,
 ) -> List<Block> {
-  proved require is_draft(college, student, blocks), is_spare(college, student, blocks, at, weeks)
+  proved require is_draft(college, student, blocks),
+    is_needless(college, student, blocks, at, weeks)
   claim drafts.is_orderly(college, student, result) and is_trimmed(college, student, blocks, result)
 
   fewer = cutting.reassigned(blocks, at, weeks, none)
@@ -97,15 +98,15 @@ fn without_week(
   prove fewer.sum(block => rules.hours_from(college, block, site.specialty))
     == blocks.sum(block => rules.hours_from(college, block, site.specialty))
       - site.weekly_hours.units
-  proof sparing(college, student, blocks, fewer, site.specialty, site.weekly_hours.units)
+  proof doing_without(college, student, blocks, fewer, site.specialty, site.weekly_hours.units)
   fewer
 }
 
 // Returns the week, and the position of its block.
-fn last_spare_week(college: College, student: Student, blocks: [Block]) -> (Size, Span)? {
+fn last_needless_week(college: College, student: Student, blocks: [Block]) -> (Size, Span)? {
   proved require is_draft(college, student, blocks)
   claim match result {
-    some((at, weeks)) => is_spare(college, student, blocks, at, weeks)
+    some((at, weeks)) => is_needless(college, student, blocks, at, weeks)
     none => rules.needs_every_week(college, student, blocks)
   }
 
@@ -136,7 +137,7 @@ fn is_relied_on(college: College, student: Student, blocks: [Block], site: Site)
   proved require is_draft(college, student, blocks), site.specialty < college.specialties.size
   claim {
     in_lab = rules.lab_hours(student, site.specialty) - site.weekly_hours.units
-    rules.can_spare(college, student, blocks, site.specialty, site.weekly_hours.units)
+    rules.can_do_without(college, student, blocks, site.specialty, site.weekly_hours.units)
       == (rules.is_met_with(college, student, blocks, site.specialty, in_lab) and not result)
   }
 
