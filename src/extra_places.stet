@@ -47,7 +47,7 @@ pub fn plan_if_granted(made: Plan) -> Plan {
     cost,
     strain,
     scarcity.demand,
-    needless_weeks.surplus,
+    needless_weeks.surplus_by,
   ]
 
   // A student who's ready keeps their calendar.

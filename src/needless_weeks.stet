@@ -1,13 +1,14 @@
 // Takes back the weeks that a student doesn't need. A week at shorter hours becomes one when later
 // weeks at longer hours cover it, and so can any week after a move to another site.
 import ./board { Board }
-import ./college { College, Hours, Site, Student }
+import ./college { College, Hours, Student }
 import ./cutting
 import ./drafts
 import ./lab
 import ./plan { Block }
 import ./rules
 import ./term { Span, Weeks, max_weeks }
+import ./timetable { Timetable }
 
 part proofs/needless_weeks
 
@@ -79,6 +80,18 @@ pub fn drop_for(edit board: Board, student: Size) -> Bool {
   has_dropped
 }
 
+// The same for the weeks that a repair has added to a student's held ones. It goes through them
+// just once, from the last.
+pub fn drop_added(college: College, student: Student, held: Timetable, edit added: Timetable) {
+  var surplus = surpluses(college, student, timetable.blocks(timetable.merged(held, added)))
+  for week in reverse 0..added.size {
+    site = college.sites[added[week] else continue]
+    if surplus[site.specialty] < site.weekly_hours { continue }
+    surplus[site.specialty] -= site.weekly_hours
+    added[week] = none
+  }
+}
+
 // The college and the student are only for the proof.
 fn without_week(
   college: College,
@@ -110,14 +123,12 @@ fn last_needless_week(college: College, student: Student, blocks: [Block]) -> (S
     none => rules.needs_every_week(college, student, blocks)
   }
 
-  surpluses =
-    List.filled_by(college.specialties.size, at => surplus(college, student, blocks, at, max_weeks))
+  surplus = surpluses(college, student, blocks)
   for at, block in reverse blocks {
     invariant every later in blocks[at..] { is_needed(college, student, blocks, later) }
 
     site = college.sites[block.site]
-    if surpluses[site.specialty] < site.weekly_hours { continue }
-    if is_relied_on(college, student, blocks, site) { continue }
+    if surplus[site.specialty] < site.weekly_hours { continue }
     for week in reverse block.weeks.first..block.weeks.end {
       invariant every later in week..block.weeks.end {
         rules.is_at(student.held, block.site, later)
@@ -132,37 +143,48 @@ fn last_needless_week(college: College, student: Student, blocks: [Block]) -> (S
   none
 }
 
-// Whether some block would have to wait for a lab session, with one week fewer at this site.
-fn is_relied_on(college: College, student: Student, blocks: [Block], site: Site) -> Bool {
-  proved require is_draft(college, student, blocks), site.specialty < college.specialties.size
-  claim {
-    in_lab = rules.lab_hours(student, site.specialty) - site.weekly_hours.units
-    rules.can_do_without(college, student, blocks, site.specialty, site.weekly_hours.units)
-      == (rules.is_met_with(college, student, blocks, site.specialty, in_lab) and not result)
+// By specialty, the hours that the student could do without. A lab session counts only if it's over
+// before the first block that needs its specialty.
+fn surpluses(college: College, student: Student, blocks: [Block]) -> List<Hours> {
+  claim result.size == college.specialties.size
+  claim if is_draft(college, student, blocks) {
+    every specialty, surplus in result {
+      every hours: Int {
+        rules.can_do_without(college, student, blocks, specialty, hours) == (hours <= surplus.units)
+      }
+    }
   }
 
-  // A block's first week has had the fewest sessions before it, so the others needn't be tried.
+  // That block has had the fewest sessions before it, so the later ones needn't be tried.
   proof lab.hours_only_grow(student)
-  blocks.any(block => {
-    college.specialties[block.specialty(college)].prerequisites.has(site.specialty)
-      and surplus(college, student, blocks, site.specialty, block.weeks.first) < site.weekly_hours
+  List.filled_by(college.specialties.size, at => {
+    surplus_by(college, student, blocks, at, first_week_needing(college, blocks, at))
   })
 }
 
+// If no block needs the specialty, this is after the end of any term.
+fn first_week_needing(college: College, blocks: [Block], specialty: Size) -> Weeks {
+  dependent = blocks.first_where(
+    block => college.specialties[block.specialty(college)].prerequisites.has(specialty)
+  )
+  dependent?.weeks.first else max_weeks
+}
+
 // The hours beyond the requirement, without the sessions that are still to come in this week.
-fn surplus(
+fn surplus_by(
   college: College,
   student: Student,
   blocks: [Block],
   specialty: Size,
   week: Weeks,
 ) -> Hours {
-  proved require is_draft(college, student, blocks), specialty < college.specialties.size
-  claim result.units
-    == student.earned[specialty].units
-      + blocks.sum(block => rules.hours_from(college, block, specialty))
-      + rules.lab_hours_before(student, specialty, week)
-      - college.specialties[specialty].required.units
+  claim if is_draft(college, student, blocks) and specialty < college.specialties.size {
+    result.units
+      == student.earned[specialty].units
+        + blocks.sum(block => rules.hours_from(college, block, specialty))
+        + rules.lab_hours_before(student, specialty, week)
+        - college.specialties[specialty].required.units
+  }
 
   lab.hours_before(student, specialty, week)
     - plan.missing_without_lab(college, student, blocks, specialty)

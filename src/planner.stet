@@ -38,7 +38,7 @@ pub fn make_plan(college: College) -> Plan {
     prelude.overflow,
     prelude.Slice.sum,
     scarcity.demand,
-    needless_weeks.surplus,
+    needless_weeks.surplus_by,
   ]
 
   search(Board.new(college))

@@ -2,6 +2,7 @@
 // week at a time, and follows each choice of which prerequisite to make up.
 import ./college { College, Hours }
 import ./lab
+import ./needless_weeks
 import ./plan
 import ./sketch { Sketch, Standing }
 import ./term { Weeks }
@@ -78,7 +79,7 @@ pub fn drop_unneeded(college: College, student: Size, held: Timetable, edit adde
     if place is some(site) and not needed.has(college.sites[site].specialty) { place = none }
   }
 
-  sketch.drop_needless_makeup(college, student, held, edit added)
+  needless_weeks.drop_added(college, college.students[student], held, edit added)
 }
 
 fn Search.find_timings(self) -> List<Timing> {

@@ -1,8 +1,8 @@
 // Decides which published weeks are kept. That depends on the weeks that are added, since they can
 // finish a prerequisite.
 import ./college { College }
-import ./lab
 import ./losses
+import ./needless_weeks
 import ./plan { Block, Plan }
 import ./scarcity
 import ./term { Weeks }
@@ -140,36 +140,15 @@ fn Sketch.drop_misfits(edit self) -> Bool {
       }
     }
 
-    drop_needless_makeup(college, student, @held[student], edit @added[student])
+    needless_weeks.drop_added(
+      college,
+      college.students[student],
+      @held[student],
+      edit @added[student],
+    )
   }
 
   @added != before
-}
-
-// Takes out each added week whose specialty is met without it, starting from the last. A lab
-// session can stand in for one only if it's over before the first block that needs the specialty.
-pub fn drop_needless_makeup(
-  college: College,
-  student: Size,
-  held: Timetable,
-  edit added: Timetable,
-) {
-  person = college.students[student]
-  blocks = timetable.blocks(timetable.merged(held, added))
-  var surplus = List.filled_by(college.specialties.size, at => {
-    dependent = blocks.first_where(
-      block => college.specialties[block.specialty(college)].prerequisites.has(at)
-    )
-    lab.hours_before(person, at, dependent?.weeks.first else college.term.weeks)
-      - plan.missing_without_lab(college, person, blocks, at)
-  })
-
-  for week in reverse 0..added.size {
-    site = college.sites[added[week] else continue]
-    if surplus[site.specialty] < site.weekly_hours { continue }
-    surplus[site.specialty] -= site.weekly_hours
-    added[week] = none
-  }
 }
 
 // By site and week.
