@@ -6,10 +6,10 @@ import ./college { College, Hours, Site }
 import ./cutting
 import ./drafts
 import ./joining
+import ./needless_weeks
 import ./plan { Block, Plan }
 import ./rules
 import ./scarcity
-import ./needless_weeks
 import ./term { Span, Weeks, max_weeks }
 
 part proofs/extra_places

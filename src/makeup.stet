@@ -1,7 +1,7 @@
 // Shares out the empty places among students who have to make up a prerequisite in time for their
 // published weeks.
 import ./plan
-import ./planner { Turn }
+import ./queues { Rank }
 import ./routes { Route }
 import ./sketch { Sketch, Standing, spare_places }
 import ./timetable { Timetable }
@@ -34,10 +34,7 @@ fn who_could_gain(sketch: Sketch) -> List<Size> {
 
 fn share_out(edit sketch: Sketch, students: [Size]) {
   order = copy sketch.order
-  for position, specialty in order {
-    take_turns(edit sketch, students, specialty, order[..position])
-  }
-
+  for position, specialty in order { serve(edit sketch, students, specialty, order[..position]) }
   drop_unneeded(edit sketch)
 }
 
@@ -58,10 +55,10 @@ type Round {
   may_move: List<Bool>,  // By student, until they've been asked to make way and couldn't.
 }
 
-fn take_turns(edit sketch: Sketch, students: [Size], specialty: Size, earlier: [Size]) {
-  var queue = List<Turn>()
+fn serve(edit sketch: Sketch, students: [Size], specialty: Size, earlier: [Size]) {
+  var queue = List<Rank>()
   for student in students {
-    if turn_of(sketch, student, specialty, earlier) is some(turn) { queue.push(turn) }
+    if rank_of(sketch, student, specialty, earlier) is some(rank) { queue.push(rank) }
   }
 
   if queue.is_empty() { return }
@@ -77,12 +74,12 @@ fn take_turns(edit sketch: Sketch, students: [Size], specialty: Size, earlier: [
   }
 
   for student in 0..sketch.held.size { round.count_places(sketch, student, -1) }
-  for turn in queue.sorted() { round.take_turn(edit sketch, turn.student) }
+  for rank in queue.sorted() { round.serve(edit sketch, rank.student) }
   sketch.settle()
 }
 
 // Returns none unless the student has hours to make up, and a dropped week that needs them.
-fn turn_of(sketch: Sketch, student: Size, specialty: Size, earlier: [Size]) -> Turn? {
+fn rank_of(sketch: Sketch, student: Size, specialty: Size, earlier: [Size]) -> Rank? {
   require student < sketch.college.students.size and specialty < sketch.college.specialties.size
   require earlier.all(at => at < sketch.college.specialties.size)
 
@@ -98,10 +95,10 @@ fn turn_of(sketch: Sketch, student: Size, specialty: Size, earlier: [Size]) -> T
     timetable.blocks(sketch.added[student]).filter(block => block.specialty(college) != specialty)
   blocks = timetable.blocks(sketch.held[student]) + others
   if plan.missing_hours(college, college.students[student], blocks, specialty) == 0 { return none }
-  planner.turn_of(college, student, blocks, specialty, earlier)
+  queues.rank_of(college, student, blocks, specialty, earlier)
 }
 
-fn Round.take_turn(edit self, edit sketch: Sketch, student: Size) {
+fn Round.serve(edit self, edit sketch: Sketch, student: Size) {
   if @best_route(sketch, student) is some(route) and route.weeks_saved > 0 {
     @follow(edit sketch, student, route)
   }
@@ -166,8 +163,8 @@ fn Round.count_places(edit self, sketch: Sketch, student: Size, change: Int) {
   }
 }
 
-// A route may count on a later prerequisite too, but the student has to wait for a turn at that
-// one, unless they've had it already.
+// A route may count on a later prerequisite too, but the student has to queue for that one,
+// unless they've been served already.
 fn Round.follow(edit self, edit sketch: Sketch, student: Size, take route: Route) {
   college = sketch.college
   had = timetable.blocks(sketch.added[student]).map(block => block.specialty(college))

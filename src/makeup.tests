@@ -1,10 +1,10 @@
 import random
 import ./college { College, Hours }
 import ./cutting
+import ./losses
 import ./plan { Block }
 import ./repair
 import ./samples { block, college_of, session, specialty }
-import ./losses
 
 fn repaired(college: College) -> List<List<Block>> { repair.make_plan(college).calendars }
 

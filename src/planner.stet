@@ -1,13 +1,14 @@
-// Shares out the places, one specialty at a time.
-import ./board { Aim, Board, Priority }
+// Runs the steps of the search in order.
+import ./board { Board }
 import ./by_hand
-import ./college { College, Hours }
+import ./college { College }
 import ./drafts
-import ./plan { Block, Plan }
+import ./needless_weeks
+import ./plan { Plan }
+import ./queues
 import ./rework
 import ./rules
 import ./scarcity
-import ./needless_weeks
 import ./trades
 import ./turns
 
@@ -87,7 +88,7 @@ fn search_from(take board: Board) -> Plan {
   claim drafts.keeps_everyone_ready(result.college, old board.calendars, result.calendars)
 
   order = scarcity.planning_order(board.college)
-  share_out(edit board, order)
+  queues.share_out(edit board, order)
   for goal in rework.Goal.all { rework.improve(edit board, order, goal) }
 
   rework.pull_forward(edit board, order)
@@ -154,142 +155,6 @@ fn use_empty_places(edit board: Board, order: [Size]) -> Bool {
   claim board.college == old board.college
   claim drafts.keeps_everyone_ready(board.college, old board.calendars, board.calendars)
 
-  share_out(edit board, order)
-  gather_pieces(edit board, order) or rework.catch_up(edit board, order)
-}
-
-// A student's place in the queue for a specialty. The first field that differs decides.
-pub data Turn {
-  hours_rank: Hours,
-  shortfall_rank: Hours,  // Whoever has gone short in earlier specialties goes first.
-  choices: Size,          // Then whoever can reach the fewest sites.
-  student: Size,
-}
-
-pub Turn is Ordered
-
-fn share_out(edit board: Board, order: [Size]) {
-  proved require board.college.has_specialties(order)
-  proved require rules.is_valid_plan(board.college, board.calendars)
-  claim rules.is_valid_plan(board.college, board.calendars)
-  claim drafts.keeps_everyone_ready(board.college, old board.calendars, board.calendars)
-
-  for position, specialty in order { take_turns(edit board, specialty, order[..position]) }
-}
-
-fn take_turns(edit board: Board, specialty: Size, earlier: [Size]) {
-  proved require specialty < board.college.specialties.size, board.college.has_specialties(earlier)
-  proved require rules.is_valid_plan(board.college, board.calendars)
-  claim rules.is_valid_plan(board.college, board.calendars)
-  claim drafts.keeps_everyone_ready(board.college, old board.calendars, board.calendars)
-
-  var queue = Heap<Turn>(), unfinished = List<Size>()
-  for student in 0..board.calendars.size {
-    turn = turn_of(board.college, student, board.calendars[student], specialty, earlier)
-    queue.push(turn, (a, b) => a < b)
-  }
-
-  while queue.pop((a, b) => a < b) is some(turn) {
-    invariant every waiting in queue.items() { waiting.student < board.calendars.size }
-    invariant every student in unfinished { student < board.calendars.size }
-    invariant drafts.has_grown(board.college, old board.calendars, board.calendars)
-
-    if board.college.is_prerequisite(specialty) {
-      if not give_whole(edit board, turn.student, specialty) { unfinished.push(turn.student) }
-    } else if board.book_next(turn.student, specialty) {
-      next = turn_of(board.college, turn.student, board.calendars[turn.student], specialty, earlier)
-      queue.push(next, (a, b) => a < b)
-    }
-  }
-
-  // Those who can't finish a prerequisite get only what's left of it.
-  for student in unfinished { board.fill(student, specialty) }
-  proof drafts.growing_keeps_valid(board.college, old board.calendars, board.calendars)
-}
-
-// After reworking, the pieces that students hold of a prerequisite may add up to a whole one. This
-// shares them out again if that lets one more student finish, and returns whether it did.
-fn gather_pieces(edit board: Board, order: [Size]) -> Bool {
-  proved require board.college.has_specialties(order)
-  proved require rules.is_valid_plan(board.college, board.calendars)
-  claim rules.is_valid_plan(board.college, board.calendars)
-  claim board.college == old board.college
-  claim drafts.keeps_everyone_ready(board.college, old board.calendars, board.calendars)
-
-  for position, specialty in order {
-    if not board.college.is_prerequisite(specialty) { continue }
-
-    var trial = copy board
-    for student in 0..trial.calendars.size {
-      if trial.missing(student, specialty) > 0 { trial.release_unfinished(student, specialty) }
-    }
-
-    take_turns(edit trial, specialty, order[..position])
-    if finished_count(trial, specialty) > finished_count(board, specialty) {
-      board = trial
-      return true
-    }
-  }
-
-  false
-}
-
-fn finished_count(board: Board, specialty: Size) -> Size {
-  proved require specialty < board.college.specialties.size
-
-  var count = 0
-  for student in 0..board.calendars.size {
-    if board.missing(student, specialty) == 0 { count += 1 }
-  }
-
-  count
-}
-
-// Gives the student all the hours that they lack in the specialty, or else none, and returns false.
-fn give_whole(edit board: Board, student: Size, specialty: Size) -> Bool {
-  proved require board.has(student, specialty)
-  claim drafts.has_grown(board.college, old board.calendars, board.calendars)
-  claim if result {
-    rules.is_met(
-      board.college,
-      board.college.students[student],
-      board.calendars[student],
-      specialty,
-    )
-  } else {
-    board.calendars == old board.calendars
-  }
-
-  original = copy board.calendars[student]
-  for priority in [Priority.whole_block, Priority.long_hours] {
-    invariant board.calendars == old board.calendars
-
-    board.fill(student, specialty, Aim { priority })
-    if board.missing(student, specialty) == 0 { return true }
-    board.restore(student, original)
-  }
-
-  false
-}
-
-// Usually a turn is one block, and goes to whoever has the fewest hours. But half of a prerequisite
-// leads nowhere, so there a turn is all the hours, and goes to whoever is closest to finishing.
-pub fn turn_of(
-  college: College,
-  student: Size,
-  blocks: [Block],
-  specialty: Size,
-  earlier: [Size],
-) -> Turn {
-  proved require student < college.students.size and specialty < college.specialties.size
-  proved require college.has_specialties(earlier)
-
-  person = college.students[student]
-  missing = plan.missing_hours(college, person, blocks, specialty)
-  Turn {
-    hours_rank: if college.is_prerequisite(specialty) { missing } else { -missing },
-    shortfall_rank: -earlier.sum(other => plan.missing_hours(college, person, blocks, other)),
-    choices: college.sites_in_reach(student, specialty).size,
-    student,
-  }
+  queues.share_out(edit board, order)
+  queues.gather_pieces(edit board, order) or rework.catch_up(edit board, order)
 }

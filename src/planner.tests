@@ -1,3 +1,4 @@
+import ./college { Hours }
 import ./samples {
   block, college_of, college_with_a_way_through, random_college, session, specialty,
 }

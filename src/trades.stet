@@ -5,9 +5,9 @@ import ./college { College, Student }
 import ./cutting
 import ./drafts
 import ./joining
+import ./needless_weeks
 import ./plan { Block }
 import ./rules
-import ./needless_weeks
 import ./term { Span, Weeks }
 
 // A student who could move to another site, with their long-commute weeks before and after.
