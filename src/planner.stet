@@ -3,6 +3,7 @@ import ./board { Board }
 import ./by_hand
 import ./college { College }
 import ./drafts
+import ./moves
 import ./needless_weeks
 import ./plan { Plan }
 import ./queues
@@ -119,7 +120,7 @@ fn settle(take board: Board, order: [Size]) -> Plan {
     has_traded = trades.share_commutes(edit board)
     prove drafts.keeps_everyone_ready(college, start, board.calendars)
     spec traded = board.calendars
-    has_moved = trades.use_near_places(edit board)
+    has_moved = moves.use_near_places(edit board)
     prove drafts.keeps_everyone_ready(college, start, board.calendars)
     has_dropped = needless_weeks.drop_all(edit board)
     prove drafts.keeps_everyone_ready(college, start, board.calendars)
