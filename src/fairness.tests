@@ -265,8 +265,8 @@ test "no long-commute block could move to empty places at a near site" {
   expect needless == 0
 }
 
-// A repair ends with `top_up`, which has no random search to fall back on.
-test "nor could one, in a plan that's topped up after being made for other commutes" {
+// A repair ends with `settle_only`, which has no random search to fall back on.
+test "nor could one, in a plan that's settled after being made for other commutes" {
   set_time_limit(120s)
   var needless = 0
   for seed in 0..draws / 10 {
@@ -279,7 +279,7 @@ test "nor could one, in a plan that's topped up after being made for other commu
     }
 
     start = Plan.checked(college, planner.make_plan(reversed).calendars)
-    needless += needless_long_blocks(planner.top_up(start))
+    needless += needless_long_blocks(planner.settle_only(start))
   }
 
   expect needless == 0

@@ -31,7 +31,7 @@ pub fn make_plan(college: College) -> Plan {
 
   var sketch = Sketch.new(college)
   makeup.save_weeks(edit sketch)
-  var made = planner.plan_around(starting_plan(copy college, sketch))
+  var made = planner.search_from(starting_plan(copy college, sketch))
 
   // The search moves makeup. That may finish a prerequisite in time for a dropped week, or free a
   // place that would, and then the week has to be kept.
@@ -41,7 +41,7 @@ pub fn make_plan(college: College) -> Plan {
     makeup.offer_again(edit sketch)
     if sketch.held == held { break }
     sketch.fill_from(made)
-    made = planner.top_up(starting_plan(copy college, sketch))
+    made = planner.settle_only(starting_plan(copy college, sketch))
   }
 
   _ = checked(college, made.calendars)

@@ -1,15 +1,15 @@
+import ./college { College, CourseHours }
 import ./plan { Plan }
 import ./samples { block, book, college_of, specialty }
-import ./college
 
 // Two students, who are near the first ward and far from the second. Each ward has one place.
-fn two_wards(weeks: Weeks, hours: college.CourseHours) -> college.College {
+fn two_wards(weeks: Weeks, hours: CourseHours) -> College {
   var college = college_of(weeks, 2, [specialty(hours, 2)], [(0, 1), (0, 1)])
   for edit student in college.students { student.commutes = [20, 60] }
   college
 }
 
-fn after_trades(college: college.College, calendars: [List<Block>]) -> List<List<Block>> {
+fn after_trades(college: College, calendars: [List<Block>]) -> List<List<Block>> {
   made = Plan.checked(college, calendars)
   var board = Board.of(made)
   has_traded = share_commutes(edit board)
