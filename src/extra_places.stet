@@ -430,7 +430,7 @@ fn cost(board: Board, student: Size, original: [Block]) -> Cost {
   var total = Cost {
     loses_specialty: loses_specialty(board, student, original),
     missing: board.total_missing(student),
-    makeup_blocks: blocks.count(block => block.is_makeup(board.college, person)),
+    makeup_blocks: plan.makeup_blocks(board.college, person, blocks),
     long_commute_weeks: plan.long_commute_weeks(board.college, student, blocks),
   }
 

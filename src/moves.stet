@@ -1,7 +1,6 @@
 // Moves part of a student's calendar to another site. That ends a long commute if a near site has
 // empty places, and it's also each half of a trade.
 import ./board { Board }
-import ./college { College, Student }
 import ./cutting
 import ./drafts
 import ./joining
@@ -69,7 +68,7 @@ pub fn moved(board: Board, student: Size, part: Block, site: Size) -> List<Block
   proved require student < board.calendars.size and site < board.college.sites.size
   proved require drafts.is_within([part], board.calendars[student])
   claim if result is some(calendar) {
-    is_no_worse(board, student, calendar) and every other: Int {
+    is_harmless(board, student, calendar) and every other: Int {
       every week: Int {
         rules.is_at(calendar, other, week)
           == if part.weeks.has(week) {
@@ -86,37 +85,21 @@ pub fn moved(board: Board, student: Size, part: Block, site: Size) -> List<Block
   at = blocks.find_where(block => block.weeks.has(part.weeks.first))
     else panic("it's a part of one")
   pieces = cutting.reassigned(blocks, at, part.weeks, site)
-  if not can_replace(board, student, pieces) { return none }
+  if not plan.keeps_hours(college, person, blocks, pieces) { return none }
+  if not plan.is_valid_calendar(college, student, pieces) { return none }
   calendar = joining.joined(college, person, pieces)
-  if makeup_blocks(college, person, calendar) > makeup_blocks(college, person, blocks) {
+  if plan.makeup_blocks(college, person, calendar) > plan.makeup_blocks(college, person, blocks) {
     return none
   }
 
   calendar
 }
 
-// Whether these blocks keep the rules, and leave the student no shorter of hours in any specialty.
-fn can_replace(board: Board, student: Size, blocks: [Block]) -> Bool {
-  proved require student < board.calendars.size, rules.has_real_sites(board.college, blocks)
-  claim result == is_no_worse(board, student, blocks)
-
-  college = board.college
-  for specialty in 0..college.specialties.size {
-    missing = plan.missing_hours(college, college.students[student], blocks, specialty)
-    if missing > board.missing(student, specialty) { return false }
-  }
-
-  plan.is_valid_calendar(college, student, blocks)
-}
-
-spec fn is_no_worse(board: Board, student: Size, blocks: [Block]) -> Bool {
+// In place of the student's calendar, these blocks keep the rules and cost no hours.
+spec fn is_harmless(board: Board, student: Size, blocks: [Block]) -> Bool {
   if student >= board.calendars.size { return false }
   person = board.college.students[student]
   rules.is_valid_calendar(board.college, person, blocks)
     and drafts.is_orderly(board.college, person, blocks)
     and drafts.loses_no_hours(board.college, person, board.calendars[student], blocks)
-}
-
-fn makeup_blocks(college: College, student: Student, blocks: [Block]) -> Size {
-  blocks.count(block => block.is_makeup(college, student))
 }

@@ -1,5 +1,6 @@
 // A plan that has passed the rules. Only such a plan is printed, so the search needn't be trusted.
 import ./college { College, Hours, Student }
+import ./drafts
 import ./lab
 import ./rules
 import ./term { Span, Weeks, max_weeks }
@@ -144,6 +145,10 @@ pub fn Block.is_makeup(self, college: College, student: Student) -> Bool {
   length < specialty.block_weeks and college.sites[@site].weekly_hours * length < specialty.required
 }
 
+pub fn makeup_blocks(college: College, student: Student, blocks: [Block]) -> Size {
+  blocks.count(block => block.is_makeup(college, student))
+}
+
 pub fn long_commute_weeks(college: College, student: Size, blocks: [Block]) -> Int {
   blocks.sum(block => if college.is_long_commute(student, block.site) {
     block.weeks.size()
@@ -174,6 +179,18 @@ pub fn missing_hours(
   claim result.units == rules.shortfall(college, student, blocks, specialty)
 
   max(missing_without_lab(college, student, blocks, specialty) - lab.hours(student, specialty), 0)
+}
+
+// Whether the student is no shorter of hours in any specialty with `after` than with `before`.
+pub fn keeps_hours(college: College, student: Student, before: [Block], after: [Block]) -> Bool {
+  claim result == drafts.loses_no_hours(college, student, before, after)
+
+  for specialty in 0..college.specialties.size {
+    missing = missing_hours(college, student, after, specialty)
+    if missing > 0 and missing > missing_hours(college, student, before, specialty) { return false }
+  }
+
+  true
 }
 
 // What the student would lack without their coming lab sessions. It's below zero for a surplus.

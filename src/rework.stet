@@ -214,7 +214,7 @@ fn Search.undo_if_worse(self, edit board: Board, before: Snapshot) {
   claim drafts.nobody_loses_hours(board.college, before.start, board.calendars)
   claim drafts.only_changes(before.group, before.start, board.calendars)
 
-  if keeps_hours(board, before)
+  if all_keep_hours(board, before)
       and @cost(board, before.group) <= before.cost
       and before.group.all(member => waits_for_lab(board, member)) {
     proof drafts.rework_is_valid(board.college, before.start, before.group, board.calendars)
@@ -237,7 +237,7 @@ fn waits_for_lab(board: Board, student: Size) -> Bool {
   board.college.students[student].lab.is_empty() or board.has_prerequisites(student)
 }
 
-fn keeps_hours(board: Board, before: Snapshot) -> Bool {
+fn all_keep_hours(board: Board, before: Snapshot) -> Bool {
   proved require before.is_of_start(),
     drafts.only_changes(before.group, before.start, board.calendars)
   claim result == drafts.nobody_loses_hours(board.college, before.start, board.calendars)
@@ -253,9 +253,9 @@ fn keeps_hours(board: Board, before: Snapshot) -> Bool {
       )
     }
 
-    for specialty in 0..college.specialties.size {
-      had = plan.missing_hours(college, college.students[member], before.calendars[at], specialty)
-      if board.missing(member, specialty) > had { return false }
+    person = college.students[member]
+    if not plan.keeps_hours(college, person, before.calendars[at], board.calendars[member]) {
+      return false
     }
   }
 
@@ -327,7 +327,7 @@ fn Search.cost(self, board: Board, group: [Size]) -> Cost {
   for member in group {
     blocks = board.calendars[member]
     total.missing += board.total_missing(member)
-    total.makeup_blocks += blocks.count(block => block.is_makeup(college, college.students[member]))
+    total.makeup_blocks += plan.makeup_blocks(college, college.students[member], blocks)
     if @goal == :more_hours { continue }
 
     total.long_weeks_squared += plan.long_commute_weeks(college, member, blocks).pow(2)
