@@ -78,7 +78,7 @@ pub fn plan_if_granted(made: Plan) -> Plan {
   var calendars = List<List<Block>>()
   for at, student in college.students {
     invariant calendars.size == at and every done, blocks in calendars {
-      is_as_good(made, done, blocks)
+      can_replace(college, done, made.calendars[done], blocks)
         and (blocks == made.calendars[done]
           or not rules.is_ready(college, college.students[done], made.calendars[done]))
     }
@@ -101,7 +101,7 @@ pub fn plan_if_granted(made: Plan) -> Plan {
 // Gives the students who are short all the hours that it can, whether or not the sites have room.
 fn overbooked(made: Plan) -> Board {
   proved require drafts.can_be_reworked(made.college)
-  claim are_all_as_good(made, result)
+  claim has_replacements(made, result)
 
   var board = Board.of(made)
   order = scarcity.planning_order(made.college)
@@ -117,7 +117,7 @@ fn overbooked(made: Plan) -> Board {
 
   // One student's going back can make way for another's.
   for _ in 0..putting_back_rounds {
-    invariant are_all_as_good(made, board)
+    invariant has_replacements(made, board)
 
     for student in short {
       put_back(edit board, edit rng, student, made.calendars[student], order)
@@ -164,18 +164,51 @@ fn places_needed(places: [Size], calendars: [List<Block>], site: Size) -> List<S
   List.filled_by(places.size, week => max(places[week], plan.headcount(calendars, site, week)))
 }
 
+// The cheapest calendar that has been found for a student, of those that keep the rules.
+data Best { blocks: List<Block>, cost: Cost }
+
+// Starts from the student's calendar on the board.
+fn Best.of(board: Board, student: Size, original: [Block]) -> Best {
+  proved require has_replacement(board, student, original)
+  claim result.is_sound(board.college, student, original)
+  claim result.blocks == board.calendars[student]
+
+  Best { blocks: board.calendars[student], cost: cost(board, student, original) }
+}
+
+// Keeps the student's calendar on the board if it's cheaper, and returns what it costs. A draft can
+// be cheaper for lacking a prerequisite's weeks, or the makeup that a kept week rests on, but then
+// it can't be the answer.
+fn Best.consider(edit self, board: Board, student: Size, original: [Block]) -> Cost {
+  proved require @is_sound(board.college, student, original)
+  proved require keeps_held_blocks(board, student), needs_every_week(board, student)
+  claim @is_sound(board.college, student, original)
+
+  offered = cost(board, student, original)
+  if offered < @cost and board.has_prerequisites(student) {
+    proof drafts.valid_means(
+      board.college,
+      board.college.students[student],
+      board.calendars[student],
+    )
+    self = Best { blocks: board.calendars[student], cost: offered }
+  }
+
+  offered
+}
+
 // Gives the student the best calendar that any attempt finds.
 fn complete(edit board: Board, student: Size, order: [Size]) {
   proved require board.college.has_specialties(order)
   proved require has_valid_calendar(board, student)
   claim only_changes(board, student, old board.calendars)
-  claim is_no_worse(board, student, (old board.calendars)[student])
+  claim has_replacement(board, student, (old board.calendars)[student])
 
   original = copy board.calendars[student]
   finished_first = order.sorted_by(specialty => board.missing(student, specialty) > 0)
-  var best = original, best_cost = cost(board, student, original)
+  var best = Best.of(board, student, original)
   for attempt in Attempt.all {
-    invariant is_candidate(board.college, student, original, best, best_cost)
+    invariant best.is_sound(board.college, student, original)
 
     try_attempt(edit board, student, order, attempt)
     if loses_specialty(board, student, original) {
@@ -183,23 +216,11 @@ fn complete(edit board: Board, student: Size, order: [Size]) {
     }
 
     reuse_needless_weeks(edit board, student, order)
-
-    // An attempt that starts afresh may not replace the makeup that a kept week rests on.
-    attempt_cost = cost(board, student, original)
-    if attempt_cost < best_cost and board.has_prerequisites(student) {
-      proof drafts.valid_means(
-        board.college,
-        board.college.students[student],
-        board.calendars[student],
-      )
-      best = board.calendars[student]
-      best_cost = attempt_cost
-    }
-
+    _ = best.consider(board, student, original)
     board.restore(student, original)
   }
 
-  board.restore(student, best)
+  board.restore(student, best.blocks)
 }
 
 fn try_attempt(edit board: Board, student: Size, order: [Size], attempt: Attempt) {
@@ -236,35 +257,25 @@ fn reuse_needless_weeks(edit board: Board, student: Size, order: [Size]) {
 // a few specialties at a time, and keeps the calendar that asks for least.
 fn trim(edit board: Board, edit rng: Rng, student: Size, original: [Block], order: [Size]) {
   proved require board.college.has_specialties(order)
-  proved require is_no_worse(board, student, original)
-  claim is_no_worse(board, student, original) and only_changes(board, student, old board.calendars)
+  proved require has_replacement(board, student, original)
+  claim has_replacement(board, student, original)
+    and only_changes(board, student, old board.calendars)
 
-  var best = copy board.calendars[student], best_cost = cost(board, student, original)
+  var best = Best.of(board, student, original)
   for _ in 0..tries_per_round {
-    invariant is_candidate(board.college, student, original, best, best_cost)
+    invariant best.is_sound(board.college, student, original)
 
-    if best_cost.extra_weeks == 0 { break }
+    if best.cost.extra_weeks == 0 { break }
     before = copy board.calendars[student]
     move_some(edit board, edit rng, student, order)
 
-    // A change that's only as good is built on, but it isn't worth showing to the student.
-    new_cost = cost(board, student, original)
-    if new_cost > best_cost { board.restore(student, before) }
-
-    // For a student who can't finish, giving a prerequisite's weeks to something else can cost
-    // less. That's built on too, since a later try may mend it, but it can't be the answer.
-    if new_cost < best_cost and board.has_prerequisites(student) {
-      proof drafts.valid_means(
-        board.college,
-        board.college.students[student],
-        board.calendars[student],
-      )
-      best = board.calendars[student]
-      best_cost = new_cost
-    }
+    // A change that costs no more is built on even if it isn't the best, since a later try may mend
+    // or improve it.
+    new_cost = best.consider(board, student, original)
+    if new_cost > best.cost { board.restore(student, before) }
   }
 
-  board.restore(student, best)
+  board.restore(student, best.blocks)
 }
 
 fn move_some(edit board: Board, edit rng: Rng, student: Size, order: [Size]) {
@@ -302,45 +313,54 @@ fn top_up_at_random(edit board: Board, edit rng: Rng, student: Size, order: [Siz
 // The search moves more blocks than it has to. This puts back those whose move gains nothing.
 fn put_back(edit board: Board, edit rng: Rng, student: Size, original: [Block], order: [Size]) {
   proved require board.college.has_specialties(order)
-  proved require is_no_worse(board, student, original)
-  claim is_no_worse(board, student, original) and only_changes(board, student, old board.calendars)
+  proved require has_replacement(board, student, original)
+  claim has_replacement(board, student, original)
+    and only_changes(board, student, old board.calendars)
 
   college = board.college
-  person = college.students[student]
-  var best = joining.joined(college, person, board.calendars[student])
-  proof needless_weeks.same_work_same_needs(college, person, board.calendars[student], best)
-  board.restore(student, best)
-  var best_cost = cost(board, student, original)
+  join_blocks(edit board, student)
+  var best = Best.of(board, student, original)
   for _ in 0..tries_to_put_back {
     invariant only_changes(board, student, old board.calendars)
-    invariant is_candidate(college, student, original, best, best_cost)
+    invariant best.is_sound(college, student, original)
 
-    moved = original.filter(block => weeks_in_common([block], best) < block.weeks.size())
+    moved = original.filter(block => weeks_in_common([block], best.blocks) < block.weeks.size())
     block = rng.choice(moved) else break
 
-    staying = [block] + cutting.in_common(original, best)
-    rebuild(edit board, edit rng, student, staying, original, best, order)
+    staying = [block] + cutting.in_common(original, best.blocks)
+    rebuild(edit board, edit rng, student, staying, original, best.blocks, order)
     if not plan.is_valid_calendar(college, student, board.calendars[student]) { continue }
 
-    blocks = joining.joined(college, person, board.calendars[student])
-    proof needless_weeks.same_work_same_needs(college, person, board.calendars[student], blocks)
-    board.restore(student, blocks)
-    new_cost = cost(board, student, original)
-    if new_cost <= best_cost
-        and weeks_in_common(original, blocks) > weeks_in_common(original, best) {
-      best = blocks
-      best_cost = new_cost
+    join_blocks(edit board, student)
+
+    // Here a calendar needn't be cheaper, so long as it moves less.
+    (blocks, new_cost) = (board.calendars[student], cost(board, student, original))
+    if new_cost <= best.cost
+        and weeks_in_common(original, blocks) > weeks_in_common(original, best.blocks) {
+      best = Best { blocks, cost: new_cost }
     }
   }
 
-  board.restore(student, best)
+  board.restore(student, best.blocks)
+}
+
+fn join_blocks(edit board: Board, student: Size) {
+  proved require has_valid_calendar(board, student)
+  claim has_valid_calendar(board, student) and only_changes(board, student, old board.calendars)
+  claim drafts.is_same_work(board.college, (old board.calendars)[student], board.calendars[student])
+  claim if needs_every_week(old board, student) { needs_every_week(board, student) }
+
+  person = board.college.students[student]
+  blocks = joining.joined(board.college, person, board.calendars[student])
+  proof needless_weeks.same_work_same_needs(board.college, person, board.calendars[student], blocks)
+  board.restore(student, blocks)
 }
 
 // Gives their whole calendar back to each student who gains nothing by a new one, and returns
 // whether there were any. `put_back` tries at random, so it can miss one.
 fn undo_needless_changes(edit board: Board, made: Plan) -> Bool {
-  proved require are_all_as_good(made, board)
-  claim are_all_as_good(made, board)
+  proved require has_replacements(made, board)
+  claim has_replacements(made, board)
 
   var has_changed = false
   for student, original in made.calendars {

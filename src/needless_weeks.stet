@@ -144,8 +144,9 @@ fn last_needless_week(college: College, student: Student, blocks: [Block]) -> (S
 }
 
 // By specialty, the hours that the student could do without. A lab session counts only if it's over
-// before the first block that needs its specialty.
-fn surpluses(college: College, student: Student, blocks: [Block]) -> List<Hours> {
+// before the first block that needs its specialty. This and its helper are inline, so that the
+// search's claims never to panic can use what their callers know of the blocks.
+inline fn surpluses(college: College, student: Student, blocks: [Block]) -> List<Hours> {
   claim result.size == college.specialties.size
   claim if is_draft(college, student, blocks) {
     every specialty, surplus in result {
@@ -163,11 +164,14 @@ fn surpluses(college: College, student: Student, blocks: [Block]) -> List<Hours>
 }
 
 // If no block needs the specialty, this is after the end of any term.
-fn first_week_needing(college: College, blocks: [Block], specialty: Size) -> Weeks {
-  dependent = blocks.first_where(
-    block => college.specialties[block.specialty(college)].prerequisites.has(specialty)
-  )
-  dependent?.weeks.first else max_weeks
+inline fn first_week_needing(college: College, blocks: [Block], specialty: Size) -> Weeks {
+  for block in blocks {
+    if college.specialties[block.specialty(college)].prerequisites.has(specialty) {
+      return block.weeks.first
+    }
+  }
+
+  max_weeks
 }
 
 // The hours beyond the requirement, without the sessions that are still to come in this week.

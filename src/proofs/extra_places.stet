@@ -80,37 +80,23 @@ spec fn can_replace(college: College, student: Int, original: [Block], blocks: [
       <= rules.total_shortfall(college, person, original)
 }
 
-spec fn is_candidate(
-  college: College,
-  student: Size,
-  original: [Block],
-  best: [Block],
-  best_cost: Cost,
-) -> Bool {
-  can_replace(college, student, original, best)
-    and not best_cost.loses_specialty
-    and best_cost.missing.units == rules.total_shortfall(college, college.students[student], best)
+spec fn Best.is_sound(self, college: College, student: Size, original: [Block]) -> Bool {
+  can_replace(college, student, original, @blocks)
+    and not @cost.loses_specialty
+    and @cost.missing.units == rules.total_shortfall(college, college.students[student], @blocks)
 }
 
-spec fn is_no_worse(board: Board, student: Size, original: [Block]) -> Bool {
+// The student's calendar on the board can replace the original.
+spec fn has_replacement(board: Board, student: Size, original: [Block]) -> Bool {
   student < board.calendars.size
     and drafts.is_orderly(board.college, board.college.students[student], original)
     and can_replace(board.college, student, original, board.calendars[student])
 }
 
-spec fn is_as_good(made: Plan, student: Int, blocks: [Block]) -> Bool {
-  if not (0 <= student < made.calendars.size) { return false }
-  person = made.college.students[student]
-  rules.is_valid_calendar(made.college, person, blocks)
-    and adds_no_needless_week(made.college, person, made.calendars[student], blocks)
-    and rules.keeps_finished(made.college, person, made.calendars[student], blocks)
-    and rules.total_shortfall(made.college, person, blocks)
-      <= rules.total_shortfall(made.college, person, made.calendars[student])
-}
-
-spec fn are_all_as_good(made: Plan, board: Board) -> Bool {
-  board.college == made.college
-    and every at, blocks in board.calendars { is_as_good(made, at, blocks) }
+spec fn has_replacements(made: Plan, board: Board) -> Bool {
+  board.college == made.college and every at, blocks in board.calendars {
+    can_replace(made.college, at, made.calendars[at], blocks)
+  }
 }
 
 proof fn same_work_same_total(
