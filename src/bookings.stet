@@ -98,7 +98,7 @@ fn problem(college: College, bookings: [Booking], fault: Fault) -> Problem {
     :overfull(site, week) => {
       last = bookings.last_where(each => each.block.site == site and each.block.weeks.has(week))
         else panic("an overfull site has a booking")
-      monday = college.term.first_day(Span { first: week, end: week + 1 })
+      monday = college.term.monday_of(week)
       last.row.problem("{college.sites[site].name} has too few places in the week of {monday}")
     }
     :bad_block(student, block, breach) => {

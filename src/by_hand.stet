@@ -45,8 +45,7 @@ fn place_for(board: Board, student: Size, week: Weeks) -> Block? {
         .filter(at => board.vacancies[at].weeks_with_room.has(week))
         .min_by(at => -college.sites[at].weekly_hours)
       else continue
-    block = Block { site, weeks: Span { first: week, end: week + 1 } }
-    return block
+    return Block { site, weeks: Span.one_week(week) }
   }
 
   none

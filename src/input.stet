@@ -90,7 +90,7 @@ fn add_history(
 
   term = college.term
   whole = term.whole()
-  booked = bookings.timetables(college, Term { ..whole, weeks: term.past_weeks }, booked_rows)
+  booked = bookings.timetables(college, term.past(), booked_rows)
   published = bookings.timetables(college, whole, published_rows)
   for at, edit student in college.students {
     student.worked = timetable.merged(booked[at], published[at][..term.past_weeks])

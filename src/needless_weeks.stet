@@ -135,7 +135,7 @@ fn last_needless_week(college: College, student: Student, blocks: [Block]) -> (S
       }
 
       if not student.held.any(held => held.site == block.site and held.weeks.has(week)) {
-        return (at, Span { first: week, end: week + 1 })
+        return (at, Span.one_week(week))
       }
     }
   }

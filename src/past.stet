@@ -1,7 +1,7 @@
 // Credits a student with the weeks that were worked before `replan_from`, and finds those that a
 // site had no place for.
 import ./college { College, Hours, Site, Student }
-import ./term { Span, Term, TimeAway, Weeks }
+import ./term { Term, TimeAway, Weeks }
 
 // In hundredths of an hour, which the division rounds down to.
 spec fn hours_in_week(sites: [Site], site: Size?, days: Int, specialty: Int) -> Int {
@@ -113,7 +113,7 @@ fn earners(
 }
 
 pub fn Overfull.warning(self, college: College) -> Text {
-  monday = college.term.whole().first_day(Span { first: @week, end: @week + 1 })
+  monday = college.term.past().monday_of(@week)
   places = @places.with_noun("place", "places")
   names = @students.map(student => college.students[student].name).join("; ")
   "{college.sites[@site].name} had {places} in the week of {monday}, but hours there count for {names}"

@@ -87,7 +87,7 @@ pub fn Rota.places_at(self, site: Size) -> List<Size> {
 // By past week. Rows that overlap only there aren't refused, so a supervisor who's listed twice
 // counts once, for the larger number.
 pub fn Rota.past_places_at(self, site: Size) -> List<Size> {
-  past = Term { ..@term.whole(), weeks: @term.past_weeks }
+  past = @term.past()
   var takes = Map<Slot, u32>()
   for duty in @duties {
     if duty.site != site { continue }

@@ -10,6 +10,12 @@ pub type Weeks = Int where 0 <= it <= max_weeks
 // The weeks from `first` up to, but not including, `end`.
 pub data Span { first: Weeks, end: Weeks } where first <= end
 
+pub fn Span.one_week(week: Weeks) -> Span {
+  require week < max_weeks
+
+  Span { first: week, end: week + 1 }
+}
+
 pub fn Span.size(self) -> Weeks { @end - @first }
 
 pub fn Span.has(self, week: Int) -> Bool {
@@ -89,10 +95,24 @@ pub fn Term.whole(self) -> Term {
   Term { first_monday: @day(-7 * @past_weeks), weeks: @past_weeks + @weeks, exam: @exam }
 }
 
+// Returns the past weeks as a term of their own, in which they have positions and dates as coming
+// weeks do. Before any week is past, it has none.
+pub fn Term.past(self) -> Term {
+  claim result.weeks == @past_weeks and result.monday(@past_weeks) == @monday(0)
+
+  Term { ..@whole(), weeks: @past_weeks }
+}
+
+pub fn Term.monday_of(self, week: Weeks) -> Date {
+  claim time.epoch_day(result) == @monday(week)
+
+  @day(week * 7)
+}
+
 pub fn Term.first_day(self, span: Span) -> Date {
   claim time.epoch_day(result) == @monday(span.first)
 
-  @day(span.first * 7)
+  @monday_of(span.first)
 }
 
 pub fn Term.last_day(self, span: Span) -> Date {

@@ -37,3 +37,10 @@ test "a range of dates gives the same weeks as looking at each working day" {
     }
   }
 }
+
+test "the past weeks are a term that ends where the coming ones begin" {
+  whole = Term.between(date("2027-09-06"), date("2027-10-11"))
+  rest = whole.rest_from(date("2027-09-20")) else panic("that's one of its Mondays")
+  expect rest.past().weeks == 2 and rest.past().monday_of(1) == date("2027-09-13")
+  expect rest.monday_of(1) == date("2027-09-27") and whole.past().weeks == 0
+}

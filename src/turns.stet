@@ -183,7 +183,7 @@ fn move_week(edit board: Board, student: Size, classmate: Size, site: Size, week
   }
 
   spec college = board.college
-  block = Block { site, weeks: Span { first: week, end: week + 1 } }
+  block = Block { site, weeks: Span.one_week(week) }
   give_up(edit board, classmate, block)
   spec before = board.calendars
   board.book(student, block)

@@ -3,7 +3,7 @@
 import time { Date }
 import ./college { College }
 import ./plan { Plan }
-import ./term { Span, Weeks }
+import ./term { Weeks }
 import ./timetable
 
 type Kind = week | session
@@ -52,7 +52,7 @@ pub fn too_late_for(made: Plan, student: Size, specialty: Size) -> Wait? {
 fn last_held_week(college: College, student: Size, prerequisite: Size) -> Wait? {
   held = college.students[student].held
   end = (try held.last_where(block => block.specialty(college) == prerequisite)).weeks.end
-  date = college.term.first_day(Span { first: end - 1, end })
+  date = college.term.monday_of(end - 1)
   Wait { kind: :week, prerequisite, date, next_week: end }
 }
 
