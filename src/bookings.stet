@@ -5,37 +5,91 @@ import ./college { College }
 import ./plan { Block, Breach, Fault, Plan }
 import ./rules
 import ./sheet { Names, Problem, Row }
-import ./term { Span, Term }
+import ./term { Span, Term, Weeks }
 import ./timetable { Timetable }
 
 pub const columns: List<Text> = ["student", "site", "from", "to"]
 
 data Booking { student: Size, block: Block, row: Row }
 
-// Gives each student their coming booked blocks, which have to keep the rules by themselves.
-pub fn add(edit college: College, rows: [Row]) {
-  proved require rules.is_well_formed(college)
-  claim if succeeds { rules.can_be_planned(college) }
+// What the two files say. The first three lists are by student.
+pub type Placements {
+  pub readonly worked: List<Timetable>,       // The past weeks of both.
+  pub readonly booked: List<List<Block>>,     // The coming weeks of booked.csv.
+  pub readonly published: List<List<Block>>,  // The coming weeks of published.csv.
+  sources: List<Booking>,                     // The rows that `booked` came from.
+}
 
-  bookings = read_bookings(college, college.term, rows)
-  calendars = by_student(college, bookings)
-  for at, edit student in college.students {
-    student.booked = calendars[at]
-    student.held = calendars[at]
+// The rows may break any rule, except that nobody is given a past or published week twice. The
+// coming booked weeks are left to `check`.
+pub fn read(
+  booked_rows: [Row],
+  published_rows: [Row],
+  term: Term,
+  students: Names,
+  sites: Names,
+) -> Placements {
+  claim if succeeds {
+    result.booked.size == students.count and every blocks in result.booked {
+      every block in blocks { block.site < sites.count }
+    }
   }
 
-  _ = Plan.checked(college, college.students.map(student => copy student.held)) catch fault {
-    fail problem(college, bookings, fault)
+  whole = term.whole()
+  booked = read_rows(booked_rows, whole, students, sites)
+  booked_past = timetables(booked, students.count, term.past_weeks)
+  published =
+    timetables(read_rows(published_rows, whole, students, sites), students.count, whole.weeks)
+  sources = coming(booked, term.past_weeks)
+  Placements {
+    worked: List.filled_by(students.count, at => {
+      timetable.merged(booked_past[at], published[at][..term.past_weeks])
+    }),
+    booked: by_student(sources, students.count),
+    published: published.map(sites_by_week => timetable.blocks(sites_by_week[term.past_weeks..])),
+    sources,
   }
 }
 
-// Returns each student's sites in the weeks of `term`. They may break any rule, except that
-// nobody can be given a week twice.
-pub fn timetables(college: College, term: Term, rows: [Row]) -> List<Timetable> {
-  var found = List.filled(college.students.size, Timetable.filled(term.weeks, none))
-  for booking in read_bookings(college, term, rows) {
+// Refuses the coming booked blocks unless they keep the rules by themselves.
+pub fn Placements.check(self, college: College) {
+  proved require rules.is_well_formed(college),
+    every student in college.students {
+      student.held == student.booked and rules.has_real_sites(college, student.held)
+    }
+
+  claim if succeeds { rules.can_be_planned(college) }
+
+  _ = Plan.checked(college, college.students.map(student => copy student.held)) catch fault {
+    fail problem(college, @sources, fault)
+  }
+}
+
+// The weeks are counted from the start of the whole term.
+fn read_rows(rows: [Row], whole: Term, students: Names, sites: Names) -> List<Booking> {
+  claim if succeeds {
+    every booking in result { booking.block.site < sites.count }
+  }
+
+  var bookings = List<Booking>()
+  for row in rows {
+    student = row.position_of(csv.unescape_formula(row.text("student")), students)
+    site = row.position_of(csv.unescape_formula(row.text("site")), sites)
+    weeks = read_weeks(row, whole)
+    if weeks.size() > 0 {
+      bookings.push(Booking { student, block: Block { site, weeks }, row })
+    }
+  }
+
+  bookings
+}
+
+// Returns each student's sites in this many weeks from the start.
+fn timetables(bookings: [Booking], class_size: Size, weeks: Weeks) -> List<Timetable> {
+  var found = List.filled(class_size, Timetable.filled(weeks, none))
+  for booking in bookings {
     edit sites = found[booking.student]
-    for week in booking.block.weeks.first..booking.block.weeks.end {
+    for week in booking.block.weeks.first..min(booking.block.weeks.end, weeks) {
       if sites[week] is not none {
         fail booking.row.problem("this block {Breach.overlaps.message}")
       }
@@ -47,36 +101,33 @@ pub fn timetables(college: College, term: Term, rows: [Row]) -> List<Timetable> 
   found
 }
 
-fn read_bookings(college: College, term: Term, rows: [Row]) -> List<Booking> {
-  claim if succeeds {
-    every booking in result { booking.block.site < college.sites.size }
+// Leaves out the past weeks, and counts the rest from the first coming one.
+fn coming(bookings: [Booking], past_weeks: Weeks) -> List<Booking> {
+  claim every part in result {
+    any booking in bookings { booking.block.site == part.block.site }
   }
 
-  students = Names.of("student", college.students.map(student => student.name))
-  sites = Names.of("site", college.sites.map(site => site.name))
-  var bookings = List<Booking>()
-  for row in rows {
-    student = row.position_of(csv.unescape_formula(row.text("student")), students)
-    site = row.position_of(csv.unescape_formula(row.text("site")), sites)
-    weeks = read_weeks(row, term)
-    if weeks.size() > 0 {
-      bookings.push(Booking { student, block: Block { site, weeks }, row })
-    }
+  var found = List<Booking>()
+  for booking in bookings {
+    Block { site, weeks } = booking.block
+    if weeks.end <= past_weeks { continue }
+    rest = Span { first: max(weeks.first - past_weeks, 0), end: weeks.end - past_weeks }
+    found.push(Booking { ..booking, block: Block { site, weeks: rest } })
   }
 
-  bookings
+  found
 }
 
-fn by_student(college: College, bookings: [Booking]) -> List<List<Block>> {
+fn by_student(bookings: [Booking], class_size: Size) -> List<List<Block>> {
   // Each student gets all of their own bookings, and no others.
-  claim result.size == college.students.size and every student, blocks in result {
+  claim result.size == class_size and every student, blocks in result {
     every block: Block {
       blocks.has(block)
         == any booking in bookings { booking.student == student and booking.block == block }
     }
   }
 
-  var calendars = List<List<Block>>.filled(college.students.size, [])
+  var calendars = List<List<Block>>.filled(class_size, [])
   for booking in bookings { calendars[booking.student].push(booking.block) }
   for edit blocks in calendars { blocks.sort_by(block => block.weeks.first) }
   calendars

@@ -44,8 +44,13 @@ test "written blocks read back, whatever the names" (seed: u32) {
   var college = random_college(seed)
   for at, edit student in college.students { student.name = "={at}, \"Zoë\"" }
   made = planner.make_plan(college)
-  add(edit college, sheet.rows("booked.csv", write(made), columns))
-  expect college.students.map(student => copy student.booked) == made.calendars
+  students = Names.of("student", college.students.map(student => student.name))
+  sites = Names.of("site", college.sites.map(site => site.name))
+  rows = sheet.rows("booked.csv", write(made), columns)
+  placements = read(rows, [], college.term, students, sites)
+  expect placements.booked == made.calendars
+  for at, edit student in college.students { book(edit student, placements.booked[at]) }
+  expect placements.check(college) succeeds
 }
 
 fn keeps_bookings(made: Plan) -> Bool {

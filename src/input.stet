@@ -3,7 +3,8 @@ import time { Date }
 import unicode
 import ./bookings
 import ./college {
-  College, Minutes, Site, Specialty, Student, hours_in_a_week, hours_in_two_years, minutes_in_a_day,
+  College, EarnedHours, Minutes, Site, Specialty, Student, WeeklyHours, hours_in_a_week,
+  hours_in_two_years, minutes_in_a_day,
 }
 import ./lab { Session }
 import ./past
@@ -12,7 +13,6 @@ import ./rules
 import ./sheet { Names, Problem, Row }
 import ./supervision { Duty, Rota }
 import ./term { Term, TimeAway, max_weeks }
-import ./timetable
 
 // Each sheet is the file NAME.csv.
 pub table Sheet | is_required: Bool {
@@ -44,6 +44,13 @@ fn Sheet.rows(self, files: Files, columns: [Text]) -> List<Row> {
   []
 }
 
+// What sites.csv says of a site.
+data SiteEntry { name: Text, specialty: Size, weekly_hours: WeeklyHours }
+
+// What students.csv and travel.csv say of a student.
+data StudentEntry { name: Text, travel_limit: Minutes, commutes: List<Minutes?> }
+
+// Of several mistakes, the one that's reported is the first that's read here.
 pub fn read_college(files: Files) -> College {
   claim if succeeds { rules.can_be_planned(result) }
 
@@ -54,49 +61,51 @@ pub fn read_college(files: Files) -> College {
   long_commute = settings.number("long_commute_minutes", 0, minutes_in_a_day)
   specialties = read_specialties(files)
   specialty_names = Names.of("specialty", specialties.map(specialty => specialty.name))
-  var sites = read_sites(files, specialty_names)
-  rota = read_rota(files, term, Names.of("site", sites.map(site => site.name)))
-  for at, edit site in sites { site.places = rota.places_at(at) }
 
-  var students = read_students(files, specialties.size, sites)
-  student_names = Names.of("student", students.map(student => student.name))
-  add_earned_hours(edit students, files, student_names, specialty_names)
-  away = time_away(files, student_names)
+  site_entries = read_sites(files, specialty_names)
+  site_names = Names.of("site", site_entries.map(site => site.name))
+  rota = read_rota(files, term, site_names)
+  sites = List.filled_by(site_entries.size, at => {
+    SiteEntry { name, specialty, weekly_hours } = site_entries[at]
+    Site { name, specialty, weekly_hours, places: rota.places_at(at) }
+  })
+
+  student_entries = read_students(files, sites)
+  student_names = Names.of("student", student_entries.map(student => student.name))
+  earned = read_earned_hours(files, student_names, specialty_names)
+  away = read_breaks_and_absences(files, student_names)
   sessions = read_sessions(files, settings.date("start"), term, student_names, specialty_names)
-  for at, edit student in students {
-    student.is_free = term.free_weeks(away[at])
-    lab.add_sessions(edit student, sessions[at], away[at])
-  }
+  placements = bookings.read(
+    Sheet.booked.rows(files, bookings.columns),
+    Sheet.published.rows(files, bookings.columns),
+    term,
+    student_names,
+    site_names,
+  )
+  students = List.filled_by(student_entries.size, at => {
+    StudentEntry { name, travel_limit, commutes } = student_entries[at]
+    var hours = copy earned[at]
+    lab.add_past_hours(edit hours, sessions[at], away[at])
+    past.add_hours(edit hours, placements.worked[at], sites, term.past(), away[at])
+    Student {
+      name,
+      travel_limit,
+      commutes,
+      earned: hours,
+      is_free: term.free_weeks(away[at]),
+      booked: placements.booked[at],
+      published: placements.published[at],
+      worked: placements.worked[at],
+      lab: lab.coming(sessions[at], away[at]),
+      held: placements.booked[at],
+    }
+  })
 
-  var college = College { term, long_commute, specialties, sites, students }
-  booked = Sheet.booked.rows(files, bookings.columns)
-  add_history(edit college, booked, Sheet.published.rows(files, bookings.columns), away)
-  past_places = List.filled_by(college.sites.size, at => rota.past_places_at(at))
-  college.overfull_weeks = past.overfull_weeks(college, term.whole(), past_places, away)
-  bookings.add(edit college, booked)
+  past_places = List.filled_by(sites.size, at => rota.past_places_at(at))
+  overfull_weeks = past.overfull_weeks(students, sites, term.past(), past_places, away)
+  college = College { term, long_commute, specialties, sites, students, overfull_weeks }
+  placements.check(college)
   college
-}
-
-// Gives each student the weeks that they've worked, the hours for them, and their coming published
-// weeks.
-fn add_history(
-  edit college: College,
-  booked_rows: [Row],
-  published_rows: [Row],
-  away: [List<TimeAway>],
-) {
-  proved require rules.is_well_formed(college)
-  claim rules.is_well_formed(college)
-
-  term = college.term
-  whole = term.whole()
-  booked = bookings.timetables(college, term.past(), booked_rows)
-  published = bookings.timetables(college, whole, published_rows)
-  for at, edit student in college.students {
-    student.worked = timetable.merged(booked[at], published[at][..term.past_weeks])
-    student.published = timetable.blocks(published[at][term.past_weeks..])
-    past.add_hours(edit student, college.sites, whole, away[at])
-  }
 }
 
 fn read_term(settings: Row) -> Term {
@@ -183,7 +192,7 @@ fn read_prerequisites(row: Row, names: Names) -> List<Size> {
   found
 }
 
-fn read_sites(files: Files, specialty_names: Names) -> List<Site> {
+fn read_sites(files: Files, specialty_names: Names) -> List<SiteEntry> {
   claim if succeeds {
     every site in result { site.specialty < specialty_names.count }
   }
@@ -194,15 +203,14 @@ fn read_sites(files: Files, specialty_names: Names) -> List<Site> {
     fail rows[at].problem("a site can't be called \"home\", which is another column of travel.csv")
   }
 
-  var sites = List<Site>()
+  var sites = List<SiteEntry>()
   for row in rows {
     invariant every site in sites { site.specialty < specialty_names.count }
 
-    sites.push(Site {
+    sites.push(SiteEntry {
       name: row.name("site"),
       specialty: row.refers_to(specialty_names),
       weekly_hours: row.hours("hours_per_week", 0.01, hours_in_a_week),
-      places: [],
     })
   }
 
@@ -225,28 +233,24 @@ fn read_rota(files: Files, term: Term, site_names: Names) -> Rota {
   rota
 }
 
-fn read_students(files: Files, specialty_count: Size, sites: [Site]) -> List<Student> {
+fn read_students(files: Files, sites: [Site]) -> List<StudentEntry> {
   claim if succeeds {
-    every student in result {
-      student.commutes.size == sites.size and student.earned.size == specialty_count
-    }
+    every student in result { student.commutes.size == sites.size }
   }
 
   columns: List<Text> = ["home"]
   travel = Sheet.travel.rows(files, columns + sites.map(site => site.name))
   homes = Names.listed_in(travel, "home")
-  var commutes = List<List<Minutes?>>(), students = List<Student>()
+  var commutes = List<List<Minutes?>>(), students = List<StudentEntry>()
   for row in travel { commutes.push(read_commutes(row, sites)) }
 
   rows = Sheet.students.rows(files, ["student", "home", "travel_limit_minutes"])
   _ = Names.listed_in(rows, "student")
   for row in rows {
-    students.push(Student {
+    students.push(StudentEntry {
       name: row.name("student"),
       travel_limit: row.number("travel_limit_minutes", 0, minutes_in_a_day),
       commutes: commutes[row.refers_to(homes)],
-      earned: List.filled(specialty_count, 0),
-      is_free: [],
     })
   }
 
@@ -264,14 +268,18 @@ fn read_commutes(row: Row, sites: [Site]) -> List<Minutes?> {
   commutes
 }
 
-// Rows aren't added up, since one that was pasted twice could then make a student ready.
-fn add_earned_hours(edit students: [Student], files: Files, names: Names, specialty_names: Names) {
-  claim every at, student in students {
-    before = (old students)[at]
-    student == Student { ..before, earned: student.earned }
-      and student.earned.size == before.earned.size
+// By student and specialty. Rows aren't added up, since one that was pasted twice could then make a
+// student ready.
+fn read_earned_hours(
+  files: Files,
+  names: Names,
+  specialty_names: Names,
+) -> List<List<EarnedHours>> {
+  claim if succeeds {
+    result.size == names.count and every hours in result { hours.size == specialty_names.count }
   }
 
+  var earned = List.filled(names.count, List<EarnedHours>.filled(specialty_names.count, 0))
   var seen = Set<(Size, Size)>()
   for row in Sheet.earned.rows(files, ["student", "specialty", "hours"]) {
     (student, specialty) = (row.refers_to(names), row.refers_to(specialty_names))
@@ -279,8 +287,10 @@ fn add_earned_hours(edit students: [Student], files: Files, names: Names, specia
       fail row.problem("this student already has a row for this specialty")
     }
 
-    students[student].earned[specialty] = row.hours("hours", 0, hours_in_two_years)
+    earned[student][specialty] = row.hours("hours", 0, hours_in_two_years)
   }
+
+  earned
 }
 
 // Returns each student's lab sessions, in order of date.
@@ -316,8 +326,8 @@ fn read_sessions(
   by_student
 }
 
-// Returns each student's breaks and absences.
-fn time_away(files: Files, names: Names) -> List<List<TimeAway>> {
+// By student.
+fn read_breaks_and_absences(files: Files, names: Names) -> List<List<TimeAway>> {
   var breaks = List<TimeAway>()
   for row in Sheet.breaks.rows(files, ["from", "to"]) { breaks.push(read_time_away(row)) }
 

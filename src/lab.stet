@@ -1,6 +1,6 @@
 // Weekend sessions in the skills lab, which add hours but take no week and no place.
 import time { Date }
-import ./college { Hours, Student }
+import ./college { EarnedHours, Hours, Student }
 import ./rules
 import ./term { TimeAway, Weeks, max_weeks }
 
@@ -25,30 +25,35 @@ spec fn hours_earned(session: Session, away: [TimeAway], specialty: Int) -> Int 
   if is_earned { session.hours.units } else { 0 }
 }
 
-// Gives the student their own sessions, apart from those on a day that they're away.
-pub fn add_sessions(edit student: Student, sessions: [Session], away: [TimeAway]) {
-  claim student == Student { ..old student, earned: student.earned, lab: student.lab }
-  claim student.earned.size == (old student.earned).size
+fn Session.is_attended(self, away: [TimeAway]) -> Bool {
+  claim result == counts(self, away)
 
-  // A session that counts is either coming or earned, just once, and in its own specialty.
-  claim student.lab == sessions.filter(session => counts(session, away) and session.next_week > 0)
-  claim every specialty, before in old student.earned {
-    student.earned[specialty].units
+  not away.any(period => period.from <= @date <= period.to)
+}
+
+// Returns the sessions that are still to come, apart from those on a day that the student is away.
+pub fn coming(sessions: [Session], away: [TimeAway]) -> List<Session> {
+  claim result == sessions.filter(session => counts(session, away) and session.next_week > 0)
+
+  sessions.filter(session => session.is_attended(away) and session.next_week > 0)
+}
+
+// Adds the others that count to the student's earned hours, which are by specialty.
+pub fn add_past_hours(edit earned: [EarnedHours], sessions: [Session], away: [TimeAway]) {
+  // Each is earned just once, and in its own specialty.
+  claim every specialty, before in old earned {
+    earned[specialty].units
       == before.units + sessions.sum(session => hours_earned(session, away, specialty))
   }
 
-  student.lab = []
   for at, session in sessions {
-    invariant every specialty, before in old student.earned {
-      student.earned[specialty].units
+    invariant every specialty, before in old earned {
+      earned[specialty].units
         == before.units + sessions[..at].sum(done => hours_earned(done, away, specialty))
     }
 
-    if away.any(period => period.from <= session.date <= period.to) { continue }
-    if session.next_week == 0 {
-      student.earned[session.specialty] += session.hours
-    } else {
-      student.lab.push(session)
+    if session.is_attended(away) and session.next_week == 0 {
+      earned[session.specialty] += session.hours
     }
   }
 }

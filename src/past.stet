@@ -1,6 +1,6 @@
 // Credits a student with the weeks that were worked before `replan_from`, and finds those that a
 // site had no place for.
-import ./college { College, Hours, Site, Student }
+import ./college { College, EarnedHours, Hours, Site, Student }
 import ./term { Term, TimeAway, Weeks }
 
 // In hundredths of an hour, which the division rounds down to.
@@ -10,28 +10,24 @@ spec fn hours_in_week(sites: [Site], site: Size?, days: Int, specialty: Int) -> 
   sites[at].weekly_hours.units * days / 5
 }
 
-// `whole` is the term from its start.
-pub fn add_hours(edit student: Student, sites: [Site], whole: Term, away: [TimeAway]) {
-  claim student == Student { ..old student, earned: student.earned }
-  claim student.earned.size == (old student.earned).size
-
+// `earned` is by specialty, and `worked` is by week of `past`.
+pub fn add_hours(
+  edit earned: [EarnedHours],
+  worked: [Size?],
+  sites: [Site],
+  past: Term,
+  away: [TimeAway],
+) {
   // Each past week counts once, for the days on which the student wasn't away.
-  claim every specialty, before in old student.earned {
-    student.earned[specialty].units
-      == before.units + range_list(0, student.worked.size).sum(
-        week => hours_in_week(
-          sites,
-          student.worked[week],
-          whole.days_present(week, away),
-          specialty,
-        )
-      )
+  claim every specialty, before in old earned {
+    earned[specialty].units
+      == before.units + range_list(0, worked.size)
+        .sum(week => hours_in_week(sites, worked[week], past.days_present(week, away), specialty))
   }
 
-  for week in 0..student.worked.size {
-    site = sites[student.worked[week] else continue]
-    days = whole.days_worked(week, away)
-    student.earned[site.specialty] += hours_for(site, days)
+  for week in 0..worked.size {
+    site = sites[worked[week] else continue]
+    earned[site.specialty] += hours_for(site, past.days_worked(week, away))
   }
 }
 
@@ -43,38 +39,35 @@ pub data Overfull { site: Size, week: Weeks, places: Size, students: List<Size> 
 
 // Whether add_hours gives the student any hours for this week at this site.
 spec fn earns(
-  college: College,
-  whole: Term,
+  students: [Student],
+  sites: [Site],
+  past: Term,
   away: [List<TimeAway>],
   student: Int,
   site: Int,
   week: Int,
 ) -> Bool {
-  if not (0 <= student < college.students.size and student < away.size) { return false }
-  worked = college.students[student].worked
+  if not (0 <= student < students.size and student < away.size) { return false }
+  worked = students[student].worked
   0 <= week < worked.size
-    and 0 <= site < college.sites.size
+    and 0 <= site < sites.size
     and worked[week] is some(at)
     and at == site
-    and hours_in_week(
-      college.sites,
-      at,
-      whole.days_present(week, away[student]),
-      college.sites[site].specialty,
-    ) > 0
+    and hours_in_week(sites, at, past.days_present(week, away[student]), sites[site].specialty) > 0
 }
 
 // `places` is by site and past week, and `away` is by student.
 pub fn overfull_weeks(
-  college: College,
-  whole: Term,
+  students: [Student],
+  sites: [Site],
+  past: Term,
   places: [List<Size>],
   away: [List<TimeAway>],
 ) -> List<Overfull> {
   // No week earns hours beyond a site's places without being listed.
   claim every site, by_week in places {
     every week, count in by_week {
-      range_list(0, college.students.size).count(at => earns(college, whole, away, at, site, week))
+      range_list(0, students.size).count(at => earns(students, sites, past, away, at, site, week))
           <= count
         or any listed in result { listed.site == site and listed.week == week }
     }
@@ -83,8 +76,10 @@ pub fn overfull_weeks(
   var found = List<Overfull>()
   for site, by_week in places {
     for week, count in by_week {
-      students = earners(college, whole, away, site, week)
-      if students.size > count { found.push(Overfull { site, week, places: count, students }) }
+      present = earners(students, sites, past, away, site, week)
+      if present.size > count {
+        found.push(Overfull { site, week, places: count, students: present })
+      }
     }
   }
 
@@ -92,19 +87,20 @@ pub fn overfull_weeks(
 }
 
 fn earners(
-  college: College,
-  whole: Term,
+  students: [Student],
+  sites: [Site],
+  past: Term,
   away: [List<TimeAway>],
   site: Size,
   week: Weeks,
 ) -> List<Size> {
   claim result.size
-    == range_list(0, college.students.size).count(at => earns(college, whole, away, at, site, week))
+    == range_list(0, students.size).count(at => earns(students, sites, past, away, at, site, week))
 
   var found = List<Size>()
-  for at, student in college.students {
+  for at, student in students {
     if student.worked[week] == site
-        and hours_for(college.sites[site], whole.days_worked(week, away[at])) > 0 {
+        and hours_for(sites[site], past.days_worked(week, away[at])) > 0 {
       found.push(at)
     }
   }
