@@ -159,7 +159,8 @@ inline fn surpluses(college: College, student: Student, blocks: [Block]) -> List
   // That block has had the fewest sessions before it, so the later ones needn't be tried.
   proof lab.hours_only_grow(student)
   List.filled_by(college.specialties.size, at => {
-    surplus_by(college, student, blocks, at, first_week_needing(college, blocks, at))
+    week = if student.lab.is_empty() { max_weeks } else { first_week_needing(college, blocks, at) }
+    surplus_by(college, student, blocks, at, week)
   })
 }
 

@@ -186,8 +186,8 @@ pub fn keeps_hours(college: College, student: Student, before: [Block], after: [
   claim result == drafts.loses_no_hours(college, student, before, after)
 
   for specialty in 0..college.specialties.size {
-    missing = missing_hours(college, student, after, specialty)
-    if missing > 0 and missing > missing_hours(college, student, before, specialty) { return false }
+    had = missing_hours(college, student, before, specialty)
+    if missing_hours(college, student, after, specialty) > had { return false }
   }
 
   true

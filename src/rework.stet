@@ -214,8 +214,9 @@ fn Search.undo_if_worse(self, edit board: Board, before: Snapshot) {
   claim drafts.nobody_loses_hours(board.college, before.start, board.calendars)
   claim drafts.only_changes(before.group, before.start, board.calendars)
 
-  if all_keep_hours(board, before)
-      and @cost(board, before.group) <= before.cost
+  // The order of these tests only matters for speed.
+  if @cost(board, before.group) <= before.cost
+      and all_keep_hours(board, before)
       and before.group.all(member => waits_for_lab(board, member)) {
     proof drafts.rework_is_valid(board.college, before.start, before.group, board.calendars)
     return
