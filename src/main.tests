@@ -6,7 +6,7 @@ import ./folders { Class, in_town }
 import ./samples { replanned_files, small_files }
 
 // Runs a test's commands with the small sample in the folder "in".
-fn with_tool(scene: fn()) { with_folder(small_files(), scene) }
+fn with_sample(scene: fn()) { with_folder(small_files(), scene) }
 
 fn with_folder(folder: Files, scene: fn()) {
   files = folder.map((each, text) => ("in/{each.file()}", text))
@@ -18,10 +18,12 @@ fn with_folder(folder: Files, scene: fn()) {
   )
 }
 
+fn with_class(class: Class, scene: fn()) { with_folder(class.files(), scene) }
+
 fn printed(text: Str) -> CommandResult { CommandResult { stdout: "{text}\n" } }
 
 test "calendars show blocks, makeup time and why hours are short" with scenarios {
-  with_tool(() => {
+  with_sample(() => {
     expect run_command("calendars in") == printed("""
       Ann: NOT READY
         Weeks  From        To          Specialty  Site  Hours  Commute  Notes
@@ -44,7 +46,7 @@ test "calendars show blocks, makeup time and why hours are short" with scenarios
 }
 
 test "a student is ready once every specialty is met, and can be printed alone" with scenarios {
-  with_tool(() => {
+  with_sample(() => {
     write_file("in/earned.csv", "student,specialty,hours\nAnn,Intensive,40\n")
     output = run_command("calendars in --student ann").stdout
     expect output.starts_with("Ann: ready\n") and not output.contains("Bo")
@@ -52,7 +54,7 @@ test "a student is ready once every specialty is met, and can be printed alone" 
 }
 
 test "a short prerequisite is named" with scenarios {
-  with_tool(() => {
+  with_sample(() => {
     write_file("in/supervisors.csv", "site,supervisor,from,to,students\n")
     output = run_command("calendars in --student Ann").stdout
     expect output.contains("No placements") and output.contains("Medical must be finished first")
@@ -60,7 +62,7 @@ test "a short prerequisite is named" with scenarios {
 }
 
 test "the summary shows scarcity, readiness and long commutes" with scenarios {
-  with_tool(() => {
+  with_sample(() => {
     write_file("in/breaks.csv", "from,to\n")
     expect run_command("summary in") == printed("""
       5 weeks from 2027-09-06, for the exam on 2027-10-11
@@ -78,7 +80,7 @@ test "the summary shows scarcity, readiness and long commutes" with scenarios {
 }
 
 test "rosters show each run of weeks with the same students and places" with scenarios {
-  with_tool(() => {
+  with_sample(() => {
     expect run_command("rosters in") == printed("""
       Elm: Medical
         Weeks  From        To          Places  Students
@@ -99,7 +101,7 @@ test "rosters show each run of weeks with the same students and places" with sce
 }
 
 test "requests list the extra places, and who they wouldn't help" with scenarios {
-  with_tool(() => {
+  with_sample(() => {
     expect run_command("requests in") == printed("""
       Students ready now: 0 of 2
       If every place below is granted: 1 of 2
@@ -124,34 +126,17 @@ test "requests list the extra places, and who they wouldn't help" with scenarios
   })
 }
 
-// Replaces the sample with a class that starts on 2027-09-06 and lives 20 minutes from every site.
-// The last three arguments are the rows of those files.
-fn write_class(exam: Str, students: [Str], specialties: Str, sites: Str, supervisors: Str) {
-  names = sites.lines().map(row => row.cut(',').0)
-  commutes = ",20".repeat(names.size)
-  people = students.map(name => "{name},Town,60\n").join("")
-  write_file("in/college.csv", "start,exam,long_commute_minutes\n2027-09-06,{exam},45")
-  write_file("in/specialties.csv", "specialty,hours,block_weeks,prerequisites\n{specialties}")
-  write_file("in/sites.csv", "site,specialty,hours_per_week\n{sites}")
-  write_file("in/supervisors.csv", "site,supervisor,from,to,students\n{supervisors}")
-  write_file("in/students.csv", "student,home,travel_limit_minutes\n{people}")
-  write_file("in/travel.csv", "home,{names.join(",")}\nTown{commutes}")
-  write_file("in/earned.csv", "student,specialty,hours")
-  write_file("in/breaks.csv", "from,to")
-  write_file("in/absences.csv", "student,from,to")
-}
-
 const three_sites = "Ward 3,Medical,30\nICU,Intensive care,40\nDistrict Team,Community,40"
 
 test "a student who can't finish gets a request that keeps her prerequisite" with scenarios {
-  with_tool(() => {
-    write_class(
-      exam: "2027-09-27",
-      students: ["Ann"],
-      specialties: "Medical,30,1,\nIntensive care,40,1,Medical\nCommunity,80,2,",
-      sites: three_sites,
-      supervisors: "Ward 3,Patel,2027-09-13,2027-09-17,1\nICU,Novak,2027-09-06,2027-09-24,1",
-    )
+  class = Class {
+    exam: "2027-09-27",
+    specialties: "Medical,30,1,\nIntensive care,40,1,Medical\nCommunity,80,2,",
+    sites: three_sites,
+    supervisors: "Ward 3,Patel,2027-09-13,2027-09-17,1\nICU,Novak,2027-09-06,2027-09-24,1",
+  }
+
+  with_class(class, () => {
     request = """
       Students ready now: 0 of 1
       If every place below is granted: 0 of 1
@@ -219,15 +204,16 @@ test "a student who can't finish gets a request that keeps her prerequisite" wit
 }
 
 test "a student who can't finish gets a request beside a classmate who's ready" with scenarios {
-  with_tool(() => {
-    write_class(
-      exam: "2027-10-11",
-      students: ["Ann", "Bo"],
-      specialties: "Medical,60,2,\nIntensive care,80,2,Medical\nCommunity,80,2,",
-      sites: three_sites,
-      supervisors: "Ward 3,Patel,2027-09-06,2027-10-08,1\nICU,Novak,2027-09-06,2027-10-01,1",
-    )
-    write_file("in/earned.csv", "student,specialty,hours\nBo,Medical,60\nBo,Community,80")
+  class = Class {
+    exam: "2027-10-11",
+    students: in_town(["Ann", "Bo"]),
+    specialties: "Medical,60,2,\nIntensive care,80,2,Medical\nCommunity,80,2,",
+    sites: three_sites,
+    supervisors: "Ward 3,Patel,2027-09-06,2027-10-08,1\nICU,Novak,2027-09-06,2027-10-01,1",
+    earned: "Bo,Medical,60\nBo,Community,80",
+  }
+
+  with_class(class, () => {
     expect run_command("requests in") == printed("""
       Students ready now: 1 of 2
       If every place below is granted: 1 of 2
@@ -244,29 +230,29 @@ test "a student who can't finish gets a request beside a classmate who's ready" 
 }
 
 test "a finished specialty isn't given up for a chain of others" with scenarios {
-  with_tool(() => {
-    write_class(
-      exam: "2027-09-27",
-      students: ["Ann"],
-      specialties: """
-        Fundamentals,30,1,
-        Medical,30,1,Fundamentals
-        Intensive care,40,1,Medical
-        Community,60,2,
-        """,
-      sites: """
-        Rowan House,Fundamentals,30
-        Ward 3,Medical,30
-        ICU,Intensive care,40
-        District Team,Community,30
-        """,
-      supervisors: """
-        Rowan House,Lund,2027-09-06,2027-09-24,1
-        Ward 3,Patel,2027-09-06,2027-09-10,1
-        ICU,Novak,2027-09-20,2027-09-24,1
-        District Team,Fraser,2027-09-06,2027-09-24,1
-        """,
-    )
+  class = Class {
+    exam: "2027-09-27",
+    specialties: """
+      Fundamentals,30,1,
+      Medical,30,1,Fundamentals
+      Intensive care,40,1,Medical
+      Community,60,2,
+      """,
+    sites: """
+      Rowan House,Fundamentals,30
+      Ward 3,Medical,30
+      ICU,Intensive care,40
+      District Team,Community,30
+      """,
+    supervisors: """
+      Rowan House,Lund,2027-09-06,2027-09-24,1
+      Ward 3,Patel,2027-09-06,2027-09-10,1
+      ICU,Novak,2027-09-20,2027-09-24,1
+      District Team,Fraser,2027-09-06,2027-09-24,1
+      """,
+  }
+
+  with_class(class, () => {
     expect run_command("blocks in --if-granted") == printed("""
       student,site,from,to
       Ann,Rowan House,2027-09-06,2027-09-10
@@ -276,15 +262,15 @@ test "a finished specialty isn't given up for a chain of others" with scenarios 
 }
 
 test "a student whose absence keeps her from finishing gets a request" with scenarios {
-  with_tool(() => {
-    write_class(
-      exam: "2027-10-18",
-      students: ["Ann"],
-      specialties: "Medical,30,1,\nIntensive care,80,2,Medical\nCommunity,120,3,",
-      sites: three_sites,
-      supervisors: "Ward 3,Patel,2027-09-20,2027-10-01,1\nICU,Novak,2027-09-06,2027-10-08,1",
-    )
-    write_file("in/absences.csv", "student,from,to\nAnn,2027-10-11,2028-06-30")
+  class = Class {
+    exam: "2027-10-18",
+    specialties: "Medical,30,1,\nIntensive care,80,2,Medical\nCommunity,120,3,",
+    sites: three_sites,
+    supervisors: "Ward 3,Patel,2027-09-20,2027-10-01,1\nICU,Novak,2027-09-06,2027-10-08,1",
+    absences: "Ann,2027-10-11,2028-06-30",
+  }
+
+  with_class(class, () => {
     expect run_command("requests in") == printed("""
       Students ready now: 0 of 1
       If every place below is granted: 0 of 1
@@ -301,31 +287,29 @@ test "a student whose absence keeps her from finishing gets a request" with scen
 }
 
 test "places are asked for both a student who can't finish and her classmate" with scenarios {
-  with_tool(() => {
-    write_class(
-      exam: "2027-09-27",
-      students: ["Ann", "Bo"],
-      specialties: """
-        Fundamentals,40,1,
-        Medical,30,1,Fundamentals
-        Intensive care,120,3,Medical
-        Community,30,1,
-        """,
-      sites: """
-        Rowan House,Fundamentals,40
-        Ward 3,Medical,30
-        ICU,Intensive care,40
-        District Team,Community,30
-        """,
-      supervisors: """
-        Rowan House,Lund,2027-09-06,2027-09-24,1
-        District Team,Fraser,2027-09-06,2027-09-24,1
-        """,
-    )
-    write_file(
-      "in/earned.csv",
-      "student,specialty,hours\nBo,Fundamentals,40\nBo,Medical,30\nBo,Community,30",
-    )
+  class = Class {
+    exam: "2027-09-27",
+    students: in_town(["Ann", "Bo"]),
+    specialties: """
+      Fundamentals,40,1,
+      Medical,30,1,Fundamentals
+      Intensive care,120,3,Medical
+      Community,30,1,
+      """,
+    sites: """
+      Rowan House,Fundamentals,40
+      Ward 3,Medical,30
+      ICU,Intensive care,40
+      District Team,Community,30
+      """,
+    supervisors: """
+      Rowan House,Lund,2027-09-06,2027-09-24,1
+      District Team,Fraser,2027-09-06,2027-09-24,1
+      """,
+    earned: "Bo,Fundamentals,40\nBo,Medical,30\nBo,Community,30",
+  }
+
+  with_class(class, () => {
     expect run_command("requests in") == printed("""
       Students ready now: 0 of 2
       If every place below is granted: 1 of 2
@@ -346,14 +330,14 @@ test "places are asked for both a student who can't finish and her classmate" wi
 }
 
 test "a request keeps a finished specialty, though another would give more hours" with scenarios {
-  with_tool(() => {
-    write_class(
-      exam: "2027-10-11",
-      students: ["Ann"],
-      specialties: "Children,120,4,\nCommunity,200,4,",
-      sites: "Lark Ward,Children,30\nDistrict Team,Community,32",
-      supervisors: "Lark Ward,Patel,2027-09-06,2027-10-01,1",
-    )
+  class = Class {
+    exam: "2027-10-11",
+    specialties: "Children,120,4,\nCommunity,200,4,",
+    sites: "Lark Ward,Children,30\nDistrict Team,Community,32",
+    supervisors: "Lark Ward,Patel,2027-09-06,2027-10-01,1",
+  }
+
+  with_class(class, () => {
     expect run_command("requests in") == printed("""
       Students ready now: 0 of 1
       If every place below is granted: 0 of 1
@@ -370,23 +354,23 @@ test "a request keeps a finished specialty, though another would give more hours
 }
 
 // Town Ward is 20 minutes away and has one place. Coast Ward is 60 minutes away.
-fn write_two_wards(exam: Str, students: [Str], hours: Int, coast_places: Int) {
-  write_class(
+fn two_wards(exam: Str, students: [Text], hours: Int, coast_places: Int) -> Class {
+  Class {
     exam,
-    students,
+    students: in_town(students),
     specialties: "Medical,{hours},4,",
     sites: "Town Ward,Medical,40\nCoast Ward,Medical,40",
     supervisors: """
       Town Ward,Patel,2027-09-06,2027-11-26,1
       Coast Ward,Novak,2027-09-06,2027-11-26,{coast_places}
       """,
-  )
-  write_file("in/travel.csv", "home,Town Ward,Coast Ward\nTown,20,60")
+    commutes: [20, 60],
+  }
 }
 
 test "two students change over, so that they share the long commute" with scenarios {
-  with_tool(() => {
-    write_two_wards(exam: "2027-11-01", students: ["Ann", "Bo"], hours: 320, coast_places: 1)
+  class = two_wards(exam: "2027-11-01", students: ["Ann", "Bo"], hours: 320, coast_places: 1)
+  with_class(class, () => {
     expect run_command("summary in") == printed("""
       8 weeks from 2027-09-06, for the exam on 2027-11-01
       Students ready: 2 of 2
@@ -402,8 +386,8 @@ test "two students change over, so that they share the long commute" with scenar
 }
 
 test "three students each have a block at the near ward" with scenarios {
-  with_tool(() => {
-    write_two_wards(exam: "2027-11-29", students: ["Ann", "Bo", "Cy"], hours: 480, coast_places: 2)
+  class = two_wards(exam: "2027-11-29", students: ["Ann", "Bo", "Cy"], hours: 480, coast_places: 2)
+  with_class(class, () => {
     expect run_command("summary in") == printed("""
       12 weeks from 2027-09-06, for the exam on 2027-11-29
       Students ready: 3 of 3
@@ -420,9 +404,12 @@ test "three students each have a block at the near ward" with scenarios {
 }
 
 test "students change over after a booked block" with scenarios {
-  with_tool(() => {
-    write_two_wards(exam: "2027-11-01", students: ["Ann", "Bo"], hours: 320, coast_places: 1)
-    write_file("in/booked.csv", "student,site,from,to\nAnn,Town Ward,2027-09-06,2027-10-01")
+  class = Class {
+    ..two_wards(exam: "2027-11-01", students: ["Ann", "Bo"], hours: 320, coast_places: 1),
+    booked: "Ann,Town Ward,2027-09-06,2027-10-01",
+  }
+
+  with_class(class, () => {
     expect run_command("blocks in") == printed("""
       student,site,from,to
       Ann,Town Ward,2027-09-06,2027-10-01
@@ -434,20 +421,23 @@ test "students change over after a booked block" with scenarios {
 }
 
 // Lark Ward has one place, and teaches Children for 40 hours a week.
-fn write_lark_ward(exam: Str, students: [Str], hours: Int, block_weeks: Int) {
-  write_class(
+fn lark_ward(exam: Str, students: [Text], hours: Int, block_weeks: Int) -> Class {
+  Class {
     exam,
-    students,
+    students: in_town(students),
     specialties: "Children,{hours},{block_weeks},",
     sites: "Lark Ward,Children,40",
     supervisors: "Lark Ward,Patel,2027-09-06,2027-12-24,1",
-  )
+  }
 }
 
 test "a student who can only go early gets a turn" with scenarios {
-  with_tool(() => {
-    write_lark_ward(exam: "2027-12-27", students: ["Ann", "Bo"], hours: 640, block_weeks: 4)
-    write_file("in/absences.csv", "student,from,to\nBo,2027-10-04,2027-12-24")
+  class = Class {
+    ..lark_ward(exam: "2027-12-27", students: ["Ann", "Bo"], hours: 640, block_weeks: 4),
+    absences: "Bo,2027-10-04,2027-12-24",
+  }
+
+  with_class(class, () => {
     expect run_command("blocks in") == printed("""
       student,site,from,to
       Ann,Lark Ward,2027-10-04,2027-12-24
@@ -457,10 +447,13 @@ test "a student who can only go early gets a turn" with scenarios {
 }
 
 test "a student who's behind gets the part of a block that isn't booked" with scenarios {
-  with_tool(() => {
-    write_lark_ward(exam: "2027-12-27", students: ["Ann", "Bo"], hours: 640, block_weeks: 4)
-    write_file("in/absences.csv", "student,from,to\nBo,2027-10-04,2027-12-24")
-    write_file("in/booked.csv", "student,site,from,to\nAnn,Lark Ward,2027-09-06,2027-09-17")
+  class = Class {
+    ..lark_ward(exam: "2027-12-27", students: ["Ann", "Bo"], hours: 640, block_weeks: 4),
+    absences: "Bo,2027-10-04,2027-12-24",
+    booked: "Ann,Lark Ward,2027-09-06,2027-09-17",
+  }
+
+  with_class(class, () => {
     expect run_command("blocks in") == printed("""
       student,site,from,to
       Ann,Lark Ward,2027-09-06,2027-09-17
@@ -471,9 +464,12 @@ test "a student who's behind gets the part of a block that isn't booked" with sc
 }
 
 test "a student who's exactly two blocks behind gets a turn" with scenarios {
-  with_tool(() => {
-    write_lark_ward(exam: "2027-09-20", students: ["Ann", "Bo"], hours: 80, block_weeks: 1)
-    write_file("in/absences.csv", "student,from,to\nBo,2027-09-13,2027-09-17")
+  class = Class {
+    ..lark_ward(exam: "2027-09-20", students: ["Ann", "Bo"], hours: 80, block_weeks: 1),
+    absences: "Bo,2027-09-13,2027-09-17",
+  }
+
+  with_class(class, () => {
     expect run_command("blocks in") == printed("""
       student,site,from,to
       Ann,Lark Ward,2027-09-13,2027-09-17
@@ -483,8 +479,8 @@ test "a student who's exactly two blocks behind gets a turn" with scenarios {
 }
 
 test "a stretched block is one turn, even at a scarce ward" with scenarios {
-  with_tool(() => {
-    write_lark_ward(exam: "2027-12-13", students: ["Ann", "Bo", "Cy"], hours: 280, block_weeks: 4)
+  class = lark_ward(exam: "2027-12-13", students: ["Ann", "Bo", "Cy"], hours: 280, block_weeks: 4)
+  with_class(class, () => {
     expect run_command("summary in") == printed("""
       14 weeks from 2027-09-06, for the exam on 2027-12-13
       Students ready: 2 of 3
@@ -501,14 +497,14 @@ test "a stretched block is one turn, even at a scarce ward" with scenarios {
 }
 
 test "the report holds the same plan as each of its parts" with scenarios {
-  with_tool(() => {
+  with_sample(() => {
     part = run_command("{each("summary", "calendars", "rosters", "requests")} in").stdout
     expect part != "" and run_command("report in").stdout.contains(part)
   })
 }
 
 test "blocks at extra places count only once they're granted" with scenarios {
-  with_tool(() => {
+  with_sample(() => {
     expect run_command("blocks in").stdout.contains("Ann,ICU,2027-09-27,2027-10-01\n")
     blocks = run_command("blocks in --if-granted")
     expect blocks == printed("""
@@ -533,7 +529,7 @@ test "blocks at extra places count only once they're granted" with scenarios {
 }
 
 test "mistakes are reported, and nothing is printed" with scenarios {
-  with_tool(() => {
+  with_sample(() => {
     expect run_command("calendars in --student Cy")
       == CommandResult { exit_code: 2, stderr: "rotations: there's no student \"Cy\"\n" }
     expect run_command("calendars x")
@@ -549,7 +545,7 @@ test "mistakes are reported, and nothing is printed" with scenarios {
 }
 
 test "a misspelled file gets a warning" with scenarios {
-  with_tool(() => {
+  with_sample(() => {
     write_file("in/absence.csv", "")
     expect run_command("calendars in").stderr
       == "rotations: ignoring absence.csv, which isn't one of the input files\n"
@@ -557,7 +553,7 @@ test "a misspelled file gets a warning" with scenarios {
 }
 
 test "in mid-course, reports cover the coming weeks, which keep their numbers" with scenarios {
-  with_tool(() => {
+  with_sample(() => {
     write_file("in/college.csv", replanned_files("2027-09-27")[:college])
     expect run_command("summary in").stdout.starts_with("2 weeks from 2027-09-27, for the exam")
     expect run_command("rosters in --site ICU") == printed("""
@@ -574,36 +570,31 @@ test "in mid-course, reports cover the coming weeks, which keep their numbers" w
   })
 }
 
-fn expect_output(files: Files, command: Str, output: Str) {
-  with_folder(files, () => { expect run_command("{command} in") == printed(output) })
+fn expect_output(class: Class, command: Str, output: Str) {
+  with_class(class, () => { expect run_command("{command} in") == printed(output) })
 }
 
 test "past days are earned once, and a block under way is judged whole" with scenarios {
-  var files = Files()
-  files[:college] = """
-    start,exam,long_commute_minutes,replan_from
-    2027-09-06,2027-10-11,45,2027-09-20
-    """
-  files[:specialties] = "specialty,hours,block_weeks,prerequisites\nMedical,150,4,"
-  files[:sites] = "site,specialty,hours_per_week\nLark Ward,Medical,37.5\nTown Ward,Medical,33.33"
-  files[:supervisors] = """
-    site,supervisor,from,to,students
-    Lark Ward,Patel,2027-09-06,2027-10-08,2
-    Town Ward,Novak,2027-09-06,2027-09-17,1
-    """
-  files[:students] = "student,home,travel_limit_minutes\nAnn,Town,60\nBo,Town,60"
-  files[:travel] = "home,Lark Ward,Town Ward\nTown,20,60"
-  files[:published] = """
-    student,site,from,to
-    Ann,Lark Ward,2027-09-06,2027-10-01
-    Bo,Lark Ward,2027-09-06,2027-10-01
-    """
-  files[:absences] = "student,from,to\nAnn,2027-09-13,2027-09-14"
-  files[:breaks] = "from,to\n2027-09-13,2027-09-13"
-  files[:booked] = "student,site,from,to\nBo,Town Ward,2027-09-13,2027-09-17"
-  files[:earned] = "student,specialty,hours\nAnn,Medical,10"
+  class = Class {
+    exam: "2027-10-11",
+    replan_from: "2027-09-20",
+    specialties: "Medical,150,4,",
+    sites: "Lark Ward,Medical,37.5\nTown Ward,Medical,33.33",
+    supervisors: """
+      Lark Ward,Patel,2027-09-06,2027-10-08,2
+      Town Ward,Novak,2027-09-06,2027-09-17,1
+      """,
+    students: in_town(["Ann", "Bo"]),
+    commutes: [20, 60],
+    published: "Ann,Lark Ward,2027-09-06,2027-10-01\nBo,Lark Ward,2027-09-06,2027-10-01",
+    absences: "Ann,2027-09-13,2027-09-14",
+    breaks: "2027-09-13,2027-09-13",
+    booked: "Bo,Town Ward,2027-09-13,2027-09-17",
+    earned: "Ann,Medical,10",
+  }
+
   expect_output(
-    files,
+    class,
     "calendars",
     """
       Ann: ready
@@ -624,29 +615,26 @@ test "past days are earned once, and a block under way is judged whole" with sce
 }
 
 test "the last place goes to whoever was there the week before" with scenarios {
-  var files = Files()
-  files[:college] = """
-    start,exam,long_commute_minutes,replan_from
-    2027-09-06,2027-10-25,45,2027-09-20
-    """
-  files[:specialties] = "specialty,hours,block_weeks,prerequisites\nChildren,75,2,"
-  files[:sites] = "site,specialty,hours_per_week\nLark Ward,Children,37.5"
-  files[:supervisors] = """
-    site,supervisor,from,to,students
-    Lark Ward,Patel,2027-09-06,2027-10-22,1
-    Lark Ward,Novak,2027-09-06,2027-09-17,2
-    """
-  files[:students] = "student,home,travel_limit_minutes\nAnn,Town,60\nBo,Town,60\nCy,Town,60"
-  files[:travel] = "home,Lark Ward\nTown,20"
-  files[:published] = """
-    student,site,from,to
-    Ann,Lark Ward,2027-09-20,2027-10-01
-    Bo,Lark Ward,2027-09-13,2027-09-24
-    Cy,Lark Ward,2027-09-20,2027-10-01
-    """
-  files[:absences] = "student,from,to\nCy,2027-10-04,2027-10-08"
+  class = Class {
+    exam: "2027-10-25",
+    replan_from: "2027-09-20",
+    specialties: "Children,75,2,",
+    sites: "Lark Ward,Children,37.5",
+    supervisors: """
+      Lark Ward,Patel,2027-09-06,2027-10-22,1
+      Lark Ward,Novak,2027-09-06,2027-09-17,2
+      """,
+    students: in_town(["Ann", "Bo", "Cy"]),
+    published: """
+      Ann,Lark Ward,2027-09-20,2027-10-01
+      Bo,Lark Ward,2027-09-13,2027-09-24
+      Cy,Lark Ward,2027-09-20,2027-10-01
+      """,
+    absences: "Cy,2027-10-04,2027-10-08",
+  }
+
   expect_output(
-    files,
+    class,
     "changes",
     """
       student,change,site,from,to,reason
@@ -659,30 +647,23 @@ test "the last place goes to whoever was there the week before" with scenarios {
 }
 
 test "a dropped week has the first reason that's true" with scenarios {
-  var files = Files()
-  files[:college] = "start,exam,long_commute_minutes,replan_from\n2027-09-06,2027-10-04,45,"
-  files[:specialties] = "specialty,hours,block_weeks,prerequisites\nMedical,112.5,3,"
-  files[:sites] = "site,specialty,hours_per_week\nTown Ward,Medical,37.5\nCoast Ward,Medical,37.5"
-  files[:supervisors] = """
-    site,supervisor,from,to,students
-    Town Ward,Patel,2027-09-06,2027-10-01,2
-    Coast Ward,Novak,2027-09-06,2027-10-01,2
-    """
-  files[:students] = "student,home,travel_limit_minutes\nAnn,Town,45\nBo,Town,60"
-  files[:travel] = "home,Town Ward,Coast Ward\nTown,20,60"
-  files[:published] = """
-    student,site,from,to
-    Ann,Coast Ward,2027-09-06,2027-09-24
-    Bo,Coast Ward,2027-09-06,2027-09-24
-    """
-  files[:absences] = "student,from,to\nAnn,2027-09-08,2027-09-08"
-  files[:booked] = """
-    student,site,from,to
-    Ann,Town Ward,2027-09-20,2027-09-24
-    Bo,Town Ward,2027-09-20,2027-09-24
-    """
+  class = Class {
+    exam: "2027-10-04",
+    specialties: "Medical,112.5,3,",
+    sites: "Town Ward,Medical,37.5\nCoast Ward,Medical,37.5",
+    supervisors: """
+      Town Ward,Patel,2027-09-06,2027-10-01,2
+      Coast Ward,Novak,2027-09-06,2027-10-01,2
+      """,
+    students: "Ann,Town,45\nBo,Town,60",
+    commutes: [20, 60],
+    published: "Ann,Coast Ward,2027-09-06,2027-09-24\nBo,Coast Ward,2027-09-06,2027-09-24",
+    absences: "Ann,2027-09-08,2027-09-08",
+    booked: "Ann,Town Ward,2027-09-20,2027-09-24\nBo,Town Ward,2027-09-20,2027-09-24",
+  }
+
   expect_output(
-    files,
+    class,
     "changes",
     """
       student,change,site,from,to,reason
@@ -696,35 +677,28 @@ test "a dropped week has the first reason that's true" with scenarios {
 }
 
 test "a week that's dropped for a prerequisite leaves its place to a classmate" with scenarios {
-  var files = Files()
-  files[:college] = """
-    start,exam,long_commute_minutes,replan_from
-    2027-09-06,2027-10-11,45,2027-09-27
-    """
-  files[:specialties] = """
-    specialty,hours,block_weeks,prerequisites
-    Basics,75,2,
-    Medical,75,2,Basics
-    """
-  files[:sites] = "site,specialty,hours_per_week\nBirch House,Basics,37.5\nLark Ward,Medical,37.5"
-  files[:supervisors] = """
-    site,supervisor,from,to,students
-    Birch House,Novak,2027-09-06,2027-09-17,2
-    Lark Ward,Patel,2027-09-06,2027-10-08,1
-    Lark Ward,Osei,2027-09-06,2027-09-24,1
-    """
-  files[:students] = "student,home,travel_limit_minutes\nAnn,Town,60\nBo,Town,60"
-  files[:travel] = "home,Birch House,Lark Ward\nTown,20,20"
-  files[:published] = """
-    student,site,from,to
-    Ann,Birch House,2027-09-06,2027-09-17
-    Ann,Lark Ward,2027-09-20,2027-10-01
-    Bo,Birch House,2027-09-06,2027-09-17
-    Bo,Lark Ward,2027-09-27,2027-10-08
-    """
-  files[:absences] = "student,from,to\nAnn,2027-09-16,2027-09-16"
+  class = Class {
+    exam: "2027-10-11",
+    replan_from: "2027-09-27",
+    specialties: "Basics,75,2,\nMedical,75,2,Basics",
+    sites: "Birch House,Basics,37.5\nLark Ward,Medical,37.5",
+    supervisors: """
+      Birch House,Novak,2027-09-06,2027-09-17,2
+      Lark Ward,Patel,2027-09-06,2027-10-08,1
+      Lark Ward,Osei,2027-09-06,2027-09-24,1
+      """,
+    students: in_town(["Ann", "Bo"]),
+    published: """
+      Ann,Birch House,2027-09-06,2027-09-17
+      Ann,Lark Ward,2027-09-20,2027-10-01
+      Bo,Birch House,2027-09-06,2027-09-17
+      Bo,Lark Ward,2027-09-27,2027-10-08
+      """,
+    absences: "Ann,2027-09-16,2027-09-16",
+  }
+
   expect_output(
-    files,
+    class,
     "changes",
     """
       student,change,site,from,to,reason
@@ -734,27 +708,22 @@ test "a week that's dropped for a prerequisite leaves its place to a classmate" 
 }
 
 test "kept weeks aren't traded, so nothing changes" with scenarios {
-  var files = Files()
-  files[:college] = """
-    start,exam,long_commute_minutes,replan_from
-    2027-09-06,2027-11-08,45,2027-09-13
-    """
-  files[:specialties] = "specialty,hours,block_weeks,prerequisites\nMedical,360,4,"
-  files[:sites] = "site,specialty,hours_per_week\nTown Ward,Medical,40\nCoast Ward,Medical,40"
-  files[:supervisors] = """
-    site,supervisor,from,to,students
-    Town Ward,Patel,2027-09-06,2027-11-05,1
-    Coast Ward,Novak,2027-09-06,2027-11-05,1
-    """
-  files[:students] = "student,home,travel_limit_minutes\nAnn,Town,60\nBo,Town,60"
-  files[:travel] = "home,Town Ward,Coast Ward\nTown,20,60"
-  files[:published] = """
-    student,site,from,to
-    Ann,Coast Ward,2027-09-06,2027-11-05
-    Bo,Town Ward,2027-09-06,2027-11-05
-    """
+  class = Class {
+    exam: "2027-11-08",
+    replan_from: "2027-09-13",
+    specialties: "Medical,360,4,",
+    sites: "Town Ward,Medical,40\nCoast Ward,Medical,40",
+    supervisors: """
+      Town Ward,Patel,2027-09-06,2027-11-05,1
+      Coast Ward,Novak,2027-09-06,2027-11-05,1
+      """,
+    students: in_town(["Ann", "Bo"]),
+    commutes: [20, 60],
+    published: "Ann,Coast Ward,2027-09-06,2027-11-05\nBo,Town Ward,2027-09-06,2027-11-05",
+  }
+
   expect_output(
-    files,
+    class,
     "changes",
     """
       student,change,site,from,to,reason
@@ -763,7 +732,7 @@ test "kept weeks aren't traded, so nothing changes" with scenarios {
 }
 
 test "changes needs published.csv, though it may have no rows" with scenarios {
-  with_tool(() => {
+  with_sample(() => {
     expect run_command("changes in")
       == CommandResult { exit_code: 1, stderr: "rotations: published.csv: this file is missing\n" }
 
@@ -778,37 +747,30 @@ test "changes needs published.csv, though it may have no rows" with scenarios {
 }
 
 test "the makeup place goes to whoever is closest, and the other loses one week" with scenarios {
-  var files = Files()
-  files[:college] = """
-    start,exam,long_commute_minutes,replan_from
-    2027-09-06,2027-11-01,45,2027-09-20
-    """
-  files[:specialties] = """
-    specialty,hours,block_weeks,prerequisites
-    Basics,75,2,
-    Medical,150,4,Basics
-    """
-  files[:sites] = "site,specialty,hours_per_week\nBirch House,Basics,37.5\nLark Ward,Medical,37.5"
-  files[:supervisors] = """
-    site,supervisor,from,to,students
-    Birch House,Novak,2027-09-06,2027-10-29,1
-    Birch House,Osei,2027-09-06,2027-09-17,2
-    Lark Ward,Patel,2027-09-06,2027-10-29,3
-    """
-  files[:students] = "student,home,travel_limit_minutes\nAnn,Town,60\nBo,Town,60\nCy,Town,60"
-  files[:travel] = "home,Birch House,Lark Ward\nTown,20,20"
-  files[:published] = """
-    student,site,from,to
-    Ann,Birch House,2027-09-06,2027-09-17
-    Ann,Lark Ward,2027-09-27,2027-10-22
-    Bo,Birch House,2027-09-06,2027-09-17
-    Bo,Lark Ward,2027-09-27,2027-10-22
-    Cy,Birch House,2027-09-06,2027-09-17
-    Cy,Lark Ward,2027-09-27,2027-10-22
-    """
-  files[:absences] = "student,from,to\nAnn,2027-09-14,2027-09-15\nBo,2027-09-10,2027-09-12"
+  class = Class {
+    exam: "2027-11-01",
+    replan_from: "2027-09-20",
+    specialties: "Basics,75,2,\nMedical,150,4,Basics",
+    sites: "Birch House,Basics,37.5\nLark Ward,Medical,37.5",
+    supervisors: """
+      Birch House,Novak,2027-09-06,2027-10-29,1
+      Birch House,Osei,2027-09-06,2027-09-17,2
+      Lark Ward,Patel,2027-09-06,2027-10-29,3
+      """,
+    students: in_town(["Ann", "Bo", "Cy"]),
+    published: """
+      Ann,Birch House,2027-09-06,2027-09-17
+      Ann,Lark Ward,2027-09-27,2027-10-22
+      Bo,Birch House,2027-09-06,2027-09-17
+      Bo,Lark Ward,2027-09-27,2027-10-22
+      Cy,Birch House,2027-09-06,2027-09-17
+      Cy,Lark Ward,2027-09-27,2027-10-22
+      """,
+    absences: "Ann,2027-09-14,2027-09-15\nBo,2027-09-10,2027-09-12",
+  }
+
   expect_output(
-    files,
+    class,
     "changes",
     """
       student,change,site,from,to,reason
@@ -819,7 +781,7 @@ test "the makeup place goes to whoever is closest, and the other loses one week"
       """,
   )
   expect_output(
-    files,
+    class,
     "blocks",
     """
       student,site,from,to
@@ -835,41 +797,27 @@ test "the makeup place goes to whoever is closest, and the other loses one week"
 }
 
 // Four weeks, in which each student needs these hours at one ward. It has places until `last_day`.
-fn lab_files(
-  students: [Str],
-  hours: Str,
-  last_day: Str,
-  places: Int,
-  replan_from: Str = "",
-) -> Files {
-  var files = Files()
-  files[:college] =
-    "start,exam,long_commute_minutes,replan_from\n2027-09-06,2027-10-04,45,{replan_from}"
-  files[:specialties] = "specialty,hours,block_weeks,prerequisites\nChildren,{hours},2,"
-  files[:sites] = "site,specialty,hours_per_week\nWard A,Children,37.5"
-  files[:supervisors] =
-    "site,supervisor,from,to,students\nWard A,Sam,2027-09-06,{last_day},{places}"
-  files[:students] =
-    "student,home,travel_limit_minutes\n{students.map(name => "{name},Town,60").join("\n")}"
-  files[:travel] = "home,Ward A\nTown,20"
-  files
+fn one_ward(students: [Text], hours: Str, last_day: Str, places: Int) -> Class {
+  Class {
+    exam: "2027-10-04",
+    students: in_town(students),
+    specialties: "Children,{hours},2,",
+    sites: "Ward A,Children,37.5",
+    supervisors: "Ward A,Sam,2027-09-06,{last_day},{places}",
+  }
 }
 
 test "a lab session makes up a sick day when the ward is full" with scenarios {
-  var files = lab_files(["Ann", "Bo"], "75", "2027-09-17", places: 2, replan_from: "2027-09-20")
-  files[:published] = """
-    student,site,from,to
-    Ann,Ward A,2027-09-06,2027-09-17
-    Bo,Ward A,2027-09-06,2027-09-17
-    """
-  files[:absences] = """
-    student,from,to
-    Ann,2027-09-08,2027-09-08
-    Bo,2027-09-09,2027-09-09
-    """
-  files[:lab] = "student,specialty,date,hours\nAnn,Children,2027-09-25,7.5"
+  class = Class {
+    ..one_ward(["Ann", "Bo"], "75", "2027-09-17", places: 2),
+    replan_from: "2027-09-20",
+    published: "Ann,Ward A,2027-09-06,2027-09-17\nBo,Ward A,2027-09-06,2027-09-17",
+    absences: "Ann,2027-09-08,2027-09-08\nBo,2027-09-09,2027-09-09",
+    lab: "Ann,Children,2027-09-25,7.5",
+  }
+
   expect_output(
-    files,
+    class,
     "calendars",
     """
       Ann: ready
@@ -889,15 +837,18 @@ test "a lab session makes up a sick day when the ward is full" with scenarios {
 }
 
 test "past sessions are earned, and coming ones are planned and listed by date" with scenarios {
-  var files = lab_files(["Ann"], "95.25", "2027-10-01", places: 1, replan_from: "2027-09-13")
-  files[:lab] = """
-    student,specialty,date,hours
-    Ann,Children,2027-10-03,4.25
-    ann,children,2027-09-12,10
-    Ann,Children,2027-09-18,6
-    """
+  class = Class {
+    ..one_ward(["Ann"], "95.25", "2027-10-01", places: 1),
+    replan_from: "2027-09-13",
+    lab: """
+      Ann,Children,2027-10-03,4.25
+      ann,children,2027-09-12,10
+      Ann,Children,2027-09-18,6
+      """,
+  }
+
   expect_output(
-    files,
+    class,
     "calendars",
     """
       Ann: ready
@@ -913,27 +864,24 @@ test "past sessions are earned, and coming ones are planned and listed by date" 
 }
 
 test "a session saves an added week, but a published one is kept" with scenarios {
-  var files =
-    lab_files(["Ann", "Bo", "Cy"], "75", "2027-09-24", places: 3, replan_from: "2027-09-20")
-  files[:published] = """
-    student,site,from,to
-    Ann,Ward A,2027-09-06,2027-09-17
-    Bo,Ward A,2027-09-06,2027-09-17
-    Cy,Ward A,2027-09-06,2027-09-24
-    """
-  files[:absences] = """
-    student,from,to
-    Ann,2027-09-08,2027-09-08
-    Bo,2027-09-09,2027-09-09
-    Cy,2027-09-10,2027-09-10
-    """
-  files[:lab] = """
-    student,specialty,date,hours
-    Ann,Children,2027-09-25,7.5
-    Cy,Children,2027-09-18,7.5
-    """
+  class = Class {
+    ..one_ward(["Ann", "Bo", "Cy"], "75", "2027-09-24", places: 3),
+    replan_from: "2027-09-20",
+    published: """
+      Ann,Ward A,2027-09-06,2027-09-17
+      Bo,Ward A,2027-09-06,2027-09-17
+      Cy,Ward A,2027-09-06,2027-09-24
+      """,
+    absences: """
+      Ann,2027-09-08,2027-09-08
+      Bo,2027-09-09,2027-09-09
+      Cy,2027-09-10,2027-09-10
+      """,
+    lab: "Ann,Children,2027-09-25,7.5\nCy,Children,2027-09-18,7.5",
+  }
+
   expect_output(
-    files,
+    class,
     "changes",
     """
       student,change,site,from,to,reason
@@ -943,17 +891,19 @@ test "a session saves an added week, but a published one is kept" with scenarios
 }
 
 test "a session in a break or an absence counts for nothing" with scenarios {
-  var files = lab_files(["Ann", "Bo", "Cy"], "45", "2027-09-10", places: 3)
-  files[:absences] = "student,from,to\nBo,2027-09-17,2027-09-18"
-  files[:breaks] = "from,to\n2027-09-25,2027-09-26"
-  files[:lab] = """
-    student,specialty,date,hours
-    Ann,Children,2027-09-18,7.5
-    Bo,Children,2027-09-18,7.5
-    Cy,Children,2027-09-26,7.5
-    """
+  class = Class {
+    ..one_ward(["Ann", "Bo", "Cy"], "45", "2027-09-10", places: 3),
+    absences: "Bo,2027-09-17,2027-09-18",
+    breaks: "2027-09-25,2027-09-26",
+    lab: """
+      Ann,Children,2027-09-18,7.5
+      Bo,Children,2027-09-18,7.5
+      Cy,Children,2027-09-26,7.5
+      """,
+  }
+
   expect_output(
-    files,
+    class,
     "summary",
     """
       4 weeks from 2027-09-06, for the exam on 2027-10-04
@@ -971,10 +921,13 @@ test "a session in a break or an absence counts for nothing" with scenarios {
 }
 
 test "a session after the last week shortens the blocks, and gets no row" with scenarios {
-  var files = lab_files(["Ann"], "45", "2027-09-17", places: 1)
-  files[:lab] = "student,specialty,date,hours\nAnn,Children,2027-10-02,7.5"
+  class = Class {
+    ..one_ward(["Ann"], "45", "2027-09-17", places: 1),
+    lab: "Ann,Children,2027-10-02,7.5",
+  }
+
   expect_output(
-    files,
+    class,
     "blocks",
     """
       student,site,from,to
@@ -984,56 +937,59 @@ test "a session after the last week shortens the blocks, and gets no row" with s
 }
 
 test "a session on a weekday, twice in a day or after the exam is refused" with scenarios {
-  var files = lab_files(["Ann"], "75", "2027-10-01", places: 1)
-  files[:lab] = "student,specialty,date,hours\n" + each(
+  lab = each(
     "Ann,Children,2027-09-17,7.5",
     "Ann,Children,2027-09-18,4\nAnn,Children,2027-09-18,3.5",
     "Ann,Children,2027-10-09,7.5",
   )
-  with_folder(files, () => {
+  class = Class { ..one_ward(["Ann"], "75", "2027-10-01", places: 1), lab }
+  with_class(class, () => {
     result = run_command("summary in")
     expect result.exit_code == 1 and result.stdout == "" and result.stderr.contains("lab.csv")
   })
 }
 
 test "a request asks only for the hours that sessions leave missing" with scenarios {
-  var files = lab_files(["Ann"], "82.5", "2027-09-10", places: 1)
-  files[:lab] = "student,specialty,date,hours\nAnn,Children,2027-10-02,7.5"
-  with_folder(files, () => {
+  class = Class {
+    ..one_ward(["Ann"], "82.5", "2027-09-10", places: 1),
+    lab: "Ann,Children,2027-10-02,7.5",
+  }
+
+  with_class(class, () => {
     expect run_command("requests in").stdout.contains("Ward A: Children, 1 student-week more")
   })
 }
 
 test "a class is ready if it fits only by working up to a break" with scenarios {
   size = each(2, 80)
-  names = List.filled_by(size, at => "S{at}")
-  with_tool(() => {
-    write_class(
-      exam: "2028-03-20",
-      students: names.map(name => name[..]),
-      specialties: "Basics,300,4,\nMedical,300,4,Basics",
-      sites: "Ward A,Basics,37.5\nWard B,Medical,37.5",
-      supervisors: """
-        Ward A,Sam,2027-09-06,2028-03-17,{size / 2}
-        Ward B,Pat,2027-09-06,2028-03-17,{size / 2}
-        """,
-    )
-    write_file("in/breaks.csv", "from,to\n2027-12-20,2027-12-31")
+  class = Class {
+    exam: "2028-03-20",
+    students: in_town(List.filled_by(size, at => "S{at}")),
+    specialties: "Basics,300,4,\nMedical,300,4,Basics",
+    sites: "Ward A,Basics,37.5\nWard B,Medical,37.5",
+    supervisors: """
+      Ward A,Sam,2027-09-06,2028-03-17,{size / 2}
+      Ward B,Pat,2027-09-06,2028-03-17,{size / 2}
+      """,
+    breaks: "2027-12-20,2027-12-31",
+  }
+
+  with_class(class, () => {
     expect run_command("requests in") == printed("No extra places are needed.")
   })
 }
 
 test "past weeks at a ward with no supervisor count, but with a warning" with scenarios {
-  var files = Files()
-  files[:college] =
-    "start,exam,long_commute_minutes,replan_from\n2027-09-06,2027-11-01,45,2027-09-20"
-  files[:specialties] = "specialty,hours,block_weeks,prerequisites\nMedical,150,4,"
-  files[:sites] = "site,specialty,hours_per_week\nWard A,Medical,37.5"
-  files[:supervisors] = "site,supervisor,from,to,students\nWard A,Sam,2027-09-20,2027-10-29,1"
-  files[:students] = "student,home,travel_limit_minutes\nAnn,Town,60"
-  files[:travel] = "home,Ward A\nTown,20"
-  files[:published] = "student,site,from,to\nAnn,Ward A,2027-09-06,2027-10-01"
-  with_folder(files, () => {
+  class = Class {
+    exam: "2027-11-01",
+    replan_from: "2027-09-20",
+    specialties: "Medical,150,4,",
+    sites: "Ward A,Medical,37.5",
+    supervisors: "Ward A,Sam,2027-09-20,2027-10-29,1",
+    published: "Ann,Ward A,2027-09-06,2027-10-01",
+  }
+
+  with_class(class, () => {
     expect run_command("calendars in") == CommandResult {
       stdout: """
         Ann: ready
@@ -1135,36 +1091,35 @@ test "every command warns of just the past weeks that earn hours beyond a site's
 
 test "a warning names every student, however many there are" with scenarios {
   names = List.filled_by(300, at => "Student {at}")
-  var files = lab_files(names.map(name => name[..]), "37.5", "2027-10-01", 1, "2027-09-13")
-  files[:published] = "student,site,from,to\n"
-  for name in names { files[:published] += "{name},Ward A,2027-09-06,2027-09-10\n" }
-  with_folder(files, () => {
+  class = Class {
+    ..one_ward(names, "37.5", "2027-10-01", places: 1),
+    replan_from: "2027-09-13",
+    published: names.map(name => "{name},Ward A,2027-09-06,2027-09-10").join("\n"),
+  }
+
+  with_class(class, () => {
     expect run_command("summary in").stderr.ends_with("count for {names.join("; ")}\n")
   })
 }
 
 // Ann and Bo have ten weeks. Ward B has places until `last_day`.
-fn write_basics_then_children(basics_hours: Str, last_day: Str) {
-  write_class(
+fn basics_then_children(basics_hours: Str, last_day: Str) -> Class {
+  Class {
     exam: "2027-11-15",
-    students: ["Ann", "Bo"],
+    students: in_town(["Ann", "Bo"]),
     specialties: "Basics,{basics_hours},1,\nChildren,75,2,Basics",
     sites: "Ward A,Basics,37.5\nWard B,Children,37.5",
     supervisors: "Ward A,Sam,2027-09-06,2027-11-12,5\nWard B,Pat,2027-09-06,{last_day},5",
-  )
+  }
 }
 
 test "a calendar names the late week that leaves too little time, and no other" with scenarios {
-  with_tool(() => {
-    write_basics_then_children("37.5", last_day: "2027-10-29")
-    write_file(
-      "in/published.csv",
-      """
-        student,site,from,to
-        Ann,Ward A,2027-11-01,2027-11-05
-        Bo,Ward A,2027-10-25,2027-10-29
-        """,
-    )
+  class = Class {
+    ..basics_then_children("37.5", last_day: "2027-10-29"),
+    published: "Ann,Ward A,2027-11-01,2027-11-05\nBo,Ward A,2027-10-25,2027-10-29",
+  }
+
+  with_class(class, () => {
     expect run_command("calendars in") == printed("""
       Ann: NOT READY
         Weeks  From        To          Specialty  Site    Hours  Commute  Notes
@@ -1186,10 +1141,13 @@ test "a calendar names the late week that leaves too little time, and no other" 
 }
 
 test "a request names the late session or week that a student waits for" with scenarios {
-  with_tool(() => {
-    write_basics_then_children("45", last_day: "2027-11-12")
-    write_file("in/published.csv", "student,site,from,to\nBo,Ward A,2027-11-08,2027-11-12")
-    write_file("in/lab.csv", "student,specialty,date,hours\nAnn,Basics,2027-11-13,7.5")
+  class = Class {
+    ..basics_then_children("45", last_day: "2027-11-12"),
+    published: "Bo,Ward A,2027-11-08,2027-11-12",
+    lab: "Ann,Basics,2027-11-13,7.5",
+  }
+
+  with_class(class, () => {
     expect run_command("requests in") == printed("""
       Students ready now: 0 of 2
       If every place below is granted: 0 of 2
@@ -1203,14 +1161,14 @@ test "a request names the late session or week that a student waits for" with sc
 }
 
 test "a week at shorter hours is given up once later weeks cover it" with scenarios {
-  with_tool(() => {
-    write_class(
-      exam: "2027-10-25",
-      students: ["Ann"],
-      specialties: "Medical,150,1,",
-      sites: "Ward A,Medical,37.5\nClinic,Medical,30",
-      supervisors: "Ward A,Sam,2027-09-13,2027-10-08,1\nClinic,Kim,2027-09-06,2027-09-10,1",
-    )
+  class = Class {
+    exam: "2027-10-25",
+    specialties: "Medical,150,1,",
+    sites: "Ward A,Medical,37.5\nClinic,Medical,30",
+    supervisors: "Ward A,Sam,2027-09-13,2027-10-08,1\nClinic,Kim,2027-09-06,2027-09-10,1",
+  }
+
+  with_class(class, () => {
     expect run_command("calendars in") == printed("""
       Ann: ready
         Weeks  From        To          Specialty  Site    Hours  Commute  Notes
@@ -1223,48 +1181,49 @@ test "a week at shorter hours is given up once later weeks cover it" with scenar
 }
 
 test "a request asks for no week that the student could do without" with scenarios {
-  with_tool(() => {
-    write_class(
-      exam: "2027-10-25",
-      students: ["Ann"],
-      specialties: "Medical,150,2,",
-      sites: "Ward A,Medical,37.5\nClinic,Medical,30",
-      supervisors: "Clinic,Kim,2027-09-06,2027-09-10,1",
-    )
-    write_file("in/lab.csv", "student,specialty,date,hours\nAnn,Medical,2027-09-11,7.5")
+  class = Class {
+    exam: "2027-10-25",
+    specialties: "Medical,150,2,",
+    sites: "Ward A,Medical,37.5\nClinic,Medical,30",
+    supervisors: "Clinic,Kim,2027-09-06,2027-09-10,1",
+    lab: "Ann,Medical,2027-09-11,7.5",
+  }
+
+  with_class(class, () => {
     request = run_command("requests in").stdout
     expect request.contains("Ward A: Medical, 3 student-weeks") and not request.contains("Clinic")
   })
 }
 
 test "nobody is sent far while the near ward is empty in the same weeks" with scenarios {
-  with_tool(() => {
-    write_class(
-      exam: "2027-12-13",
-      students: ["Ann", "Bo"],
-      specialties: """
-        Basics,112.5,4,
-        Medical,150,4,Basics
-        Theatre,37.5,4,Medical
-        ICU,187.5,4,Theatre
-        """,
-      sites: """
-        Ward A,Basics,37.5
-        Near,Medical,37.5
-        Far,Medical,37.5
-        Ward T,Theatre,37.5
-        Ward I,ICU,37.5
-        """,
-      supervisors: """
-        Ward A,Sam,2027-09-06,2027-09-17,1
-        Ward A,Sam,2027-09-27,2027-12-10,1
-        Near,Kim,2027-09-06,2027-12-10,1
-        Far,Lee,2027-09-06,2027-12-10,1
-        Ward T,Pat,2027-09-06,2027-12-10,1
-        Ward I,Max,2027-09-06,2027-12-10,1
-        """,
-    )
-    write_file("in/travel.csv", "home,Ward A,Near,Far,Ward T,Ward I\nTown,20,20,60,20,20")
+  class = Class {
+    exam: "2027-12-13",
+    students: in_town(["Ann", "Bo"]),
+    specialties: """
+      Basics,112.5,4,
+      Medical,150,4,Basics
+      Theatre,37.5,4,Medical
+      ICU,187.5,4,Theatre
+      """,
+    sites: """
+      Ward A,Basics,37.5
+      Near,Medical,37.5
+      Far,Medical,37.5
+      Ward T,Theatre,37.5
+      Ward I,ICU,37.5
+      """,
+    supervisors: """
+      Ward A,Sam,2027-09-06,2027-09-17,1
+      Ward A,Sam,2027-09-27,2027-12-10,1
+      Near,Kim,2027-09-06,2027-12-10,1
+      Far,Lee,2027-09-06,2027-12-10,1
+      Ward T,Pat,2027-09-06,2027-12-10,1
+      Ward I,Max,2027-09-06,2027-12-10,1
+      """,
+    commutes: [20, 20, 60, 20, 20],
+  }
+
+  with_class(class, () => {
     expect run_command("rosters in --site Far") == printed("""
       Far: Medical
         Weeks  From        To          Places  Students
@@ -1290,7 +1249,7 @@ fn clinic_then_ward(basics_hours: Str) -> Class {
 test "a prerequisite keeps a week that only a late session could replace" with scenarios {
   class = Class { ..clinic_then_ward("45"), lab: "Ann,Basics,2027-10-02,7.5" }
   expect_output(
-    class.files(),
+    class,
     "blocks",
     """
       student,site,from,to
@@ -1304,7 +1263,7 @@ test "a prerequisite keeps a week that only a late session could replace" with s
 test "makeup at shorter hours is given up once a later week covers it" with scenarios {
   class = Class { ..clinic_then_ward("37.5"), published: "Ann,Ward B,2027-09-20,2027-10-01" }
   expect_output(
-    class.files(),
+    class,
     "changes",
     """
       student,change,site,from,to,reason
@@ -1329,7 +1288,7 @@ test "a supervisor who's listed twice in a past week counts for the larger numbe
     published: rows,
   }
 
-  with_folder(class.files(), () => {
+  with_class(class, () => {
     expect run_command("blocks in") == CommandResult {
       stdout: "student,site,from,to\n{rows}\n",
       stderr: "rotations: Ward A had 2 places in the week of 2027-09-06, but hours there count for Ann; Bo; Cy\n",
@@ -1348,7 +1307,7 @@ test "one absence in a prerequisite gets a booking that needs it refused" with s
     absences: "Ann,2027-09-07,2027-09-07",
   }
 
-  with_folder(class.files(), () => {
+  with_class(class, () => {
     expect run_command("summary in") == CommandResult {
       exit_code: 1,
       stderr: "rotations: booked.csv, line 3: this block starts before its prerequisites are finished\n",
@@ -1371,7 +1330,7 @@ test "a calendar names a short prerequisite, even behind one that's earned" with
     earned: "Ann,Medical,37.5",
   }
 
-  with_folder(class.files(), () => {
+  with_class(class, () => {
     expect run_command("calendars in --student ANN") == printed("""
       Ann: NOT READY
         No placements are planned.
@@ -1396,7 +1355,7 @@ test "a roster counts only supervisors' whole weeks, and no misspelled file" wit
     absences: "Bo,2027-09-06,2027-09-06",
   }
 
-  with_folder(class.files(), () => {
+  with_class(class, () => {
     write_file("in/break.csv", "from,to\n2027-09-13,2027-09-17\n")
     warning = "rotations: ignoring break.csv, which isn't one of the input files\n"
     expect run_command("rosters in") == CommandResult {
