@@ -48,3 +48,28 @@ pub fn Class.files(self) -> Files {
   for (sheet, heading, rows) in sheets { files[sheet] = "{heading}\n{rows else continue}" }
   files
 }
+
+// Four weeks, in which each student needs these hours at one ward. It has places until `last_day`.
+pub fn one_ward(students: [Text], hours: Str, last_day: Str, places: Int) -> Class {
+  Class {
+    exam: "2027-10-04",
+    students: in_town(students),
+    specialties: "Children,{hours},2,",
+    sites: "Ward A,Children,37.5",
+    supervisors: "Ward A,Sam,2027-09-06,{last_day},{places}",
+  }
+}
+
+// Basics has a week of 30 hours at the Clinic, and then one of 37.5 at Ward A.
+pub fn clinic_then_ward(basics_hours: Str) -> Class {
+  Class {
+    exam: "2027-10-04",
+    specialties: "Basics,{basics_hours},1,\nChildren,75,2,Basics",
+    sites: "Clinic,Basics,30\nWard A,Basics,37.5\nWard B,Children,37.5",
+    supervisors: """
+      Clinic,Kim,2027-09-06,2027-09-10,1
+      Ward A,Sam,2027-09-13,2027-09-17,1
+      Ward B,Pat,2027-09-06,2027-10-01,1
+      """,
+  }
+}
