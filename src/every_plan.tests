@@ -133,3 +133,19 @@ pub fn lowest_cost(
 pub fn is_possible(college: College, choices: [List<Schedule>], extra: Int = 0) -> Bool {
   lowest_cost(college, choices, extra, _ => 0) is not none
 }
+
+// Counts the students who could have more hours, and fewer in no specialty, by changing just their
+// own schedule.
+pub fn could_gain_alone(college: College, got: [Schedule]) -> Int {
+  var count = 0
+  for student, own in got {
+    var choices = got.map(each => List.filled(1, each))
+    choices[student] = every_schedule(college, college.students[student]).filter(each => {
+      each.short != own.short and every at, hours in each.short { hours <= own.short[at] }
+    })
+
+    if is_possible(college, choices) { count += 1 }
+  }
+
+  count
+}

@@ -4,7 +4,9 @@
 // that hold in every plan.
 import random
 import ./college { College, Hours, Student }
-import ./every_plan { Schedule, every_schedule, is_possible, lowest_cost, schedules_in }
+import ./every_plan {
+  Schedule, could_gain_alone, every_schedule, is_possible, lowest_cost, schedules_in,
+}
 import ./plan { Block, Plan }
 import ./planner
 import ./repair
@@ -98,15 +100,7 @@ test "nobody could have more hours by changing just their own calendar" {
   var misses = 0
   for seed in 0..draws {
     college = tiny_college(seed, specialty_count: 1 + seed % 3, places: 1)
-    got = planned(college)
-    for student, own in got {
-      var choices = got.map(each => List.filled(1, each))
-      choices[student] = every_schedule(college, college.students[student]).filter(each => {
-        each.short != own.short and every at, hours in each.short { hours <= own.short[at] }
-      })
-
-      if is_possible(college, choices) { misses += 1 }
-    }
+    misses += could_gain_alone(college, planned(college))
   }
 
   expect misses == 0

@@ -1,4 +1,4 @@
-import ./every_plan { every_schedule, is_possible, schedules_in }
+import ./every_plan { could_gain_alone, every_schedule, schedules_in }
 import ./extra_places
 import ./planner
 import ./samples { college_of, rushed_college, session, specialty, tiny_college, with_sessions }
@@ -40,15 +40,7 @@ test "with sessions, nobody could have more hours by changing just their own cal
   var misses = 0
   for seed in 0..1000 {
     college = with_sessions(tiny_college(seed, specialty_count: 2 + seed % 2, places: 1), seed)
-    got = schedules_in(college, planner.make_plan(college).calendars)
-    for student, own in got {
-      var choices = got.map(each => List.filled(1, each))
-      choices[student] = every_schedule(college, college.students[student]).filter(each => {
-        each.short != own.short and every at, hours in each.short { hours <= own.short[at] }
-      })
-
-      if is_possible(college, choices) { misses += 1 }
-    }
+    misses += could_gain_alone(college, schedules_in(college, planner.make_plan(college).calendars))
   }
 
   expect misses == 0
