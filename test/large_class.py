@@ -5,14 +5,12 @@ The input is made from a hidden plan in which everyone is ready, and each site g
 places that this plan uses. So a full answer exists, but there's nothing to spare.
 """
 import collections
-import datetime
 import math
-import os
 import random
 import re
-import subprocess
 
 import fair_shares
+from folder import day, new_folder, run, weeks_between, write
 
 STUDENTS, WEEKS, WEEKLY_HOURS, SITES_EACH = 1000, 104, 37.5, 12
 BREAKS = {15, 16, 30, 31, 45, 46, 47, 48, 67, 68, 82, 83}
@@ -30,15 +28,6 @@ SPECIALTIES = {
 SITES = {f"{name}{n}": name for name in SPECIALTIES for n in range(SITES_EACH)}
 Student = collections.namedtuple("Student", "commutes limit absent")
 rng = random.Random(1)
-
-
-def day(week, offset=0):
-    return datetime.date(2027, 9, 6) + datetime.timedelta(weeks=week, days=offset)
-
-
-def weeks_between(first, last):
-    first, last = (datetime.date.fromisoformat(each) - day(0) for each in (first, last))
-    return range(first.days // 7, last.days // 7 + 1)
 
 
 def weeks_required(name):
@@ -71,13 +60,8 @@ def hidden_calendar(student):
     return calendar if week <= WEEKS else hidden_calendar(student)
 
 
-def write(name, header, rows):
-    with open(f"in/{name}.csv", "w") as file:
-        print(header, *(",".join(map(str, row)) for row in rows), sep="\n", file=file)
-
-
 def write_input(students, places):
-    os.mkdir("in")
+    new_folder()
     write("college", "start,exam,long_commute_minutes", [(day(0), day(WEEKS), 45)])
     write("specialties", "specialty,hours,block_weeks,prerequisites",
           [(name, weeks_required(name) * WEEKLY_HOURS, s.block_weeks, ";".join(s.prerequisites))
@@ -131,7 +115,7 @@ def main():
     students = {f"s{n}": new_student(locations) for n in range(STUDENTS)}
     places = collections.Counter(p for each in students.values() for p in hidden_calendar(each))
     write_input(students, places)
-    report = subprocess.check_output([os.environ["PROGRAM"], "report", "in"], text=True)
+    report = run("report")
     summary, calendars, rosters, requests = re.split(r"\n(?:CALENDARS|ROSTERS|EXTRA PLACES)\n", report)
 
     present, statuses, planned = collections.defaultdict(list), {}, {}

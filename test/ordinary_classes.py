@@ -6,14 +6,11 @@ printed. Some students are away for too long to finish, and half of the classes 
 """
 import collections
 import csv
-import datetime
-import os
 import random
 import re
-import shutil
-import subprocess
 
 import fair_shares
+from folder import calendars_in, day, new_folder, run, weeks_between, write
 
 CLASSES, STUDENTS, WEEKS = 12, 80, 52
 Specialty = collections.namedtuple("Specialty", "hours block_weeks prerequisites")
@@ -28,20 +25,6 @@ SPECIALTIES = {
 SITES = {f"{name}{n}": name for name in SPECIALTIES for n in range(3)}
 Student = collections.namedtuple("Student", "commutes limit away earned")
 College = collections.namedtuple("College", "weekly_hours places students")
-
-
-def day(week, offset=0):
-    return datetime.date(2027, 9, 6) + datetime.timedelta(weeks=week, days=offset)
-
-
-def weeks_between(first, last):
-    first, last = (datetime.date.fromisoformat(each) - day(0) for each in (first, last))
-    return range(first.days // 7, last.days // 7 + 1)
-
-
-def write(name, header, rows):
-    with open(f"in/{name}.csv", "w") as file:
-        print(header, *(",".join(map(str, row)) for row in rows), sep="\n", file=file)
 
 
 def new_student(rng):
@@ -66,8 +49,7 @@ def write_college(rng):
             duties.append((site, supervisor, day(first), day(last, 4), count))
             places.update({(site, week): count for week in range(first, last + 1)})
 
-    shutil.rmtree("in", ignore_errors=True)
-    os.mkdir("in")
+    new_folder()
     write("college", "start,exam,long_commute_minutes", [(day(0), day(WEEKS), 45)])
     write("specialties", "specialty,hours,block_weeks,prerequisites",
           [(name, s.hours, s.block_weeks, ";".join(s.prerequisites)) for name, s in SPECIALTIES.items()])
@@ -81,18 +63,6 @@ def write_college(rng):
     return College(weekly_hours, places, students)
 
 
-def run(*args):
-    return subprocess.check_output([os.environ["PROGRAM"], *args], text=True)
-
-
-def calendars_in(blocks):
-    """Returns each student's (week, site) pairs."""
-    calendars = collections.defaultdict(list)
-    for name, site, first, last in list(csv.reader(blocks.splitlines()))[1:]:
-        calendars[name] += [(week, site) for week in weeks_between(first, last)]
-    return calendars
-
-
 def needs_first(name):
     direct = SPECIALTIES[name].prerequisites
     return direct + [further for each in direct for further in needs_first(each)]
@@ -100,30 +70,29 @@ def needs_first(name):
 
 def hours_short(college, student, calendar):
     """Checks one calendar's rules, and returns its hours short in each specialty."""
-    done, last_week = dict(student.earned), -1
-    for week, site in calendar:
-        assert last_week < week < WEEKS and week not in student.away
+    done = dict(student.earned)
+    for week, site in calendar.items():
+        assert 0 <= week < WEEKS and week not in student.away
         assert student.commutes[site] <= student.limit
         assert all(done[each] >= SPECIALTIES[each].hours for each in needs_first(SITES[site]))
         done[SITES[site]] += college.weekly_hours[site]
-        last_week = week
     return [max(needs.hours - done[name], 0) for name, needs in SPECIALTIES.items()]
 
 
 def headcounts(calendars):
-    return collections.Counter((site, week) for each in calendars.values() for week, site in each)
+    return collections.Counter((site, week) for each in calendars.values() for week, site in each.items())
 
 
 def could_take(college, student, calendar, site, week):
     """Whether the student is short of this site's specialty, and could work there in this week."""
     done = {name: student.earned[name] for name in SPECIALTIES}
-    for at, other in calendar:
+    for at, other in calendar.items():
         if at < week or SITES[other] == SITES[site]:
             done[SITES[other]] += college.weekly_hours[other]
     return (done[SITES[site]] < SPECIALTIES[SITES[site]].hours
             and all(done[each] >= SPECIALTIES[each].hours for each in needs_first(SITES[site]))
             and student.commutes[site] <= student.limit
-            and week not in student.away and week not in dict(calendar))
+            and week not in student.away and week not in calendar)
 
 
 def places_asked_for(requests):
@@ -138,15 +107,14 @@ def places_asked_for(requests):
 
 def audit_fairness(college, booked, calendars):
     sites = {site: fair_shares.Site(name, college.weekly_hours[site]) for site, name in SITES.items()}
-    students = {name: fair_shares.Student(s.commutes, s.limit, s.earned, s.away,
-                                          dict(booked[name]), dict(calendars[name]))
+    students = {name: fair_shares.Student(s.commutes, s.limit, s.earned, s.away, booked[name], calendars[name])
                 for name, s in college.students.items()}
     fair_shares.Plan(SPECIALTIES, sites, students, college.places).audit()
 
 
 def audit(college, booked):
-    now, granted = calendars_in(run("blocks", "in")), calendars_in(run("blocks", "in", "--if-granted"))
-    requests = run("requests", "in")
+    now, granted = calendars_in(run("blocks")), calendars_in(run("blocks", "--if-granted"))
+    requests = run("requests")
     assert not headcounts(now) - college.places
     assert headcounts(granted) - college.places == places_asked_for(requests)
     audit_fairness(college, booked, now)
@@ -157,7 +125,7 @@ def audit(college, booked):
         assert all(was > 0 or hours == 0 for was, hours in zip(*shorts)), f"{name} loses a specialty"
         before, after = map(sum, shorts)
         assert after <= before and (before > 0 or granted[name] == now[name])
-        assert set(booked[name]) <= set(now[name]) & set(granted[name])
+        assert booked[name].items() <= now[name].items() & granted[name].items()
         assert before == 0 or not any(could_take(college, student, now[name], *place) for place in empty)
         ready += before == 0
         stuck += [name] * (after > 0)
@@ -172,7 +140,7 @@ def main():
         rng = random.Random(seed)
         college, booked = write_college(rng), ""
         if seed % 2:
-            header, *rows = run("blocks", "in").splitlines()
+            header, *rows = run("blocks").splitlines()
             chosen, end = rng.sample(list(college.students), 20), str(day(rng.randrange(10, 30)))
             rows = [row for row in csv.reader(rows) if row[0] in chosen and row[2] < end]
             write("booked", header, rows)

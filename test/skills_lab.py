@@ -3,7 +3,8 @@
 import random
 import re
 
-from mid_course import College, calendars_in, day, run
+from drawn_college import College
+from folder import calendars_in, day, run
 
 
 def add_sessions(college, per_student, hours):
