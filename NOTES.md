@@ -9,7 +9,7 @@ A week is *held* if it's booked, or if it's published and the plan keeps it. Mak
 3. A student is shown as ready only when earned and planned hours reach the requirement in every specialty separately.
 4. Nobody is sent to two places in one week, beyond their travel limit, or anywhere during a break, an absence or after the exam.
 5. Every held week stays where it is.
-6. Weeks are planned only for hours that are missing with every coming lab session counted. No ward week stands in for a late session, even if waiting costs published weeks or leaves the student not ready. No week that isn't held stays if it could go without costing hours or breaking a rule, even if that leaves a shorter block. Rule 2 comes first: if a later block needs the prerequisite before a session is held, a week stays though that session would cover it.
+6. Weeks are planned only for hours that are missing with every coming lab session counted. No ward week stands in for a late session, even if waiting costs published weeks or leaves the student not ready. No week that isn't held stays if it could go without costing hours or breaking a rule, even if that leaves a shorter block. Rule 2 comes first: if a later block needs the prerequisite before a session takes place, a week stays though that session would cover it.
 7. Files that are accepted always get a plan and a request, however many students can't finish.
 
 **The plan**
@@ -41,11 +41,13 @@ A week is *held* if it's booked, or if it's published and the plan keeps it. Mak
 - In booked.csv and published.csv, a row that runs past the exam is refused, and so are two rows of one file that give a student the same week, even if it's past. Weeks before the start earn nothing, and aren't printed.
 - Coming booked weeks have to keep rules 1, 2 and 4 by themselves, with earned and worked hours and the lab sessions before them.
 - A row of lab.csv has to be right even if a break or an absence covers its day, and it's still the student's one session for that day.
+- `replan_from` has to be the Monday of one of the term's weeks, and blank means the first. A lab session has to give more than 0 hours.
 - A CSV file with any other name is ignored, with a warning.
 
 ### Hours and blocks
 - A student works a site's full weekly hours, so they may go past the requirement. Of several needless weeks, the last goes first.
-- A lab session isn't a placement, so it counts even if its specialty's prerequisites aren't finished.
+- A past week earns a fifth of the site's weekly hours for each weekday that was worked, rounded down to a hundredth for the week. If it's both booked and published, it was worked at the booked site.
+- A lab session isn't a placement. It takes no week, commute or place, and counts even if its specialty's prerequisites aren't finished. A published week that it makes unnecessary is still kept.
 - Makeup time is a short block that tops up missing hours. No weeks are reserved for absences that haven't happened.
 - A block is marked as makeup if it's shorter than `block_weeks` and doesn't hold the whole requirement. If it's under way, its past weeks count in full toward both, whatever days were missed. Blocks that follow each other at one site are shown as one.
 
@@ -61,12 +63,20 @@ A week is *held* if it's booked, or if it's published and the plan keeps it. Mak
 - Trades and moves under rule 10 go first to whoever has the most long-commute weeks. A move is to the nearest site that can take the block.
 
 ### Repairs
-- A published week is dropped as `prerequisite` if a week of its prerequisite is held after it.
-- Makeup goes ahead of other missing hours only where it saves a published week. A student who got it first may be moved to other places for a classmate, if that costs them no published week.
-- A report doesn't say that a student waits for a session of a prerequisite whose hours aren't met even with it.
+- A published week is `away` if a break or an absence touches it, and `too far` if the site is beyond the student's limit or has no route.
+- It's dropped as `prerequisite` if it would break rule 2, as when a week of its prerequisite is held after it. So is a week of a prerequisite that would come after a booked block that needs it.
+- It has `no place` if held weeks fill the site. Bookings go first, then those with a past or held week there the week before, and ties go by the order of students.csv.
+- Makeup goes ahead of other missing hours only where it saves a published week, and it may replace the weeks that need it. Whoever is closest to finishing gets it first, but may be moved to other places for a classmate if that costs them no published week.
 
 ### Requests
 - Extra places are asked for only at existing sites within the student's travel limit. Where there's a choice, they're spread out, and in weeks that already have a supervisor.
 - The request's plan may move any block of a student who's short, unless it's held, but puts back those whose move gains nothing. A gain is more hours, fewer extra places, less crowded ones, fewer makeup blocks or fewer long-commute weeks, in that order of importance. It doesn't try to win back dropped weeks.
 - Places are also asked for a student who can't finish, where they leave that student fewer hours short over all specialties together. That may trade hours in one unfinished specialty for more in another.
 - If the request's plan makes more students ready with no extra place at all, the request says so.
+
+### The reports
+- The four reports cover only the coming weeks, and show the hours of past weeks and past lab sessions as earned. `blocks` prints the past weeks too.
+- A coming lab session counts as planned, has a line in the student's calendar, and is left out of the summary's hours needed. Sessions get no rows in rosters, `blocks` or `changes`, and one that counts for nothing isn't shown.
+- The warning of rule 15 goes to standard error, with a line for each such site and week. It changes neither the output nor the exit code.
+- A specialty waits for its prerequisites' held weeks, and for the lab sessions that are needed to meet their hours, unless those aren't met even with every session. The reports name the last of these if a student who's short has an empty week before it, and their empty weeks after it couldn't hold the missing hours at any site in reach. An empty week is a coming one in which they're neither away nor placed, and a week is named by its Monday.
+- That reason takes the place of "no place is free…" in a calendar, and of "too few free weeks…" in a request. A request goes by its own plan, and gives the latest such date over the student's specialties.

@@ -1,175 +1,154 @@
-# rotations
+# Nursing placement rotations
 
-Plans up to two years of clinical placements for a class of nursing students. It gives everyone a sequence of blocks, scarcest specialties first, fits makeup time into the gaps, and shares out long commutes. It prints student calendars, site rosters and the extra places that the college should ask for.
+This command plans up to two years of clinical placements for a class of nursing students. A coordinator describes the class and its sites in a folder of CSV files. The program gives every student a sequence of blocks, starting with the scarcest specialties, and shares out long commutes. It prints calendars, site rosters and the extra places that the college should ask for. NOTES.md has its rules in detail.
 
-## Running it
-Build it with `stet build`, which writes tmp/main. The folder example/ has a class of twelve.
+## Planning a class
+Run `stet build`, which writes tmp/main. The folder example/ has a class of twelve.
 
-    tmp/main summary example                         # who is ready, and what is scarce
-    tmp/main calendars example --student "Grace Kim" # leave out --student for everyone
-    tmp/main rosters example --site "General ICU"    # leave out --site for every site
-    tmp/main requests example                        # the extra places to ask for
-    tmp/main report example                          # all four
-    tmp/main blocks example                          # every block, as CSV
-    tmp/main changes FOLDER                          # what differs from published.csv, as CSV
+    $ tmp/main calendars example --student "Grace Kim"
+    Grace Kim: ready
+      Weeks  From        To          Specialty       Site             Hours  Commute  Notes
+      1      2027-09-06  2027-09-10  Fundamentals    Rowan House       37.5   15 min  makeup
+      2-5    2027-09-13  2027-10-08  Medical         General Ward 3     150   10 min
+    ...
+      Specialty       Earned  Planned  Required  Result
+      Fundamentals     202.5     37.5       225  met
+      Medical              0      300       300  met
+    ...
 
-The same files always give the same plan. A class of 200 takes a few seconds, and one of 1,000 up to a minute, or about twice as long with a lab session for everyone on every weekend day. With one-week blocks, a class of 1,000 that's short of places can take three minutes. The exit code is 0 if a plan was printed, even if some students aren't ready, 1 for a mistake in the files, 2 for one in the command, and 3 if output was lost.
+Each command takes the folder after its name.
+
+| Command | What it does |
+|-|-|
+| `summary` | It shows who is ready, and what is scarce. |
+| `calendars` | It shows each student's blocks and hours, or one student's with `--student`. |
+| `rosters` | It shows who is at each site, or at one with `--site`. |
+| `requests` | It lists the extra places to ask for. |
+| `report` | It prints all four of those. |
+| `blocks` | It lists every block, as CSV. |
+| `changes` | It lists what differs from the published plan, as CSV. |
+
+The same files always give the same plan, but any change to them can move any block that isn't booked or published. The exit code is 0 for a plan, even if some students aren't ready, 1 for a mistake in the files, 2 for one in the command, and 3 if output was lost.
+
+A class of 200 takes a few seconds. One of 1,000 takes up to a minute, or two with a lab session for everyone on every weekend day, or three with one-week blocks and too few places.
 
 ## The files
-A folder holds these CSV files, in UTF-8. Dates are written 2027-09-06, hours may have two decimals, and travel times are minutes one way. Other columns are ignored.
+The files are UTF-8. Dates are written 2027-09-06, hours may have two decimals, and travel times are minutes one way. The last six files are optional.
 
 | File | Columns | Notes |
 |-|-|-|
-| college.csv | start, exam, long_commute_minutes, and optionally replan_from | One row. A commute is long if it takes more than those minutes. `replan_from` is the Monday of one of the term's weeks, and blank means the first. |
+| college.csv | start, exam, long_commute_minutes, and optionally replan_from | It has one row. A commute is long if it takes more than those minutes. |
 | specialties.csv | specialty, hours, block_weeks, prerequisites | `block_weeks` is a placement's usual length. Put `;` between prerequisites. |
-| sites.csv | site, specialty, hours_per_week | A site teaches one specialty, so list each ward of a hospital. |
-| supervisors.csv | site, supervisor, from, to, students | A site's places in a week are the sum of its supervisors' `students`. |
-| students.csv | student, home, travel_limit_minutes | |
-| travel.csv | home, and a column for each site | A home may be a district or one address. Leave a cell blank if there's no route. |
-| earned.csv | student, specialty, hours | Optional. Hours earned before the start. |
-| breaks.csv | from, to | Optional. Nobody is placed then. |
-| absences.csv | student, from, to | Optional. |
-| booked.csv | student, site, from, to | Optional. Agreed blocks, which the plan keeps. |
-| published.csv | student, site, from, to | Optional. The plan that students were given. It may break the rules, but can't give a student the same week twice, or run past the exam. |
-| lab.csv | student, specialty, date, hours | Optional. A row for each session in the skills lab, past or coming. See below. |
+| sites.csv | site, specialty, hours_per_week | A site teaches one specialty, so list each ward. |
+| supervisors.csv | site, supervisor, from, to, students | A site's places are the sum of its supervisors' `students`. Someone who's listed at two sites counts at both. |
+| students.csv | student, home, travel_limit_minutes | A home may be a district or one address. |
+| travel.csv | home, and a column for each site | Leave a cell blank if there's no route. |
+| earned.csv | student, specialty, hours | These hours were earned before the start. |
+| breaks.csv | from, to | Nobody is placed then. |
+| absences.csv | student, from, to | That student isn't placed then. |
+| booked.csv | student, site, from, to | These blocks are agreed. They're never dropped, so the folder is refused if a coming one breaks a rule. |
+| published.csv | student, site, from, to | Students were given this plan. It's repaired if it breaks a rule. |
+| lab.csv | student, specialty, date, hours | Each row is a past or coming session in the skills lab. |
 
-Any change to the files can move any block that isn't booked or published. A booking is never dropped, so the files are refused if its coming weeks break a rule.
+## Asking for extra places
+    $ tmp/main requests example
+    Students ready now: 8 of 12
+    If every place below is granted: 12 of 12
 
-To use extra places, save the plan that needs them **before** you change any file:
+    General ICU: Intensive care, 11 student-weeks more
+      Weeks  From        To          Places now  Ask for
+      73-76  2029-01-22  2029-02-16           1        1
+      78     2029-02-26  2029-03-02           1        1
+      84-87  2029-04-09  2029-05-04           1        1
+      90-91  2029-05-21  2029-06-01           1        1
 
-    tmp/main blocks example --if-granted > granted.csv
+**Ask before you publish,** since a request can't move published weeks. In five tight classes of 80, a request made 7 to 10 fewer students ready after publishing than before. A request can also ask for a place while another site has an empty one that week.
 
-When the sites agree, add the places to supervisors.csv, and move granted.csv into the folder as booked.csv, or as published.csv. If they agreed late, first take out the weeks that weren't worked, since every past week in those files earns hours.
+Save the plan that needs the places before you change any file. When the sites agree, add the places and publish that plan:
+
+    $ cp -R example tmp/class
+    $ tmp/main blocks tmp/class --if-granted > tmp/granted.csv
+    $ echo 'General ICU,A. Byrne,2029-01-22,2029-06-01,1' >> tmp/class/supervisors.csv
+    $ mv tmp/granted.csv tmp/class/published.csv
+
+You could make it booked.csv, but published.csv is safer. One absence in a prerequisite gets the whole folder refused if what needs it is booked. If the sites agreed late, first take out the weeks that weren't worked.
 
 ## Replanning in mid-course
-When you give students their plan, publish it. Save it outside the folder first, since the command reads the file that it will replace.
+When something changes, add it to the files, and set `replan_from` to the first Monday of the term that can still be changed. Leave the start and earned.csv alone, since worked hours are counted for you. Here one student misses a day:
 
-    tmp/main blocks class > plan.csv && mv plan.csv class/published.csv
+    $ echo 'Amara Okafor,2027-09-08,2027-09-08' >> tmp/class/absences.csv
+    $ printf 'start,exam,long_commute_minutes,replan_from\n2027-09-06,2029-06-18,45,2027-09-13\n' > tmp/class/college.csv
+    $ tmp/main changes tmp/class
+    student,change,site,from,to,reason
+    Amara Okafor,dropped,Larch Unit,2027-10-18,2027-10-22,prerequisite
+    Amara Okafor,added,Rowan House,2027-10-18,2027-10-22,
+    Amara Okafor,added,Larch Unit,2027-12-13,2027-12-17,
 
-When something changes, such as a sick day, add it to the files, and set `replan_from` to the first Monday that can still be changed. Leave the start and earned.csv as they are, since worked hours are counted for you. Then see whom to tell, and publish again:
+Check the heading `replan_from`, because a misspelled one is ignored in silence, like any unknown column, and past weeks are then planned again.
 
-    tmp/main changes class
-    tmp/main blocks class > plan.csv && mv plan.csv class/published.csv
+To publish a plan, save it outside the folder first, since the command reads the file that it replaces:
 
-**Past weeks** never change. Each one that's published or booked was worked, at the booked site if it's both. It earns a fifth of the site's weekly hours for each weekday outside breaks and absences, rounded down to a hundredth for the week. The four reports show those hours as earned, and cover only the coming weeks. `blocks` prints the past weeks too.
+    $ tmp/main blocks tmp/class > tmp/plan.csv && mv tmp/plan.csv tmp/class/published.csv
 
-**The files can't tell who really worked,** so take any week that wasn't worked out of published.csv and booked.csv, or it can make a student look ready. Where more students earn hours at a site in a past week than it had places, every command warns on standard error, with a line for each such site and week:
+**A coming published week is kept** unless the student is `away`, the site is `too far`, they're `booked` elsewhere, a `prerequisite` isn't finished, or the site has `no place`. `changes` gives the first of those that's true. Missed prerequisites are made up in time to keep as many published weeks as the empty places allow. With a late lab session and sites of differing hours, that makeup can miss published weeks that it could keep.
 
-    rotations: Ward A had 0 places in the week of 2027-09-06, but hours there count for Ann
-
-The hours still count, and the output and exit code stay the same. A week that wasn't worked gets no warning if the site had room. Keep supervisors' past rows in supervisors.csv, since the places are counted from them.
-
-**A coming published week** is kept unless one of these is true of the new plan. `changes` lists the weeks that are `dropped` and `added`, and gives the first reason that's true.
-
-| Reason | Meaning |
-|-|-|
-| `away` | A break or an absence touches the week. |
-| `too far` | The site is beyond the student's limit, or has no route. |
-| `booked` | The student is booked elsewhere. |
-| `prerequisite` | A prerequisite isn't finished by then. It's also given for a week of a prerequisite that would come after a booked block that needs it. |
-| `no place` | Booked and kept weeks fill the site. Bookings go first, then those with a past, booked or kept week there the week before, and ties go by the order of students.csv. |
-
-Missed hours of a prerequisite are made up in time to keep as many of that student's published weeks as the empty places allow, and may replace the weeks that need them. Whoever is closest to finishing goes first. Other missing hours get the places that are left. Trades, turns and requests leave kept weeks alone.
+**Every past week that's published or booked counts as worked,** apart from days in breaks and absences.
+- The files can't tell who really worked, so take out any week that wasn't, or it can make a student look ready. Every command warns if more students earn hours at a site than it had places, but those hours still count, and there's no warning if it had room. Keep supervisors' past rows for that check.
+- Changing a site's weekly hours changes the credit for past weeks there.
+- Past long commutes don't count toward fair shares.
+- The term's last week can never count as past.
 
 ## The skills lab
-Students can make up hours in the skills lab at weekends. List each session in lab.csv:
+A lab session's hours count toward its specialty, so don't put them in earned.csv too. A session is on a Saturday or a Sunday, from the start until the day before the exam, and gives at most 12 hours. A student has at most one a day, and it counts for nothing in a break or an absence.
 
-    student,specialty,date,hours
-    Grace Kim,Children,2027-09-25,7.5
+**Schedule a prerequisite's sessions early.** Whatever needs those hours waits until the Monday after, and no ward week is added to finish them sooner. If a late session, or a late booked or published week, leaves a student too little time, the reports say so, as in "waits for the Basics lab session on 2027-11-13". Move that row earlier, or take it out.
 
-The date is a Saturday or a Sunday, on or after the start and before the exam. The hours are more than 0 and at most 12, and a student has one session a day at most. Anything else is refused.
+## What's proved
+The proofs start from dates and numbers, and assume that Stet's libraries do what they say. src/rules.stet has the exact words. A week is *held* if it's booked, or published and kept.
 
-- A session's hours count toward its specialty, so plans and requests cover only the hours that are still missing, and the summary's hours needed leave them out. Don't put them in earned.csv too.
-- A session on a day that a break or the student's absence covers counts for nothing, and isn't shown.
-- It takes no week, no commute and no site's place. A published week that it makes unnecessary is still kept.
-- A calendar shows the sessions before the first coming week as earned hours, and the rest as planned, each with a line such as `Lab on 2027-09-25: 7.5 hours of Children`. They get no rows in rosters, `blocks` or `changes`.
-
-**Hold a prerequisite's sessions early.** If its hours are met only with a coming session, whatever needs it waits until the Monday after. Published weeks before then are dropped as `prerequisite`, and a booking is refused. No ward week is added to finish it sooner.
-
-## When a late row holds a student back
-A specialty has to wait for its prerequisites' coming booked and kept weeks, and for the lab sessions that are needed to meet their hours. If a student who's short has an empty week before the last of those, and her empty weeks after it couldn't hold the missing hours at any site in her reach, the reports name it:
-
-    waits for the Basics week of 2027-11-08
-    waits for the Basics lab session on 2027-11-13
-
-An empty week is a coming one in which she's neither away nor placed, and a week is named by its Monday. Move that row earlier, or take it out. This reason takes the place of "no place is free…" in a calendar, and of "too few free weeks…" in a request. A request goes by its own plan, and gives the latest such date over her specialties.
-
-## What's proved, and what's tested
-### Proved
-The proofs start from dates and numbers. Reading those from the files, and passing them on for the right student, site and specialty, is only tested. The proofs also assume that Stet's libraries do what they say.
-
-**Every plan** keeps these rules in its coming weeks. Past weeks stand as they were, even if they broke one. src/rules.stet has the exact words.
-- No site has more students in any week than it has places. For the plan that goes with a request, that includes the places asked for.
-- A prerequisite's hours are met, and all its blocks are over, before a block that needs it starts. Only the lab sessions before that block count.
-- Nobody is in two places at once, beyond their travel limit, or placed in a week that they're away or that's outside the term.
+**Every plan,** including a request's, is checked on every run, by a check that's proved to accept just those that keep these rules in their coming weeks:
+- No site has more students than places, counting those that a request asks for.
+- A prerequisite is finished before a block that needs it starts.
+- Nobody is in two places at once, beyond their travel limit, or placed while away or outside the term.
 - Every booked block is kept.
 
-Each plan is also **checked on every run**, by a check that's proved to accept it exactly when it keeps those rules. The same check refuses bookings that break them.
-
-**Turns are even** in the plan for the places that exist, in a class of any size. In a specialty that's nobody's prerequisite, nobody is two blocks or more behind a classmate who holds an unbooked week that they could take.
-
-**No week is added that a student doesn't need,** in either plan. Without any one week that isn't booked or kept, they'd be shorter of hours, or a prerequisite wouldn't be met in time.
-
-**A repaired plan** is one that's made around coming published weeks.
-- It's checked on every run that nobody loses a published week, except for a listed reason that's true of the new plan. That check is proved exact, and the reason given is proved to be the first that's true. Whether better makeup could have saved the week is only tested.
-- Turns, requests and reports then work from a copy of the class, in which the kept weeks are booked too. What's proved about them holds of that copy. That the copy is right, with every booking and kept week and no others, is only tested.
-
 **The search**
-- If the files are accepted and have no coming published weeks, the plan and the request always pass their check. Nor can the search crash, except perhaps in adding up hours and costs. Those sums are only tested, and so is the fact that the search comes to an end.
-- If the program's own filling of the places by hand makes everyone ready, so does the plan, where no coming weeks are published. No later step takes that away. That it fills them just as described below is only tested.
-- Reworking a plan for more hours or better commutes leaves nobody shorter of hours in any specialty, and nor does a trade of sites, a move to a near site or taking back a spare week. Two other steps can take hours away: evening out turns, and taking the pieces of a prerequisite from students who can't finish it, so that one more can.
+- With no coming published weeks, the plan and the request always pass that check, and can't crash, except perhaps in adding up hours and costs. If the program can make everyone ready by simply filling the places week by week, so does that plan.
+- In a specialty that's nobody's prerequisite, the plan for the existing places leaves nobody two blocks behind a classmate whose week they could take, unless it's held.
+- Neither plan has a week that the student doesn't need, unless it's held.
+- Reworking, trading sites, moving nearer and taking back needless weeks leave nobody shorter of hours. Evening out turns can, and so can gathering a prerequisite's pieces so that one more student finishes it.
 
-**A request**
-- A place is asked for only where a student would fill it. That doesn't prove that the student needs it.
-- A student who's ready keeps their calendar exactly.
-- Nobody loses a specialty that they had finished.
-- Nobody is left more hours short over all specialties together.
+**A repair** is checked on every run to drop a published week only for a true reason. That check is proved exact, and the reason that's given is the first true one. Turns, requests and reports then use a copy of the class that differs only in its held weeks. That those are just the booked and kept ones is only tested.
 
-**Dates, places and hours**
-- The term is the whole weeks from the start until the day before the exam, and a block's dates are its first Monday and last Friday.
-- A site's places in a week are the sum over the supervisors who are there on all five days. None counts twice at one site, but one who's listed at two sites counts at both.
-- A student is free in a week exactly when no break or absence touches one of its five days.
-- `replan_from` is accepted exactly when it's the Monday of one of the term's weeks.
-- Each of a student's past weeks adds its hours once, for the weekdays outside breaks and absences.
-- Every past week in which more students earn hours at a site than it had places is found. Counting those past places, and printing the warnings, is only tested.
-- Each of a student's lab sessions counts once, in its own specialty, as either earned or planned, unless a break or an absence covers its day. It counts toward a prerequisite from the next Monday.
-- A specialty's prerequisites are just those listed, and theirs in turn. No specialty is its own prerequisite.
+**A request** asks only for places that a student would fill, and leaves a ready student's calendar alone. Nobody loses a finished specialty, or is left more hours short in all.
 
-**The reports**
-- A student is called "ready" exactly when earned and planned hours, with their coming lab sessions, reach the requirement in every specialty separately. That's proved of a calendar's first line, and of the count of ready students.
-- The students picked for a week of a roster are just those whom the plan has there.
+**Dates and hours**
+- The term's weeks, a block's dates, `replan_from`, each site's coming places, each student's free weeks and the chains of prerequisites all follow exactly from the rows.
+- Each past week and each lab session counts once, in its own specialty, leaving out days away.
+- Every past week that earns hours beyond a site's places is found. Counting those places is only tested.
 
-### Only tested
-- Reading the text of the files, and giving each row to the right site, student or specialty. Drawn files are compared with a day-by-day count.
-- The rest of each report's text, such as its tables. Scripts audit the printed plans and requests of twelve classes of 80, the plan for 200 students from one home, and the report for a class of 1,000, against the files.
-- That a plan gives anyone any hours beyond their bookings. Tests on drawn classes find no place left empty that a short student could take, and, without lab sessions, a request that makes everyone ready who has the time and a site in reach.
-- That everyone is ready if filling the places by hand, as below, makes them so. A separate model of that is tried on about 280 drawn classes that only just fit, with and without some booked or published weeks.
-- That a student isn't left short when moving just their own blocks to empty places would do, and that a prerequisite isn't left in pieces that would let one more student finish. Neither happens in thousands of small drawn colleges.
-- That no two students are left with a trade of sites that would share their long commutes more evenly. The search ends only when it finds none. A separate search of every pair and week finds none either, in 500 drawn colleges and in the scripts' classes.
-- That no long-commute block stays if it could move, for the same weeks, to empty places at a site that's no long commute, unless it has booked or kept weeks, or the move would break a rule, cost hours or add a makeup block. A separate search finds none in 350 drawn colleges, or in the scripts' classes.
-- That a classmate who gives up a turn gives no more than a block at a time, and makes it up from empty places.
-- That a request moves no block for nothing. In drawn colleges, a student whose new calendar would be no better keeps her own. Single blocks are put back by a random search, which misses none in 1,000 tiny colleges, but can in larger ones.
-- That a repair comes to an end and passes its checks, that past weeks are read and printed unchanged, that the rows of `changes` are right, and that it lists nothing once the new plan is published. A script audits about 200 drawn classes against their files, and the plan and changes for a class of 1,000.
-- That a report names a late row just when it holds the student back. Both reports are set against a separate model in 200 drawn classes.
-- That the warnings about past weeks are right and complete. Drawn files are run through every command, and a script audits the warnings for about 300 drawn classes and one of 1,000.
-- That lab.csv's mistakes are refused, that each session goes to the right student, that sessions are printed rightly, and that no week is planned for hours that they cover. A script audits about 100 drawn classes with sessions, and the plan for 1,000 students who have one on every weekend day.
-- That makeup keeps as many published weeks as it could. No other calendar keeps more for any of 1,000 drawn students, with or without lab sessions. The search can miss the best for a student who lacks many weeks of several prerequisites at once, and more so in a large class. Who goes first has only example tests.
-- That a request is needed. The proofs would allow one for places that a better plan could do without.
-- The order of specialties, the rest of how wards and commutes are shared, and the size of a request.
+**The reports** call a student "ready", in a calendar's first line and in the count, exactly when earned and planned hours reach the requirement in every specialty. A roster picks just the students whom the plan has there.
+
+## What's only tested
+Tests use drawn classes and separate slow models, and the scripts in test/ audit the printed text for classes of up to 1,000. These things rest on them alone:
+- The files are read rightly, each row goes to the right student, site and specialty, and the rest of each report and warning is right.
+- The search ends, its sums don't overflow, and a repair passes its checks. Past weeks are printed unchanged, and once a plan is published, `changes` lists nothing.
+- Students get any hours beyond their bookings, and nobody is left short who could gain by moving only their own blocks. Without lab sessions, a request makes everyone ready who has the time and a site in reach.
+- That simple filling is the one that NOTES.md calls filling by hand, and it works around held weeks too.
+- No trade of sites or move to a near site is left that would improve the long commutes.
+- Specialties, places, turns and makeup go out as NOTES.md says, and no prerequisite is left in pieces that would let one more student finish.
+- Makeup keeps as many published weeks as it could. It can miss the best for a student who lacks many weeks of several prerequisites, and more so in a large class.
+- A request is needed and small, and moves no block for nothing. It can miss a block that could have stayed, in all but tiny classes.
 
 ### How good the plans are
-The search doesn't always find the best plan. Tests set it against every possible plan, each on 1,000 drawn colleges of three students, four weeks and no lab sessions, and fail if it gets much worse than this:
+The search doesn't always find the best plan. Tests set it against every possible plan for 1,000 drawn colleges of three students, four weeks and no lab sessions, and fail if it gets much worse than this:
 
-| | The search misses the best | By how much |
+| Goal | How often it's missed | By how much |
 |-|-|-|
 | Hours of the worst-off student in one specialty | 9% of colleges, and none with equal access and one-week blocks | at most one block |
 | Hours that would cost nobody else any | 1% of colleges | at most one week |
-| Fewest makeup blocks, and then fewest and most even long commutes | 2% of colleges | |
-| Fewest extra places for the hours that a request gives | 3% of colleges | 1% more places in all |
-| Most hours that a request could give, while keeping finished specialties | 1% of students | |
+| Fewest makeup blocks, then fewest and most even long commutes | 2% of colleges | |
+| Fewest extra places for a request's hours | 3% of colleges | 1% more places in all |
+| Most hours that a request could give | 1% of students | |
 
-Larger colleges can't be tried in that way, and **these limits don't hold for them**. The rules on turns, trades of sites, empty near places and needless weeks do. Two students who are never in one specialty at the same time have nothing to trade, so their long commutes can still differ by more than a block.
-
-With nothing booked or published, a class of any size is ready if this simple method would make everyone so: go through the weeks in order, and in each the students in order. Give each an empty place in reach, in the first listed specialty that she lacks, may start and can get one in, at the first listed site with the longest hours. The plan still has whole blocks and fair commutes where the search finds that they cost no hours. The method is also tried around booked and kept weeks.
-
-One test has 1,000 students and not a single place to spare. There the search makes over 99% of them ready, and asks for about 0.1% more places.
+**These limits don't hold for larger colleges.** Two students who are never in one specialty at the same time have nothing to trade, so their long commutes can differ by more than a block. In one test of 1,000 students with no place to spare, over 99% are made ready, and about 0.1% more places are asked for.

@@ -1,5 +1,5 @@
 #!/bin/sh
-# Follows README.md with the example: plan, ask for places, have them granted, and plan again.
+# Takes the example through a course: plan, ask for places, book those granted, and plan again.
 set -e
 
 cp -R "$(dirname "$0")/../example" in
