@@ -208,8 +208,6 @@ fn complete(edit board: Board, student: Size, order: [Size]) {
   finished_first = order.sorted_by(specialty => board.missing(student, specialty) > 0)
   var best = Best.of(board, student, original)
   for attempt in Attempt.all {
-    invariant best.is_sound(board.college, student, original)
-
     try_attempt(edit board, student, order, attempt)
     if loses_specialty(board, student, original) {
       try_attempt(edit board, student, finished_first, attempt)
@@ -263,8 +261,6 @@ fn trim(edit board: Board, edit rng: Rng, student: Size, original: [Block], orde
 
   var best = Best.of(board, student, original)
   for _ in 0..tries_per_round {
-    invariant best.is_sound(board.college, student, original)
-
     if best.cost.extra_weeks == 0 { break }
     before = copy board.calendars[student]
     move_some(edit board, edit rng, student, order)
@@ -321,7 +317,6 @@ fn put_back(edit board: Board, edit rng: Rng, student: Size, original: [Block], 
   join_blocks(edit board, student)
   var best = Best.of(board, student, original)
   for _ in 0..tries_to_put_back {
-    invariant only_changes(board, student, old board.calendars)
     invariant best.is_sound(college, student, original)
 
     moved = original.filter(block => weeks_in_common([block], best.blocks) < block.weeks.size())

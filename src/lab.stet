@@ -46,12 +46,7 @@ pub fn add_past_hours(edit earned: [EarnedHours], sessions: [Session], away: [Ti
       == before.units + sessions.sum(session => hours_earned(session, away, specialty))
   }
 
-  for at, session in sessions {
-    invariant every specialty, before in old earned {
-      earned[specialty].units
-        == before.units + sessions[..at].sum(done => hours_earned(done, away, specialty))
-    }
-
+  for session in sessions {
     if session.is_attended(away) and session.next_week == 0 {
       earned[session.specialty] += session.hours
     }
@@ -84,6 +79,7 @@ pub fn first_week_with(student: Student, specialty: Size, wanted: Hours) -> Week
       == (result is some(first) and first <= week)
   }
 
+  // The hours only grow from week to week, so the term can be searched by halves.
   proof hours_only_grow(student)
   if wanted <= 0 { return 0 }
   if wanted > hours(student, specialty) { return none }

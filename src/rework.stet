@@ -245,15 +245,6 @@ fn all_keep_hours(board: Board, before: Snapshot) -> Bool {
 
   college = board.college
   for at, member in before.group {
-    invariant every done in before.group[..at] {
-      drafts.loses_no_hours(
-        college,
-        college.students[done],
-        before.start[done],
-        board.calendars[done],
-      )
-    }
-
     person = college.students[member]
     if not plan.keeps_hours(college, person, before.calendars[at], board.calendars[member]) {
       return false

@@ -48,6 +48,8 @@ fn make_fair(edit board: Board) -> Bool {
   if trades.share_commutes(edit board) { has_changed = true }
   if moves.use_near_places(edit board) { has_changed = true }
   if needless_weeks.drop_all(edit board) { has_changed = true }
+
+  // If nothing changed, blocks were at most joined, so the turns are still even.
   proof if not has_changed {
     turns.same_work_keeps_turns(board.college, evened, board.calendars)
   }

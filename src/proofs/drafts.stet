@@ -318,7 +318,6 @@ pub proof fn dropping_unfinished(
   claim rules.is_valid_plan(college, before.with_item_at(student, blocks))
 
   valid_means(college, college.students[student], before[student])
-  lab.hours_only_grow(college.students[student])
 
   // The specialty isn't met even with every session, so no block can have needed it.
   prove every block in before[student] {
